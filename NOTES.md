@@ -1,0 +1,59 @@
+# Notes
+
+## Open questions
+The brief is silent on these. Each has the answer that the app gives today.
+
+- **Does a fish count before it's vouched for?** No. Its angler sees what it would add.
+- **Who is the boat partner?** Another angler in the same derby, whom the angler names for each fish. Only that person can vouch for it. Nothing stops two friends from lying together, or one person from opening two accounts, so everyone sees who vouched for what, and an organizer can disqualify a fish.
+- **Does a fish over trophy length score over 100?** Yes. There's no cap.
+- **How are ties settled?** They aren't. Equal totals share a place, as in 1, 2, 2, 4.
+- **May an organizer fish?** Yes, but they can't disqualify or reinstate their own fish.
+- **May a species' lengths change once fish are logged?** Yes, until the results are final, so that a slip can be mended. Every fish is then scored again, and stays vouched for.
+
+## Rules that must always hold
+
+### Who may see and do what
+- A **visitor** can only join or sign in.
+- An **angler** is anyone who has joined. They see every derby, with its species, catches, bags and standings. They enter a derby, log, correct and delete their own catches, and answer for the fish that name them as partner.
+- An **organizer** also sets up any derby and its species, disqualifies and reinstates other people's fish, and makes the results final. They invite and disable anglers.
+- An **admin** is an organizer who also gives out roles.
+- Nobody but its angler sees the private note on a catch, not even an admin.
+- Only organizers see email addresses.
+
+### Vouching
+- Nobody vouches for their own fish.
+- Only the partner named on a catch can vouch for it, and only for the measurement that they were shown.
+- Changing a fish's length cancels the vouching. So does changing its species, its time or its partner.
+- Nobody logs, changes or deletes a catch in someone else's name.
+
+### Scoring
+- A fish scores its share of its species' trophy length, where a trophy is 100 points.
+- An undersized fish never counts. Nor does one that isn't vouched for, or one that's disqualified.
+- A bag has at most five fish, and at most two of one species.
+- An angler's bag is always the highest scoring one within those limits.
+- Another catch never lowers an angler's total.
+- The length shown for a species is the shortest that would raise the angler's total. A fish that long does, and a shorter one doesn't.
+
+### The derby
+- Only organizers change a derby or its species.
+- Every catch is of a listed species, by an angler who has entered, and was caught while the derby was on.
+- Once the results are final, nothing that they rest on changes, unless an organizer reopens the derby for all to see.
+
+## Other rules
+- Points are rounded to the nearest hundredth for each fish, and a total is the sum of those.
+- Each derby has a ruler: quarter inches, tenths of an inch, half centimeters or millimeters. Every length is one of its marks, and under 1,000. The ruler can't change while species are listed.
+- A fish of exactly the minimum length counts. A trophy length is at least the minimum.
+- Two species in a derby can't have the same name, and one that has catches can't be removed.
+- Of two fish with equal points, the one that was logged first gets the place in the bag.
+- An undersized fish can be logged, for the record, but there's nothing to vouch for.
+- A catch can be logged with no partner, and waits until one is named.
+- A partner can dispute a measurement, and can change their answer either way. A disputed fish doesn't count, and correcting it asks the partner again.
+- There's often no signal on the water. So anglers can still enter, log and vouch after fishing ends, until the results are final. A catch can't be dated in the future.
+- A derby's times can't be moved so that a logged catch falls outside them.
+- A disqualification has a reason that everyone sees. The angler can't change or delete that fish.
+- An angler can withdraw, or be removed by an organizer, unless a catch has them as its angler or its partner.
+- Results can be made final only after fishing ends. A fish that's still waiting then never counts.
+- An angler with nothing in their bag has no place.
+- A derby can be deleted only while it has no catches.
+- A private note can be changed at any time, and that doesn't touch the vouching.
+- Times are shown and entered in each device's own time zone.
