@@ -1,0 +1,42 @@
+// The first screen, which lists the derbies.
+import icons { Icon }
+import ../../src/account
+import ../../src/derbies { DerbySummary }
+import ./derby_facts { DerbyFacts, PhaseBadge }
+import ./layout { Shell }
+
+view DerbiesScreen() at "/" in Shell {
+  live summaries = await Server.derbies.list()
+  live is_organizer = await Server.account.is_organizer()
+
+  <header>
+    <h1>"Derbies"</h1>
+    if @is_organizer {
+      <a class="button primary" href="/new-derby"><Icon name={icons.plus}/>"New derby"</a>
+    }
+  </header>
+  if @summaries.is_empty() {
+    <div class="empty">
+      <Icon name={icons.fish}/>
+      <h2>"No derbies yet"</h2>
+      <p>
+        if @is_organizer {
+          "Create one, list the local species, and send your anglers this page's address."
+        } else {
+          "When an organizer sets one up, you can enter it here."
+        }
+      </p>
+    </div>
+  }
+  <ul class="derby-cards">
+    for summary in @summaries { <DerbyCard summary={summary}/> }
+  </ul>
+}
+
+view DerbyCard(summary: DerbySummary) {
+  <li class="card derby-card">
+    <PhaseBadge phase={summary.phase}/>
+    <h2>{summary.details.name}</h2>
+    <DerbyFacts details={summary.details}/>
+  </li>
+}

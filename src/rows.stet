@@ -1,0 +1,30 @@
+// The types that are saved. A form shows the message that follows each `where`.
+import ../share/lengths { Ruler }
+
+pub type UserName = Text
+  where not it.is_blank() and it.char_count() <= 100, "Enter a name of up to 100 characters."
+
+pub type Title = Text
+  where not it.is_blank() and it.char_count() <= 60, "Enter a name of up to 60 characters."
+
+pub type Remark = Text where it.char_count() <= 1_000, "Keep it to 1,000 characters."
+
+// What an organizer fills in. Fishing runs from `starts` to `ends`, with both included.
+pub data DerbyDetails {
+  name: Title,
+  water: Title,
+  starts: Moment,
+  ends: Moment,
+  ruler: Ruler = :quarter_inch,
+  about: Remark = "",
+}
+
+pub data Derby { details: DerbyDetails, is_final: Bool = false }
+
+pub type Phase = upcoming | fishing | weigh_in | final
+
+pub fn Derby.phase(self, now: Moment) -> Phase {
+  if @is_final { return :final }
+  if now < @details.starts { return :upcoming }
+  if now <= @details.ends { :fishing } else { :weigh_in }
+}
