@@ -3,6 +3,10 @@
 // In inches or centimeters, as the derby's ruler says.
 pub type Length = Decimal(2) where 0 < it < 1_000, "Enter a length above 0 and under 1,000."
 
+pub fn from_hundredths(count: Int) -> Length? {
+  if 0 < count < 100_000 { Length.units(count) } else { none }
+}
+
 // `step` is the distance between two marks, in hundredths of the unit.
 pub table Ruler   | step: Int | unit: Str | label: Str {
   quarter_inch    | 25        | "in"      | "Quarter inches"
@@ -10,3 +14,17 @@ pub table Ruler   | step: Int | unit: Str | label: Str {
   half_centimeter | 50        | "cm"      | "Half centimeters"
   millimeter      | 10        | "cm"      | "Centimeters, to the millimeter"
 }
+
+pub fn Ruler.has_mark_at(self, length: Length) -> Bool { length.units % @step == 0 }
+
+// Such as "18.5 in".
+pub fn Ruler.format(self, length: Length) -> Text { "{number_text(length)} {@unit}" }
+
+// Leaves out the zeros at the end.
+pub fn number_text(length: Length) -> Text {
+  (whole, hundredths) = (length.units / 100, length.units % 100)
+  if hundredths == 0 { return "{whole}" }
+  if hundredths % 10 == 0 { "{whole}.{hundredths / 10}" } else { "{length}" }
+}
+
+expect [Length.units(2000), 18.5, 7.25, 0.05].map(number_text) == ["20", "18.5", "7.25", "0.05"]
