@@ -20,6 +20,8 @@ pub fn Ruler.has_mark_at(self, length: Length) -> Bool { length.units % @step ==
 // Such as "18.5 in".
 pub fn Ruler.format(self, length: Length) -> Text { "{number_text(length)} {@unit}" }
 
+pub fn Ruler.step_text(self) -> Text { @format(Length.units(@step)) }
+
 // Leaves out the zeros at the end.
 pub fn number_text(length: Length) -> Text {
   (whole, hundredths) = (length.units / 100, length.units % 100)

@@ -4,6 +4,7 @@ import ./bag_proofs
 import ./lengths { Length, Ruler }
 
 pub data Sizes { minimum: Length, trophy: Length }
+  where minimum <= trophy, "A trophy can't be shorter than the minimum."
 
 // A fish's share of trophy length, to the nearest hundredth of a point. It's none if the fish is
 // undersized.

@@ -39,3 +39,47 @@ fieldset[name=code] { display: contents }
 .derby-card { position: relative; display: grid; gap: .5rem; align-content: start; justify-items: start; margin: 0 }
 .derby-card h2 { font-size: 1.4rem }
 .derby-card .facts { color: var(--muted-foreground) }
+.derby-card h2 a { color: inherit; text-decoration: none }
+.derby-card h2 a::after { content: ""; position: absolute; inset: 0 }
+.derby-card:hover { border-color: var(--primary) }
+
+/* Around a derby's screens */
+.banner { display: flex; flex-wrap: wrap; gap: 1rem; align-items: center; justify-content: space-between; padding: 1.5rem 1.75rem; border-radius: calc(var(--radius) * 1.5) }
+.banner > div { display: grid; gap: .5rem }
+.banner h1 { font-size: clamp(1.4rem, 4vw, 2rem); color: inherit; overflow-wrap: anywhere }
+.banner .phase { background: #ffffff24; color: inherit }
+.banner .phase.success { background: #b9f3cf; color: #0b4226 }
+.banner .phase.warning { background: #ffe3a3; color: #573a00 }
+.sections { display: flex; gap: .25rem; overflow-x: auto; box-shadow: inset 0 -1px var(--border) }
+.sections a { display: flex; gap: .4rem; align-items: center; padding: .6rem .9rem; border-bottom: 3px solid transparent; color: var(--muted-foreground); font-weight: 600; text-decoration: none; white-space: nowrap }
+.sections a:hover, .sections a[aria-current] { color: var(--foreground) }
+.sections a[aria-current] { border-color: var(--primary) }
+
+/* Drawings of fish */
+.fish { display: block; flex: none; width: 100%; height: auto; fill: currentColor }
+.fish .fins { opacity: .55 }
+.fish .gill { fill: none; stroke: #fff; stroke-width: 1.2; stroke-linecap: round; opacity: .55 }
+.fish .eye { fill: #10232b; stroke: #fff; stroke-width: 1 }
+.fish.bass { color: #4c8a4a }
+.fish.panfish { color: #de8436 }
+.fish.perch { color: #c3a023 }
+.fish.pike { color: #2d8f8a }
+.fish.trout { color: #d2687a }
+.fish.catfish { color: #6a7fa6 }
+.fish.carp { color: #a0703f }
+.fish-picker { display: grid; gap: .5rem; grid-template-columns: repeat(auto-fill, minmax(6rem, 1fr)) }
+.fish-picker label { position: relative; display: grid; gap: .15rem; grid-template-columns: 1fr; align-content: start; justify-items: center; padding: .5rem; border: 1px solid var(--border); border-radius: var(--radius); font-size: .85rem; line-height: 1.2; text-align: center; cursor: pointer }
+.fish-picker input { position: absolute; inset: 0; width: 100%; height: 100%; margin: 0; opacity: 0; cursor: inherit }
+.fish-picker label:has(:checked) { border-color: var(--primary); box-shadow: 0 0 0 1px var(--primary); background: var(--accent) }
+.fish-picker label:has(:focus-visible) { outline: 2px solid var(--ring); outline-offset: 2px }
+.fish-picker .fish { max-width: 4.5rem }
+
+/* Species */
+.tiles { display: grid; gap: 1rem; padding: 0; list-style: none; grid-template-columns: repeat(auto-fill, minmax(clamp(9.5rem, 20vw, 13rem), 1fr)) }
+.species-card { display: grid; gap: .6rem; align-content: start; margin: 0; overflow-wrap: anywhere }
+.species-card > .fish { max-width: 10rem; margin-inline: auto }
+.species-card dl { display: flex; flex-wrap: wrap; gap: .25rem 1.25rem }
+.species-card dt { color: var(--muted-foreground); font-size: .8rem; font-weight: 400 }
+.species-card dd { margin: 0; font-weight: 600 }
+.steps { display: grid; gap: .5rem; max-width: 44rem }
+.prose { white-space: pre-line; overflow-wrap: anywhere }

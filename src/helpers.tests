@@ -1,8 +1,11 @@
 // What the scenes share. A scene starts on Monday 2027-03-01, just after 09:00 UTC.
 import time
 import server/scenarios { TestClient }
-import ./rows { DerbyDetails }
+import ../share/lengths { Length }
+import ../share/scoring { Sizes }
+import ./rows { DerbyDetails, Shape, SpeciesDetails }
 import ./setup
+import ./species
 
 // A time in March 2027, such as "01T09:00".
 pub fn march(day_and_time: Str) -> Moment {
@@ -21,4 +24,22 @@ pub fn spring_derby() -> DerbyDetails {
 
 pub fn start_derby(organizer: TestClient) -> Text {
   organizer.send(Server.setup.create(spring_derby()))
+}
+
+pub fn kind(name: Str, minimum: Length, trophy: Length, shape: Shape = :bass) -> SpeciesDetails {
+  SpeciesDetails { name, shape, sizes: Sizes { minimum, trophy } }
+}
+
+// Starts a derby in which an inch of bass is 5 points, of pike 2.5, of perch 8 and of trout 4.
+pub fn stocked_derby(organizer: TestClient) -> Text {
+  derby_id = start_derby(organizer)
+  local_species = [
+    kind("Bass", 12, 20),
+    kind("Pike", 24, 40, shape: :pike),
+    kind("Perch", 7, 12.5, shape: :perch),
+    kind("Trout", 10, 25, shape: :trout),
+  ]
+
+  for listed in local_species { organizer.send(Server.species.add(derby_id, listed)) }
+  derby_id
 }

@@ -1,5 +1,6 @@
 // The types that are saved. A form shows the message that follows each `where`.
 import ../share/lengths { Ruler }
+import ../share/scoring { Sizes }
 
 pub type UserName = Text
   where not it.is_blank() and it.char_count() <= 100, "Enter a name of up to 100 characters."
@@ -28,3 +29,9 @@ pub fn Derby.phase(self, now: Moment) -> Phase {
   if now < @details.starts { return :upcoming }
   if now <= @details.ends { :fishing } else { :weigh_in }
 }
+
+// Which drawing stands for a species.
+pub type Shape = bass | panfish | perch | pike | trout | catfish | carp
+
+pub data SpeciesDetails { name: Title, shape: Shape = :bass, sizes: Sizes }
+pub data Species { details: SpeciesDetails }

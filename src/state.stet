@@ -4,12 +4,15 @@ import server/members
 import server/saved_state
 import server/store
 import ./roles { Role }
-import ./rows { Derby, UserName }
+import ./rows { Derby, Species, UserName }
 
 pub type State {
   // By user id. Show these to others, and not email addresses.
   pub names: store.Table<Text, UserName> = store.Table(),
   pub derbies: store.Table<Text, Derby> = store.Table(),  // by id
+
+  // The keys below begin with the derby's id.
+  pub species: store.Table<(Text, Text), Species> = store.Table(),
 }
 
 pub State is store.Tables
@@ -34,13 +37,14 @@ pub State is saved_state.Stored {
   // This runs after every change, whichever mutation, job or sign-up made it. If a rule is broken,
   // nothing is saved.
   fn rules(before: State, after: State, edit tx: saved_state.Tx) {
-    State { names, derbies } = after
+    State { names, derbies, species } = after
     is_organizer = tx.role >= Role.organizer.rank()
 
     only_own_name = names.all_changes(before.names, (member_id, _, _) => member_id == tx.user_id)
     tx.guard_rule("only an organizer can set someone else's name", only_own_name or is_organizer)
 
     set_up_by_organizer = derbies.all_changes(before.derbies, (_, _, _) => is_organizer)
+      and species.all_changes(before.species, (_, _, _) => is_organizer)
     kept_set_up = tx.keeps_rule("only an organizer sets up a derby", set_up_by_organizer)
     proved require kept_set_up
   }

@@ -1,10 +1,11 @@
 // These tests break each rule in `State.rules` on purpose. The mutations never do, so nothing else
 // would notice if a rule were weakened or removed.
-import ./helpers { march, spring_derby }
+import ./helpers { kind, march, spring_derby }
 
 fn sample_state() -> State {
   var sample = State {}
   sample.derbies.insert("spring", Derby { details: spring_derby() })
+  sample.species.insert(("spring", "bass"), Species { details: kind("Bass", 12, 20) })
   sample
 }
 
@@ -28,4 +29,7 @@ test "only an organizer sets up a derby" {
   expect broken_rule("olga", db => db.derbies.put("fall", derby)) is none
   expect broken_rule("ann", db => db.derbies.put("fall", derby))
     == "only an organizer sets up a derby"
+  expect broken_rule("ann", db => db.species.put(("spring", "bass"), Species {
+    details: kind("Bass", 1, 2),
+  })) == "only an organizer sets up a derby"
 }

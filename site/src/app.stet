@@ -7,6 +7,7 @@ import ./derbies_screen
 import ./people_screen
 import ./reset_screens
 import ./setup_screens
+import ./species_screen
 import ./sign_in { SignInForm }
 
 const config = site.Config {}

@@ -16,8 +16,8 @@ view NewDerbyScreen() at "/new-derby" in Shell {
     edits={edit @draft}
     key={1}
     on.submit={
-      _ = await Server.setup.create(form)
-      router.push("/")
+      id = await Server.setup.create(form)
+      router.push("/derbies/{id}/species")
     }
   >
     <DerbyFields details={edit @draft}/>

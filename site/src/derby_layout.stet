@@ -1,0 +1,24 @@
+// The banner and the links that go around a derby's screens.
+import router
+import ../../src/derbies
+import ./derby_facts { DerbyFacts, PhaseBadge }
+import ./layout { Shell }
+
+pub view DerbyLayout(derby_id: Text, children: view()) at "/derbies/{derby_id}" in Shell {
+  live derby = await Server.derbies.one(derby_id)
+  live section = router.segments().get(2) else ""
+
+  <title>{@derby.details.name}</title>
+  <div class="banner water">
+    <div>
+      <div class="row"><h1>{@derby.details.name}</h1><PhaseBadge phase={@derby.phase}/></div>
+      <DerbyFacts details={@derby.details}/>
+    </div>
+  </div>
+  <nav class="sections" aria-label="This derby">
+    <a href="/derbies/{derby_id}/species" aria-current={if @section == "species" { "page" }}>
+      "Species"
+    </a>
+  </nav>
+  children()
+}

@@ -1,0 +1,58 @@
+// Organizers keep each derby's list of species.
+import calls { Edit, Seen }
+import unicode
+import server/backend { Staff, Tx }
+import ../share/lengths { Length, Ruler }
+import ./access
+import ./derbies { ListedSpecies }
+import ./rows { Species, SpeciesDetails }
+import ./state { State }
+
+export mutation add(
+  _: Staff,
+  edit db: State,
+  edit tx: Tx,
+  derby_id: Text,
+  details: SpeciesDetails,
+) {
+  save(edit db, derby_id, tx.new_id(), details)
+}
+
+export mutation update(
+  _: Staff,
+  edit db: State,
+  derby_id: Text,
+  id: Text,
+  change: Edit<SpeciesDetails>,
+) -> SpeciesDetails {
+  details = change.over(access.species(db, derby_id, id).details)
+  save(edit db, derby_id, id, details)
+  details
+}
+
+export mutation remove(_: Staff, edit db: State, derby_id: Text, seen: Seen<ListedSpecies>) {
+  id = seen.value.id
+  _ = access.open_derby(db, derby_id)
+  seen.check_unchanged(ListedSpecies { id, details: access.species(db, derby_id, id).details })
+  db.species.remove((derby_id, id))
+}
+
+fn save(edit db: State, derby_id: Str, id: Str, details: SpeciesDetails) {
+  ruler = access.open_derby(db, derby_id).details.ruler
+  check_on_ruler(ruler, details.sizes.minimum, "sizes.minimum")
+  check_on_ruler(ruler, details.sizes.trophy, "sizes.trophy")
+  name_key = unicode.name_key(details.name)
+  is_taken = derbies.species_of(db, derby_id)
+    .any(other => other.id != id and unicode.name_key(other.details.name) == name_key)
+  if is_taken {
+    fail calls.invalid("That species is already on the list.", field: "name")
+  }
+
+  db.species.put((derby_id, id), Species { details })
+}
+
+pub fn check_on_ruler(ruler: Ruler, length: Length, field: Str) {
+  if not ruler.has_mark_at(length) {
+    fail calls.invalid("This derby measures in steps of {ruler.step_text()}.", field: field)
+  }
+}

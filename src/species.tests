@@ -1,0 +1,68 @@
+import test_tabs { BrowserTab, css }
+import server/scenarios
+import ./account { joined, signed_in }
+import ./helpers { kind, start_derby, stocked_derby }
+import ./main { play }
+
+with scenarios
+
+fn add_by_form(tab: BrowserTab, name: Str, minimum: Str, trophy: Str) {
+  tab.type("Name", name)
+  tab.type("Minimum (in)", minimum)
+  tab.type("Trophy (in)", trophy)
+  tab.click("Add to the list")
+}
+
+test "an organizer lists a species, corrects it and removes it" with test_tabs {
+  play(() => {
+    admin = signed_in("admin")
+    tab = admin.open_tab("/derbies/{start_derby(admin)}/species")
+    expect tab.is_visible("No species yet")
+    tab.click("Add a species")
+    add_by_form(tab, "Walleye", "15", "28.5")
+    expect tab.texts(css(".species-card dd")) == ["15 in", "28.5 in"]
+
+    tab.click("Edit Walleye")
+    tab.type("Trophy (in)", "26")
+    tab.click("Save")
+    expect tab.texts(css(".species-card dd")) == ["15 in", "26 in"]
+
+    tab.click("Remove Walleye")
+    tab.click("Remove it")
+    expect tab.is_visible("No species yet")
+  })
+}
+
+test "each mistake in a species is explained" with test_tabs {
+  play(() => {
+    admin = signed_in("admin")
+    tab = admin.open_tab("/derbies/{stocked_derby(admin)}/species")
+    tab.click("Add a species")
+    add_by_form(tab, "Walleye", "15", "14")
+    expect tab.has_text(css("dialog"), "A trophy can't be shorter than the minimum.")
+    add_by_form(tab, "Walleye", "0", "14")
+    expect tab.is_visible("Enter a length above 0 and under 1,000.")
+    add_by_form(tab, "Walleye", "15", "28.1")
+    expect tab.is_visible("This derby measures in steps of 0.25 in.")
+    add_by_form(tab, " BASS", "15", "28")
+    expect tab.is_visible("That species is already on the list.")
+    expect tab.count(css(".species-card")) == 4
+  })
+}
+
+test "an angler reads the list, but can't change it" with test_tabs {
+  play(() => {
+    (ann, derby_id) = (joined("ann"), stocked_derby(signed_in("admin")))
+    tab = ann.open_tab("/derbies/{derby_id}/species")
+    expect tab.texts(css(".species-card h3")) == ["Bass", "Pike", "Perch", "Trout"]
+    expect not tab.is_visible("Add a species") and not tab.is_visible("Edit Bass")
+
+    bass = copy ann.send(Server.derbies.one(derby_id)).species[0]
+    easier = Edit.of(bass.details, kind("Bass", 1, 2))
+    expect ann.send(Server.species.add(derby_id, kind("Boot", 1, 2))) fails e
+      and e.kind is :forbidden
+    expect ann.send(Server.species.update(derby_id, bass.id, easier)) fails e
+      and e.kind is :forbidden
+    expect ann.send(Server.species.remove(derby_id, Seen.of(bass))) fails e and e.kind is :forbidden
+  })
+}
