@@ -50,6 +50,8 @@ fieldset[name=code] { display: contents }
 .banner .phase { background: #ffffff24; color: inherit }
 .banner .phase.success { background: #b9f3cf; color: #0b4226 }
 .banner .phase.warning { background: #ffe3a3; color: #573a00 }
+.lure { padding: .7rem 1.2rem; border: 0; background: #ffc545; color: #2b1d00; font-size: 1rem; font-weight: 700 }
+.lure:hover { background: #ffd472; color: #2b1d00 }
 .sections { display: flex; gap: .25rem; overflow-x: auto; box-shadow: inset 0 -1px var(--border) }
 .sections a { display: flex; gap: .4rem; align-items: center; padding: .6rem .9rem; border-bottom: 3px solid transparent; color: var(--muted-foreground); font-weight: 600; text-decoration: none; white-space: nowrap }
 .sections a:hover, .sections a[aria-current] { color: var(--foreground) }

@@ -26,3 +26,9 @@ pub fn species(db: State, derby_id: Str, id: Str) -> Species {
 }
 
 pub fn is_organizer(user: User) -> Bool { user.role >= Role.organizer.rank() }
+
+pub fn check_may_withdraw(user: User, angler_id: Str) {
+  if user.id != angler_id and not is_organizer(user) {
+    fail calls.forbidden("Only an organizer can remove someone else.")
+  }
+}

@@ -1,16 +1,30 @@
 // The derbies, as everyone sees them.
+import unicode
 import server/backend { Now, User }
 import ./access
+import ./account
 import ./rows { DerbyDetails, Phase, SpeciesDetails }
 import ./state { State }
 
-pub data DerbySummary { key id: Text, details: DerbyDetails, phase: Phase }
+pub data DerbySummary {
+  key id: Text,
+  details: DerbyDetails,
+  phase: Phase,
+  angler_count: Int,
+  is_entered: Bool,
+}
 
 // Gives the latest derby first.
-export query list(_user: User, db: State, now: Now) -> List<DerbySummary> {
+export query list(user: User, db: State, now: Now) -> List<DerbySummary> {
   var summaries = db.derbies.all().map(row => {
-    derby = row.value()
-    DerbySummary { id: row.key(), details: derby.details, phase: derby.phase(now) }
+    (id, derby) = (row.key(), row.value())
+    DerbySummary {
+      id,
+      details: derby.details,
+      phase: derby.phase(now),
+      angler_count: db.entries.count_under(id),
+      is_entered: db.entries.has((id, user.id)),
+    }
   })
 
   summaries.sort_by(summary => -summary.details.starts.ms())
@@ -19,11 +33,16 @@ export query list(_user: User, db: State, now: Now) -> List<DerbySummary> {
 
 pub data ListedSpecies { key id: Text, details: SpeciesDetails }
 
+pub data Angler { key id: Text, name: Text }
+
 pub data DerbyPage {
   id: Text,
   details: DerbyDetails,
   phase: Phase,
   species: List<ListedSpecies>,
+  anglers: List<Angler>,
+  my_id: Text,
+  is_entered: Bool,
   may_organize: Bool,
 }
 
@@ -34,6 +53,9 @@ export query one(user: User, db: State, now: Now, id: Text) -> DerbyPage {
     details: derby.details,
     phase: derby.phase(now),
     species: species_of(db, id),
+    anglers: anglers_of(db, id),
+    my_id: user.id,
+    is_entered: db.entries.has((id, user.id)),
     may_organize: access.is_organizer(user),
   }
 }
@@ -43,4 +65,12 @@ pub fn species_of(db: State, derby_id: Str) -> List<ListedSpecies> {
   db.species.all()
     .under(derby_id)
     .map(row => ListedSpecies { id: row.key().1, details: row.value().details })
+}
+
+pub fn angler(db: State, id: Str) -> Angler { Angler { id, name: account.name_of(db, id) } }
+
+// Gives them in the order of their names.
+pub fn anglers_of(db: State, derby_id: Str) -> List<Angler> {
+  entered = db.entries.all().under(derby_id).map(row => angler(db, row.key().1))
+  entered.sorted_by(it => unicode.name_key(it.name))
 }

@@ -3,9 +3,12 @@ import time
 import server/scenarios { TestClient }
 import ../share/lengths { Length }
 import ../share/scoring { Sizes }
+import ./account { joined }
 import ./rows { DerbyDetails, Shape, SpeciesDetails }
 import ./setup
 import ./species
+import ./entries
+import ./derbies
 
 // A time in March 2027, such as "01T09:00".
 pub fn march(day_and_time: Str) -> Moment {
@@ -42,4 +45,15 @@ pub fn stocked_derby(organizer: TestClient) -> Text {
 
   for listed in local_species { organizer.send(Server.species.add(derby_id, listed)) }
   derby_id
+}
+
+// Someone who has entered a derby.
+pub data Entrant { client: TestClient, id: Text, derby_id: Text }
+
+pub fn entrant(derby_id: Str, name: Str) -> Entrant { enter(joined(name), derby_id) }
+
+pub fn enter(take client: TestClient, derby_id: Str) -> Entrant {
+  client.send(Server.entries.enter(derby_id))
+  id = copy client.send(Server.derbies.one(derby_id)).my_id
+  Entrant { client, id, derby_id }
 }

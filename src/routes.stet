@@ -4,6 +4,7 @@ import server/http
 import ./account
 import ./account_mail
 import ./derbies
+import ./entries
 import ./people
 import ./reset
 import ./setup
@@ -21,6 +22,7 @@ pub fn config() -> http.Config {
 pub fn add(edit router: backend.Router) {
   account.add_routes(edit router)
   derbies.add_routes(edit router)
+  entries.add_routes(edit router)
   people.add_routes(edit router)
   reset.add_routes(edit router)
   setup.add_routes(edit router)

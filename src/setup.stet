@@ -1,6 +1,7 @@
 // What organizers do to set up a derby.
-import calls
+import calls { Edit, Seen }
 import server/backend { Staff, Tx }
+import ./access
 import ./rows { Derby, DerbyDetails }
 import ./state { State }
 
@@ -9,6 +10,30 @@ export mutation create(_: Staff, edit db: State, edit tx: Tx, details: DerbyDeta
   id = tx.new_id()
   db.derbies.insert(id, Derby { details })
   id
+}
+
+export mutation update(
+  _: Staff,
+  edit db: State,
+  id: Text,
+  change: Edit<DerbyDetails>,
+) -> DerbyDetails {
+  saved = access.open_derby(db, id)
+  details = change.over(saved.details)
+  check_times(details)
+  if details.ruler != saved.details.ruler and db.species.count_under(id) > 0 {
+    fail calls.invalid("The ruler can't change while species are listed.", field: "ruler")
+  }
+
+  db.derbies.put(id, Derby { ..saved, details })
+  details
+}
+
+export mutation delete(_: Staff, edit db: State, id: Text, seen: Seen<DerbyDetails>) {
+  seen.check_unchanged(access.open_derby(db, id).details)
+  _ = db.species.remove_range(:under(id))
+  _ = db.entries.remove_range(:under(id))
+  db.derbies.remove(id)
 }
 
 fn check_times(details: DerbyDetails) {

@@ -1,9 +1,10 @@
 import test_tabs { css }
 import server/scenarios
 import ./account { joined, signed_in }
-import ./helpers { march, start_derby }
+import ./helpers { entrant, march, spring_derby, start_derby, stocked_derby }
 import ./main { play }
 import ./derbies
+import ./entries
 
 with scenarios
 
@@ -35,8 +36,41 @@ test "an organizer creates a derby, once its times are in order" with test_tabs 
   })
 }
 
-test "an angler can't create a derby" {
+test "an organizer renames a derby, but can't swap the ruler under its species" with test_tabs {
   play(() => {
-    expect start_derby(joined("ann")) fails e and e.kind is :forbidden
+    admin = signed_in("admin")
+    tab = admin.open_tab("/derbies/{stocked_derby(admin)}/manage")
+    tab.type("Name", "Ice-Out Derby")
+    tab.type("Ruler", "millimeter")
+    tab.click("Save details")
+    expect tab.is_visible("The ruler can't change while species are listed.")
+    tab.type("Ruler", "quarter_inch")
+    tab.click("Save details")
+    expect tab.texts(css("h1")) == ["Ice-Out Derby"]
+  })
+}
+
+test "a deleted derby is gone, and another keeps its species and anglers" with test_tabs {
+  play(() => {
+    admin = signed_in("admin")
+    (doomed, kept) = (stocked_derby(admin), stocked_derby(admin))
+    (ann, _) = (entrant(doomed, "ann"), entrant(kept, "bo"))
+    tab = admin.open_tab("/derbies/{doomed}/manage")
+    tab.click("Delete derby")
+    tab.click("Delete it")
+    expect tab.address() == "/" and tab.texts(css(".angler-count")) == ["1 angler"]
+    expect admin.send(Server.derbies.one(kept)).species.size == 4
+    expect ann.client.send(Server.entries.enter(doomed)) fails e and e.kind is :not_found
+  })
+}
+
+test "an angler can't create, change or delete a derby" with test_tabs {
+  play(() => {
+    (ann, id, details) = (joined("ann"), start_derby(signed_in("admin")), spring_derby())
+    expect ann.open_tab("/derbies/{id}/manage").is_visible("Only organizers can manage a derby.")
+    expect start_derby(ann) fails e and e.kind is :forbidden
+    expect ann.send(Server.setup.update(id, Edit.of(details, details))) fails e
+      and e.kind is :forbidden
+    expect ann.send(Server.setup.delete(id, Seen.of(details))) fails e and e.kind is :forbidden
   })
 }

@@ -12,7 +12,8 @@ pub type State {
   pub derbies: store.Table<Text, Derby> = store.Table(),  // by id
 
   // The keys below begin with the derby's id.
-  pub species: store.Table<(Text, Text), Species> = store.Table(),
+  pub species: store.Table<(Text, Text), Species> = store.Table(),  // and its own
+  pub entries: store.Table<(Text, Text), Moment> = store.Table(),   // and the angler's
 }
 
 pub State is store.Tables
@@ -37,7 +38,7 @@ pub State is saved_state.Stored {
   // This runs after every change, whichever mutation, job or sign-up made it. If a rule is broken,
   // nothing is saved.
   fn rules(before: State, after: State, edit tx: saved_state.Tx) {
-    State { names, derbies, species } = after
+    State { names, derbies, species, entries } = after
     is_organizer = tx.role >= Role.organizer.rank()
 
     only_own_name = names.all_changes(before.names, (member_id, _, _) => member_id == tx.user_id)
@@ -47,5 +48,12 @@ pub State is saved_state.Stored {
       and species.all_changes(before.species, (_, _, _) => is_organizer)
     kept_set_up = tx.keeps_rule("only an organizer sets up a derby", set_up_by_organizer)
     proved require kept_set_up
+
+    enters_self = entries.all_changes(before.entries, (key, _, entry) => {
+      key.1 == tx.user_id or (entry is none and is_organizer)
+    })
+
+    kept_enters_self = tx.keeps_rule("nobody is entered by someone else", enters_self)
+    proved require kept_enters_self
   }
 }

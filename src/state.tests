@@ -6,6 +6,7 @@ fn sample_state() -> State {
   var sample = State {}
   sample.derbies.insert("spring", Derby { details: spring_derby() })
   sample.species.insert(("spring", "bass"), Species { details: kind("Bass", 12, 20) })
+  for id in ["ann", "bo", "cy", "olga"] { sample.entries.insert(("spring", id), march("01T06:00")) }
   sample
 }
 
@@ -32,4 +33,14 @@ test "only an organizer sets up a derby" {
   expect broken_rule("ann", db => db.species.put(("spring", "bass"), Species {
     details: kind("Bass", 1, 2),
   })) == "only an organizer sets up a derby"
+}
+
+test "nobody is entered by someone else" {
+  now = march("01T12:00")
+  expect broken_rule("di", db => db.entries.put(("spring", "di"), now)) is none
+  expect broken_rule(each("cy", "olga"), db => db.entries.remove(("spring", "cy"))) is none
+  expect broken_rule(each("ann", "olga"), db => db.entries.put(("spring", "di"), now))
+    == "nobody is entered by someone else"
+  expect broken_rule("ann", db => db.entries.remove(("spring", "cy")))
+    == "nobody is entered by someone else"
 }

@@ -38,5 +38,9 @@ view DerbyCard(summary: DerbySummary) {
     <PhaseBadge phase={summary.phase}/>
     <h2><a href="/derbies/{summary.id}/species">{summary.details.name}</a></h2>
     <DerbyFacts details={summary.details}/>
+    <p class="row">
+      <span class="angler-count">{summary.angler_count.with_noun("angler", "anglers")}</span>
+      if summary.is_entered { <span class="badge primary">"You're in"</span> }
+    </p>
   </li>
 }

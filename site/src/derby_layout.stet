@@ -1,6 +1,7 @@
 // The banner and the links that go around a derby's screens.
 import router
 import ../../src/derbies
+import ../../src/entries
 import ./derby_facts { DerbyFacts, PhaseBadge }
 import ./layout { Shell }
 
@@ -14,11 +15,21 @@ pub view DerbyLayout(derby_id: Text, children: view()) at "/derbies/{derby_id}" 
       <div class="row"><h1>{@derby.details.name}</h1><PhaseBadge phase={@derby.phase}/></div>
       <DerbyFacts details={@derby.details}/>
     </div>
+    if not @derby.is_entered and @derby.phase is not :final {
+      <button class="lure" on.click={await Server.entries.enter(derby_id)}>
+        "Enter this derby"
+      </button>
+    }
   </div>
   <nav class="sections" aria-label="This derby">
     <a href="/derbies/{derby_id}/species" aria-current={if @section == "species" { "page" }}>
       "Species"
     </a>
+    if @derby.may_organize {
+      <a href="/derbies/{derby_id}/manage" aria-current={if @section == "manage" { "page" }}>
+        "Manage"
+      </a>
+    }
   </nav>
   children()
 }

@@ -1,9 +1,16 @@
-// Where organizers create a derby.
+// Where organizers create a derby and manage it.
+import avatar { Avatar }
+import calls
 import editing { Draft }
 import router
+import widgets/dialog
+import widgets/toasts
 import ../../share/lengths { Ruler }
+import ../../src/derbies { DerbyPage }
+import ../../src/entries
 import ../../src/rows { DerbyDetails }
 import ../../src/setup
+import ./derby_layout { DerbyLayout }
 import ./layout { Field, Shell }
 
 view NewDerbyScreen() at "/new-derby" in Shell {
@@ -26,6 +33,83 @@ view NewDerbyScreen() at "/new-derby" in Shell {
       <button type="button" on.click={router.push("/")}>"Cancel"</button>
     </footer>
   </form>
+}
+
+view ManageScreen(derby_id: Text) at "/derbies/{derby_id}/manage" in DerbyLayout {
+  live derby = await Server.derbies.one(derby_id)
+
+  if not @derby.may_organize {
+    <p class="empty">"Only organizers can manage a derby."</p>
+  } else {
+    <div class="columns">
+      <DetailsEditor derby={@derby}/>
+      <Entrants derby={@derby}/>
+    </div>
+  }
+}
+
+view DetailsEditor(derby: DerbyPage) {
+  var draft = Draft.of(derby.details)
+  live decision = calls.deciding_on(derby.details)
+
+  <section class="wide">
+    <h2>"Details"</h2>
+    <form
+      edits={edit @draft}
+      key={derby.id}
+      on.submit={
+        await Server.setup.update(derby.id, form)
+        toasts.show("The details are saved.", kind: :success)
+      }
+    >
+      <DerbyFields details={edit @draft}/>
+      <footer>
+        <button>"Save details"</button>
+        <button
+          type="button"
+          class="ghost"
+          on.click={
+            if await dialog.confirm(
+              "Delete {derby.details.name}?",
+              accept: "Delete it",
+              is_destructive: true,
+            ) {
+              await Server.setup.delete(derby.id, @decision.seen)
+              router.push("/")
+            }
+          }
+        >
+          "Delete derby"
+        </button>
+      </footer>
+    </form>
+  </section>
+}
+
+view Entrants(derby: DerbyPage) {
+  <section>
+    <h2>"Anglers"</h2>
+    if derby.anglers.is_empty() {
+      <p class="muted">
+        "Nobody has entered. Send your anglers the derby's address, and they can join from there."
+      </p>
+    }
+    <ul class="list entrants">
+      for angler in derby.anglers {
+        <li>
+          <Avatar name={angler.name}/>
+          <div>{angler.name}</div>
+          <button
+            class="small ghost"
+            aria-label="Remove {angler.name}"
+            on.click={await Server.entries.withdraw(derby.id, angler.id)}
+          >
+            "Remove"
+          </button>
+        </li>
+      }
+    </ul>
+  </section>
 }
 
 view DerbyFields(edit details: Draft<DerbyDetails>) {

@@ -1,0 +1,15 @@
+// Entering a derby, and withdrawing from it.
+import server/backend { Now, User }
+import ./access
+import ./state { State }
+
+export mutation enter(user: User, edit db: State, now: Now, derby_id: Text) {
+  _ = access.open_derby(db, derby_id)
+  if not db.entries.has((derby_id, user.id)) { db.entries.insert((derby_id, user.id), now) }
+}
+
+export mutation withdraw(user: User, edit db: State, derby_id: Text, angler_id: Text) {
+  access.check_may_withdraw(user, angler_id)
+  _ = access.open_derby(db, derby_id)
+  db.entries.remove((derby_id, angler_id))
+}
