@@ -3,7 +3,7 @@
 import calls
 import server/backend { User }
 import ./roles { Role }
-import ./rows { Derby, Species }
+import ./rows { Catch, Derby, Species }
 import ./state { State }
 
 // Everyone who is signed in may see every derby.
@@ -30,5 +30,30 @@ pub fn is_organizer(user: User) -> Bool { user.role >= Role.organizer.rank() }
 pub fn check_may_withdraw(user: User, angler_id: Str) {
   if user.id != angler_id and not is_organizer(user) {
     fail calls.forbidden("Only an organizer can remove someone else.")
+  }
+}
+
+// Everyone who is signed in may see every catch.
+pub fn any_catch(db: State, derby_id: Str, id: Str) -> Catch {
+  db.catches.get((derby_id, id))
+    else fail calls.not_found("There's no such catch. It may have been deleted.")
+}
+
+pub type CatchAction = change
+
+// Returns the catch if `user` may do `action` to it.
+pub fn catch_for(db: State, user: User, derby_id: Str, id: Str, action: CatchAction) -> Catch {
+  _ = open_derby(db, derby_id)
+  saved = any_catch(db, derby_id, id)
+  if refusal(user, saved, action) is some(reason) { fail calls.forbidden(reason) }
+  saved
+}
+
+// Says why `user` may not do `action` to this catch, or gives none if they may. The queries ask
+// this too, so the page offers only what the server would allow.
+pub fn refusal(user: User, saved: Catch, action: CatchAction) -> Str? {
+  match action {
+    :change if saved.angler_id != user.id => "That isn't your fish."
+    else => none
   }
 }

@@ -2,10 +2,9 @@ import server/access_test { Customer }
 import server/scenarios { anonymous }
 import server/two_worlds
 import ./account { joined, signed_in }
-import ./helpers { stocked_derby }
+import ./helpers { enter, stocked_derby }
 import ./main { play }
 import ./people { invited }
-import ./entries
 
 // This fails if a user can see or change what's another's, or use what's only for staff. It finds
 // each export by itself, and the list has what every angler is meant to see.
@@ -15,7 +14,7 @@ test "each route keeps users apart" with scenarios {
     :shared("/_calls/account/join"),
     :shared("/_calls/reset/*"),
     :shared("/_calls/derbies/*"),
-    :shared_input("/_calls/entries/*", "derby_id"),  // Any angler may take part in any derby.
+    :shared_input("/*", "derby_id"),  // Any angler may take part in any derby.
   ])
 }
 
@@ -48,7 +47,8 @@ fn set_up_users(name: Str) -> Customer {
   ((clerk, _), (leaver, leaver_id)) =
     (invited("clerk-{name}", :organizer), invited("left-{name}", :organizer))
   derby_id = stocked_derby(admin)
-  user.send(Server.entries.enter(derby_id))
+  (angler, partner) = (enter(user, derby_id), enter(clerk, derby_id))
+  _ = angler.log(angler.report("Bass", 15, partner))
   Customer {
     people: [user],
     staff: [copy admin, copy clerk],  // They may see every user's data.

@@ -1,4 +1,5 @@
 // Entering a derby, and withdrawing from it.
+import calls
 import server/backend { Now, User }
 import ./access
 import ./state { State }
@@ -11,5 +12,9 @@ export mutation enter(user: User, edit db: State, now: Now, derby_id: Text) {
 export mutation withdraw(user: User, edit db: State, derby_id: Text, angler_id: Text) {
   access.check_may_withdraw(user, angler_id)
   _ = access.open_derby(db, derby_id)
+  if db.is_named_on_a_catch(derby_id, angler_id) {
+    fail calls.invalid("Nobody can leave while they're the angler or the partner on a catch.")
+  }
+
   db.entries.remove((derby_id, angler_id))
 }

@@ -1,14 +1,16 @@
 // What the scenes share. A scene starts on Monday 2027-03-01, just after 09:00 UTC.
+import calls { Edit }
 import time
 import server/scenarios { TestClient }
 import ../share/lengths { Length }
 import ../share/scoring { Sizes }
-import ./account { joined }
-import ./rows { DerbyDetails, Shape, SpeciesDetails }
+import ./account { joined, signed_in }
+import ./rows { DerbyDetails, Report, Shape, SpeciesDetails }
 import ./setup
 import ./species
 import ./entries
 import ./derbies
+import ./catches
 
 // A time in March 2027, such as "01T09:00".
 pub fn march(day_and_time: Str) -> Moment {
@@ -56,4 +58,27 @@ pub fn enter(take client: TestClient, derby_id: Str) -> Entrant {
   client.send(Server.entries.enter(derby_id))
   id = copy client.send(Server.derbies.one(derby_id)).my_id
   Entrant { client, id, derby_id }
+}
+
+// Returns the organizer, and two anglers who have entered a stocked derby.
+pub fn on_the_water() -> (TestClient, Entrant, Entrant) {
+  organizer = signed_in("admin")
+  derby_id = stocked_derby(organizer)
+  (organizer, entrant(derby_id, "ann"), entrant(derby_id, "bo"))
+}
+
+// A report of a fish that was caught at 08:30.
+pub fn Entrant.report(self, species_name: Str, length: Length, partner: Entrant?) -> Report {
+  listed = @client.send(Server.derbies.one(@derby_id)).species
+  found = listed.first_where(it => it.details.name == species_name) else panic("it isn't listed")
+  Report { species_id: found.id, length, caught_at: march("01T08:30"), partner_id: partner?.id }
+}
+
+// Returns the catch's id.
+pub fn Entrant.log(self, report: Report) -> Text {
+  @client.send(Server.catches.log(@derby_id, report))
+}
+
+pub fn Entrant.correct(self, id: Str, was: Report, now: Report) {
+  _ = @client.send(Server.catches.correct(@derby_id, id, Edit.of(was, now)))
 }

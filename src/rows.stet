@@ -1,5 +1,5 @@
 // The types that are saved. A form shows the message that follows each `where`.
-import ../share/lengths { Ruler }
+import ../share/lengths { Length, Ruler }
 import ../share/scoring { Sizes }
 
 pub type UserName = Text
@@ -20,6 +20,8 @@ pub data DerbyDetails {
   about: Remark = "",
 }
 
+pub fn DerbyDetails.is_on_at(self, time: Moment) -> Bool { @starts <= time <= @ends }
+
 pub data Derby { details: DerbyDetails, is_final: Bool = false }
 
 pub type Phase = upcoming | fishing | weigh_in | final
@@ -35,3 +37,12 @@ pub type Shape = bass | panfish | perch | pike | trout | catfish | carp
 
 pub data SpeciesDetails { name: Title, shape: Shape = :bass, sizes: Sizes }
 pub data Species { details: SpeciesDetails }
+
+// What an angler says of a fish, all of which their partner vouches for.
+pub data Report { species_id: Text, length: Length, caught_at: Moment, partner_id: Text? = none }
+
+// What the partner has said of the report.
+pub type Answer = waiting | vouched | disputed
+
+pub data Catch { angler_id: Text, report: Report, answer: Answer = :waiting }
+  where report.partner_id != angler_id

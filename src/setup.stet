@@ -25,12 +25,20 @@ export mutation update(
     fail calls.invalid("The ruler can't change while species are listed.", field: "ruler")
   }
 
+  if db.catches.all().under(id).values().any(it => not details.is_on_at(it.report.caught_at)) {
+    fail calls.invalid("Those hours would leave out a catch that's been logged.")
+  }
+
   db.derbies.put(id, Derby { ..saved, details })
   details
 }
 
 export mutation delete(_: Staff, edit db: State, id: Text, seen: Seen<DerbyDetails>) {
   seen.check_unchanged(access.open_derby(db, id).details)
+  if db.catches.count_under(id) > 0 {
+    fail calls.invalid("A derby that has catches can't be deleted.")
+  }
+
   _ = db.species.remove_range(:under(id))
   _ = db.entries.remove_range(:under(id))
   db.derbies.remove(id)

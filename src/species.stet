@@ -34,6 +34,10 @@ export mutation remove(_: Staff, edit db: State, derby_id: Text, seen: Seen<List
   id = seen.value.id
   _ = access.open_derby(db, derby_id)
   seen.check_unchanged(ListedSpecies { id, details: access.species(db, derby_id, id).details })
+  if db.catches.count_by(it => it.species, (derby_id, id)) > 0 {
+    fail calls.invalid("That species has catches, so it has to stay on the list.")
+  }
+
   db.species.remove((derby_id, id))
 }
 

@@ -4,19 +4,42 @@ import server/members
 import server/saved_state
 import server/store
 import ./roles { Role }
-import ./rows { Derby, Species, UserName }
+import ./rows { Catch, Derby, Species, UserName }
+import ./rules
 
 pub type State {
   // By user id. Show these to others, and not email addresses.
   pub names: store.Table<Text, UserName> = store.Table(),
   pub derbies: store.Table<Text, Derby> = store.Table(),  // by id
 
-  // The keys below begin with the derby's id.
-  pub species: store.Table<(Text, Text), Species> = store.Table(),  // and its own
-  pub entries: store.Table<(Text, Text), Moment> = store.Table(),   // and the angler's
+  // These are by the derby's id, and then the species', the angler's or the catch's.
+  pub species: store.Table<(Text, Text), Species> = store.Table(),
+  pub entries: store.Table<(Text, Text), Moment> = store.Table(),
+  pub catches: store.Table<(Text, Text), Catch, store.InMemory, CatchIndexes> = store.Table(),
 }
 
 pub State is store.Tables
+
+// Each key begins with the derby's id.
+pub data CatchIndexes {
+  angler: store.Index<(Text, Text)>,
+  partner: store.Index<(Text, Text)>,
+  species: store.Index<(Text, Text)>,
+}
+
+pub CatchIndexes is store.Indexes<(Text, Text), Catch> {
+  fn add_keys(edit self, key: (Text, Text), saved: Catch) {
+    @angler.add((key.0, saved.angler_id))
+    @species.add((key.0, saved.report.species_id))
+    if saved.report.partner_id is some(partner_id) { @partner.add((key.0, partner_id)) }
+  }
+}
+
+// Whether a catch in this derby has them as its angler or its partner.
+pub fn State.is_named_on_a_catch(self, derby_id: Str, angler_id: Str) -> Bool {
+  @catches.count_by(it => it.angler, (derby_id, angler_id)) > 0
+    or @catches.count_by(it => it.partner, (derby_id, angler_id)) > 0
+}
 
 pub const database = saved_state.Database<State>.new()
 
@@ -36,24 +59,36 @@ pub State is saved_state.Stored {
   staff_role = Role.organizer.rank()  // The lowest rank for an export that takes `Staff`.
 
   // This runs after every change, whichever mutation, job or sign-up made it. If a rule is broken,
-  // nothing is saved.
+  // nothing is saved. Each `proved require` shows that no mutation breaks that rule.
   fn rules(before: State, after: State, edit tx: saved_state.Tx) {
-    State { names, derbies, species, entries } = after
-    is_organizer = tx.role >= Role.organizer.rank()
+    // A new table won't compile until it's listed here, as a reminder to give it a rule.
+    State { names: _, derbies: _, species: _, entries: _, catches: _ } = after
+    by = rules.Actor { id: tx.user_id, is_organizer: tx.role >= Role.organizer.rank() }
 
-    only_own_name = names.all_changes(before.names, (member_id, _, _) => member_id == tx.user_id)
-    tx.guard_rule("only an organizer can set someone else's name", only_own_name or is_organizer)
+    tx.guard_rule(
+      "only an organizer can set someone else's name",
+      rules.own_names(before, after, by),
+    )
 
-    set_up_by_organizer = derbies.all_changes(before.derbies, (_, _, _) => is_organizer)
-      and species.all_changes(before.species, (_, _, _) => is_organizer)
-    kept_set_up = tx.keeps_rule("only an organizer sets up a derby", set_up_by_organizer)
+    kept_set_up = tx.keeps_rule(
+      "only an organizer sets up a derby",
+      rules.set_up_by_organizers(before, after, by),
+    )
     proved require kept_set_up
 
-    enters_self = entries.all_changes(before.entries, (key, _, entry) => {
-      key.1 == tx.user_id or (entry is none and is_organizer)
-    })
+    kept_entries =
+      tx.keeps_rule("nobody is entered by someone else", rules.own_entries(before, after, by))
+    proved require kept_entries
 
-    kept_enters_self = tx.keeps_rule("nobody is entered by someone else", enters_self)
-    proved require kept_enters_self
+    kept_catches = tx.keeps_rule(
+      "only its angler logs, changes or deletes a catch",
+      rules.own_catches(before, after, by),
+    )
+    proved require kept_catches
+
+    kept_reports = tx.keeps_rule("a catch fits its derby", rules.catches_fit(before, after))
+    proved require kept_reports
+
+    tx.guard_rule("a derby keeps what its catches rest on", rules.catches_still_fit(before, after))
   }
 }

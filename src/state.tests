@@ -2,11 +2,28 @@
 // would notice if a rule were weakened or removed.
 import ./helpers { kind, march, spring_derby }
 
+import ./rows { Answer, DerbyDetails, Report }
+
+const bass_key: (Text, Text) = ("spring", "1")
+
+// Ann's 15-inch bass, with Bo as her partner.
+fn anns_bass(answer: Answer = :waiting) -> Catch {
+  report = Report { species_id: "bass", length: 15, caught_at: march("01T08:30"), partner_id: "bo" }
+  Catch { angler_id: "ann", report, answer }
+}
+
+fn with_report(saved: Catch, change: fn(edit Report)) -> Catch {
+  var report = copy saved.report
+  change(edit report)
+  Catch { ..saved, report }
+}
+
 fn sample_state() -> State {
   var sample = State {}
   sample.derbies.insert("spring", Derby { details: spring_derby() })
   sample.species.insert(("spring", "bass"), Species { details: kind("Bass", 12, 20) })
   for id in ["ann", "bo", "cy", "olga"] { sample.entries.insert(("spring", id), march("01T06:00")) }
+  sample.catches.insert(bass_key, anns_bass())
   sample
 }
 
@@ -43,4 +60,40 @@ test "nobody is entered by someone else" {
     == "nobody is entered by someone else"
   expect broken_rule("ann", db => db.entries.remove(("spring", "cy")))
     == "nobody is entered by someone else"
+}
+
+test "only its angler logs, changes or deletes a catch" {
+  rule = "only its angler logs, changes or deletes a catch"
+  longer = with_report(anns_bass(), report => { report.length = 16 })
+  expect broken_rule("ann", db => db.catches.put(("spring", each("1", "2")), longer)) is none
+  expect broken_rule(each("bo", "olga"), db => db.catches.put(("spring", "2"), longer)) == rule
+  expect broken_rule("bo", db => db.catches.put(bass_key, longer)) == rule
+  expect broken_rule("olga", db => db.catches.remove(bass_key)) == rule
+  expect broken_rule("cy", db => db.catches.put(bass_key, Catch { ..anns_bass(), angler_id: "cy" }))
+    == rule
+}
+
+test "a catch fits its derby" {
+  misfits = [
+    with_report(anns_bass(), report => { report.species_id = "boot" }),
+    with_report(anns_bass(), report => { report.length = 15.1 }),
+    with_report(anns_bass(), report => { report.caught_at = march("01T05:59") }),
+    with_report(anns_bass(), report => { report.caught_at = march("01T18:01") }),
+    with_report(anns_bass(), report => { report.partner_id = "di" }),
+    Catch { ..anns_bass(), angler_id: "di" },
+  ]
+
+  for misfit in misfits {
+    expect broken_rule(misfit.angler_id, db => db.catches.put(("spring", "2"), misfit))
+      == "a catch fits its derby"
+  }
+}
+
+test "a derby keeps what its catches rest on" {
+  rule = "a derby keeps what its catches rest on"
+  shorter = Derby { details: DerbyDetails { ..spring_derby(), ends: march("01T08:00") } }
+  expect broken_rule("olga", db => db.derbies.put("spring", shorter)) == rule
+  expect broken_rule("olga", db => db.derbies.remove("spring")) == rule
+  expect broken_rule("olga", db => db.species.remove(("spring", "bass"))) == rule
+  expect broken_rule("olga", db => db.entries.remove(("spring", each("ann", "bo")))) == rule
 }

@@ -1,0 +1,77 @@
+// Anglers log their catches, and correct or delete them.
+import calls { Edit, Seen }
+import server/backend { Now, Tx, User }
+import ./access
+import ./rows { Catch, Report }
+import ./species
+import ./state { State }
+
+// The page fills in the time from the device's clock, which may be a little fast.
+const clock_slack = 5m
+
+export mutation log(
+  user: User,
+  edit db: State,
+  edit tx: Tx,
+  derby_id: Text,
+  report: Report,
+) -> Text {
+  check_report(db, user, tx.now, derby_id, report)
+  id = tx.new_id()
+  db.catches.insert((derby_id, id), Catch { angler_id: user.id, report })
+  id
+}
+
+export mutation correct(
+  user: User,
+  edit db: State,
+  now: Now,
+  derby_id: Text,
+  id: Text,
+  change: Edit<Report>,
+) -> Report {
+  saved = access.catch_for(db, user, derby_id, id, :change)
+  report = change.over(saved.report)
+  if report != saved.report {
+    check_report(db, user, now, derby_id, report)
+    db.catches.put((derby_id, id), Catch { ..saved, report, answer: :waiting })
+  }
+
+  report
+}
+
+export mutation delete(user: User, edit db: State, derby_id: Text, id: Text, seen: Seen<Report>) {
+  seen.check_unchanged(access.catch_for(db, user, derby_id, id, :change).report)
+  db.catches.remove((derby_id, id))
+}
+
+fn check_report(db: State, user: User, now: Moment, derby_id: Str, report: Report) {
+  details = access.open_derby(db, derby_id).details
+  if not db.entries.has((derby_id, user.id)) {
+    fail calls.forbidden("Enter the derby before you log a catch.")
+  }
+
+  if now < details.starts { fail calls.invalid("Fishing hasn't started yet.") }
+  _ = access.species(db, derby_id, report.species_id)
+  species.check_on_ruler(details.ruler, report.length, "length")
+
+  if not details.is_on_at(report.caught_at) {
+    fail calls.invalid("That's outside the derby's hours.", field: "caught_at")
+  }
+
+  if report.caught_at > now + clock_slack {
+    fail calls.invalid("That time hasn't come yet.", field: "caught_at")
+  }
+
+  if report.partner_id is some(partner_id) { check_partner(db, user, derby_id, partner_id) }
+}
+
+fn check_partner(db: State, user: User, derby_id: Str, partner_id: Str) {
+  if partner_id == user.id {
+    fail calls.invalid("You can't vouch for your own fish. Name someone else.", field: "partner_id")
+  }
+
+  if not db.entries.has((derby_id, partner_id)) {
+    fail calls.invalid("Your partner has to enter the derby first.", field: "partner_id")
+  }
+}

@@ -1,0 +1,96 @@
+import server/scenarios { wait }
+import ./account { joined }
+import ./helpers { enter, Entrant, march, on_the_water, spring_derby, stocked_derby }
+import ./main { play }
+import ./rows { DerbyDetails }
+import ./setup
+import ./derbies
+import ./entries
+
+with scenarios
+
+fn refusal(angler: Entrant, report: Report) -> Text {
+  _ = angler.log(report) catch e { return e.message }
+  "none"
+}
+
+test "each mistake in a catch is explained" {
+  play(() => {
+    (admin, ann, bo) = on_the_water()
+    bass = ann.report("Bass", 15, bo)
+    elsewhere = enter(joined("cy"), stocked_derby(admin))
+    expect refusal(ann, ann.report("Bass", 15.1, bo)) == "This derby measures in steps of 0.25 in."
+    expect refusal(ann, ann.report("Bass", 15, ann))
+      == "You can't vouch for your own fish. Name someone else."
+    expect refusal(ann, ann.report("Bass", 15, elsewhere))
+      == "Your partner has to enter the derby first."
+    expect refusal(ann, elsewhere.report("Bass", 15, bo))
+      == "That species is no longer on the list."
+    expect refusal(ann, Report { ..bass, caught_at: march("01T05:59") })
+      == "That's outside the derby's hours."
+    expect refusal(ann, Report { ..bass, caught_at: march("01T09:10") })
+      == "That time hasn't come yet."
+    expect refusal(Entrant { ..elsewhere, derby_id: ann.derby_id }, bass)
+      == "Enter the derby before you log a catch."
+    expect refusal(ann, Report { ..bass, caught_at: march(each("01T06:00", "01T09:04")) }) == "none"
+  })
+}
+
+test "a fish can be logged after fishing ends, if it was caught in time" {
+  play(() => {
+    (_, ann, bo) = on_the_water()
+    bass = ann.report("Bass", 15, bo)
+    wait(10h)
+    expect refusal(ann, Report { ..bass, caught_at: march("01T18:00") }) == "none"
+    expect refusal(ann, Report { ..bass, caught_at: march("01T18:01") })
+      == "That's outside the derby's hours."
+  })
+}
+
+test "nothing is logged before fishing starts, even with a fast clock" {
+  play(() => {
+    (admin, ann, bo) = on_the_water()
+    later = DerbyDetails { ..spring_derby(), starts: march("01T09:03") }
+    _ = admin.send(Server.setup.update(ann.derby_id, Edit.of(spring_derby(), later)))
+    expect refusal(ann, Report { ..ann.report("Bass", 15, bo), caught_at: later.starts })
+      == "Fishing hasn't started yet."
+  })
+}
+
+test "only its angler can correct or delete a catch, and a correction is checked too" {
+  play(() => {
+    (admin, ann, bo) = on_the_water()
+    (bass, longer) = (ann.report("Bass", 15, bo), ann.report("Bass", 16, bo))
+    id = ann.log(bass)
+    for other in [bo, enter(admin, ann.derby_id)] {
+      expect other.correct(id, bass, longer) fails e and e.message == "That isn't your fish."
+      expect other.client.send(Server.catches.delete(ann.derby_id, id, Seen.of(bass))) fails e
+        and e.kind is :forbidden
+    }
+
+    expect ann.correct(id, bass, ann.report("Bass", 15, ann)) fails e and e.kind is :invalid
+    ann.correct(id, bass, longer)
+    expect ann.client.send(Server.catches.delete(ann.derby_id, id, Seen.of(bass))) fails e
+      and e.code == "changed_elsewhere"
+    ann.client.send(Server.catches.delete(ann.derby_id, id, Seen.of(longer)))
+  })
+}
+
+test "a catch holds on to its species, its people, its hours and its derby" {
+  play(() => {
+    (admin, ann, bo) = on_the_water()
+    _ = ann.log(ann.report("Bass", 15, bo))
+    (derby_id, details) = (copy ann.derby_id, spring_derby())
+    bass = Seen.of(admin.send(Server.derbies.one(derby_id)).species[0])
+    shorter = Edit.of(details, DerbyDetails { ..details, ends: march("01T08:00") })
+    expect admin.send(Server.species.remove(derby_id, bass)) fails e
+      and e.message.contains("has catches")
+    expect admin.send(
+      Server.entries.withdraw(derby_id, if each(true, false) { ann.id } else { bo.id })
+    ) fails e and e.message.contains("Nobody can leave")
+    expect admin.send(Server.setup.update(derby_id, shorter)) fails e
+      and e.message.contains("would leave out a catch")
+    expect admin.send(Server.setup.delete(derby_id, Seen.of(details))) fails e
+      and e.message.contains("has catches")
+  })
+}

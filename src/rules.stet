@@ -1,0 +1,61 @@
+// The rules that every change to the saved data has to keep. `State.rules` names and enforces them.
+// Mutations make their own checks first, so that they can say what's wrong.
+import ./rows { Catch }
+import ./state { State }
+
+// Who is making the change.
+pub data Actor { id: Text, is_organizer: Bool }
+
+pub fn own_names(before: State, after: State, by: Actor) -> Bool {
+  after.names.all_changes(before.names, (id, _, _) => id == by.id or by.is_organizer)
+}
+
+pub fn set_up_by_organizers(before: State, after: State, by: Actor) -> Bool {
+  after.derbies.all_changes(before.derbies, (_, _, _) => by.is_organizer)
+    and after.species.all_changes(before.species, (_, _, _) => by.is_organizer)
+}
+
+pub fn own_entries(before: State, after: State, by: Actor) -> Bool {
+  after.entries.all_changes(before.entries, (key, _, entry) => {
+    key.1 == by.id or (entry is none and by.is_organizer)
+  })
+}
+
+pub fn own_catches(before: State, after: State, by: Actor) -> Bool {
+  after.catches.all_changes(before.catches, (_, was, now) => match (was, now) {
+    (some(a), some(b)) =>
+      a.angler_id == b.angler_id and (a.report == b.report or a.angler_id == by.id)
+    (some(only), none) | (none, some(only)) => only.angler_id == by.id
+    (none, none) => true
+  })
+}
+
+pub fn catches_fit(before: State, after: State) -> Bool {
+  after.catches.all_changes(before.catches, (key, was, now) => {
+    saved = now else return true
+    was?.report == saved.report or fits(after, key.0, saved)
+  })
+}
+
+fn fits(db: State, derby_id: Str, saved: Catch) -> Bool {
+  derby = db.derbies.get(derby_id) else return false
+  report = saved.report
+  derby.details.starts <= report.caught_at <= derby.details.ends
+    and derby.details.ruler.has_mark_at(report.length)
+    and db.species.has((derby_id, report.species_id))
+    and db.entries.has((derby_id, saved.angler_id))
+    and db.entries.has((derby_id, report.partner_id else saved.angler_id))
+}
+
+// The other half of `catches_fit`, for when it's the derby that changes and not the catch.
+pub fn catches_still_fit(before: State, after: State) -> Bool {
+  after.derbies.all_changes(before.derbies, (id, _, _) => {
+    after.catches.all().under(id).values().all(saved => fits(after, id, saved))
+  })
+    and after.species.all_changes(before.species, (key, _, now) => {
+      now is not none or after.catches.count_by(it => it.species, key) == 0
+    })
+    and after.entries.all_changes(before.entries, (key, _, now) => {
+      now is not none or not after.is_named_on_a_catch(key.0, key.1)
+    })
+}
