@@ -39,7 +39,7 @@ pub fn any_catch(db: State, derby_id: Str, id: Str) -> Catch {
     else fail calls.not_found("There's no such catch. It may have been deleted.")
 }
 
-pub type CatchAction = change
+pub type CatchAction = change | answer
 
 // Returns the catch if `user` may do `action` to it.
 pub fn catch_for(db: State, user: User, derby_id: Str, id: Str, action: CatchAction) -> Catch {
@@ -52,8 +52,15 @@ pub fn catch_for(db: State, user: User, derby_id: Str, id: Str, action: CatchAct
 // Says why `user` may not do `action` to this catch, or gives none if they may. The queries ask
 // this too, so the page offers only what the server would allow.
 pub fn refusal(user: User, saved: Catch, action: CatchAction) -> Str? {
+  claim if action is :answer {
+    (result is none) == (saved.report.partner_id == user.id and saved.angler_id != user.id)
+  }
+
   match action {
     :change if saved.angler_id != user.id => "That isn't your fish."
+    :answer if saved.angler_id == user.id => "You can't vouch for your own fish."
+    :answer if saved.report.partner_id != user.id =>
+      "Only the partner who's named on a catch can answer for it."
     else => none
   }
 }

@@ -14,6 +14,7 @@ test "each route keeps users apart" with scenarios {
     :shared("/_calls/account/join"),
     :shared("/_calls/reset/*"),
     :shared("/_calls/derbies/*"),
+    :shared("/_calls/logbook/*"),
     :shared_input("/*", "derby_id"),  // Any angler may take part in any derby.
   ])
 }
@@ -48,7 +49,8 @@ fn set_up_users(name: Str) -> Customer {
     (invited("clerk-{name}", :organizer), invited("left-{name}", :organizer))
   derby_id = stocked_derby(admin)
   (angler, partner) = (enter(user, derby_id), enter(clerk, derby_id))
-  _ = angler.log(angler.report("Bass", 15, partner))
+  _ = angler.land("Bass", 15, partner)
+  _ = partner.land("Pike", 30, angler)
   Customer {
     people: [user],
     staff: [copy admin, copy clerk],  // They may see every user's data.

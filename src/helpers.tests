@@ -1,16 +1,18 @@
 // What the scenes share. A scene starts on Monday 2027-03-01, just after 09:00 UTC.
-import calls { Edit }
+import calls { Edit, Seen }
 import time
 import server/scenarios { TestClient }
 import ../share/lengths { Length }
 import ../share/scoring { Sizes }
 import ./account { joined, signed_in }
-import ./rows { DerbyDetails, Report, Shape, SpeciesDetails }
+import ./logbook { ListedCatch }
+import ./rows { Answer, DerbyDetails, Report, Shape, SpeciesDetails }
 import ./setup
 import ./species
 import ./entries
 import ./derbies
 import ./catches
+import ./vouching
 
 // A time in March 2027, such as "01T09:00".
 pub fn march(day_and_time: Str) -> Moment {
@@ -81,4 +83,20 @@ pub fn Entrant.log(self, report: Report) -> Text {
 
 pub fn Entrant.correct(self, id: Str, was: Report, now: Report) {
   _ = @client.send(Server.catches.correct(@derby_id, id, Edit.of(was, now)))
+}
+
+pub fn Entrant.answer(self, id: Str, seen: Report, answer: Answer) {
+  @client.send(Server.vouching.answer(@derby_id, id, Seen.of(seen), answer))
+}
+
+// Logs a fish, has the partner vouch for it, and returns its id.
+pub fn Entrant.land(self, species_name: Str, length: Length, partner: Entrant) -> Text {
+  report = @report(species_name, length, partner)
+  id = @log(report)
+  partner.answer(id, report, :vouched)
+  id
+}
+
+pub fn Entrant.sees(self, id: Str) -> ListedCatch {
+  copy @client.send(Server.logbook.one(@derby_id, id)).listed
 }

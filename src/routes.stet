@@ -6,11 +6,13 @@ import ./account_mail
 import ./catches
 import ./derbies
 import ./entries
+import ./logbook
 import ./people
 import ./reset
 import ./setup
 import ./species
 import ./state { database }
+import ./vouching
 
 // To keep one user from filling the server, add `calls_per_tenant` (`stet doc OVERLOAD`).
 pub fn config() -> http.Config {
@@ -25,10 +27,12 @@ pub fn add(edit router: backend.Router) {
   catches.add_routes(edit router)
   derbies.add_routes(edit router)
   entries.add_routes(edit router)
+  logbook.add_routes(edit router)
   people.add_routes(edit router)
   reset.add_routes(edit router)
   setup.add_routes(edit router)
   species.add_routes(edit router)
+  vouching.add_routes(edit router)
   backend.add_sign_out(edit router, database)
   router.background(() => account_mail.send_codes(database))
   router.background(() => account_mail.send_links(database))

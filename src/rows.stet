@@ -45,4 +45,4 @@ pub data Report { species_id: Text, length: Length, caught_at: Moment, partner_i
 pub type Answer = waiting | vouched | disputed
 
 pub data Catch { angler_id: Text, report: Report, answer: Answer = :waiting }
-  where report.partner_id != angler_id
+  where report.partner_id != angler_id, answer is :waiting or report.partner_id is not none

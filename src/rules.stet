@@ -30,6 +30,16 @@ pub fn own_catches(before: State, after: State, by: Actor) -> Bool {
   })
 }
 
+// An answer is only ever given by the partner, to a report that was already saved. So a report
+// that's new or has changed can't have one.
+pub fn answers_come_from_partners(before: State, after: State, by: Actor) -> Bool {
+  after.catches.all_changes(before.catches, (_, was, now) => {
+    saved = now else return true
+    if was?.report != saved.report { return saved.answer is :waiting }
+    was?.answer == saved.answer or (saved.report.partner_id == by.id and saved.angler_id != by.id)
+  })
+}
+
 pub fn catches_fit(before: State, after: State) -> Bool {
   after.catches.all_changes(before.catches, (key, was, now) => {
     saved = now else return true

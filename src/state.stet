@@ -86,6 +86,12 @@ pub State is saved_state.Stored {
     )
     proved require kept_catches
 
+    kept_answers = tx.keeps_rule(
+      "only the partner vouches, and a change cancels it",
+      rules.answers_come_from_partners(before, after, by),
+    )
+    proved require kept_answers
+
     kept_reports = tx.keeps_rule("a catch fits its derby", rules.catches_fit(before, after))
     proved require kept_reports
 

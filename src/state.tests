@@ -97,3 +97,16 @@ test "a derby keeps what its catches rest on" {
   expect broken_rule("olga", db => db.species.remove(("spring", "bass"))) == rule
   expect broken_rule("olga", db => db.entries.remove(("spring", each("ann", "bo")))) == rule
 }
+
+test "only the partner vouches, and a change cancels it" {
+  rule = "only the partner vouches, and a change cancels it"
+  vouched = anns_bass(answer: :vouched)
+  expect broken_rule("bo", db => db.catches.put(bass_key, vouched)) is none
+  expect broken_rule(each("ann", "cy", "olga"), db => db.catches.put(bass_key, vouched)) == rule
+  expect broken_rule("ann", db => db.catches.put(("spring", "2"), vouched)) == rule
+
+  var before = sample_state()
+  before.catches.put(bass_key, vouched)
+  stretched = with_report(vouched, report => { report.length = 19 })
+  expect broken_rule("ann", db => db.catches.put(bass_key, stretched), before: before) == rule
+}

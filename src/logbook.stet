@@ -1,0 +1,56 @@
+// The catches, as they're shown.
+import server/backend { User }
+import ../share/bag { Fish, Points }
+import ../share/scoring
+import ./access
+import ./bags { Logged, Status }
+import ./derbies { Angler }
+import ./rows { Report, SpeciesDetails }
+import ./state { State }
+
+// `points` is none for an undersized fish. `would_add` is what it would add to its angler's total,
+// if all that it lacks is a partner's word.
+pub data ListedCatch {
+  key id: Text,
+  angler: Angler,
+  partner: Angler?,
+  species: SpeciesDetails,
+  report: Report,
+  status: Status,
+  points: Points?,
+  would_add: Points?,
+}
+
+pub fn listed(db: State, entry: Logged, bag: [Fish]) -> ListedCatch {
+  (report, status, points) = (entry.saved.report, entry.status(bag), entry.points())
+  is_unvouched = status is :waiting | :needs_partner | :disputed
+  ListedCatch {
+    id: entry.id,
+    angler: derbies.angler(db, entry.saved.angler_id),
+    partner: report.partner_id.map(id => derbies.angler(db, id)),
+    species: entry.species,
+    report,
+    status,
+    points,
+    would_add: if is_unvouched {
+      points.map(it => scoring.gain(bag, report.species_id, it))
+    } else {
+      none
+    },
+  }
+}
+
+pub data CatchPage { listed: ListedCatch, may_change: Bool, may_answer: Bool }
+
+export query one(user: User, db: State, derby_id: Text, id: Text) -> CatchPage {
+  is_open = not access.derby(db, derby_id).is_final
+  saved = access.any_catch(db, derby_id, id)
+  entry = bags.logged(db, derby_id, id, saved)
+  CatchPage {
+    listed: listed(db, entry, bags.bag_from(bags.log_of(db, derby_id, saved.angler_id))),
+    may_change: is_open and access.refusal(user, saved, :change) is none,
+    may_answer: is_open
+      and access.refusal(user, saved, :answer) is none
+      and entry.points() is not none,
+  }
+}
