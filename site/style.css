@@ -85,3 +85,24 @@ fieldset[name=code] { display: contents }
 .species-card dd { margin: 0; font-weight: 600 }
 .steps { display: grid; gap: .5rem; max-width: 44rem }
 .prose { white-space: pre-line; overflow-wrap: anywhere }
+
+/* A fish on a measuring board */
+.board { display: grid; grid-template-rows: 1fr auto; width: 100%; aspect-ratio: 9 / 5; border-left: 4px solid #c99a3c; border-radius: 3px }
+.on-board { align-self: end; padding-bottom: 2px; transition: width .3s }
+.tape { position: relative; height: 1.5rem; background: repeating-linear-gradient(to right, transparent 0 calc(4% - 1px), #7a5a1880 0 4%) 0 0 / 100% 28% no-repeat, #f6d88a; color: #4a3508; font-size: .7rem; font-weight: 600; line-height: 1.85rem; white-space: nowrap }
+.tape > span { position: absolute; inset-block: 0; padding-inline: .25rem; overflow: hidden }
+.too-short { background: #b4472f30; border-right: 1px solid #b4472f; text-align: right }
+.trophy-mark { border-left: 2px solid #7a5a18 }
+.trophy-mark::before { content: "★" }
+
+/* One catch, and its form */
+.catch { display: grid; gap: 1.5rem 2.5rem; align-items: center; grid-template-columns: repeat(auto-fit, minmax(min(20rem, 100%), 1fr)) }
+.catch h2 { font-size: 1.6rem }
+.catch .tape { height: 2rem; font-size: .85rem; line-height: 2.5rem }
+.particulars { display: grid; gap: .75rem 1.5rem; grid-template-columns: 1fr 1fr }
+.particulars dt { color: var(--muted-foreground); font-size: .8rem; font-weight: 400 }
+.particulars dd { margin: 0; font-weight: 600; overflow-wrap: anywhere }
+.catch-form { width: 100%; max-width: 46rem; margin-inline: auto }
+.length-field { height: 4rem; font-size: 2rem; font-weight: 700 }
+.preview { display: grid; gap: .35rem; max-width: 17rem; font-weight: 600 }
+.preview:empty { display: none }

@@ -54,3 +54,8 @@ export query one(user: User, db: State, derby_id: Text, id: Text) -> CatchPage {
       and entry.points() is not none,
   }
 }
+
+// Anglers tend to share a boat all day, so the form starts with this partner.
+export query last_partner(user: User, db: State, derby_id: Text) -> Text? {
+  bags.log_of(db, derby_id, user.id).filter_map(entry => copy entry.saved.report.partner_id).last()
+}

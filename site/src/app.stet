@@ -3,6 +3,8 @@ import calls { CallError }
 import site
 import ./layout { Porch }
 import ./account_screen
+import ./catch_form
+import ./catch_screen
 import ./derbies_screen
 import ./people_screen
 import ./reset_screens

@@ -1,4 +1,5 @@
 // The banner and the links that go around a derby's screens.
+import icons { Icon }
 import router
 import ../../src/derbies
 import ../../src/entries
@@ -19,6 +20,11 @@ pub view DerbyLayout(derby_id: Text, children: view()) at "/derbies/{derby_id}" 
       <button class="lure" on.click={await Server.entries.enter(derby_id)}>
         "Enter this derby"
       </button>
+    }
+    if @derby.is_entered and @derby.phase is :fishing | :weigh_in and @section != "log" {
+      <a class="button lure" href="/derbies/{derby_id}/log">
+        <Icon name={icons.plus}/>"Log a catch"
+      </a>
     }
   </div>
   <nav class="sections" aria-label="This derby">

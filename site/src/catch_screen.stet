@@ -1,0 +1,79 @@
+// One catch, with why it does or doesn't count, and whatever the viewer may do about it.
+import calls
+import locale
+import router
+import widgets/dialog
+import ../../share/scoring { points_text }
+import ../../src/catches
+import ../../src/derbies
+import ../../src/logbook { ListedCatch }
+import ./board { Board }
+import ./catch_parts { AnswerButtons, describe, StatusBadge }
+import ./derby_layout { DerbyLayout }
+
+view CatchScreen(derby_id: Text, id: Text) at "/derbies/{derby_id}/catches/{id}" in DerbyLayout {
+  live derby = await Server.derbies.one(derby_id)
+  live shown = await Server.logbook.one(derby_id, id)
+  live listed = @shown.listed
+  live ruler = @derby.details.ruler
+
+  <article class="card catch">
+    <Board species={@listed.species} length={@listed.report.length}/>
+    <div class="stack">
+      <div class="row">
+        <h2>{describe(@listed, @ruler)}</h2><StatusBadge status={@listed.status}/>
+      </div>
+      <p class="verdict">{verdict(@listed)}</p>
+      <dl class="particulars">
+        <div><dt>"Angler"</dt><dd>{@listed.angler.name}</dd></div>
+        <div><dt>"Boat partner"</dt><dd>{@listed.partner?.name else "Not named"}</dd></div>
+        <div><dt>"Caught"</dt><dd>{locale.date_time(@listed.report.caught_at)}</dd></div>
+        if @listed.points is some(points) {
+          <div><dt>"Points"</dt><dd>{points_text(points)}</dd></div>
+        }
+      </dl>
+      <div class="row">
+        if @shown.may_answer {
+          <AnswerButtons derby_id={derby_id} listed={@listed} ruler={@ruler}/>
+        }
+        if @shown.may_change { <OwnerButtons derby_id={derby_id} listed={@listed}/> }
+      </div>
+    </div>
+  </article>
+}
+
+fn verdict(listed: ListedCatch) -> Text {
+  partner = listed.partner?.name else "a partner"
+  prospect: Text = match listed.would_add {
+    some(0) | none => "It wouldn't raise the total."
+    some(points) => "It would add {points_text(points)} to the total."
+  }
+
+  match listed.status {
+    :in_bag => "{partner} vouched for it, and it's in the bag."
+    :spare => "{partner} vouched for it, but the bag has no room for it."
+    :waiting => "It counts once {partner} vouches for it. {prospect}"
+    :needs_partner => "It needs a boat partner to vouch for it. {prospect}"
+    :disputed => "{partner} disputes the measurement. Correcting it asks them again."
+    :undersized => "It's under the minimum length, so it doesn't count."
+  }
+}
+
+view OwnerButtons(derby_id: Str, listed: ListedCatch) {
+  live decision = calls.deciding_on(listed.report)
+
+  <a class="button" href="/derbies/{derby_id}/catches/{listed.id}/correct">
+    if listed.status is :needs_partner { "Name a partner" } else { "Correct" }
+  </a>
+  <button
+    class="ghost"
+    on.click={
+      if await dialog.confirm("Delete this catch?", accept: "Delete it", is_destructive: true) {
+        await Server.catches.delete(derby_id, listed.id, @decision.seen)
+        router.replace("/derbies/{derby_id}")
+      }
+    }
+  >
+    "Delete"
+  </button>
+}

@@ -1,0 +1,103 @@
+import test_tabs { BrowserTab, css }
+import server/scenarios { becomes_true, wait }
+import ./helpers { march, on_the_water }
+import ./main { play }
+import ../share/lengths
+
+with scenarios
+
+fn fill_in(tab: BrowserTab, species_name: Str, length: Str) {
+  tab.click(species_name)
+  tab.type("Length (in)", length)
+}
+
+test "an angler logs a fish, and their partner vouches for it" with test_tabs {
+  play(() => {
+    (_, ann, bo) = on_the_water()
+    tab = ann.client.open_tab("/derbies/{ann.derby_id}/species")
+    tab.click("Log a catch")
+    fill_in(tab, "Pike", "23.75")
+    expect tab.is_visible("Under the minimum, so it won't count")
+    fill_in(tab, "Pike", "33")
+    expect tab.has_text(css("output"), "Scores 82.50")
+    tab.type("Boat partner", "bo")
+    tab.click("Log it")
+    expect tab.texts(css(".catch h2")) == ["33 in Pike"]
+    expect tab.texts(css(".particulars dd")) == ["ann", "bo", "Mar 1, 2027, 9:00 AM", "82.50"]
+    expect tab.is_visible("It counts once bo vouches for it. It would add 82.50 to the total.")
+    expect not tab.is_visible("Vouch for ann's 33 in Pike")
+
+    bos_tab = bo.client.open_tab(tab.address())
+    expect not bos_tab.is_visible("Correct") and not bos_tab.is_visible("Delete")
+    bos_tab.click("Vouch for ann's 33 in Pike")
+    expect becomes_true(5s, () => tab.is_visible("bo vouched for it, and it's in the bag."))
+  })
+}
+
+test "the board draws a fish to scale" with test_tabs {
+  play(() => {
+    (_, ann, bo) = on_the_water()
+
+    // A bass's board is 25 inches long, and a longer fish gets a longer one.
+    for (length, percents) in [(lengths.Length.units(1_500), [60, 48, 80]), (40, [100, 30, 50])] {
+      tab = ann.client.open_tab("/derbies/{ann.derby_id}/catches/{ann.land("Bass", length, bo)}")
+      for i, part in [".on-board", ".too-short", ".trophy-mark"] {
+        expect (tab.attribute(css(part), "style") else "").contains(" {percents[i]}%")
+      }
+    }
+  })
+}
+
+test "the form starts with the last partner, and a catch is logged once on a bad line"
+    with test_tabs {
+  play(() => {
+    (_, ann, bo) = on_the_water()
+    _ = ann.land("Bass", 15, bo)
+    tab = ann.client.open_tab("/derbies/{ann.derby_id}/log")
+    expect tab.value("Boat partner") == "bo"
+    fill_in(tab, "Bass", "18")
+    tab.set_network(each(:lost_request(1), :lost_reply(1), :repeat(5s)))
+    tab.click("Log it")
+    wait(45s)
+    expect tab.is_visible("18 in Bass")
+    expect ann.sees(ann.land("Bass", 12, bo)).status is :in_bag
+  })
+}
+
+test "correcting a length warns the angler, and cancels the vouching" with test_tabs {
+  play(() => {
+    (_, ann, bo) = on_the_water()
+    id = ann.land("Bass", 15, bo)
+    tab = ann.client.open_tab("/derbies/{ann.derby_id}/catches/{id}")
+    tab.click("Correct")
+    expect tab.has_text(css(".alert"), "Any change cancels the vouching.")
+    tab.type("Length (in)", "15.3")
+    tab.click("Save")
+    expect tab.is_visible("This derby measures in steps of 0.25 in.")
+    tab.type("Length (in)", "15.5")
+    tab.click("Save")
+    expect tab.is_visible("It counts once bo vouches for it. It would add 77.50 to the total.")
+    expect ann.sees(id).report.caught_at == march("01T08:30")
+
+    tab.click("Delete")
+    tab.click("Delete it")
+    expect ann.sees(id) fails e and e.kind is :not_found
+  })
+}
+
+test "a partner whose screen has changed under them has to look again" with test_tabs {
+  play(() => {
+    (_, ann, bo) = on_the_water()
+    bass = ann.report("Bass", 15, bo)
+    id = ann.log(bass)
+    tab = bo.client.open_tab("/derbies/{ann.derby_id}/catches/{id}")
+    tab.hide()
+    ann.correct(id, bass, ann.report("Bass", 19, bo))
+    tab.show()
+    wait(2s)
+    tab.click("Vouch for ann's 19 in Bass")
+    expect tab.has_text(css("body"), "changed since") and ann.sees(id).status is :waiting
+    tab.click("Dispute ann's 19 in Bass")
+    expect tab.is_visible("bo disputes the measurement. Correcting it asks them again.")
+  })
+}
