@@ -106,3 +106,24 @@ fieldset[name=code] { display: contents }
 .length-field { height: 4rem; font-size: 2rem; font-weight: 700 }
 .preview { display: grid; gap: .35rem; max-width: 17rem; font-weight: 600 }
 .preview:empty { display: none }
+
+/* Standings */
+.standings tr:has(.mine) { --row-background: color-mix(in oklab, var(--primary) 9%, var(--card)) }
+.angler-cell { display: flex; gap: .75rem; align-items: center; white-space: normal }
+.angler-cell > div { display: grid; overflow-wrap: anywhere }
+.angler-cell .name { font-size: 1.05rem; font-weight: 600 }
+.angler-cell small { font-weight: 400 }
+.place { display: grid; flex: none; place-items: center; width: 2rem; height: 2rem; border-radius: 50%; font: 700 1.05rem var(--font-heading) }
+.place-1 { background: #ffc545; color: #2b1d00 }
+.place-2 { background: #cfd8dd; color: #1d2a30 }
+.place-3 { background: #e5ad80; color: #3a1d05 }
+.total { font: 700 1.35rem var(--font-heading); font-variant-numeric: lining-nums tabular-nums }
+.bag-strip { display: grid; gap: .4rem; width: 100%; margin: 0; padding: .25rem 0; list-style: none; grid-template-columns: repeat(5, minmax(0, 6.5rem)) }
+.bag-strip li { display: grid; justify-items: center; min-height: 2.5rem; margin: 0; font-size: .85rem; line-height: 1.2 }
+.bag-strip .fish { max-width: 3.75rem }
+.bag-strip small { max-width: 100%; overflow: hidden; color: var(--muted-foreground); font-size: .72rem; text-overflow: ellipsis; white-space: nowrap }
+.open { border: 1px dashed var(--border); border-radius: var(--radius) }
+.record { display: grid; gap: .15rem; align-content: start; height: 100%; color: inherit; text-decoration: none; overflow-wrap: anywhere }
+.record:hover { border-color: var(--primary) }
+.record .fish { max-width: 8rem; margin-bottom: .5rem }
+.tiles > li { margin: 0 }

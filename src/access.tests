@@ -15,6 +15,7 @@ test "each route keeps users apart" with scenarios {
     :shared("/_calls/reset/*"),
     :shared("/_calls/derbies/*"),
     :shared("/_calls/logbook/*"),
+    :shared("/_calls/standings/*"),
     :shared_input("/*", "derby_id"),  // Any angler may take part in any derby.
   ])
 }

@@ -25,7 +25,7 @@ pub fn log_of(db: State, derby_id: Str, angler_id: Str) -> List<Logged> {
 pub fn Logged.points(self) -> Points? { score(@species.sizes, @saved.report.length) }
 
 // Gives none if it doesn't count.
-fn Logged.as_fish(self) -> Fish? {
+pub fn Logged.as_fish(self) -> Fish? {
   claim (result is not none) == counts(self)
   claim if result is some(fish) {
     fish.id == @id

@@ -97,6 +97,21 @@ pub fn Entrant.land(self, species_name: Str, length: Length, partner: Entrant) -
   id
 }
 
+// Ann's bag is 95 + 90 + 80 + 75 + 60, since her bass of 85 is a third one, and her trout of 48 is
+// a sixth fish. Bo's is 110 + 56, with a pike that's still waiting and one that's undersized.
+pub fn busy_morning() -> (TestClient, Entrant, Entrant) {
+  (organizer, ann, bo) = on_the_water()
+  anns_fish: [(Str, Length)] = [
+    ("Bass", 17), ("Trout", 12), ("Bass", 19), ("Perch", 10), ("Pike", 30), ("Bass", 18),
+    ("Trout", 15),
+  ]
+
+  for (name, length) in anns_fish { _ = ann.land(name, length, bo) }
+  _ = (bo.land("Bass", 22, ann), bo.land("Perch", 7, ann))
+  _ = (bo.log(bo.report("Pike", 38, ann)), bo.log(bo.report("Pike", 23, ann)))
+  (organizer, ann, bo)
+}
+
 pub fn Entrant.sees(self, id: Str) -> ListedCatch {
   copy @client.send(Server.logbook.one(@derby_id, id)).listed
 }

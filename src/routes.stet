@@ -11,6 +11,7 @@ import ./people
 import ./reset
 import ./setup
 import ./species
+import ./standings
 import ./state { database }
 import ./vouching
 
@@ -32,6 +33,7 @@ pub fn add(edit router: backend.Router) {
   reset.add_routes(edit router)
   setup.add_routes(edit router)
   species.add_routes(edit router)
+  standings.add_routes(edit router)
   vouching.add_routes(edit router)
   backend.add_sign_out(edit router, database)
   router.background(() => account_mail.send_codes(database))

@@ -10,6 +10,7 @@ import ./people_screen
 import ./reset_screens
 import ./setup_screens
 import ./species_screen
+import ./standings_screen
 import ./sign_in { SignInForm }
 
 const config = site.Config {}

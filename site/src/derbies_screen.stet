@@ -36,7 +36,7 @@ view DerbiesScreen() at "/" in Shell {
 view DerbyCard(summary: DerbySummary) {
   <li class="card derby-card">
     <PhaseBadge phase={summary.phase}/>
-    <h2><a href="/derbies/{summary.id}/species">{summary.details.name}</a></h2>
+    <h2><a href="/derbies/{summary.id}">{summary.details.name}</a></h2>
     <DerbyFacts details={summary.details}/>
     <p class="row">
       <span class="angler-count">{summary.angler_count.with_noun("angler", "anglers")}</span>

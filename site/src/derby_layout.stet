@@ -28,6 +28,9 @@ pub view DerbyLayout(derby_id: Text, children: view()) at "/derbies/{derby_id}" 
     }
   </div>
   <nav class="sections" aria-label="This derby">
+    <a href="/derbies/{derby_id}" aria-current={if @section == "" { "page" }}>
+      "Standings"
+    </a>
     <a href="/derbies/{derby_id}/species" aria-current={if @section == "species" { "page" }}>
       "Species"
     </a>

@@ -1,0 +1,97 @@
+// A derby's first screen, with the standings and the biggest fish.
+import avatar { Avatar }
+import fields
+import extra/data_table
+import ../../share/bag { bag_limit }
+import ../../share/lengths { Ruler }
+import ../../share/scoring { points_text }
+import ../../src/derbies { DerbyPage }
+import ../../src/standings { KeptFish, Record, Standing }
+import ./derby_layout { DerbyLayout }
+import ./fish_art { FishArt }
+
+data Row { id: Text, name: Text, total: Size }
+Row is fields.Fields
+
+view StandingsScreen(derby_id: Text) at "/derbies/{derby_id}" in DerbyLayout {
+  live derby = await Server.derbies.one(derby_id)
+  live everyone = await Server.standings.all(derby_id)
+  live records = await Server.standings.records(derby_id)
+
+  if @everyone.is_empty() {
+    <div class="empty">
+      <h2>"Nobody has entered yet"</h2>
+      <p>"The standings fill in as anglers enter and their fish are vouched for."</p>
+    </div>
+  } else {
+    <StandingsTable derby={@derby} everyone={@everyone}/>
+  }
+  if not @records.is_empty() {
+    <h2>"Biggest of each kind"</h2>
+    <ul class="tiles">
+      for record in @records { <RecordCard derby={@derby} record={record}/> }
+    </ul>
+  }
+}
+
+view StandingsTable(derby: DerbyPage, everyone: List<Standing>) {
+  live by_id = Map.of(everyone, it => (it.angler.id, it))
+  live rows = everyone.map(it => Row { id: it.angler.id, name: it.angler.name, total: it.total })
+  live columns = [
+    data_table.column("name", "Angler", sortable: false),
+    data_table.column("bag", "Best five", cell_class: "bag-cell", has_data: false),
+    data_table.column("total", "Total", sortable: false, cell_class: "card-top", searchable: false),
+  ]
+  live table = data_table.table(@rows, row => copy row.id, @columns)
+
+  if everyone.size > 10 { <data_table.Search table={@table} label="Find an angler"/> }
+  <data_table.Table table={@table} label="Standings" class="standings">
+    view cell(row, field) {
+      standing = @by_id.get(row.id) else return
+      match field {
+        "name" => <AnglerCell derby={derby} standing={standing}/>
+        "bag" => <BagStrip bag={standing.bag} ruler={derby.details.ruler}/>
+        else => <span class="total">{points_text(row.total)}</span>
+      }
+    }
+  </data_table.Table>
+  if @table.page_count > 1 { <data_table.Footer table={@table}/> }
+}
+
+view AnglerCell(derby: DerbyPage, standing: Standing) {
+  <div class="angler-cell" class.mine={standing.angler.id == derby.my_id}>
+    <span class="place place-{standing.place else 0}">
+      if standing.place is some(place) { "{place}" } else { "–" }
+    </span>
+    <Avatar name={standing.angler.name} class="wide-only"/>
+    <div>
+      <span class="name">{standing.angler.name}</span>
+      if standing.waiting > 0 and derby.phase is not :final {
+        <small class="muted">"{standing.waiting} waiting for a vouch"</small>
+      }
+    </div>
+  </div>
+}
+
+view BagStrip(bag: List<KeptFish>, ruler: Ruler) {
+  <ol class="bag-strip">
+    for fish in bag {
+      <li class="kept">
+        <FishArt shape={fish.species.shape}/>
+        <b>{ruler.format(fish.length)}</b>
+        <small>{fish.species.name}</small>
+      </li>
+    }
+    for slot in bag.size..bag_limit { <li class="open" aria-hidden="true"></li> }
+  </ol>
+}
+
+view RecordCard(derby: DerbyPage, record: Record) {
+  <li>
+    <a class="card record" href="/derbies/{derby.id}/catches/{record.id}">
+      <FishArt shape={record.species.shape}/>
+      <b>"{derby.details.ruler.format(record.length)} {record.species.name}"</b>
+      <small class="muted">{record.angler.name}</small>
+    </a>
+  </li>
+}
