@@ -21,7 +21,8 @@ pub fn score(sizes: Sizes, length: Length) -> Points? {
 
 // The first mark on the ruler at which a fish scores more than `points`, or none if the ruler isn't
 // long enough.
-pub fn shortest_above(sizes: Sizes, ruler: Ruler, points: Size) -> Length? {
+pub fn shortest_above(sizes: Sizes, ruler: Ruler, points: Int) -> Length? {
+  require points >= 0
   claim if result is some(shortest) { ruler.has_mark_at(shortest) }
   claim every length: Length {
     if ruler.has_mark_at(length) {
@@ -42,7 +43,7 @@ pub fn shortest_to_gain(
   species_id: Str,
   sizes: Sizes,
   ruler: Ruler,
-  margin: Points,
+  margin: Size,
 ) -> Length? {
   shortest_above(sizes, ruler, points_to_beat(bag, species_id) + margin)
 }
@@ -63,7 +64,7 @@ pub proof fn targets_are_exact(
   length: Length,
   sizes: Sizes,
   ruler: Ruler,
-  margin: Points,
+  margin: Size,
 ) {
   require counted.size < Size.max_items(), ruler.has_mark_at(length)
   require score(sizes, length) == new.points
@@ -82,7 +83,7 @@ pub proof fn targets_are_never_undersized(
   species_id: Str,
   sizes: Sizes,
   ruler: Ruler,
-  margin: Points,
+  margin: Size,
 ) {
   claim if shortest_to_gain(bag, species_id, sizes, ruler, margin) is some(shortest) {
     shortest >= sizes.minimum and ruler.has_mark_at(shortest)

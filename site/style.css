@@ -127,3 +127,22 @@ fieldset[name=code] { display: contents }
 .record:hover { border-color: var(--primary) }
 .record .fish { max-width: 8rem; margin-bottom: .5rem }
 .tiles > li { margin: 0 }
+
+/* An angler's bag */
+.bag-header h2 { font-size: 1.6rem }
+.figures { display: flex; flex-wrap: wrap; gap: .5rem 2rem }
+.figures dt { color: var(--muted-foreground); font-size: .8rem; font-weight: 400 }
+.figures dd { margin: 0; font: 700 1.75rem/1.1 var(--font-heading); font-variant-numeric: lining-nums }
+.bag { display: grid; gap: .75rem; padding: 0; list-style: none; grid-template-columns: repeat(auto-fit, minmax(9.5rem, 1fr)) }
+.bag > li { margin: 0 }
+.bag .card { display: grid; gap: .15rem; align-content: start; height: 100%; padding: .85rem; color: inherit; text-decoration: none; overflow-wrap: anywhere }
+.bag .card:hover { border-color: var(--primary) }
+.bag .board { margin-bottom: .5rem }
+.bag .points { color: var(--primary-text); font-weight: 700 }
+.bag .open { display: grid; place-items: center; min-height: 4rem; color: var(--muted-foreground) }
+.target { display: flex; flex-direction: column; gap: .4rem; padding: 1rem; font-size: .9rem; overflow-wrap: anywhere }
+.target .shortest { color: var(--primary-text); font: 700 2rem/1 var(--font-heading); font-variant-numeric: lining-nums }
+.wanted .fish { opacity: .5 }
+.target .to-pass { margin-top: auto; padding-top: .5rem; border-top: 1px solid var(--border) }
+.catches > li > .fish { width: 3.5rem }
+.catches a { color: inherit; font-weight: 600 }

@@ -5,6 +5,7 @@ import ./account { joined, signed_in }
 import ./helpers { enter, stocked_derby }
 import ./main { play }
 import ./people { invited }
+import ./entries
 
 // This fails if a user can see or change what's another's, or use what's only for staff. It finds
 // each export by itself, and the list has what every angler is meant to see.
@@ -16,6 +17,7 @@ test "each route keeps users apart" with scenarios {
     :shared("/_calls/derbies/*"),
     :shared("/_calls/logbook/*"),
     :shared("/_calls/standings/*"),
+    :shared("/_calls/anglers/one"),
     :shared_input("/*", "derby_id"),  // Any angler may take part in any derby.
   ])
 }
@@ -49,11 +51,13 @@ fn set_up_users(name: Str) -> Customer {
   ((clerk, _), (leaver, leaver_id)) =
     (invited("clerk-{name}", :organizer), invited("left-{name}", :organizer))
   derby_id = stocked_derby(admin)
-  (angler, partner) = (enter(user, derby_id), enter(clerk, derby_id))
+  (angler, partner) = (enter(user, derby_id), enter(joined("mate-{name}"), derby_id))
   _ = angler.land("Bass", 15, partner)
   _ = partner.land("Pike", 30, angler)
+  visited = enter(user, stocked_derby(admin))
+  user.send(Server.entries.withdraw(visited.derby_id, visited.id))
   Customer {
-    people: [user],
+    people: [user, partner.client],
     staff: [copy admin, copy clerk],  // They may see every user's data.
     staff_only: ["/_calls/people/*", "/_calls/setup/*", "/_calls/species/*"],
     refused: [(signed_out, "/_calls/account/my_name"), (clerk, only_for_admins)],

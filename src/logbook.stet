@@ -40,6 +40,11 @@ pub fn listed(db: State, entry: Logged, bag: [Fish]) -> ListedCatch {
   }
 }
 
+// Of two that were caught in the same minute, the one that was logged later comes first.
+pub fn newest_first(as_logged: [ListedCatch]) -> List<ListedCatch> {
+  as_logged.sorted_by(it => it.report.caught_at).reversed()
+}
+
 pub data CatchPage { listed: ListedCatch, may_change: Bool, may_answer: Bool }
 
 export query one(user: User, db: State, derby_id: Text, id: Text) -> CatchPage {

@@ -3,6 +3,7 @@ import calls { CallError }
 import site
 import ./layout { Porch }
 import ./account_screen
+import ./bag_screen
 import ./catch_form
 import ./catch_screen
 import ./derbies_screen

@@ -3,7 +3,9 @@ import editing { Draft }
 import router
 import text_search
 import widgets/combobox { Option }
+import ../../share/bag { Fish, Points }
 import ../../share/scoring { points_text }
+import ../../src/anglers
 import ../../src/catches
 import ../../src/derbies { DerbyPage }
 import ../../src/logbook
@@ -16,6 +18,7 @@ import ./layout { Field }
 view LogScreen(derby_id: Text) at "/derbies/{derby_id}/log" in DerbyLayout {
   live derby = await Server.derbies.one(derby_id)
   live usual_partner = await Server.logbook.last_partner(derby_id)
+  live best = await Server.anglers.my_bag(derby_id)
   var opened = start_of_minute(Clock.now())
   var draft = Draft<Report>.blank().preset((edit new) => {
     if @derby.phase is :fishing { new.caught_at.set(@opened) }
@@ -32,7 +35,7 @@ view LogScreen(derby_id: Text) at "/derbies/{derby_id}/log" in DerbyLayout {
     }
   >
     <h2>"What did you catch?"</h2>
-    <ReportFields draft={edit @draft} derby={@derby}/>
+    <ReportFields draft={edit @draft} derby={@derby} best={@best}/>
     <footer>
       <button class="primary">"Log it"</button>
       <button type="button" on.click={router.push("/derbies/{derby_id}")}>"Cancel"</button>
@@ -76,7 +79,8 @@ view CorrectScreen(
   </form>
 }
 
-view ReportFields(edit draft: Draft<Report>, derby: DerbyPage) {
+// With the angler's `best` bag, it also says what the fish would add to that.
+view ReportFields(edit draft: Draft<Report>, derby: DerbyPage, best: List<Fish>? = none) {
   live ruler = derby.details.ruler
 
   <fieldset class="fish-picker">
@@ -104,7 +108,7 @@ view ReportFields(edit draft: Draft<Report>, derby: DerbyPage) {
       value={edit @draft.length}
       required
     />
-    <Preview draft={@draft} derby={derby}/>
+    <Preview draft={@draft} derby={derby} best={best}/>
   </div>
   <div class="pair">
     <PartnerField partner_id={edit @draft.partner_id} derby={derby}/>
@@ -112,7 +116,7 @@ view ReportFields(edit draft: Draft<Report>, derby: DerbyPage) {
   </div>
 }
 
-view Preview(draft: Draft<Report>, derby: DerbyPage) {
+view Preview(draft: Draft<Report>, derby: DerbyPage, best: List<Fish>?) {
   live chosen = derby.species.first_where(it => it.id == draft.species_id.text())
 
   <div class="preview">
@@ -121,13 +125,18 @@ view Preview(draft: Draft<Report>, derby: DerbyPage) {
       if draft.length.value() is some(length) {
         <output>
           match scoring.score(listed.details.sizes, length) {
-            some(points) => "Scores {points_text(points)}"
+            some(points) => "Scores {points_text(points)}{effect(best, listed.id, points)}"
             none => "Under the minimum, so it won't count"
           }
         </output>
       }
     }
   </div>
+}
+
+fn effect(best: List<Fish>?, species_id: Str, points: Points) -> Text {
+  gain = scoring.gain(best else return "", species_id, points)
+  if gain == 0 { ", but won't raise your total" } else { ", and would add {points_text(gain)}" }
 }
 
 view PartnerField(edit partner_id: Draft<Text?>, derby: DerbyPage) {

@@ -1,10 +1,14 @@
 // What's shown of a catch on several screens.
 import calls
+import locale
 import ../../share/lengths { Ruler }
+import ../../share/scoring { points_text }
 import ../../src/bags { Status }
+import ../../src/derbies { DerbyPage }
 import ../../src/logbook { ListedCatch }
 import ../../src/rows { Answer }
 import ../../src/vouching
+import ./fish_art { FishArt }
 
 pub table status_label(status: Status) -> Str {
   :in_bag        => "In the bag"
@@ -29,6 +33,23 @@ pub view StatusBadge(status: Status) {
 // Such as "18.5 in Walleye".
 pub fn describe(listed: ListedCatch, ruler: Ruler) -> Text {
   "{ruler.format(listed.report.length)} {listed.species.name}"
+}
+
+pub view CatchRow(derby: DerbyPage, listed: ListedCatch) {
+  <li>
+    <FishArt shape={listed.species.shape}/>
+    <div>
+      <a href="/derbies/{derby.id}/catches/{listed.id}">{describe(listed, derby.details.ruler)}</a>
+      <small>
+        {locale.date_time(listed.report.caught_at)}
+        if listed.partner is some(partner) { ", with {partner.name}" }
+      </small>
+    </div>
+    if listed.would_add is some(points) and points > 0 and derby.phase is not :final {
+      <span class="muted would-add wide-only">"Would add {points_text(points)}"</span>
+    }
+    <StatusBadge status={listed.status}/>
+  </li>
 }
 
 // The partner's buttons, which leave out the answer that they've already given.

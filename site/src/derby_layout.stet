@@ -28,17 +28,20 @@ pub view DerbyLayout(derby_id: Text, children: view()) at "/derbies/{derby_id}" 
     }
   </div>
   <nav class="sections" aria-label="This derby">
-    <a href="/derbies/{derby_id}" aria-current={if @section == "" { "page" }}>
-      "Standings"
-    </a>
-    <a href="/derbies/{derby_id}/species" aria-current={if @section == "species" { "page" }}>
-      "Species"
-    </a>
+    <SectionLink to="/derbies/{derby_id}">"Standings"</SectionLink>
+    if @derby.is_entered {
+      <SectionLink to="/derbies/{derby_id}/anglers/{@derby.my_id}">"My bag"</SectionLink>
+    }
+    <SectionLink to="/derbies/{derby_id}/species">"Species"</SectionLink>
     if @derby.may_organize {
-      <a href="/derbies/{derby_id}/manage" aria-current={if @section == "manage" { "page" }}>
-        "Manage"
-      </a>
+      <SectionLink to="/derbies/{derby_id}/manage">"Manage"</SectionLink>
     }
   </nav>
   children()
+}
+
+view SectionLink(to: Href, children: view()) {
+  <a href={to} aria-current={if "/{router.segments().join("/")}" == "{to}" { "page" }}>
+    children()
+  </a>
 }

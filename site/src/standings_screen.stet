@@ -65,7 +65,9 @@ view AnglerCell(derby: DerbyPage, standing: Standing) {
     </span>
     <Avatar name={standing.angler.name} class="wide-only"/>
     <div>
-      <span class="name">{standing.angler.name}</span>
+      <a class="name row-link" href="/derbies/{derby.id}/anglers/{standing.angler.id}">
+        {standing.angler.name}
+      </a>
       if standing.waiting > 0 and derby.phase is not :final {
         <small class="muted">"{standing.waiting} waiting for a vouch"</small>
       }

@@ -1,0 +1,124 @@
+// An angler's bag, what would raise it, and all their catches.
+import router
+import widgets/dialog
+import ../../share/bag { bag_limit }
+import ../../share/scoring { points_text }
+import ../../src/anglers { AnglerPage, Target }
+import ../../src/derbies { DerbyPage }
+import ../../src/entries
+import ../../src/standings { KeptFish }
+import ./board { Board }
+import ./catch_parts { CatchRow }
+import ./derby_layout { DerbyLayout }
+
+view BagScreen(
+  derby_id: Text,
+  angler_id: Text,
+) at "/derbies/{derby_id}/anglers/{angler_id}" in DerbyLayout {
+  live derby = await Server.derbies.one(derby_id)
+  live shown = await Server.anglers.one(derby_id, angler_id)
+  live is_mine = angler_id == @derby.my_id
+  live whose: Text = if @is_mine { "Your" } else { "{@shown.standing.angler.name}'s" }
+
+  <header class="bag-header"><h2>"{@whose} bag"</h2><Figures shown={@shown}/></header>
+  <ol class="bag">
+    for fish in @shown.standing.bag { <KeptCard derby={@derby} fish={fish}/> }
+    for slot in @shown.standing.bag.size..bag_limit { <li class="open">"Open"</li> }
+  </ol>
+  if @derby.phase is not :final and not @shown.targets.is_empty() {
+    <hgroup>
+      <h2>"What would raise it"</h2>
+      <p>"The shortest fish of each kind that would add to the total, once it's vouched for."</p>
+    </hgroup>
+    <ul class="tiles">
+      for target in @shown.targets {
+        <TargetCard derby={@derby} shown={@shown} target={target}/>
+      }
+    </ul>
+  }
+  <h2>"{@whose} catches"</h2>
+  if @shown.catches.is_empty() {
+    <div class="empty">
+      <p>"Nothing has been logged."</p>
+      if @is_mine and @derby.phase is not :final { <WithdrawButton derby={@derby}/> }
+    </div>
+  }
+  <ul class="list catches">
+    for listed in @shown.catches { <CatchRow derby={@derby} listed={listed}/> }
+  </ul>
+}
+
+view Figures(shown: AnglerPage) {
+  <dl class="figures">
+    <div><dt>"Total"</dt><dd>{points_text(shown.standing.total)}</dd></div>
+    if shown.standing.place is some(place) {
+      <div><dt>"Place"</dt><dd>{ordinal(place)}</dd></div>
+    }
+    if shown.rival is some(rival) {
+      <div><dt>"Behind {rival.angler.name}"</dt><dd>{points_text(rival.lead)}</dd></div>
+    }
+  </dl>
+}
+
+fn ordinal(place: Int) -> Text { "{place}{ordinal_suffix(place % 100, place % 10)}" }
+
+table ordinal_suffix(last_two_digits: Int, last_digit: Int) -> Str {
+  11..=13 | _ => "th"
+  _       | 1 => "st"
+  _       | 2 => "nd"
+  _       | 3 => "rd"
+  _       | _ => "th"
+}
+
+expect [1, 2, 3, 4, 11, 13, 21, 112].map(ordinal).join(" ")
+  == "1st 2nd 3rd 4th 11th 13th 21st 112th"
+
+view KeptCard(derby: DerbyPage, fish: KeptFish) {
+  <li>
+    <a class="card" href="/derbies/{derby.id}/catches/{fish.id}">
+      <Board species={fish.species} length={fish.length}/>
+      <b>"{derby.details.ruler.format(fish.length)} {fish.species.name}"</b>
+      <span class="points">{points_text(fish.points)}</span>
+    </a>
+  </li>
+}
+
+view TargetCard(derby: DerbyPage, shown: AnglerPage, target: Target) {
+  live ruler = derby.details.ruler
+  live culled = shown.standing.bag.first_where(fish => fish.id == target.culled_id)
+
+  <li class="card target">
+    <h3>{target.species.name}</h3>
+    if target.shortest is some(shortest) {
+      <p class="shortest">{@ruler.format(shortest)}</p>
+      <Board species={target.species} length={shortest} class="wanted"/>
+      <p class="effect">
+        <b>"+{points_text(target.adds)}"</b>
+        if @culled is some(fish) {
+          ", in place of the {@ruler.format(fish.length)} {fish.species.name}"
+        } else {
+          ", in an open spot"
+        }
+      </p>
+    } else {
+      <p class="muted">"No fish on this ruler could raise the total."</p>
+    }
+    if shown.rival is some(rival) and target.to_pass_rival is some(length) {
+      <p class="to-pass"><b>{@ruler.format(length)}</b>" passes {rival.angler.name}"</p>
+    }
+  </li>
+}
+
+view WithdrawButton(derby: DerbyPage) {
+  <button
+    class="link"
+    on.click={
+      if await dialog.confirm("Withdraw from {derby.details.name}?", accept: "Withdraw") {
+        await Server.entries.withdraw(derby.id, derby.my_id)
+        router.push("/")
+      }
+    }
+  >
+    "Withdraw from this derby"
+  </button>
+}
