@@ -20,6 +20,12 @@ pub fn Ruler.has_mark_at(self, length: Length) -> Bool { length.units % @step ==
 // Such as "18.5 in".
 pub fn Ruler.format(self, length: Length) -> Text { "{number_text(length)} {@unit}" }
 
+// Such as "7-inch Perch", since "7 in Perch" is hard to read.
+pub fn Ruler.describe(self, length: Length, species_name: Str) -> Text {
+  unit = if @unit == "in" { "-inch" } else { " {@unit}" }
+  "{number_text(length)}{unit} {species_name}"
+}
+
 pub fn Ruler.step_text(self) -> Text { @format(Length.units(@step)) }
 
 // Leaves out the zeros at the end.
@@ -30,3 +36,5 @@ pub fn number_text(length: Length) -> Text {
 }
 
 expect [Length.units(2000), 18.5, 7.25, 0.05].map(number_text) == ["20", "18.5", "7.25", "0.05"]
+expect Ruler.all.map(ruler => ruler.step_text()) == ["0.25 in", "0.1 in", "0.5 cm", "0.1 cm"]
+expect Ruler.millimeter.describe(47.3, "Pike") == "47.3 cm Pike"

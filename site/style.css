@@ -27,6 +27,8 @@
 fieldset[name=code] { display: contents }
 
 /* Parts that several screens have */
+h2 { font-family: var(--font-heading); font-size: 1.35rem; letter-spacing: 0 }
+main.flow > :is(h2, hgroup):not(:first-child) { margin-top: 2rem }
 .water { background: var(--deep-water); color: #f0fafb }
 .form-card { max-width: 42rem }
 .pair { display: grid; gap: 1rem; grid-template-columns: repeat(auto-fit, minmax(min(12rem, 100%), 1fr)) }
@@ -37,7 +39,6 @@ fieldset[name=code] { display: contents }
 /* The list of derbies */
 .derby-cards { display: grid; gap: 1rem; padding: 0; list-style: none; grid-template-columns: repeat(auto-fill, minmax(min(22rem, 100%), 1fr)) }
 .derby-card { position: relative; display: grid; gap: .5rem; align-content: start; justify-items: start; margin: 0 }
-.derby-card h2 { font-size: 1.4rem }
 .derby-card .facts { color: var(--muted-foreground) }
 .derby-card h2 a { color: inherit; text-decoration: none }
 .derby-card h2 a::after { content: ""; position: absolute; inset: 0 }
@@ -87,7 +88,7 @@ fieldset[name=code] { display: contents }
 .prose { white-space: pre-line; overflow-wrap: anywhere }
 
 /* A fish on a measuring board */
-.board { display: grid; grid-template-rows: 1fr auto; width: 100%; aspect-ratio: 9 / 5; border-left: 4px solid #c99a3c; border-radius: 3px }
+.board { display: grid; grid-template-rows: 1fr auto; width: 100%; aspect-ratio: 11 / 5; border-left: 4px solid #c99a3c; border-radius: 3px }
 .on-board { align-self: end; padding-bottom: 2px; transition: width .3s }
 .tape { position: relative; height: 1.5rem; background: repeating-linear-gradient(to right, transparent 0 calc(4% - 1px), #7a5a1880 0 4%) 0 0 / 100% 28% no-repeat, #f6d88a; color: #4a3508; font-size: .7rem; font-weight: 600; line-height: 1.85rem; white-space: nowrap }
 .tape > span { position: absolute; inset-block: 0; padding-inline: .25rem; overflow: hidden }
@@ -103,6 +104,7 @@ fieldset[name=code] { display: contents }
 .particulars dt { color: var(--muted-foreground); font-size: .8rem; font-weight: 400 }
 .particulars dd { margin: 0; font-weight: 600; overflow-wrap: anywhere }
 .catch-form { width: 100%; max-width: 46rem; margin-inline: auto }
+.catch-form input { width: 100% }
 .length-field { height: 4rem; font-size: 2rem; font-weight: 700 }
 .preview { display: grid; gap: .35rem; max-width: 17rem; font-weight: 600 }
 .preview:empty { display: none }
@@ -122,6 +124,7 @@ fieldset[name=code] { display: contents }
 .bag-strip li { display: grid; justify-items: center; min-height: 2.5rem; margin: 0; font-size: .85rem; line-height: 1.2 }
 .bag-strip .fish { max-width: 3.75rem }
 .bag-strip small { max-width: 100%; overflow: hidden; color: var(--muted-foreground); font-size: .72rem; text-overflow: ellipsis; white-space: nowrap }
+.standings .bag-cell::before { display: none }
 .open { border: 1px dashed var(--border); border-radius: var(--radius) }
 .record { display: grid; gap: .15rem; align-content: start; height: 100%; color: inherit; text-decoration: none; overflow-wrap: anywhere }
 .record:hover { border-color: var(--primary) }
@@ -146,3 +149,27 @@ fieldset[name=code] { display: contents }
 .target .to-pass { margin-top: auto; padding-top: .5rem; border-top: 1px solid var(--border) }
 .catches > li > .fish { width: 3.5rem }
 .catches a { color: inherit; font-weight: 600 }
+.catches > li { align-items: center }
+.catches small { white-space: normal }
+@media (max-width: 40rem) {
+  .bag { gap: .4rem; grid-template-columns: 1fr }
+  .bag .card { grid-template-columns: 4.5rem 1fr auto; gap: .75rem; align-items: center; padding: .4rem .75rem }
+  .bag .board { margin: 0; border-left-width: 2px }
+  .bag .tape { height: .4rem; font-size: 0 }
+  .bag .open { min-height: 2.5rem }
+  .targets { gap: .4rem; grid-template-columns: 1fr }
+  .target { display: grid; gap: .1rem .75rem; grid-template-columns: 1fr auto; padding: .75rem }
+  .target .board { display: none }
+  .target .shortest { grid-area: 1 / 2 / span 3; align-self: center }
+  .target .to-pass { padding: 0; border: 0; color: var(--muted-foreground) }
+  .banner { padding: 1rem }
+  .banner .lure { width: 100% }
+  .sections a { padding-inline: .5rem }
+}
+
+/* Vouching */
+.to-vouch { min-width: 1.25rem; padding-inline: .3rem; border-radius: 1rem; background: #ffc545; color: #2b1d00; font-size: .78rem; line-height: 1.25rem; text-align: center }
+.requests { display: grid; gap: 1rem; padding: 0; list-style: none; grid-template-columns: repeat(auto-fill, minmax(min(18rem, 100%), 1fr)) }
+.requests > li { display: grid; gap: .5rem; align-content: start; margin: 0 }
+.requests h3 a { color: inherit; font-size: 1.2rem; text-decoration: none }
+.requests .row > button { flex: 1 1 auto; min-height: 2.75rem }

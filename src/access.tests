@@ -53,7 +53,9 @@ fn set_up_users(name: Str) -> Customer {
   derby_id = stocked_derby(admin)
   (angler, partner) = (enter(user, derby_id), enter(joined("mate-{name}"), derby_id))
   _ = angler.land("Bass", 15, partner)
-  _ = partner.land("Pike", 30, angler)
+  pike = partner.report("Pike", 30, angler)
+  angler.answer(partner.log(pike), pike, :disputed)
+  _ = partner.log(pike)
   visited = enter(user, stocked_derby(admin))
   user.send(Server.entries.withdraw(visited.derby_id, visited.id))
   Customer {

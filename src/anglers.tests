@@ -12,7 +12,7 @@ test "a full bag shows what each species has to beat, and which fish would go" w
     tab.click("My bag")
     expect tab.texts(css(".figures dd")) == ["400.00", "1st"]
     expect tab.texts(css(".bag b"))
-      == ["19 in Bass", "18 in Bass", "10 in Perch", "30 in Pike", "15 in Trout"]
+      == ["19-inch Bass", "18-inch Bass", "10-inch Perch", "30-inch Pike", "15-inch Trout"]
     expect tab.texts(css(".bag .points")) == ["95.00", "90.00", "80.00", "75.00", "60.00"]
 
     // A bass has to beat her second one, at 90, and the rest have to beat the trout, at 60. A pike
@@ -20,16 +20,16 @@ test "a full bag shows what each species has to beat, and which fish would go" w
     expect tab.texts(css(".target h3")) == ["Bass", "Pike", "Perch", "Trout"]
     expect tab.texts(css(".shortest")) == ["18.25 in", "24.25 in", "7.75 in", "15.25 in"]
     expect tab.texts(css(".effect")) == [
-      "+1.25, in place of the 18 in Bass",
-      "+0.63, in place of the 15 in Trout",
-      "+2.00, in place of the 15 in Trout",
-      "+1.00, in place of the 15 in Trout",
+      "+1.25, in place of the 18-inch Bass",
+      "+0.63, in place of the 15-inch Trout",
+      "+2.00, in place of the 15-inch Trout",
+      "+1.00, in place of the 15-inch Trout",
     ]
     expect tab.count(css(".to-pass")) == 0
 
     expect tab.texts(css(".catches a")) == [
-      "15 in Trout", "18 in Bass", "30 in Pike", "10 in Perch", "19 in Bass", "12 in Trout",
-      "17 in Bass",
+      "15-inch Trout", "18-inch Bass", "30-inch Pike", "10-inch Perch", "19-inch Bass",
+      "12-inch Trout", "17-inch Bass",
     ]
     expect tab.texts(css(".catches .badge"))
       == List.filled(5, Text("In the bag")) + ["Spare", "Spare"]

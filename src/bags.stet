@@ -15,10 +15,13 @@ pub fn logged(db: State, derby_id: Str, id: Str, saved: Catch) -> Logged {
   Logged { id, saved, species: species.details }
 }
 
+pub fn scored(db: State, rows: [((Text, Text), Catch)]) -> List<Logged> {
+  rows.map(((key, saved)) => logged(db, key.0, key.1, saved))
+}
+
 // Gives an angler's catches in the order that they were logged.
 pub fn log_of(db: State, derby_id: Str, angler_id: Str) -> List<Logged> {
-  rows = db.catches.all_with_key(it => it.angler, (derby_id, angler_id)).to_list()
-  rows.map(((key, saved)) => logged(db, derby_id, key.1, saved))
+  scored(db, db.catches.all_with_key(it => it.angler, (derby_id, angler_id)).to_list())
 }
 
 // It's none for an undersized fish.

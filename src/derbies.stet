@@ -5,6 +5,7 @@ import ./access
 import ./account
 import ./rows { DerbyDetails, Phase, SpeciesDetails }
 import ./state { State }
+import ./vouching
 
 pub data DerbySummary {
   key id: Text,
@@ -12,6 +13,7 @@ pub data DerbySummary {
   phase: Phase,
   angler_count: Int,
   is_entered: Bool,
+  to_vouch: Int,
 }
 
 // Gives the latest derby first.
@@ -24,6 +26,7 @@ export query list(user: User, db: State, now: Now) -> List<DerbySummary> {
       phase: derby.phase(now),
       angler_count: db.entries.count_under(id),
       is_entered: db.entries.has((id, user.id)),
+      to_vouch: vouching.waiting_for(db, id, user.id).size,
     }
   })
 
@@ -43,6 +46,7 @@ pub data DerbyPage {
   anglers: List<Angler>,
   my_id: Text,
   is_entered: Bool,
+  to_vouch: Int,
   may_organize: Bool,
 }
 
@@ -56,6 +60,7 @@ export query one(user: User, db: State, now: Now, id: Text) -> DerbyPage {
     anglers: anglers_of(db, id),
     my_id: user.id,
     is_entered: db.entries.has((id, user.id)),
+    to_vouch: vouching.waiting_for(db, id, user.id).size,
     may_organize: access.is_organizer(user),
   }
 }

@@ -22,14 +22,14 @@ test "an angler logs a fish, and their partner vouches for it" with test_tabs {
     expect tab.has_text(css("output"), "Scores 82.50")
     tab.type("Boat partner", "bo")
     tab.click("Log it")
-    expect tab.texts(css(".catch h2")) == ["33 in Pike"]
+    expect tab.texts(css(".catch h2")) == ["33-inch Pike"]
     expect tab.texts(css(".particulars dd")) == ["ann", "bo", "Mar 1, 2027, 9:00 AM", "82.50"]
     expect tab.is_visible("It counts once bo vouches for it. It would add 82.50 to the total.")
-    expect not tab.is_visible("Vouch for ann's 33 in Pike")
+    expect not tab.is_visible("Vouch for ann's 33-inch Pike")
 
     bos_tab = bo.client.open_tab(tab.address())
-    expect not bos_tab.is_visible("Correct") and not bos_tab.is_visible("Delete")
-    bos_tab.click("Vouch for ann's 33 in Pike")
+    expect not bos_tab.is_visible("Edit") and not bos_tab.is_visible("Delete")
+    bos_tab.click("Vouch for ann's 33-inch Pike")
     expect becomes_true(5s, () => tab.is_visible("bo vouched for it, and it's in the bag."))
   })
 }
@@ -38,8 +38,8 @@ test "the board draws a fish to scale" with test_tabs {
   play(() => {
     (_, ann, bo) = on_the_water()
 
-    // A bass's board is 25 inches long, and a longer fish gets a longer one.
-    for (length, percents) in [(lengths.Length.units(1_500), [60, 48, 80]), (40, [100, 30, 50])] {
+    // A bass's board is 26⅔ inches long, and a longer fish gets a longer one.
+    for (length, percents) in [(lengths.Length.units(1_500), [56, 45, 75]), (40, [100, 30, 50])] {
       tab = ann.client.open_tab("/derbies/{ann.derby_id}/catches/{ann.land("Bass", length, bo)}")
       for i, part in [".on-board", ".too-short", ".trophy-mark"] {
         expect (tab.attribute(css(part), "style") else "").contains(" {percents[i]}%")
@@ -59,7 +59,7 @@ test "the form starts with the last partner, and a catch is logged once on a bad
     tab.set_network(each(:lost_request(1), :lost_reply(1), :repeat(5s)))
     tab.click("Log it")
     wait(45s)
-    expect tab.is_visible("18 in Bass")
+    expect tab.is_visible("18-inch Bass")
     expect ann.sees(ann.land("Bass", 12, bo)).status is :in_bag
   })
 }
@@ -69,7 +69,7 @@ test "correcting a length warns the angler, and cancels the vouching" with test_
     (_, ann, bo) = on_the_water()
     id = ann.land("Bass", 15, bo)
     tab = ann.client.open_tab("/derbies/{ann.derby_id}/catches/{id}")
-    tab.click("Correct")
+    tab.click("Edit")
     expect tab.has_text(css(".alert"), "Any change cancels the vouching.")
     tab.type("Length (in)", "15.3")
     tab.click("Save")
@@ -95,9 +95,9 @@ test "a partner whose screen has changed under them has to look again" with test
     ann.correct(id, bass, ann.report("Bass", 19, bo))
     tab.show()
     wait(2s)
-    tab.click("Vouch for ann's 19 in Bass")
+    tab.click("Vouch for ann's 19-inch Bass")
     expect tab.has_text(css("body"), "changed since") and ann.sees(id).status is :waiting
-    tab.click("Dispute ann's 19 in Bass")
+    tab.click("Dispute ann's 19-inch Bass")
     expect tab.is_visible("bo disputes the measurement. Correcting it asks them again.")
   })
 }

@@ -82,8 +82,7 @@ export query records(_user: User, db: State, derby_id: Text) -> List<Record> {
 
 fn record_of(db: State, derby_id: Str, species_id: Str) -> Record? {
   rows = db.catches.all_with_key(it => it.species, (derby_id, species_id)).to_list()
-  entries = rows.map(((key, saved)) => bags.logged(db, derby_id, key.1, saved))
-  counted = entries.filter(entry => entry.as_fish() is not none)
+  counted = bags.scored(db, rows).filter(entry => entry.as_fish() is not none)
   longest = try counted.min_by(entry => -entry.saved.report.length.units)
   Record {
     id: longest.id,

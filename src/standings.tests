@@ -22,7 +22,8 @@ test "the standings show each angler's best five and their total" with test_tabs
     expect tab.texts(css(".mine .name")) == ["bo"]
 
     // Bo's pike of 38 inches isn't vouched for.
-    expect tab.texts(css(".record b")) == ["22 in Bass", "30 in Pike", "10 in Perch", "15 in Trout"]
+    expect tab.texts(css(".record b"))
+      == ["22-inch Bass", "30-inch Pike", "10-inch Perch", "15-inch Trout"]
     expect tab.texts(css(".record small")) == ["bo", "ann", "ann", "ann"]
   })
 }

@@ -2,9 +2,24 @@
 import calls { Seen }
 import server/backend { User }
 import ./access
-import ./bags
+import ./bags { Logged }
+import ./logbook { ListedCatch }
 import ./rows { Answer, Catch, Report }
 import ./state { State }
+
+// The catches that are waiting for this user's word, in the order that they were logged.
+export query inbox(user: User, db: State, derby_id: Text) -> List<ListedCatch> {
+  waiting_for(db, derby_id, user.id).map(entry => {
+    logbook.listed(db, entry, bags.bag_from(bags.log_of(db, derby_id, entry.saved.angler_id)))
+  })
+}
+
+pub fn waiting_for(db: State, derby_id: Str, partner_id: Str) -> List<Logged> {
+  if db.derbies.get(derby_id)?.is_final == true { return [] }
+  named =
+    bags.scored(db, db.catches.all_with_key(it => it.partner, (derby_id, partner_id)).to_list())
+  named.filter(entry => entry.status([]) is :waiting)
+}
 
 // `seen` is the report that the partner was shown, so the angler can't slip in another.
 export mutation answer(

@@ -1,6 +1,7 @@
 import calls { Edit }
 import tasks
-import server/scenarios { kill, start }
+import test_tabs { css }
+import server/scenarios { becomes_true, kill, start, wait }
 import ./helpers { enter, entrant, march, on_the_water }
 import ./main { play }
 import ./logbook
@@ -106,5 +107,32 @@ test "a vouched fish stops counting if the minimum is raised past it" {
     _ = admin.send(Server.species.update(ann.derby_id, bass.id, stricter))
     expect ann.sees(id).status is :undersized
     expect ann.sees(other_id).status is :in_bag and ann.sees(other_id).points == 5_000
+  })
+}
+
+test "a partner is shown just the fish that wait for them, and answers each" with test_tabs {
+  play(() => {
+    (_, ann, bo) = on_the_water()
+    cy = entrant(ann.derby_id, "cy")
+    _ = ann.land("Trout", 15, bo)
+    _ = (ann.log(ann.report("Bass", 11, bo)), ann.log(ann.report("Perch", 9, cy)))
+    _ = bo.log(bo.report("Bass", 14, ann))
+    bass = ann.log(ann.report("Bass", 15, bo))
+    tab = bo.client.open_tab("/")
+    expect tab.is_visible("1 to vouch for")
+
+    tab.visit("/derbies/{ann.derby_id}/vouch")
+    pike = cy.log(cy.report("Pike", 30, bo))
+    expect becomes_true(
+      5s,
+      () => tab.texts(css(".requests h3")) == ["15-inch Bass", "30-inch Pike"],
+    )
+    expect tab.texts(css(".to-vouch")) == ["2"]
+    wait(1s)
+    tab.click("Vouch for ann's 15-inch Bass")
+    wait(1s)
+    tab.click("Dispute cy's 30-inch Pike")
+    expect tab.is_visible("Nothing is waiting for you") and tab.count(css(".to-vouch")) == 0
+    expect bo.sees(bass).status is :in_bag and bo.sees(pike).status is :disputed
   })
 }

@@ -12,6 +12,7 @@ import ./reset_screens
 import ./setup_screens
 import ./species_screen
 import ./standings_screen
+import ./vouch_screen
 import ./sign_in { SignInForm }
 
 const config = site.Config {}

@@ -30,7 +30,7 @@ view BagScreen(
       <h2>"What would raise it"</h2>
       <p>"The shortest fish of each kind that would add to the total, once it's vouched for."</p>
     </hgroup>
-    <ul class="tiles">
+    <ul class="tiles targets">
       for target in @shown.targets {
         <TargetCard derby={@derby} shown={@shown} target={target}/>
       }
@@ -77,7 +77,7 @@ view KeptCard(derby: DerbyPage, fish: KeptFish) {
   <li>
     <a class="card" href="/derbies/{derby.id}/catches/{fish.id}">
       <Board species={fish.species} length={fish.length}/>
-      <b>"{derby.details.ruler.format(fish.length)} {fish.species.name}"</b>
+      <b>{derby.details.ruler.describe(fish.length, fish.species.name)}</b>
       <span class="points">{points_text(fish.points)}</span>
     </a>
   </li>
@@ -95,7 +95,7 @@ view TargetCard(derby: DerbyPage, shown: AnglerPage, target: Target) {
       <p class="effect">
         <b>"+{points_text(target.adds)}"</b>
         if @culled is some(fish) {
-          ", in place of the {@ruler.format(fish.length)} {fish.species.name}"
+          ", in place of the {@ruler.describe(fish.length, fish.species.name)}"
         } else {
           ", in an open spot"
         }

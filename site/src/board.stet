@@ -6,7 +6,7 @@ import ./fish_art { FishArt }
 // With no `length`, the board is empty.
 pub view Board(species: SpeciesDetails, length: Length?, ...div) {
   // A trophy comes to the same place on every board, unless the fish is too long for that.
-  live span = max(species.sizes.trophy.units * 5 / 4, length?.units else 0)
+  live span = max(species.sizes.trophy.units * 4 / 3, length?.units else 0)
 
   fn percent(part: Length) -> Int { part.units * 100 / @span }
 

@@ -37,8 +37,8 @@ view LogScreen(derby_id: Text) at "/derbies/{derby_id}/log" in DerbyLayout {
     <h2>"What did you catch?"</h2>
     <ReportFields draft={edit @draft} derby={@derby} best={@best}/>
     <footer>
-      <button class="primary">"Log it"</button>
       <button type="button" on.click={router.push("/derbies/{derby_id}")}>"Cancel"</button>
+      <button class="primary">"Log it"</button>
     </footer>
   </form>
 }
@@ -63,7 +63,7 @@ view CorrectScreen(
       router.return_to("/derbies/{derby_id}/catches/{id}")
     }
   >
-    <h2>"Correct this catch"</h2>
+    <h2>"Edit this catch"</h2>
     if @shown.listed.status is :in_bag | :spare {
       <p class="alert warning">
         "Any change cancels the vouching. The fish won't count until it's vouched for again."
@@ -71,10 +71,10 @@ view CorrectScreen(
     }
     <ReportFields draft={edit @draft} derby={@derby}/>
     <footer>
-      <button class="primary">"Save"</button>
       <button type="button" on.click={router.return_to("/derbies/{derby_id}/catches/{id}")}>
         "Cancel"
       </button>
+      <button class="primary">"Save"</button>
     </footer>
   </form>
 }

@@ -30,9 +30,9 @@ pub view StatusBadge(status: Status) {
   </span>
 }
 
-// Such as "18.5 in Walleye".
+// Such as "18.5-inch Walleye".
 pub fn describe(listed: ListedCatch, ruler: Ruler) -> Text {
-  "{ruler.format(listed.report.length)} {listed.species.name}"
+  ruler.describe(listed.report.length, listed.species.name)
 }
 
 pub view CatchRow(derby: DerbyPage, listed: ListedCatch) {

@@ -63,7 +63,7 @@ view OwnerButtons(derby_id: Str, listed: ListedCatch) {
   live decision = calls.deciding_on(listed.report)
 
   <a class="button" href="/derbies/{derby_id}/catches/{listed.id}/correct">
-    if listed.status is :needs_partner { "Name a partner" } else { "Correct" }
+    if listed.status is :needs_partner { "Name a partner" } else { "Edit" }
   </a>
   <button
     class="ghost"

@@ -41,6 +41,9 @@ view DerbyCard(summary: DerbySummary) {
     <p class="row">
       <span class="angler-count">{summary.angler_count.with_noun("angler", "anglers")}</span>
       if summary.is_entered { <span class="badge primary">"You're in"</span> }
+      if summary.to_vouch > 0 {
+        <span class="badge warning">"{summary.to_vouch} to vouch for"</span>
+      }
     </p>
   </li>
 }

@@ -31,6 +31,10 @@ pub view DerbyLayout(derby_id: Text, children: view()) at "/derbies/{derby_id}" 
     <SectionLink to="/derbies/{derby_id}">"Standings"</SectionLink>
     if @derby.is_entered {
       <SectionLink to="/derbies/{derby_id}/anglers/{@derby.my_id}">"My bag"</SectionLink>
+      <SectionLink to="/derbies/{derby_id}/vouch">
+        "Vouch"
+        if @derby.to_vouch > 0 { <span class="to-vouch">"{@derby.to_vouch}"</span> }
+      </SectionLink>
     }
     <SectionLink to="/derbies/{derby_id}/species">"Species"</SectionLink>
     if @derby.may_organize {

@@ -29,8 +29,8 @@ view NewDerbyScreen() at "/new-derby" in Shell {
   >
     <DerbyFields details={edit @draft}/>
     <footer>
-      <button class="primary">"Create derby"</button>
       <button type="button" on.click={router.push("/")}>"Cancel"</button>
+      <button class="primary">"Create derby"</button>
     </footer>
   </form>
 }
@@ -64,7 +64,6 @@ view DetailsEditor(derby: DerbyPage) {
     >
       <DerbyFields details={edit @draft}/>
       <footer>
-        <button>"Save details"</button>
         <button
           type="button"
           class="ghost"
@@ -81,6 +80,7 @@ view DetailsEditor(derby: DerbyPage) {
         >
           "Delete derby"
         </button>
+        <button>"Save details"</button>
       </footer>
     </form>
   </section>

@@ -92,7 +92,7 @@ view RecordCard(derby: DerbyPage, record: Record) {
   <li>
     <a class="card record" href="/derbies/{derby.id}/catches/{record.id}">
       <FishArt shape={record.species.shape}/>
-      <b>"{derby.details.ruler.format(record.length)} {record.species.name}"</b>
+      <b>{derby.details.ruler.describe(record.length, record.species.name)}</b>
       <small class="muted">{record.angler.name}</small>
     </a>
   </li>
