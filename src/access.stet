@@ -39,7 +39,7 @@ pub fn any_catch(db: State, derby_id: Str, id: Str) -> Catch {
     else fail calls.not_found("There's no such catch. It may have been deleted.")
 }
 
-pub type CatchAction = change | answer
+pub type CatchAction = change | answer | rule
 
 // Returns the catch if `user` may do `action` to it.
 pub fn catch_for(db: State, user: User, derby_id: Str, id: Str, action: CatchAction) -> Catch {
@@ -52,15 +52,41 @@ pub fn catch_for(db: State, user: User, derby_id: Str, id: Str, action: CatchAct
 // Says why `user` may not do `action` to this catch, or gives none if they may. The queries ask
 // this too, so the page offers only what the server would allow.
 pub fn refusal(user: User, saved: Catch, action: CatchAction) -> Str? {
-  claim if action is :answer {
-    (result is none) == (saved.report.partner_id == user.id and saved.angler_id != user.id)
+  claim if action is :answer | :rule and saved.angler_id == user.id { result is not none }
+  claim if action is :answer
+      and saved.report.partner_id == user.id
+      and saved.disqualification is none {
+    result is none
   }
 
-  match action {
-    :change if saved.angler_id != user.id => "That isn't your fish."
-    :answer if saved.angler_id == user.id => "You can't vouch for your own fish."
-    :answer if saved.report.partner_id != user.id =>
-      "Only the partner who's named on a catch can answer for it."
-    else => none
-  }
+  catch_rules(
+    action,
+    part_in(user, saved),
+    is_disqualified: saved.disqualification is not none,
+    is_organizer: is_organizer(user),
+  )
+}
+
+type Part = angler | partner | onlooker
+
+fn part_in(user: User, saved: Catch) -> Part {
+  if saved.angler_id == user.id { return :angler }
+  if saved.report.partner_id == user.id { :partner } else { :onlooker }
+}
+
+// The first row that matches wins.
+table catch_rules(
+  action: CatchAction,
+  part: Part,
+  is_disqualified: Bool,
+  is_organizer: Bool,
+) -> Str? {
+  :change            | :partner or :onlooker | _     | _     => "That isn't your fish."
+  :answer            | :angler               | _     | _     => "You can't vouch for your own fish."
+  :answer            | :onlooker             | _     | _     => "Only the partner who's named can answer for it."
+  :change or :answer | _                     | true  | _     => "That fish has been disqualified."
+  :change or :answer | _                     | false | _     => none
+  :rule              | _                     | _     | false => "Only an organizer can rule on a fish."
+  :rule              | :angler               | _     | true  => "You can't rule on your own fish."
+  :rule              | _                     | _     | true  => none
 }

@@ -1,3 +1,4 @@
+import calls { Seen }
 import server/access_test { Customer }
 import server/scenarios { anonymous }
 import server/two_worlds
@@ -6,6 +7,7 @@ import ./helpers { enter, stocked_derby }
 import ./main { play }
 import ./people { invited }
 import ./entries
+import ./rulings
 
 // This fails if a user can see or change what's another's, or use what's only for staff. It finds
 // each export by itself, and the list has what every angler is meant to see.
@@ -56,12 +58,13 @@ fn set_up_users(name: Str) -> Customer {
   pike = partner.report("Pike", 30, angler)
   angler.answer(partner.log(pike), pike, :disputed)
   _ = partner.log(pike)
+  admin.send(Server.rulings.disqualify(derby_id, partner.log(pike), Seen.of(pike), "Snagged"))
   visited = enter(user, stocked_derby(admin))
   user.send(Server.entries.withdraw(visited.derby_id, visited.id))
   Customer {
     people: [user, partner.client],
     staff: [copy admin, copy clerk],  // They may see every user's data.
-    staff_only: ["/_calls/people/*", "/_calls/setup/*", "/_calls/species/*"],
+    staff_only: ["/_calls/people/*", "/_calls/setup/*", "/_calls/species/*", "/_calls/rulings/*"],
     refused: [(signed_out, "/_calls/account/my_name"), (clerk, only_for_admins)],
     leavers: [(leaver, admin.new_call(Server.people.set_disabled(leaver_id, true)))],
   }

@@ -36,7 +36,7 @@ pub fn Logged.as_fish(self) -> Fish? {
       and score(@species.sizes, @saved.report.length) == fish.points
   }
 
-  if @saved.answer is not :vouched { return none }
+  if @saved.answer is not :vouched or @saved.disqualification is not none { return none }
   Fish { id: @id, species_id: @saved.report.species_id, points: try @points() }
 }
 
@@ -52,9 +52,10 @@ pub fn bag_from(log: [Logged]) -> List<Fish> {
 fn counted(log: [Logged]) -> List<Fish> { log.filter_map(entry => entry.as_fish()) }
 
 // Where a catch stands. A `spare` counts, but the bag has better.
-pub type Status = in_bag | spare | waiting | needs_partner | disputed | undersized
+pub type Status = in_bag | spare | waiting | needs_partner | disputed | undersized | disqualified
 
 pub fn Logged.status(self, bag: [Fish]) -> Status {
+  if @saved.disqualification is not none { return :disqualified }
   if @points() is none { return :undersized }
   match @saved.answer {
     :vouched => if bag.any(fish => fish.id == @id) { :in_bag } else { :spare }
@@ -66,7 +67,9 @@ pub fn Logged.status(self, bag: [Fish]) -> Status {
 // ## What's proved
 
 spec fn counts(entry: Logged) -> Bool {
-  entry.saved.answer is :vouched and entry.saved.report.length >= entry.species.sizes.minimum
+  entry.saved.answer is :vouched
+    and entry.saved.disqualification is none
+    and entry.saved.report.length >= entry.species.sizes.minimum
 }
 
 pub proof fn the_bag_is_the_best(log: [Logged], rival: [Fish]) {

@@ -3,10 +3,13 @@ import server/backend { User }
 import ../share/bag { Fish, Points }
 import ../share/scoring
 import ./access
+import ./account
 import ./bags { Logged, Status }
 import ./derbies { Angler }
 import ./rows { Report, SpeciesDetails }
 import ./state { State }
+
+pub data Ruling { organizer: Text, reason: Text }
 
 // `points` is none for an undersized fish. `would_add` is what it would add to its angler's total,
 // if all that it lacks is a partner's word.
@@ -19,6 +22,7 @@ pub data ListedCatch {
   status: Status,
   points: Points?,
   would_add: Points?,
+  ruling: Ruling?,
 }
 
 pub fn listed(db: State, entry: Logged, bag: [Fish]) -> ListedCatch {
@@ -32,6 +36,10 @@ pub fn listed(db: State, entry: Logged, bag: [Fish]) -> ListedCatch {
     report,
     status,
     points,
+    ruling: entry.saved.disqualification.map(it => Ruling {
+      organizer: account.name_of(db, it.organizer_id),
+      reason: it.reason,
+    }),
     would_add: if is_unvouched {
       points.map(it => scoring.gain(bag, report.species_id, it))
     } else {
@@ -45,7 +53,7 @@ pub fn newest_first(as_logged: [ListedCatch]) -> List<ListedCatch> {
   as_logged.sorted_by(it => it.report.caught_at).reversed()
 }
 
-pub data CatchPage { listed: ListedCatch, may_change: Bool, may_answer: Bool }
+pub data CatchPage { listed: ListedCatch, may_change: Bool, may_answer: Bool, may_rule: Bool }
 
 export query one(user: User, db: State, derby_id: Text, id: Text) -> CatchPage {
   is_open = not access.derby(db, derby_id).is_final
@@ -53,6 +61,7 @@ export query one(user: User, db: State, derby_id: Text, id: Text) -> CatchPage {
   entry = bags.logged(db, derby_id, id, saved)
   CatchPage {
     listed: listed(db, entry, bags.bag_from(bags.log_of(db, derby_id, saved.angler_id))),
+    may_rule: is_open and access.refusal(user, saved, :rule) is none,
     may_change: is_open and access.refusal(user, saved, :change) is none,
     may_answer: is_open
       and access.refusal(user, saved, :answer) is none

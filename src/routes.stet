@@ -10,6 +10,7 @@ import ./entries
 import ./logbook
 import ./people
 import ./reset
+import ./rulings
 import ./setup
 import ./species
 import ./standings
@@ -33,6 +34,7 @@ pub fn add(edit router: backend.Router) {
   logbook.add_routes(edit router)
   people.add_routes(edit router)
   reset.add_routes(edit router)
+  rulings.add_routes(edit router)
   setup.add_routes(edit router)
   species.add_routes(edit router)
   standings.add_routes(edit router)

@@ -44,5 +44,14 @@ pub data Report { species_id: Text, length: Length, caught_at: Moment, partner_i
 // What the partner has said of the report.
 pub type Answer = waiting | vouched | disputed
 
-pub data Catch { angler_id: Text, report: Report, answer: Answer = :waiting }
-  where report.partner_id != angler_id, answer is :waiting or report.partner_id is not none
+pub type Reason = Text
+  where not it.is_blank() and it.char_count() <= 200, "Give a reason, in up to 200 characters."
+
+pub data Disqualification { organizer_id: Text, reason: Reason }
+
+pub data Catch {
+  angler_id: Text,
+  report: Report,
+  answer: Answer = :waiting,
+  disqualification: Disqualification? = none,
+} where report.partner_id != angler_id, answer is :waiting or report.partner_id is not none

@@ -40,6 +40,18 @@ pub fn answers_come_from_partners(before: State, after: State, by: Actor) -> Boo
   })
 }
 
+// A fish that stays disqualified can't be changed or deleted, which would hide the ruling.
+pub fn rulings_come_from_organizers(before: State, after: State, by: Actor) -> Bool {
+  after.catches.all_changes(before.catches, (_, was, now) => {
+    (old_ruling, new_ruling) = (was?.disqualification, now?.disqualification)
+    if old_ruling == new_ruling { return old_ruling is none }
+    by.is_organizer
+      and now?.angler_id != by.id
+      and (new_ruling?.organizer_id else by.id) == by.id
+      and was?.report == now?.report
+  })
+}
+
 pub fn catches_fit(before: State, after: State) -> Bool {
   after.catches.all_changes(before.catches, (key, was, now) => {
     saved = now else return true

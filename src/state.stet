@@ -92,6 +92,12 @@ pub State is saved_state.Stored {
     )
     proved require kept_answers
 
+    kept_rulings = tx.keeps_rule(
+      "only an organizer rules on a fish, and never on their own",
+      rules.rulings_come_from_organizers(before, after, by),
+    )
+    proved require kept_rulings
+
     kept_reports = tx.keeps_rule("a catch fits its derby", rules.catches_fit(before, after))
     proved require kept_reports
 

@@ -2,7 +2,7 @@
 // would notice if a rule were weakened or removed.
 import ./helpers { kind, march, spring_derby }
 
-import ./rows { Answer, DerbyDetails, Report }
+import ./rows { Answer, DerbyDetails, Disqualification, Report }
 
 const bass_key: (Text, Text) = ("spring", "1")
 
@@ -109,4 +109,25 @@ test "only the partner vouches, and a change cancels it" {
   before.catches.put(bass_key, vouched)
   stretched = with_report(vouched, report => { report.length = 19 })
   expect broken_rule("ann", db => db.catches.put(bass_key, stretched), before: before) == rule
+}
+
+fn disqualified(saved: Catch, organizer_id: Str) -> Catch {
+  Catch { ..saved, disqualification: Disqualification { organizer_id, reason: "Snagged" } }
+}
+
+test "only an organizer rules on a fish, and never on their own" {
+  rule = "only an organizer rules on a fish, and never on their own"
+  expect broken_rule("olga", db => db.catches.put(bass_key, disqualified(anns_bass(), "olga")))
+    is none
+  expect broken_rule("cy", db => db.catches.put(bass_key, disqualified(anns_bass(), "cy"))) == rule
+  expect broken_rule("olga", db => db.catches.put(bass_key, disqualified(anns_bass(), "cy")))
+    == rule
+
+  own = Catch { ..anns_bass(), angler_id: "olga" }
+  var before = sample_state()
+  before.catches.put(bass_key, disqualified(own, "pat"))
+  longer = with_report(disqualified(own, "pat"), report => { report.length = 19 })
+  expect broken_rule("olga", db => db.catches.put(bass_key, own), before: before) == rule
+  expect broken_rule("olga", db => db.catches.put(bass_key, longer), before: before) == rule
+  expect broken_rule("olga", db => db.catches.remove(bass_key), before: before) == rule
 }

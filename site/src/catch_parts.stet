@@ -17,6 +17,7 @@ pub table status_label(status: Status) -> Str {
   :needs_partner => "Needs a partner"
   :disputed      => "Disputed"
   :undersized    => "Undersized"
+  :disqualified  => "Disqualified"
 }
 
 pub view StatusBadge(status: Status) {
@@ -24,7 +25,7 @@ pub view StatusBadge(status: Status) {
     class="badge"
     class.success={status is :in_bag}
     class.warning={status is :waiting | :needs_partner}
-    class.danger={status is :disputed}
+    class.danger={status is :disputed | :disqualified}
   >
     {status_label(status)}
   </span>

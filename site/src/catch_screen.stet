@@ -7,9 +7,11 @@ import ../../share/scoring { points_text }
 import ../../src/catches
 import ../../src/derbies
 import ../../src/logbook { ListedCatch }
+import ../../src/rulings
 import ./board { Board }
 import ./catch_parts { AnswerButtons, describe, StatusBadge }
 import ./derby_layout { DerbyLayout }
+import ./layout { Field }
 
 view CatchScreen(derby_id: Text, id: Text) at "/derbies/{derby_id}/catches/{id}" in DerbyLayout {
   live derby = await Server.derbies.one(derby_id)
@@ -37,6 +39,7 @@ view CatchScreen(derby_id: Text, id: Text) at "/derbies/{derby_id}/catches/{id}"
           <AnswerButtons derby_id={derby_id} listed={@listed} ruler={@ruler}/>
         }
         if @shown.may_change { <OwnerButtons derby_id={derby_id} listed={@listed}/> }
+        if @shown.may_rule { <RulingButton derby_id={derby_id} listed={@listed}/> }
       </div>
     </div>
   </article>
@@ -56,6 +59,8 @@ fn verdict(listed: ListedCatch) -> Text {
     :needs_partner => "It needs a boat partner to vouch for it. {prospect}"
     :disputed => "{partner} disputes the measurement. Correcting it asks them again."
     :undersized => "It's under the minimum length, so it doesn't count."
+    :disqualified =>
+      "{listed.ruling?.organizer else ""} disqualified it: {listed.ruling?.reason else ""}"
   }
 }
 
@@ -76,4 +81,36 @@ view OwnerButtons(derby_id: Str, listed: ListedCatch) {
   >
     "Delete"
   </button>
+}
+
+view RulingButton(derby_id: Str, listed: ListedCatch) {
+  live on_report = calls.deciding_on(listed.report)
+  live on_reason = calls.deciding_on(Text(listed.ruling?.reason else ""))
+  var is_asking = false
+
+  if listed.ruling is none {
+    <button class="ghost" on.click={@is_asking = true}>"Disqualify"</button>
+  } else {
+    <button on.click={await Server.rulings.reinstate(derby_id, listed.id, @on_reason.seen)}>
+      "Reinstate"
+    </button>
+  }
+  if @is_asking {
+    <dialog.Dialog aria-label="Disqualify this fish" on.close={@is_asking = false}>
+      <form
+        on.submit={
+          await Server.rulings.disqualify(derby_id, listed.id, @on_report.seen, form)
+          @is_asking = false
+        }
+      >
+        <h2>"Disqualify this fish?"</h2>
+        <p>"It stops counting at once. Everyone will see your name and your reason."</p>
+        <Field label="Reason" name="reason" required autofocus/>
+        <footer>
+          <button type="button" on.click={@is_asking = false}>"Cancel"</button>
+          <button class="danger">"Disqualify it"</button>
+        </footer>
+      </form>
+    </dialog.Dialog>
+  }
 }
