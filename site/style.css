@@ -111,6 +111,9 @@ main.flow > :is(h2, hgroup):not(:first-child) { margin-top: 2rem }
 
 /* Standings */
 .standings tr:has(.mine) { --row-background: color-mix(in oklab, var(--primary) 9%, var(--card)) }
+.winners { display: flex; gap: 1rem; align-items: center; padding: 1.25rem 1.75rem; border-radius: calc(var(--radius) * 1.5); background: linear-gradient(110deg, #ffd472, #fff0c9); color: #2b1d00 }
+.winners svg { flex: none; width: 2.5rem; height: 2.5rem }
+.winners h2 { color: inherit; font-size: 1.5rem; overflow-wrap: anywhere }
 .angler-cell { display: flex; gap: .75rem; align-items: center; white-space: normal }
 .angler-cell > div { display: grid; overflow-wrap: anywhere }
 .angler-cell .name { font-size: 1.05rem; font-weight: 600 }

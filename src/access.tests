@@ -64,7 +64,10 @@ fn set_up_users(name: Str) -> Customer {
   Customer {
     people: [user, partner.client],
     staff: [copy admin, copy clerk],  // They may see every user's data.
-    staff_only: ["/_calls/people/*", "/_calls/setup/*", "/_calls/species/*", "/_calls/rulings/*"],
+    staff_only: [
+      "/_calls/people/*", "/_calls/setup/*", "/_calls/species/*", "/_calls/rulings/*",
+      "/_calls/results/*",
+    ],
     refused: [(signed_out, "/_calls/account/my_name"), (clerk, only_for_admins)],
     leavers: [(leaver, admin.new_call(Server.people.set_disabled(leaver_id, true)))],
   }

@@ -10,6 +10,7 @@ import ./entries
 import ./logbook
 import ./people
 import ./reset
+import ./results
 import ./rulings
 import ./setup
 import ./species
@@ -34,6 +35,7 @@ pub fn add(edit router: backend.Router) {
   logbook.add_routes(edit router)
   people.add_routes(edit router)
   reset.add_routes(edit router)
+  results.add_routes(edit router)
   rulings.add_routes(edit router)
   setup.add_routes(edit router)
   species.add_routes(edit router)

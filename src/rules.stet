@@ -1,6 +1,6 @@
 // The rules that every change to the saved data has to keep. `State.rules` names and enforces them.
 // Mutations make their own checks first, so that they can say what's wrong.
-import ./rows { Catch }
+import ./rows { Catch, Derby }
 import ./state { State }
 
 // Who is making the change.
@@ -80,4 +80,26 @@ pub fn catches_still_fit(before: State, after: State) -> Bool {
     and after.entries.all_changes(before.entries, (key, _, now) => {
       now is not none or not after.is_named_on_a_catch(key.0, key.1)
     })
+}
+
+// All that can be done to a derby whose results are final is to reopen it.
+pub fn final_results_stand(before: State, after: State) -> Bool {
+  after.derbies.all_changes(before.derbies, (_, was, now) => {
+    if was is some(derby) and derby.is_final {
+      now == Derby { ..derby, is_final: false }
+    } else {
+      true
+    }
+  })
+    and after.species.all_changes(before.species, (key, _, _) => not is_final(before, key.0))
+    and after.entries.all_changes(before.entries, (key, _, _) => not is_final(before, key.0))
+    and after.catches.all_changes(before.catches, (key, _, _) => not is_final(before, key.0))
+}
+
+fn is_final(db: State, derby_id: Str) -> Bool { db.derbies.get(derby_id)?.is_final == true }
+
+pub fn final_only_after_fishing(before: State, after: State, time: Moment) -> Bool {
+  after.derbies.all_changes(before.derbies, (_, _, now) => {
+    if now is some(derby) and derby.is_final { time > derby.details.ends } else { true }
+  })
 }

@@ -98,6 +98,16 @@ pub State is saved_state.Stored {
     )
     proved require kept_rulings
 
+    kept_results =
+      tx.keeps_rule("final results don't change", rules.final_results_stand(before, after))
+    proved require kept_results
+
+    kept_hours = tx.keeps_rule(
+      "results aren't final until fishing ends",
+      rules.final_only_after_fishing(before, after, tx.now),
+    )
+    proved require kept_hours
+
     kept_reports = tx.keeps_rule("a catch fits its derby", rules.catches_fit(before, after))
     proved require kept_reports
 

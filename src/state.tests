@@ -131,3 +131,29 @@ test "only an organizer rules on a fish, and never on their own" {
   expect broken_rule("olga", db => db.catches.put(bass_key, longer), before: before) == rule
   expect broken_rule("olga", db => db.catches.remove(bass_key), before: before) == rule
 }
+
+test "final results don't change" {
+  rule = "final results don't change"
+  var before = sample_state()
+  before.derbies.put("spring", Derby { details: spring_derby(), is_final: true })
+  renamed = Derby { details: DerbyDetails { ..spring_derby(), name: "Fall" } }
+  expect broken_rule(
+    "olga",
+    db => db.derbies.put("spring", Derby { details: spring_derby() }),
+    before: before,
+  ) is none
+  expect broken_rule("olga", db => db.derbies.put("spring", renamed), before: before) == rule
+  expect broken_rule(
+    "olga",
+    db => db.species.put(("spring", "bass"), Species { details: kind("Bass", 1, 2) }),
+    before: before,
+  ) == rule
+  expect broken_rule("cy", db => db.entries.remove(("spring", "cy")), before: before) == rule
+  expect broken_rule("ann", db => db.catches.remove(bass_key), before: before) == rule
+}
+
+test "results aren't final until fishing ends" {
+  early = Derby { details: spring_derby(), is_final: true }
+  expect broken_rule("olga", db => db.derbies.put("spring", early))
+    == "results aren't final until fishing ends"
+}

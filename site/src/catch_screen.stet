@@ -7,6 +7,7 @@ import ../../share/scoring { points_text }
 import ../../src/catches
 import ../../src/derbies
 import ../../src/logbook { ListedCatch }
+import ../../src/rows { Phase }
 import ../../src/rulings
 import ./board { Board }
 import ./catch_parts { AnswerButtons, describe, StatusBadge }
@@ -25,7 +26,7 @@ view CatchScreen(derby_id: Text, id: Text) at "/derbies/{derby_id}/catches/{id}"
       <div class="row">
         <h2>{describe(@listed, @ruler)}</h2><StatusBadge status={@listed.status}/>
       </div>
-      <p class="verdict">{verdict(@listed)}</p>
+      <p class="verdict">{verdict(@listed, @derby.phase)}</p>
       <dl class="particulars">
         <div><dt>"Angler"</dt><dd>{@listed.angler.name}</dd></div>
         <div><dt>"Boat partner"</dt><dd>{@listed.partner?.name else "Not named"}</dd></div>
@@ -45,7 +46,11 @@ view CatchScreen(derby_id: Text, id: Text) at "/derbies/{derby_id}/catches/{id}"
   </article>
 }
 
-fn verdict(listed: ListedCatch) -> Text {
+fn verdict(listed: ListedCatch, phase: Phase) -> Text {
+  if phase is :final and listed.status is :waiting | :needs_partner | :disputed {
+    return "It wasn't vouched for when the results were made final, so it doesn't count."
+  }
+
   partner = listed.partner?.name else "a partner"
   prospect: Text = match listed.would_add {
     some(0) | none => "It wouldn't raise the total."

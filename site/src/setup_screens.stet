@@ -12,6 +12,7 @@ import ../../src/rows { DerbyDetails }
 import ../../src/setup
 import ./derby_layout { DerbyLayout }
 import ./layout { Field, Shell }
+import ./results_panel { ResultsPanel }
 
 view NewDerbyScreen() at "/new-derby" in Shell {
   var draft = Draft<DerbyDetails>.blank()
@@ -41,10 +42,13 @@ view ManageScreen(derby_id: Text) at "/derbies/{derby_id}/manage" in DerbyLayout
   if not @derby.may_organize {
     <p class="empty">"Only organizers can manage a derby."</p>
   } else {
-    <div class="columns">
-      <DetailsEditor derby={@derby}/>
-      <Entrants derby={@derby}/>
-    </div>
+    <ResultsPanel derby={@derby}/>
+    if @derby.phase is not :final {
+      <div class="columns">
+        <DetailsEditor derby={@derby}/>
+        <Entrants derby={@derby}/>
+      </div>
+    }
   }
 }
 

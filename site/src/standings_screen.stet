@@ -1,6 +1,8 @@
 // A derby's first screen, with the standings and the biggest fish.
 import avatar { Avatar }
 import fields
+import icons { Icon }
+import locale
 import extra/data_table
 import ../../share/bag { bag_limit }
 import ../../share/lengths { Ruler }
@@ -18,6 +20,13 @@ view StandingsScreen(derby_id: Text) at "/derbies/{derby_id}" in DerbyLayout {
   live everyone = await Server.standings.all(derby_id)
   live records = await Server.standings.records(derby_id)
 
+  match @derby.phase {
+    :weigh_in => <p class="alert warning">
+      "Fishing has ended. Late catches and vouches can still change these standings."
+    </p>
+    :final => <Winners winners={@everyone.filter(it => it.place == 1)}/>
+    else => {}
+  }
   if @everyone.is_empty() {
     <div class="empty">
       <h2>"Nobody has entered yet"</h2>
@@ -31,6 +40,19 @@ view StandingsScreen(derby_id: Text) at "/derbies/{derby_id}" in DerbyLayout {
     <ul class="tiles">
       for record in @records { <RecordCard derby={@derby} record={record}/> }
     </ul>
+  }
+}
+
+view Winners(winners: List<Standing>) {
+  live names = locale.list(winners.map(it => copy it.angler.name))
+
+  if winners.first() is some(winner) {
+    <div class="winners">
+      <Icon name={icons.trophy}/>
+      <h2>
+        "{@names} {if winners.size == 1 { "wins" } else { "share the win" }}, with {points_text(winner.total)} points"
+      </h2>
+    </div>
   }
 }
 

@@ -1,0 +1,40 @@
+// An organizer makes a derby's results final, or reopens it.
+import calls { Seen }
+import server/backend { Staff, Tx }
+import ./access
+import ./rows { Derby }
+import ./standings
+import ./state { State }
+
+// What an organizer agrees to: each angler's id and total, and how many fish would be left waiting.
+pub data Tally { totals: List<(Text, Size)>, waiting: Int }
+
+export query tally(_: Staff, db: State, derby_id: Text) -> Tally {
+  _ = access.derby(db, derby_id)
+  tally_of(db, derby_id)
+}
+
+fn tally_of(db: State, derby_id: Str) -> Tally {
+  everyone = standings.standings_of(db, derby_id)
+  Tally {
+    totals: everyone.map(it => (copy it.angler.id, it.total)),
+    waiting: everyone.sum(it => it.waiting),
+  }
+}
+
+export mutation finalize(_: Staff, edit db: State, edit tx: Tx, derby_id: Text, seen: Seen<Tally>) {
+  derby = access.open_derby(db, derby_id)
+  if derby.phase(tx.now) is not :weigh_in {
+    fail calls.invalid("The results can't be final until fishing has ended.")
+  }
+
+  seen.check_unchanged(
+    tally_of(db, derby_id),
+    message: "The standings have just changed. Look at them again first.",
+  )
+  db.derbies.put(derby_id, Derby { ..derby, is_final: true })
+}
+
+export mutation reopen(_: Staff, edit db: State, derby_id: Text) {
+  db.derbies.put(derby_id, Derby { ..access.derby(db, derby_id), is_final: false })
+}

@@ -1,0 +1,102 @@
+import calls { Edit }
+import test_tabs { css }
+import server/scenarios { TestClient, kill, start, wait }
+import ./account { joined }
+import ./helpers { busy_morning, enter, kind, on_the_water, spring_derby }
+import ./main { play }
+import ./derbies
+import ./catches
+import ./entries
+import ./rulings
+import ./species
+import ./setup
+import ./logbook
+import ./vouching
+
+with scenarios
+
+fn make_final(organizer: TestClient, derby_id: Str) {
+  organizer.send(
+    Server.results.finalize(derby_id, Seen.of(organizer.send(Server.results.tally(derby_id))))
+  )
+}
+
+test "an organizer makes the results final after fishing ends, and can reopen them" with test_tabs {
+  play(() => {
+    (admin, ann, _) = busy_morning()
+    expect make_final(admin, ann.derby_id) fails e and e.message.contains("until fishing has ended")
+    wait(9h)
+    tab = admin.open_tab("/derbies/{ann.derby_id}/manage")
+    expect tab.has_text(css("main"), "1 fish is still waiting for a vouch, and wouldn't count.")
+    tab.click("Make the results final")
+    tab.click("Make them final")
+    expect tab.texts(css(".winners")) == ["ann wins, with 400.00 points"]
+
+    anns_tab = ann.client.open_tab("/derbies/{ann.derby_id}/anglers/{ann.id}")
+    expect not anns_tab.is_visible("Log a catch") and anns_tab.count(css(".target")) == 0
+
+    tab.click("Manage")
+    tab.click("Reopen the derby")
+    tab.click("Reopen it")
+    expect ann.client.send(Server.derbies.one(ann.derby_id)).phase is :weigh_in
+  })
+}
+
+test "anglers who are tied share the win" with test_tabs {
+  play(() => {
+    (admin, ann, bo) = on_the_water()
+    _ = (ann.land("Bass", 16, bo), bo.land("Pike", 32, ann))
+    wait(9h)
+    make_final(admin, ann.derby_id)
+    tab = bo.client.open_tab("/derbies/{ann.derby_id}")
+    expect tab.texts(css(".winners")) == ["ann and bo share the win, with 80.00 points"]
+  })
+}
+
+test "a late vouch stops an organizer who hasn't seen it" {
+  play(() => {
+    (admin, ann, bo) = on_the_water()
+    wait(9h)
+    seen = Seen.of(admin.send(Server.results.tally(ann.derby_id)))
+    _ = ann.land("Bass", 16, bo)
+    expect admin.send(Server.results.finalize(ann.derby_id, seen)) fails e
+      and e.message.contains("standings have just changed")
+    expect ann.client.send(Server.results.finalize(ann.derby_id, seen)) fails e
+      and e.kind is :forbidden
+    expect ann.client.send(Server.results.reopen(ann.derby_id)) fails e and e.kind is :forbidden
+  })
+}
+
+fn is_refused<E: Shown>(call: fn() fails E) -> Bool {
+  call() fails e and "{e}".contains("results are final")
+}
+
+test "nothing changes once the results are final, even after a restart" {
+  play(() => {
+    (admin, ann, bo) = on_the_water()
+    (bass, derby_id, details) = (ann.report("Bass", 16, bo), copy ann.derby_id, spring_derby())
+    (id, trout) = (ann.log(bass), copy admin.send(Server.derbies.one(derby_id)).species[3])
+    wait(9h)
+    make_final(admin, derby_id)
+    kill()
+    start([])
+
+    expect is_refused(() => { _ = ann.log(bass) })
+    expect is_refused(() => ann.correct(id, bass, ann.report("Bass", 17, bo)))
+    expect is_refused(() => ann.client.send(Server.catches.delete(derby_id, id, Seen.of(bass))))
+    expect is_refused(() => bo.answer(id, bass, :vouched))
+    expect is_refused(() => { _ = enter(joined("cy"), derby_id) })
+    expect is_refused(() => admin.send(Server.entries.withdraw(derby_id, bo.id)))
+    expect is_refused(
+      () => admin.send(Server.rulings.disqualify(derby_id, id, Seen.of(bass), "Late"))
+    )
+    expect is_refused(() => admin.send(Server.species.add(derby_id, kind("Carp", 10, 30))))
+    expect is_refused(() => admin.send(Server.species.remove(derby_id, Seen.of(trout))))
+    expect is_refused(() => {
+      _ = admin.send(Server.setup.update(derby_id, Edit.of(details, details)))
+    })
+
+    shown = bo.client.send(Server.logbook.one(derby_id, id))
+    expect not shown.may_answer and bo.client.send(Server.vouching.inbox(derby_id)).is_empty()
+  })
+}
