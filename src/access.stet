@@ -2,8 +2,9 @@
 // user themselves. What's only for organizers takes `Staff`, which refuses everyone else.
 import calls
 import server/backend { User }
+import server/private_rows { Private }
 import ./roles { Role }
-import ./rows { Catch, Derby, Species }
+import ./rows { Catch, Derby, Remark, Species }
 import ./state { State }
 
 // Everyone who is signed in may see every derby.
@@ -37,6 +38,21 @@ pub fn check_may_withdraw(user: User, angler_id: Str) {
 pub fn any_catch(db: State, derby_id: Str, id: Str) -> Catch {
   db.catches.get((derby_id, id))
     else fail calls.not_found("There's no such catch. It may have been deleted.")
+}
+
+// Gives the note on one of the user's own catches, which is blank until they write one. It's none
+// for anyone else's catch.
+pub fn own_note(db: State, user: User, derby_id: Str, id: Str) -> Remark? {
+  if db.catches.get((derby_id, id))?.angler_id != user.id { return none }
+  stored = db.notes.get((derby_id, id)) else return ""
+  read_note(user, stored)
+}
+
+// This is the only way to look inside a saved note, as main.stet claims.
+pub fn read_note(user: User, stored: Private<Remark>) -> Remark? {
+  claim if result is not none { stored.owner == user.id }
+
+  stored.read(private_rows.read_as(user.id))
 }
 
 pub type CatchAction = change | answer | rule

@@ -1,4 +1,4 @@
-import calls { Seen }
+import calls { Edit, Seen }
 import server/access_test { Customer }
 import server/scenarios { anonymous }
 import server/two_worlds
@@ -8,6 +8,7 @@ import ./main { play }
 import ./people { invited }
 import ./entries
 import ./rulings
+import ./notes
 
 // This fails if a user can see or change what's another's, or use what's only for staff. It finds
 // each export by itself, and the list has what every angler is meant to see.
@@ -54,13 +55,14 @@ fn set_up_users(name: Str) -> Customer {
     (invited("clerk-{name}", :organizer), invited("left-{name}", :organizer))
   derby_id = stocked_derby(admin)
   (angler, partner) = (enter(user, derby_id), enter(joined("mate-{name}"), derby_id))
-  _ = angler.land("Bass", 15, partner)
+  bass_id = angler.land("Bass", 15, partner)
+  _ = user.send(Server.notes.save(derby_id, bass_id, Edit.of("", "{name}'s secret spot")))
   pike = partner.report("Pike", 30, angler)
   angler.answer(partner.log(pike), pike, :disputed)
   _ = partner.log(pike)
-  admin.send(Server.rulings.disqualify(derby_id, partner.log(pike), Seen.of(pike), "Snagged"))
   visited = enter(user, stocked_derby(admin))
   user.send(Server.entries.withdraw(visited.derby_id, visited.id))
+  admin.send(Server.rulings.disqualify(derby_id, partner.log(pike), Seen.of(pike), "Snagged"))
   Customer {
     people: [user, partner.client],
     staff: [copy admin, copy clerk],  // They may see every user's data.

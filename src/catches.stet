@@ -43,6 +43,7 @@ export mutation correct(
 export mutation delete(user: User, edit db: State, derby_id: Text, id: Text, seen: Seen<Report>) {
   seen.check_unchanged(access.catch_for(db, user, derby_id, id, :change).report)
   db.catches.remove((derby_id, id))
+  if db.notes.get((derby_id, id))?.owner == user.id { db.notes.remove((derby_id, id)) }
 }
 
 fn check_report(db: State, user: User, now: Moment, derby_id: Str, report: Report) {

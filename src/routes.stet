@@ -8,6 +8,7 @@ import ./catches
 import ./derbies
 import ./entries
 import ./logbook
+import ./notes
 import ./people
 import ./reset
 import ./results
@@ -33,6 +34,7 @@ pub fn add(edit router: backend.Router) {
   derbies.add_routes(edit router)
   entries.add_routes(edit router)
   logbook.add_routes(edit router)
+  notes.add_routes(edit router)
   people.add_routes(edit router)
   reset.add_routes(edit router)
   results.add_routes(edit router)

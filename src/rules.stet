@@ -30,6 +30,11 @@ pub fn own_catches(before: State, after: State, by: Actor) -> Bool {
   })
 }
 
+pub fn own_notes(before: State, after: State, by: Actor) -> Bool {
+  after.notes.all_old_rows(before.notes, note => note.owner == by.id)
+    and after.notes.all_new_values(before.notes, note => note.owner, owner => owner == by.id)
+}
+
 // An answer is only ever given by the partner, to a report that was already saved. So a report
 // that's new or has changed can't have one.
 pub fn answers_come_from_partners(before: State, after: State, by: Actor) -> Bool {

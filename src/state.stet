@@ -1,10 +1,11 @@
 // What the server saves, and the rules that it follows. Rows are held in memory, and each change is
 // synced to a log on disk before the reply is sent.
 import server/members
+import server/private_rows { Private }
 import server/saved_state
 import server/store
 import ./roles { Role }
-import ./rows { Catch, Derby, Species, UserName }
+import ./rows { Catch, Derby, Remark, Species, UserName }
 import ./rules
 
 pub type State {
@@ -16,6 +17,7 @@ pub type State {
   pub species: store.Table<(Text, Text), Species> = store.Table(),
   pub entries: store.Table<(Text, Text), Moment> = store.Table(),
   pub catches: store.Table<(Text, Text), Catch, store.InMemory, CatchIndexes> = store.Table(),
+  pub notes: store.Table<(Text, Text), Private<Remark>> = store.Table(),
 }
 
 pub State is store.Tables
@@ -62,7 +64,7 @@ pub State is saved_state.Stored {
   // nothing is saved. Each `proved require` shows that no mutation breaks that rule.
   fn rules(before: State, after: State, edit tx: saved_state.Tx) {
     // A new table won't compile until it's listed here, as a reminder to give it a rule.
-    State { names: _, derbies: _, species: _, entries: _, catches: _ } = after
+    State { names: _, derbies: _, species: _, entries: _, catches: _, notes: _ } = after
     by = rules.Actor { id: tx.user_id, is_organizer: tx.role >= Role.organizer.rank() }
 
     tx.guard_rule(
@@ -107,6 +109,10 @@ pub State is saved_state.Stored {
       rules.final_only_after_fishing(before, after, tx.now),
     )
     proved require kept_hours
+
+    kept_notes =
+      tx.keeps_rule("only its writer changes a private note", rules.own_notes(before, after, by))
+    proved require kept_notes
 
     kept_reports = tx.keeps_rule("a catch fits its derby", rules.catches_fit(before, after))
     proved require kept_reports

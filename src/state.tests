@@ -157,3 +157,12 @@ test "results aren't final until fishing ends" {
   expect broken_rule("olga", db => db.derbies.put("spring", early))
     == "results aren't final until fishing ends"
 }
+
+test "only its writer changes a private note" {
+  rule = "only its writer changes a private note"
+  var before = sample_state()
+  before.notes.put(bass_key, Private("ann", "The birch"))
+  expect broken_rule("ann", db => db.notes.remove(bass_key), before: before) is none
+  expect broken_rule("olga", db => db.notes.remove(bass_key), before: before) == rule
+  expect broken_rule("bo", db => db.notes.put(bass_key, Private("ann", "The dam"))) == rule
+}

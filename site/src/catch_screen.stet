@@ -7,16 +7,19 @@ import ../../share/scoring { points_text }
 import ../../src/catches
 import ../../src/derbies
 import ../../src/logbook { ListedCatch }
+import ../../src/notes
 import ../../src/rows { Phase }
 import ../../src/rulings
 import ./board { Board }
 import ./catch_parts { AnswerButtons, describe, StatusBadge }
 import ./derby_layout { DerbyLayout }
 import ./layout { Field }
+import ./private_note { PrivateNote }
 
 view CatchScreen(derby_id: Text, id: Text) at "/derbies/{derby_id}/catches/{id}" in DerbyLayout {
   live derby = await Server.derbies.one(derby_id)
   live shown = await Server.logbook.one(derby_id, id)
+  live note = await Server.notes.mine(derby_id, id)
   live listed = @shown.listed
   live ruler = @derby.details.ruler
 
@@ -44,6 +47,7 @@ view CatchScreen(derby_id: Text, id: Text) at "/derbies/{derby_id}/catches/{id}"
       </div>
     </div>
   </article>
+  if @note is some(own) { <PrivateNote derby_id={derby_id} id={id} note={own}/> }
 }
 
 fn verdict(listed: ListedCatch, phase: Phase) -> Text {
