@@ -176,3 +176,7 @@ main.flow > :is(h2, hgroup):not(:first-child) { margin-top: 2rem }
 .requests > li { display: grid; gap: .5rem; align-content: start; margin: 0 }
 .requests h3 a { color: inherit; font-size: 1.2rem; text-decoration: none }
 .requests .row > button { flex: 1 1 auto; min-height: 2.75rem }
+
+/* Every catch */
+.logbook .row-link { display: inline-flex; gap: .6rem; align-items: center; color: inherit; font-weight: 600; vertical-align: middle }
+.logbook .fish { width: 2.75rem }

@@ -21,6 +21,7 @@ test "each route keeps users apart" with scenarios {
     :shared("/_calls/logbook/*"),
     :shared("/_calls/standings/*"),
     :shared("/_calls/anglers/one"),
+    :shared("/downloads/*"),
     :shared_input("/*", "derby_id"),  // Any angler may take part in any derby.
   ])
 }

@@ -53,6 +53,25 @@ pub fn newest_first(as_logged: [ListedCatch]) -> List<ListedCatch> {
   as_logged.sorted_by(it => it.report.caught_at).reversed()
 }
 
+export query all(_user: User, db: State, derby_id: Text) -> List<ListedCatch> {
+  _ = access.derby(db, derby_id)
+  catches_of(db, derby_id)
+}
+
+// Gives the newest first.
+pub fn catches_of(db: State, derby_id: Str) -> List<ListedCatch> {
+  anglers = derbies.anglers_of(db, derby_id)
+  best = Map.of(anglers, it => (copy it.id, bags.bag_from(bags.log_of(db, derby_id, it.id))))
+  log = bags.scored(db, db.catches.all().under(derby_id).to_list())
+  newest_first(log.map(entry => {
+    listed(
+      db,
+      entry,
+      best.get(entry.saved.angler_id) else panic("an angler with a catch stays entered"),
+    )
+  }))
+}
+
 pub data CatchPage { listed: ListedCatch, may_change: Bool, may_answer: Bool, may_rule: Bool }
 
 export query one(user: User, db: State, derby_id: Text, id: Text) -> CatchPage {

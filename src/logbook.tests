@@ -1,6 +1,6 @@
 import test_tabs { BrowserTab, css }
 import server/scenarios { becomes_true, wait }
-import ./helpers { march, on_the_water }
+import ./helpers { busy_morning, march, on_the_water }
 import ./main { play }
 import ../share/lengths
 
@@ -99,5 +99,24 @@ test "a partner whose screen has changed under them has to look again" with test
     expect tab.has_text(css("body"), "changed since") and ann.sees(id).status is :waiting
     tab.click("Dispute ann's 19-inch Bass")
     expect tab.is_visible("bo disputes the measurement. Correcting it asks them again.")
+  })
+}
+
+test "every catch is listed, newest first, and can be searched and sorted" with test_tabs {
+  play(() => {
+    (_, ann, bo) = busy_morning()
+    _ = ann.log(Report { ..ann.report("Trout", 20, none), caught_at: march("01T06:15") })
+    tab = bo.client.open_tab("/derbies/{ann.derby_id}/catches")
+    column = css("tbody td:nth-child(2)")
+    expect tab.texts(column).join(", ")
+      == "23 in, 38 in, 7 in, 22 in, 15 in, 18 in, 30 in, 10 in, 19 in, 12 in, 17 in, 20 in"
+    expect tab.texts(css("tbody tr:nth-child(2) td"))
+      == ["Pike", "38 in", "95.00", "bo", "ann", "Mar 1, 2027, 8:30 AM", "Waiting"]
+
+    tab.type("Search", "trout")
+    wait(1s)
+    tab.click("Points")
+    expect tab.texts(css("tbody td:nth-child(3)")) == ["48.00", "60.00", "80.00"]
+    expect tab.texts(css("tbody .badge")) == ["Spare", "In the bag", "Needs a partner"]
   })
 }

@@ -1,6 +1,7 @@
 // The server's routes.
 import server/backend
 import server/http
+import server/verbs { Verbs }
 import ./account
 import ./account_mail
 import ./anglers
@@ -15,6 +16,7 @@ import ./results
 import ./rulings
 import ./setup
 import ./species
+import ./spreadsheet
 import ./standings
 import ./state { database }
 import ./vouching
@@ -43,6 +45,7 @@ pub fn add(edit router: backend.Router) {
   species.add_routes(edit router)
   standings.add_routes(edit router)
   vouching.add_routes(edit router)
+  router.read("GET /downloads/:id/catches.csv", spreadsheet.send)
   backend.add_sign_out(edit router, database)
   router.background(() => account_mail.send_codes(database))
   router.background(() => account_mail.send_links(database))

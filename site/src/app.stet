@@ -6,6 +6,7 @@ import ./account_screen
 import ./bag_screen
 import ./catch_form
 import ./catch_screen
+import ./catches_screen
 import ./derbies_screen
 import ./people_screen
 import ./reset_screens

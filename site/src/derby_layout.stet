@@ -36,6 +36,7 @@ pub view DerbyLayout(derby_id: Text, children: view()) at "/derbies/{derby_id}" 
         if @derby.to_vouch > 0 { <span class="to-vouch">"{@derby.to_vouch}"</span> }
       </SectionLink>
     }
+    <SectionLink to="/derbies/{derby_id}/catches">"Catches"</SectionLink>
     <SectionLink to="/derbies/{derby_id}/species">"Species"</SectionLink>
     if @derby.may_organize {
       <SectionLink to="/derbies/{derby_id}/manage">"Manage"</SectionLink>
