@@ -56,4 +56,5 @@ The brief is silent on these. Each has the answer that the app gives today.
 - An angler with nothing in their bag has no place.
 - A derby can be deleted only while it has no catches.
 - A private note can be changed at any time, and that doesn't touch the vouching.
+- No two people can have the same name, since partners are picked by name. Anyone can change their own.
 - Times are shown and entered in each device's own time zone.

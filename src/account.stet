@@ -1,5 +1,7 @@
 // Joining, signing in, and a user's own account.
-import calls
+import calls { Edit }
+import error
+import unicode
 import server/backend { Password, Session, User }
 import ../share/joining { anyone_may_join }
 import ./access
@@ -12,7 +14,29 @@ pub type UserName = rows.UserName
 
 pub fn name_of(db: State, user_id: Str) -> Text { db.names.get(user_id) else "" }
 
-export query my_name(user: User, db: State) -> Text { name_of(db, user.id) }
+const name_is_taken: Literal = "Someone has that name already. Add an initial or a nickname."
+
+// Anglers pick their partner by name, and the standings show nothing else, so no two may share one.
+pub fn set_name(edit db: State, user_id: Str, name: UserName) {
+  name_key = unicode.name_key(name)
+  for row in db.names.all() {
+    if row.key() != user_id and unicode.name_key(row.value()) == name_key {
+      fail calls.invalid(name_is_taken)
+    }
+  }
+
+  db.names.put(user_id, name)
+}
+
+export query my_name(user: User, db: State) -> UserName {
+  db.names.get(user.id) else panic("every account is given a name")
+}
+
+export mutation rename(user: User, edit db: State, change: Edit<UserName>) -> UserName {
+  name = change.over(my_name(user, db))
+  set_name(edit db, user.id, name)
+  name
+}
 
 export query is_organizer(user: User) -> Bool { access.is_organizer(user) }
 export query is_admin(user: User) -> Bool { user.role >= Role.admin.rank() }
@@ -33,7 +57,7 @@ export mutation join(
   if not anyone_may_join { fail calls.forbidden("You need an invitation to join.") }
   account_mail.check_can_send()
   backend.sign_up_with_code(edit session, email, password, code, database, (draft, user) => {
-    draft.state.names.insert(user.id, name)
+    set_name(edit draft.state, user.id, name) catch _ { fail error.bad_request("{name_is_taken}") }
   })
 }
 
