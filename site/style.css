@@ -11,6 +11,8 @@
 .porch { display: grid; min-height: 100dvh; grid-template-rows: auto 1fr }
 .porch > aside { display: grid; gap: 1rem; align-content: center; padding: 2rem 1.5rem }
 .porch > aside p { max-width: 28rem; font-size: 1.15rem }
+.porch .school { max-width: 34rem; margin-block: 1.5rem .5rem }
+.porch .school > .fish { width: 18% }
 .porch > main { align-self: center }
 .porch .wordmark { display: flex; gap: .75rem; align-items: center; font: 700 2rem var(--font-heading) }
 .porch .wordmark svg { width: 1.2em; height: 1.2em }
@@ -30,6 +32,11 @@ fieldset[name=code] { display: contents }
 h2 { font-family: var(--font-heading); font-size: 1.35rem; letter-spacing: 0 }
 main.flow > :is(h2, hgroup):not(:first-child) { margin-top: 2rem }
 .water { background: var(--deep-water); color: #f0fafb }
+.school { display: flex; gap: 2%; align-items: center }
+.school > .fish { width: 14%; filter: brightness(1.3) }
+.school > .fish:nth-child(odd) { translate: 0 -35% }
+.school > .fish:nth-child(even) { translate: 0 35% }
+:is(.derby-card, .species-card, .target, .requests > li, .winners, .catch) :is(h2, h3, p, dl) { margin-block: 0 }
 .form-card { max-width: 42rem }
 .pair { display: grid; gap: 1rem; grid-template-columns: repeat(auto-fit, minmax(min(12rem, 100%), 1fr)) }
 .facts { display: flex; flex-wrap: wrap; gap: .25rem 1.25rem }
@@ -38,8 +45,10 @@ main.flow > :is(h2, hgroup):not(:first-child) { margin-top: 2rem }
 
 /* The list of derbies */
 .derby-cards { display: grid; gap: 1rem; padding: 0; list-style: none; grid-template-columns: repeat(auto-fill, minmax(min(22rem, 100%), 1fr)) }
-.derby-card { position: relative; display: grid; gap: .5rem; align-content: start; justify-items: start; margin: 0 }
+.derby-card { position: relative; display: grid; gap: .5rem; align-content: start; justify-items: start; margin: 0; padding: 0 1.25rem 1.25rem; overflow: hidden }
 .derby-card .facts { color: var(--muted-foreground) }
+.derby-card > .school { justify-self: stretch; justify-content: center; height: 6.5rem; margin: 0 -1.25rem .5rem }
+.derby-card h2 { overflow-wrap: anywhere }
 .derby-card h2 a { color: inherit; text-decoration: none }
 .derby-card h2 a::after { content: ""; position: absolute; inset: 0 }
 .derby-card:hover { border-color: var(--primary) }
@@ -75,6 +84,7 @@ main.flow > :is(h2, hgroup):not(:first-child) { margin-top: 2rem }
 .fish-picker input { position: absolute; inset: 0; width: 100%; height: 100%; margin: 0; opacity: 0; cursor: inherit }
 .fish-picker label:has(:checked) { border-color: var(--primary); box-shadow: 0 0 0 1px var(--primary); background: var(--accent) }
 .fish-picker label:has(:focus-visible) { outline: 2px solid var(--ring); outline-offset: 2px }
+.fish-picker > .field-error { grid-column: 1 / -1 }
 .fish-picker .fish { max-width: 4.5rem }
 
 /* Species */
@@ -124,9 +134,9 @@ main.flow > :is(h2, hgroup):not(:first-child) { margin-top: 2rem }
 .place-3 { background: #e5ad80; color: #3a1d05 }
 .total { font: 700 1.35rem var(--font-heading); font-variant-numeric: lining-nums tabular-nums }
 .bag-strip { display: grid; gap: .4rem; width: 100%; margin: 0; padding: .25rem 0; list-style: none; grid-template-columns: repeat(5, minmax(0, 6.5rem)) }
-.bag-strip li { display: grid; justify-items: center; min-height: 2.5rem; margin: 0; font-size: .85rem; line-height: 1.2 }
+.bag-strip li { display: grid; justify-items: center; align-content: start; min-height: 2.5rem; margin: 0; font-size: .85rem; line-height: 1.2 }
 .bag-strip .fish { max-width: 3.75rem }
-.bag-strip small { max-width: 100%; overflow: hidden; color: var(--muted-foreground); font-size: .72rem; text-overflow: ellipsis; white-space: nowrap }
+.bag-strip small { max-width: 100%; overflow: hidden; color: var(--muted-foreground); font-size: .7rem; line-height: 1.15; text-align: center; text-overflow: ellipsis; white-space: normal }
 .standings .bag-cell::before { display: none }
 .open { border: 1px dashed var(--border); border-radius: var(--radius) }
 .record { display: grid; gap: .15rem; align-content: start; height: 100%; color: inherit; text-decoration: none; overflow-wrap: anywhere }
@@ -167,7 +177,8 @@ main.flow > :is(h2, hgroup):not(:first-child) { margin-top: 2rem }
   .target .to-pass { padding: 0; border: 0; color: var(--muted-foreground) }
   .banner { padding: 1rem }
   .banner .lure { width: 100% }
-  .sections a { padding-inline: .5rem }
+  .sections { flex-wrap: wrap; justify-content: space-between; gap: 0 }
+  .sections a { gap: .25rem; padding-inline: .3rem; font-size: .9rem }
 }
 
 /* Vouching */

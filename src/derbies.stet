@@ -3,7 +3,7 @@ import unicode
 import server/backend { Now, User }
 import ./access
 import ./account
-import ./rows { DerbyDetails, Phase, SpeciesDetails }
+import ./rows { DerbyDetails, Phase, Shape, SpeciesDetails }
 import ./state { State }
 import ./vouching
 
@@ -11,12 +11,14 @@ pub data DerbySummary {
   key id: Text,
   details: DerbyDetails,
   phase: Phase,
+  shapes: List<Shape>,
   angler_count: Int,
   is_entered: Bool,
   to_vouch: Int,
 }
 
-// Gives the latest derby first.
+// Gives what is on now, then what is coming up, and then the past. Within each, the derby that
+// starts nearest to now comes first.
 export query list(user: User, db: State, now: Now) -> List<DerbySummary> {
   var summaries = db.derbies.all().map(row => {
     (id, derby) = (row.key(), row.value())
@@ -24,14 +26,22 @@ export query list(user: User, db: State, now: Now) -> List<DerbySummary> {
       id,
       details: derby.details,
       phase: derby.phase(now),
+      shapes: species_of(db, id).map(listed => listed.details.shape),
       angler_count: db.entries.count_under(id),
       is_entered: db.entries.has((id, user.id)),
       to_vouch: vouching.waiting_for(db, id, user.id).size,
     }
   })
 
-  summaries.sort_by(summary => -summary.details.starts.ms())
+  summaries.sort_by(it => (urgency(it.phase), (it.details.starts.ms() - now.ms()).abs()))
   summaries
+}
+
+table urgency(phase: Phase) -> Int {
+  :fishing  => 0
+  :weigh_in => 1
+  :upcoming => 2
+  :final    => 3
 }
 
 pub data ListedSpecies { key id: Text, details: SpeciesDetails }

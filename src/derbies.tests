@@ -18,26 +18,26 @@ test "a newcomer finds no derbies, and a sign-out clears every tab" with test_ta
   })
 }
 
-test "derbies are listed latest first, each with its times and its phase" with test_tabs {
+test "the derby that's on is listed first, and each has its times and its phase" with test_tabs {
   play(() => {
     admin = signed_in("admin")
-    for (name, day) in [("Pike Day", "08"), ("Last Ice", "20")] {
+    for (name, day) in [("Last Ice", "20"), ("Pike Day", "08")] {
       (starts, ends) = (march("{day}T06:00"), march("21T15:30"))
       _ = admin.send(Server.setup.create(DerbyDetails { ..spring_derby(), name, starts, ends }))
     }
 
     _ = start_derby(admin)
     tab = joined("ann").open_tab("/")
-    expect tab.texts(css(".derby-card h2")) == ["Last Ice", "Pike Day", "Spring Derby"]
-    expect tab.texts(css(".derby-card .phase")) == ["Coming up", "Coming up", "Lines in"]
+    expect tab.texts(css(".derby-card h2")) == ["Spring Derby", "Pike Day", "Last Ice"]
+    expect tab.texts(css(".derby-card .phase")) == ["Lines in", "Coming up", "Coming up"]
     expect tab.texts(css(".derby-card .times")) == [
-      "Mar 20, 2027, 6:00 AM to Mar 21, 2027, 3:30 PM",
-      "Mar 8, 2027, 6:00 AM to Mar 21, 2027, 3:30 PM",
       "Mar 1, 2027, 6:00 AM to 6:00 PM",
+      "Mar 8, 2027, 6:00 AM to Mar 21, 2027, 3:30 PM",
+      "Mar 20, 2027, 6:00 AM to Mar 21, 2027, 3:30 PM",
     ]
 
     tab.close()
     wait(9h)
-    expect admin.send(Server.derbies.list())[2].phase is :weigh_in
+    expect admin.send(Server.derbies.list())[0].phase is :weigh_in
   })
 }

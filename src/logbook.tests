@@ -16,6 +16,9 @@ test "an angler logs a fish, and their partner vouches for it" with test_tabs {
     (_, ann, bo) = on_the_water()
     tab = ann.client.open_tab("/derbies/{ann.derby_id}/species")
     tab.click("Log a catch")
+    tab.type("Length (in)", "20")
+    tab.click("Log it")
+    expect tab.texts(css(".field-error")) == ["Choose a species."]
     fill_in(tab, "Pike", "23.75")
     expect tab.is_visible("Under the minimum, so it won't count")
     fill_in(tab, "Pike", "33")

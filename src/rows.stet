@@ -38,8 +38,15 @@ pub type Shape = bass | panfish | perch | pike | trout | catfish | carp
 pub data SpeciesDetails { name: Title, shape: Shape = :bass, sizes: Sizes }
 pub data Species { details: SpeciesDetails }
 
+pub type SpeciesId = Text where not it.is_empty(), "Choose a species."
+
 // What an angler says of a fish, all of which their partner vouches for.
-pub data Report { species_id: Text, length: Length, caught_at: Moment, partner_id: Text? = none }
+pub data Report {
+  species_id: SpeciesId,
+  length: Length,
+  caught_at: Moment,
+  partner_id: Text? = none,
+}
 
 // What the partner has said of the report.
 pub type Answer = waiting | vouched | disputed

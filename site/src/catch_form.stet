@@ -83,17 +83,11 @@ view CorrectScreen(
 view ReportFields(edit draft: Draft<Report>, derby: DerbyPage, best: List<Fish>? = none) {
   live ruler = derby.details.ruler
 
-  <fieldset class="fish-picker">
+  <fieldset class="fish-picker" name="species">
     <legend>"Species"</legend>
     for listed in derby.species {
       <label>
-        <input
-          type="radio"
-          name="species"
-          value={listed.id}
-          checked={edit @draft.species_id}
-          required
-        />
+        <input type="radio" name="species" value={listed.id} checked={edit @draft.species_id}/>
         <FishArt shape={listed.details.shape}/>
         {listed.details.name}
       </label>

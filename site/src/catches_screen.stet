@@ -50,7 +50,7 @@ view CatchesScreen(derby_id: Text) at "/derbies/{derby_id}/catches" in DerbyLayo
     data_table.column("length", "Length"),
     data_table.column("points", "Points", searchable: false),
     data_table.column("angler", "Angler"),
-    data_table.column("partner", "Partner"),
+    data_table.column("partner", "Partner", cell_class: "wide-only"),
     data_table.column("caught_at", "Caught"),
     data_table.column("status", "Status", options: @statuses, cell_class: "card-top"),
   ]

@@ -3,6 +3,7 @@ import icons { Icon }
 import ../../src/account
 import ../../src/derbies { DerbySummary }
 import ./derby_facts { DerbyFacts, PhaseBadge }
+import ./fish_art { FishArt }
 import ./layout { Shell }
 
 view DerbiesScreen() at "/" in Shell {
@@ -35,6 +36,11 @@ view DerbiesScreen() at "/" in Shell {
 
 view DerbyCard(summary: DerbySummary) {
   <li class="card derby-card">
+    <div class="water school">
+      for i, shape in summary.shapes key i {
+        if i < 6 { <FishArt shape={shape}/> }
+      }
+    </div>
     <PhaseBadge phase={summary.phase}/>
     <h2><a href="/derbies/{summary.id}">{summary.details.name}</a></h2>
     <DerbyFacts details={summary.details}/>

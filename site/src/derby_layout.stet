@@ -21,7 +21,10 @@ pub view DerbyLayout(derby_id: Text, children: view()) at "/derbies/{derby_id}" 
         "Enter this derby"
       </button>
     }
-    if @derby.is_entered and @derby.phase is :fishing | :weigh_in and @section != "log" {
+    if @derby.is_entered
+        and @derby.phase is :fishing | :weigh_in
+        and not @derby.species.is_empty()
+        and @section != "log" {
       <a class="button lure" href="/derbies/{derby_id}/log">
         <Icon name={icons.plus}/>"Log a catch"
       </a>

@@ -5,6 +5,8 @@ import router
 import widgets/dialog
 import widgets/toasts
 import ../../src/account
+import ../../src/rows { Shape }
+import ./fish_art { FishArt }
 import ./sign_in { SignInAgain }
 
 // Goes around every screen.
@@ -21,14 +23,17 @@ pub view Layout(children: view()) {
   if Server.session_ended { <title>"Sign in again"</title> }
 }
 
-// Goes around the screens that a visitor can see.
-pub view Porch(children: view()) in Layout {
+// Goes around whatever a visitor can see.
+pub view Porch(children: view()) {
   <div class="porch">
     <aside class="water">
       <p class="wordmark"><Icon name={icons.fish}/>"Five Fish Derby"</p>
       <p>
         "Catch it, measure it, let it go. Your best five count, and we'll tell you what to fish for next."
       </p>
+      <div class="school">
+        for shape in [Shape.pike, :bass, :panfish, :trout, :perch] { <FishArt shape={shape}/> }
+      </div>
     </aside>
     <main class="flow narrow">children()</main>
   </div>

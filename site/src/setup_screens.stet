@@ -56,7 +56,7 @@ view DetailsEditor(derby: DerbyPage) {
   var draft = Draft.of(derby.details)
   live decision = calls.deciding_on(derby.details)
 
-  <section class="wide">
+  <section>
     <h2>"Details"</h2>
     <form
       edits={edit @draft}
