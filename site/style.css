@@ -13,12 +13,12 @@
 .porch > aside p { max-width: 28rem; font-size: 1.15rem }
 .porch .school { max-width: 34rem; margin-block: 1.5rem .5rem }
 .porch .school > .fish { width: 18% }
-.porch > main { align-self: center }
 .porch .wordmark { display: flex; gap: .75rem; align-items: center; font: 700 2rem var(--font-heading) }
 .porch .wordmark svg { width: 1.2em; height: 1.2em }
 @media (min-width: 56rem) {
   .porch { grid-template: 1fr / 1fr 1fr }
   .porch > aside { padding: 4rem }
+  .porch > main { align-self: center }
 }
 .sign-in { width: 100%; max-width: 24rem; margin-inline: auto }
 .signed-out { visibility: hidden }
@@ -158,6 +158,7 @@ main.flow > :is(h2, hgroup):not(:first-child) { margin-top: 2rem }
 .bag .open { display: grid; place-items: center; min-height: 4rem; color: var(--muted-foreground) }
 .target { display: flex; flex-direction: column; gap: .4rem; padding: 1rem; font-size: .9rem; overflow-wrap: anywhere }
 .target .shortest { color: var(--primary-text); font: 700 2rem/1 var(--font-heading); font-variant-numeric: lining-nums }
+.culled { display: inline-block }
 .wanted .fish { opacity: .5 }
 .target .to-pass { margin-top: auto; padding-top: .5rem; border-top: 1px solid var(--border) }
 .catches > li > .fish { width: 3.5rem }
@@ -177,8 +178,10 @@ main.flow > :is(h2, hgroup):not(:first-child) { margin-top: 2rem }
   .target .to-pass { padding: 0; border: 0; color: var(--muted-foreground) }
   .banner { padding: 1rem }
   .banner .lure { width: 100% }
-  .sections { flex-wrap: wrap; justify-content: space-between; gap: 0 }
-  .sections a { gap: .25rem; padding-inline: .3rem; font-size: .9rem }
+  .sections { gap: 0 }
+  .sections a { position: relative; flex: 1 1 auto; flex-direction: column; gap: .1rem; padding: .4rem .2rem; font-size: .75rem }
+  .sections svg { width: 1.25rem; height: 1.25rem }
+  .sections .to-vouch { position: absolute; top: 0; left: 58% }
 }
 
 /* Vouching */

@@ -95,7 +95,8 @@ view TargetCard(derby: DerbyPage, shown: AnglerPage, target: Target) {
       <p class="effect">
         <b>"+{points_text(target.adds)}"</b>
         if @culled is some(fish) {
-          ", in place of the {@ruler.describe(fish.length, fish.species.name)}"
+          ", in place of the "
+          <span class="culled">{@ruler.describe(fish.length, fish.species.name)}</span>
         } else {
           ", in an open spot"
         }

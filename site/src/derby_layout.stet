@@ -31,25 +31,28 @@ pub view DerbyLayout(derby_id: Text, children: view()) at "/derbies/{derby_id}" 
     }
   </div>
   <nav class="sections" aria-label="This derby">
-    <SectionLink to="/derbies/{derby_id}">"Standings"</SectionLink>
+    <SectionLink to="/derbies/{derby_id}" icon={icons.trophy}>"Standings"</SectionLink>
     if @derby.is_entered {
-      <SectionLink to="/derbies/{derby_id}/anglers/{@derby.my_id}">"My bag"</SectionLink>
-      <SectionLink to="/derbies/{derby_id}/vouch">
+      <SectionLink to="/derbies/{derby_id}/anglers/{@derby.my_id}" icon={icons.fish}>
+        "My bag"
+      </SectionLink>
+      <SectionLink to="/derbies/{derby_id}/vouch" icon={icons.handshake}>
         "Vouch"
         if @derby.to_vouch > 0 { <span class="to-vouch">"{@derby.to_vouch}"</span> }
       </SectionLink>
     }
-    <SectionLink to="/derbies/{derby_id}/catches">"Catches"</SectionLink>
-    <SectionLink to="/derbies/{derby_id}/species">"Species"</SectionLink>
+    <SectionLink to="/derbies/{derby_id}/catches" icon={icons.list}>"Catches"</SectionLink>
+    <SectionLink to="/derbies/{derby_id}/species" icon={icons.ruler}>"Species"</SectionLink>
     if @derby.may_organize {
-      <SectionLink to="/derbies/{derby_id}/manage">"Manage"</SectionLink>
+      <SectionLink to="/derbies/{derby_id}/manage" icon={icons.settings}>"Manage"</SectionLink>
     }
   </nav>
   children()
 }
 
-view SectionLink(to: Href, children: view()) {
+view SectionLink(to: Href, icon: icons.Drawing, children: view()) {
   <a href={to} aria-current={if "/{router.segments().join("/")}" == "{to}" { "page" }}>
+    <Icon name={icon}/>
     children()
   </a>
 }
