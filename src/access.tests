@@ -1,14 +1,19 @@
 import calls { Edit, Seen }
 import server/access_test { Customer }
-import server/scenarios { anonymous }
+import server/request_search
+import server/scenarios { anonymous, TestClient }
 import server/two_worlds
 import ./account { joined, signed_in }
-import ./helpers { enter, stocked_derby }
+import ./helpers { enter, Entrant, march, spring_derby, stocked_derby }
 import ./main { play }
 import ./people { invited }
+import ./rows { DerbyDetails, Remark }
 import ./entries
 import ./rulings
 import ./notes
+import ./setup
+import ./results
+import ./catches
 
 // This fails if a user can see or change what's another's, or use what's only for staff. It finds
 // each export by itself, and the list has what every angler is meant to see.
@@ -41,6 +46,13 @@ test "only staff can tell what a member's email address is" with scenarios {
   })
 }
 
+// This sends generated requests, moves the clock and restarts the server. It fails if a request
+// breaks one of `State.rules` or panics, which would mean that a mutation lacks a refusal.
+test "no request breaks a rule" (seed: request_search.Seed) with scenarios {
+  set_time_limit(10m)
+  request_search.run(play, seed, set_up_users)
+}
+
 // List what a lower role may use after `except`, so that a route that's added later is refused too.
 const only_for_admins = """
   /_calls/people/* except /_calls/people/list /_calls/people/invite /_calls/people/withdraw
@@ -56,14 +68,8 @@ fn set_up_users(name: Str) -> Customer {
     (invited("clerk-{name}", :organizer), invited("left-{name}", :organizer))
   derby_id = stocked_derby(admin)
   (angler, partner) = (enter(user, derby_id), enter(joined("mate-{name}"), derby_id))
-  bass_id = angler.land("Bass", 15, partner)
-  _ = user.send(Server.notes.save(derby_id, bass_id, Edit.of("", "{name}'s secret spot")))
-  pike = partner.report("Pike", 30, angler)
-  angler.answer(partner.log(pike), pike, :disputed)
-  _ = partner.log(pike)
-  visited = enter(user, stocked_derby(admin))
-  user.send(Server.entries.withdraw(visited.derby_id, visited.id))
-  admin.send(Server.rulings.disqualify(derby_id, partner.log(pike), Seen.of(pike), "Snagged"))
+  finish_a_derby(admin, user)
+  fish_together(admin, angler, partner, name)
   Customer {
     people: [user, partner.client],
     staff: [copy admin, copy clerk],  // They may see every user's data.
@@ -74,4 +80,29 @@ fn set_up_users(name: Str) -> Customer {
     refused: [(signed_out, "/_calls/account/my_name"), (clerk, only_for_admins)],
     leavers: [(leaver, admin.new_call(Server.people.set_disabled(leaver_id, true)))],
   }
+}
+
+fn finish_a_derby(organizer: TestClient, angler: TestClient) {
+  details = DerbyDetails { ..spring_derby(), ends: march("01T07:00") }
+  derby_id = organizer.send(Server.setup.create(details))
+  angler.send(Server.entries.withdraw(derby_id, enter(angler, derby_id).id))
+  tally = organizer.send(Server.results.tally(derby_id))
+  organizer.send(Server.results.finalize(derby_id, Seen.of(tally)))
+  organizer.send(Server.results.reopen(derby_id))
+}
+
+// Does everything that can be done to a catch, and leaves one in each state.
+fn fish_together(organizer: TestClient, angler: Entrant, partner: Entrant, name: Str) {
+  derby_id = angler.derby_id
+  note: Edit<Remark> = Edit.of("", "{name}'s secret spot")
+  _ = angler.client.send(Server.notes.save(derby_id, angler.land("Bass", 15, partner), note))
+
+  (slip, perch) = (angler.report("Perch", 19, partner), angler.report("Perch", 9, partner))
+  angler.correct(angler.log(slip), slip, perch)
+  angler.client.send(Server.catches.delete(derby_id, angler.log(perch), Seen.of(perch)))
+
+  pike = partner.report("Pike", 30, angler)
+  angler.answer(partner.log(pike), pike, :disputed)
+  _ = partner.log(pike)
+  organizer.send(Server.rulings.disqualify(derby_id, partner.log(pike), Seen.of(pike), "Snagged"))
 }

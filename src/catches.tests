@@ -1,11 +1,16 @@
-import server/scenarios { wait }
+import tasks
+import server/scenarios { anonymous, wait }
+import ../share/lengths { Length }
 import ./account { joined }
-import ./helpers { enter, Entrant, march, on_the_water, spring_derby, stocked_derby }
+import ./helpers { enter, entrant, Entrant, march, on_the_water, spring_derby, stocked_derby }
 import ./main { play }
 import ./rows { DerbyDetails }
 import ./setup
 import ./derbies
 import ./entries
+import ./logbook
+import ./standings
+import ./anglers
 
 with scenarios
 
@@ -92,5 +97,67 @@ test "a catch holds on to its species, its people, its hours and its derby" {
       and e.message.contains("would leave out a catch")
     expect admin.send(Server.setup.delete(derby_id, Seen.of(details))) fails e
       and e.message.contains("has catches")
+  })
+}
+
+test "a catch is saved once, even if the server crashes or its disk fails" {
+  play(() => {
+    (_, ann, bo) = on_the_water()
+    logging = Server.catches.log(ann.derby_id, ann.report("Bass", 15, bo))
+    same_call = ann.client.with_header("idempotency-key", "first-fish")
+    _ = simulate(() => same_call.post_call(logging))
+    id = same_call.send(logging)
+    expect bo.client.send(Server.logbook.all(ann.derby_id)).map(it => copy it.id) == [id]
+  })
+}
+
+test "four anglers land fish at the same moment, and each gets their own" {
+  play(() => {
+    (admin, ann, bo) = on_the_water()
+    boat = [ann, bo, entrant(ann.derby_id, "cy"), entrant(ann.derby_id, "di")]
+    lengths: [Length] = [13, 14, 15, 16]
+    _ = simulate(only: [], () => {
+      tasks.map_index(4, i => boat[i].land("Bass", lengths[i], boat[(i + 1) % 4]))
+    })
+
+    totals = admin.send(Server.standings.all(ann.derby_id)).map(it => "{it.angler.name} {it.total}")
+    expect totals == ["di 8000", "cy 7500", "bo 7000", "ann 6500"]
+  })
+}
+
+test "when a catch races the removal of its species, just one of them goes through" {
+  play(() => {
+    (admin, ann, bo) = on_the_water()
+    logging = Server.catches.log(ann.derby_id, ann.report("Bass", 15, bo))
+    bass = Seen.of(admin.send(Server.derbies.one(ann.derby_id)).species[0])
+    removal = Server.species.remove(ann.derby_id, bass)
+    simulate(only: [], () => {
+      replies = tasks.map_index(2, i => if i == 0 {
+        ann.client.post_call(logging)
+      } else {
+        admin.post_call(removal)
+      })
+
+      expect replies.map(reply => reply.status()).sorted() == [200, 400]
+    })
+  })
+}
+
+test "a stranger who isn't signed in can't read or log anything" {
+  play(() => {
+    (_, ann, bo) = on_the_water()
+    (stranger, derby_id, id) = (anonymous(), copy ann.derby_id, ann.land("Bass", 15, bo))
+    replies = [
+      stranger.post_call(Server.derbies.one(derby_id)),
+      stranger.post_call(Server.standings.all(derby_id)),
+      stranger.post_call(Server.standings.records(derby_id)),
+      stranger.post_call(Server.logbook.all(derby_id)),
+      stranger.post_call(Server.logbook.one(derby_id, id)),
+      stranger.post_call(Server.anglers.one(derby_id, ann.id)),
+      stranger.post_call(Server.entries.enter(derby_id)),
+      stranger.post_call(Server.catches.log(derby_id, ann.report("Bass", 15, bo))),
+    ]
+
+    expect replies.all(reply => reply.status() == 401)
   })
 }
