@@ -68,6 +68,7 @@ fn set_up_users(name: Str) -> Customer {
     (invited("clerk-{name}", :organizer), invited("left-{name}", :organizer))
   derby_id = stocked_derby(admin)
   (angler, partner) = (enter(user, derby_id), enter(joined("mate-{name}"), derby_id))
+  _ = user.send(Server.account.rename(Edit.of(name, "{name} junior")))
   finish_a_derby(admin, user)
   fish_together(admin, angler, partner, name)
   Customer {
