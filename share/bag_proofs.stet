@@ -11,7 +11,6 @@ pub proof fn no_bag_scores_more(counted: [Fish], rival: [Fish]) {
   claim points_in(rival) <= points_in(best_bag(counted))
 
   bag = best_bag(counted)
-  bag_has_every_surplus(counted)
   weighs_no_more(rival, bag, fish => surplus(bag, fish))
   surplus_decides(bag, rival)
 }
@@ -89,6 +88,7 @@ proof fn surplus_decides(bag: [Fish], rival: [Fish]) {
   claim points_in(rival) - rival.sum(fish => surplus(bag, fish))
     <= points_in(bag) - bag.sum(fish => surplus(bag, fish))
 
+  // The rival has no more premiums, since the bag has two of any species that has one.
   species_counts_agree(bag)
   species_counts_agree(rival)
   weighs_no_more(
@@ -96,6 +96,8 @@ proof fn surplus_decides(bag: [Fish], rival: [Fish]) {
     bag.map(fish => fish.species_id),
     species_id => premium(bag, species_id),
   )
+
+  // The bag's points are exactly the sum of their parts, and the rival's are at most that.
   prove every fish in bag { fish.points >= points_to_beat(bag, fish.species_id) }
   points_split_up(bag, bag)
   points_split_up(bag, rival)

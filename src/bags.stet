@@ -49,7 +49,15 @@ pub fn bag_from(log: [Logged]) -> List<Fish> {
   best_bag(counted(log))
 }
 
-fn counted(log: [Logged]) -> List<Fish> { log.filter_map(entry => entry.as_fish()) }
+fn counted(log: [Logged]) -> List<Fish> {
+  claim every entry in log {
+    if entry.as_fish() is some(fish) { result.has(fish) }
+  }
+
+  claim result.size == log.count(entry => counts(entry))
+
+  log.filter_map(entry => entry.as_fish())
+}
 
 // Where a catch stands. A `spare` counts, but the bag has better.
 pub type Status = in_bag | spare | waiting | needs_partner | disputed | undersized | disqualified
