@@ -27,6 +27,10 @@ test "a full bag shows what each species has to beat, and which fish would go" w
     ]
     expect tab.count(css(".to-pass")) == 0
 
+    // A bass's board is 26⅔ inches long.
+    expect tab.attribute(css(".target:first-child .on-board"), "style") == "width: 68%;"
+    expect tab.attribute(css(".bag li:first-child .on-board"), "style") == "width: 71%;"
+
     expect tab.texts(css(".catches a")) == [
       "15-inch Trout", "18-inch Bass", "30-inch Pike", "10-inch Perch", "19-inch Bass",
       "12-inch Trout", "17-inch Bass",
@@ -96,5 +100,19 @@ test "an angler with no catches has no place, and can withdraw" with test_tabs {
     tab.click("Withdraw from this derby")
     tab.click("Withdraw")
     expect tab.texts(css(".angler-count")) == ["1 angler"]
+  })
+}
+
+test "a fish that's waiting would add only what it scores above the fish that it replaces"
+    with test_tabs {
+  play(() => {
+    (_, ann, bo) = busy_morning()
+    _ = ann.log(ann.report("Bass", 20, bo))
+    _ = ann.log(ann.report("Pike", 29, bo))
+    small = ann.log(ann.report("Bass", 17.75, bo))
+    tab = ann.client.open_tab("/derbies/{ann.derby_id}/anglers/{ann.id}")
+    expect tab.texts(css(".would-add")) == ["Would add 12.50", "Would add 10.00"]
+    tab.visit("/derbies/{ann.derby_id}/catches/{small}")
+    expect tab.is_visible("It counts once bo vouches for it. It wouldn't raise the total.")
   })
 }

@@ -1,6 +1,6 @@
 import test_tabs { BrowserTab, css }
 import server/scenarios { becomes_true, wait }
-import ./helpers { busy_morning, march, on_the_water }
+import ./helpers { busy_morning, entrant, march, on_the_water }
 import ./main { play }
 import ../share/lengths
 
@@ -55,7 +55,8 @@ test "the form starts with the last partner, and a catch is logged once on a bad
     with test_tabs {
   play(() => {
     (_, ann, bo) = on_the_water()
-    _ = ann.land("Bass", 15, bo)
+    _ = ann.land("Perch", 9, entrant(ann.derby_id, "cy"))
+    _ = ann.land("Pike", 25, bo)
     tab = ann.client.open_tab("/derbies/{ann.derby_id}/log")
     expect tab.value("Boat partner") == "bo"
     fill_in(tab, "Bass", "18")
@@ -63,7 +64,7 @@ test "the form starts with the last partner, and a catch is logged once on a bad
     tab.click("Log it")
     wait(45s)
     expect tab.is_visible("18-inch Bass")
-    expect ann.sees(ann.land("Bass", 12, bo)).status is :in_bag
+    expect ann.client.send(Server.logbook.all(ann.derby_id)).size == 3
   })
 }
 

@@ -23,11 +23,12 @@ fn make_final(organizer: TestClient, derby_id: Str) {
 
 test "an organizer makes the results final after fishing ends, and can reopen them" with test_tabs {
   play(() => {
-    (admin, ann, _) = busy_morning()
+    (admin, ann, bo) = busy_morning()
+    _ = bo.log(bo.report("Trout", 20, ann))
     expect make_final(admin, ann.derby_id) fails e and e.message.contains("until fishing has ended")
     wait(9h)
     tab = admin.open_tab("/derbies/{ann.derby_id}/manage")
-    expect tab.has_text(css("main"), "1 fish is still waiting for a vouch, and wouldn't count.")
+    expect tab.has_text(css("main"), "2 fish are still waiting for a vouch, and wouldn't count.")
     tab.click("Make the results final")
     tab.click("Make them final")
     expect tab.texts(css(".winners")) == ["ann wins, with 400.00 points"]
