@@ -48,7 +48,9 @@ The brief is silent on these. Each has the answer that the app gives today.
 - An undersized fish can be logged, for the record, but there's nothing to vouch for.
 - A catch can be logged with no partner, and waits until one is named.
 - A partner can dispute a measurement, and can change their answer either way. A disputed fish doesn't count, and correcting it asks the partner again.
-- There's often no signal on the water. So anglers can still enter, log and vouch after fishing ends, until the results are final. A catch can't be dated in the future.
+- There's often no signal on the water. So anglers can still enter, log and vouch after fishing ends, until the results are final. A catch can't be dated more than five minutes ahead, which allows for a fast clock.
+- The length that would pass the next angler is for the nearest one with a higher total. A target ignores fish that are still waiting.
+- The biggest fish of each kind is the longest that counts, even if it isn't in a bag. The one that was logged first keeps a tie.
 - A derby's times can't be moved so that a logged catch falls outside them.
 - A disqualification has a reason that everyone sees. The angler can't change or delete that fish.
 - An angler can withdraw, or be removed by an organizer, unless a catch has them as its angler or its partner.
@@ -57,4 +59,4 @@ The brief is silent on these. Each has the answer that the app gives today.
 - A derby can be deleted only while it has no catches.
 - A private note can be changed at any time, and that doesn't touch the vouching.
 - No two people can have the same name, since partners are picked by name. Anyone can change their own.
-- Times are shown and entered in each device's own time zone.
+- Times are shown and entered in each device's own time zone. The spreadsheet of catches, which any angler can download, has them in UTC.
