@@ -59,4 +59,5 @@ The brief is silent on these. Each has the answer that the app gives today.
 - A derby can be deleted only while it has no catches.
 - A private note can be changed at any time, and that doesn't touch the vouching.
 - No two people can have the same name, since partners are picked by name. Anyone can change their own.
+- An admin who is added by ADMIN_EMAIL is called "Admin", or if that's taken, "Admin 2", "Admin 3" and so on.
 - Times are shown and entered in each device's own time zone. The spreadsheet of catches, which any angler can download, has them in UTC.

@@ -18,14 +18,27 @@ const name_is_taken: Literal = "Someone has that name already. Add an initial or
 
 // Anglers pick their partner by name, and the standings show nothing else, so no two may share one.
 pub fn set_name(edit db: State, user_id: Str, name: UserName) {
-  name_key = unicode.name_key(name)
-  for row in db.names.all() {
-    if row.key() != user_id and unicode.name_key(row.value()) == name_key {
-      fail calls.invalid(name_is_taken)
-    }
+  if is_taken(db, user_id, name) { fail calls.invalid(name_is_taken) }
+  db.names.put(user_id, name)
+}
+
+// For someone who isn't there to choose another name. They get the first that's free of "Admin",
+// "Admin 2", "Admin 3" and so on.
+pub fn name_an_admin(edit db: State, user_id: Str) {
+  var name: UserName = "Admin", number = 1
+  while is_taken(db, user_id, name) {
+    number += 1
+    name = "Admin {number}"
   }
 
   db.names.put(user_id, name)
+}
+
+fn is_taken(db: State, user_id: Str, name: Str) -> Bool {
+  name_key = unicode.name_key(name)
+  db.names.all()
+    .to_list()
+    .any(((id, other)) => id != user_id and unicode.name_key(other) == name_key)
 }
 
 export query my_name(user: User, db: State) -> UserName {

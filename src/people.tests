@@ -1,7 +1,7 @@
 import test_tabs { open_tab }
-import server/scenarios { TestClient, anonymous, checkpoint }
-import ./account { mailed_code, signed_in }
-import ./main { play }
+import server/scenarios { TestClient, anonymous, checkpoint, start }
+import ./account { joined, mailed_code, signed_in }
+import ./main { admin_settings, play, play_with }
 import ./people
 import ./reset
 import ./roles { Role }
@@ -55,5 +55,15 @@ test "an admin can disable another, even the first, but not themselves" with sce
     ann.send(Server.people.set_disabled(id_of(ann, "admin"), true))
     expect first.send(Server.people.list()) fails e and e.kind is :signed_out
     expect ann.send(Server.people.set_disabled(ann_id, true)) fails e and e.kind is :forbidden
+  })
+}
+
+test "an admin who is added at a start doesn't take anyone's name" with scenarios {
+  play_with([], () => {
+    angler = joined("ADMIN")
+    for name in ["olga", "pat"] { start(admin_settings(name)) }
+    expect angler.send(Server.account.my_name()) == "ADMIN"
+    expect signed_in("olga").send(Server.account.my_name()) == "Admin 2"
+    expect signed_in("pat").send(Server.account.my_name()) == "Admin 3"
   })
 }
