@@ -1,5 +1,6 @@
 // The rules that every change to the saved data has to keep. `State.rules` names and enforces them.
 // Mutations make their own checks first, so that they can say what's wrong.
+import unicode
 import ./rows { Catch, Derby }
 import ./state { State }
 
@@ -8,6 +9,13 @@ pub data Actor { id: Text, is_organizer: Bool }
 
 pub fn own_names(before: State, after: State, by: Actor) -> Bool {
   after.names.all_changes(before.names, (id, _, _) => id == by.id or by.is_organizer)
+}
+
+pub fn names_are_unique(before: State, after: State) -> Bool {
+  after.names.all_changes(before.names, (id, _, now) => {
+    name_key = unicode.name_key(now else return true)
+    after.names.all().to_list().all(((other_id, other)) => other_id == id or unicode.name_key(other) != name_key)
+  })
 }
 
 pub fn set_up_by_organizers(before: State, after: State, by: Actor) -> Bool {

@@ -67,10 +67,19 @@ pub State is saved_state.Stored {
     State { names: _, derbies: _, species: _, entries: _, catches: _, notes: _ } = after
     by = rules.Actor { id: tx.user_id, is_organizer: tx.role >= Role.organizer.rank() }
 
-    tx.guard_rule(
+    kept_names = tx.keeps_rule(
       "only an organizer can set someone else's name",
       rules.own_names(before, after, by),
     )
+    proved require kept_names
+
+    // This isn't an invariant or a unique index. An earlier release could save two people as
+    // "Admin", and either of those would keep the server from starting on its data.
+    kept_names_unique = tx.keeps_rule(
+      "nobody is given a name that someone has",
+      rules.names_are_unique(before, after),
+    )
+    proved require kept_names_unique
 
     kept_set_up = tx.keeps_rule(
       "only an organizer sets up a derby",

@@ -42,6 +42,29 @@ test "only an organizer can set someone else's name" {
     == "only an organizer can set someone else's name"
 }
 
+test "nobody is given a name that someone has" {
+  rule = "nobody is given a name that someone has"
+  var before = sample_state()
+  before.names.put("ann", "Zoé")
+  expect broken_rule("ann", db => db.names.put("ann", "ZOÉ"), before: before) is none
+  expect broken_rule("bo", db => db.names.put("bo", "Zoe"), before: before) is none
+  for copied in ["Zoé", " zoé ", "Zoe\u{301}"] {
+    expect broken_rule(each("bo", "olga"), db => db.names.put("bo", copied), before: before) == rule
+  }
+
+  expect broken_rule("olga", db => {
+    db.names.put("bo", "Sam")
+    db.names.put("cy", "Sam")
+  }) == rule
+}
+
+test "two people whom an earlier release gave one name hold up nobody, and can change it" {
+  var before = sample_state()
+  for id in ["ann", "olga"] { before.names.put(id, "Admin") }
+  expect broken_rule("bo", db => db.names.put("bo", "Bo"), before: before) is none
+  expect broken_rule("olga", db => db.names.put("olga", "Olga"), before: before) is none
+}
+
 test "only an organizer sets up a derby" {
   derby = Derby { details: spring_derby() }
   expect broken_rule("olga", db => db.derbies.put("fall", derby)) is none
