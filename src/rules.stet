@@ -14,7 +14,9 @@ pub fn own_names(before: State, after: State, by: Actor) -> Bool {
 pub fn names_are_unique(before: State, after: State) -> Bool {
   after.names.all_changes(before.names, (id, _, now) => {
     name_key = unicode.name_key(now else return true)
-    after.names.all().to_list().all(((other_id, other)) => other_id == id or unicode.name_key(other) != name_key)
+    after.names.all()
+      .to_list()
+      .all(((other_id, other)) => other_id == id or unicode.name_key(other) != name_key)
   })
 }
 
@@ -68,7 +70,7 @@ pub fn rulings_come_from_organizers(before: State, after: State, by: Actor) -> B
 pub fn catches_fit(before: State, after: State) -> Bool {
   after.catches.all_changes(before.catches, (key, was, now) => {
     saved = now else return true
-    was?.report == saved.report or fits(after, key.0, saved)
+    (was?.report == saved.report and was?.angler_id == saved.angler_id) or fits(after, key.0, saved)
   })
 }
 
@@ -82,10 +84,15 @@ fn fits(db: State, derby_id: Str, saved: Catch) -> Bool {
     and db.entries.has((derby_id, report.partner_id else saved.angler_id))
 }
 
-// The other half of `catches_fit`, for when it's the derby that changes and not the catch.
+// The other half of `catches_fit`, for when it's the derby that changes and not the catch. Every
+// catch did fit before, but a rule's proof starts from any rows at all, so this has to allow for
+// one that didn't.
 pub fn catches_still_fit(before: State, after: State) -> Bool {
   after.derbies.all_changes(before.derbies, (id, _, _) => {
-    after.catches.all().under(id).values().all(saved => fits(after, id, saved))
+    after.catches.all()
+      .under(id)
+      .values()
+      .all(saved => fits(after, id, saved) or not fits(before, id, saved))
   })
     and after.species.all_changes(before.species, (key, _, now) => {
       now is not none or after.catches.count_by(it => it.species, key) == 0
@@ -94,6 +101,22 @@ pub fn catches_still_fit(before: State, after: State) -> Bool {
       now is not none or not after.is_named_on_a_catch(key.0, key.1)
     })
 }
+
+// What those two keep true of all the rows.
+pub spec fn is_valid(db: State) -> Bool {
+  every key: (Text, Text) {
+    if db.catches.row(key) is some(saved) {
+      db.derbies.row(key.0) is some(derby)
+        and derby.details.starts <= saved.report.caught_at <= derby.details.ends
+        and saved.report.length.units % derby.details.ruler.step == 0
+        and db.species.row((key.0, saved.report.species_id)) is not none
+        and db.entries.row((key.0, saved.angler_id)) is not none
+        and if saved.report.partner_id is some(id) { db.entries.row((key.0, id)) is not none }
+    }
+  }
+}
+
+pub proof fn a_new_state_is_valid() { claim is_valid(State {}) }
 
 // All that can be done to a derby whose results are final is to reopen it.
 pub fn final_results_stand(before: State, after: State) -> Bool {

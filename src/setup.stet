@@ -39,6 +39,7 @@ export mutation delete(_: Staff, edit db: State, id: Text, seen: Seen<DerbyDetai
     fail calls.invalid("A derby that has catches can't be deleted.")
   }
 
+  proof nothing_rests_on(db, id)
   _ = db.species.remove_range(:under(id))
   _ = db.entries.remove_range(:under(id))
   db.derbies.remove(id)
@@ -48,4 +49,12 @@ fn check_times(details: DerbyDetails) {
   if details.ends <= details.starts {
     fail calls.invalid("Fishing has to end after it starts.", field: "ends")
   }
+}
+
+// A derby that has no catches has none of any species, and none that names an angler.
+proof fn nothing_rests_on(db: State, derby_id: Str) {
+  require every id: Text { db.catches.row((derby_id, id)) is none }
+  claim every id: Text { db.catches.count_by(it => it.species, (derby_id, id)) == 0 }
+  claim every id: Text { db.catches.count_by(it => it.angler, (derby_id, id)) == 0 }
+  claim every id: Text { db.catches.count_by(it => it.partner, (derby_id, id)) == 0 }
 }

@@ -122,10 +122,19 @@ pub State is saved_state.Stored {
     kept_notes =
       tx.keeps_rule("only its writer changes a private note", rules.own_notes(before, after, by))
     proved require kept_notes
+  }
 
-    kept_reports = tx.keeps_rule("a catch fits its derby", rules.catches_fit(before, after))
+  // These run after every change too, and on all the rows that another release has saved.
+  fn invariants(before: State, after: State, edit checks: saved_state.Checks) {
+    kept_reports = checks.keeps_rule("a catch fits its derby", rules.catches_fit(before, after))
     proved require kept_reports
 
-    tx.guard_rule("a derby keeps what its catches rest on", rules.catches_still_fit(before, after))
+    kept_footing = checks.keeps_rule(
+      "a derby keeps what its catches rest on",
+      rules.catches_still_fit(before, after),
+    )
+    proved require kept_footing
+
+    proved require if rules.is_valid(before) and checks.have_passed() { rules.is_valid(after) }
   }
 }

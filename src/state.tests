@@ -117,6 +117,10 @@ test "a derby keeps what its catches rest on" {
   shorter = Derby { details: DerbyDetails { ..spring_derby(), ends: march("01T08:00") } }
   expect broken_rule("olga", db => db.derbies.put("spring", shorter)) == rule
   expect broken_rule("olga", db => db.derbies.remove("spring")) == rule
+  var before = sample_state()
+  before.catches.put(bass_key, with_report(anns_bass(), report => { report.length = 15.25 }))
+  in_tenths = Derby { details: DerbyDetails { ..spring_derby(), ruler: :tenth_inch } }
+  expect broken_rule("olga", db => db.derbies.put("spring", in_tenths), before: before) == rule
   expect broken_rule("olga", db => db.species.remove(("spring", "bass"))) == rule
   expect broken_rule("olga", db => db.entries.remove(("spring", each("ann", "bo")))) == rule
 }
