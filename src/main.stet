@@ -1,6 +1,7 @@
 // Starts the server, which embeds the built page. Its settings are HOST, PORT, HOSTS, DATA,
 // STET_BEHIND_PROXY, ADMIN_EMAIL, ADMIN_PASSWORD and those in mail_settings.stet.
 
+import calls
 import cores
 import settings
 import system
@@ -12,13 +13,29 @@ import server/earlier_pages
 import server/http
 import server/private_rows
 import server/saved_state
+import server/store
 import ./access
 import ./people
 import ./routes
-import ./state { database }
+import ./rows { Catch, Report }
+import ./state { CatchIndexes, database }
 
 // Only access.read_note can look inside a private note. This doesn't cover a copy of its text.
 claim never uses private_rows.read_as except [access.read_note]
+
+// A rule in `State.rules` can't see a request, so this says that no mutation, even a later one,
+// saves a partner's answer without checking the report that they were shown against the one that it
+// saves. The server can't make up what they were shown.
+claim before Catches.put(catches, key, saved) {
+  saved.answer is :waiting
+    or catches.row(key)?.answer == saved.answer
+    or any calls.Seen<Report>.check_unchanged(seen, _, _) returned _ { seen.value == saved.report }
+}
+
+claim before Catches.insert(_, _, saved) { saved.answer is :waiting }
+claim never uses calls.Seen.of
+
+type Catches = store.Table<(Text, Text), Catch, store.InMemory, CatchIndexes>
 
 fn main() {
   system.private_file_modes()  // so that this machine's other users can't read what it saves

@@ -30,6 +30,25 @@ export mutation answer(
   seen: Seen<Report>,
   answer: Answer,
 ) {
+  spec was = (old db).catches.row((derby_id, id))
+  claim if succeeds {
+    was is some(saved)
+      and saved.report == seen.value
+      and db.catches.row((derby_id, id)) == Catch { ..saved, answer }
+  }
+
+  claim db.catches.differs_only_at(old db.catches, (derby_id, id))
+
+  // It's refused only for these reasons.
+  claim succeeds
+    == (was is some(saved)
+      and saved.report == seen.value
+      and saved.report.partner_id == user.id
+      and saved.disqualification is none
+      and (old db).derbies.row(derby_id)?.is_final == false
+      and (old db).species.row((derby_id, saved.report.species_id)) is some(species)
+      and saved.report.length >= species.details.sizes.minimum)
+
   saved = access.catch_for(db, user, derby_id, id, :answer)
   seen.check_unchanged(
     saved.report,
