@@ -10,6 +10,9 @@ import ./state { State }
 pub data Logged { id: Text, saved: Catch, species: SpeciesDetails }
 
 pub fn logged(db: State, derby_id: Str, id: Str, saved: Catch) -> Logged {
+  claim result.id == id and result.saved == saved
+  claim db.species.row((derby_id, saved.report.species_id))?.details == result.species
+
   species = db.species.get((derby_id, saved.report.species_id))
     else panic("a species that has catches stays listed")
   Logged { id, saved, species: species.details }
@@ -21,6 +24,21 @@ pub fn scored(db: State, rows: [((Text, Text), Catch)]) -> List<Logged> {
 
 // Gives an angler's catches in the order that they were logged.
 pub fn log_of(db: State, derby_id: Str, angler_id: Str) -> List<Logged> {
+  claim every entry in result {
+    is_saved(db, derby_id, entry) and entry.saved.angler_id == angler_id
+  }
+
+  claim every id: Text {
+    if db.catches.row((derby_id, id))?.angler_id == angler_id {
+      any entry in result { entry.id == id }
+    }
+  }
+
+  // Ids go up as catches are logged, and this also says that none comes twice.
+  claim every later in 0..result.size {
+    every earlier in 0..later { result[earlier].id < result[later].id }
+  }
+
   scored(db, db.catches.all_with_key(it => it.angler, (derby_id, angler_id)).to_list())
 }
 
@@ -43,7 +61,9 @@ pub fn Logged.as_fish(self) -> Fish? {
 pub fn bag_from(log: [Logged]) -> List<Fish> {
   claim is_within_limits(result)
   claim every fish in result {
-    any entry in log { entry.id == fish.id and counts(entry) }
+    any entry in log {
+      entry.id == fish.id and counts(entry) and entry.as_fish() == fish
+    }
   }
 
   best_bag(counted(log))
@@ -63,6 +83,16 @@ fn counted(log: [Logged]) -> List<Fish> {
 pub type Status = in_bag | spare | waiting | needs_partner | disputed | undersized | disqualified
 
 pub fn Logged.status(self, bag: [Fish]) -> Status {
+  claim (result is :in_bag | :spare) == counts(self)
+  claim (result is :in_bag) == (counts(self) and any fish in bag { fish.id == @id })
+  claim (result is :disqualified) == (@saved.disqualification is not none)
+  claim (result is :disputed) == (lacks_only_a_vouch(self) and @saved.answer is :disputed)
+  claim (result is :waiting) == is_waiting(self)
+  claim (result is :needs_partner)
+    == (lacks_only_a_vouch(self) and @saved.report.partner_id is none)
+  claim (result is :undersized)
+    == (@saved.disqualification is none and @saved.report.length < @species.sizes.minimum)
+
   if @saved.disqualification is not none { return :disqualified }
   if @points() is none { return :undersized }
   match @saved.answer {
@@ -74,7 +104,25 @@ pub fn Logged.status(self, bag: [Fish]) -> Status {
 
 // ## What's proved
 
-spec fn counts(entry: Logged) -> Bool {
+// It's the catch that's saved under its id, with its species' lengths as they are now.
+pub spec fn is_saved(db: State, derby_id: Str, entry: Logged) -> Bool {
+  db.catches.row((derby_id, entry.id)) == entry.saved
+    and db.species.row((derby_id, entry.saved.report.species_id))?.details == entry.species
+}
+
+pub spec fn lacks_only_a_vouch(entry: Logged) -> Bool {
+  entry.saved.answer is not :vouched
+    and entry.saved.disqualification is none
+    and entry.saved.report.length >= entry.species.sizes.minimum
+}
+
+pub spec fn is_waiting(entry: Logged) -> Bool {
+  lacks_only_a_vouch(entry)
+    and entry.saved.answer is :waiting
+    and entry.saved.report.partner_id is not none
+}
+
+pub spec fn counts(entry: Logged) -> Bool {
   entry.saved.answer is :vouched
     and entry.saved.disqualification is none
     and entry.saved.report.length >= entry.species.sizes.minimum
