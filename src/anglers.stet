@@ -74,5 +74,5 @@ fn target(best: [Fish], listed: ListedSpecies, ruler: Ruler, lead: Size?) -> Tar
 
 // Lets the form say what a fish would add, as its length is typed.
 export query my_bag(user: User, db: State, derby_id: Text) -> List<Fish> {
-  bags.bag_from(bags.log_of(db, derby_id, user.id))
+  bags.bag_of(db, derby_id, user.id)
 }

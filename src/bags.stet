@@ -2,7 +2,7 @@
 // be out of date.
 import ../share/bag { best_bag, Fish, is_drawn_from, is_within_limits, Points, points_in }
 import ../share/bag_proofs
-import ../share/scoring { score }
+import ../share/scoring { gain, score }
 import ./rows { Catch, SpeciesDetails }
 import ./state { State }
 
@@ -19,6 +19,13 @@ pub fn logged(db: State, derby_id: Str, id: Str, saved: Catch) -> Logged {
 }
 
 pub fn scored(db: State, rows: [((Text, Text), Catch)]) -> List<Logged> {
+  claim result.size == rows.size
+  claim every at, (key, saved) in rows {
+    result[at].id == key.1
+      and result[at].saved == saved
+      and db.species.row((key.0, saved.report.species_id))?.details == result[at].species
+  }
+
   rows.map(((key, saved)) => logged(db, key.0, key.1, saved))
 }
 
@@ -40,6 +47,35 @@ pub fn log_of(db: State, derby_id: Str, angler_id: Str) -> List<Logged> {
   }
 
   scored(db, db.catches.all_with_key(it => it.angler, (derby_id, angler_id)).to_list())
+}
+
+// Gives the catches that name someone as the partner, in the order that they were logged.
+pub fn witnessed_by(db: State, derby_id: Str, partner_id: Str) -> List<Logged> {
+  claim every entry in result {
+    is_saved(db, derby_id, entry) and entry.saved.report.partner_id == partner_id
+  }
+
+  claim every id: Text {
+    if db.catches.row((derby_id, id))?.report.partner_id == partner_id {
+      any entry in result { entry.id == id }
+    }
+  }
+
+  scored(db, db.catches.all_with_key(it => it.partner, (derby_id, partner_id)).to_list())
+}
+
+// Gives all of a derby's catches, in the order that they were logged.
+pub fn whole_log(db: State, derby_id: Str) -> List<Logged> {
+  claim every entry in result { is_saved(db, derby_id, entry) }
+  claim every id: Text {
+    if db.catches.row((derby_id, id)) is not none {
+      any entry in result { entry.id == id }
+    }
+  }
+
+  claim result.all_distinct(entry => entry.id)
+
+  scored(db, db.catches.all().under(derby_id).to_list())
 }
 
 // It's none for an undersized fish.
@@ -67,6 +103,10 @@ pub fn bag_from(log: [Logged]) -> List<Fish> {
   }
 
   best_bag(counted(log))
+}
+
+pub fn bag_of(db: State, derby_id: Str, angler_id: Str) -> List<Fish> {
+  bag_from(log_of(db, derby_id, angler_id))
 }
 
 fn counted(log: [Logged]) -> List<Fish> {
@@ -100,6 +140,14 @@ pub fn Logged.status(self, bag: [Fish]) -> Status {
     :disputed => :disputed
     :waiting => if @saved.report.partner_id is none { :needs_partner } else { :waiting }
   }
+}
+
+// What it would add to the bag's total, if all that it lacks is a partner's word.
+pub fn Logged.would_add(self, bag: [Fish]) -> Points? {
+  claim (result is not none) == lacks_only_a_vouch(self)
+
+  if @status(bag) is not :waiting | :needs_partner | :disputed { return none }
+  gain(bag, @saved.report.species_id, try @points())
 }
 
 // ## What's proved
@@ -144,4 +192,28 @@ pub proof fn another_catch_never_lowers_the_total(earlier: [Logged], new: Logged
     counted(earlier + later),
     counted(earlier + [new] + later),
   )
+}
+
+// Vouching for a fish raises the total by just what the angler was told that it would add.
+pub proof fn a_vouch_adds_what_was_shown(
+  earlier: [Logged],
+  entry: Logged,
+  vouched: Logged,
+  later: [Logged],
+) {
+  require earlier.size + later.size < Size.max_items(), lacks_only_a_vouch(entry)
+  require counts(vouched),
+    vouched.saved.report == entry.saved.report,
+    vouched.species == entry.species
+
+  spec shown_bag = bag_from(earlier + [entry] + later)
+  claim entry.would_add(shown_bag)
+    == points_in(bag_from(earlier + [vouched] + later)) - points_in(shown_bag)
+
+  if vouched.as_fish() is some(fish) {
+    (was, now) = (counted(earlier + [entry] + later), counted(earlier + [vouched] + later))
+    bag_proofs.a_catch_adds_its_surplus(was, fish)
+    bag_proofs.more_catches_never_lower_the_total(was + [fish], now)
+    bag_proofs.more_catches_never_lower_the_total(now, was + [fish])
+  }
 }

@@ -1,7 +1,7 @@
 // The catches, as they're shown.
 import server/backend { User }
 import ../share/bag { Fish, Points }
-import ../share/scoring
+import ../share/scoring { score }
 import ./access
 import ./account
 import ./bags { Logged, Status }
@@ -26,60 +26,86 @@ pub data ListedCatch {
 }
 
 pub fn listed(db: State, entry: Logged, bag: [Fish]) -> ListedCatch {
-  (report, status, points) = (entry.saved.report, entry.status(bag), entry.points())
-  is_unvouched = status is :waiting | :needs_partner | :disputed
+  claim describes(result, entry, bag)
+
+  report = entry.saved.report
   ListedCatch {
     id: entry.id,
     angler: derbies.angler(db, entry.saved.angler_id),
     partner: report.partner_id.map(id => derbies.angler(db, id)),
     species: entry.species,
     report,
-    status,
-    points,
+    status: entry.status(bag),
+    points: entry.points(),
+    would_add: entry.would_add(bag),
     ruling: entry.saved.disqualification.map(it => Ruling {
       organizer: account.name_of(db, it.organizer_id),
       reason: it.reason,
     }),
-    would_add: if is_unvouched {
-      points.map(it => scoring.gain(bag, report.species_id, it))
-    } else {
-      none
-    },
   }
 }
 
 // Of two that were caught in the same minute, the one that was logged later comes first.
 pub fn newest_first(as_logged: [ListedCatch]) -> List<ListedCatch> {
+  claim is_permutation(result, as_logged)
+  claim every i in 1..result.size { result[i - 1].report.caught_at >= result[i].report.caught_at }
+
   as_logged.sorted_by(it => it.report.caught_at).reversed()
 }
 
 export query all(_user: User, db: State, derby_id: Text) -> List<ListedCatch> {
+  claim succeeds == (db.derbies.row(derby_id) is not none)
+  claim if succeeds { result == catches_of(db, derby_id) }
+
   _ = access.derby(db, derby_id)
   catches_of(db, derby_id)
 }
 
 // Gives the newest first.
 pub fn catches_of(db: State, derby_id: Str) -> List<ListedCatch> {
+  claim every shown in result { is_true(db, derby_id, shown) }
+  claim every id: Text {
+    if db.catches.row((derby_id, id)) is not none {
+      any shown in result { shown.id == id }
+    }
+  }
+
+  claim result.all_distinct(shown => shown.id)
+
   anglers = derbies.anglers_of(db, derby_id)
-  best = Map.of(anglers, it => (copy it.id, bags.bag_from(bags.log_of(db, derby_id, it.id))))
-  log = bags.scored(db, db.catches.all().under(derby_id).to_list())
-  newest_first(log.map(entry => {
+  best = Map.of(anglers, it => (copy it.id, bags.bag_of(db, derby_id, it.id)))
+  prove every id, bag in best { bag == bags.bag_of(db, derby_id, id) }
+  log = bags.whole_log(db, derby_id)
+  as_logged = log.map(entry => {
     listed(
       db,
       entry,
       best.get(entry.saved.angler_id) else panic("an angler with a catch stays entered"),
     )
-  }))
+  })
+
+  prove every at, entry in log { as_logged[at].id == entry.id }
+  prove every at, entry in log {
+    describes(as_logged[at], entry, bags.bag_of(db, derby_id, entry.saved.angler_id))
+  }
+
+  prove every shown in as_logged { is_true(db, derby_id, shown) }
+  prove as_logged.all_distinct(shown => shown.id)
+  newest_first(as_logged)
 }
 
 pub data CatchPage { listed: ListedCatch, may_change: Bool, may_answer: Bool, may_rule: Bool }
 
 export query one(user: User, db: State, derby_id: Text, id: Text) -> CatchPage {
+  claim if succeeds {
+    result.listed.id == id and is_true(db, derby_id, result.listed)
+  }
+
   is_open = not access.derby(db, derby_id).is_final
   saved = access.any_catch(db, derby_id, id)
   entry = bags.logged(db, derby_id, id, saved)
   CatchPage {
-    listed: listed(db, entry, bags.bag_from(bags.log_of(db, derby_id, saved.angler_id))),
+    listed: listed(db, entry, bags.bag_of(db, derby_id, saved.angler_id)),
     may_rule: is_open and access.refusal(user, saved, :rule) is none,
     may_change: is_open and access.refusal(user, saved, :change) is none,
     may_answer: is_open
@@ -91,4 +117,29 @@ export query one(user: User, db: State, derby_id: Text, id: Text) -> CatchPage {
 // Anglers tend to share a boat all day, so the form starts with this partner.
 export query last_partner(user: User, db: State, derby_id: Text) -> Text? {
   bags.log_of(db, derby_id, user.id).filter_map(entry => copy entry.saved.report.partner_id).last()
+}
+
+// ## What the claims mean
+
+// It shows the catch that's saved under its id, judged against the bag of the angler who caught it.
+pub spec fn is_true(db: State, derby_id: Str, shown: ListedCatch) -> Bool {
+  db.catches.row((derby_id, shown.id)) is some(saved)
+    and db.species.row((derby_id, saved.report.species_id)) is some(species)
+    and describes(
+      shown,
+      Logged { id: shown.id, saved, species: species.details },
+      bags.bag_of(db, derby_id, saved.angler_id),
+    )
+}
+
+pub spec fn describes(shown: ListedCatch, entry: Logged, bag: [Fish]) -> Bool {
+  shown.id == entry.id
+    and shown.angler.id == entry.saved.angler_id
+    and shown.partner?.id == entry.saved.report.partner_id
+    and shown.species == entry.species
+    and shown.report == entry.saved.report
+    and shown.status == entry.status(bag)
+    and shown.points == score(entry.species.sizes, entry.saved.report.length)
+    and shown.would_add == entry.would_add(bag)
+    and shown.ruling?.reason == entry.saved.disqualification?.reason
 }

@@ -9,16 +9,33 @@ import ./state { State }
 
 // The catches that are waiting for this user's word, in the order that they were logged.
 export query inbox(user: User, db: State, derby_id: Text) -> List<ListedCatch> {
+  claim succeeds and every shown in result {
+    logbook.is_true(db, derby_id, shown)
+      and shown.report.partner_id == user.id
+      and shown.status is :waiting
+  }
+
+  claim succeeds
+    and result.map(shown => shown.id) == waiting_for(db, derby_id, user.id).map(entry => entry.id)
+
   waiting_for(db, derby_id, user.id).map(entry => {
-    logbook.listed(db, entry, bags.bag_from(bags.log_of(db, derby_id, entry.saved.angler_id)))
+    logbook.listed(db, entry, bags.bag_of(db, derby_id, entry.saved.angler_id))
   })
 }
 
 pub fn waiting_for(db: State, derby_id: Str, partner_id: Str) -> List<Logged> {
+  claim every entry in result {
+    bags.is_saved(db, derby_id, entry)
+      and bags.is_waiting(entry)
+      and entry.saved.report.partner_id == partner_id
+  }
+
+  claim every entry in bags.witnessed_by(db, derby_id, partner_id) {
+    result.has(entry) == (bags.is_waiting(entry) and db.derbies.row(derby_id)?.is_final != true)
+  }
+
   if db.derbies.get(derby_id)?.is_final == true { return [] }
-  named =
-    bags.scored(db, db.catches.all_with_key(it => it.partner, (derby_id, partner_id)).to_list())
-  named.filter(entry => entry.status([]) is :waiting)
+  bags.witnessed_by(db, derby_id, partner_id).filter(entry => entry.status([]) is :waiting)
 }
 
 // `seen` is the report that the partner was shown, so the angler can't slip in another.
