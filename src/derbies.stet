@@ -86,6 +86,18 @@ pub fn angler(db: State, id: Str) -> Angler { Angler { id, name: account.name_of
 
 // Gives them in the order of their names.
 pub fn anglers_of(db: State, derby_id: Str) -> List<Angler> {
-  entered = db.entries.all().under(derby_id).map(row => angler(db, row.key().1))
+  claim every it in result {
+    db.entries.row((derby_id, it.id)) is not none and it == angler(db, it.id)
+  }
+
+  claim every id: Text {
+    if db.entries.row((derby_id, id)) is not none {
+      any it in result { it.id == id }
+    }
+  }
+
+  claim result.all_distinct(it => it.id)
+
+  entered = db.entries.all().under(derby_id).keys().map(key => angler(db, key.1))
   entered.sorted_by(it => unicode.name_key(it.name))
 }

@@ -1,7 +1,8 @@
 // Who is winning, and with what.
 import server/backend { User }
-import ../share/bag { Fish, Points }
+import ../share/bag { Fish, Points, points_in }
 import ../share/lengths { Length }
+import ../share/scoring { score }
 import ./access
 import ./bags { Logged }
 import ./derbies { Angler }
@@ -22,15 +23,35 @@ pub data Standing {
 
 // Gives the leader first. Anglers who are tied come in the order of their names.
 export query all(_user: User, db: State, derby_id: Text) -> List<Standing> {
+  claim succeeds == (db.derbies.row(derby_id) is not none)
+  claim if succeeds { result == standings_of(db, derby_id) }
+
   _ = access.derby(db, derby_id)
   standings_of(db, derby_id)
 }
 
 pub fn standings_of(db: State, derby_id: Str) -> List<Standing> {
+  // Everyone who has entered comes out once, with their own bag and total, and nobody else does.
+  claim every standing in result {
+    db.entries.row((derby_id, standing.angler.id)) is not none and is_true(db, derby_id, standing)
+  }
+
+  claim every id: Text {
+    if db.entries.row((derby_id, id)) is not none {
+      any standing in result { standing.angler.id == id }
+    }
+  }
+
+  claim result.all_distinct(standing => standing.angler.id)
+  claim is_ranked(result)
+
   ranked(derbies.anglers_of(db, derby_id).map(angler => unranked(db, derby_id, angler)))
 }
 
 fn unranked(db: State, derby_id: Str, angler: Angler) -> Standing {
+  proved require angler == derbies.angler(db, angler.id)
+  claim result.angler == angler and is_true(db, derby_id, result)
+
   log = bags.log_of(db, derby_id, angler.id)
   best = bags.bag_from(log)
   Standing {
@@ -42,6 +63,13 @@ fn unranked(db: State, derby_id: Str, angler: Angler) -> Standing {
 }
 
 fn kept(fish: Fish, log: [Logged]) -> KeptFish {
+  claim result.id == fish.id and result.points == fish.points
+  claim any entry in log {
+    entry.id == fish.id
+      and result.species == entry.species
+      and result.length == entry.saved.report.length
+  }
+
   entry = log.first_where(it => it.id == fish.id) else panic("a bag's fish come from the log")
   KeptFish {
     id: fish.id,
@@ -52,16 +80,8 @@ fn kept(fish: Fish, log: [Logged]) -> KeptFish {
 }
 
 fn ranked(standings: [Standing]) -> List<Standing> {
-  claim result.size == standings.size
-  claim every i in 1..result.size { result[i - 1].total >= result[i].total }
-  claim every standing in result {
-    standing.place
-      == if standing.bag.is_empty() {
-        none
-      } else {
-        some(1 + standings.count(other => other.total > standing.total))
-      }
-  }
+  claim is_permutation(result.map(unplaced), standings.map(unplaced))
+  claim is_ranked(result)
 
   placed = standings.map(standing => {
     ahead = standings.count(other => other.total > standing.total)
@@ -90,4 +110,50 @@ fn record_of(db: State, derby_id: Str, species_id: Str) -> Record? {
     length: longest.saved.report.length,
     angler: derbies.angler(db, longest.saved.angler_id),
   }
+}
+
+// ## What the claims mean
+
+spec fn unplaced(standing: Standing) -> Standing { Standing { ..standing, place: none } }
+
+pub spec fn is_ranked(standings: [Standing]) -> Bool {
+  (every i in 1..standings.size { standings[i - 1].total >= standings[i].total })
+    and every standing in standings {
+      standing.place
+        == if standing.bag.is_empty() {
+          none
+        } else {
+          some(1 + standings.count(other => other.total > standing.total))
+        }
+    }
+}
+
+// It shows the best bag of that angler's saved catches.
+pub spec fn is_true(db: State, derby_id: Str, standing: Standing) -> Bool {
+  angler_id = standing.angler.id
+  best = bags.bag_of(db, derby_id, angler_id)
+  standing.angler == derbies.angler(db, angler_id)
+    and standing.total == points_in(best)
+    and standing.waiting
+      == bags.log_of(db, derby_id, angler_id).count(entry => bags.is_waiting(entry))
+    and standing.bag.size == best.size
+    and (every at, fish in standing.bag {
+      fish.id == best[at].id and fish.points == best[at].points
+    })
+    and every fish in standing.bag { is_earned(db, derby_id, angler_id, fish) }
+}
+
+// Nobody is credited with a fish unless it's theirs, someone else has vouched for it at that
+// length, and it's neither undersized nor disqualified.
+spec fn is_earned(db: State, derby_id: Str, angler_id: Str, fish: KeptFish) -> Bool {
+  db.catches.row((derby_id, fish.id)) is some(saved)
+    and saved.angler_id == angler_id
+    and saved.answer is :vouched
+    and saved.report.partner_id is some(partner_id)
+    and partner_id != angler_id
+    and saved.disqualification is none
+    and saved.report.length == fish.length
+    and db.species.row((derby_id, saved.report.species_id))?.details == fish.species
+    and fish.length >= fish.species.sizes.minimum
+    and score(fish.species.sizes, fish.length) == fish.points
 }
