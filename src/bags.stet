@@ -217,3 +217,17 @@ pub proof fn a_vouch_adds_what_was_shown(
     bag_proofs.more_catches_never_lower_the_total(now, was + [fish])
   }
 }
+
+pub proof fn a_new_catch_adds_its_gain(log: [Logged], new: Logged) {
+  require log.size < Size.max_items()
+
+  spec added = points_in(bag_from(log + [new])) - points_in(bag_from(log))
+  claim added
+    == if new.as_fish() is some(fish) {
+      gain(bag_from(log), fish.species_id, fish.points)
+    } else {
+      0
+    }
+
+  if new.as_fish() is some(fish) { bag_proofs.a_catch_adds_its_surplus(counted(log), fish) }
+}

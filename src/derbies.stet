@@ -77,9 +77,20 @@ export query one(user: User, db: State, now: Now, id: Text) -> DerbyPage {
 
 // Gives them in the order that they were listed.
 pub fn species_of(db: State, derby_id: Str) -> List<ListedSpecies> {
+  claim every listed in result {
+    db.species.row((derby_id, listed.id))?.details == listed.details
+  }
+
+  claim every id: Text {
+    if db.species.row((derby_id, id)) is not none {
+      any listed in result { listed.id == id }
+    }
+  }
+
   db.species.all()
     .under(derby_id)
-    .map(row => ListedSpecies { id: row.key().1, details: row.value().details })
+    .to_list()
+    .map(((key, species)) => ListedSpecies { id: key.1, details: species.details })
 }
 
 pub fn angler(db: State, id: Str) -> Angler { Angler { id, name: account.name_of(db, id) } }

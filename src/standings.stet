@@ -117,7 +117,9 @@ fn record_of(db: State, derby_id: Str, species_id: Str) -> Record? {
 spec fn unplaced(standing: Standing) -> Standing { Standing { ..standing, place: none } }
 
 pub spec fn is_ranked(standings: [Standing]) -> Bool {
-  (every i in 1..standings.size { standings[i - 1].total >= standings[i].total })
+  (every later in 0..standings.size {
+    every earlier in 0..later { standings[earlier].total >= standings[later].total }
+  })
     and every standing in standings {
       standing.place
         == if standing.bag.is_empty() {
