@@ -18,7 +18,7 @@ pub fn logged(db: State, derby_id: Str, id: Str, saved: Catch) -> Logged {
   Logged { id, saved, species: species.details }
 }
 
-pub fn scored(db: State, rows: [((Text, Text), Catch)]) -> List<Logged> {
+fn scored(db: State, rows: [((Text, Text), Catch)]) -> List<Logged> {
   claim result.size == rows.size
   claim every at, (key, saved) in rows {
     result[at].id == key.1
@@ -62,6 +62,21 @@ pub fn witnessed_by(db: State, derby_id: Str, partner_id: Str) -> List<Logged> {
   }
 
   scored(db, db.catches.all_with_key(it => it.partner, (derby_id, partner_id)).to_list())
+}
+
+// Gives everyone's catches of one species, in the order that they were logged.
+pub fn log_of_species(db: State, derby_id: Str, species_id: Str) -> List<Logged> {
+  claim every entry in result {
+    is_saved(db, derby_id, entry) and entry.saved.report.species_id == species_id
+  }
+
+  claim every id: Text {
+    if db.catches.row((derby_id, id))?.report.species_id == species_id {
+      any entry in result { entry.id == id }
+    }
+  }
+
+  scored(db, db.catches.all_with_key(it => it.species, (derby_id, species_id)).to_list())
 }
 
 // Gives all of a derby's catches, in the order that they were logged.

@@ -16,6 +16,16 @@ export mutation log(
   derby_id: Text,
   report: Report,
 ) -> Text {
+  claim succeeds == may_log(old db, user.id, old tx.now, derby_id, report)
+  claim if succeeds {
+    db.catches.row((derby_id, result)) == Catch { angler_id: user.id, report }
+  }
+
+  // Logging a fish never touches one that's saved already.
+  claim every key: (Text, Text) {
+    if (old db).catches.row(key) is some(saved) { db.catches.row(key) == saved }
+  }
+
   check_report(db, user, tx.now, derby_id, report)
   id = tx.new_id()
   db.catches.insert((derby_id, id), Catch { angler_id: user.id, report })
@@ -75,4 +85,22 @@ fn check_partner(db: State, user: User, derby_id: Str, partner_id: Str) {
   if not db.entries.has((derby_id, partner_id)) {
     fail calls.invalid("Your partner has to enter the derby first.", field: "partner_id")
   }
+}
+
+// ## What the claims mean
+
+// The rules in rules.stet would be kept by a server that refused every catch, so this says when one
+// has to be accepted.
+spec fn may_log(db: State, angler_id: Str, now: Moment, derby_id: Str, report: Report) -> Bool {
+  db.derbies.row(derby_id) is some(derby)
+    and not derby.is_final
+    and derby.details.starts <= now
+    and derby.details.starts <= report.caught_at <= derby.details.ends
+    and report.caught_at <= now + 5m
+    and report.length.units % derby.details.ruler.step == 0
+    and db.species.row((derby_id, report.species_id)) is not none
+    and db.entries.row((derby_id, angler_id)) is not none
+    and if report.partner_id is some(id) {
+      id != angler_id and db.entries.row((derby_id, id)) is not none
+    }
 }

@@ -101,8 +101,25 @@ export query records(_user: User, db: State, derby_id: Text) -> List<Record> {
 }
 
 fn record_of(db: State, derby_id: Str, species_id: Str) -> Record? {
-  rows = db.catches.all_with_key(it => it.species, (derby_id, species_id)).to_list()
-  counted = bags.scored(db, rows).filter(entry => entry.as_fish() is not none)
+  spec log = bags.log_of_species(db, derby_id, species_id)
+  claim every entry in log {
+    if bags.counts(entry) {
+      result is some(record) and record.length >= entry.saved.report.length
+    }
+  }
+
+  claim if result is some(record) {
+    any entry in log {
+      bags.counts(entry)
+        and record.id == entry.id
+        and record.species == entry.species
+        and record.length == entry.saved.report.length
+        and record.angler.id == entry.saved.angler_id
+    }
+  }
+
+  counted =
+    bags.log_of_species(db, derby_id, species_id).filter(entry => entry.as_fish() is not none)
   longest = try counted.min_by(entry => -entry.saved.report.length.units)
   Record {
     id: longest.id,
