@@ -4,6 +4,7 @@ import ../share/bag { best_bag, Fish, is_drawn_from, is_within_limits, Points, p
 import ../share/bag_proofs
 import ../share/scoring { gain, score }
 import ./rows { Catch, SpeciesDetails }
+import ./rules
 import ./state { State }
 
 // A catch, with all that's needed to score it.
@@ -12,6 +13,11 @@ pub data Logged { id: Text, saved: Catch, species: SpeciesDetails }
 pub fn logged(db: State, derby_id: Str, id: Str, saved: Catch) -> Logged {
   claim result.id == id and result.saved == saved
   claim db.species.row((derby_id, saved.report.species_id))?.details == result.species
+
+  // No saved catch can reach the panic.
+  prove if rules.is_valid(db) and db.catches.row((derby_id, id)) == saved {
+    db.species.has((derby_id, saved.report.species_id))
+  }
 
   species = db.species.get((derby_id, saved.report.species_id))
     else panic("a species that has catches stays listed")

@@ -7,6 +7,7 @@ import ./account
 import ./bags { Logged, Status }
 import ./derbies { Angler }
 import ./rows { Report, SpeciesDetails }
+import ./rules
 import ./state { State }
 
 pub data Ruling { organizer: Text, reason: Text }
@@ -76,6 +77,12 @@ pub fn catches_of(db: State, derby_id: Str) -> List<ListedCatch> {
   best = Map.of(anglers, it => (copy it.id, bags.bag_of(db, derby_id, it.id)))
   prove every id, bag in best { bag == bags.bag_of(db, derby_id, id) }
   log = bags.whole_log(db, derby_id)
+
+  // No saved catch can reach the panic.
+  prove if rules.is_valid(db) {
+    every entry in log { best.has(entry.saved.angler_id) }
+  }
+
   as_logged = log.map(entry => {
     listed(
       db,
