@@ -15,13 +15,17 @@ import server/private_rows
 import server/saved_state
 import server/store
 import ./access
+import ./notes
 import ./people
+import ./privacy
 import ./routes
 import ./rows { Catch, Report }
 import ./state { CatchIndexes, database }
 
-// Only access.read_note can look inside a private note. This doesn't cover a copy of its text.
+// Only access.read_note can look inside a private note, and only two exports can ask it to.
+// privacy.stet shows that those give nothing away.
 claim never uses private_rows.read_as except [access.read_note]
+claim never uses access.read_note except [notes.mine, notes.save]
 
 // A rule in `State.rules` can't see a request, so this says that no mutation, even a later one,
 // saves a partner's answer without checking the report that they were shown against the one that it
