@@ -1,4 +1,5 @@
 // Scenes get their users from `joined`, `signed_in` and `join_by_form`, and from people.tests.
+import tasks
 import test_tabs { BrowserTab, open_tab }
 import server/scenarios {
   Checkpoint, Reply, TestClient, anonymous, as_user, becomes_true, checkpoint, last_as_reply,
@@ -98,5 +99,18 @@ test "someone can change their name, but nobody can take another's" with scenari
     since = checkpoint()
     _ = post_join("olga", none)
     expect post_join("olga", mailed_code("olga", since)).contains("Someone has that name already")
+  })
+}
+
+test "of three people who take one name at once, just one gets it" with scenarios {
+  play(() => {
+    names: [Str] = ["ann", "bo", "cy"]
+    clients = names.map(name => joined(name))
+    replies = simulate(only: [], () => {
+      tasks.map_index(3, i => clients[i].post_call(Server.account.rename(Edit.of(names[i], "Sam"))))
+    })
+
+    expect replies.map(reply => reply.status()).sorted() == [200, 400, 400]
+    expect clients.count(client => client.send(Server.account.my_name()) == "Sam") == 1
   })
 }
