@@ -4,9 +4,9 @@ import server/request_search
 import server/scenarios { anonymous, TestClient }
 import server/two_worlds
 import ./account { joined, signed_in }
-import ./helpers { enter, Entrant, march, spring_derby, stocked_derby }
+import ./helpers { enter, Entrant, kind, march, spring_derby, stocked_derby }
 import ./main { play }
-import ./people { invited }
+import ./people { id_of, invited }
 import ./rows { DerbyDetails, Remark }
 import ./entries
 import ./rulings
@@ -14,6 +14,8 @@ import ./notes
 import ./setup
 import ./results
 import ./catches
+import ./derbies
+import ./species
 
 // This fails if a user can see or change what's another's, or use what's only for staff. It finds
 // each export by itself, and the list has what every angler is meant to see.
@@ -71,6 +73,7 @@ fn set_up_users(name: Str) -> Customer {
   _ = user.send(Server.account.rename(Edit.of(name, "{name} junior")))
   finish_a_derby(admin, user)
   fish_together(admin, angler, partner, name)
+  undo_mistakes(admin, derby_id, name)
   Customer {
     people: [user, partner.client],
     staff: [copy admin, copy clerk],  // They may see every user's data.
@@ -81,6 +84,22 @@ fn set_up_users(name: Str) -> Customer {
     refused: [(signed_out, "/_calls/account/my_name"), (clerk, only_for_admins)],
     leavers: [(leaver, admin.new_call(Server.people.set_disabled(leaver_id, true)))],
   }
+}
+
+// Takes back a species and an invitation, and leaves one of each that could be taken back too.
+fn undo_mistakes(organizer: TestClient, derby_id: Str, name: Str) {
+  for fish in ["Carp", "Shark"] {
+    organizer.send(Server.species.add(derby_id, kind(fish, 20, 40)))
+  }
+
+  for guest in ["guest-{name}", "stranger-{name}"] {
+    organizer.send(Server.people.invite(guest, "{guest}@example.com", :angler))
+  }
+
+  listed = organizer.send(Server.derbies.one(derby_id)).species
+  stranger_id = id_of(organizer, "stranger-{name}")
+  organizer.send(Server.species.remove(derby_id, Seen.of(listed[listed.size - 1])))
+  organizer.send(Server.people.withdraw(stranger_id))
 }
 
 fn finish_a_derby(organizer: TestClient, angler: TestClient) {
@@ -106,4 +125,7 @@ fn fish_together(organizer: TestClient, angler: Entrant, partner: Entrant, name:
   angler.answer(partner.log(pike), pike, :disputed)
   _ = partner.log(pike)
   organizer.send(Server.rulings.disqualify(derby_id, partner.log(pike), Seen.of(pike), "Snagged"))
+  cleared = partner.log(pike)
+  organizer.send(Server.rulings.disqualify(derby_id, cleared, Seen.of(pike), "Unclear"))
+  organizer.send(Server.rulings.reinstate(derby_id, cleared, Seen.of("Unclear")))
 }
