@@ -1,0 +1,101 @@
+# A slow, plain model of a derby's scoring, written from SPEC.md and NOTES.md. It shares no code
+# with the server. Lengths are in hundredths of the ruler's unit.
+import itertools
+from dataclasses import dataclass, field
+from fractions import Fraction
+
+RULER_STEPS = {"quarter_inch": 25, "tenth_inch": 10, "half_centimeter": 50, "millimeter": 10}
+RULER_END = 100_000
+
+
+@dataclass
+class Species:
+    name: str
+    minimum: int
+    trophy: int
+
+
+@dataclass
+class Catch:
+    id: str
+    angler: str
+    species: str
+    length: int
+    partner: str | None
+    caught_at: str
+    answer: str = "waiting"
+    is_disqualified: bool = False
+
+
+@dataclass
+class Derby:
+    id: str
+    step: int
+    names: dict[str, str]  # of the anglers who have entered, by id
+    species: dict[str, Species] = field(default_factory=dict)
+    catches: list[Catch] = field(default_factory=list)  # in the order that they were logged
+
+    def points(self, fish):
+        species = self.species[fish.species]
+        if fish.length < species.minimum:
+            return None
+        return int(Fraction(fish.length, species.trophy) * 10_000 + Fraction(1, 2))
+
+    def counts(self, fish):
+        return fish.answer == "vouched" and not fish.is_disqualified and self.points(fish) is not None
+
+    def counted(self, angler):
+        return [fish for fish in self.catches if fish.angler == angler and self.counts(fish)]
+
+    def total(self, counted):
+        """Tries each way of taking up to two of every species."""
+        scores = [
+            sorted((self.points(fish) or 0 for fish in counted if fish.species == species), reverse=True)
+            for species in self.species
+        ]
+        return max(
+            sum(sum(ranked[:count]) for ranked, count in zip(scores, counts))
+            for counts in itertools.product(range(3), repeat=len(scores))
+            if sum(counts) <= 5
+        )
+
+    def bag(self, counted):
+        """Gives the best fish first. Of two with equal points, the one that was logged first wins."""
+        ranked = sorted(counted, key=lambda fish: -self.points(fish))
+        top_two = [
+            fish for at, fish in enumerate(ranked) if sum(it.species == fish.species for it in ranked[:at]) < 2
+        ]
+        assert sum(map(self.points, top_two[:5])) == self.total(counted)
+        return top_two[:5]
+
+    def status(self, fish, bag):
+        if fish.is_disqualified:
+            return "disqualified"
+        if self.points(fish) is None:
+            return "undersized"
+        if fish.answer == "vouched":
+            return "in_bag" if fish in bag else "spare"
+        return fish.answer if fish.partner else "needs_partner"
+
+    def is_waiting(self, fish):
+        return self.status(fish, []) == "waiting"
+
+    def shortest_above(self, counted, species, total):
+        """Gives the shortest fish that would take the angler past `total`, by halving the ruler."""
+        def fish(mark):
+            return Catch("new", "", species, mark * self.step, None, "")
+
+        too_short, long_enough = 0, (RULER_END - 1) // self.step
+        if self.total(counted + [fish(long_enough)]) <= total:
+            return None
+        while long_enough - too_short > 1:
+            middle = (too_short + long_enough) // 2
+            if self.total(counted + [fish(middle)]) > total:
+                long_enough = middle
+            else:
+                too_short = middle
+        return fish(long_enough)
+
+    def record(self, species):
+        counted = [fish for fish in self.catches if fish.species == species and self.counts(fish)]
+        return max(counted, key=lambda fish: fish.length, default=None)

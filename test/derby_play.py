@@ -1,0 +1,181 @@
+# Takes each step of a derby on both the server and the model, and compares what they then show.
+import random
+from datetime import datetime, timedelta, timezone
+
+from derby_model import RULER_STEPS, Catch, Derby, Species
+
+OK, INVALID, FORBIDDEN = 200, 400, 403
+START = datetime.now(timezone.utc)
+
+
+def minutes_from_start(minutes):
+    return (START + timedelta(minutes=minutes)).strftime("%Y-%m-%dT%H:%M:%SZ")
+
+
+def hundredths(length):
+    return None if length is None else length * 100
+
+
+def same(shown, expected, what):
+    assert shown == expected, f"{what}:\n     shown: {shown}\n  expected: {expected}"
+
+
+def report(fish):
+    return {"species_id": fish.species, "length": fish.length / 100, "caught_at": fish.caught_at, "partner_id": fish.partner}
+
+
+def details(species):
+    return {"name": species.name, "sizes": {"minimum": species.minimum / 100, "trophy": species.trophy / 100}}
+
+
+class Play:
+    def __init__(self, organizer, anglers, ruler, species):
+        hours = {"starts": minutes_from_start(-120), "ends": minutes_from_start(120)}
+        derby_id = organizer.call("setup/create", details={"name": "Open", "water": "Lake", "ruler": ruler} | hours)
+        for each in species:
+            organizer.call("species/add", derby_id=derby_id, details=details(each))
+        self.organizer, self.clients, names = organizer, {}, {}
+        for angler in anglers:
+            angler.call("entries/enter", derby_id=derby_id)
+            page = angler.call("derbies/one", id=derby_id)
+            self.clients[page["my_id"]], names[page["my_id"]] = angler, angler.call("account/my_name")
+        listed = {row["id"]: each for row, each in zip(page["species"], species, strict=True)}
+        self.model = Derby(derby_id, RULER_STEPS[ruler], names, listed)
+        self.slowest = {}
+
+    def call(self, client, export, status=OK, **arguments):
+        reply = client.call(export, status, derby_id=self.model.id, **arguments)
+        self.slowest[export] = max(client.seconds, self.slowest.get(export, 0))
+        return reply
+
+    # The steps. One that the rules forbid is sent too, and has to be refused.
+
+    def any_length(self, species_id):
+        species, step = self.model.species[species_id], self.model.step
+        return random.randint(max(1, species.minimum * 3 // 4 // step), species.trophy * 21 // 20 // step) * step
+
+    def any_report(self, angler):
+        species = random.choice(list(self.model.species))
+        others = [other for other in self.clients if other != angler]
+        partner = random.choice(others) if random.random() < 0.95 else None
+        caught_at = minutes_from_start(-random.randint(1, 20))
+        return {"species": species, "length": self.any_length(species), "partner": partner, "caught_at": caught_at}
+
+    def log(self, angler):
+        fish = Catch("", angler, **self.any_report(angler))
+        fish.id = self.call(self.clients[angler], "catches/log", report=report(fish))
+        self.model.catches.append(fish)
+        return fish
+
+    def answer(self, fish, answer, by=None):
+        by = by or fish.partner or fish.angler
+        status = OK
+        if by != fish.partner or fish.is_disqualified:
+            status = FORBIDDEN
+        elif self.model.points(fish) is None:
+            status = INVALID
+        self.call(self.clients[by], "vouching/answer", status, id=fish.id, seen=report(fish), answer=answer)
+        if status == OK:
+            fish.answer = answer
+
+    def correct(self, fish):
+        part, value = random.choice(list(self.any_report(fish.angler).items()))
+        corrected = Catch(**vars(fish) | {part: value})
+        change = {"was": report(fish), "now": report(corrected)}
+        status = FORBIDDEN if fish.is_disqualified else OK
+        self.call(self.clients[fish.angler], "catches/correct", status, id=fish.id, change=change)
+        if status == OK and corrected != fish:
+            vars(fish).update({part: value, "answer": "waiting"})
+
+    def delete(self, fish):
+        status = FORBIDDEN if fish.is_disqualified else OK
+        self.call(self.clients[fish.angler], "catches/delete", status, id=fish.id, seen=report(fish))
+        if status == OK:
+            self.model.catches.remove(fish)
+
+    def rule_on(self, fish):
+        if fish.is_disqualified:
+            self.call(self.organizer, "rulings/reinstate", id=fish.id, seen="Snagged")
+        else:
+            self.call(self.organizer, "rulings/disqualify", id=fish.id, seen=report(fish), reason="Snagged")
+        fish.is_disqualified = not fish.is_disqualified
+
+    def resize(self, species_id):
+        was, step = self.model.species[species_id], self.model.step
+        minimum = max(step, was.minimum + random.randint(-4, 4) * step)
+        now = Species(was.name, minimum, max(minimum, was.trophy + random.randint(-4, 4) * step))
+        self.call(self.organizer, "species/update", id=species_id, change={"was": details(was), "now": details(now)})
+        self.model.species[species_id] = now
+
+    def revisit(self, fish):
+        """Does one of the things that can happen to a fish after it's logged."""
+        random.choice([
+            lambda: self.answer(fish, "vouched"),
+            lambda: self.answer(fish, "vouched"),
+            lambda: self.answer(fish, "vouched", by=random.choice(list(self.clients))),
+            lambda: self.answer(fish, random.choice(["disputed", "waiting"])),
+            lambda: self.correct(fish),
+            lambda: self.correct(fish),
+            lambda: self.rule_on(fish),
+            lambda: self.delete(fish),
+        ])()
+
+    # The comparisons.
+
+    def compare(self):
+        model = self.model
+        counted = {angler: model.counted(angler) for angler in model.names}
+        totals = {angler: model.total(fish) for angler, fish in counted.items()}
+        bags = {angler: model.bag(fish) for angler, fish in counted.items()}
+        viewer = random.choice(list(self.clients.values()))
+
+        standings = self.call(viewer, "standings/all")
+        in_order = sorted(totals, key=lambda angler: (-totals[angler], model.names[angler]))
+        same([row["angler"] for row in standings], [{"id": it, "name": model.names[it]} for it in in_order], "the order")
+        for angler, row in zip(in_order, standings):
+            place = 1 + sum(total > totals[angler] for total in totals.values()) if bags[angler] else None
+            waiting = sum(model.is_waiting(fish) for fish in model.catches if fish.angler == angler)
+            same((row["total"], row.get("place"), row["waiting"]), (totals[angler], place, waiting), "a standing")
+            kept = [(fish["id"], hundredths(fish["length"]), fish["points"]) for fish in row["bag"]]
+            same(kept, [(fish.id, fish.length, model.points(fish)) for fish in bags[angler]], "a bag")
+
+        records = [fish for fish in map(model.record, model.species) if fish]
+        shown = [(row["id"], row["angler"]["id"], hundredths(row["length"])) for row in self.call(viewer, "standings/records")]
+        same(shown, [(fish.id, fish.angler, fish.length) for fish in records], "the biggest fish")
+
+        listed = self.call(viewer, "logbook/all")
+        newest_first = sorted(model.catches, key=lambda fish: fish.caught_at)[::-1]
+        same([row["id"] for row in listed], [fish.id for fish in newest_first], "the catches")
+        for fish, row in zip(newest_first, listed):
+            status = model.status(fish, bags[fish.angler])
+            would_add = None
+            if status in ("waiting", "needs_partner", "disputed"):
+                would_add = model.total(counted[fish.angler] + [fish]) - totals[fish.angler]
+            shown = (row["angler"]["id"], hundredths(row["report"]["length"]), row["status"], row.get("points"), row.get("would_add"))
+            same(shown, (fish.angler, fish.length, status, model.points(fish), would_add), "a catch")
+
+        by_id = {row["id"]: row for row in listed}
+        for angler, standing in zip(in_order, standings):
+            page = self.call(viewer, "anglers/one", angler_id=angler)
+            same(page["standing"], standing, "an angler's standing")
+            same(page["catches"], [row for row in listed if row["angler"]["id"] == angler], "an angler's catches")
+            self.compare_targets(page, counted[angler], totals[angler], totals)
+            inbox = [by_id[fish.id] for fish in model.catches if fish.partner == angler and model.is_waiting(fish)]
+            same(self.call(self.clients[angler], "vouching/inbox"), inbox, "a partner's inbox")
+
+    def compare_targets(self, page, counted, total, totals):
+        model, rival = self.model, page.get("rival")
+        next_total = min((other for other in totals.values() if other > total), default=None)
+        shown = rival and (totals[rival["angler"]["id"]], total + rival["lead"])
+        same(shown, next_total and (next_total, next_total), "the next angler's total")
+
+        same([target["species_id"] for target in page["targets"]], list(model.species), "the targets")
+        for target in page["targets"]:
+            shortest = model.shortest_above(counted, target["species_id"], total)
+            same(hundredths(target.get("shortest")), shortest and shortest.length, "the shortest fish")
+            if shortest:
+                new_bag = model.bag(counted + [shortest])
+                culled = next((fish.id for fish in model.bag(counted) if fish not in new_bag), None)
+                same((target["adds"], target.get("culled_id")), (model.total(new_bag) - total, culled), "its effect")
+            passing = next_total and model.shortest_above(counted, target["species_id"], next_total)
+            same(hundredths(target.get("to_pass_rival")), passing and passing.length, "the fish that passes")
