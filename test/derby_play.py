@@ -2,7 +2,7 @@
 import random
 from datetime import datetime, timedelta, timezone
 
-from derby_model import RULER_STEPS, Catch, Derby, Species
+from derby_model import RULER_END, RULER_STEPS, Catch, Derby, Species
 
 OK, INVALID, FORBIDDEN = 200, 400, 403
 START = datetime.now(timezone.utc)
@@ -50,9 +50,13 @@ class Play:
 
     # The steps. One that the rules forbid is sent too, and has to be refused.
 
+    def on_ruler(self, length):
+        return min(max(length, self.model.step), RULER_END - self.model.step)
+
     def any_length(self, species_id):
         species, step = self.model.species[species_id], self.model.step
-        return random.randint(max(1, species.minimum * 3 // 4 // step), species.trophy * 21 // 20 // step) * step
+        mark = random.randint(species.minimum * 3 // 4 // step, species.trophy * 21 // 20 // step)
+        return self.on_ruler(mark * step)
 
     def any_report(self, angler):
         species = random.choice(list(self.model.species))
@@ -102,8 +106,8 @@ class Play:
 
     def resize(self, species_id):
         was, step = self.model.species[species_id], self.model.step
-        minimum = max(step, was.minimum + random.randint(-4, 4) * step)
-        now = Species(was.name, minimum, max(minimum, was.trophy + random.randint(-4, 4) * step))
+        minimum = self.on_ruler(was.minimum + random.randint(-4, 4) * step)
+        now = Species(was.name, minimum, max(minimum, self.on_ruler(was.trophy + random.randint(-4, 4) * step)))
         self.call(self.organizer, "species/update", id=species_id, change={"was": details(was), "now": details(now)})
         self.model.species[species_id] = now
 
