@@ -90,7 +90,7 @@ proof fn surplus_decides(bag: [Fish], rival: [Fish]) {
 
   // The rival has no more premiums, since the bag has two of any species that has one.
   species_counts_agree(bag)
-  species_counts_agree(rival)
+  species_counts_agree(rival)  // The rival has at most two.
   weighs_no_more(
     rival.map(fish => fish.species_id),
     bag.map(fish => fish.species_id),
@@ -99,7 +99,7 @@ proof fn surplus_decides(bag: [Fish], rival: [Fish]) {
 
   // The bag's points are exactly the sum of their parts, and the rival's are at most that.
   prove every fish in bag { fish.points >= points_to_beat(bag, fish.species_id) }
-  points_split_up(bag, bag)
+  points_split_up(bag, bag)  // This gives the equality, and the next step gives the bound.
   points_split_up(bag, rival)
 }
 
