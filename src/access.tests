@@ -61,6 +61,11 @@ const only_for_admins = """
   /_calls/people/set_disabled
   """
 
+// A `:shared` route may send anything to anyone, so this keeps one from being opened to visitors.
+const not_for_visitors = """
+  /_calls/* /downloads/* except /_calls/account/join /_calls/account/sign_in /_calls/reset/*
+  """
+
 // This is called for each of two users, on one server. If the test can't make an export work, it
 // prints a line to add here, and a release waits for that.
 fn set_up_users(name: Str) -> Customer {
@@ -81,7 +86,11 @@ fn set_up_users(name: Str) -> Customer {
       "/_calls/people/*", "/_calls/setup/*", "/_calls/species/*", "/_calls/rulings/*",
       "/_calls/results/*",
     ],
-    refused: [(signed_out, "/_calls/account/my_name"), (clerk, only_for_admins)],
+    refused: [
+      (signed_out, "/_calls/account/my_name"),
+      (clerk, only_for_admins),
+      (anonymous(), not_for_visitors),
+    ],
     leavers: [(leaver, admin.new_call(Server.people.set_disabled(leaver_id, true)))],
   }
 }
