@@ -239,6 +239,7 @@ pub proof fn a_vouch_adds_what_was_shown(
   }
 }
 
+// A fish that doesn't count adds nothing.
 pub proof fn a_new_catch_adds_its_gain(log: [Logged], new: Logged) {
   require log.size < Size.max_items()
 

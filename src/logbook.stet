@@ -104,6 +104,8 @@ pub fn catches_of(db: State, derby_id: Str) -> List<ListedCatch> {
 pub data CatchPage { listed: ListedCatch, may_change: Bool, may_answer: Bool, may_rule: Bool }
 
 export query one(user: User, db: State, derby_id: Text, id: Text) -> CatchPage {
+  claim succeeds
+    == (db.derbies.row(derby_id) is not none and db.catches.row((derby_id, id)) is not none)
   claim if succeeds {
     result.listed.id == id and is_true(db, derby_id, result.listed)
   }

@@ -96,6 +96,17 @@ pub data Record { key id: Text, species: SpeciesDetails, length: Length, angler:
 
 // Leaves out the species that have no such fish. The one that was logged first keeps a tied record.
 export query records(_user: User, db: State, derby_id: Text) -> List<Record> {
+  spec species = derbies.species_of(db, derby_id)
+  claim succeeds == (db.derbies.row(derby_id) is not none)
+  claim if succeeds {
+    (every record in result {
+      any listed in species { record_of(db, derby_id, listed.id) == record }
+    })
+      and every listed in species {
+        if record_of(db, derby_id, listed.id) is some(record) { result.has(record) }
+      }
+  }
+
   _ = access.derby(db, derby_id)
   derbies.species_of(db, derby_id).filter_map(listed => record_of(db, derby_id, listed.id))
 }
