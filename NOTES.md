@@ -9,6 +9,8 @@ The brief is silent on these. Each has the answer that the app gives today.
 - **How are ties settled?** They aren't. Equal totals share a place, as in 1, 2, 2, 4.
 - **May an organizer fish?** Yes, but they can't disqualify or reinstate their own fish.
 - **May a species' lengths change once fish are logged?** Yes, until the results are final, so that a slip can be mended. Every fish is then scored again, and stays vouched for.
+- **What if two people are already called "Admin"?** An earlier release could save that. The server still starts, and nobody is renamed. Both keep the name until one of them changes theirs.
+- **Are names that only look alike the same?** No. Case, spaces at either end and the way an accent was typed are ignored. A doubled space, or a look-alike letter from another alphabet, makes a different name.
 
 ## Rules that must always hold
 
@@ -19,6 +21,7 @@ The brief is silent on these. Each has the answer that the app gives today.
 - An **admin** is an organizer who also gives out roles.
 - Nobody but its angler sees the private note on a catch, not even an admin.
 - Only organizers see email addresses.
+- Nobody is given a name that someone else has, since partners are picked by name.
 
 ### Vouching
 - Nobody vouches for their own fish.
@@ -58,6 +61,7 @@ The brief is silent on these. Each has the answer that the app gives today.
 - An angler with nothing in their bag has no place.
 - A derby can be deleted only while it has no catches.
 - A private note can be changed at any time, and that doesn't touch the vouching.
-- No two people can have the same name, since partners are picked by name. Anyone can change their own.
+- Anyone can change their own name.
+- An invitation holds its name and its address until it's withdrawn, which ends its link. It can't be withdrawn once it's accepted.
 - An admin who is added by ADMIN_EMAIL is called "Admin", or if that's taken, "Admin 2", "Admin 3" and so on.
 - Times are shown and entered in each device's own time zone. The spreadsheet of catches, which any angler can download, has them in UTC.

@@ -8,7 +8,7 @@ A catch-and-release derby for a club or a lake. An organizer lists the local spe
 
 Open http://127.0.0.1:8081, sign in, create a derby and add its species. Anglers then create their own accounts, with a code that's mailed to them, which `stet run` prints. On the People screen, an admin can make someone an organizer, and can demote or disable any other admin. The server also starts with no settings, but then nobody can create a derby.
 
-`stet test` runs the tests, which need Node 22.15 or later. `--scripts` adds those that use the built server, which need Python 3 and Chromium. `stet prove` checks the proofs.
+`stet test` runs the tests, which need Node 22.15 or later. `--scripts` adds those that use the built server, which need Python 3.10 or later and Chromium. `stet prove` checks the proofs.
 
 ## What's proved
 
@@ -16,25 +16,45 @@ For any list of an angler's catches:
 - The bag has at most five fish, and at most two of a species. No other choice within those limits scores more.
 - A fish counts exactly when it's vouched for, at least the minimum length, and not disqualified. It scores its share of trophy length, to the nearest hundredth of a point.
 - Another catch never lowers the total.
-- The target length for a species is exact. A fish that long or longer raises the total, and a shorter one doesn't.
-- Given the totals, the standings are in order, and an angler's place is one more than the number of anglers ahead.
 
-Finding an angler's catches in the store, passing them to those functions and drawing the answers are only tested.
+For what the queries send, whatever is saved:
+- The standings have each angler who has entered just once, with the best bag of their own saved catches, its total, and their count of waiting fish. They're in order, and a place is one more than the number of anglers ahead.
+- Nobody is credited with a fish unless it's theirs, someone else has vouched for it, and it's neither undersized nor disqualified.
+- Each species has a target, which is exact. A fish that long or longer raises the total, and a shorter one doesn't. One of just that length adds the points that are shown, and can take the place of the fish that's named.
+- The next angler is the nearest one with a higher total, and the length that passes them is exact too.
+- The list of catches has each one just once, with the right points and badge. What a fish "would add" is just what vouching for it adds.
+- A partner's inbox has just the fish that wait for them, until the results are final. The biggest fish of a kind is the longest that counts.
 
 For every change that the server can make to its data:
 - Only the named partner vouches for a fish, and never its angler. Changing its length, species, time or partner cancels the vouching.
-- Only its angler logs, changes or deletes a catch. When it's logged or changed, it's of a listed species, on the derby's ruler, within its hours, and between people who have entered.
+- A partner's answer is saved only if the report that their page says they saw is the saved one.
+- Only its angler logs, changes or deletes a catch.
+- Every catch is always of a listed species, on the derby's ruler, within its hours, and between people who have entered, whatever is done to the derby later. So a saved catch can't reach the two panics that rely on that. A new release also tests this on the saved rows before it starts.
 - Only organizers change a derby or its species, or rule on a fish, and nobody rules on their own.
 - Results aren't final until fishing ends. After that, the derby, its species, its entries and its catches don't change unless it's reopened.
 - Nobody is entered by someone else, or changes someone else's private note.
+- Nobody is given a name that someone else has, and only an organizer sets someone else's. Names that an earlier release saved aren't covered (see NOTES.md).
 
-Only one function can look inside a saved private note, and it's proved to do that just for the note's owner.
+A valid catch and a valid answer are never refused by their mutations, and are saved as they were sent.
 
-## What's only checked or tested
+Only the two exports that read and save a private note can look inside one. Writing, changing or removing a note makes no difference to what those two tell anyone else, even an admin, and nor does it to the other queries that src/privacy.stet lists.
 
-The server checks on every change that a derby keeps the hours, species and anglers that its catches rest on, and that only an organizer sets someone else's name.
+### Where the proofs stop
+- They cover calls that return, and trust Stet's store, sign-in and JSON. The screens and the spreadsheet come after them.
+- They take the rulers' steps, the roles' ranks and Unicode's way of comparing names as given.
+- A query that's added later has no claims until it's given some, and has to be added to src/privacy.stet.
+- The claims on answers, in src/main.stet, follow a table's `put` and `insert`. package.stet rules out `update`, except in the five modules that reach it through the accounts' library.
 
-Everything else is tested: the screens, the wording of refusals, that allowed calls go through, that a partner vouches only for what they were shown, that names are unique, and that no reply gives away a note or an email address. The tests include stale screens, races, lost replies, crashes and generated requests. test/big_derby.py checks a derby of 100 anglers and 3,000 catches against a separate model.
+## What's only tested
+
+The rules in src/rules.stet are also checked on every change, but none relies on that alone. These are only tested:
+- The screens, including that a partner's page sends the report that it shows, and the spreadsheet.
+- Which of two equal fish is kept or holds a record, the order of tied anglers, and the totals that an organizer agrees to before the results are final.
+- That the other allowed calls go through, and the wording of refusals.
+- Accounts, roles and invitations, that visitors are turned away, and that only organizers see email addresses.
+- That the other mutations and the list of people give no sign that a note exists.
+
+The tests include stale screens, races, lost replies, crashes and generated requests. Two scripts compare the built server with a separate model, test/derby_model.py, through corrections, disputes, deletions, disqualifications and changes to a species' lengths. test/big_derby.py has 100 anglers and 3,000 catches, and test/every_ruler.py compares small derbies on each ruler after every step.
 
 No check can tell whether two people agreed to lie about a fish. That's left to the organizers, who can see who vouched for what.
 
@@ -54,5 +74,5 @@ For a hosting service, run `stet release --verify --target x86_64-linux-gnu` and
 - HOST=0.0.0.0 serves other machines, and PORT is 8080 by default. HOSTS lists the names that people call it by, separated by commas, such as notes.example.com or a router's nas.lan or nas.fritz.box. The server refuses any other, apart from an address or a local name such as localhost.
 - STET_BEHIND_PROXY=https says that a proxy in front of it handles TLS. With no proxy, as on a local network, set it to `none`. Passwords and cookies then travel unencrypted.
 - DATA is the folder that it saves in, which has to be on a disk that lasts. After the first start, set DATA_THERE=1, so that it won't start empty if that disk is missing. Back it up with `out/backup --from FOLDER --to NEW_FOLDER`, and never with cp.
-- ADMIN_EMAIL and ADMIN_PASSWORD add an admin. Use an address that's yours, since its mail can reset the password. If no admin can sign in, a new address adds another.
+- ADMIN_EMAIL and ADMIN_PASSWORD add an admin. Use an address that's yours, since its mail can reset the password. If no admin can sign in, a new address adds another, called "Admin 2" if "Admin" is taken.
 - SMTP is the mail relay's HOST:PORT, and SMTP_LOGIN is user:password@HOST if it needs a login. MAIL_FROM is the sender's address, and SITE_URL is where a mail's links lead.

@@ -1,4 +1,4 @@
-// The rules that every change to the saved data has to keep. `State.rules` names and enforces them.
+// The rules that every change to the saved data has to keep. state.stet names and enforces them.
 // Mutations make their own checks first, so that they can say what's wrong.
 import unicode
 import ./rows { Catch, Derby }
