@@ -29,7 +29,7 @@ For every change that the server can make to its data:
 - Only the named partner vouches for a fish, and never its angler. Changing its length, species, time or partner cancels the vouching.
 - A partner's answer is saved only if the report that their page says they saw is the saved one.
 - Only its angler logs, changes or deletes a catch.
-- Every catch is always of a listed species, on the derby's ruler, within its hours, and between people who have entered, whatever is done to the derby later. So a saved catch can't reach the two panics that rely on that. A new release also tests this on the saved rows before it starts.
+- Every catch is always of a listed species, on the derby's ruler, within its hours, and between people who have entered, whatever is done to the derby later. So a saved catch can't reach the panic that relies on that. A new release also tests this on the saved rows before it starts.
 - Only organizers change a derby or its species, or rule on a fish, and nobody rules on their own.
 - Results aren't final until fishing ends. After that, the derby, its species, its entries and its catches don't change unless it's reopened.
 - Nobody is entered by someone else, or changes someone else's private note.
@@ -54,7 +54,7 @@ The rules in src/rules.stet are also checked on every change, but none relies on
 - Accounts, roles and invitations, that visitors are turned away, and that only organizers see email addresses.
 - That the other mutations and the list of people give no sign that a note exists.
 
-The tests include stale screens, races, lost replies, crashes and generated requests. Two scripts compare the built server with a separate model, test/derby_model.py, through corrections, disputes, deletions, disqualifications and changes to a species' lengths. test/big_derby.py has 100 anglers and 3,000 catches, and test/every_ruler.py compares small derbies on each ruler after every step.
+The tests include stale screens, races, lost replies, crashes and generated requests. Two scripts compare the built server with a separate model, test/derby_model.py, through corrections, disputes, deletions, disqualifications and changes to a species' lengths. test/big_derby.py has 100 anglers and 3,000 catches, and test/every_ruler.py compares small derbies on each ruler after every step. test/long_logs.py times every query when 20 anglers have 1,000 catches each.
 
 No check can tell whether two people agreed to lie about a fish. That's left to the organizers, who can see who vouched for what.
 

@@ -7,7 +7,6 @@ import ./account
 import ./bags { Logged, Status }
 import ./derbies { Angler }
 import ./rows { Report, SpeciesDetails }
-import ./rules
 import ./state { State }
 
 pub data Ruling { organizer: Text, reason: Text }
@@ -46,6 +45,29 @@ pub fn listed(db: State, entry: Logged, bag: [Fish]) -> ListedCatch {
   }
 }
 
+// Lists any anglers' catches. Working out a bag reads its angler's whole log, so that's done once
+// for each angler, and not for each fish.
+pub fn all_listed(db: State, derby_id: Str, log: [Logged]) -> List<ListedCatch> {
+  claim result.size == log.size
+  claim every at, entry in log {
+    describes(result[at], entry, bags.bag_of(db, derby_id, entry.saved.angler_id))
+  }
+
+  var best = Map<Text, List<Fish>>(), shown = List<ListedCatch>()
+  for at, entry in log {
+    invariant every id, bag in best { bag == bags.bag_of(db, derby_id, id) }
+    invariant shown.size == at and every done in 0..at {
+      describes(shown[done], log[done], bags.bag_of(db, derby_id, log[done].saved.angler_id))
+    }
+
+    angler_id = entry.saved.angler_id
+    if not best.has(angler_id) { best[angler_id] = bags.bag_of(db, derby_id, angler_id) }
+    shown.push(listed(db, entry, best[angler_id]))
+  }
+
+  shown
+}
+
 // Of two that were caught in the same minute, the one that was logged later comes first.
 pub fn newest_first(as_logged: [ListedCatch]) -> List<ListedCatch> {
   claim is_permutation(result, as_logged)
@@ -73,32 +95,7 @@ pub fn catches_of(db: State, derby_id: Str) -> List<ListedCatch> {
 
   claim result.all_distinct(shown => shown.id)
 
-  anglers = derbies.anglers_of(db, derby_id)
-  best = Map.of(anglers, it => (copy it.id, bags.bag_of(db, derby_id, it.id)))
-  prove every id, bag in best { bag == bags.bag_of(db, derby_id, id) }
-  log = bags.whole_log(db, derby_id)
-
-  // No saved catch can reach the panic.
-  prove if rules.is_valid(db) {
-    every entry in log { best.has(entry.saved.angler_id) }
-  }
-
-  as_logged = log.map(entry => {
-    listed(
-      db,
-      entry,
-      best.get(entry.saved.angler_id) else panic("an angler with a catch stays entered"),
-    )
-  })
-
-  prove every at, entry in log { as_logged[at].id == entry.id }
-  prove every at, entry in log {
-    describes(as_logged[at], entry, bags.bag_of(db, derby_id, entry.saved.angler_id))
-  }
-
-  prove every shown in as_logged { is_true(db, derby_id, shown) }
-  prove as_logged.all_distinct(shown => shown.id)
-  newest_first(as_logged)
+  newest_first(all_listed(db, derby_id, bags.whole_log(db, derby_id)))
 }
 
 pub data CatchPage { listed: ListedCatch, may_change: Bool, may_answer: Bool, may_rule: Bool }

@@ -18,9 +18,7 @@ export query inbox(user: User, db: State, derby_id: Text) -> List<ListedCatch> {
   claim succeeds
     and result.map(shown => shown.id) == waiting_for(db, derby_id, user.id).map(entry => entry.id)
 
-  waiting_for(db, derby_id, user.id).map(entry => {
-    logbook.listed(db, entry, bags.bag_of(db, derby_id, entry.saved.angler_id))
-  })
+  logbook.all_listed(db, derby_id, waiting_for(db, derby_id, user.id))
 }
 
 pub fn waiting_for(db: State, derby_id: Str, partner_id: Str) -> List<Logged> {
