@@ -1,14 +1,15 @@
 #!/usr/bin/env python3
-# Has 20 anglers each log 1,000 fish on the built server, and all name one partner. It then calls
-# every query, as an angler, as that partner and as an organizer, and fails if one takes over two
-# seconds. One that reads an angler's log again for each of their fish takes several times that.
+# Has 20 anglers each log as many fish as they may on the built server, and all name one partner. It
+# then calls every query, as an angler, as that partner and as an organizer, and fails if one takes
+# over two seconds. One that reads an angler's log again for each of their fish takes several times
+# that.
 import re
 from concurrent.futures import ThreadPoolExecutor
 from pathlib import Path
 
 import derby_server
 from derby_model import Species
-from derby_play import FORBIDDEN, OK, Play, minutes_from_start, same
+from derby_play import FORBIDDEN, INVALID, OK, Play, minutes_from_start, same
 
 ANGLERS, CATCHES_EACH = 20, 1_000
 
@@ -35,6 +36,15 @@ with derby_server.running():
 
     with ThreadPoolExecutor(4) as pool:
         logs = list(pool.map(fish_all_season, angler_ids))
+
+    # A full log takes no more until a fish is deleted. It can still be corrected, and the partner
+    # who's named on all these fish can log their own.
+    play.call(angler, "catches/log", INVALID, report=bass)
+    spare, longer = logs[0].pop(), bass | {"length": 16}
+    play.call(angler, "catches/correct", id=spare, change={"was": bass, "now": longer})
+    play.call(angler, "catches/delete", id=spare, seen=longer)
+    logs[0].append(play.call(angler, "catches/log", report=bass))
+    play.call(partner, "catches/log", report=bass | {"partner_id": None})
 
     # The first angler's fish count, and the others' all wait.
     for id in logs[0]:
