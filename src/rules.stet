@@ -40,6 +40,16 @@ pub fn own_catches(before: State, after: State, by: Actor) -> Bool {
   })
 }
 
+// Everyone's screens read an angler's whole log, and nobody else may shorten it. A longer one that
+// an earlier release saved can't grow, but its fish can still be changed.
+pub fn logs_are_limited(before: State, after: State) -> Bool {
+  after.catches.all_changes(before.catches, (key, was, now) => {
+    saved = now else return true
+    was?.angler_id == saved.angler_id
+      or after.catches.count_by(it => it.angler, (key.0, saved.angler_id)) <= 1_000
+  })
+}
+
 pub fn own_notes(before: State, after: State, by: Actor) -> Bool {
   after.notes.all_old_rows(before.notes, note => note.owner == by.id)
     and after.notes.all_new_values(before.notes, note => note.owner, owner => owner == by.id)

@@ -97,6 +97,12 @@ pub State is saved_state.Stored {
     )
     proved require kept_catches
 
+    kept_limit = tx.keeps_rule(
+      "an angler logs at most 1,000 catches in a derby",
+      rules.logs_are_limited(before, after),
+    )
+    proved require kept_limit
+
     kept_answers = tx.keeps_rule(
       "only the partner vouches, and a change cancels it",
       rules.answers_come_from_partners(before, after, by),

@@ -96,6 +96,26 @@ test "only its angler logs, changes or deletes a catch" {
     == rule
 }
 
+test "an angler logs at most 1,000 catches in a derby" {
+  var before = sample_state()
+  for number in 2..1_000 { before.catches.insert(("spring", "{number}"), anns_bass()) }
+  expect broken_rule("ann", db => db.catches.put(("spring", "new"), anns_bass()), before: before)
+    is none
+
+  // An earlier release could save more than the limit.
+  for number in 1_000..=each(1_000, 1_001) {
+    before.catches.insert(("spring", "{number}"), anns_bass())
+  }
+
+  expect broken_rule("ann", db => db.catches.put(("spring", "new"), anns_bass()), before: before)
+    == "an angler logs at most 1,000 catches in a derby"
+  expect broken_rule("bo", db => db.catches.put(bass_key, anns_bass(:vouched)), before: before)
+    is none
+  cys_bass = Catch { ..anns_bass(), angler_id: "cy" }
+  expect broken_rule("cy", db => db.catches.put(("spring", "new"), cys_bass), before: before)
+    is none
+}
+
 test "a catch fits its derby" {
   misfits = [
     with_report(anns_bass(), report => { report.species_id = "boot" }),
