@@ -40,6 +40,7 @@ The brief is silent on these. Each has the answer that the app gives today.
 ### The derby
 - Only organizers change a derby or its species.
 - Every catch is of a listed species, by an angler who has entered, and was caught while the derby was on.
+- An angler logs at most 1,000 catches in a derby. Deleting one makes room for another.
 - Once the results are final, nothing that they rest on changes, unless an organizer reopens the derby for all to see.
 
 ## Other rules

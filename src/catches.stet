@@ -9,6 +9,10 @@ import ./state { State }
 // The page fills in the time from the device's clock, which may be a little fast.
 const clock_slack = 5m
 
+// The brief has no limit, but without one, a single angler could make the standings too big to
+// show.
+const log_limit = 1_000
+
 export mutation log(
   user: User,
   edit db: State,
@@ -27,6 +31,12 @@ export mutation log(
   }
 
   check_report(db, user, tx.now, derby_id, report)
+  if db.catches.count_by(it => it.angler, (derby_id, user.id)) >= log_limit {
+    fail calls.invalid(
+      "You can log {log_limit.with_commas()} fish in a derby. Delete one that isn't in your bag to make room."
+    )
+  }
+
   id = tx.new_id()
   db.catches.insert((derby_id, id), Catch { angler_id: user.id, report })
   id
@@ -100,6 +110,7 @@ spec fn may_log(db: State, angler_id: Str, now: Moment, derby_id: Str, report: R
     and report.length.units % derby.details.ruler.step == 0
     and db.species.row((derby_id, report.species_id)) is not none
     and db.entries.row((derby_id, angler_id)) is not none
+    and db.catches.count_by(it => it.angler, (derby_id, angler_id)) < 1_000
     and if report.partner_id is some(id) {
       id != angler_id and db.entries.row((derby_id, id)) is not none
     }
