@@ -102,6 +102,26 @@ test "someone can change their name, but nobody can take another's" with scenari
   })
 }
 
+test "nobody can take a name that only looks like another's, or that can't be seen" with scenarios {
+  play(() => {
+    (ann, bo) = (joined("ann"), joined("bo"))
+    _ = ann.send(Server.account.rename(Edit.of("ann", "Ann Lee")))
+    disguises: [UserName] = [
+      "Ann  Lee",
+      "Ann\u{a0}Lee",
+      "Ann Lee\u{200b}",
+      "An\u{ad}n Lee",
+      "\u{202e}eeL nnA",  // This is drawn from right to left.
+      "\u{1d5a0}nn Lee",  // This A is from mathematics.
+      "\u{3164}",
+    ]
+
+    for disguise in disguises {
+      expect bo.send(Server.account.rename(Edit.of("bo", disguise))) fails e and e.kind is :invalid
+    }
+  })
+}
+
 test "of three people who take one name at once, just one gets it" with scenarios {
   play(() => {
     names: [Str] = ["ann", "bo", "cy"]

@@ -50,6 +50,16 @@ test "each mistake in a species is explained" with test_tabs {
   })
 }
 
+test "a stray space doesn't list a species twice, which would let four of it into a bag" {
+  play(() => {
+    admin = signed_in("admin")
+    derby_id = start_derby(admin)
+    admin.send(Server.species.add(derby_id, kind("Rock Bass", 6, 11)))
+    expect admin.send(Server.species.add(derby_id, kind("Rock  Bass", 6, 11))) fails e
+      and e.message == "That species is already on the list."
+  })
+}
+
 test "an angler reads the list, but can't change it" with test_tabs {
   play(() => {
     (ann, derby_id) = (joined("ann"), stocked_derby(signed_in("admin")))
