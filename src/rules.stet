@@ -1,6 +1,6 @@
 // The rules that every change to the saved data has to keep. state.stet names and enforces them.
 // Mutations make their own checks first, so that they can say what's wrong.
-import unicode
+import ./names
 import ./rows { Catch, Derby }
 import ./state { State }
 
@@ -13,10 +13,25 @@ pub fn own_names(before: State, after: State, by: Actor) -> Bool {
 
 pub fn names_are_unique(before: State, after: State) -> Bool {
   after.names.all_changes(before.names, (id, _, now) => {
-    name_key = unicode.name_key(now else return true)
+    name_key = names.key(now else return true)
     after.names.all()
       .to_list()
-      .all(((other_id, other)) => other_id == id or unicode.name_key(other) != name_key)
+      .all(((other_id, other)) => other_id == id or names.key(other) != name_key)
+  })
+}
+
+pub fn names_are_visible(before: State, after: State) -> Bool {
+  after.names.all_changes(before.names, (_, _, now) => names.is_visible(now else return true))
+}
+
+// A species that was listed twice would have four places in a bag.
+pub fn species_are_unique(before: State, after: State) -> Bool {
+  after.species.all_changes(before.species, (key, _, now) => {
+    name_key = names.key(now?.details.name else return true)
+    after.species.all()
+      .under(key.0)
+      .to_list()
+      .all(((other_key, other)) => other_key == key or names.key(other.details.name) != name_key)
   })
 }
 

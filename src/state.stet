@@ -81,6 +81,14 @@ pub State is saved_state.Stored {
     )
     proved require kept_names_unique
 
+    kept_names_visible =
+      tx.keeps_rule("a name has no hidden characters", rules.names_are_visible(before, after))
+    proved require kept_names_visible
+
+    kept_species_unique =
+      tx.keeps_rule("a species isn't listed twice", rules.species_are_unique(before, after))
+    proved require kept_species_unique
+
     kept_set_up = tx.keeps_rule(
       "only an organizer sets up a derby",
       rules.set_up_by_organizers(before, after, by),

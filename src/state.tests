@@ -48,7 +48,7 @@ test "nobody is given a name that someone has" {
   before.names.put("ann", "Zoé")
   expect broken_rule("ann", db => db.names.put("ann", "ZOÉ"), before: before) is none
   expect broken_rule("bo", db => db.names.put("bo", "Zoe"), before: before) is none
-  for copied in ["Zoé", " zoé ", "Zoe\u{301}"] {
+  for copied in ["Zoé", " zoé ", "Zoe\u{301}", "\u{ff3a}oé"] {
     expect broken_rule(each("bo", "olga"), db => db.names.put("bo", copied), before: before) == rule
   }
 
@@ -63,6 +63,19 @@ test "two people whom an earlier release gave one name hold up nobody, and can c
   for id in ["ann", "olga"] { before.names.put(id, "Admin") }
   expect broken_rule("bo", db => db.names.put("bo", "Bo"), before: before) is none
   expect broken_rule("olga", db => db.names.put("olga", "Olga"), before: before) is none
+}
+
+test "a name has no hidden characters" {
+  expect broken_rule("bo", db => db.names.put("bo", "\u{202e}nnA"))
+    == "a name has no hidden characters"
+}
+
+test "a species isn't listed twice" {
+  bass = Species { details: kind(" BASS\u{200b}", 10, 18) }
+  expect broken_rule("olga", db => db.species.put(("spring", "bass"), bass)) is none
+  expect broken_rule("olga", db => db.species.put(("fall", "other"), bass)) is none
+  expect broken_rule("olga", db => db.species.put(("spring", "other"), bass))
+    == "a species isn't listed twice"
 }
 
 test "only an organizer sets up a derby" {

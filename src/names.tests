@@ -1,0 +1,51 @@
+// The rules and the mutations share these functions, so no proof would notice a slip in one.
+
+const real_names: [Str] = [
+  "Ann Lee",
+  "AnnLee",
+  "Ann Lee 2",
+  "Ann Lée",
+  "Seán O’Neil",
+  "Анна Ли",
+  "山田 太郎",
+  "Bo 🎣",
+  "علی\u{200c}رضا",
+]
+
+// None of these takes up any room on a screen.
+const hidden: [Char] = [
+  '\u{ad}', '\u{34f}', '\u{200b}', '\u{200c}', '\u{200d}', '\u{200e}', '\u{2060}', '\u{fe0f}',
+  '\u{feff}', '\u{e0041}',
+]
+
+const spaces: [Str] = ["  ", "\t", "\n", " \u{a0}", "\u{2009}", "\u{3000}"]
+
+type Disguise = hide(at: u8, which: u8) | respace(which: u8) | pad(which: u8) | shout | decompose
+
+fn disguised(name: Str, disguise: Disguise) -> Text {
+  match disguise {
+    :hide(at, which) => {
+      start = name.first_bytes(Int(at) % (name.size + 1))
+      "{start}{hidden[Int(which) % hidden.size]}{name[start.size..]}"
+    }
+    :respace(which) => name.replace(" ", spaces[Int(which) % spaces.size])
+    :pad(which) => " {name}{spaces[Int(which) % spaces.size]}"
+    :shout => unicode.upper(name)
+    :decompose => unicode.nfd(name)
+  }
+}
+
+test "no mix of disguises makes a new name" (which: u8, disguises: List<Disguise>) {
+  name = real_names[Int(which) % real_names.size]
+  var posing = Text(name)
+  for disguise in disguises[..min(disguises.size, 6)] { posing = disguised(posing, disguise) }
+  expect key(posing) == key(name)
+}
+
+test "real names are allowed, and are told apart" {
+  expect real_names.all(name => is_visible(name) and is_visible(" {name} "))
+  expect Set.of(real_names.map(key)).size == real_names.size
+}
+
+expect key("\u{ff21}nn \u{1d5ab}ee") == key("Ann Lee")
+expect not is_visible(each("\u{202e}nnA", "\u{3164}", "Ann\u{2800}", "Ann\u{0}", "An\u{200a}n"))
