@@ -10,7 +10,7 @@ The brief is silent on these. Each has the answer that the app gives today.
 - **May an organizer fish?** Yes, but they can't disqualify or reinstate their own fish.
 - **May a species' lengths change once fish are logged?** Yes, until the results are final, so that a slip can be mended. Every fish is then scored again, and stays vouched for.
 - **What if two people are already called "Admin"?** An earlier release could save that. The server still starts, and nobody is renamed. Both keep the name until one of them changes theirs.
-- **Are names that only look alike the same?** No. Case, spaces at either end and the way an accent was typed are ignored. A doubled space, or a look-alike letter from another alphabet, makes a different name.
+- **Are names that only look alike the same?** Case, extra spaces, styled letters and the way an accent was typed are ignored. But a look-alike letter still makes a different name, such as a Cyrillic а for a Latin a, or a capital I for an l. So someone can still pose as another angler, until an organizer disables them. The alternative is to have organizers approve names.
 
 ## Rules that must always hold
 
@@ -21,7 +21,7 @@ The brief is silent on these. Each has the answer that the app gives today.
 - An **admin** is an organizer who also gives out roles.
 - Nobody but its angler sees the private note on a catch, not even an admin.
 - Only organizers see email addresses.
-- Nobody is given a name that someone else has, since partners are picked by name.
+- Nobody is given a name that someone else has, or one with hidden characters, since partners are picked by name.
 
 ### Vouching
 - Nobody vouches for their own fish.
@@ -39,6 +39,7 @@ The brief is silent on these. Each has the answer that the app gives today.
 
 ### The derby
 - Only organizers change a derby or its species.
+- No species is listed twice, by the same test as for people's names.
 - Every catch is of a listed species, by an angler who has entered, and was caught while the derby was on.
 - An angler logs at most 1,000 catches in a derby. Deleting one makes room for another.
 - Once the results are final, nothing that they rest on changes, unless an organizer reopens the derby for all to see.
@@ -47,7 +48,7 @@ The brief is silent on these. Each has the answer that the app gives today.
 - Points are rounded to the nearest hundredth for each fish, and a total is the sum of those.
 - Each derby has a ruler: quarter inches, tenths of an inch, half centimeters or millimeters. Every length is one of its marks, and under 1,000. The ruler can't change while species are listed.
 - A fish of exactly the minimum length counts. A trophy length is at least the minimum.
-- Two species in a derby can't have the same name, and one that has catches can't be removed.
+- A species that has catches can't be removed.
 - Of two fish with equal points, the one that was logged first gets the place in the bag.
 - An undersized fish can be logged, for the record, but there's nothing to vouch for.
 - A catch can be logged with no partner, and waits until one is named.
@@ -62,7 +63,7 @@ The brief is silent on these. Each has the answer that the app gives today.
 - An angler with nothing in their bag has no place.
 - A derby can be deleted only while it has no catches.
 - A private note can be changed at any time, and that doesn't touch the vouching.
-- Anyone can change their own name.
+- Anyone can change their own name. A space in it has to be an ordinary one, and an emoji that's built with a hidden character, as ❤️ is, is refused. A name that's already saved stays.
 - An invitation holds its name and its address until it's withdrawn, which ends its link. It can't be withdrawn once it's accepted.
 - An admin who is added by ADMIN_EMAIL is called "Admin", or if that's taken, "Admin 2", "Admin 3" and so on.
 - Times are shown and entered in each device's own time zone. The spreadsheet of catches, which any angler can download, has them in UTC.

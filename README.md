@@ -33,7 +33,7 @@ For every change that the server can make to its data:
 - Only organizers change a derby or its species, or rule on a fish, and nobody rules on their own.
 - Results aren't final until fishing ends. After that, the derby, its species, its entries and its catches don't change unless it's reopened.
 - Nobody is entered by someone else, or changes someone else's private note.
-- Nobody is given a name that someone else has, and only an organizer sets someone else's. Names that an earlier release saved aren't covered (see NOTES.md).
+- Nobody is given a name that someone else has or that has hidden characters, and only an organizer sets someone else's. No species is listed twice. Names that an earlier release saved aren't covered (see NOTES.md).
 
 A valid catch and a valid answer are never refused by their mutations, and are saved as they were sent.
 
@@ -41,7 +41,7 @@ Only the two exports that read and save a private note can look inside one. Writ
 
 ### Where the proofs stop
 - They cover calls that return, and trust Stet's store, sign-in and JSON. The screens and the spreadsheet come after them.
-- They take the rulers' steps, the roles' ranks and Unicode's way of comparing names as given.
+- They take the rulers' steps and the roles' ranks as given. Telling whether two names are the same, or whether a character is hidden, is only tested (src/names.stet).
 - A query that's added later has no claims until it's given some, and has to be added to src/privacy.stet.
 - The claims on answers, in src/main.stet, follow a table's `put` and `insert`. package.stet rules out `update`, except in the five modules that reach it through the accounts' library.
 

@@ -1,11 +1,11 @@
 // Joining, signing in, and a user's own account.
 import calls { Edit }
 import error
-import unicode
 import server/backend { Password, Session, User }
 import ../share/joining { anyone_may_join }
 import ./access
 import ./account_mail
+import ./names
 import ./roles { Role }
 import ./rows
 import ./state { database, State }
@@ -14,11 +14,8 @@ pub type UserName = rows.UserName
 
 pub fn name_of(db: State, user_id: Str) -> Text { db.names.get(user_id) else "" }
 
-const name_is_taken: Literal = "Someone has that name already. Add an initial or a nickname."
-
-// Anglers pick their partner by name, and the standings show nothing else, so no two may share one.
 pub fn set_name(edit db: State, user_id: Str, name: UserName) {
-  if is_taken(db, user_id, name) { fail calls.invalid(name_is_taken) }
+  if refusal(db, user_id, name) is some(reason) { fail calls.invalid(reason) }
   db.names.put(user_id, name)
 }
 
@@ -26,7 +23,7 @@ pub fn set_name(edit db: State, user_id: Str, name: UserName) {
 // "Admin 2", "Admin 3" and so on.
 pub fn name_an_admin(edit db: State, user_id: Str) {
   var name: UserName = "Admin", number = 1
-  while is_taken(db, user_id, name) {
+  while refusal(db, user_id, name) is not none {
     number += 1
     name = "Admin {number}"
   }
@@ -34,11 +31,21 @@ pub fn name_an_admin(edit db: State, user_id: Str) {
   db.names.put(user_id, name)
 }
 
-fn is_taken(db: State, user_id: Str, name: Str) -> Bool {
-  name_key = unicode.name_key(name)
-  db.names.all()
-    .to_list()
-    .any(((id, other)) => id != user_id and unicode.name_key(other) == name_key)
+// Anglers pick their partner by name, and the standings show nothing else, so no two may look
+// alike.
+fn refusal(db: State, user_id: Str, name: Str) -> Literal? {
+  if not names.is_visible(name) {
+    return "That name has a hidden character or an unusual space. Type it again with plain letters."
+  }
+
+  name_key = names.key(name)
+  is_taken =
+    db.names.all().to_list().any(((id, other)) => id != user_id and names.key(other) == name_key)
+  if is_taken {
+    "Someone has that name already. Add an initial or a nickname."
+  } else {
+    none
+  }
 }
 
 export query my_name(user: User, db: State) -> UserName {
@@ -70,7 +77,8 @@ export mutation join(
   if not anyone_may_join { fail calls.forbidden("You need an invitation to join.") }
   account_mail.check_can_send()
   backend.sign_up_with_code(edit session, email, password, code, database, (draft, user) => {
-    set_name(edit draft.state, user.id, name) catch _ { fail error.bad_request("{name_is_taken}") }
+    if refusal(draft.state, user.id, name) is some(reason) { fail error.bad_request("{reason}") }
+    draft.state.names.put(user.id, name)
   })
 }
 

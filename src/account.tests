@@ -119,6 +119,13 @@ test "nobody can take a name that only looks like another's, or that can't be se
     for disguise in disguises {
       expect bo.send(Server.account.rename(Edit.of("bo", disguise))) fails e and e.kind is :invalid
     }
+
+    (hidden, since) = ("bo\u{200b}", checkpoint())
+    _ = post_join("cy", none)
+    joining = Server.account.join(hidden, "cy@example.com", "a-password", mailed_code("cy", since))
+    inviting = Server.people.invite(hidden, "di@example.com", :angler)
+    expect anonymous().send(joining) fails e and e.message.contains("hidden character")
+    expect signed_in("admin").send(inviting) fails e and e.message.contains("hidden character")
   })
 }
 

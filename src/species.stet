@@ -1,10 +1,10 @@
 // Organizers keep each derby's list of species.
 import calls { Edit, Seen }
-import unicode
 import server/backend { Staff, Tx }
 import ../share/lengths { Length, Ruler }
 import ./access
 import ./derbies { ListedSpecies }
+import ./names
 import ./rows { Species, SpeciesDetails }
 import ./state { State }
 
@@ -45,9 +45,11 @@ fn save(edit db: State, derby_id: Str, id: Str, details: SpeciesDetails) {
   ruler = access.open_derby(db, derby_id).details.ruler
   check_on_ruler(ruler, details.sizes.minimum, "sizes.minimum")
   check_on_ruler(ruler, details.sizes.trophy, "sizes.trophy")
-  name_key = unicode.name_key(details.name)
-  is_taken = derbies.species_of(db, derby_id)
-    .any(other => other.id != id and unicode.name_key(other.details.name) == name_key)
+  name_key = names.key(details.name)
+  is_taken = db.species.all()
+    .under(derby_id)
+    .to_list()
+    .any(((key, other)) => key.1 != id and names.key(other.details.name) == name_key)
   if is_taken {
     fail calls.invalid("That species is already on the list.", field: "name")
   }
