@@ -89,6 +89,27 @@ test "correcting a length warns the angler, and cancels the vouching" with test_
   })
 }
 
+test "the time that the form starts with is saved as it's shown, so retyping it changes nothing"
+    with test_tabs {
+  play(() => {
+    (_, ann, bo) = on_the_water()
+    tab = ann.client.open_tab("/derbies/{ann.derby_id}/log")
+    fill_in(tab, "Bass", "16")
+    tab.type("Boat partner", "bo")
+    tab.click("Log it")
+    logged = copy ann.client.send(Server.logbook.all(ann.derby_id))[0]
+    bo.answer(logged.id, logged.report, :vouched)
+
+    wait(2s)
+    tab.click("Edit")
+    tab.type("Caught at", "2027-03-01T08:00")
+    tab.type("Caught at", "2027-03-01T09:00")
+    tab.click("Save")
+    expect ann.sees(logged.id).status is :in_bag
+    expect logged.report.caught_at == march("01T09:00")
+  })
+}
+
 test "a partner whose screen has changed under them has to look again" with test_tabs {
   play(() => {
     (_, ann, bo) = on_the_water()
