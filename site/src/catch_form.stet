@@ -19,7 +19,7 @@ view LogScreen(derby_id: Text) at "/derbies/{derby_id}/log" in DerbyLayout {
   live derby = await Server.derbies.one(derby_id)
   live usual_partner = await Server.logbook.last_partner(derby_id)
   live best = await Server.anglers.my_bag(derby_id)
-  var opened = start_of_minute(Clock.now())
+  var opened = Clock.now().round_down(1m)  // A field for a time has no seconds.
   var draft = Draft<Report>.blank().preset((edit new) => {
     if @derby.phase is :fishing { new.caught_at.set(@opened) }
     new.partner_id.set(@usual_partner)
@@ -42,9 +42,6 @@ view LogScreen(derby_id: Text) at "/derbies/{derby_id}/log" in DerbyLayout {
     </footer>
   </form>
 }
-
-// A field for a time has no seconds.
-fn start_of_minute(time: Moment) -> Moment { time - Duration.from_ms(time.ms() % 60_000) }
 
 view CorrectScreen(
   derby_id: Text,
