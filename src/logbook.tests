@@ -68,6 +68,39 @@ test "the form starts with the last partner, and a catch is logged once on a bad
   })
 }
 
+test "a catch that couldn't be sent is still there after a reload, with its time" with test_tabs {
+  play(() => {
+    (_, ann, bo) = on_the_water()
+    tab = ann.client.open_tab("/derbies/{ann.derby_id}/log")
+    fill_in(tab, "Pike", "33")
+    tab.type("Boat partner", "bo")
+    tab.set_network(:offline)
+    tab.click("Log it")
+    wait(2h)
+    tab.set_network(:ok)
+    tab.reload()
+
+    tab.click("Continue here")
+    tab.click("Log it")
+    expect ann.client.send(Server.logbook.all(ann.derby_id)).map(it => copy it.report)
+      == [Report { ..ann.report("Pike", 33, bo), caught_at: march("01T09:00") }]
+  })
+}
+
+test "a correction that isn't saved yet is still there after a reload" with test_tabs {
+  play(() => {
+    (_, ann, bo) = on_the_water()
+    id = ann.log(ann.report("Bass", 15, none))
+    tab = ann.client.open_tab("/derbies/{ann.derby_id}/catches/{id}/correct")
+    fill_in(tab, "Pike", "26")
+    tab.type("Boat partner", "bo")
+    wait(20m)
+    tab.reload()
+    tab.click("Save")
+    expect ann.sees(id).report == ann.report("Pike", 26, bo)
+  })
+}
+
 test "correcting a length warns the angler, and cancels the vouching" with test_tabs {
   play(() => {
     (_, ann, bo) = on_the_water()
