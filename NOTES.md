@@ -54,6 +54,7 @@ The brief is silent on these. Each has the answer that the app gives today.
 - A catch can be logged with no partner, and waits until one is named.
 - A partner can dispute a measurement, and can change their answer either way. A disputed fish doesn't count, and correcting it asks the partner again.
 - There's often no signal on the water. So anglers can still enter, log and vouch after fishing ends, until the results are final. A catch can't be dated more than five minutes ahead, which allows for a fast clock.
+- A catch or a correction that's been filled in but not saved stays on that device, for that account, until it's saved or canceled. It keeps the time that the form showed. It isn't sent by itself when the signal comes back.
 - The length that would pass the next angler is for the nearest one with a higher total. A target ignores fish that are still waiting.
 - The biggest fish of each kind is the longest that counts, even if it isn't in a bag. The one that was logged first keeps a tie.
 - A derby's times can't be moved so that a logged catch falls outside them.

@@ -87,6 +87,19 @@ test "a catch that couldn't be sent is still there after a reload, with its time
   })
 }
 
+test "a catch that's been logged or canceled doesn't come back in the form" with test_tabs {
+  play(() => {
+    (_, ann, _) = on_the_water()
+    tab = ann.client.open_tab("/derbies/{ann.derby_id}/log")
+    fill_in(tab, "Pike", "33")
+    tab.click(each("Log it", "Cancel"))
+    wait(20m)
+    tab.click("Log a catch")
+    expect tab.value("Length (in)") == "" and tab.value("Caught at") == "2027-03-01T09:20"
+    expect not tab.is_visible("Continue here")
+  })
+}
+
 test "a correction that isn't saved yet is still there after a reload" with test_tabs {
   play(() => {
     (_, ann, bo) = on_the_water()

@@ -1,4 +1,5 @@
 // The screens where an angler logs a catch, or corrects one.
+import drafts
 import editing { Draft }
 import router
 import text_search
@@ -35,9 +36,18 @@ view LogScreen(derby_id: Text) at "/derbies/{derby_id}/log" in DerbyLayout {
     }
   >
     <h2>"What did you catch?"</h2>
+    <drafts.Autosave name="catch"/>
     <ReportFields draft={edit @draft} derby={@derby} best={@best}/>
     <footer>
-      <button type="button" on.click={router.push("/derbies/{derby_id}")}>"Cancel"</button>
+      <button
+        type="button"
+        on.click={
+          form.reset()
+          router.push("/derbies/{derby_id}")
+        }
+      >
+        "Cancel"
+      </button>
       <button class="primary">"Log it"</button>
     </footer>
   </form>
@@ -61,6 +71,7 @@ view CorrectScreen(
     }
   >
     <h2>"Edit this catch"</h2>
+    <drafts.Autosave name="correction"/>
     if @shown.listed.status is :in_bag | :spare {
       <p class="alert warning">
         "Any change cancels the vouching. The fish won't count until it's vouched for again."
@@ -68,7 +79,13 @@ view CorrectScreen(
     }
     <ReportFields draft={edit @draft} derby={@derby}/>
     <footer>
-      <button type="button" on.click={router.return_to("/derbies/{derby_id}/catches/{id}")}>
+      <button
+        type="button"
+        on.click={
+          form.reset()
+          router.return_to("/derbies/{derby_id}/catches/{id}")
+        }
+      >
         "Cancel"
       </button>
       <button class="primary">"Save"</button>
@@ -136,17 +153,17 @@ view PartnerField(edit partner_id: Draft<Text?>, derby: DerbyPage) {
     .filter(it => it.id != derby.my_id)
     .map(it => Option { value: it.id, label: it.name })
 
-  <div>
-    <label>
-      "Boat partner"
-      <combobox.SelectField
-        value={edit @partner_id}
-        options={@others.filter(it => text_search.contains(it.label, @search))}
-        saved={@others.first_where(it => it.value == @partner_id.text())}
-        placeholder="Who saw it measured?"
-        no_options="Nobody by that name has entered"
-        on.search={@search = value}
-      />
-    </label>
+  // The list of options stays outside the label, so that its names aren't read as part of that.
+  <div class="partner-field">
+    <label for="partner">"Boat partner"</label>
+    <combobox.SelectField
+      id="partner"
+      value={edit @partner_id}
+      options={@others.filter(it => text_search.contains(it.label, @search))}
+      saved={@others.first_where(it => it.value == @partner_id.text())}
+      placeholder="Who saw it measured?"
+      no_options="Nobody by that name has entered"
+      on.search={@search = value}
+    />
   </div>
 }
