@@ -68,6 +68,18 @@ test "a late vouch stops an organizer who hasn't seen it" {
   })
 }
 
+test "an organizer is warned of a fish that has no partner yet" with test_tabs {
+  play(() => {
+    (admin, ann, bo) = on_the_water()
+    (disputed, short) = (bo.report("Bass", 19, ann), bo.report("Bass", 11, none))
+    ann.answer(bo.log(disputed), disputed, :disputed)
+    _ = (bo.log(short), ann.log(ann.report("Bass", 20, none)))
+    wait(9h)
+    tab = admin.open_tab("/derbies/{ann.derby_id}/manage")
+    expect tab.has_text(css("main"), "1 fish is still waiting for a vouch, and wouldn't count.")
+  })
+}
+
 fn is_refused<E: Shown>(call: fn() fails E) -> Bool {
   call() fails e and "{e}".contains("results are final")
 }
