@@ -2,6 +2,7 @@
 import calls { Seen }
 import server/backend { Staff, Tx }
 import ./access
+import ./bags
 import ./rows { Derby }
 import ./standings
 import ./state { State }
@@ -10,6 +11,8 @@ import ./state { State }
 pub data Tally { totals: List<(Text, Size)>, waiting: Int }
 
 export query tally(_: Staff, db: State, derby_id: Text) -> Tally {
+  claim if succeeds { is_true(db, derby_id, result) }
+
   _ = access.derby(db, derby_id)
   tally_of(db, derby_id)
 }
@@ -23,6 +26,8 @@ fn tally_of(db: State, derby_id: Str) -> Tally {
 }
 
 export mutation finalize(_: Staff, edit db: State, edit tx: Tx, derby_id: Text, seen: Seen<Tally>) {
+  claim if succeeds { is_true(old db, derby_id, seen.value) }
+
   derby = access.open_derby(db, derby_id)
   if derby.phase(tx.now) is not :weigh_in {
     fail calls.invalid("The results can't be final until fishing has ended.")
@@ -37,4 +42,18 @@ export mutation finalize(_: Staff, edit db: State, edit tx: Tx, derby_id: Text, 
 
 export mutation reopen(_: Staff, edit db: State, derby_id: Text) {
   db.derbies.put(derby_id, Derby { ..access.derby(db, derby_id), is_final: false })
+}
+
+// ## What the claims mean
+
+// It has the standings' totals, and counts every fish that would lose its chance of an answer.
+spec fn is_true(db: State, derby_id: Str, shown: Tally) -> Bool {
+  everyone = standings.standings_of(db, derby_id)
+  shown.totals.size == everyone.size
+    and (every at, (id, total) in shown.totals {
+      id == everyone[at].angler.id and total == everyone[at].total
+    })
+    and shown.waiting == bags.whole_log(db, derby_id).count(entry => {
+      bags.lacks_only_a_vouch(entry) and entry.saved.answer is :waiting
+    })
 }
