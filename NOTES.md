@@ -60,7 +60,7 @@ The brief is silent on these. Each has the answer that the app gives today.
 - A derby's times can't be moved so that a logged catch falls outside them.
 - A disqualification has a reason that everyone sees. The angler can't change or delete that fish.
 - An angler can withdraw, or be removed by an organizer, unless a catch has them as its angler or its partner.
-- Results can be made final only after fishing ends. A fish that's still waiting then never counts.
+- Results can be made final only after fishing ends. A fish that's still waiting then never counts, so the organizer is told how many there are, including those with no partner yet.
 - An angler with nothing in their bag has no place.
 - A derby can be deleted only while it has no catches.
 - A private note can be changed at any time, and that doesn't touch the vouching.

@@ -31,7 +31,7 @@ For every change that the server can make to its data:
 - Only its angler logs, changes or deletes a catch, and nobody adds one to a derby in which they have 1,000.
 - Every catch is always of a listed species, on the derby's ruler, within its hours, and between people who have entered, whatever is done to the derby later. So a saved catch can't reach the panic that relies on that. A new release also tests this on the saved rows before it starts.
 - Only organizers change a derby or its species, or rule on a fish, and nobody rules on their own.
-- Results aren't final until fishing ends. After that, the derby, its species, its entries and its catches don't change unless it's reopened.
+- Results aren't final until fishing ends, and only if the totals and the count of waiting fish that the organizer's page says they saw are the true ones. After that, the derby, its species, its entries and its catches don't change unless it's reopened.
 - Nobody is entered by someone else, or changes someone else's private note.
 - Nobody is given a name that someone else has or that has hidden characters, and only an organizer sets someone else's. No species is listed twice. Names that an earlier release saved aren't covered (see NOTES.md).
 
@@ -49,7 +49,7 @@ Only the two exports that read and save a private note can look inside one. Writ
 
 The rules in src/rules.stet are also checked on every change, but none relies on that alone. These are only tested:
 - The screens, including that a partner's page sends the report that it shows, and the spreadsheet.
-- Which of two equal fish is kept or holds a record, the order of tied anglers, and the totals that an organizer agrees to before the results are final.
+- Which of two equal fish is kept or holds a record, and the order of tied anglers.
 - That the other allowed calls go through, and the wording of refusals.
 - Accounts, roles and invitations, that visitors are turned away, and that only organizers see email addresses.
 - That the other mutations and the list of people give no sign that a note exists.

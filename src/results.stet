@@ -7,7 +7,8 @@ import ./rows { Derby }
 import ./standings
 import ./state { State }
 
-// What an organizer agrees to: each angler's id and total, and how many fish would be left waiting.
+// What an organizer agrees to: each angler's id and total, and how many fish would be left waiting,
+// whether or not they name a partner yet.
 pub data Tally { totals: List<(Text, Size)>, waiting: Int }
 
 export query tally(_: Staff, db: State, derby_id: Text) -> Tally {
@@ -21,7 +22,7 @@ fn tally_of(db: State, derby_id: Str) -> Tally {
   everyone = standings.standings_of(db, derby_id)
   Tally {
     totals: everyone.map(it => (copy it.angler.id, it.total)),
-    waiting: everyone.sum(it => it.waiting),
+    waiting: bags.whole_log(db, derby_id).count(it => it.status([]) is :waiting | :needs_partner),
   }
 }
 
