@@ -39,6 +39,7 @@ The brief is silent on these. Each has the answer that the app gives today.
 
 ### The derby
 - Only organizers change a derby or its species.
+- A derby's ruler can't change while species are listed.
 - No species is listed twice, by the same test as for people's names.
 - Every catch is of a listed species, by an angler who has entered, and was caught while the derby was on.
 - An angler logs at most 1,000 catches in a derby. Deleting one makes room for another.
@@ -46,7 +47,7 @@ The brief is silent on these. Each has the answer that the app gives today.
 
 ## Other rules
 - Points are rounded to the nearest hundredth for each fish, and a total is the sum of those.
-- Each derby has a ruler: quarter inches, tenths of an inch, half centimeters or millimeters. Every length is one of its marks, and under 1,000. The ruler can't change while species are listed.
+- Each derby has a ruler: quarter inches, tenths of an inch, half centimeters or millimeters. Every length is one of its marks, and under 1,000.
 - A fish of exactly the minimum length counts. A trophy length is at least the minimum.
 - A species that has catches can't be removed.
 - Of two fish with equal points, the one that was logged first gets the place in the bag.

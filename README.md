@@ -30,6 +30,7 @@ For every change that the server can make to its data:
 - A partner's answer is saved only if the report that their page says they saw is the saved one.
 - Only its angler logs, changes or deletes a catch, and nobody adds one to a derby in which they have 1,000.
 - Every catch is always of a listed species, on the derby's ruler, within its hours, and between people who have entered, whatever is done to the derby later. So a saved catch can't reach the panic that relies on that. A new release also tests this on the saved rows before it starts.
+- A derby's ruler doesn't change while it has species, so a vouched length never changes its unit.
 - Only organizers change a derby or its species, or rule on a fish, and nobody rules on their own.
 - Results aren't final until fishing ends, and only if the totals and the count of waiting fish that the organizer's page says they saw are the true ones. After that, the derby, its species, its entries and its catches don't change unless it's reopened.
 - Nobody is entered by someone else, or changes someone else's private note.

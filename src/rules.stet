@@ -40,6 +40,14 @@ pub fn set_up_by_organizers(before: State, after: State, by: Actor) -> Bool {
     and after.species.all_changes(before.species, (_, _, _) => by.is_organizer)
 }
 
+// Lengths are saved as plain numbers, so a new ruler could turn a vouched 18 inches into 18 cm.
+pub fn rulers_stay(before: State, after: State) -> Bool {
+  after.derbies.all_changes(before.derbies, (id, was, now) => match (was, now) {
+    (some(a), some(b)) => a.details.ruler == b.details.ruler or before.species.count_under(id) == 0
+    else => true
+  })
+}
+
 pub fn own_entries(before: State, after: State, by: Actor) -> Bool {
   after.entries.all_changes(before.entries, (key, _, entry) => {
     key.1 == by.id or (entry is none and by.is_organizer)

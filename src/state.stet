@@ -95,6 +95,10 @@ pub State is saved_state.Stored {
     )
     proved require kept_set_up
 
+    kept_rulers =
+      tx.keeps_rule("a ruler stays while species are listed", rules.rulers_stay(before, after))
+    proved require kept_rulers
+
     kept_entries =
       tx.keeps_rule("nobody is entered by someone else", rules.own_entries(before, after, by))
     proved require kept_entries

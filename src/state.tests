@@ -88,6 +88,16 @@ test "only an organizer sets up a derby" {
   })) == "only an organizer sets up a derby"
 }
 
+test "a ruler stays while species are listed" {
+  metric = Derby { details: DerbyDetails { ..spring_derby(), ruler: :half_centimeter } }
+  expect broken_rule("olga", db => db.derbies.put("spring", metric))
+    == "a ruler stays while species are listed"
+
+  var before = sample_state()
+  before.derbies.insert("fall", Derby { details: spring_derby() })
+  expect broken_rule("olga", db => db.derbies.put("fall", metric), before: before) is none
+}
+
 test "nobody is entered by someone else" {
   now = march("01T12:00")
   expect broken_rule("di", db => db.entries.put(("spring", "di"), now)) is none
@@ -150,12 +160,16 @@ test "a derby keeps what its catches rest on" {
   shorter = Derby { details: DerbyDetails { ..spring_derby(), ends: march("01T08:00") } }
   expect broken_rule("olga", db => db.derbies.put("spring", shorter)) == rule
   expect broken_rule("olga", db => db.derbies.remove("spring")) == rule
+  expect broken_rule("olga", db => db.species.remove(("spring", "bass"))) == rule
+  expect broken_rule("olga", db => db.entries.remove(("spring", each("ann", "bo")))) == rule
+
+  // The rule on rulers would stop this first, so it's asked directly.
   var before = sample_state()
   before.catches.put(bass_key, with_report(anns_bass(), report => { report.length = 15.25 }))
   in_tenths = Derby { details: DerbyDetails { ..spring_derby(), ruler: :tenth_inch } }
-  expect broken_rule("olga", db => db.derbies.put("spring", in_tenths), before: before) == rule
-  expect broken_rule("olga", db => db.species.remove(("spring", "bass"))) == rule
-  expect broken_rule("olga", db => db.entries.remove(("spring", each("ann", "bo")))) == rule
+  var after = copy before
+  after.derbies.put("spring", in_tenths)
+  expect not rules.catches_still_fit(before, after)
 }
 
 test "only the partner vouches, and a change cancels it" {
