@@ -36,7 +36,7 @@ For every change that the server can make to its data:
 - Nobody is entered by someone else, or changes someone else's private note.
 - Nobody is given a name that someone else has or that has hidden characters, and only an organizer sets someone else's. No species is listed twice. Names that an earlier release saved aren't covered (see NOTES.md).
 
-A valid catch and a valid answer are never refused by their mutations, and are saved as they were sent.
+A valid catch and a valid answer are never refused by their mutations, and are saved as they were sent. A correction or a ruling that goes through is saved as it was sent too, and touches no other catch. A ruling is only saved for the report or the reason that the organizer's page says they saw.
 
 Only the two exports that read and save a private note can look inside one. Writing, changing or removing a note makes no difference to what those two tell anyone else, even an admin, and nor does it to the other queries that src/privacy.stet lists.
 

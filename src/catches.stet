@@ -20,7 +20,9 @@ export mutation log(
   derby_id: Text,
   report: Report,
 ) -> Text {
-  claim succeeds == may_log(old db, user.id, old tx.now, derby_id, report)
+  claim succeeds
+    == (is_valid_report(old db, user.id, old tx.now, derby_id, report)
+      and (old db).catches.count_by(it => it.angler, (derby_id, user.id)) < 1_000)
   claim if succeeds {
     db.catches.row((derby_id, result)) == Catch { angler_id: user.id, report }
   }
@@ -50,6 +52,16 @@ export mutation correct(
   id: Text,
   change: Edit<Report>,
 ) -> Report {
+  // What the angler is told was saved is what was saved, and it could have been logged afresh.
+  claim if succeeds {
+    (old db).catches.row((derby_id, id)) is some(was)
+      and change.over(was.report) == result
+      and db.catches.row((derby_id, id))?.report == result
+      and (result == was.report or is_valid_report(old db, user.id, now, derby_id, result))
+  }
+
+  claim db.catches.differs_only_at(old db.catches, (derby_id, id))
+
   saved = access.catch_for(db, user, derby_id, id, :change)
   report = change.over(saved.report)
   if report != saved.report {
@@ -101,7 +113,13 @@ fn check_partner(db: State, user: User, derby_id: Str, partner_id: Str) {
 
 // The rules in rules.stet would be kept by a server that refused every catch, so this says when one
 // has to be accepted.
-spec fn may_log(db: State, angler_id: Str, now: Moment, derby_id: Str, report: Report) -> Bool {
+spec fn is_valid_report(
+  db: State,
+  angler_id: Str,
+  now: Moment,
+  derby_id: Str,
+  report: Report,
+) -> Bool {
   db.derbies.row(derby_id) is some(derby)
     and not derby.is_final
     and derby.details.starts <= now
@@ -110,7 +128,6 @@ spec fn may_log(db: State, angler_id: Str, now: Moment, derby_id: Str, report: R
     and report.length.units % derby.details.ruler.step == 0
     and db.species.row((derby_id, report.species_id)) is not none
     and db.entries.row((derby_id, angler_id)) is not none
-    and db.catches.count_by(it => it.angler, (derby_id, angler_id)) < 1_000
     and if report.partner_id is some(id) {
       id != angler_id and db.entries.row((derby_id, id)) is not none
     }

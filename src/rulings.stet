@@ -13,6 +13,15 @@ export mutation disqualify(
   seen: Seen<Report>,
   reason: Reason,
 ) {
+  claim if succeeds {
+    (old db).catches.row((derby_id, id)) is some(was)
+      and was.report == seen.value
+      and db.catches.row((derby_id, id))
+        == Catch { ..was, disqualification: Disqualification { organizer_id: user.id, reason } }
+  }
+
+  claim db.catches.differs_only_at(old db.catches, (derby_id, id))
+
   saved = access.catch_for(db, user, derby_id, id, :rule)
   seen.check_unchanged(saved.report)
   if saved.disqualification is not none { fail calls.invalid("That fish is already disqualified.") }
@@ -22,6 +31,14 @@ export mutation disqualify(
 
 // `seen` is the reason that the organizer was shown, so they can't undo a later ruling unread.
 export mutation reinstate(user: User, edit db: State, derby_id: Text, id: Text, seen: Seen<Text>) {
+  claim if succeeds {
+    (old db).catches.row((derby_id, id)) is some(was)
+      and (was.disqualification is none or was.disqualification?.reason == seen.value)
+      and db.catches.row((derby_id, id)) == Catch { ..was, disqualification: none }
+  }
+
+  claim db.catches.differs_only_at(old db.catches, (derby_id, id))
+
   saved = access.catch_for(db, user, derby_id, id, :rule)
   ruling = saved.disqualification else return
   seen.check_unchanged(ruling.reason)
