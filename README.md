@@ -22,7 +22,7 @@ For what the queries send, whatever is saved:
 - Nobody is credited with a fish unless it's theirs, someone else has vouched for it, and it's neither undersized nor disqualified.
 - Each species has a target, which is exact. A fish that long or longer raises the total, and a shorter one doesn't. One of just that length adds the points that are shown, and can take the place of the fish that's named.
 - The next angler is the nearest one with a higher total, and the length that passes them is exact too.
-- The list of catches has each one just once, with the right points and badge. What a fish "would add" is just what vouching for it adds.
+- The list of catches, and an angler's own, has each one just once, with the right points and badge, and the names of its angler and its partner. What a fish "would add" is just what vouching for it adds.
 - A partner's inbox has just the fish that wait for them, until the results are final. The biggest fish of a kind is the longest that counts.
 
 For every change that the server can make to its data:

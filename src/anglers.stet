@@ -60,6 +60,7 @@ export query one(_user: User, db: State, derby_id: Text, angler_id: Text) -> Ang
 
   claim if succeeds {
     result.catches.size == bags.log_of(db, derby_id, angler_id).size
+      and result.catches.all_distinct(shown => shown.id)
       and every shown in result.catches {
         shown.angler.id == angler_id and logbook.is_true(db, derby_id, shown)
       }

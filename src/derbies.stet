@@ -93,7 +93,15 @@ pub fn species_of(db: State, derby_id: Str) -> List<ListedSpecies> {
     .map(((key, species)) => ListedSpecies { id: key.1, details: species.details })
 }
 
-pub fn angler(db: State, id: Str) -> Angler { Angler { id, name: account.name_of(db, id) } }
+pub fn angler(db: State, id: Str) -> Angler {
+  claim result.id == id and is_named_truly(db, result)
+
+  Angler { id, name: account.name_of(db, id) }
+}
+
+pub spec fn is_named_truly(db: State, shown: Angler) -> Bool {
+  if db.names.row(shown.id) is some(name) { shown.name == name }
+}
 
 // Gives them in the order of their names.
 pub fn anglers_of(db: State, derby_id: Str) -> List<Angler> {

@@ -26,7 +26,7 @@ pub data ListedCatch {
 }
 
 pub fn listed(db: State, entry: Logged, bag: [Fish]) -> ListedCatch {
-  claim describes(result, entry, bag)
+  claim describes(db, result, entry, bag)
 
   report = entry.saved.report
   ListedCatch {
@@ -50,14 +50,14 @@ pub fn listed(db: State, entry: Logged, bag: [Fish]) -> ListedCatch {
 pub fn all_listed(db: State, derby_id: Str, log: [Logged]) -> List<ListedCatch> {
   claim result.size == log.size
   claim every at, entry in log {
-    describes(result[at], entry, bags.bag_of(db, derby_id, entry.saved.angler_id))
+    describes(db, result[at], entry, bags.bag_of(db, derby_id, entry.saved.angler_id))
   }
 
   var best = Map<Text, List<Fish>>(), shown = List<ListedCatch>()
   for at, entry in log {
     invariant every id, bag in best { bag == bags.bag_of(db, derby_id, id) }
     invariant shown.size == at and every done in 0..at {
-      describes(shown[done], log[done], bags.bag_of(db, derby_id, log[done].saved.angler_id))
+      describes(db, shown[done], log[done], bags.bag_of(db, derby_id, log[done].saved.angler_id))
     }
 
     angler_id = entry.saved.angler_id
@@ -132,16 +132,19 @@ pub spec fn is_true(db: State, derby_id: Str, shown: ListedCatch) -> Bool {
   db.catches.row((derby_id, shown.id)) is some(saved)
     and db.species.row((derby_id, saved.report.species_id)) is some(species)
     and describes(
+      db,
       shown,
       Logged { id: shown.id, saved, species: species.details },
       bags.bag_of(db, derby_id, saved.angler_id),
     )
 }
 
-pub spec fn describes(shown: ListedCatch, entry: Logged, bag: [Fish]) -> Bool {
+pub spec fn describes(db: State, shown: ListedCatch, entry: Logged, bag: [Fish]) -> Bool {
   shown.id == entry.id
     and shown.angler.id == entry.saved.angler_id
     and shown.partner?.id == entry.saved.report.partner_id
+    and derbies.is_named_truly(db, shown.angler)
+    and (if shown.partner is some(partner) { derbies.is_named_truly(db, partner) })
     and shown.species == entry.species
     and shown.report == entry.saved.report
     and shown.status == entry.status(bag)

@@ -125,7 +125,7 @@ fn record_of(db: State, derby_id: Str, species_id: Str) -> Record? {
         and record.id == entry.id
         and record.species == entry.species
         and record.length == entry.saved.report.length
-        and record.angler.id == entry.saved.angler_id
+        and record.angler == derbies.angler(db, entry.saved.angler_id)
     }
   }
 
