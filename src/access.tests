@@ -4,7 +4,7 @@ import server/request_search
 import server/scenarios { anonymous, TestClient }
 import server/two_worlds
 import ./account { joined, signed_in }
-import ./helpers { enter, Entrant, kind, march, spring_derby, stocked_derby }
+import ./helpers { enter, Entrant, kind, march, spring_derby, stocked_derby, pry }
 import ./main { play }
 import ./people { id_of, invited }
 import ./rows { DerbyDetails, Remark }
@@ -39,12 +39,22 @@ test "only staff can tell what a member's email address is" with scenarios {
   set_time_limit(5m)
   two_worlds.run(play, worlds => {
     (admin, (bo, _)) = (signed_in("admin"), invited("bo"))
+    derby_id = stocked_derby(admin)
+    (organizer, angler) = (enter(admin, derby_id), enter(bo, derby_id))
+    (id, own_id) = (organizer.land("Bass", 15, angler), angler.land("Pike", 30, organizer))
     _ = worlds.secretly_either(
       owner: admin,
       outsiders: [bo, anonymous()],
       () => admin.post_call(Server.people.invite("Ann", "ann@example.com", :angler)),
       () => admin.post_call(Server.people.invite("Ann", "amy@example.com", :angler)),
     )
+
+    pry([bo, anonymous()], admin, organizer, id)
+    _ = bo.send(Server.notes.save(derby_id, own_id, Edit.of("", "The dam")))
+    everyone = admin.send(Server.people.list())
+    for outsider in [bo, anonymous()] {
+      for person in everyone { _ = outsider.post_call(Server.people.withdraw(person.id)) }
+    }
   })
 }
 

@@ -1,7 +1,7 @@
 // What the scenes share. A scene starts on Monday 2027-03-01, just after 09:00 UTC.
 import calls { Edit, Seen }
 import time
-import server/scenarios { TestClient }
+import server/scenarios { TestClient, wait }
 import ../share/lengths { Length }
 import ../share/scoring { Sizes }
 import ./account { joined, signed_in }
@@ -12,6 +12,10 @@ import ./species
 import ./entries
 import ./derbies
 import ./catches
+import ./anglers
+import ./notes
+import ./results
+import ./rulings
 import ./vouching
 
 // A time in March 2027, such as "01T09:00".
@@ -110,6 +114,35 @@ pub fn busy_morning() -> (TestClient, Entrant, Entrant) {
   _ = (bo.land("Bass", 22, ann), bo.land("Perch", 7, ann))
   _ = (bo.log(bo.report("Pike", 38, ann)), bo.log(bo.report("Pike", 23, ann)))
   (organizer, ann, bo)
+}
+
+// Has each of the `outsiders` make the calls whose arguments two_worlds can't find, whether or not
+// they're refused. `angler` has logged the catch `id`, and nobody has caught a trout.
+pub fn pry(outsiders: [TestClient], organizer: TestClient, angler: Entrant, id: Str) {
+  (derby_id, report) = (copy angler.derby_id, copy angler.sees(id).report)
+  trout = copy organizer.send(Server.derbies.one(derby_id)).species[3]
+  resizing = Edit.of(trout.details, trout.details)
+  correction = Edit.of(report, Report { ..report, length: 19 })
+  wait(9h)
+  for i, outsider in outsiders {
+    _ = outsider.post_call(Server.notes.mine(derby_id, id))
+    _ = outsider.post_call(Server.notes.save(derby_id, id, Edit.of("", "A guess")))
+    _ = outsider.post_call(Server.logbook.one(derby_id, id))
+    _ = outsider.post_call(Server.anglers.one(derby_id, angler.id))
+    _ = outsider.post_call(Server.catches.correct(derby_id, id, correction))
+    _ = outsider.post_call(Server.catches.log(derby_id, Report { ..report, partner_id: angler.id }))
+    _ = outsider.post_call(Server.rulings.disqualify(derby_id, id, Seen.of(report), "Snagged"))
+    _ = outsider.post_call(Server.rulings.reinstate(derby_id, id, Seen.of("Snagged")))
+    _ = outsider.post_call(Server.species.update(derby_id, trout.id, resizing))
+    _ = outsider.post_call(Server.species.remove(derby_id, Seen.of(trout)))
+
+    name = outsider.send(Server.account.my_name()) catch _ { "visitor" }
+    _ = outsider.post_call(Server.account.rename(Edit.of(name, "outsider {i}")))
+
+    tally = organizer.send(Server.results.tally(derby_id))
+    _ = outsider.post_call(Server.results.finalize(derby_id, Seen.of(tally)))
+    organizer.send(Server.results.reopen(derby_id))
+  }
 }
 
 pub fn Entrant.sees(self, id: Str) -> ListedCatch {

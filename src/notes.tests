@@ -1,10 +1,12 @@
 import test_tabs
-import server/scenarios { anonymous }
+import server/scenarios { anonymous, checkpoint }
 import server/two_worlds
-import ./helpers { on_the_water }
+import ./account { mailed_code }
+import ./helpers { on_the_water, pry }
 import ./main { play }
 import ./logbook
 import ./anglers
+import ./reset
 
 with scenarios
 
@@ -50,5 +52,10 @@ test "neither the partner nor an admin can tell that there's a note" {
       _ = outsider.send(Server.logbook.one(ann.derby_id, id))
       _ = outsider.send(Server.anglers.one(ann.derby_id, ann.id))
     }
+
+    pry([bo.client, admin, anonymous()], admin, ann, id)
+    since = checkpoint()
+    anonymous().send(Server.reset.send_link("bo@example.com"))
+    anonymous().send(Server.reset.set_password(mailed_code("bo", since), "a-password"))
   })
 }
