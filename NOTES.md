@@ -1,15 +1,20 @@
 # Notes
 
 ## Open questions
-The brief is silent on these. Each has the answer that the app gives today.
+The brief is silent on these. Each has the answer that the app gives today. The first four let someone cheat or spoil a derby, so settle them before one that has prizes.
 
+- **May an organizer fish?** Yes, and they can't disqualify or reinstate their own fish. But they can disqualify a rival's, which everyone sees. They can also reopen final results, shorten the trophy length of a species that they caught, and make the results final again as the winner. Nothing records that. The alternatives are to bar an organizer from those steps in a derby that they've entered, or to show everyone a history of them.
+- **Does a dispute stick?** No. The angler can name another partner, who can vouch for the same length, and the dispute is then shown nowhere. They can also log a disqualified fish again, as a new catch. The alternative is to keep a dispute on show, or to leave it for an organizer to settle.
+- **May someone enter or log after fishing ends?** Yes, until the results are final, since there's often no signal on the water. So they can read the standings, see just what length would win, and log it with an earlier time. Nothing shows when a catch was logged. The alternatives are to show that, or to set a deadline.
+- **May anyone join?** Yes. One account can log only 1,000 catches in a derby, but a few hundred accounts could still make its list of catches too big to show, and an organizer can't delete their fish. The alternative is invitations only, by the setting in share/joining.stet.
 - **Does a fish count before it's vouched for?** No. Its angler sees what it would add.
 - **Who is the boat partner?** Another angler in the same derby, whom the angler names for each fish. Only that person can vouch for it. Nothing stops two friends from lying together, or one person from opening two accounts, so everyone sees who vouched for what, and an organizer can disqualify a fish.
 - **Does a fish over trophy length score over 100?** Yes. There's no cap.
 - **How are ties settled?** They aren't. Equal totals share a place, as in 1, 2, 2, 4.
-- **May an organizer fish?** Yes, but they can't disqualify or reinstate their own fish.
-- **May a species' lengths change once fish are logged?** Yes, until the results are final, so that a slip can be mended. Every fish is then scored again, and stays vouched for.
-- **What if two people are already called "Admin"?** An earlier release could save that. The server still starts, and nobody is renamed. Both keep the name until one of them changes theirs.
+- **May a species' name or lengths change once fish are logged?** Yes, until the results are final, so that a slip can be mended. Every fish is then scored again, and stays vouched for.
+- **Is 1,000 catches enough for one angler in one derby?** It's taken to be, since only five count. Some limit is needed, or one account can stop everyone's standings.
+- **What becomes of a disabled angler?** They stay in the standings, and can still be named as a partner, though they can't answer.
+- **What if two people already share a name?** An earlier release could save two as "Admin", or two that differ by a doubled space. The server still starts, and nobody is renamed. Both keep the name until one of them changes theirs. Two such species stay listed too, and neither can be edited without being renamed.
 - **Are names that only look alike the same?** Case, extra spaces, styled letters and the way an accent was typed are ignored. But a look-alike letter still makes a different name, such as a Cyrillic а for a Latin a, or a capital I for an l. So someone can still pose as another angler, until an organizer disables them. The alternative is to have organizers approve names.
 
 ## Rules that must always hold
@@ -43,7 +48,7 @@ The brief is silent on these. Each has the answer that the app gives today.
 - No species is listed twice, by the same test as for people's names.
 - Every catch is of a listed species, by an angler who has entered, and was caught while the derby was on.
 - An angler logs at most 1,000 catches in a derby. Deleting one makes room for another.
-- Once the results are final, nothing that they rest on changes, unless an organizer reopens the derby for all to see.
+- Once the results are final, nothing that they rest on changes, unless an organizer reopens the derby. Everyone then sees that they aren't final, for as long as that lasts.
 
 ## Other rules
 - Points are rounded to the nearest hundredth for each fish, and a total is the sum of those.

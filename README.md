@@ -44,20 +44,20 @@ Only the two exports that read and save a private note can look inside one. Writ
 - They cover calls that return, and trust Stet's store, sign-in and JSON. The screens and the spreadsheet come after them.
 - They take the rulers' steps and the roles' ranks as given. Telling whether two names are the same, or whether a character is hidden, is only tested (src/names.stet).
 - A query that's added later has no claims until it's given some, and has to be added to src/privacy.stet.
-- The claims on answers, in src/main.stet, follow a table's `put` and `insert`. package.stet rules out `update`, except in the five modules that reach it through the accounts' library.
+- The claims on answers, in src/main.stet, follow a table's `put` and `insert`. package.stet rules out `update`, except in the five modules that reach it through the accounts' library. A mutation that's added to one of those could save a partner's answer without checking what they were shown.
 
 ## What's only tested
 
 The rules in src/rules.stet are also checked on every change, but none relies on that alone. These are only tested:
 - The screens, including that a partner's page sends the report that it shows, and the spreadsheet.
 - Which of two equal fish is kept or holds a record, and the order of tied anglers.
-- That the other allowed calls go through, and the wording of refusals.
+- That the other allowed calls go through, the wording of refusals, and how long a call takes.
 - Accounts, roles and invitations, that visitors are turned away, and that only organizers see email addresses.
 - That the other mutations and the list of people give no sign that a note exists.
 
 The tests include stale screens, races, lost replies, crashes and generated requests. Two scripts compare the built server with a separate model, test/derby_model.py, through corrections, disputes, deletions, disqualifications and changes to a species' lengths. test/big_derby.py has 100 anglers and 3,000 catches, and test/every_ruler.py compares small derbies on each ruler after every step. test/long_logs.py times every query when 20 anglers have 1,000 catches each.
 
-No check can tell whether two people agreed to lie about a fish. That's left to the organizers, who can see who vouched for what.
+No check can tell whether two people agreed to lie about a fish. That's left to the organizers, who can see who vouched for what. The organizers themselves are trusted, and NOTES.md begins with what that allows.
 
 ## Where things are
 
@@ -66,7 +66,7 @@ No check can tell whether two people agreed to lie about a fish. That's left to 
 - site/src/ has the screens.
 - After changing a saved type, run `stet accept` and commit saved/.
 
-The page uses Stet's look, data table, combobox, dialogs, toasts, avatars and icons. It leaves out widgets/tabs, since a derby's sections are links with addresses of their own, and widgets/relative_time, since a catch's exact time decides whether it counts. It also leaves out uploads: a photo can carry the place where it was taken, and the package that removes that isn't in this copy of Stet.
+The page uses Stet's look, data table, combobox, drafts, dialogs, toasts, avatars and icons. It leaves out widgets/tabs, since a derby's sections are links with addresses of their own, and widgets/relative_time, since a catch's exact time decides whether it counts. It also leaves out uploads: a photo can carry the place where it was taken, and the package that removes that isn't in this copy of Stet.
 
 ## Putting it online
 Stet's pages are experimental.
