@@ -32,11 +32,14 @@ For every change that the server can make to its data:
 - Every catch is always of a listed species, on the derby's ruler, within its hours, and between people who have entered, whatever is done to the derby later. So a saved catch can't reach the panic that relies on that. A new release also tests this on the saved rows before it starts.
 - A derby's ruler doesn't change while it has species, so a vouched length never changes its unit.
 - Only organizers change a derby or its species, or rule on a fish, and nobody rules on their own.
-- Results aren't final until fishing ends, and only if the totals and the count of waiting fish that the organizer's page says they saw are the true ones. After that, the derby, its species, its entries and its catches don't change unless it's reopened.
+- Results aren't final until fishing ends. After that, the derby, its species, its entries and its catches don't change unless it's reopened.
 - Nobody is entered by someone else, or changes someone else's private note.
 - Nobody is given a name that someone else has or that has hidden characters, and only an organizer sets someone else's. No species is listed twice. Names that an earlier release saved aren't covered (see NOTES.md).
 
-A valid catch and a valid answer are never refused by their mutations, and are saved as they were sent. A correction or a ruling that goes through is saved as it was sent too, and touches no other catch. A ruling is only saved for the report or the reason that the organizer's page says they saw.
+For today's mutations, and not for one that's added later:
+- A valid answer is never refused, and nor is a valid catch from an angler who has room for it. Both are saved as they were sent.
+- A correction or a ruling that goes through is saved as it was sent too, and touches no other catch.
+- A ruling is only saved for the report or the reason that the organizer's page says they saw. Results are only made final if the totals and the count of waiting fish that it says they saw are the true ones.
 
 Only the two exports that read and save a private note can look inside one. Writing, changing or removing a note makes no difference to what those two tell anyone else, even an admin, and nor does it to the other queries that src/privacy.stet lists.
 
