@@ -47,7 +47,7 @@ Only the two exports that read and save a private note can look inside one. Writ
 - They cover calls that return, and trust Stet's store, sign-in and JSON. The screens and the spreadsheet come after them.
 - They take the rulers' steps and the roles' ranks as given. Telling whether two names are the same, or whether a character is hidden, is only tested (src/names.stet).
 - A query that's added later has no claims until it's given some, and has to be added to src/privacy.stet.
-- The claims on answers, in src/main.stet, follow a table's `put` and `insert`. package.stet rules out `update`, except in the five modules that reach it through the accounts' library. A mutation that's added to one of those could save a partner's answer without checking what they were shown.
+- The claims on answers, in src/main.stet, follow a table's `put` and `insert`. package.stet keeps every module of this app from using `update`, and test/unseen_vouch.py tries that in the five account modules.
 
 ## What's only tested
 

@@ -8,8 +8,8 @@ limits src/main.stet
   // `including` lets an operator link a subfolder to another disk, which they name in MORE_DATA.
   may edit ($DATA or data) including $MORE_DATA
   // The claims in src/main.stet see a catch that's saved by `put` or `insert`, and these would go
-  // round them. The modules that are listed only use `update` by way of the accounts' library.
-  only src/account, src/main, src/people, src/reset, src/routes may use store.Table.update
+  // round them. The server's library needs `update` for its own table of accounts.
+  only deps/server may use store.Table.update
   nobody may use store.Table.get_to_edit
   // A change that skipped its proof could break any of the rules that README.md calls proved.
   nobody may use saved_state.Tx.skip_proof
