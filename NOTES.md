@@ -1,21 +1,11 @@
 # Notes
 
 ## Open questions
-The brief is silent on these. Each has the answer that the app gives today. The first four let someone cheat or spoil a derby, so settle them before one that has prizes.
+The brief is silent on these. Each has the answer that the app gives today, which lets someone cheat.
 
 - **May an organizer fish?** Yes, and they can't disqualify or reinstate their own fish. But they can disqualify a rival's, which everyone sees. They can also reopen final results, shorten the trophy length of a species that they caught, and make the results final again as the winner. Nothing records that. The alternatives are to bar an organizer from those steps in a derby that they've entered, or to show everyone a history of them.
 - **Does a dispute stick?** No. The angler can name another partner, who can vouch for the same length, and the dispute is then shown nowhere. They can also log a disqualified fish again, as a new catch. The alternative is to keep a dispute on show, or to leave it for an organizer to settle.
 - **May someone enter or log after fishing ends?** Yes, until the results are final, since there's often no signal on the water. So they can read the standings, see just what length would win, and log it with an earlier time. Nothing shows when a catch was logged. The alternatives are to show that, or to set a deadline.
-- **May anyone join?** Yes. One account can log only 1,000 catches in a derby, but a few hundred accounts could still make its list of catches too big to show, and an organizer can't delete their fish. The alternative is invitations only, by the setting in share/joining.stet.
-- **Does a fish count before it's vouched for?** No. Its angler sees what it would add.
-- **Who is the boat partner?** Another angler in the same derby, whom the angler names for each fish. Only that person can vouch for it. Nothing stops two friends from lying together, or one person from opening two accounts, so everyone sees who vouched for what, and an organizer can disqualify a fish.
-- **Does a fish over trophy length score over 100?** Yes. There's no cap.
-- **How are ties settled?** They aren't. Equal totals share a place, as in 1, 2, 2, 4.
-- **May a species' name or lengths change once fish are logged?** Yes, until the results are final, so that a slip can be mended. Every fish is then scored again, and stays vouched for.
-- **Is 1,000 catches enough for one angler in one derby?** It's taken to be, since only five count. Some limit is needed, or one account can stop everyone's standings.
-- **What becomes of a disabled angler?** They stay in the standings, and can still be named as a partner, though they can't answer.
-- **What if two people already share a name?** An earlier release could save two as "Admin", or two that differ by a doubled space. The server still starts, and nobody is renamed. Both keep the name until one of them changes theirs. Two such species stay listed too, and neither can be edited without being renamed.
-- **Are names that only look alike the same?** Case, extra spaces, styled letters and the way an accent was typed are ignored. But a look-alike letter still makes a different name, such as a Cyrillic а for a Latin a, or a capital I for an l. So someone can still pose as another angler, until an organizer disables them. The alternative is to have organizers approve names.
 
 ## Rules that must always hold
 
@@ -51,6 +41,14 @@ The brief is silent on these. Each has the answer that the app gives today. The 
 - Once the results are final, nothing that they rest on changes, unless an organizer reopens the derby. Everyone then sees that they aren't final, for as long as that lasts.
 
 ## Other rules
+- Anyone may join. A few hundred accounts could make a derby's list of catches too big to show, and an organizer can't delete their fish.
+- A boat partner is another angler in the same derby, whom the angler names for each fish. Everyone sees who vouched for what. Until a fish is vouched for, its angler sees what it would add.
+- A fish over trophy length scores over 100, with no cap.
+- Equal totals share a place, as in 1, 2, 2, 4.
+- A species' name and lengths may change until the results are final. Every fish is then scored again, and stays vouched for.
+- A disabled angler stays in the standings, and can still be named as a partner, though they can't answer.
+- Names are compared without their case, extra spaces, styled letters or the way an accent was typed. A look-alike letter makes a different name, such as a Cyrillic а for a Latin a, or a capital I for an l.
+- Two people to whom an earlier release gave one name both keep it until one of them changes theirs. Two such species stay listed too, and neither can be edited without being renamed.
 - Points are rounded to the nearest hundredth for each fish, and a total is the sum of those.
 - Each derby has a ruler: quarter inches, tenths of an inch, half centimeters or millimeters. Every length is one of its marks, and under 1,000.
 - A fish of exactly the minimum length counts. A trophy length is at least the minimum.
