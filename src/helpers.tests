@@ -6,7 +6,8 @@ import ../share/lengths { Length }
 import ../share/scoring { Sizes }
 import ./account { joined, signed_in }
 import ./logbook { ListedCatch }
-import ./rows { Answer, DerbyDetails, Report, Shape, SpeciesDetails }
+import ./people { invited }
+import ./rows { Answer, DerbyDetails, Reason, Report, Shape, SpeciesDetails }
 import ./setup
 import ./species
 import ./entries
@@ -73,6 +74,21 @@ pub fn on_the_water() -> (TestClient, Entrant, Entrant) {
   (organizer, entrant(derby_id, "ann"), entrant(derby_id, "bo"))
 }
 
+pub fn short_derby() -> DerbyDetails { DerbyDetails { ..spring_derby(), ends: march("01T14:00") } }
+
+// Returns Olga, who is an organizer, and Ann, Bo and Cy. It's 10:00, and all four have entered a
+// derby for bass and pike that ends at 14:00.
+pub fn with_olga_fishing() -> (Entrant, Entrant, Entrant, Entrant) {
+  (olga, _) = invited("olga", :organizer)
+  derby_id = olga.send(Server.setup.create(short_derby()))
+  for listed in [kind("Bass", 12, 20), kind("Pike", 24, 40)] {
+    olga.send(Server.species.add(derby_id, listed))
+  }
+
+  wait(1h)
+  (enter(olga, derby_id), entrant(derby_id, "ann"), entrant(derby_id, "bo"), entrant(derby_id, "cy"))
+}
+
 // A report of a fish that was caught at 08:30.
 pub fn Entrant.report(self, species_name: Str, length: Length, partner: Entrant?) -> Report {
   listed = @client.send(Server.derbies.one(@derby_id)).species
@@ -91,6 +107,14 @@ pub fn Entrant.correct(self, id: Str, was: Report, now: Report) {
 
 pub fn Entrant.answer(self, id: Str, seen: Report, answer: Answer) {
   @client.send(Server.vouching.answer(@derby_id, id, Seen.of(seen), answer))
+}
+
+pub fn Entrant.disqualify(self, id: Str, reason: Reason) {
+  @client.send(Server.rulings.disqualify(@derby_id, id, Seen.of(@sees(id).report), reason))
+}
+
+pub fn Entrant.reinstate(self, id: Str, reason: Text) {
+  @client.send(Server.rulings.reinstate(@derby_id, id, Seen.of(reason)))
 }
 
 // Logs a fish, has the partner vouch for it, and returns its id.

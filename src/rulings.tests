@@ -1,6 +1,6 @@
 import test_tabs { css }
 import server/scenarios
-import ./helpers { enter, on_the_water }
+import ./helpers { enter, march, on_the_water, with_olga_fishing }
 import ./main { play }
 import ./standings
 import ./catches
@@ -59,5 +59,45 @@ test "an angler can't rule on a fish, and nor can the organizer who caught it" {
         Server.rulings.disqualify(ann.derby_id, id, Seen.of(bass), "Snagged")
       ) fails e and e.kind is :forbidden
     }
+  })
+}
+
+test "a disqualified fish can't be logged again, until it's reinstated" {
+  play(() => {
+    (olga, ann, bo, cy) = with_olga_fishing()
+    bass = Report { ..ann.report("Bass", 19, bo), caught_at: march("01T09:30") }
+    shorter = Report { ..bass, length: 17 }
+    (id, shorter_id) = (ann.log(bass), ann.log(shorter))
+    olga.disqualify(id, "Tail pinched")
+
+    refusal = "That fish was disqualified. Ask an organizer to reinstate it."
+    again = Report { ..bass, caught_at: bass.caught_at + 40s, partner_id: cy.id }
+    expect ann.log(again) fails e and e.message == refusal
+    expect ann.correct(shorter_id, shorter, bass) fails e and e.message == refusal
+
+    _ = ann.log(Report { ..bass, caught_at: march("01T09:31") })
+    _ = ann.log(Report { ..bass, caught_at: bass.caught_at - 1s })
+    _ = ann.log(Report { ..ann.report("Pike", 19, bo), caught_at: bass.caught_at })
+    _ = bo.log(Report { ..bass, partner_id: ann.id })
+    olga.reinstate(id, "Tail pinched")
+    _ = ann.log(bass)
+  })
+}
+
+test "a twin that was saved before the ruling is left to the organizer" {
+  play(() => {
+    (olga, ann, bo, cy) = with_olga_fishing()
+    (id, twin_id) = (ann.land("Bass", 19, bo), ann.land("Bass", 19, bo))
+    olga.disqualify(id, "Tail pinched")
+    expect ann.sees(twin_id).status is :in_bag
+
+    with_cy = ann.report("Bass", 19, cy)
+    ann.correct(twin_id, ann.report("Bass", 19, bo), with_cy)
+    cy.answer(twin_id, with_cy, :vouched)
+    expect ann.sees(twin_id).status is :in_bag
+
+    olga.disqualify(twin_id, "The same fish")
+    olga.reinstate(id, "Tail pinched")
+    expect ann.log(with_cy) fails e and e.message.starts_with("That fish was disqualified.")
   })
 }
