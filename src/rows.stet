@@ -48,6 +48,13 @@ pub data Report {
   partner_id: Text? = none,
 }
 
+// A form's time has no seconds, so two reports of one minute look the same.
+pub fn Report.is_twin_of(self, other: Report) -> Bool {
+  @species_id == other.species_id
+    and @length == other.length
+    and @caught_at.round_down(1m) == other.caught_at.round_down(1m)
+}
+
 // What the partner has said of the report.
 pub type Answer = waiting | vouched | disputed
 

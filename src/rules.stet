@@ -100,6 +100,15 @@ pub fn rulings_come_from_organizers(before: State, after: State, by: Actor) -> B
   })
 }
 
+// A catch that was a twin already is left to the organizer.
+pub fn disqualified_fish_stay_out(before: State, after: State) -> Bool {
+  after.catches.all_changes(before.catches, (key, was, now) => {
+    saved = now else return true
+    (was is some(earlier) and earlier.report.is_twin_of(saved.report))
+      or not before.has_disqualified_twin(key.0, saved.angler_id, saved.report)
+  })
+}
+
 pub fn catches_fit(before: State, after: State) -> Bool {
   after.catches.all_changes(before.catches, (key, was, now) => {
     saved = now else return true

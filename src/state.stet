@@ -5,7 +5,7 @@ import server/private_rows { Private }
 import server/saved_state
 import server/store
 import ./roles { Role }
-import ./rows { Catch, Derby, Remark, Species, UserName }
+import ./rows { Catch, Derby, Remark, Report, Species, UserName }
 import ./rules
 
 pub type State {
@@ -27,6 +27,7 @@ pub data CatchIndexes {
   angler: store.Index<(Text, Text)>,
   partner: store.Index<(Text, Text)>,
   species: store.Index<(Text, Text)>,
+  disqualified: store.Index<(Text, Text)>,  // by angler
 }
 
 pub CatchIndexes is store.Indexes<(Text, Text), Catch> {
@@ -34,6 +35,7 @@ pub CatchIndexes is store.Indexes<(Text, Text), Catch> {
     @angler.add((key.0, saved.angler_id))
     @species.add((key.0, saved.report.species_id))
     if saved.report.partner_id is some(partner_id) { @partner.add((key.0, partner_id)) }
+    if saved.disqualification is not none { @disqualified.add((key.0, saved.angler_id)) }
   }
 }
 
@@ -41,6 +43,20 @@ pub CatchIndexes is store.Indexes<(Text, Text), Catch> {
 pub fn State.is_named_on_a_catch(self, derby_id: Str, angler_id: Str) -> Bool {
   @catches.count_by(it => it.angler, (derby_id, angler_id)) > 0
     or @catches.count_by(it => it.partner, (derby_id, angler_id)) > 0
+}
+
+pub fn State.has_disqualified_twin(self, derby_id: Str, angler_id: Str, report: Report) -> Bool {
+  claim result == any id: Text {
+    @catches.row((derby_id, id)) is some(saved)
+      and saved.angler_id == angler_id
+      and saved.disqualification is not none
+      and saved.report.is_twin_of(report)
+  }
+
+  @catches
+    .all_with_key(it => it.disqualified, (derby_id, angler_id))
+    .to_list()
+    .any(((_, saved)) => saved.report.is_twin_of(report))
 }
 
 pub const database = saved_state.Database<State>.new()
@@ -126,6 +142,12 @@ pub State is saved_state.Stored {
       rules.rulings_come_from_organizers(before, after, by),
     )
     proved require kept_rulings
+
+    kept_out = tx.keeps_rule(
+      "a disqualified fish isn't logged again",
+      rules.disqualified_fish_stay_out(before, after),
+    )
+    proved require kept_out
 
     kept_results =
       tx.keeps_rule("final results don't change", rules.final_results_stand(before, after))

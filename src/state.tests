@@ -206,6 +206,19 @@ test "only an organizer rules on a fish, and never on their own" {
   expect broken_rule("olga", db => db.catches.remove(bass_key), before: before) == rule
 }
 
+test "a disqualified fish isn't logged again" {
+  var before = sample_state()
+  before.catches.put(bass_key, disqualified(anns_bass(), "olga"))
+  before.catches.put(("spring", "2"), with_report(anns_bass(), report => { report.length = 14 }))
+  twin = with_report(anns_bass(), report => {
+    report.caught_at += 59s
+    report.partner_id = "cy"
+  })
+
+  expect broken_rule("ann", db => db.catches.put(("spring", each("2", "3")), twin), before: before)
+    == "a disqualified fish isn't logged again"
+}
+
 test "final results don't change" {
   rule = "final results don't change"
   var before = sample_state()
