@@ -4,7 +4,7 @@
 The brief is silent on these. Each has the answer that the app gives today, which lets someone cheat.
 
 - **May an organizer fish?** Yes, and they can't disqualify or reinstate their own fish. But they can disqualify a rival's, which everyone sees. They can also reopen final results, shorten the trophy length of a species that they caught, and make the results final again as the winner. Nothing records that. The alternatives are to bar an organizer from those steps in a derby that they've entered, or to show everyone a history of them.
-- **Does a dispute stick?** No. The angler can name another partner, who can vouch for the same length, and the dispute is then shown nowhere. They can also log a disqualified fish again, as a new catch. The alternative is to keep a dispute on show, or to leave it for an organizer to settle.
+- **Does a dispute stick?** No. The angler can name another partner, who can vouch for the same length, and the dispute is then shown nowhere. The alternative is to keep a dispute on show, or to leave it for an organizer to settle.
 - **May someone enter or log after fishing ends?** Yes, until the results are final, since there's often no signal on the water. So they can read the standings, see just what length would win, and log it with an earlier time. Nothing shows when a catch was logged. The alternatives are to show that, or to set a deadline.
 
 ## Rules that must always hold
@@ -37,6 +37,7 @@ The brief is silent on these. Each has the answer that the app gives today, whic
 - A derby's ruler can't change while species are listed.
 - No species is listed twice, by the same test as for people's names.
 - Every catch is of a listed species, by an angler who has entered, and was caught while the derby was on.
+- No catch is logged with, or corrected into, the species, length and minute of one of that angler's disqualified fish in that derby.
 - An angler logs at most 1,000 catches in a derby. Deleting one makes room for another.
 - Once the results are final, nothing that they rest on changes, unless an organizer reopens the derby. Everyone then sees that they aren't final, for as long as that lasts.
 
@@ -62,7 +63,7 @@ The brief is silent on these. Each has the answer that the app gives today, whic
 - The length that would pass the next angler is for the nearest one with a higher total. A target ignores fish that are still waiting.
 - The biggest fish of each kind is the longest that counts, even if it isn't in a bag. The one that was logged first keeps a tie.
 - A derby's times can't be moved so that a logged catch falls outside them.
-- A disqualification has a reason that everyone sees. The angler can't change or delete that fish.
+- A disqualification has a reason that everyone sees. The angler can't change or delete that fish. A twin of it that was already saved is left to the organizer, so it can still be given another partner, and be vouched for.
 - An angler can withdraw, or be removed by an organizer, unless a catch has them as its angler or its partner.
 - Results can be made final only after fishing ends. A fish that's still waiting then never counts, so the organizer is told how many there are, including those with no partner yet.
 - An angler with nothing in their bag has no place.

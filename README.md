@@ -32,12 +32,13 @@ For every change that the server can make to its data:
 - Every catch is always of a listed species, on the derby's ruler, within its hours, and between people who have entered, whatever is done to the derby later. So a saved catch can't reach the panic that relies on that. A new release also tests this on the saved rows before it starts.
 - A derby's ruler doesn't change while it has species, so a vouched length never changes its unit.
 - Only organizers change a derby or its species, or rule on a fish, and nobody rules on their own.
+- No catch is logged with, or corrected into, the species, length and minute of one of its angler's disqualified fish in that derby. **Changing a detail gets round this:** a minute later or a mark shorter, it's another fish, and is left to the organizers.
 - Results aren't final until fishing ends. After that, the derby, its species, its entries and its catches don't change unless it's reopened.
 - Nobody is entered by someone else, or changes someone else's private note.
 - Nobody is given a name that someone else has or that has hidden characters, and only an organizer sets someone else's. No species is listed twice. Names that an earlier release saved aren't covered (see NOTES.md).
 
 For today's mutations, and not for one that's added later:
-- A valid answer is never refused, and nor is a valid catch from an angler who has room for it. Both are saved as they were sent.
+- A valid answer is never refused, and nor is a valid catch from an angler who has room for it, unless it repeats a disqualified fish. Both are saved as they were sent.
 - A correction or a ruling that goes through is saved as it was sent too, and touches no other catch.
 - A ruling is only saved for the report or the reason that the organizer's page says they saw. Results are only made final if the totals and the count of waiting fish that it says they saw are the true ones.
 

@@ -22,6 +22,7 @@ export mutation log(
 ) -> Text {
   claim succeeds
     == (is_valid_report(old db, user.id, old tx.now, derby_id, report)
+      and not (old db).has_disqualified_twin(derby_id, user.id, report)
       and (old db).catches.count_by(it => it.angler, (derby_id, user.id)) < 1_000)
   claim if succeeds {
     db.catches.row((derby_id, result)) == Catch { angler_id: user.id, report }
@@ -33,6 +34,7 @@ export mutation log(
   }
 
   check_report(db, user, tx.now, derby_id, report)
+  check_not_disqualified(db, user, derby_id, report)
   if db.catches.count_by(it => it.angler, (derby_id, user.id)) >= log_limit {
     fail calls.invalid(
       "You can log {log_limit.with_commas()} fish in a derby. Delete one that isn't in your bag to make room."
@@ -52,7 +54,7 @@ export mutation correct(
   id: Text,
   change: Edit<Report>,
 ) -> Report {
-  // What the angler is told was saved is what was saved, and it could have been logged afresh.
+  // What the angler is told was saved is what was saved, and it's as valid as a new report.
   claim if succeeds {
     (old db).catches.row((derby_id, id)) is some(was)
       and change.over(was.report) == result
@@ -66,6 +68,7 @@ export mutation correct(
   report = change.over(saved.report)
   if report != saved.report {
     check_report(db, user, now, derby_id, report)
+    if not saved.report.is_twin_of(report) { check_not_disqualified(db, user, derby_id, report) }
     db.catches.put((derby_id, id), Catch { ..saved, report, answer: :waiting })
   }
 
@@ -106,6 +109,12 @@ fn check_partner(db: State, user: User, derby_id: Str, partner_id: Str) {
 
   if not db.entries.has((derby_id, partner_id)) {
     fail calls.invalid("Your partner has to enter the derby first.", field: "partner_id")
+  }
+}
+
+fn check_not_disqualified(db: State, user: User, derby_id: Str, report: Report) {
+  if db.has_disqualified_twin(derby_id, user.id, report) {
+    fail calls.invalid("That fish was disqualified. Ask an organizer to reinstate it.")
   }
 }
 

@@ -26,6 +26,10 @@ class Catch:
     answer: str = "waiting"
     is_disqualified: bool = False
 
+    def is_twin_of(self, other):
+        first, second = ((it.angler, it.species, it.length, it.caught_at[: len("2027-03-01T09:30")]) for it in (self, other))
+        return first == second
+
 
 @dataclass
 class Derby:
@@ -76,6 +80,9 @@ class Derby:
         if fish.answer == "vouched":
             return "in_bag" if fish in bag else "spare"
         return fish.answer if fish.partner else "needs_partner"
+
+    def repeats_disqualified(self, fish):
+        return any(other.is_disqualified and other.is_twin_of(fish) for other in self.catches)
 
     def is_waiting(self, fish):
         return self.status(fish, []) == "waiting"

@@ -65,8 +65,12 @@ class Play:
         caught_at = minutes_from_start(-random.randint(1, 20))
         return {"species": species, "length": self.any_length(species), "partner": partner, "caught_at": caught_at}
 
-    def log(self, angler):
-        fish = Catch("", angler, **self.any_report(angler))
+    def log(self, angler, **given):
+        """If that fish is refused, it logs another."""
+        fish = Catch("", angler, **self.any_report(angler) | given)
+        if self.model.repeats_disqualified(fish):
+            self.call(self.clients[angler], "catches/log", INVALID, report=report(fish))
+            return self.log(angler)
         fish.id = self.call(self.clients[angler], "catches/log", report=report(fish))
         self.model.catches.append(fish)
         return fish
@@ -87,6 +91,8 @@ class Play:
         corrected = Catch(**vars(fish) | {part: value})
         change = {"was": report(fish), "now": report(corrected)}
         status = FORBIDDEN if fish.is_disqualified else OK
+        if not corrected.is_twin_of(fish) and status == OK and self.model.repeats_disqualified(corrected):
+            status = INVALID
         self.call(self.clients[fish.angler], "catches/correct", status, id=fish.id, change=change)
         if status == OK and corrected != fish:
             vars(fish).update({part: value, "answer": "waiting"})
@@ -122,6 +128,7 @@ class Play:
             lambda: self.correct(fish),
             lambda: self.rule_on(fish),
             lambda: self.delete(fish),
+            lambda: self.log(fish.angler, species=fish.species, length=fish.length, caught_at=fish.caught_at),
         ])()
 
     # The comparisons.
