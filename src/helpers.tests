@@ -1,5 +1,6 @@
 // What the scenes share. A scene starts on Monday 2027-03-01, just after 09:00 UTC.
 import calls { Edit, Seen }
+import test_tabs { BrowserTab }
 import time
 import server/scenarios { TestClient, wait }
 import ../share/lengths { Length }
@@ -171,4 +172,17 @@ pub fn pry(outsiders: [TestClient], organizer: TestClient, angler: Entrant, id: 
 
 pub fn Entrant.sees(self, id: Str) -> ListedCatch {
   copy @client.send(Server.logbook.one(@derby_id, id)).listed
+}
+
+// Opens one of the derby's screens, such as "/catches".
+pub fn Entrant.open(self, screen: Str) -> BrowserTab {
+  @client.open_tab("/derbies/{@derby_id}{screen}")
+}
+
+// No cell may have a comma in it.
+pub fn Entrant.spreadsheet_column(self, heading: Str) -> List<Text> {
+  sheet = @client.get("/downloads/{@derby_id}/catches.csv").body
+  lines = sheet.lines().map(line => line.split(',').list().map(cell => Text(cell)))
+  at = lines[0].find(heading) else panic("there's no such column")
+  lines[1..].map(cells => copy cells[at])
 }
