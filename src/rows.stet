@@ -58,6 +58,15 @@ pub fn Report.is_twin_of(self, other: Report) -> Bool {
 // What the partner has said of the report.
 pub type Answer = waiting | vouched | disputed
 
+// What a partner was shown when they disputed a fish. It has the species' name, since that species
+// may be renamed or removed later.
+pub data Dispute { partner_id: Text, species_id: Text, species_name: Text, length: Length }
+
+// Whether the report's partner made it, about that species and length.
+pub fn Dispute.is_about(self, report: Report) -> Bool {
+  report.partner_id == @partner_id and @species_id == report.species_id and @length == report.length
+}
+
 pub type Reason = Text
   where not it.is_blank() and it.char_count() <= 200, "Give a reason, in up to 200 characters."
 
@@ -68,4 +77,7 @@ pub data Catch {
   report: Report,
   answer: Answer = :waiting,
   disqualification: Disqualification? = none,
+
+  // An earlier release saved a dispute only as the `answer`.
+  disputes: List<Dispute> = [],
 } where report.partner_id != angler_id, answer is :waiting or report.partner_id is not none

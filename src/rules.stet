@@ -1,7 +1,7 @@
 // The rules that every change to the saved data has to keep. state.stet names and enforces them.
 // Mutations make their own checks first, so that they can say what's wrong.
 import ./names
-import ./rows { Catch, Derby }
+import ./rows { Catch, Derby, Dispute }
 import ./state { State }
 
 // Who is making the change.
@@ -86,6 +86,43 @@ pub fn answers_come_from_partners(before: State, after: State, by: Actor) -> Boo
     if was?.report != saved.report { return saved.answer is :waiting }
     was?.answer == saved.answer or (saved.report.partner_id == by.id and saved.angler_id != by.id)
   })
+}
+
+// Only its partner takes a dispute off a catch, by making a newer one or by vouching for just what
+// they disputed. So a catch that has one can't be deleted.
+pub fn disputes_stay(before: State, after: State, by: Actor) -> Bool {
+  after.catches.all_changes(before.catches, (_, was, now) => {
+    earlier = was else return true
+    saved = now else return earlier.disputes.is_empty() and earlier.answer is not :disputed
+    is_by_partner = saved.report.partner_id == by.id
+    if has_only_the_answer(earlier) {
+      return saved.disputes.any(it => it.is_about(earlier.report))
+        or (saved.report == earlier.report
+          and (has_only_the_answer(saved) or (is_by_partner and saved.answer is :vouched)))
+    }
+
+    earlier.disputes.all(dispute => saved.disputes.has(dispute)
+      or (is_by_partner and dispute.partner_id == by.id and match saved.answer {
+        :vouched => dispute.is_about(saved.report)
+        :disputed => saved.disputes.any(it => it.is_about(saved.report))
+        :waiting => false
+      }))
+  })
+}
+
+pub fn disputes_come_from_partners(before: State, after: State, by: Actor) -> Bool {
+  after.catches.all_changes(before.catches, (_, was, now) => {
+    saved = now else return true
+    earlier = was else return saved.disputes.is_empty()
+    saved.disputes.all(dispute => earlier.disputes.has(dispute)
+      or (has_only_the_answer(earlier) and dispute.is_about(earlier.report))
+      or (saved.answer is :disputed and dispute.partner_id == by.id and dispute.is_about(saved.report)))
+  })
+}
+
+// That's how an earlier release left a disputed fish.
+fn has_only_the_answer(saved: Catch) -> Bool {
+  saved.answer is :disputed and saved.disputes.is_empty()
 }
 
 // A fish that stays disqualified can't be changed or deleted, which would hide the ruling.

@@ -137,6 +137,18 @@ pub State is saved_state.Stored {
     )
     proved require kept_answers
 
+    kept_disputes = tx.keeps_rule(
+      "a dispute stays until its partner takes it back",
+      rules.disputes_stay(before, after, by),
+    )
+    proved require kept_disputes
+
+    kept_disputers = tx.keeps_rule(
+      "nobody disputes a fish in another's name",
+      rules.disputes_come_from_partners(before, after, by),
+    )
+    proved require kept_disputers
+
     kept_rulings = tx.keeps_rule(
       "only an organizer rules on a fish, and never on their own",
       rules.rulings_come_from_organizers(before, after, by),

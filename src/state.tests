@@ -2,7 +2,7 @@
 // would notice if a rule were weakened or removed.
 import ./helpers { kind, march, spring_derby }
 
-import ./rows { Answer, DerbyDetails, Disqualification, Report }
+import ./rows { Answer, DerbyDetails, Dispute, Disqualification, Report }
 
 const bass_key: (Text, Text) = ("spring", "1")
 
@@ -183,6 +183,42 @@ test "only the partner vouches, and a change cancels it" {
   before.catches.put(bass_key, vouched)
   stretched = with_report(vouched, report => { report.length = 19 })
   expect broken_rule("ann", db => db.catches.put(bass_key, stretched), before: before) == rule
+}
+
+const bos_dispute = Dispute {
+  partner_id: "bo",
+  species_id: "bass",
+  species_name: "Bass",
+  length: 15,
+}
+
+test "a dispute stays until its partner takes it back" {
+  rule = "a dispute stays until its partner takes it back"
+  var before = sample_state()
+  is_from_an_earlier_release = each(false, true)
+  disputes: List<Dispute> = if is_from_an_earlier_release { [] } else { [bos_dispute] }
+  before.catches.put(bass_key, Catch { ..anns_bass(:disputed), disputes })
+  with_cy = with_report(anns_bass(), report => { report.partner_id = "cy" })
+  kept = Catch { ..with_cy, disputes: [bos_dispute] }
+  expect broken_rule("ann", db => db.catches.put(bass_key, kept), before: before) is none
+  expect broken_rule("bo", db => db.catches.put(bass_key, anns_bass(:vouched)), before: before)
+    is none
+  expect broken_rule("ann", db => db.catches.put(bass_key, with_cy), before: before) == rule
+  expect broken_rule("ann", db => db.catches.remove(bass_key), before: before) == rule
+  expect broken_rule("bo", db => db.catches.put(bass_key, anns_bass()), before: before) == rule
+
+  shorter = with_report(anns_bass(), report => { report.length = 14 })
+  for (partner_id, corrected) in [("cy", with_cy), ("bo", shorter)] {
+    before.catches.put(bass_key, Catch { ..corrected, disputes: [bos_dispute] })
+    cleared = Catch { ..corrected, answer: :vouched }
+    expect broken_rule(partner_id, db => db.catches.put(bass_key, cleared), before: before) == rule
+  }
+}
+
+test "nobody disputes a fish in another's name" {
+  forged = Catch { ..anns_bass(), disputes: [bos_dispute] }
+  expect broken_rule(each("ann", "cy", "olga"), db => db.catches.put(bass_key, forged))
+    == "nobody disputes a fish in another's name"
 }
 
 fn disqualified(saved: Catch, organizer_id: Str) -> Catch {
