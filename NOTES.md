@@ -4,7 +4,6 @@
 The brief is silent on these. Each has the answer that the app gives today, which lets someone cheat.
 
 - **May an organizer fish?** Yes, and they can't disqualify or reinstate their own fish. But they can disqualify a rival's, which everyone sees. They can also reopen final results, shorten the trophy length of a species that they caught, and make the results final again as the winner. Nothing records that. The alternatives are to bar an organizer from those steps in a derby that they've entered, or to show everyone a history of them.
-- **Does a dispute stick?** No. The angler can name another partner, who can vouch for the same length, and the dispute is then shown nowhere. The alternative is to keep a dispute on show, or to leave it for an organizer to settle.
 - **May someone enter or log after fishing ends?** Yes, until the results are final, since there's often no signal on the water. So they can read the standings, see just what length would win, and log it with an earlier time. Nothing shows when a catch was logged. The alternatives are to show that, or to set a deadline.
 
 ## Rules that must always hold
@@ -23,6 +22,7 @@ The brief is silent on these. Each has the answer that the app gives today, whic
 - Only the partner named on a catch can vouch for it, and only for the measurement that they were shown.
 - Changing a fish's length cancels the vouching. So does changing its species, its time or its partner.
 - Nobody logs, changes or deletes a catch in someone else's name.
+- Nothing that an angler does hides a dispute of their fish. A catch keeps each partner's latest dispute, with the species and length that they were shown, until that partner vouches for that same species and length. While it has one, it can't be deleted.
 
 ### Scoring
 - A fish scores its share of its species' trophy length, where a trophy is 100 points.
@@ -57,7 +57,9 @@ The brief is silent on these. Each has the answer that the app gives today, whic
 - Of two fish with equal points, the one that was logged first gets the place in the bag.
 - An undersized fish can be logged, for the record, but there's nothing to vouch for.
 - A catch can be logged with no partner, and waits until one is named.
-- A partner can dispute a measurement, and can change their answer either way. A disputed fish doesn't count, and correcting it asks the partner again.
+- A partner can dispute a measurement, and can change their answer either way. A disputed fish doesn't count. Correcting it asks the partner again, and it counts once it's vouched for, whatever disputes it keeps.
+- A catch's page and the Vouch screen show its disputes, each with the partner's present name and the species' name as it was then. Lists of catches and bags mark it "Was disputed", unless its badge says "Disputed". The spreadsheet's "Disputed by" has semicolons between names.
+- A fish that an earlier release left disputed has that dispute.
 - There's often no signal on the water. So anglers can still enter, log and vouch after fishing ends, until the results are final. A catch can't be dated more than five minutes ahead, which allows for a fast clock.
 - A catch or a correction that's been filled in but not saved stays on that device, for that account, until it's saved or canceled. It keeps the time that the form showed. It isn't sent by itself when the signal comes back.
 - The length that would pass the next angler is for the nearest one with a higher total. A target ignores fish that are still waiting.

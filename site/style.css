@@ -43,6 +43,11 @@ main.flow > :is(h2, hgroup):not(:first-child) { margin-top: 2rem }
 .facts > span { display: inline-flex; gap: .4rem; align-items: center }
 .facts svg { flex: none; opacity: .75 }
 
+/* Marks and disputes on a fish */
+.marks { display: flex; flex-wrap: wrap; gap: .2rem; grid-column: 1 / -1; margin-top: .2rem }
+.marks .badge { height: auto; white-space: normal }
+.disputes { display: grid; gap: .25rem; margin: 0; list-style: none; overflow-wrap: anywhere }
+
 /* The list of derbies */
 .derby-cards { display: grid; gap: 1rem; padding: 0; list-style: none; grid-template-columns: repeat(auto-fill, minmax(min(22rem, 100%), 1fr)) }
 .derby-card { position: relative; display: grid; gap: .5rem; align-content: start; justify-items: start; margin: 0; padding: 0 1.25rem 1.25rem; overflow: hidden }
@@ -139,6 +144,8 @@ main.flow > :is(h2, hgroup):not(:first-child) { margin-top: 2rem }
 .bag-strip li { display: grid; justify-items: center; align-content: start; min-height: 2.5rem; margin: 0; font-size: .85rem; line-height: 1.2 }
 .bag-strip .fish { max-width: 3.75rem }
 .bag-strip small { max-width: 100%; overflow: hidden; color: var(--muted-foreground); font-size: .7rem; line-height: 1.15; text-align: center; text-overflow: ellipsis; white-space: normal }
+.bag-strip .marks { justify-content: center }
+.bag-strip .badge { padding: .1rem .25rem; border-radius: .3rem; font-size: .65rem; line-height: 1.15; text-align: center }
 .standings .bag-cell::before { display: none }
 .open { border: 1px dashed var(--border); border-radius: var(--radius) }
 .record { display: grid; gap: .15rem; align-content: start; height: 100%; color: inherit; text-decoration: none; overflow-wrap: anywhere }

@@ -55,7 +55,7 @@ pub fn read_note(user: User, stored: Private<Remark>) -> Remark? {
   stored.read(private_rows.read_as(user.id))
 }
 
-pub type CatchAction = change | answer | rule
+pub type CatchAction = change | delete | answer | rule
 
 // Returns the catch if `user` may do `action` to it.
 pub fn catch_for(db: State, user: User, derby_id: Str, id: Str, action: CatchAction) -> Catch {
@@ -79,6 +79,7 @@ pub fn refusal(user: User, saved: Catch, action: CatchAction) -> Str? {
     action,
     part_in(user, saved),
     is_disqualified: saved.disqualification is not none,
+    has_dispute: saved.has_dispute(),
     is_organizer: is_organizer(user),
   )
 }
@@ -95,14 +96,16 @@ table catch_rules(
   action: CatchAction,
   part: Part,
   is_disqualified: Bool,
+  has_dispute: Bool,
   is_organizer: Bool,
 ) -> Str? {
-  :change            | :partner or :onlooker | _     | _     => "That isn't your fish."
-  :answer            | :angler               | _     | _     => "You can't vouch for your own fish."
-  :answer            | :onlooker             | _     | _     => "Only the partner who's named can answer for it."
-  :change or :answer | _                     | true  | _     => "That fish has been disqualified."
-  :change or :answer | _                     | false | _     => none
-  :rule              | _                     | _     | false => "Only an organizer can rule on a fish."
-  :rule              | :angler               | _     | true  => "You can't rule on your own fish."
-  :rule              | _                     | _     | true  => none
+  :change or :delete | :partner or :onlooker | _ | _ | _ => "That isn't your fish."
+  :answer | :angler | _ | _ | _ => "You can't vouch for your own fish."
+  :answer | :onlooker | _ | _ | _ => "Only the partner who's named can answer for it."
+  :change or :delete or :answer | _ | true | _ | _ => "That fish has been disqualified."
+  :delete | _ | false | true | _ => "That fish has a dispute, so it can't be deleted."
+  :change or :delete or :answer | _ | false | _ | _ => none
+  :rule | _ | _ | _ | false => "Only an organizer can rule on a fish."
+  :rule | :angler | _ | _ | true => "You can't rule on your own fish."
+  :rule | _ | _ | _ | true => none
 }

@@ -2,6 +2,8 @@
 import calls { Edit, Seen }
 import server/backend { Now, Tx, User }
 import ./access
+import ./bags
+import ./disputes
 import ./rows { Catch, Report }
 import ./species
 import ./state { State }
@@ -69,14 +71,15 @@ export mutation correct(
   if report != saved.report {
     check_report(db, user, now, derby_id, report)
     if not saved.report.is_twin_of(report) { check_not_disqualified(db, user, derby_id, report) }
-    db.catches.put((derby_id, id), Catch { ..saved, report, answer: :waiting })
+    kept = disputes.of(bags.logged(db, derby_id, id, saved))
+    db.catches.put((derby_id, id), Catch { ..saved, report, answer: :waiting, disputes: kept })
   }
 
   report
 }
 
 export mutation delete(user: User, edit db: State, derby_id: Text, id: Text, seen: Seen<Report>) {
-  seen.check_unchanged(access.catch_for(db, user, derby_id, id, :change).report)
+  seen.check_unchanged(access.catch_for(db, user, derby_id, id, :delete).report)
   db.catches.remove((derby_id, id))
   if db.notes.get((derby_id, id))?.owner == user.id { db.notes.remove((derby_id, id)) }
 }

@@ -109,6 +109,6 @@ test "each partner's latest dispute is kept, even once its species and its partn
     expect disputes_shown(olga, id)
       == ["cy disputed it as: 38-inch Pike", "bo disputed it as: 37-inch Pike"]
     expect cy.open("/catches").texts(css("tbody .badge")) == ["Undersized", "Was disputed"]
-    expect cy.spreadsheet_column("Disputed by") == ["cy; bo"]
+    expect cy.spreadsheet_column("Disputed by") == [`"cy; bo"`]
   })
 }

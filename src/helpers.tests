@@ -179,7 +179,7 @@ pub fn Entrant.open(self, screen: Str) -> BrowserTab {
   @client.open_tab("/derbies/{@derby_id}{screen}")
 }
 
-// No cell may have a comma in it.
+// Gives the cells as they are written, with any quotes. None may have a comma in it.
 pub fn Entrant.spreadsheet_column(self, heading: Str) -> List<Text> {
   sheet = @client.get("/downloads/{@derby_id}/catches.csv").body
   lines = sheet.lines().map(line => line.split(',').list().map(cell => Text(cell)))

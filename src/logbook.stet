@@ -1,15 +1,18 @@
 // The catches, as they're shown.
 import server/backend { User }
 import ../share/bag { Fish, Points }
+import ../share/lengths { Length }
 import ../share/scoring { score }
 import ./access
 import ./account
 import ./bags { Logged, Status }
 import ./derbies { Angler }
+import ./disputes
 import ./rows { Report, SpeciesDetails }
 import ./state { State }
 
 pub data Ruling { organizer: Text, reason: Text }
+pub data ListedDispute { partner: Angler, species_name: Text, length: Length }
 
 // `points` is none for an undersized fish. `would_add` is what it would add to its angler's total,
 // if all that it lacks is a partner's word.
@@ -23,6 +26,7 @@ pub data ListedCatch {
   points: Points?,
   would_add: Points?,
   ruling: Ruling?,
+  disputes: List<ListedDispute>,
 }
 
 pub fn listed(db: State, entry: Logged, bag: [Fish]) -> ListedCatch {
@@ -41,6 +45,11 @@ pub fn listed(db: State, entry: Logged, bag: [Fish]) -> ListedCatch {
     ruling: entry.saved.disqualification.map(it => Ruling {
       organizer: account.name_of(db, it.organizer_id),
       reason: it.reason,
+    }),
+    disputes: disputes.of(entry).map(it => ListedDispute {
+      partner: derbies.angler(db, it.partner_id),
+      species_name: it.species_name,
+      length: it.length,
     }),
   }
 }
@@ -98,7 +107,13 @@ pub fn catches_of(db: State, derby_id: Str) -> List<ListedCatch> {
   newest_first(all_listed(db, derby_id, bags.whole_log(db, derby_id)))
 }
 
-pub data CatchPage { listed: ListedCatch, may_change: Bool, may_answer: Bool, may_rule: Bool }
+pub data CatchPage {
+  listed: ListedCatch,
+  may_change: Bool,
+  may_delete: Bool,
+  may_answer: Bool,
+  may_rule: Bool,
+}
 
 export query one(user: User, db: State, derby_id: Text, id: Text) -> CatchPage {
   claim succeeds
@@ -114,6 +129,7 @@ export query one(user: User, db: State, derby_id: Text, id: Text) -> CatchPage {
     listed: listed(db, entry, bags.bag_of(db, derby_id, saved.angler_id)),
     may_rule: is_open and access.refusal(user, saved, :rule) is none,
     may_change: is_open and access.refusal(user, saved, :change) is none,
+    may_delete: is_open and access.refusal(user, saved, :delete) is none,
     may_answer: is_open
       and access.refusal(user, saved, :answer) is none
       and entry.points() is not none,
@@ -151,4 +167,10 @@ pub spec fn describes(db: State, shown: ListedCatch, entry: Logged, bag: [Fish])
     and shown.points == score(entry.species.sizes, entry.saved.report.length)
     and shown.would_add == entry.would_add(bag)
     and shown.ruling?.reason == entry.saved.disqualification?.reason
+    and shown.disputes.size == disputes.of(entry).size
+    and every at, dispute in disputes.of(entry) {
+      shown.disputes[at].partner == derbies.angler(db, dispute.partner_id)
+        and shown.disputes[at].species_name == dispute.species_name
+        and shown.disputes[at].length == dispute.length
+    }
 }

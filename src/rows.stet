@@ -78,6 +78,8 @@ pub data Catch {
   answer: Answer = :waiting,
   disqualification: Disqualification? = none,
 
-  // An earlier release saved a dispute only as the `answer`.
+  // An earlier release saved a dispute only as the `answer`, so read these with `disputes.of`.
   disputes: List<Dispute> = [],
 } where report.partner_id != angler_id, answer is :waiting or report.partner_id is not none
+
+pub fn Catch.has_dispute(self) -> Bool { @answer is :disputed or not @disputes.is_empty() }

@@ -13,7 +13,9 @@ import ./state { database }
 pub fn send(_caller: http.SignedIn<Text>, request: Request, id: Str) -> http.Response {
   database.read(request, db => {
     unit = error.found(db.derbies.get(id)).details.ruler.unit
-    var sheet = csv.Writer.for_people(',', [:words, :words, :general, :general, :words, :words])
+    var sheet = csv.Writer.for_people(',', [
+      :words, :words, :general, :general, :words, :words, :general, :words,
+    ])
     sheet.write_row([
       "Angler",
       "Species",
@@ -22,6 +24,7 @@ pub fn send(_caller: http.SignedIn<Text>, request: Request, id: Str) -> http.Res
       "Status",
       "Partner",
       "Caught (UTC)",
+      "Disputed by",
     ])
     for listed in logbook.catches_of(db, id) { sheet.write_row(cells(listed)) }
     sheets.download("catches.csv", sheet)
@@ -37,5 +40,6 @@ fn cells(listed: ListedCatch) -> List<Text> {
     listed.status.name,
     listed.partner?.name else "",
     zone.Zone.new_utc().format("%F %H:%M", listed.report.caught_at),
+    listed.disputes.map(it => copy it.partner.name).join("; "),
   ]
 }

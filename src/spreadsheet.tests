@@ -8,10 +8,12 @@ test "the catches download as a spreadsheet, for those who are signed in" with s
     _ = (ann.land("Pike", 30.5, bo), bo.log(bo.report("Bass", 11, none)))
     path: Text = "/downloads/{ann.derby_id}/catches.csv"
     lines = bo.client.get(path).body.lines()
-    expect lines[0].ends_with("Angler,Species,Length (in),Points,Status,Partner,Caught (UTC)")
+    expect lines[0].ends_with(
+      "Angler,Species,Length (in),Points,Status,Partner,Caught (UTC),Disputed by"
+    )
     expect lines[1..] == [
-      "bo,Bass,11,,undersized,,2027-03-01 08:30",
-      "ann,Pike,30.5,76.25,in_bag,bo,2027-03-01 08:30",
+      "bo,Bass,11,,undersized,,2027-03-01 08:30,",
+      "ann,Pike,30.5,76.25,in_bag,bo,2027-03-01 08:30,",
     ]
     expect anonymous().get(path).status() == 401
   })

@@ -9,7 +9,7 @@ import ./derbies { Angler }
 import ./rows { SpeciesDetails }
 import ./state { State }
 
-pub data KeptFish { key id: Text, species: SpeciesDetails, length: Length, points: Points }
+pub data KeptFish { key id: Text, species: SpeciesDetails, length: Length, points: Points, was_disputed: Bool }
 
 // `place` is none while the bag is empty. `waiting` counts the fish that a partner has yet to
 // answer for.
@@ -68,6 +68,7 @@ fn kept(fish: Fish, log: [Logged]) -> KeptFish {
     entry.id == fish.id
       and result.species == entry.species
       and result.length == entry.saved.report.length
+      and result.was_disputed == entry.saved.has_dispute()
   }
 
   entry = log.first_where(it => it.id == fish.id) else panic("a bag's fish come from the log")
@@ -76,6 +77,7 @@ fn kept(fish: Fish, log: [Logged]) -> KeptFish {
     species: entry.species,
     length: entry.saved.report.length,
     points: fish.points,
+    was_disputed: entry.saved.has_dispute(),
   }
 }
 
@@ -170,7 +172,14 @@ pub spec fn is_true(db: State, derby_id: Str, standing: Standing) -> Bool {
     and (every at, fish in standing.bag {
       fish.id == best[at].id and fish.points == best[at].points
     })
-    and every fish in standing.bag { is_earned(db, derby_id, angler_id, fish) }
+    and every fish in standing.bag {
+      is_earned(db, derby_id, angler_id, fish) and is_marked_truly(db, derby_id, fish)
+    }
+}
+
+spec fn is_marked_truly(db: State, derby_id: Str, fish: KeptFish) -> Bool {
+  db.catches.row((derby_id, fish.id)) is some(saved)
+    and fish.was_disputed == (saved.disputes.size > 0)
 }
 
 // Nobody is credited with a fish unless it's theirs, someone else has vouched for it at that

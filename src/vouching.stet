@@ -3,6 +3,7 @@ import calls { Seen }
 import server/backend { User }
 import ./access
 import ./bags { Logged }
+import ./disputes
 import ./logbook { ListedCatch }
 import ./rows { Answer, Catch, Report }
 import ./state { State }
@@ -49,7 +50,9 @@ export mutation answer(
   claim if succeeds {
     was is some(saved)
       and saved.report == seen.value
-      and db.catches.row((derby_id, id)) == Catch { ..saved, answer }
+      and db.catches.row((derby_id, id)) is some(now)
+      and now == Catch { ..saved, answer, disputes: now.disputes }
+      and has_the_partners_word(now, user.id)
   }
 
   claim db.catches.differs_only_at(old db.catches, (derby_id, id))
@@ -69,9 +72,23 @@ export mutation answer(
     saved.report,
     message: "This catch has changed since you saw it. Look again before you answer.",
   )
-  if bags.logged(db, derby_id, id, saved).points() is none {
+  entry = bags.logged(db, derby_id, id, saved)
+  if entry.points() is none {
     fail calls.invalid("That fish is under the minimum, so there's nothing to vouch for.")
   }
 
-  db.catches.put((derby_id, id), Catch { ..saved, answer })
+  db.catches.put((derby_id, id), Catch { ..saved, answer, disputes: disputes.after(entry, answer) })
+}
+
+// ## What the claims mean
+
+// A dispute is that partner's only one, and a vouch ends theirs of that species and length.
+// rules.stet says that no other dispute comes or goes.
+spec fn has_the_partners_word(saved: Catch, partner_id: Str) -> Bool {
+  match saved.answer {
+    :waiting => true
+    :vouched => every it in saved.disputes { not it.is_about(saved.report) }
+    :disputed => (any it in saved.disputes { it.partner_id == partner_id })
+      and every it in saved.disputes { (it.partner_id == partner_id) == it.is_about(saved.report) }
+  }
 }

@@ -25,6 +25,7 @@ class Catch:
     caught_at: str
     answer: str = "waiting"
     is_disqualified: bool = False
+    disputes: dict[str, tuple[str, int]] = field(default_factory=dict)  # a species and a length, by partner
 
     def is_twin_of(self, other):
         first, second = ((it.angler, it.species, it.length, it.caught_at[: len("2027-03-01T09:30")]) for it in (self, other))

@@ -85,6 +85,10 @@ class Play:
         self.call(self.clients[by], "vouching/answer", status, id=fish.id, seen=report(fish), answer=answer)
         if status == OK:
             fish.answer = answer
+            if answer == "disputed":
+                fish.disputes[by] = (fish.species, fish.length)
+            if answer == "vouched" and fish.disputes.get(by) == (fish.species, fish.length):
+                del fish.disputes[by]
 
     def correct(self, fish):
         part, value = random.choice(list(self.any_report(fish.angler).items()))
@@ -98,7 +102,7 @@ class Play:
             vars(fish).update({part: value, "answer": "waiting"})
 
     def delete(self, fish):
-        status = FORBIDDEN if fish.is_disqualified else OK
+        status = FORBIDDEN if fish.is_disqualified or fish.disputes else OK
         self.call(self.clients[fish.angler], "catches/delete", status, id=fish.id, seen=report(fish))
         if status == OK:
             self.model.catches.remove(fish)
@@ -147,8 +151,8 @@ class Play:
             place = 1 + sum(total > totals[angler] for total in totals.values()) if bags[angler] else None
             waiting = sum(model.is_waiting(fish) for fish in model.catches if fish.angler == angler)
             same((row["total"], row.get("place"), row["waiting"]), (totals[angler], place, waiting), "a standing")
-            kept = [(fish["id"], hundredths(fish["length"]), fish["points"]) for fish in row["bag"]]
-            same(kept, [(fish.id, fish.length, model.points(fish)) for fish in bags[angler]], "a bag")
+            kept = [(fish["id"], hundredths(fish["length"]), fish["points"], fish["was_disputed"]) for fish in row["bag"]]
+            same(kept, [(fish.id, fish.length, model.points(fish), bool(fish.disputes)) for fish in bags[angler]], "a bag")
 
         records = [fish for fish in map(model.record, model.species) if fish]
         shown = [(row["id"], row["angler"]["id"], hundredths(row["length"])) for row in self.call(viewer, "standings/records")]
@@ -164,6 +168,8 @@ class Play:
                 would_add = model.total(counted[fish.angler] + [fish]) - totals[fish.angler]
             shown = (row["angler"]["id"], hundredths(row["report"]["length"]), row["status"], row.get("points"), row.get("would_add"))
             same(shown, (fish.angler, fish.length, status, model.points(fish), would_add), "a catch")
+            disputes = sorted((it["partner"]["id"], it["species_name"], hundredths(it["length"])) for it in row["disputes"])
+            same(disputes, sorted((by, model.species[kind].name, length) for by, (kind, length) in fish.disputes.items()), "its disputes")
 
         by_id = {row["id"]: row for row in listed}
         for angler, standing in zip(in_order, standings):

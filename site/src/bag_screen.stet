@@ -8,7 +8,7 @@ import ../../src/derbies { DerbyPage }
 import ../../src/entries
 import ../../src/standings { KeptFish }
 import ./board { Board }
-import ./catch_parts { CatchRow }
+import ./catch_parts { CatchRow, Marks }
 import ./derby_layout { DerbyLayout }
 
 view BagScreen(
@@ -79,6 +79,7 @@ view KeptCard(derby: DerbyPage, fish: KeptFish) {
       <Board species={fish.species} length={fish.length}/>
       <b>{derby.details.ruler.describe(fish.length, fish.species.name)}</b>
       <span class="points">{points_text(fish.points)}</span>
+      <Marks was_disputed={fish.was_disputed}/>
     </a>
   </li>
 }

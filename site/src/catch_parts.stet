@@ -31,6 +31,28 @@ pub view StatusBadge(status: Status) {
   </span>
 }
 
+// What everyone should know about a fish, whether or not it counts.
+pub view Marks(was_disputed: Bool) {
+  if was_disputed { <span class="marks"><span class="badge warning">"Was disputed"</span></span> }
+}
+
+// The mark is left out where the badge says so already.
+pub fn needs_dispute_mark(listed: ListedCatch) -> Bool {
+  not listed.disputes.is_empty() and listed.status is not :disputed
+}
+
+pub view Disputes(listed: ListedCatch, ruler: Ruler) {
+  if not listed.disputes.is_empty() {
+    <ul class="alert warning disputes" aria-label="Disputes">
+      for dispute in listed.disputes key dispute.partner.id {
+        <li>
+          "{dispute.partner.name} disputed it as: {ruler.describe(dispute.length, dispute.species_name)}"
+        </li>
+      }
+    </ul>
+  }
+}
+
 // Such as "18.5-inch Walleye".
 pub fn describe(listed: ListedCatch, ruler: Ruler) -> Text {
   ruler.describe(listed.report.length, listed.species.name)
@@ -45,6 +67,7 @@ pub view CatchRow(derby: DerbyPage, listed: ListedCatch) {
         {locale.date_time(listed.report.caught_at)}
         if listed.partner is some(partner) { ", with {partner.name}" }
       </small>
+      <Marks was_disputed={needs_dispute_mark(listed)}/>
     </div>
     if listed.would_add is some(points) and points > 0 and derby.phase is not :final {
       <span class="muted would-add wide-only">"Would add {points_text(points)}"</span>

@@ -11,7 +11,7 @@ import ../../src/notes
 import ../../src/rows { Phase }
 import ../../src/rulings
 import ./board { Board }
-import ./catch_parts { AnswerButtons, describe, StatusBadge }
+import ./catch_parts { AnswerButtons, describe, Disputes, StatusBadge }
 import ./derby_layout { DerbyLayout }
 import ./layout { Field }
 import ./private_note { PrivateNote }
@@ -30,6 +30,7 @@ view CatchScreen(derby_id: Text, id: Text) at "/derbies/{derby_id}/catches/{id}"
         <h2>{describe(@listed, @ruler)}</h2><StatusBadge status={@listed.status}/>
       </div>
       <p class="verdict">{verdict(@listed, @derby.phase)}</p>
+      <Disputes listed={@listed} ruler={@ruler}/>
       <dl class="particulars">
         <div><dt>"Angler"</dt><dd>{@listed.angler.name}</dd></div>
         <div><dt>"Boat partner"</dt><dd>{@listed.partner?.name else "Not named"}</dd></div>
@@ -42,7 +43,12 @@ view CatchScreen(derby_id: Text, id: Text) at "/derbies/{derby_id}/catches/{id}"
         if @shown.may_answer {
           <AnswerButtons derby_id={derby_id} listed={@listed} ruler={@ruler}/>
         }
-        if @shown.may_change { <OwnerButtons derby_id={derby_id} listed={@listed}/> }
+        if @shown.may_change {
+          <a class="button" href="/derbies/{derby_id}/catches/{id}/correct">
+            if @listed.status is :needs_partner { "Name a partner" } else { "Edit" }
+          </a>
+        }
+        if @shown.may_delete { <DeleteButton derby_id={derby_id} listed={@listed}/> }
         if @shown.may_rule { <RulingButton derby_id={derby_id} listed={@listed}/> }
       </div>
     </div>
@@ -73,12 +79,9 @@ fn verdict(listed: ListedCatch, phase: Phase) -> Text {
   }
 }
 
-view OwnerButtons(derby_id: Str, listed: ListedCatch) {
+view DeleteButton(derby_id: Str, listed: ListedCatch) {
   live decision = calls.deciding_on(listed.report)
 
-  <a class="button" href="/derbies/{derby_id}/catches/{listed.id}/correct">
-    if listed.status is :needs_partner { "Name a partner" } else { "Edit" }
-  </a>
   <button
     class="ghost"
     on.click={

@@ -9,7 +9,7 @@ import ../../src/bags { Status }
 import ../../src/derbies { DerbyPage }
 import ../../src/logbook { ListedCatch }
 import ../../src/rows { Shape }
-import ./catch_parts { status_label, StatusBadge }
+import ./catch_parts { Marks, needs_dispute_mark, status_label, StatusBadge }
 import ./derby_layout { DerbyLayout }
 import ./fish_art { FishArt }
 
@@ -23,6 +23,7 @@ data Row {
   partner: Text,
   caught_at: Moment,
   status: Status,
+  was_disputed: Bool,
 }
 
 Row is fields.Fields
@@ -38,6 +39,7 @@ fn Row.new(listed: ListedCatch) -> Row {
     partner: listed.partner?.name else "",
     caught_at: listed.report.caught_at,
     status: listed.status,
+    was_disputed: needs_dispute_mark(listed),
   }
 }
 
@@ -76,6 +78,9 @@ view Cell(derby: DerbyPage, row: Row, field: Str) {
     "angler" => "{row.angler}"
     "partner" => "{row.partner}"
     "caught_at" => "{locale.date_time(row.caught_at)}"
-    else => <StatusBadge status={row.status}/>
+    else => {
+      <StatusBadge status={row.status}/>
+      <Marks was_disputed={row.was_disputed}/>
+    }
   }
 }

@@ -9,6 +9,7 @@ import ../../share/lengths { Ruler }
 import ../../share/scoring { points_text }
 import ../../src/derbies { DerbyPage }
 import ../../src/standings { KeptFish, Record, Standing }
+import ./catch_parts { Marks }
 import ./derby_layout { DerbyLayout }
 import ./fish_art { FishArt }
 
@@ -104,6 +105,7 @@ view BagStrip(bag: List<KeptFish>, ruler: Ruler) {
         <FishArt shape={fish.species.shape}/>
         <b>{ruler.format(fish.length)}</b>
         <small>{fish.species.name}</small>
+        <Marks was_disputed={fish.was_disputed}/>
       </li>
     }
     for slot in bag.size..bag_limit { <li class="open" aria-hidden="true"></li> }

@@ -5,7 +5,7 @@ import ../../src/derbies { DerbyPage }
 import ../../src/logbook { ListedCatch }
 import ../../src/vouching
 import ./board { Board }
-import ./catch_parts { AnswerButtons, describe }
+import ./catch_parts { AnswerButtons, describe, Disputes, Marks, needs_dispute_mark }
 import ./derby_layout { DerbyLayout }
 
 view VouchScreen(derby_id: Text) at "/derbies/{derby_id}/vouch" in DerbyLayout {
@@ -36,6 +36,8 @@ view Request(derby: DerbyPage, listed: ListedCatch) {
       <a href="/derbies/{derby.id}/catches/{listed.id}">{describe(listed, derby.details.ruler)}</a>
     </h3>
     <p class="muted">"{listed.angler.name}, {locale.date_time(listed.report.caught_at)}"</p>
+    <Marks was_disputed={needs_dispute_mark(listed)}/>
+    <Disputes listed={listed} ruler={derby.details.ruler}/>
     <div class="row">
       <AnswerButtons derby_id={derby.id} listed={listed} ruler={derby.details.ruler}/>
     </div>
