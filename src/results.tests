@@ -15,7 +15,7 @@ import ./vouching
 
 with scenarios
 
-fn make_final(organizer: TestClient, derby_id: Str) {
+pub fn make_final(organizer: TestClient, derby_id: Str) {
   organizer.send(
     Server.results.finalize(derby_id, Seen.of(organizer.send(Server.results.tally(derby_id))))
   )

@@ -1,0 +1,158 @@
+import calls { Edit, Seen }
+import tasks
+import test_tabs { css }
+import server/scenarios { kill, start, wait }
+import ./helpers { enter, Entrant, kind, march, short_derby, with_olga_fishing }
+import ./main { play }
+import ./account { signed_in }
+import ./catches
+import ./derbies
+import ./results { make_final }
+import ./rows { DerbyDetails, SpeciesDetails }
+import ./setup
+import ./species
+
+with scenarios, test_tabs
+
+pub fn lines_shown(viewer: Entrant) -> List<Text> {
+  viewer.open("/changes").texts(css(".changes .what"))
+}
+
+fn change_species(organizer: Entrant, at: Int, details: SpeciesDetails) {
+  listed = copy organizer.client.send(Server.derbies.one(organizer.derby_id)).species[at]
+  change = Edit.of(listed.details, details)
+  _ = organizer.client.send(Server.species.update(organizer.derby_id, listed.id, change))
+}
+
+fn remove_species(organizer: Entrant, at: Int) {
+  listed = copy organizer.client.send(Server.derbies.one(organizer.derby_id)).species[at]
+  organizer.client.send(Server.species.remove(organizer.derby_id, Seen.of(listed)))
+}
+
+pub fn change_derby(organizer: Entrant, details: DerbyDetails) {
+  was = copy organizer.client.send(Server.derbies.one(organizer.derby_id)).details
+  _ = organizer.client.send(Server.setup.update(organizer.derby_id, Edit.of(was, details)))
+}
+
+test "everyone sees how an organizer made herself the winner, even after a restart" {
+  play(() => {
+    (olga, ann, bo, _) = with_olga_fishing()
+    _ = (ann.land("Bass", 18, bo), olga.land("Pike", 32, bo))
+    wait(5h)
+    make_final(olga.client, olga.derby_id)
+    expect bo.open("").count(css(".reopened")) == 0
+    wait(10m)
+    olga.client.send(Server.results.reopen(olga.derby_id))
+    change_species(olga, 1, kind("Pike", 24, 32))
+    make_final(olga.client, olga.derby_id)
+    kill()
+    start([])
+
+    tab = bo.open("")
+    expect tab.texts(css(".winners")) == ["olga wins, with 100.00 points"]
+    expect tab.has_text(css("main"), "These results were reopened after being made final.")
+    tab.click("See what changed")
+    expect tab.texts(css(".changes .what")) == [
+      "Made the results final.",
+      "Changed Pike's trophy from 40 in to 32 in.",
+      "Reopened the results.",
+      "Made the results final.",
+    ]
+    expect tab.texts(css(".changes small"))
+      == ["3:10", "3:10", "3:10", "3:00"].map(at => "olga, Mar 1, 2027, {at} PM")
+  })
+}
+
+test "no line is added before the first catch, by a refused call, or by any other save" {
+  play(() => {
+    (olga, ann, bo, _) = with_olga_fishing()
+    change_species(olga, 0, kind("Bass", 13, 20))
+    expect bo.open("/changes").is_visible("No changes")
+
+    id = ann.log(ann.report("Bass", 15, bo))
+    change_species(olga, 0, kind("Bass", 13, 20, shape: :carp))
+    expect change_species(olga, 0, kind("Bass", 13, 20.1)) fails e and e.kind is :invalid
+    expect change_species(ann, 0, kind("Bass", 13, 15)) fails e and e.kind is :forbidden
+    expect make_final(olga.client, olga.derby_id) fails e and e.kind is :invalid
+    tab = olga.open("/species")
+    tab.click("Edit Bass")
+    tab.type("Trophy (in)", "10")
+    tab.click("Save")
+    expect tab.has_text(css("dialog form"), "A trophy can't be shorter than the minimum.")
+    change_derby(olga, DerbyDetails { ..short_derby(), name: "Open", about: "Bring lunch" })
+    olga.reinstate(id, "")
+    olga.client.send(Server.results.reopen(olga.derby_id))
+    expect lines_shown(bo).is_empty() and bo.open("").count(css(".reopened")) == 0
+
+    change_species(olga, 0, kind("Muskie", 13, 20))
+    expect lines_shown(bo) == ["Renamed Bass to Muskie."]
+  })
+}
+
+test "each kind of line stays as it was written, whatever becomes of what it names" {
+  play(() => {
+    (olga, ann, bo, _) = with_olga_fishing()
+    bass = ann.report("Bass", 19, bo)
+    id = ann.log(bass)
+    olga.disqualify(id, "Tail pinched")
+    olga.reinstate(id, "Tail pinched")
+    olga.client.send(Server.species.add(olga.derby_id, kind("Carp", 10, 30.5)))
+    remove_species(olga, 1)
+    change_species(olga, 0, kind("Muskie", 14, 22))
+    change_derby(olga, DerbyDetails { ..short_derby(), starts: march("01T07:00") })
+    lines: List<Text> = [
+      "Moved the start from Mar 1, 2027, 6:00 AM to Mar 1, 2027, 7:00 AM.",
+      "Renamed Bass to Muskie. Changed Muskie's minimum from 12 in to 14 in. Changed Muskie's trophy from 20 in to 22 in.",
+      "Removed Pike, which had a minimum of 24 in and a trophy of 40 in.",
+      "Added Carp, with a minimum of 10 in and a trophy of 30.5 in.",
+      "Reinstated ann's 19-inch Bass.",
+      "Disqualified ann's 19-inch Bass: Tail pinched",
+    ]
+    expect lines_shown(bo) == lines
+
+    ann.client.send(Server.catches.delete(ann.derby_id, id, Seen.of(bass)))
+    _ = ann.client.send(Server.account.rename(Edit.of("ann", "Annie")))
+    _ = olga.client.send(Server.account.rename(Edit.of("olga", "Zed")))
+    for at in [1, 0] { remove_species(olga, at) }
+    change_derby(olga, DerbyDetails { ..short_derby(), ruler: :millimeter })
+    expect lines_shown(bo) == lines
+    expect bo.open("/changes").texts(css(".changes small"))[0]
+      == "olga (now Zed), Mar 1, 2027, 10:00 AM"
+  })
+}
+
+test "organizers who act at the same moment each get a line" {
+  play(() => {
+    (olga, ann, bo, _) = with_olga_fishing()
+    (admin, id) = (enter(signed_in("admin"), olga.derby_id), ann.land("Bass", 19, bo))
+    _ = simulate(only: [], () => {
+      tasks.map_index(2, i => if i == 0 {
+        olga.disqualify(id, "Snagged")
+      } else {
+        change_species(admin, 1, kind("Pike", 24, 32))
+      })
+    })
+
+    expect lines_shown(bo).sorted()
+      == ["Changed Pike's trophy from 40 in to 32 in.", "Disqualified ann's 19-inch Bass: Snagged"]
+  })
+}
+
+test "a long list comes in pages, which have every line once" {
+  play(() => {
+    (olga, ann, bo, _) = with_olga_fishing()
+    _ = ann.log(ann.report("Bass", 19, bo))
+    var lines = List<Text>(), name: Text = "Pike"
+    for number in 1..=51 {
+      change_species(olga, 1, kind("Pike {number}", 24, 40))
+      lines.insert(0, "Renamed {name} to Pike {number}.")
+      name = "Pike {number}"
+    }
+
+    tab = bo.open("")
+    tab.click("Changes")
+    expect tab.texts(css(".changes .what")) == lines[..50]
+    tab.click("Next")
+    expect tab.texts(css(".changes .what")) == lines[50..]
+  })
+}
