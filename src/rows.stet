@@ -22,7 +22,11 @@ pub data DerbyDetails {
 
 pub fn DerbyDetails.is_on_at(self, time: Moment) -> Bool { @starts <= time <= @ends }
 
-pub data Derby { details: DerbyDetails, is_final: Bool = false }
+pub data Hours { starts: Moment, ends: Moment }
+
+pub fn DerbyDetails.hours(self) -> Hours { Hours { starts: @starts, ends: @ends } }
+
+pub data Derby { details: DerbyDetails, is_final: Bool = false, was_reopened: Bool = false }
 
 pub type Phase = upcoming | fishing | weigh_in | final
 
@@ -83,3 +87,19 @@ pub data Catch {
 } where report.partner_id != angler_id, answer is :waiting or report.partner_id is not none
 
 pub fn Catch.has_dispute(self) -> Bool { @answer is :disputed or not @disputes.is_empty() }
+
+pub data RuledFish { angler_name: Text, species_name: Text, length: Length }
+
+pub type Deed =
+  | added_species(SpeciesDetails)
+  | removed_species(SpeciesDetails)
+  | changed_species(was: SpeciesDetails, now: SpeciesDetails)
+  | changed_hours(was: Hours, now: Hours)
+  | disqualified(fish: RuledFish, reason: Reason)
+  | reinstated(RuledFish)
+  | made_final
+  | reopened
+
+// A line in a derby's list of changes. It has its own copy of each name and of the ruler, since any
+// of those may change later.
+pub data Change { organizer_id: Text, organizer_name: Text, at: Moment, ruler: Ruler, deed: Deed }

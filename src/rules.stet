@@ -1,7 +1,7 @@
 // The rules that every change to the saved data has to keep. state.stet names and enforces them.
 // Mutations make their own checks first, so that they can say what's wrong.
 import ./names
-import ./rows { Catch, Derby, Dispute }
+import ./rows { Catch, Deed, Derby, RuledFish }
 import ./state { State }
 
 // Who is making the change.
@@ -201,7 +201,7 @@ pub proof fn a_new_state_is_valid() { claim is_valid(State {}) }
 pub fn final_results_stand(before: State, after: State) -> Bool {
   after.derbies.all_changes(before.derbies, (_, was, now) => {
     if was is some(derby) and derby.is_final {
-      now == Derby { ..derby, is_final: false }
+      now == Derby { ..derby, is_final: false, was_reopened: true }
     } else {
       true
     }
@@ -216,5 +216,65 @@ fn is_final(db: State, derby_id: Str) -> Bool { db.derbies.get(derby_id)?.is_fin
 pub fn final_only_after_fishing(before: State, after: State, time: Moment) -> Bool {
   after.derbies.all_changes(before.derbies, (_, _, now) => {
     if now is some(derby) and derby.is_final { time > derby.details.ends } else { true }
+  })
+}
+
+// A total rests on the species, the rulings, and the reports and answers that only anglers and
+// partners give. So this covers each way that an organizer could change one.
+pub fn changes_are_listed(before: State, after: State) -> Bool {
+  after.species.all_changes(before.species, (key, was, now) => match (was, now) {
+    (none, some(added)) => is_listed(before, after, key.0, :added_species(added.details))
+    (some(gone), none) => is_listed(before, after, key.0, :removed_species(gone.details))
+    (some(a), some(b)) => (a.details.name == b.details.name and a.details.sizes == b.details.sizes)
+      or is_listed(before, after, key.0, :changed_species(a.details, b.details))
+    (none, none) => true
+  })
+    and after.derbies.all_changes(before.derbies, (id, was, now) => {
+      (some(a), some(b)) = (was, now) else return true
+      (old_hours, new_hours) = (a.details.hours(), b.details.hours())
+      (old_hours == new_hours or is_listed(before, after, id, :changed_hours(old_hours, new_hours)))
+        and (a.is_final == b.is_final
+          or is_listed(before, after, id, if b.is_final { :made_final } else { :reopened }))
+    })
+    and after.catches.all_changes(before.catches, (key, was, now) => {
+      (some(a), some(b)) = (was, now) else return true
+      if a.disqualification == b.disqualification { return true }
+      species = before.species.get((key.0, a.report.species_id)) else return false
+      fish = RuledFish {
+        angler_name: before.names.get(a.angler_id) else "",
+        species_name: species.details.name,
+        length: a.report.length,
+      }
+
+      is_listed(before, after, key.0, match b.disqualification {
+        some(ruling) => :disqualified(fish, ruling.reason)
+        none => :reinstated(fish)
+      })
+    })
+}
+
+// Whether this change added a line for the deed, or needs none because nobody has a catch.
+fn is_listed(before: State, after: State, derby_id: Str, deed: Deed) -> Bool {
+  key = (derby_id, before.changes.count_under(derby_id))
+  before.catches.count_under(derby_id) == 0
+    or (not before.changes.has(key) and after.changes.get(key)?.deed == deed)
+}
+
+pub fn lines_stand(before: State, after: State, by: Actor, time: Moment) -> Bool {
+  after.changes.all_changes(before.changes, (key, was, now) => {
+    line = now else return not after.derbies.has(key.0)
+    was is none
+      and by.is_organizer
+      and line.organizer_id == by.id
+      and line.organizer_name == (before.names.get(by.id) else "")
+      and line.at == time
+      and before.derbies.get(key.0)?.details.ruler == line.ruler
+  })
+}
+
+pub fn reopening_shows(before: State, after: State) -> Bool {
+  after.derbies.all_changes(before.derbies, (_, was, now) => {
+    (some(a), some(b)) = (was, now) else return true
+    b.was_reopened == (a.was_reopened or (a.is_final and not b.is_final))
   })
 }

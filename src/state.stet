@@ -5,7 +5,7 @@ import server/private_rows { Private }
 import server/saved_state
 import server/store
 import ./roles { Role }
-import ./rows { Catch, Derby, Remark, Report, Species, UserName }
+import ./rows { Catch, Change, Derby, Remark, Report, Species, UserName }
 import ./rules
 
 pub type State {
@@ -18,6 +18,9 @@ pub type State {
   pub entries: store.Table<(Text, Text), Moment> = store.Table(),
   pub catches: store.Table<(Text, Text), Catch, store.InMemory, CatchIndexes> = store.Table(),
   pub notes: store.Table<(Text, Text), Private<Remark>> = store.Table(),
+
+  // By the derby's id, and then the line's number, from 0.
+  pub changes: store.Table<(Text, Int), Change> = store.Table(),
 }
 
 pub State is store.Tables
@@ -80,7 +83,7 @@ pub State is saved_state.Stored {
   // nothing is saved. Each `proved require` shows that no mutation breaks that rule.
   fn rules(before: State, after: State, edit tx: saved_state.Tx) {
     // A new table won't compile until it's listed here, as a reminder to give it a rule.
-    State { names: _, derbies: _, species: _, entries: _, catches: _, notes: _ } = after
+    State { names: _, derbies: _, species: _, entries: _, catches: _, notes: _, changes: _ } = after
     by = rules.Actor { id: tx.user_id, is_organizer: tx.role >= Role.organizer.rank() }
 
     kept_names = tx.keeps_rule(
@@ -174,6 +177,20 @@ pub State is saved_state.Stored {
     kept_notes =
       tx.keeps_rule("only its writer changes a private note", rules.own_notes(before, after, by))
     proved require kept_notes
+
+    kept_in_view =
+      tx.keeps_rule("what an organizer changes is listed", rules.changes_are_listed(before, after))
+    proved require kept_in_view
+
+    kept_lines = tx.keeps_rule(
+      "a line says who and when, and never changes",
+      rules.lines_stand(before, after, by, tx.now),
+    )
+    proved require kept_lines
+
+    kept_reopening =
+      tx.keeps_rule("a reopening shows for good", rules.reopening_shows(before, after))
+    proved require kept_reopening
   }
 
   // These run after every change too, and on all the rows that another release has saved.

@@ -2,7 +2,7 @@
 // would notice if a rule were weakened or removed.
 import ./helpers { kind, march, spring_derby }
 
-import ./rows { Answer, DerbyDetails, Dispute, Disqualification, Report }
+import ./rows { Answer, Deed, DerbyDetails, Dispute, Disqualification, Report, RuledFish }
 
 const bass_key: (Text, Text) = ("spring", "1")
 
@@ -34,6 +34,28 @@ fn broken_rule(user_id: Str, make_edit: fn(edit State), before: State = sample_s
   make_edit(edit after)
   saved_state.run_rules(before, after, edit tx)
   tx.broken_rule.map(rule => "{rule.text()}")
+}
+
+fn olgas_line(deed: Deed) -> Change {
+  Change {
+    organizer_id: "olga",
+    organizer_name: "",
+    at: march("01T12:00"),
+    ruler: :quarter_inch,
+    deed,
+  }
+}
+
+// The same, for an edit that Olga lists among the derby's changes.
+fn broken_by_listed(
+  deed: Deed,
+  make_edit: fn(edit State),
+  before: State = sample_state(),
+) -> Text? {
+  broken_rule("olga", db => {
+    make_edit(edit db)
+    db.changes.insert(("spring", 0), olgas_line(deed))
+  }, before: before)
 }
 
 test "only an organizer can set someone else's name" {
@@ -72,7 +94,10 @@ test "a name has no hidden characters" {
 
 test "a species isn't listed twice" {
   bass = Species { details: kind(" BASS\u{200b}", 10, 18) }
-  expect broken_rule("olga", db => db.species.put(("spring", "bass"), bass)) is none
+  expect broken_by_listed(
+    :changed_species(kind("Bass", 12, 20), bass.details),
+    db => db.species.put(("spring", "bass"), bass),
+  ) is none
   expect broken_rule("olga", db => db.species.put(("fall", "other"), bass)) is none
   expect broken_rule("olga", db => db.species.put(("spring", "other"), bass))
     == "a species isn't listed twice"
@@ -158,9 +183,11 @@ test "a catch fits its derby" {
 test "a derby keeps what its catches rest on" {
   rule = "a derby keeps what its catches rest on"
   shorter = Derby { details: DerbyDetails { ..spring_derby(), ends: march("01T08:00") } }
-  expect broken_rule("olga", db => db.derbies.put("spring", shorter)) == rule
+  moved = Deed.changed_hours(spring_derby().hours(), shorter.details.hours())
+  expect broken_by_listed(moved, db => db.derbies.put("spring", shorter)) == rule
   expect broken_rule("olga", db => db.derbies.remove("spring")) == rule
-  expect broken_rule("olga", db => db.species.remove(("spring", "bass"))) == rule
+  removed = Deed.removed_species(kind("Bass", 12, 20))
+  expect broken_by_listed(removed, db => db.species.remove(("spring", "bass"))) == rule
   expect broken_rule("olga", db => db.entries.remove(("spring", each("ann", "bo")))) == rule
 
   // The rule on rulers would stop this first, so it's asked directly.
@@ -221,14 +248,18 @@ test "nobody disputes a fish in another's name" {
     == "nobody disputes a fish in another's name"
 }
 
+const ruled_bass = RuledFish { angler_name: "", species_name: "Bass", length: 15 }
+
 fn disqualified(saved: Catch, organizer_id: Str) -> Catch {
   Catch { ..saved, disqualification: Disqualification { organizer_id, reason: "Snagged" } }
 }
 
 test "only an organizer rules on a fish, and never on their own" {
   rule = "only an organizer rules on a fish, and never on their own"
-  expect broken_rule("olga", db => db.catches.put(bass_key, disqualified(anns_bass(), "olga")))
-    is none
+  expect broken_by_listed(
+    :disqualified(ruled_bass, "Snagged"),
+    db => db.catches.put(bass_key, disqualified(anns_bass(), "olga")),
+  ) is none
   expect broken_rule("cy", db => db.catches.put(bass_key, disqualified(anns_bass(), "cy"))) == rule
   expect broken_rule("olga", db => db.catches.put(bass_key, disqualified(anns_bass(), "cy")))
     == rule
@@ -260,9 +291,9 @@ test "final results don't change" {
   var before = sample_state()
   before.derbies.put("spring", Derby { details: spring_derby(), is_final: true })
   renamed = Derby { details: DerbyDetails { ..spring_derby(), name: "Fall" } }
-  expect broken_rule(
-    "olga",
-    db => db.derbies.put("spring", Derby { details: spring_derby() }),
+  expect broken_by_listed(
+    :reopened,
+    db => db.derbies.put("spring", Derby { details: spring_derby(), was_reopened: true }),
     before: before,
   ) is none
   expect broken_rule("olga", db => db.derbies.put("spring", renamed), before: before) == rule
@@ -288,4 +319,60 @@ test "only its writer changes a private note" {
   expect broken_rule("ann", db => db.notes.remove(bass_key), before: before) is none
   expect broken_rule("olga", db => db.notes.remove(bass_key), before: before) == rule
   expect broken_rule("bo", db => db.notes.put(bass_key, Private("ann", "The dam"))) == rule
+}
+
+// Whether the edit is refused both with no line and with a line about something else.
+fn needs_its_line(make_edit: fn(edit State), before: State) -> Bool {
+  rule = "what an organizer changes is listed"
+  broken_rule("olga", make_edit, before: before) == rule
+    and broken_by_listed(:made_final, make_edit, before: before) == rule
+}
+
+test "what an organizer changes is listed" {
+  var before = sample_state()
+  before.species.insert(("spring", "pike"), Species { details: kind("Pike", 24, 40) })
+  for details in [kind("Muskie", 12, 20), kind("Bass", 13, 20), kind("Bass", 12, 19)] {
+    expect needs_its_line(db => db.species.put(("spring", "bass"), Species { details }), before)
+  }
+
+  carp = Species { details: kind("Carp", 10, 30) }
+  longer = Derby { details: DerbyDetails { ..spring_derby(), ends: march("01T19:00") } }
+  expect needs_its_line(db => db.species.put(("spring", "carp"), carp), before)
+  expect needs_its_line(db => db.species.remove(("spring", "pike")), before)
+  expect needs_its_line(db => db.derbies.put("spring", longer), before)
+  expect needs_its_line(db => db.catches.put(bass_key, disqualified(anns_bass(), "olga")), before)
+
+  before.catches.put(bass_key, disqualified(anns_bass(), "olga"))
+  expect needs_its_line(db => db.catches.put(bass_key, anns_bass()), before)
+
+  before.derbies.put("spring", Derby { details: spring_derby(), is_final: true })
+  reopened = Derby { details: spring_derby(), was_reopened: true }
+  expect needs_its_line(db => db.derbies.put("spring", reopened), before)
+}
+
+test "a line says who and when, and never changes" {
+  rule = "a line says who and when, and never changes"
+  var before = sample_state()
+  line = olgas_line(:reopened)
+  before.changes.insert(("spring", 0), olgas_line(:made_final))
+  expect broken_rule("olga", db => db.changes.put(("spring", 0), line), before: before) == rule
+  expect broken_rule("olga", db => db.changes.remove(("spring", 0)), before: before) == rule
+  forgeries = [
+    Change { ..line, organizer_id: "ann" },
+    Change { ..line, organizer_name: "Pat" },
+    Change { ..line, at: march("01T11:00") },
+    Change { ..line, ruler: :millimeter },
+  ]
+
+  for forged in forgeries {
+    expect broken_rule(each("olga", "ann"), db => db.changes.put(("spring", 0), forged)) == rule
+  }
+}
+
+test "a reopening shows for good" {
+  var before = sample_state()
+  before.derbies.put("spring", Derby { details: spring_derby(), was_reopened: true })
+  as_new = Derby { details: spring_derby() }
+  expect broken_rule("olga", db => db.derbies.put("spring", as_new), before: before)
+    == "a reopening shows for good"
 }
