@@ -3,15 +3,14 @@
 ## Open questions
 The brief is silent on these. Each has the answer that the app gives today, which lets someone cheat.
 
-- **May an organizer fish?** Yes, and they can't disqualify or reinstate their own fish. But they can disqualify a rival's, which everyone sees. They can also reopen final results, shorten the trophy length of a species that they caught, and make the results final again as the winner. Nothing records that. The alternatives are to bar an organizer from those steps in a derby that they've entered, or to show everyone a history of them.
 - **May someone enter or log after fishing ends?** Yes, until the results are final, since there's often no signal on the water. So they can read the standings, see just what length would win, and log it with an earlier time. Nothing shows when a catch was logged. The alternatives are to show that, or to set a deadline.
 
 ## Rules that must always hold
 
 ### Who may see and do what
 - A **visitor** can only join or sign in.
-- An **angler** is anyone who has joined. They see every derby, with its species, catches, bags and standings. They enter a derby, log, correct and delete their own catches, and answer for the fish that name them as partner.
-- An **organizer** also sets up any derby and its species, disqualifies and reinstates other people's fish, and makes the results final. They invite and disable anglers.
+- An **angler** is anyone who has joined. They see every derby, with its species, catches, bags, standings and list of changes. They enter a derby, log, correct and delete their own catches, and answer for the fish that name them as partner.
+- An **organizer** also sets up any derby and its species, disqualifies and reinstates other people's fish, and makes the results final. They invite and disable anglers, and may fish too.
 - An **admin** is an organizer who also gives out roles.
 - Nobody but its angler sees the private note on a catch, not even an admin.
 - Only organizers see email addresses.
@@ -30,6 +29,7 @@ The brief is silent on these. Each has the answer that the app gives today, whic
 - A bag has at most five fish, and at most two of one species.
 - An angler's bag is always the highest scoring one within those limits.
 - Another catch never lowers an angler's total.
+- No mark or line changes a total.
 - The length shown for a species is the shortest that would raise the angler's total. A fish that long does, and a shorter one doesn't.
 
 ### The derby
@@ -39,7 +39,9 @@ The brief is silent on these. Each has the answer that the app gives today, whic
 - Every catch is of a listed species, by an angler who has entered, and was caught while the derby was on.
 - No catch is logged with, or corrected into, the species, length and minute of one of that angler's disqualified fish in that derby.
 - An angler logs at most 1,000 catches in a derby. Deleting one makes room for another.
-- Once the results are final, nothing that they rest on changes, unless an organizer reopens the derby. Everyone then sees that they aren't final, for as long as that lasts.
+- Once the results are final, nothing that they rest on changes, unless an organizer reopens the derby. The standings then say so for good, and link to the list of changes.
+- No use of an organizer's powers changes a total unseen. While a derby has any catch, each of these adds a line to its list of changes, with who and when: adding or removing a species, changing a species' name or lengths or the derby's hours, disqualifying or reinstating a fish, and making the results final or reopening them.
+- A refused call, or a save that changes none of those, adds no line. Lines never change, and go only when their derby is deleted.
 
 ## Other rules
 - Anyone may join. A few hundred accounts could make a derby's list of catches too big to show, and an organizer can't delete their fish.
@@ -69,6 +71,8 @@ The brief is silent on these. Each has the answer that the app gives today, whic
 - An angler can withdraw, or be removed by an organizer, unless a catch has them as its angler or its partner.
 - Results can be made final only after fishing ends. A fish that's still waiting then never counts, so the organizer is told how many there are, including those with no partner yet.
 - An angler with nothing in their bag has no place.
+- The list of changes has the newest first, 50 to a page. One save makes one line, however much it changes. A line keeps the names and the unit of its time, and if its organizer has since changed their name, the new one is shown beside it.
+- The standings say that results were reopened even if the derby had no catch then, and so no line. What was done under an earlier release isn't known, so it isn't shown.
 - A derby can be deleted only while it has no catches.
 - A private note can be changed at any time, and that doesn't touch the vouching.
 - Anyone can change their own name. A space in it has to be an ordinary one, and an emoji that's built with a hidden character, as ❤️ is, is refused. A name that's already saved stays.

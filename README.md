@@ -36,6 +36,7 @@ For every change that the server can make to its data:
 - Only organizers change a derby or its species, or rule on a fish, and nobody rules on their own.
 - No catch is logged with, or corrected into, the species, length and minute of one of its angler's disqualified fish in that derby. **Changing a detail gets round this:** a minute later or a mark shorter, it's another fish, and is left to the organizers.
 - Results aren't final until fishing ends. After that, the derby, its species, its entries and its catches don't change unless it's reopened.
+- While a derby has a catch, a line that says just what was done is added whenever a species is added, removed, renamed or given new lengths, the hours change, a fish is disqualified or reinstated, or the results are made final or reopened. It has that organizer's name and the server's time. No line changes, or goes before its derby does. A derby that's been reopened is marked so for good.
 - Nobody is entered by someone else, or changes someone else's private note.
 - Nobody is given a name that someone else has or that has hidden characters, and only an organizer sets someone else's. No species is listed twice. Names that an earlier release saved aren't covered (see NOTES.md).
 
@@ -57,6 +58,7 @@ Only the two exports that read and save a private note can look inside one. Writ
 
 The rules in src/rules.stet are also checked on every change, but none relies on that alone. These are only tested:
 - The screens, including that a partner's page sends the report that it shows, and the spreadsheet.
+- That the pages of a derby's changes have every line, in order, and that other saves add none.
 - Which of two equal fish is kept or holds a record, and the order of tied anglers.
 - That the other allowed calls go through, the wording of refusals, and how long a call takes.
 - Accounts, roles and invitations, that visitors are turned away, and that only organizers see email addresses.
@@ -64,7 +66,7 @@ The rules in src/rules.stet are also checked on every change, but none relies on
 
 The tests include stale screens, races, lost replies, crashes and generated requests. Two scripts compare the built server with a separate model, test/derby_model.py, through corrections, disputes, deletions, disqualifications and changes to a species' lengths. test/big_derby.py has 100 anglers and 3,000 catches, and test/every_ruler.py compares small derbies on each ruler after every step. test/long_logs.py times every query when 20 anglers have 1,000 catches each.
 
-No check can tell whether two people agreed to lie about a fish. That's left to the organizers, who can see who vouched for what. The organizers themselves are trusted, and NOTES.md begins with what that allows.
+No check can tell whether two people agreed to lie about a fish. That's left to the organizers, who can see who vouched for what. An organizer can still change who wins, but everyone sees how.
 
 ## Where things are
 

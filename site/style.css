@@ -203,3 +203,7 @@ main.flow > :is(h2, hgroup):not(:first-child) { margin-top: 2rem }
 /* Every catch */
 .logbook .row-link { display: inline-flex; gap: .6rem; align-items: center; color: inherit; font-weight: 600; vertical-align: middle }
 .logbook .fish { width: 2.75rem }
+
+/* The list of changes */
+.changes :is(div, .what, small) { white-space: normal; overflow-wrap: anywhere }
+.reopened a { color: inherit; font-weight: 600 }

@@ -25,6 +25,7 @@ test "each route keeps users apart" with scenarios {
     :shared("/_calls/account/join"),
     :shared("/_calls/reset/*"),
     :shared("/_calls/derbies/*"),
+    :shared("/_calls/changes/list"),
     :shared("/_calls/logbook/*"),
     :shared("/_calls/standings/*"),
     :shared("/_calls/anglers/one"),

@@ -1,7 +1,7 @@
 import calls { Edit, Seen }
 import tasks
 import test_tabs { css }
-import server/scenarios { kill, start, wait }
+import server/scenarios { kill, start, stored_rows, wait }
 import ./helpers { enter, Entrant, kind, march, short_derby, with_olga_fishing }
 import ./main { play }
 import ./account { signed_in }
@@ -89,7 +89,7 @@ test "no line is added before the first catch, by a refused call, or by any othe
   })
 }
 
-test "each kind of line stays as it was written, whatever becomes of what it names" {
+test "each kind of line stays as it was written, until its derby is deleted" {
   play(() => {
     (olga, ann, bo, _) = with_olga_fishing()
     bass = ann.report("Bass", 19, bo)
@@ -118,6 +118,11 @@ test "each kind of line stays as it was written, whatever becomes of what it nam
     expect lines_shown(bo) == lines
     expect bo.open("/changes").texts(css(".changes small"))[0]
       == "olga (now Zed), Mar 1, 2027, 10:00 AM"
+
+    expect stored_rows("changes").size == 6
+    details = copy olga.client.send(Server.derbies.one(olga.derby_id)).details
+    olga.client.send(Server.setup.delete(olga.derby_id, Seen.of(details)))
+    expect stored_rows("changes").is_empty()
   })
 }
 
@@ -152,7 +157,7 @@ test "a long list comes in pages, which have every line once" {
     tab = bo.open("")
     tab.click("Changes")
     expect tab.texts(css(".changes .what")) == lines[..50]
-    tab.click("Next")
+    tab.click("Next page")
     expect tab.texts(css(".changes .what")) == lines[50..]
   })
 }

@@ -52,6 +52,7 @@ pub data DerbyPage {
   id: Text,
   details: DerbyDetails,
   phase: Phase,
+  was_reopened: Bool,
   species: List<ListedSpecies>,
   anglers: List<Angler>,
   my_id: Text,
@@ -66,6 +67,7 @@ export query one(user: User, db: State, now: Now, id: Text) -> DerbyPage {
     id,
     details: derby.details,
     phase: derby.phase(now),
+    was_reopened: derby.was_reopened,
     species: species_of(db, id),
     anglers: anglers_of(db, id),
     my_id: user.id,

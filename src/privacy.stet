@@ -5,6 +5,7 @@ import server/backend { Now, Staff, User }
 import server/private_rows { Private }
 import ./account
 import ./anglers
+import ./changes
 import ./derbies
 import ./logbook
 import ./notes
@@ -29,9 +30,10 @@ pub type Query =
   | standings
   | records
   | inbox
+  | change_list
 
 // All that a query may be given. `id` is a catch's or an angler's.
-pub data Arguments { now: Moment, derby_id: Text, id: Text }
+pub data Arguments { now: Moment, derby_id: Text, id: Text, page: Int }
 
 // What the angler does to the note on one of their catches. With no `text`, it's removed.
 pub data Secret { derby_id: Text, catch_id: Text, text: Remark? }
@@ -48,7 +50,7 @@ pub fn no_query_gives_a_note_away(
 
   before = copy db
   if not change_anothers_note(edit db, user, secret) { return proof_only(true) }
-  Arguments { now, derby_id, id } = arguments
+  Arguments { now, derby_id, id, page } = arguments
   match query {
     :my_name => agree(before, db, it => account.my_name(user, it))
     :angler_page => agree(before, db, it => anglers.one(user, it, derby_id, id))
@@ -63,6 +65,7 @@ pub fn no_query_gives_a_note_away(
     :standings => agree(before, db, it => standings.all(user, it, derby_id))
     :records => agree(before, db, it => standings.records(user, it, derby_id))
     :inbox => agree(before, db, it => vouching.inbox(user, it, derby_id))
+    :change_list => agree(before, db, it => changes.list(user, it, derby_id, page))
   }
 }
 

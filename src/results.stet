@@ -3,6 +3,7 @@ import calls { Seen }
 import server/backend { Staff, Tx }
 import ./access
 import ./bags
+import ./changes
 import ./rows { Derby }
 import ./standings
 import ./state { State }
@@ -39,10 +40,14 @@ export mutation finalize(_: Staff, edit db: State, edit tx: Tx, derby_id: Text, 
     message: "The standings have just changed. Look at them again first.",
   )
   db.derbies.put(derby_id, Derby { ..derby, is_final: true })
+  changes.record(edit db, tx, derby_id, :made_final)
 }
 
-export mutation reopen(_: Staff, edit db: State, derby_id: Text) {
-  db.derbies.put(derby_id, Derby { ..access.derby(db, derby_id), is_final: false })
+export mutation reopen(_: Staff, edit db: State, edit tx: Tx, derby_id: Text) {
+  derby = access.derby(db, derby_id)
+  if not derby.is_final { return }
+  db.derbies.put(derby_id, Derby { ..derby, is_final: false, was_reopened: true })
+  changes.record(edit db, tx, derby_id, :reopened)
 }
 
 // ## What the claims mean

@@ -6,6 +6,7 @@ import ./account
 import ./account_mail
 import ./anglers
 import ./catches
+import ./changes
 import ./derbies
 import ./entries
 import ./logbook
@@ -33,6 +34,7 @@ pub fn add(edit router: backend.Router) {
   account.add_routes(edit router)
   anglers.add_routes(edit router)
   catches.add_routes(edit router)
+  changes.add_routes(edit router)
   derbies.add_routes(edit router)
   entries.add_routes(edit router)
   logbook.add_routes(edit router)

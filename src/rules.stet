@@ -264,11 +264,12 @@ pub fn lines_stand(before: State, after: State, by: Actor, time: Moment) -> Bool
   after.changes.all_changes(before.changes, (key, was, now) => {
     line = now else return not after.derbies.has(key.0)
     was is none
+      and key.1 == before.changes.count_under(key.0)
       and by.is_organizer
       and line.organizer_id == by.id
       and line.organizer_name == (before.names.get(by.id) else "")
       and line.at == time
-      and before.derbies.get(key.0)?.details.ruler == line.ruler
+      and after.derbies.get(key.0)?.details.ruler == line.ruler
   })
 }
 

@@ -2,6 +2,7 @@
 import calls { Edit, Seen }
 import server/backend { Staff, Tx }
 import ./access
+import ./changes
 import ./rows { Derby, DerbyDetails }
 import ./state { State }
 
@@ -15,6 +16,7 @@ export mutation create(_: Staff, edit db: State, edit tx: Tx, details: DerbyDeta
 export mutation update(
   _: Staff,
   edit db: State,
+  edit tx: Tx,
   id: Text,
   change: Edit<DerbyDetails>,
 ) -> DerbyDetails {
@@ -30,6 +32,10 @@ export mutation update(
   }
 
   db.derbies.put(id, Derby { ..saved, details })
+  if details.hours() != saved.details.hours() {
+    changes.record(edit db, tx, id, :changed_hours(saved.details.hours(), details.hours()))
+  }
+
   details
 }
 
@@ -42,6 +48,7 @@ export mutation delete(_: Staff, edit db: State, id: Text, seen: Seen<DerbyDetai
   proof nothing_rests_on(db, id)
   _ = db.species.remove_range(:under(id))
   _ = db.entries.remove_range(:under(id))
+  _ = db.changes.remove_range(:under(id))
   db.derbies.remove(id)
 }
 

@@ -3,6 +3,7 @@ import calls { Edit, Seen }
 import server/backend { Staff, Tx }
 import ../share/lengths { Length, Ruler }
 import ./access
+import ./changes
 import ./derbies { ListedSpecies }
 import ./names
 import ./rows { Species, SpeciesDetails }
@@ -15,33 +16,51 @@ export mutation add(
   derby_id: Text,
   details: SpeciesDetails,
 ) {
-  save(edit db, derby_id, tx.new_id(), details)
+  id = tx.new_id()
+  check_details(db, derby_id, id, details)
+  db.species.insert((derby_id, id), Species { details })
+  changes.record(edit db, tx, derby_id, :added_species(details))
 }
 
 export mutation update(
   _: Staff,
   edit db: State,
+  edit tx: Tx,
   derby_id: Text,
   id: Text,
   change: Edit<SpeciesDetails>,
 ) -> SpeciesDetails {
-  details = change.over(access.species(db, derby_id, id).details)
-  save(edit db, derby_id, id, details)
+  was = access.species(db, derby_id, id).details
+  details = change.over(was)
+  check_details(db, derby_id, id, details)
+  db.species.put((derby_id, id), Species { details })
+  if details.name != was.name or details.sizes != was.sizes {
+    changes.record(edit db, tx, derby_id, :changed_species(was, details))
+  }
+
   details
 }
 
-export mutation remove(_: Staff, edit db: State, derby_id: Text, seen: Seen<ListedSpecies>) {
+export mutation remove(
+  _: Staff,
+  edit db: State,
+  edit tx: Tx,
+  derby_id: Text,
+  seen: Seen<ListedSpecies>,
+) {
   id = seen.value.id
   _ = access.open_derby(db, derby_id)
-  seen.check_unchanged(ListedSpecies { id, details: access.species(db, derby_id, id).details })
+  details = access.species(db, derby_id, id).details
+  seen.check_unchanged(ListedSpecies { id, details })
   if db.catches.count_by(it => it.species, (derby_id, id)) > 0 {
     fail calls.invalid("That species has catches, so it has to stay on the list.")
   }
 
   db.species.remove((derby_id, id))
+  changes.record(edit db, tx, derby_id, :removed_species(details))
 }
 
-fn save(edit db: State, derby_id: Str, id: Str, details: SpeciesDetails) {
+fn check_details(db: State, derby_id: Str, id: Str, details: SpeciesDetails) {
   ruler = access.open_derby(db, derby_id).details.ruler
   check_on_ruler(ruler, details.sizes.minimum, "sizes.minimum")
   check_on_ruler(ruler, details.sizes.trophy, "sizes.trophy")
@@ -53,8 +72,6 @@ fn save(edit db: State, derby_id: Str, id: Str, details: SpeciesDetails) {
   if is_taken {
     fail calls.invalid("That species is already on the list.", field: "name")
   }
-
-  db.species.put((derby_id, id), Species { details })
 }
 
 pub fn check_on_ruler(ruler: Ruler, length: Length, field: Str) {

@@ -52,7 +52,7 @@ with derby_server.running():
 
     for export, parameters, is_for_staff in queries():
         id = play.model.id if export.startswith("derbies/") else logs[0][0]
-        known = {"derby_id": play.model.id, "angler_id": angler_ids[0], "id": id}
+        known = {"derby_id": play.model.id, "angler_id": angler_ids[0], "id": id, "page": 1}
         for client in [play.organizer, partner, angler]:
             status = FORBIDDEN if is_for_staff and client is not play.organizer else OK
             client.call(export, status, **{name: known[name] for name in parameters})

@@ -7,6 +7,7 @@ import ./bag_screen
 import ./catch_form
 import ./catch_screen
 import ./catches_screen
+import ./changes_screen
 import ./derbies_screen
 import ./people_screen
 import ./reset_screens

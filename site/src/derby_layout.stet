@@ -43,6 +43,7 @@ pub view DerbyLayout(derby_id: Text, children: view()) at "/derbies/{derby_id}" 
     }
     <SectionLink to="/derbies/{derby_id}/catches" icon={icons.list}>"Catches"</SectionLink>
     <SectionLink to="/derbies/{derby_id}/species" icon={icons.ruler}>"Species"</SectionLink>
+    <SectionLink to="/derbies/{derby_id}/changes" icon={icons.history}>"Changes"</SectionLink>
     if @derby.may_organize {
       <SectionLink to="/derbies/{derby_id}/manage" icon={icons.settings}>"Manage"</SectionLink>
     }

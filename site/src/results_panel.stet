@@ -51,7 +51,7 @@ view Finalizing(derby_id: Str, tally: Tally) {
 
 view Reopening(derby_id: Str) {
   <p>
-    "The results are final. To change anything, you have to reopen the derby, and everyone will see that they're no longer final."
+    "The results are final. To change anything, you have to reopen the derby, and the standings will say so for good."
   </p>
   <div class="row">
     <button

@@ -28,6 +28,14 @@ view StandingsScreen(derby_id: Text) at "/derbies/{derby_id}" in DerbyLayout {
     :final => <Winners winners={@everyone.filter(it => it.place == 1)}/>
     else => {}
   }
+  if @derby.was_reopened {
+    <p class="alert warning reopened">
+      <span>
+        "These results were reopened after being made final. "
+        <a href="/derbies/{derby_id}/changes">"See what changed"</a>
+      </span>
+    </p>
+  }
   if @everyone.is_empty() {
     <div class="empty">
       <h2>"Nobody has entered yet"</h2>
