@@ -84,6 +84,9 @@ pub data Catch {
 
   // An earlier release saved a dispute only as the `answer`, so read these with `disputes.of`.
   disputes: List<Dispute> = [],
+
+  // When the server received its present species, length and time. An earlier release didn't say.
+  logged_at: Moment? = none,
 } where report.partner_id != angler_id, answer is :waiting or report.partner_id is not none
 
 pub fn Catch.has_dispute(self) -> Bool { @answer is :disputed or not @disputes.is_empty() }

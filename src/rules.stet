@@ -1,7 +1,7 @@
 // The rules that every change to the saved data has to keep. state.stet names and enforces them.
 // Mutations make their own checks first, so that they can say what's wrong.
 import ./names
-import ./rows { Catch, Deed, Derby, RuledFish }
+import ./rows { Catch, Deed, Derby, Report, RuledFish }
 import ./state { State }
 
 // Who is making the change.
@@ -70,6 +70,19 @@ pub fn logs_are_limited(before: State, after: State) -> Bool {
     saved = now else return true
     was?.angler_id == saved.angler_id
       or after.catches.count_by(it => it.angler, (key.0, saved.angler_id)) <= 1_000
+  })
+}
+
+// A catch has the server's time from when it got its species, length and time, and no other.
+pub fn logging_times_are_true(before: State, after: State, time: Moment) -> Bool {
+  after.catches.all_changes(before.catches, (_, was, now) => {
+    saved = now else return true
+    if was is some(earlier)
+        and saved.report == Report { ..earlier.report, partner_id: saved.report.partner_id } {
+      saved.logged_at == earlier.logged_at
+    } else {
+      saved.logged_at == time
+    }
   })
 }
 

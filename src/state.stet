@@ -164,6 +164,12 @@ pub State is saved_state.Stored {
     )
     proved require kept_out
 
+    kept_times = tx.keeps_rule(
+      "a catch says when it was logged",
+      rules.logging_times_are_true(before, after, tx.now),
+    )
+    proved require kept_times
+
     kept_results =
       tx.keeps_rule("final results don't change", rules.final_results_stand(before, after))
     proved require kept_results

@@ -9,7 +9,7 @@ const bass_key: (Text, Text) = ("spring", "1")
 // Ann's 15-inch bass, with Bo as her partner.
 fn anns_bass(answer: Answer = :waiting) -> Catch {
   report = Report { species_id: "bass", length: 15, caught_at: march("01T08:30"), partner_id: "bo" }
-  Catch { angler_id: "ann", report, answer }
+  Catch { angler_id: "ann", report, answer, logged_at: march("01T12:00") }
 }
 
 fn with_report(saved: Catch, change: fn(edit Report)) -> Catch {
@@ -162,6 +162,19 @@ test "an angler logs at most 1,000 catches in a derby" {
   cys_bass = Catch { ..anns_bass(), angler_id: "cy" }
   expect broken_rule("cy", db => db.catches.put(("spring", "new"), cys_bass), before: before)
     is none
+}
+
+test "a catch says when it was logged" {
+  rule = "a catch says when it was logged"
+  var before = sample_state()
+  early = Catch { ..anns_bass(), logged_at: each(none, some(march("01T09:00"))) }
+  before.catches.put(bass_key, early)
+  with_cy = with_report(early, report => { report.partner_id = "cy" })
+  longer = with_report(early, report => { report.length = 19 })
+  expect broken_rule("ann", db => db.catches.put(bass_key, with_cy), before: before) is none
+  expect broken_rule("ann", db => db.catches.put(bass_key, longer), before: before) == rule
+  expect broken_rule("ann", db => db.catches.put(bass_key, anns_bass()), before: before) == rule
+  expect broken_rule("ann", db => db.catches.put(("spring", each("1", "2")), early)) == rule
 }
 
 test "a catch fits its derby" {
