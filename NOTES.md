@@ -1,9 +1,7 @@
 # Notes
 
 ## Open questions
-The brief is silent on these. Each has the answer that the app gives today, which lets someone cheat.
-
-- **May someone enter or log after fishing ends?** Yes, until the results are final, since there's often no signal on the water. So they can read the standings, see just what length would win, and log it with an earlier time. Nothing shows when a catch was logged. The alternatives are to show that, or to set a deadline.
+None.
 
 ## Rules that must always hold
 
@@ -38,6 +36,7 @@ The brief is silent on these. Each has the answer that the app gives today, whic
 - No species is listed twice, by the same test as for people's names.
 - Every catch is of a listed species, by an angler who has entered, and was caught while the derby was on.
 - No catch is logged with, or corrected into, the species, length and minute of one of that angler's disqualified fish in that derby.
+- Nothing that an angler does makes a fish look logged earlier than it was. A catch has the time at which the server received its present species, length and time, and nothing else moves that.
 - An angler logs at most 1,000 catches in a derby. Deleting one makes room for another.
 - Once the results are final, nothing that they rest on changes, unless an organizer reopens the derby. The standings then say so for good, and link to the list of changes.
 - No use of an organizer's powers changes a total unseen. While a derby has any catch, each of these adds a line to its list of changes, with who and when: adding or removing a species, changing a species' name or lengths or the derby's hours, disqualifying or reinstating a fish, and making the results final or reopening them.
@@ -63,13 +62,14 @@ The brief is silent on these. Each has the answer that the app gives today, whic
 - A catch's page and the Vouch screen show its disputes, each with the partner's present name and the species' name as it was then. Lists of catches and bags mark it "Was disputed", unless its badge says "Disputed". The spreadsheet's "Disputed by" has semicolons between names.
 - A fish that an earlier release left disputed has that dispute.
 - There's often no signal on the water. So anglers can still enter, log and vouch after fishing ends, until the results are final. A catch can't be dated more than five minutes ahead, which allows for a fast clock.
+- A catch's page and the spreadsheet say when it was logged. If that's after the derby's end, as the hours now stand, it's marked "Logged after fishing ended" on its page, in lists and in bags. It still counts. A catch from an earlier release has no such time or mark until its species, length or time changes.
 - A catch or a correction that's been filled in but not saved stays on that device, for that account, until it's saved or canceled. It keeps the time that the form showed. It isn't sent by itself when the signal comes back.
 - The length that would pass the next angler is for the nearest one with a higher total. A target ignores fish that are still waiting.
 - The biggest fish of each kind is the longest that counts, even if it isn't in a bag. The one that was logged first keeps a tie.
 - A derby's times can't be moved so that a logged catch falls outside them.
 - A disqualification has a reason that everyone sees. The angler can't change or delete that fish. A twin of it that was already saved is left to the organizer, so it can still be given another partner, and be vouched for.
 - An angler can withdraw, or be removed by an organizer, unless a catch has them as its angler or its partner.
-- Results can be made final only after fishing ends. A fish that's still waiting then never counts, so the organizer is told how many there are, including those with no partner yet.
+- Results can be made final only after fishing ends. A fish that's still waiting then never counts, so the organizer is told how many there are, including those with no partner yet. If any fish in a bag was logged after fishing ended, they're told how many were.
 - An angler with nothing in their bag has no place.
 - The list of changes has the newest first, 50 to a page. One save makes one line, however much it changes. A line keeps the names and the unit of its time, and if its organizer has since changed their name, the new one is shown beside it.
 - The standings say that results were reopened even if the derby had no catch then, and so no line. What was done under an earlier release isn't known, so it isn't shown.

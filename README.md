@@ -23,13 +23,14 @@ For what the queries send, whatever is saved:
 - Each species has a target, which is exact. A fish that long or longer raises the total, and a shorter one doesn't. One of just that length adds the points that are shown, and can take the place of the fish that's named.
 - The next angler is the nearest one with a higher total, and the length that passes them is exact too.
 - The list of catches, and an angler's own, has each one just once, with the right points and badge, and the names of its angler and its partner. What a fish "would add" is just what vouching for it adds.
-- Each listed catch comes with all its disputes, and a fish in a bag says whether it has any.
+- Each listed catch comes with all its disputes, and a fish in a bag says whether it has any. Both say when they were logged.
 - A partner's inbox has just the fish that wait for them, until the results are final. The biggest fish of a kind is the longest that counts.
 
 For every change that the server can make to its data:
 - Only the named partner vouches for a fish, and never its angler. Changing its length, species, time or partner cancels the vouching.
 - A partner's answer is saved only if the report that their page says they saw is the saved one.
 - A dispute comes only from the named partner, and goes only when they make a newer one, or vouch for that same species and length. Until then the catch isn't deleted.
+- A catch gets the server's time when it's logged, or when its species, length or time changes. Nothing else moves that.
 - Only its angler logs, changes or deletes a catch, and nobody adds one to a derby in which they have 1,000.
 - Every catch is always of a listed species, on the derby's ruler, within its hours, and between people who have entered, whatever is done to the derby later. So a saved catch can't reach the panic that relies on that. A new release also tests this on the saved rows before it starts.
 - A derby's ruler doesn't change while it has species, so a vouched length never changes its unit.
@@ -44,7 +45,7 @@ For today's mutations, and not for one that's added later:
 - A valid answer is never refused, and nor is a valid catch from an angler who has room for it, unless it repeats a disqualified fish. Both are saved as they were sent.
 - Disputing a fish saves that partner's one dispute of it, and vouching ends theirs of that species and length.
 - A correction or a ruling that goes through is saved as it was sent too, and touches no other catch.
-- A ruling is only saved for the report or the reason that the organizer's page says they saw. Results are only made final if the totals and the count of waiting fish that it says they saw are the true ones.
+- A ruling is only saved for the report or the reason that the organizer's page says they saw. Results are only made final if the totals, the count of waiting fish and the count of late fish in bags that it says they saw are the true ones.
 
 Only the two exports that read and save a private note can look inside one. Writing, changing or removing a note makes no difference to what those two tell anyone else, even an admin, and nor does it to the other queries that src/privacy.stet lists.
 

@@ -1,6 +1,6 @@
 // Anglers log their catches, and correct or delete them.
 import calls { Edit, Seen }
-import server/backend { Now, Tx, User }
+import server/backend { Tx, User }
 import ./access
 import ./bags
 import ./disputes
@@ -27,7 +27,7 @@ export mutation log(
       and not (old db).has_disqualified_twin(derby_id, user.id, report)
       and (old db).catches.count_by(it => it.angler, (derby_id, user.id)) < 1_000)
   claim if succeeds {
-    db.catches.row((derby_id, result)) == Catch { angler_id: user.id, report }
+    db.catches.row((derby_id, result)) == Catch { angler_id: user.id, report, logged_at: old tx.now }
   }
 
   // Logging a fish never touches one that's saved already.
@@ -44,14 +44,14 @@ export mutation log(
   }
 
   id = tx.new_id()
-  db.catches.insert((derby_id, id), Catch { angler_id: user.id, report })
+  db.catches.insert((derby_id, id), Catch { angler_id: user.id, report, logged_at: tx.now })
   id
 }
 
 export mutation correct(
   user: User,
   edit db: State,
-  now: Now,
+  edit tx: Tx,
   derby_id: Text,
   id: Text,
   change: Edit<Report>,
@@ -61,7 +61,7 @@ export mutation correct(
     (old db).catches.row((derby_id, id)) is some(was)
       and change.over(was.report) == result
       and db.catches.row((derby_id, id))?.report == result
-      and (result == was.report or is_valid_report(old db, user.id, now, derby_id, result))
+      and (result == was.report or is_valid_report(old db, user.id, old tx.now, derby_id, result))
   }
 
   claim db.catches.differs_only_at(old db.catches, (derby_id, id))
@@ -69,10 +69,18 @@ export mutation correct(
   saved = access.catch_for(db, user, derby_id, id, :change)
   report = change.over(saved.report)
   if report != saved.report {
-    check_report(db, user, now, derby_id, report)
+    check_report(db, user, tx.now, derby_id, report)
     if not saved.report.is_twin_of(report) { check_not_disqualified(db, user, derby_id, report) }
-    kept = disputes.of(bags.logged(db, derby_id, id, saved))
-    db.catches.put((derby_id, id), Catch { ..saved, report, answer: :waiting, disputes: kept })
+    is_same_fish = report.species_id == saved.report.species_id
+      and report.length == saved.report.length
+      and report.caught_at == saved.report.caught_at
+    db.catches.put((derby_id, id), Catch {
+      ..saved,
+      report,
+      answer: :waiting,
+      disputes: disputes.of(bags.logged(db, derby_id, id, saved)),
+      logged_at: if is_same_fish { saved.logged_at } else { tx.now },
+    })
   }
 
   report

@@ -64,6 +64,7 @@ test "only a new species, length or time moves when a catch was logged" {
     ids = [ann.log(bass), ann.log(bass), ann.log(bass)]
     wait(5h)
     bo.answer(ids[0], bass, :disputed)
+    bo.answer(ids[0], bass, :vouched)
     olga.disqualify(ids[0], "Snagged")
     olga.reinstate(ids[0], "Snagged")
     _ = ann.client.send(Server.notes.save(ann.derby_id, ids[0], Edit.of("", "The dam")))

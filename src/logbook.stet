@@ -27,6 +27,7 @@ pub data ListedCatch {
   would_add: Points?,
   ruling: Ruling?,
   disputes: List<ListedDispute>,
+  logged_at: Moment?,
 }
 
 pub fn listed(db: State, entry: Logged, bag: [Fish]) -> ListedCatch {
@@ -51,6 +52,7 @@ pub fn listed(db: State, entry: Logged, bag: [Fish]) -> ListedCatch {
       species_name: it.species_name,
       length: it.length,
     }),
+    logged_at: entry.saved.logged_at,
   }
 }
 
@@ -163,6 +165,7 @@ pub spec fn describes(db: State, shown: ListedCatch, entry: Logged, bag: [Fish])
     and (if shown.partner is some(partner) { derbies.is_named_truly(db, partner) })
     and shown.species == entry.species
     and shown.report == entry.saved.report
+    and shown.logged_at == entry.saved.logged_at
     and shown.status == entry.status(bag)
     and shown.points == score(entry.species.sizes, entry.saved.report.length)
     and shown.would_add == entry.would_add(bag)

@@ -26,7 +26,8 @@ test "an angler logs a fish, and their partner vouches for it" with test_tabs {
     tab.type("Boat partner", "bo")
     tab.click("Log it")
     expect tab.texts(css(".catch h2")) == ["33-inch Pike"]
-    expect tab.texts(css(".particulars dd")) == ["ann", "bo", "Mar 1, 2027, 9:00 AM", "82.50"]
+    expect tab.texts(css(".particulars dd"))
+      == ["ann", "bo", "Mar 1, 2027, 9:00 AM", "Mar 1, 2027, 9:00 AM", "82.50"]
     expect tab.is_visible("It counts once bo vouches for it. It would add 82.50 to the total.")
     expect not tab.is_visible("Vouch for ann's 33-inch Pike")
 

@@ -14,7 +14,7 @@ pub fn send(_caller: http.SignedIn<Text>, request: Request, id: Str) -> http.Res
   database.read(request, db => {
     unit = error.found(db.derbies.get(id)).details.ruler.unit
     var sheet = csv.Writer.for_people(',', [
-      :words, :words, :general, :general, :words, :words, :general, :words,
+      :words, :words, :general, :general, :words, :words, :general, :general, :words,
     ])
     sheet.write_row([
       "Angler",
@@ -24,6 +24,7 @@ pub fn send(_caller: http.SignedIn<Text>, request: Request, id: Str) -> http.Res
       "Status",
       "Partner",
       "Caught (UTC)",
+      "Logged (UTC)",
       "Disputed by",
     ])
     for listed in logbook.catches_of(db, id) { sheet.write_row(cells(listed)) }
@@ -39,7 +40,10 @@ fn cells(listed: ListedCatch) -> List<Text> {
     listed.points.map(points => points_text(points)) else "",
     listed.status.name,
     listed.partner?.name else "",
-    zone.Zone.new_utc().format("%F %H:%M", listed.report.caught_at),
+    in_utc(listed.report.caught_at),
+    listed.logged_at.map(in_utc) else "",
     listed.disputes.map(it => copy it.partner.name).join("; "),
   ]
 }
+
+fn in_utc(time: Moment) -> Text { zone.Zone.new_utc().format("%F %H:%M", time) }

@@ -9,11 +9,11 @@ test "the catches download as a spreadsheet, for those who are signed in" with s
     path: Text = "/downloads/{ann.derby_id}/catches.csv"
     lines = bo.client.get(path).body.lines()
     expect lines[0].ends_with(
-      "Angler,Species,Length (in),Points,Status,Partner,Caught (UTC),Disputed by"
+      "Angler,Species,Length (in),Points,Status,Partner,Caught (UTC),Logged (UTC),Disputed by"
     )
     expect lines[1..] == [
-      "bo,Bass,11,,undersized,,2027-03-01 08:30,",
-      "ann,Pike,30.5,76.25,in_bag,bo,2027-03-01 08:30,",
+      "bo,Bass,11,,undersized,,2027-03-01 08:30,2027-03-01 09:00,",
+      "ann,Pike,30.5,76.25,in_bag,bo,2027-03-01 08:30,2027-03-01 09:00,",
     ]
     expect anonymous().get(path).status() == 401
   })

@@ -9,7 +9,7 @@ import ./derbies { Angler }
 import ./rows { SpeciesDetails }
 import ./state { State }
 
-pub data KeptFish { key id: Text, species: SpeciesDetails, length: Length, points: Points, was_disputed: Bool }
+pub data KeptFish { key id: Text, species: SpeciesDetails, length: Length, points: Points, was_disputed: Bool, logged_at: Moment? }
 
 // `place` is none while the bag is empty. `waiting` counts the fish that a partner has yet to
 // answer for.
@@ -69,6 +69,7 @@ fn kept(fish: Fish, log: [Logged]) -> KeptFish {
       and result.species == entry.species
       and result.length == entry.saved.report.length
       and result.was_disputed == entry.saved.has_dispute()
+      and result.logged_at == entry.saved.logged_at
   }
 
   entry = log.first_where(it => it.id == fish.id) else panic("a bag's fish come from the log")
@@ -78,6 +79,7 @@ fn kept(fish: Fish, log: [Logged]) -> KeptFish {
     length: entry.saved.report.length,
     points: fish.points,
     was_disputed: entry.saved.has_dispute(),
+    logged_at: entry.saved.logged_at,
   }
 }
 
@@ -180,6 +182,7 @@ pub spec fn is_true(db: State, derby_id: Str, standing: Standing) -> Bool {
 spec fn is_marked_truly(db: State, derby_id: Str, fish: KeptFish) -> Bool {
   db.catches.row((derby_id, fish.id)) is some(saved)
     and fish.was_disputed == (saved.disputes.size > 0)
+    and fish.logged_at == saved.logged_at
 }
 
 // Nobody is credited with a fish unless it's theirs, someone else has vouched for it at that

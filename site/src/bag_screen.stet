@@ -79,7 +79,7 @@ view KeptCard(derby: DerbyPage, fish: KeptFish) {
       <Board species={fish.species} length={fish.length}/>
       <b>{derby.details.ruler.describe(fish.length, fish.species.name)}</b>
       <span class="points">{points_text(fish.points)}</span>
-      <Marks was_disputed={fish.was_disputed}/>
+      <Marks derby={derby} logged_at={fish.logged_at} was_disputed={fish.was_disputed}/>
     </a>
   </li>
 }

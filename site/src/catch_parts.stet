@@ -1,6 +1,7 @@
 // What's shown of a catch on several screens.
 import calls
 import locale
+import ../../share/lateness
 import ../../share/lengths { Ruler }
 import ../../share/scoring { points_text }
 import ../../src/bags { Status }
@@ -32,8 +33,15 @@ pub view StatusBadge(status: Status) {
 }
 
 // What everyone should know about a fish, whether or not it counts.
-pub view Marks(was_disputed: Bool) {
-  if was_disputed { <span class="marks"><span class="badge warning">"Was disputed"</span></span> }
+pub view Marks(derby: DerbyPage, logged_at: Moment?, was_disputed: Bool) {
+  live is_late = lateness.is_late(logged_at, derby.details.ends)
+
+  if was_disputed or @is_late {
+    <span class="marks">
+      if was_disputed { <span class="badge warning">"Was disputed"</span> }
+      if @is_late { <span class="badge warning">"Logged after fishing ended"</span> }
+    </span>
+  }
 }
 
 // The mark is left out where the badge says so already.
@@ -67,7 +75,7 @@ pub view CatchRow(derby: DerbyPage, listed: ListedCatch) {
         {locale.date_time(listed.report.caught_at)}
         if listed.partner is some(partner) { ", with {partner.name}" }
       </small>
-      <Marks was_disputed={needs_dispute_mark(listed)}/>
+      <Marks derby={derby} logged_at={listed.logged_at} was_disputed={needs_dispute_mark(listed)}/>
     </div>
     if listed.would_add is some(points) and points > 0 and derby.phase is not :final {
       <span class="muted would-add wide-only">"Would add {points_text(points)}"</span>

@@ -11,7 +11,7 @@ import ../../src/notes
 import ../../src/rows { Phase }
 import ../../src/rulings
 import ./board { Board }
-import ./catch_parts { AnswerButtons, describe, Disputes, StatusBadge }
+import ./catch_parts { AnswerButtons, describe, Disputes, Marks, needs_dispute_mark, StatusBadge }
 import ./derby_layout { DerbyLayout }
 import ./layout { Field }
 import ./private_note { PrivateNote }
@@ -29,12 +29,16 @@ view CatchScreen(derby_id: Text, id: Text) at "/derbies/{derby_id}/catches/{id}"
       <div class="row">
         <h2>{describe(@listed, @ruler)}</h2><StatusBadge status={@listed.status}/>
       </div>
+      <Marks derby={@derby} logged_at={@listed.logged_at} was_disputed={needs_dispute_mark(@listed)}/>
       <p class="verdict">{verdict(@listed, @derby.phase)}</p>
       <Disputes listed={@listed} ruler={@ruler}/>
       <dl class="particulars">
         <div><dt>"Angler"</dt><dd>{@listed.angler.name}</dd></div>
         <div><dt>"Boat partner"</dt><dd>{@listed.partner?.name else "Not named"}</dd></div>
         <div><dt>"Caught"</dt><dd>{locale.date_time(@listed.report.caught_at)}</dd></div>
+        if @listed.logged_at is some(logged_at) {
+          <div class="logged"><dt>"Logged"</dt><dd>{locale.date_time(logged_at)}</dd></div>
+        }
         if @listed.points is some(points) {
           <div><dt>"Points"</dt><dd>{points_text(points)}</dd></div>
         }

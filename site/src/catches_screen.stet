@@ -22,6 +22,7 @@ data Row {
   angler: Text,
   partner: Text,
   caught_at: Moment,
+  logged_at: Moment?,
   status: Status,
   was_disputed: Bool,
 }
@@ -38,6 +39,7 @@ fn Row.new(listed: ListedCatch) -> Row {
     angler: listed.angler.name,
     partner: listed.partner?.name else "",
     caught_at: listed.report.caught_at,
+    logged_at: listed.logged_at,
     status: listed.status,
     was_disputed: needs_dispute_mark(listed),
   }
@@ -80,7 +82,7 @@ view Cell(derby: DerbyPage, row: Row, field: Str) {
     "caught_at" => "{locale.date_time(row.caught_at)}"
     else => {
       <StatusBadge status={row.status}/>
-      <Marks was_disputed={row.was_disputed}/>
+      <Marks derby={derby} logged_at={row.logged_at} was_disputed={row.was_disputed}/>
     }
   }
 }

@@ -5,7 +5,6 @@ import icons { Icon }
 import locale
 import extra/data_table
 import ../../share/bag { bag_limit }
-import ../../share/lengths { Ruler }
 import ../../share/scoring { points_text }
 import ../../src/derbies { DerbyPage }
 import ../../src/standings { KeptFish, Record, Standing }
@@ -81,7 +80,7 @@ view StandingsTable(derby: DerbyPage, everyone: List<Standing>) {
       standing = @by_id.get(row.id) else return
       match field {
         "name" => <AnglerCell derby={derby} standing={standing}/>
-        "bag" => <BagStrip bag={standing.bag} ruler={derby.details.ruler}/>
+        "bag" => <BagStrip derby={derby} bag={standing.bag}/>
         else => <span class="total">{points_text(row.total)}</span>
       }
     }
@@ -106,14 +105,14 @@ view AnglerCell(derby: DerbyPage, standing: Standing) {
   </div>
 }
 
-view BagStrip(bag: List<KeptFish>, ruler: Ruler) {
+view BagStrip(derby: DerbyPage, bag: List<KeptFish>) {
   <ol class="bag-strip">
     for fish in bag {
       <li class="kept">
         <FishArt shape={fish.species.shape}/>
-        <b>{ruler.format(fish.length)}</b>
+        <b>{derby.details.ruler.format(fish.length)}</b>
         <small>{fish.species.name}</small>
-        <Marks was_disputed={fish.was_disputed}/>
+        <Marks derby={derby} logged_at={fish.logged_at} was_disputed={fish.was_disputed}/>
       </li>
     }
     for slot in bag.size..bag_limit { <li class="open" aria-hidden="true"></li> }

@@ -36,7 +36,7 @@ view Request(derby: DerbyPage, listed: ListedCatch) {
       <a href="/derbies/{derby.id}/catches/{listed.id}">{describe(listed, derby.details.ruler)}</a>
     </h3>
     <p class="muted">"{listed.angler.name}, {locale.date_time(listed.report.caught_at)}"</p>
-    <Marks was_disputed={needs_dispute_mark(listed)}/>
+    <Marks derby={derby} logged_at={listed.logged_at} was_disputed={needs_dispute_mark(listed)}/>
     <Disputes listed={listed} ruler={derby.details.ruler}/>
     <div class="row">
       <AnswerButtons derby_id={derby.id} listed={listed} ruler={derby.details.ruler}/>
