@@ -45,7 +45,7 @@ main.flow > :is(h2, hgroup):not(:first-child) { margin-top: 2rem }
 
 /* Marks and disputes on a fish */
 .marks { display: flex; flex-wrap: wrap; gap: .2rem; grid-column: 1 / -1; margin-top: .2rem }
-.marks .badge { height: auto; white-space: normal }
+.marks .badge { flex: 0 1 auto; width: auto; height: auto; white-space: normal }
 .disputes { display: grid; gap: .25rem; margin: 0; list-style: none; overflow-wrap: anywhere }
 
 /* The list of derbies */
@@ -188,7 +188,7 @@ main.flow > :is(h2, hgroup):not(:first-child) { margin-top: 2rem }
   .banner { padding: 1rem }
   .banner .lure { width: 100% }
   .sections { gap: 0 }
-  .sections a { position: relative; flex: 1 1 auto; flex-direction: column; gap: .1rem; padding: .4rem .2rem; font-size: .75rem }
+  .sections a { position: relative; flex: 1 1 auto; flex-direction: column; gap: .1rem; padding: .4rem .1rem; font-size: min(.75rem, 2.9vw) }
   .sections svg { width: 1.25rem; height: 1.25rem }
   .sections .to-vouch { position: absolute; top: 0; left: 58% }
 }
@@ -203,6 +203,9 @@ main.flow > :is(h2, hgroup):not(:first-child) { margin-top: 2rem }
 /* Every catch */
 .logbook .row-link { display: inline-flex; gap: .6rem; align-items: center; color: inherit; font-weight: 600; vertical-align: middle }
 .logbook .fish { width: 2.75rem }
+.logbook .badges { display: grid; gap: .2rem; justify-items: start; padding-block: .25rem }
+.logbook .marks { display: contents }
+@media (max-width: 40rem) { .logbook .badges { justify-items: end } }
 
 /* The list of changes */
 .changes :is(div, .what, small) { white-space: normal; overflow-wrap: anywhere }

@@ -80,9 +80,9 @@ view Cell(derby: DerbyPage, row: Row, field: Str) {
     "angler" => "{row.angler}"
     "partner" => "{row.partner}"
     "caught_at" => "{locale.date_time(row.caught_at)}"
-    else => {
+    else => <div class="badges">
       <StatusBadge status={row.status}/>
       <Marks derby={derby} logged_at={row.logged_at} was_disputed={row.was_disputed}/>
-    }
+    </div>
   }
 }
