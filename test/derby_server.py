@@ -18,7 +18,7 @@ class Client:
         connection = http.client.HTTPConnection("127.0.0.1", int(os.environ["PORT"]), timeout=30)
         headers = {"content-type": "application/json", "cookie": self.cookie}
         start = time.monotonic()
-        connection.request("POST", f"/_calls/{export}", json.dumps(arguments), headers)
+        connection.request("POST", f"/_calls/{export}", json.dumps(arguments, default=float), headers)
         reply = connection.getresponse()
         body = reply.read()
         self.seconds = time.monotonic() - start
@@ -26,6 +26,13 @@ class Client:
         if cookies := reply.headers.get_all("set-cookie"):
             self.cookie = "; ".join(cookie.split(";")[0] for cookie in cookies)
         return json.loads(body, parse_float=Decimal)
+
+    def download(self, path):
+        connection = http.client.HTTPConnection("127.0.0.1", int(os.environ["PORT"]), timeout=30)
+        connection.request("GET", path, headers={"cookie": self.cookie})
+        reply = connection.getresponse()
+        assert reply.status == 200, (path, reply.status)
+        return reply.read().decode("utf-8-sig")
 
 
 def wait_for_log(pattern):
@@ -37,10 +44,14 @@ def wait_for_log(pattern):
     raise TimeoutError(pattern)
 
 
-def admin():
+def sign_in(name):
     client = Client()
-    client.call("account/sign_in", email="admin@example.com", password=PASSWORD)
+    client.call("account/sign_in", email=f"{name}@example.com", password=PASSWORD)
     return client
+
+
+def admin():
+    return sign_in("admin")
 
 
 def join(number):
