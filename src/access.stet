@@ -99,13 +99,13 @@ table catch_rules(
   has_dispute: Bool,
   is_organizer: Bool,
 ) -> Str? {
-  :change or :delete | :partner or :onlooker | _ | _ | _ => "That isn't your fish."
-  :answer | :angler | _ | _ | _ => "You can't vouch for your own fish."
-  :answer | :onlooker | _ | _ | _ => "Only the partner who's named can answer for it."
-  :change or :delete or :answer | _ | true | _ | _ => "That fish has been disqualified."
-  :delete | _ | false | true | _ => "That fish has a dispute, so it can't be deleted."
-  :change or :delete or :answer | _ | false | _ | _ => none
-  :rule | _ | _ | _ | false => "Only an organizer can rule on a fish."
-  :rule | :angler | _ | _ | true => "You can't rule on your own fish."
-  :rule | _ | _ | _ | true => none
+  :change or :delete            | :partner or :onlooker | _     | _    | _     => "That isn't your fish."
+  :answer                       | :angler               | _     | _    | _     => "You can't vouch for your own fish."
+  :answer                       | :onlooker             | _     | _    | _     => "Only the partner who's named can answer for it."
+  :change or :delete or :answer | _                     | true  | _    | _     => "That fish has been disqualified."
+  :delete                       | _                     | false | true | _     => "That fish has a dispute, so it can't be deleted."
+  :change or :delete or :answer | _                     | false | _    | _     => none
+  :rule                         | _                     | _     | _    | false => "Only an organizer can rule on a fish."
+  :rule                         | :angler               | _     | _    | true  => "You can't rule on your own fish."
+  :rule                         | _                     | _     | _    | true  => none
 }

@@ -27,7 +27,8 @@ export mutation log(
       and not (old db).has_disqualified_twin(derby_id, user.id, report)
       and (old db).catches.count_by(it => it.angler, (derby_id, user.id)) < 1_000)
   claim if succeeds {
-    db.catches.row((derby_id, result)) == Catch { angler_id: user.id, report, logged_at: old tx.now }
+    db.catches.row((derby_id, result))
+      == Catch { angler_id: user.id, report, logged_at: old tx.now }
   }
 
   // Logging a fish never touches one that's saved already.

@@ -87,7 +87,12 @@ pub fn with_olga_fishing() -> (Entrant, Entrant, Entrant, Entrant) {
   }
 
   wait(1h)
-  (enter(olga, derby_id), entrant(derby_id, "ann"), entrant(derby_id, "bo"), entrant(derby_id, "cy"))
+  (
+    enter(olga, derby_id),
+    entrant(derby_id, "ann"),
+    entrant(derby_id, "bo"),
+    entrant(derby_id, "cy"),
+  )
 }
 
 // A report of a fish that was caught at 08:30.

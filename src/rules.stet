@@ -114,12 +114,14 @@ pub fn disputes_stay(before: State, after: State, by: Actor) -> Bool {
           and (has_only_the_answer(saved) or (is_by_partner and saved.answer is :vouched)))
     }
 
-    earlier.disputes.all(dispute => saved.disputes.has(dispute)
-      or (is_by_partner and dispute.partner_id == by.id and match saved.answer {
-        :vouched => dispute.is_about(saved.report)
-        :disputed => saved.disputes.any(it => it.is_about(saved.report))
-        :waiting => false
-      }))
+    earlier.disputes.all(
+      dispute => saved.disputes.has(dispute)
+        or (is_by_partner and dispute.partner_id == by.id and match saved.answer {
+          :vouched => dispute.is_about(saved.report)
+          :disputed => saved.disputes.any(it => it.is_about(saved.report))
+          :waiting => false
+        })
+    )
   })
 }
 
@@ -127,9 +129,13 @@ pub fn disputes_come_from_partners(before: State, after: State, by: Actor) -> Bo
   after.catches.all_changes(before.catches, (_, was, now) => {
     saved = now else return true
     earlier = was else return saved.disputes.is_empty()
-    saved.disputes.all(dispute => earlier.disputes.has(dispute)
-      or (has_only_the_answer(earlier) and dispute.is_about(earlier.report))
-      or (saved.answer is :disputed and dispute.partner_id == by.id and dispute.is_about(saved.report)))
+    saved.disputes.all(
+      dispute => earlier.disputes.has(dispute)
+        or (has_only_the_answer(earlier) and dispute.is_about(earlier.report))
+        or (saved.answer is :disputed
+          and dispute.partner_id == by.id
+          and dispute.is_about(saved.report))
+    )
   })
 }
 

@@ -34,7 +34,14 @@ export mutation disqualify(
 }
 
 // `seen` is the reason that the organizer was shown, so they can't undo a later ruling unread.
-export mutation reinstate(user: User, edit db: State, edit tx: Tx, derby_id: Text, id: Text, seen: Seen<Text>) {
+export mutation reinstate(
+  user: User,
+  edit db: State,
+  edit tx: Tx,
+  derby_id: Text,
+  id: Text,
+  seen: Seen<Text>,
+) {
   claim if succeeds {
     (old db).catches.row((derby_id, id)) is some(was)
       and (was.disqualification is none or was.disqualification?.reason == seen.value)

@@ -9,7 +9,14 @@ import ./derbies { Angler }
 import ./rows { SpeciesDetails }
 import ./state { State }
 
-pub data KeptFish { key id: Text, species: SpeciesDetails, length: Length, points: Points, was_disputed: Bool, logged_at: Moment? }
+pub data KeptFish {
+  key id: Text,
+  species: SpeciesDetails,
+  length: Length,
+  points: Points,
+  was_disputed: Bool,
+  logged_at: Moment?,
+}
 
 // `place` is none while the bag is empty. `waiting` counts the fish that a partner has yet to
 // answer for.

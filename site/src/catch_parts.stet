@@ -39,7 +39,9 @@ pub view Marks(derby: DerbyPage, logged_at: Moment?, was_disputed: Bool) {
   if was_disputed or @is_late {
     <span class="marks">
       if was_disputed { <span class="badge warning">"Was disputed"</span> }
-      if @is_late { <span class="badge warning">"Logged after fishing ended"</span> }
+      if @is_late {
+        <span class="badge warning">"Logged after fishing ended"</span>
+      }
     </span>
   }
 }

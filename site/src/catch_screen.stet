@@ -29,7 +29,11 @@ view CatchScreen(derby_id: Text, id: Text) at "/derbies/{derby_id}/catches/{id}"
       <div class="row">
         <h2>{describe(@listed, @ruler)}</h2><StatusBadge status={@listed.status}/>
       </div>
-      <Marks derby={@derby} logged_at={@listed.logged_at} was_disputed={needs_dispute_mark(@listed)}/>
+      <Marks
+        derby={@derby}
+        logged_at={@listed.logged_at}
+        was_disputed={needs_dispute_mark(@listed)}
+      />
       <p class="verdict">{verdict(@listed, @derby.phase)}</p>
       <Disputes listed={@listed} ruler={@ruler}/>
       <dl class="particulars">

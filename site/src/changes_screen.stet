@@ -7,7 +7,10 @@ import ../../src/changes { Line }
 import ../../src/rows { Deed, Hours, RuledFish, SpeciesDetails }
 import ./derby_layout { DerbyLayout }
 
-view ChangesScreen(derby_id: Text, edit page: Int = 1) at "/derbies/{derby_id}/changes" in DerbyLayout {
+view ChangesScreen(
+  derby_id: Text,
+  edit page: Int = 1,
+) at "/derbies/{derby_id}/changes" in DerbyLayout {
   live shown = await Server.changes.list(derby_id, @page)
 
   if @shown.page_count == 0 {

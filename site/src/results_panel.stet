@@ -26,6 +26,7 @@ view Finalizing(derby_id: Str, tally: Tally) {
     0 => "No fish is waiting for a vouch."
     else => "{tally.waiting.with_noun("fish is", "fish are")} still waiting for a vouch, and wouldn't count."
   }
+
   live warning: Text = match tally.late {
     0 => @waiting
     else => "{@waiting} {tally.late.with_noun("fish in a bag was", "fish in bags were")} logged after fishing ended."
