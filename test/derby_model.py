@@ -26,6 +26,7 @@ class Catch:
     answer: str = "waiting"
     is_disqualified: bool = False
     disputes: dict[str, tuple[str, int]] = field(default_factory=dict)  # a species and a length, by partner
+    logged_between: tuple[float, float] | None = None  # when the call that gave its measurement began and ended
 
     def is_twin_of(self, other):
         first, second = ((it.angler, it.species, it.length, it.caught_at[: len("2027-03-01T09:30")]) for it in (self, other))
@@ -39,6 +40,11 @@ class Derby:
     names: dict[str, str]  # of the anglers who have entered, by id
     species: dict[str, Species] = field(default_factory=dict)
     catches: list[Catch] = field(default_factory=list)  # in the order that they were logged
+    changes: list[str] = field(default_factory=list)  # the kind of each line, newest first
+
+    def list_change(self, kind):
+        if self.catches:
+            self.changes.insert(0, kind)
 
     def points(self, fish):
         species = self.species[fish.species]

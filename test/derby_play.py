@@ -1,5 +1,6 @@
 # Takes each step of a derby on both the server and the model, and compares what they then show.
 import random
+import time
 from datetime import datetime, timedelta, timezone
 
 from derby_model import RULER_END, RULER_STEPS, Catch, Derby, Species
@@ -44,7 +45,9 @@ class Play:
         self.slowest = {}
 
     def call(self, client, export, status=OK, **arguments):
+        began = time.time() - 0.001  # The server's times are in whole milliseconds.
         reply = client.call(export, status, derby_id=self.model.id, **arguments)
+        self.last_call = (began, time.time())
         self.slowest[export] = max(client.seconds, self.slowest.get(export, 0))
         return reply
 
@@ -72,6 +75,7 @@ class Play:
             self.call(self.clients[angler], "catches/log", INVALID, report=report(fish))
             return self.log(angler)
         fish.id = self.call(self.clients[angler], "catches/log", report=report(fish))
+        fish.logged_between = self.last_call
         self.model.catches.append(fish)
         return fish
 
@@ -100,6 +104,8 @@ class Play:
         self.call(self.clients[fish.angler], "catches/correct", status, id=fish.id, change=change)
         if status == OK and corrected != fish:
             vars(fish).update({part: value, "answer": "waiting"})
+            if part != "partner":
+                fish.logged_between = self.last_call
 
     def delete(self, fish):
         status = FORBIDDEN if fish.is_disqualified or fish.disputes else OK
@@ -113,6 +119,7 @@ class Play:
         else:
             self.call(self.organizer, "rulings/disqualify", id=fish.id, seen=report(fish), reason="Snagged")
         fish.is_disqualified = not fish.is_disqualified
+        self.model.list_change("disqualified" if fish.is_disqualified else "reinstated")
 
     def resize(self, species_id):
         was, step = self.model.species[species_id], self.model.step
@@ -120,6 +127,8 @@ class Play:
         now = Species(was.name, minimum, max(minimum, self.on_ruler(was.trophy + random.randint(-4, 4) * step)))
         self.call(self.organizer, "species/update", id=species_id, change={"was": details(was), "now": details(now)})
         self.model.species[species_id] = now
+        if now != was:
+            self.model.list_change("changed_species")
 
     def revisit(self, fish):
         """Does one of the things that can happen to a fish after it's logged."""
@@ -170,6 +179,12 @@ class Play:
             same(shown, (fish.angler, fish.length, status, model.points(fish), would_add), "a catch")
             disputes = sorted((it["partner"]["id"], it["species_name"], hundredths(it["length"])) for it in row["disputes"])
             same(disputes, sorted((by, model.species[kind].name, length) for by, (kind, length) in fish.disputes.items()), "its disputes")
+            began, ended = fish.logged_between
+            assert began <= datetime.fromisoformat(row["logged_at"].replace("Z", "+00:00")).timestamp() <= ended, (row, fish)
+
+        page_count = self.call(viewer, "changes/list", page=0)["page_count"]
+        lines = [line for page in range(page_count + 1) for line in self.call(viewer, "changes/list", page=page + 1)["lines"]]
+        same([kind for line in lines for kind in line["deed"]], model.changes, "the changes")
 
         by_id = {row["id"]: row for row in listed}
         for angler, standing in zip(in_order, standings):
