@@ -15,7 +15,7 @@ Open http://127.0.0.1:8081, sign in, create a derby and add its species. Anglers
 For any list of an angler's catches:
 - The bag has at most five fish, and at most two of a species. No other choice within those limits scores more.
 - A fish counts exactly when it's vouched for, at least the minimum length, and not disqualified. It scores its share of trophy length, to the nearest hundredth of a point.
-- Another catch never lowers the total.
+- Another catch never lowers the total. The disputes that a fish keeps, and when it was logged, make no difference to it.
 
 For what the queries send, whatever is saved:
 - The standings have each angler who has entered just once, with the best bag of their own saved catches, its total, and their count of waiting fish. They're in order, and a place is one more than the number of anglers ahead.

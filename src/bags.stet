@@ -215,6 +215,25 @@ pub proof fn another_catch_never_lowers_the_total(earlier: [Logged], new: Logged
   )
 }
 
+// Neither the disputes that a fish keeps nor when it was logged makes any difference.
+pub proof fn no_mark_changes_the_total(
+  earlier: [Logged],
+  entry: Logged,
+  marked: Logged,
+  later: [Logged],
+) {
+  require earlier.size + later.size < Size.max_items()
+  require marked.id == entry.id, marked.species == entry.species
+  require marked.saved
+    == Catch { ..entry.saved, disputes: marked.saved.disputes, logged_at: marked.saved.logged_at }
+  claim points_in(bag_from(earlier + [marked] + later))
+    == points_in(bag_from(earlier + [entry] + later))
+
+  (was, now) = (counted(earlier + [entry] + later), counted(earlier + [marked] + later))
+  bag_proofs.more_catches_never_lower_the_total(was, now)
+  bag_proofs.more_catches_never_lower_the_total(now, was)
+}
+
 // Vouching for a fish raises the total by just what the angler was told that it would add.
 pub proof fn a_vouch_adds_what_was_shown(
   earlier: [Logged],
