@@ -1,7 +1,10 @@
 # Notes
 
 ## Open questions
-None.
+Each has the answer that the app gives today.
+
+- **May a disputed fish be logged again, as a new catch?** Yes. The first catch stays on show with its dispute, but the new one has no mark, and counts once another partner vouches. The alternative is to refuse it, as for a disqualified fish.
+- **May a partner first be named after fishing ends?** Yes, and that doesn't mark the fish. So someone can log many lengths during the day, and later have a friend vouch for the one that wins, and delete the rest. The alternative is to show when a fish was vouched for.
 
 ## Rules that must always hold
 

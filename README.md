@@ -1,6 +1,6 @@
 # Five Fish Derby
 
-A catch-and-release derby for a club or a lake. An organizer lists the local species, with a minimum and a trophy length for each. Anglers log their catches, and a boat partner vouches for each one. The app keeps everyone's best five, with at most two of a species, and shows the standings as they change. It tells each angler the shortest fish of each kind that would raise their total, and the shortest that would pass the next angler. NOTES.md has the rules.
+A catch-and-release derby for a club or a lake. An organizer lists the local species, with a minimum and a trophy length for each. Anglers log their catches, and a boat partner vouches for each one. The app keeps everyone's best five, with at most two of a species, and shows the standings as they change. It tells each angler the shortest fish of each kind that would raise their total, and the shortest that would pass the next angler. Everyone sees what the organizers have changed, which fish were disputed, and which were logged after fishing ended. NOTES.md has the rules.
 
 ## Starting it
 
@@ -24,6 +24,7 @@ For what the queries send, whatever is saved:
 - The next angler is the nearest one with a higher total, and the length that passes them is exact too.
 - The list of catches, and an angler's own, has each one just once, with the right points and badge, and the names of its angler and its partner. What a fish "would add" is just what vouching for it adds.
 - Each listed catch comes with all its disputes, and a fish in a bag says whether it has any. Both say when they were logged.
+- Each line of a derby's changes is as it was saved.
 - A partner's inbox has just the fish that wait for them, until the results are final. The biggest fish of a kind is the longest that counts.
 
 For every change that the server can make to its data:
@@ -51,21 +52,21 @@ Only the two exports that read and save a private note can look inside one. Writ
 
 ### Where the proofs stop
 - They cover calls that return, and trust Stet's store, sign-in and JSON. The screens and the spreadsheet come after them.
-- They take the rulers' steps and the roles' ranks as given. Telling whether two names are the same, or whether a character is hidden, is only tested (src/names.stet).
+- They take the rulers' steps and the roles' ranks as given. Telling whether two names are the same, or whether a character is hidden, is only tested (src/names.stet). So is telling whether two reports are twins, whether a dispute is about a report, and whether the hours differ, since the rules share those tests with the code (src/rows.stet).
 - A query that's added later has no claims until it's given some, and has to be added to src/privacy.stet.
 - The claims on answers, in src/main.stet, follow a table's `put` and `insert`. package.stet keeps every module of this app from using `update`, and test/unseen_vouch.py tries that in the five account modules.
 
 ## What's only tested
 
 The rules in src/rules.stet are also checked on every change, but none relies on that alone. These are only tested:
-- The screens, including that a partner's page sends the report that it shows, and the spreadsheet.
+- The screens, including their marks, the notice of a reopening, and that a partner's page sends the report that it shows, and the spreadsheet.
 - That the pages of a derby's changes have every line, in order, and that other saves add none.
 - Which of two equal fish is kept or holds a record, and the order of tied anglers.
 - That the other allowed calls go through, the wording of refusals, and how long a call takes.
 - Accounts, roles and invitations, that visitors are turned away, and that only organizers see email addresses.
 - That the other mutations and the list of people give no sign that a note exists.
 
-The tests include stale screens, races, lost replies, crashes and generated requests. Two scripts compare the built server with a separate model, test/derby_model.py, through corrections, disputes, deletions, disqualifications and changes to a species' lengths. test/big_derby.py has 100 anglers and 3,000 catches, and test/every_ruler.py compares small derbies on each ruler after every step. test/long_logs.py times every query when 20 anglers have 1,000 catches each.
+The tests include stale screens, races, lost replies, crashes and generated requests. Two scripts compare the built server with a separate model, test/derby_model.py, through corrections, disputes, deletions, disqualifications and changes to a species' lengths. test/big_derby.py has 100 anglers and 3,000 catches, and test/every_ruler.py compares small derbies on each ruler after every step. test/long_logs.py times every query when 20 anglers have 1,000 catches each. test/earlier_data.py opens data that an earlier release saved.
 
 No check can tell whether two people agreed to lie about a fish. That's left to the organizers, who can see who vouched for what. An organizer can still change who wins, but everyone sees how.
 
@@ -76,7 +77,7 @@ No check can tell whether two people agreed to lie about a fish. That's left to 
 - site/src/ has the screens.
 - After changing a saved type, run `stet accept` and commit saved/.
 
-The page uses Stet's look, data table, combobox, drafts, dialogs, toasts, avatars and icons. It leaves out widgets/tabs, since a derby's sections are links with addresses of their own, and widgets/relative_time, since a catch's exact time decides whether it counts. It also leaves out uploads: a photo can carry the place where it was taken, and the package that removes that isn't in this copy of Stet.
+The page uses Stet's look, data table and its pagination, combobox, drafts, dialogs, toasts, avatars and icons. It leaves out widgets/tabs, since a derby's sections are links with addresses of their own, and widgets/relative_time, since a catch's exact time decides whether it counts. It also leaves out uploads: a photo can carry the place where it was taken, and the package that removes that isn't in this copy of Stet.
 
 ## Putting it online
 Stet's pages are experimental.
@@ -84,6 +85,6 @@ Stet's pages are experimental.
 For a hosting service, run `stet release --verify --target x86_64-linux-gnu` and then `stet deploy docker`, which adds a Dockerfile and out/backup. Ship everything in out/, and give it these settings. `stet doc DEPLOY BACKUPS` has the rest.
 - HOST=0.0.0.0 serves other machines, and PORT is 8080 by default. HOSTS lists the names that people call it by, separated by commas, such as notes.example.com or a router's nas.lan or nas.fritz.box. The server refuses any other, apart from an address or a local name such as localhost.
 - STET_BEHIND_PROXY=https says that a proxy in front of it handles TLS. With no proxy, as on a local network, set it to `none`. Passwords and cookies then travel unencrypted.
-- DATA is the folder that it saves in, which has to be on a disk that lasts. After the first start, set DATA_THERE=1, so that it won't start empty if that disk is missing. Back it up with `out/backup --from FOLDER --to NEW_FOLDER`, and never with cp.
+- DATA is the folder that it saves in, which has to be on a disk that lasts. After the first start, set DATA_THERE=1, so that it won't start empty if that disk is missing. Back it up with `out/backup --from FOLDER --to NEW_FOLDER`, and never with cp. A release from before the list of changes won't start on data that this one has added to, so going back takes a backup.
 - ADMIN_EMAIL and ADMIN_PASSWORD add an admin. Use an address that's yours, since its mail can reset the password. If no admin can sign in, a new address adds another, called "Admin 2" if "Admin" is taken.
 - SMTP is the mail relay's HOST:PORT, and SMTP_LOGIN is user:password@HOST if it needs a login. MAIL_FROM is the sender's address, and SITE_URL is where a mail's links lead.
