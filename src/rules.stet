@@ -203,15 +203,25 @@ pub fn catches_still_fit(before: State, after: State) -> Bool {
 // What those two keep true of all the rows.
 pub spec fn is_valid(db: State) -> Bool {
   every key: (Text, Text) {
-    if db.catches.row(key) is some(saved) {
-      db.derbies.row(key.0) is some(derby)
-        and derby.details.starts <= saved.report.caught_at <= derby.details.ends
-        and saved.report.length.units % derby.details.ruler.step == 0
-        and db.species.row((key.0, saved.report.species_id)) is not none
-        and db.entries.row((key.0, saved.angler_id)) is not none
-        and if saved.report.partner_id is some(id) { db.entries.row((key.0, id)) is not none }
+    if db.catches.row(key) is some(saved) { is_valid_catch(db, key.0, saved) }
+  }
+}
+
+pub spec fn new_catches_are_valid(before: State, after: State) -> Bool {
+  every key: (Text, Text) {
+    if before.catches.row(key) is none and after.catches.row(key) is some(saved) {
+      is_valid_catch(after, key.0, saved)
     }
   }
+}
+
+spec fn is_valid_catch(db: State, derby_id: Str, saved: Catch) -> Bool {
+  db.derbies.row(derby_id) is some(derby)
+    and derby.details.starts <= saved.report.caught_at <= derby.details.ends
+    and saved.report.length.units % derby.details.ruler.step == 0
+    and db.species.row((derby_id, saved.report.species_id)) is not none
+    and db.entries.row((derby_id, saved.angler_id)) is not none
+    and if saved.report.partner_id is some(id) { db.entries.row((derby_id, id)) is not none }
 }
 
 pub proof fn a_new_state_is_valid() { claim is_valid(State {}) }

@@ -204,6 +204,9 @@ pub State is saved_state.Stored {
     kept_reports = checks.keeps_rule("a catch fits its derby", rules.catches_fit(before, after))
     proved require kept_reports
 
+    // This step is all that the last line needs at a start, where every catch counts as new.
+    proved require if checks.have_passed() { rules.new_catches_are_valid(before, after) }
+
     kept_footing = checks.keeps_rule(
       "a derby keeps what its catches rest on",
       rules.catches_still_fit(before, after),
