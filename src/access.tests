@@ -144,7 +144,10 @@ fn fish_together(organizer: TestClient, angler: Entrant, partner: Entrant, name:
   pike = partner.report("Pike", 30, angler)
   angler.answer(partner.log(pike), pike, :disputed)
   _ = partner.log(pike)
-  organizer.send(Server.rulings.disqualify(derby_id, partner.log(pike), Seen.of(pike), "Snagged"))
+  snagged = partner.report("Pike", 31, angler)
+  organizer.send(
+    Server.rulings.disqualify(derby_id, partner.log(snagged), Seen.of(snagged), "Snagged")
+  )
   cleared = partner.log(pike)
   organizer.send(Server.rulings.disqualify(derby_id, cleared, Seen.of(pike), "Unclear"))
   organizer.send(Server.rulings.reinstate(derby_id, cleared, Seen.of("Unclear")))

@@ -19,6 +19,7 @@ import ./notes
 import ./results
 import ./rulings
 import ./vouching
+import ./changes
 
 // A time in March 2027, such as "01T09:00".
 pub fn march(day_and_time: Str) -> Moment {
@@ -165,6 +166,7 @@ pub fn pry(outsiders: [TestClient], organizer: TestClient, angler: Entrant, id: 
     _ = outsider.post_call(Server.rulings.reinstate(derby_id, id, Seen.of("Snagged")))
     _ = outsider.post_call(Server.species.update(derby_id, trout.id, resizing))
     _ = outsider.post_call(Server.species.remove(derby_id, Seen.of(trout)))
+    _ = outsider.post_call(Server.changes.list(derby_id, 1))
 
     name = outsider.send(Server.account.my_name()) catch _ { "visitor" }
     _ = outsider.post_call(Server.account.rename(Edit.of(name, "outsider {i}")))
