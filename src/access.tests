@@ -89,7 +89,12 @@ fn set_up_users(name: Str) -> Customer {
   _ = user.send(Server.account.rename(Edit.of(name, "{name} junior")))
   finish_a_derby(admin, user)
   fish_together(admin, angler, partner, name)
+  snagged = partner.report("Pike", 31, angler)
+  snagged_id = partner.log(snagged)
   undo_mistakes(admin, derby_id, name)
+
+  // This comes last, since the test can't log that fish again to repeat it.
+  admin.send(Server.rulings.disqualify(derby_id, snagged_id, Seen.of(snagged), "Snagged"))
   Customer {
     people: [user, partner.client],
     staff: [copy admin, copy clerk],  // They may see every user's data.
@@ -131,7 +136,7 @@ fn finish_a_derby(organizer: TestClient, angler: TestClient) {
   organizer.send(Server.results.reopen(derby_id))
 }
 
-// Does everything that can be done to a catch, and leaves one in each state.
+// Does everything that can be done to a catch, and leaves one with each answer.
 fn fish_together(organizer: TestClient, angler: Entrant, partner: Entrant, name: Str) {
   derby_id = angler.derby_id
   note: Edit<Remark> = Edit.of("", "{name}'s secret spot")
@@ -144,10 +149,6 @@ fn fish_together(organizer: TestClient, angler: Entrant, partner: Entrant, name:
   pike = partner.report("Pike", 30, angler)
   angler.answer(partner.log(pike), pike, :disputed)
   _ = partner.log(pike)
-  snagged = partner.report("Pike", 31, angler)
-  organizer.send(
-    Server.rulings.disqualify(derby_id, partner.log(snagged), Seen.of(snagged), "Snagged")
-  )
   cleared = partner.log(pike)
   organizer.send(Server.rulings.disqualify(derby_id, cleared, Seen.of(pike), "Unclear"))
   organizer.send(Server.rulings.reinstate(derby_id, cleared, Seen.of("Unclear")))
