@@ -1,17 +1,14 @@
 # Notes
 
 ## Open questions
-Each has the answer that the app gives today.
-
-- **May a disputed fish be logged again, as a new catch?** Yes. The first catch stays on show with its dispute, but the new one has no mark, and counts once another partner vouches. The alternative is to refuse it, as for a disqualified fish.
-- **May a partner first be named after fishing ends?** Yes, and that doesn't mark the fish. So someone can log many lengths during the day, and later have a friend vouch for the one that wins, and delete the rest. The alternative is to show when a fish was vouched for.
+There are none.
 
 ## Rules that must always hold
 
 ### Who may see and do what
 - A **visitor** can only join or sign in.
-- An **angler** is anyone who has joined. They see every derby, with its species, catches, bags, standings and list of changes. They enter a derby, log, correct and delete their own catches, and answer for the fish that name them as partner.
-- An **organizer** also sets up any derby and its species, disqualifies and reinstates other people's fish, and makes the results final. They invite and disable anglers, and may fish too.
+- An **angler** is anyone who has joined. They see every derby, with its species, teams, catches, bags, standings and list of changes. They enter a derby, log, correct and delete their own catches, and answer for the fish that name them as partner.
+- An **organizer** also sets up any derby, its species and its teams, disqualifies and reinstates other people's fish, and makes the results final. They invite and disable anglers, and may fish too.
 - An **admin** is an organizer who also gives out roles.
 - Nobody but its angler sees the private note on a catch, not even an admin.
 - Only organizers see email addresses.
@@ -33,6 +30,15 @@ Each has the answer that the app gives today.
 - No mark or line changes a total.
 - The length shown for a species is the shortest that would raise the angler's total. A fish that long does, and a shorter one doesn't.
 
+### Teams
+- Only organizers create, rename or delete a team, set its members, or change the setting "Teammates may vouch for team fish". Someone who withdraws or is removed leaves their team, and teams go with their derby.
+- A team has up to four anglers, who have all entered. Nobody is on two teams in one derby.
+- A team's name has up to 60 characters and no hidden ones. No two in a derby are the same, by the test for people's names.
+- A team's bag has at most five fish, two of one species and three from one angler. It's always the highest scoring such choice among its present members' fish that count for it, so another catch never lowers it.
+- While the setting is off, a fish whose partner is now on its angler's team doesn't count for the team. The setting starts on.
+- The length shown to a member for their team is the shortest that would raise its total if they caught it. A fish that long does, and a shorter one doesn't.
+- Teams never change an angler's own bag, total, place or targets.
+
 ### The derby
 - Only organizers change a derby or its species.
 - A derby's ruler can't change while species are listed.
@@ -41,9 +47,9 @@ Each has the answer that the app gives today.
 - No catch is logged with, or corrected into, the species, length and minute of one of that angler's disqualified fish in that derby.
 - Nothing that an angler does makes a fish look logged earlier than it was. A catch has the time at which the server received its present species, length and time, and nothing else moves that.
 - An angler logs at most 1,000 catches in a derby. Deleting one makes room for another.
-- Once the results are final, nothing that they rest on changes, unless an organizer reopens the derby. The standings then say so for good, and link to the list of changes.
-- No use of an organizer's powers changes a total unseen. While a derby has any catch, each of these adds a line to its list of changes, with who and when: adding or removing a species, changing a species' name or lengths or the derby's hours, disqualifying or reinstating a fish, and making the results final or reopening them.
-- A refused call, or a save that changes none of those, adds no line. Lines never change, and go only when their derby is deleted.
+- Once the results are final, nothing that they rest on changes, which includes the teams and their setting, unless an organizer reopens the derby. The standings then say so for good, and link to the list of changes.
+- No use of an organizer's powers changes an angler's or a team's total unseen. While a derby has any catch, each of these adds a line to its list of changes, with who and when: adding or removing a species, changing a species' name or lengths or the derby's hours, disqualifying or reinstating a fish, creating, renaming or deleting a team, changing its members or the teams' setting, and making the results final or reopening them.
+- A refused call, or a save that changes none of those, adds no line. Nor does leaving the derby. Lines never change, and go only when their derby is deleted.
 
 ## Other rules
 - Anyone may join. A few hundred accounts could make a derby's list of catches too big to show, and an organizer can't delete their fish.
@@ -62,18 +68,25 @@ Each has the answer that the app gives today.
 - An undersized fish can be logged, for the record, but there's nothing to vouch for.
 - A catch can be logged with no partner, and waits until one is named.
 - A partner can dispute a measurement, and can change their answer either way. A disputed fish doesn't count. Correcting it asks the partner again, and it counts once it's vouched for, whatever disputes it keeps.
+- A disputed fish may be logged again, as a new catch. The first stays on show with its dispute. The new one has no mark, and counts once a partner vouches for it.
+- A partner may first be named after fishing ends, and that doesn't mark the fish.
 - A catch's page and the Vouch screen show its disputes, each with the partner's present name and the species' name as it was then. Lists of catches and bags mark it "Was disputed", unless its badge says "Disputed". The spreadsheet's "Disputed by" has semicolons between names.
 - A fish that an earlier release left disputed has that dispute.
 - There's often no signal on the water. So anglers can still enter, log and vouch after fishing ends, until the results are final. A catch can't be dated more than five minutes ahead, which allows for a fast clock.
 - A catch's page and the spreadsheet say when it was logged. If that's after the derby's end, as the hours now stand, it's marked "Logged after fishing ended" on its page, in lists and in bags. It still counts. A catch from an earlier release has no such time or mark until its species, length or time changes.
 - A catch or a correction that's been filled in but not saved stays on that device, for that account, until it's saved or canceled. It keeps the time that the form showed. It isn't sent by itself when the signal comes back.
-- The length that would pass the next angler is for the nearest one with a higher total. A target ignores fish that are still waiting.
+- The length that would pass the next angler is for the nearest one with a higher total. If it's more than one and a half times the trophy length, or off the ruler, the card says that one fish is unlikely to pass them. A target ignores fish that are still waiting.
 - The biggest fish of each kind is the longest that counts, even if it isn't in a bag. The one that was logged first keeps a tie.
 - A derby's times can't be moved so that a logged catch falls outside them.
 - A disqualification has a reason that everyone sees. The angler can't change or delete that fish. A twin of it that was already saved is left to the organizer, so it can still be given another partner, and be vouched for.
 - An angler can withdraw, or be removed by an organizer, unless a catch has them as its angler or its partner.
-- Results can be made final only after fishing ends. A fish that's still waiting then never counts, so the organizer is told how many there are, including those with no partner yet. If any fish in a bag was logged after fishing ended, they're told how many were.
-- An angler with nothing in their bag has no place.
+- Results can be made final only after fishing ends. A fish that's still waiting then never counts, so the organizer is told how many there are, including those with no partner yet. If any fish in an angler's or a team's bag was logged after fishing ended, they're told how many were, with each fish counted once. It's refused if an angler's or a team's total has changed since they looked, or if a team has come or gone.
+- An angler or a team with an empty bag has no place. Tied teams share a place, and come in the order of their names.
+- A team may have no members. To move someone, an organizer takes them off one team and then puts them on the other.
+- Of a team's equal choices, everyone is shown the one with the best fish, then the best second fish, and so on. Of two fish with equal points, the one that was logged first is the better.
+- A team's target assumes a vouch that counts for the team.
+- While the setting is off, a catch's page and the form say when the partner is a teammate, whether or not they've vouched yet.
+- The spreadsheet's last column, "Team", has the angler's present team, even for a fish that doesn't count for it.
 - The list of changes has the newest first, 50 to a page. One save makes one line, however much it changes. A line keeps the names and the unit of its time, and if its organizer has since changed their name, the new one is shown beside it.
 - The standings say that results were reopened even if the derby had no catch then, and so no line. What was done under an earlier release isn't known, so it isn't shown.
 - A derby can be deleted only while it has no catches.
