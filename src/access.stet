@@ -4,7 +4,7 @@ import calls
 import server/backend { User }
 import server/private_rows { Private }
 import ./roles { Role }
-import ./rows { Catch, Derby, Remark, Species }
+import ./rows { Catch, Derby, Remark, Species, Team }
 import ./state { State }
 
 // Everyone who is signed in may see every derby.
@@ -24,6 +24,12 @@ pub fn open_derby(db: State, id: Str) -> Derby {
 
 pub fn species(db: State, derby_id: Str, id: Str) -> Species {
   db.species.get((derby_id, id)) else fail calls.invalid("That species is no longer on the list.")
+}
+
+// For a change to a team.
+pub fn open_team(db: State, derby_id: Str, id: Str) -> Team {
+  _ = open_derby(db, derby_id)
+  db.teams.get((derby_id, id)) else fail calls.invalid("That team has been deleted.")
 }
 
 pub fn is_organizer(user: User) -> Bool { user.role >= Role.organizer.rank() }

@@ -34,9 +34,7 @@ pub fn name_an_admin(edit db: State, user_id: Str) {
 // Anglers pick their partner by name, and the standings show nothing else, so no two may look
 // alike.
 fn refusal(db: State, user_id: Str, name: Str) -> Literal? {
-  if not names.is_visible(name) {
-    return "That name has a hidden character or an unusual space. Type it again with plain letters."
-  }
+  if not names.is_visible(name) { return names.hidden_refusal }
 
   name_key = names.key(name)
   is_taken =

@@ -3,7 +3,8 @@ import unicode
 import server/backend { Now, User }
 import ./access
 import ./account
-import ./rows { DerbyDetails, Phase, Shape, SpeciesDetails }
+import ./names
+import ./rows { DerbyDetails, Phase, Shape, SpeciesDetails, TeamDetails }
 import ./state { State }
 import ./vouching
 
@@ -46,6 +47,8 @@ table urgency(phase: Phase) -> Int {
 
 pub data ListedSpecies { key id: Text, details: SpeciesDetails }
 
+pub data ListedTeam { key id: Text, details: TeamDetails }
+
 pub data Angler { key id: Text, name: Text }
 
 pub data DerbyPage {
@@ -55,6 +58,7 @@ pub data DerbyPage {
   was_reopened: Bool,
   species: List<ListedSpecies>,
   anglers: List<Angler>,
+  teams: List<ListedTeam>,
   my_id: Text,
   is_entered: Bool,
   to_vouch: Int,
@@ -70,6 +74,7 @@ export query one(user: User, db: State, now: Now, id: Text) -> DerbyPage {
     was_reopened: derby.was_reopened,
     species: species_of(db, id),
     anglers: anglers_of(db, id),
+    teams: teams_of(db, id),
     my_id: user.id,
     is_entered: db.entries.has((id, user.id)),
     to_vouch: vouching.waiting_for(db, id, user.id).size,
@@ -93,6 +98,15 @@ pub fn species_of(db: State, derby_id: Str) -> List<ListedSpecies> {
     .under(derby_id)
     .to_list()
     .map(((key, species)) => ListedSpecies { id: key.1, details: species.details })
+}
+
+// Gives them in the order of their names.
+pub fn teams_of(db: State, derby_id: Str) -> List<ListedTeam> {
+  db.teams.all()
+    .under(derby_id)
+    .to_list()
+    .map(((key, team)) => ListedTeam { id: key.1, details: team.details })
+    .sorted_by(it => names.key(it.details.name))
 }
 
 pub fn angler(db: State, id: Str) -> Angler {

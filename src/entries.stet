@@ -2,6 +2,7 @@
 import calls
 import server/backend { Now, User }
 import ./access
+import ./rows { Team, TeamDetails }
 import ./state { State }
 
 export mutation enter(user: User, edit db: State, now: Now, derby_id: Text) {
@@ -17,4 +18,8 @@ export mutation withdraw(user: User, edit db: State, derby_id: Text, angler_id: 
   }
 
   db.entries.remove((derby_id, angler_id))
+  if db.team_of(derby_id, angler_id) is some((id, team)) {
+    member_ids = team.details.member_ids.filter(it => it != angler_id)
+    db.teams.put((derby_id, id), Team { details: TeamDetails { ..team.details, member_ids } })
+  }
 }

@@ -6,13 +6,13 @@ import server/scenarios { TestClient, wait }
 import ../share/lengths { Length }
 import ../share/scoring { Sizes }
 import ./account { joined, signed_in }
+import ./derbies { ListedTeam }
 import ./logbook { ListedCatch }
 import ./people { invited }
-import ./rows { Answer, DerbyDetails, Reason, Report, Shape, SpeciesDetails }
+import ./rows { Answer, DerbyDetails, Reason, Report, Shape, SpeciesDetails, TeamDetails }
 import ./setup
 import ./species
 import ./entries
-import ./derbies
 import ./catches
 import ./anglers
 import ./notes
@@ -20,6 +20,7 @@ import ./results
 import ./rulings
 import ./vouching
 import ./changes
+import ./teams
 
 // A time in March 2027, such as "01T09:00".
 pub fn march(day_and_time: Str) -> Moment {
@@ -94,6 +95,42 @@ pub fn with_olga_fishing() -> (Entrant, Entrant, Entrant, Entrant) {
     entrant(derby_id, "bo"),
     entrant(derby_id, "cy"),
   )
+}
+
+// Returns Olga, Ann, Bo, Cy and Di, in that derby with perch and trout too. Olga has put Ann and Bo
+// on the Loons, and Cy and Di on the Herons.
+pub fn with_two_teams() -> (Entrant, Entrant, Entrant, Entrant, Entrant) {
+  (olga, ann, bo, cy) = with_olga_fishing()
+  di = entrant(olga.derby_id, "di")
+  for listed in [kind("Perch", 7, 12.5, shape: :perch), kind("Trout", 10, 25, shape: :trout)] {
+    olga.client.send(Server.species.add(olga.derby_id, listed))
+  }
+
+  olga.create_team("Loons", [ann.id, bo.id])
+  olga.create_team("Herons", [cy.id, di.id])
+  (olga, ann, bo, cy, di)
+}
+
+pub fn Entrant.create_team(self, name: Str, member_ids: [Text]) {
+  _ = @client.send(Server.teams.create(@derby_id, TeamDetails { name, member_ids }))
+}
+
+pub fn Entrant.team(self, name: Str) -> ListedTeam {
+  listed = @client.send(Server.derbies.one(@derby_id)).teams
+  listed.first_where(it => it.details.name == name) else panic("there's no such team")
+}
+
+pub fn Entrant.change_team(self, name: Str, now: TeamDetails) {
+  was = @team(name)
+  _ = @client.send(Server.teams.update(@derby_id, was.id, Edit.of(was.details, now)))
+}
+
+pub fn Entrant.set_members(self, name: Str, member_ids: [Text]) {
+  @change_team(name, TeamDetails { name, member_ids })
+}
+
+pub fn Entrant.delete_team(self, name: Str) {
+  @client.send(Server.teams.delete(@derby_id, Seen.of(@team(name))))
 }
 
 // A report of a fish that was caught at 08:30.

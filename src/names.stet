@@ -14,6 +14,9 @@ pub fn key(name: Str) -> Text {
   unicode.name_key(unicode.words(unicode.nfkc(drawn)).join(" "))
 }
 
+pub const hidden_refusal: Literal =
+  "That name has a hidden character or an unusual space. Type it again with plain letters."
+
 // A key isn't enough for a name that anyone may choose, since a hidden character can also reverse
 // the letters after it, or stand for a whole name.
 pub fn is_visible(name: Str) -> Bool { logins.is_visible_name(unicode.trim(name)) }

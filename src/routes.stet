@@ -20,6 +20,7 @@ import ./species
 import ./spreadsheet
 import ./standings
 import ./state { database }
+import ./teams
 import ./vouching
 
 // To keep one user from filling the server, add `calls_per_tenant` (`stet doc OVERLOAD`).
@@ -46,6 +47,7 @@ pub fn add(edit router: backend.Router) {
   setup.add_routes(edit router)
   species.add_routes(edit router)
   standings.add_routes(edit router)
+  teams.add_routes(edit router)
   vouching.add_routes(edit router)
   router.read("GET /downloads/:id/catches.csv", spreadsheet.send)
   backend.add_sign_out(edit router, database)

@@ -91,6 +91,23 @@ pub data Catch {
 
 pub fn Catch.has_dispute(self) -> Bool { @answer is :disputed or not @disputes.is_empty() }
 
+pub type MemberIds = List<Text>
+  where it.size <= 4, "A team can have up to four anglers.",
+    it.all(id => it.count(other => other == id) == 1), "Nobody can be on a team twice."
+
+pub data TeamDetails { name: Title, member_ids: MemberIds = [] }
+pub data Team { details: TeamDetails }
+
+// The order of the members means nothing.
+pub fn TeamDetails.is_same_as(self, other: TeamDetails) -> Bool {
+  @name == other.name
+    and @member_ids.all(id => other.member_ids.has(id))
+    and other.member_ids.all(id => @member_ids.has(id))
+}
+
+// A team as it once was, with the name that each member had then.
+pub data Roster { team: TeamDetails, member_names: List<Text> }
+
 pub data RuledFish { angler_name: Text, species_name: Text, length: Length }
 
 pub type Deed =
@@ -102,6 +119,9 @@ pub type Deed =
   | reinstated(RuledFish)
   | made_final
   | reopened
+  | added_team(Roster)
+  | removed_team(Roster)
+  | changed_team(was: Roster, now: Roster)
 
 // A line in a derby's list of changes. It has its own copy of each name and of the ruler, since any
 // of those may change later.

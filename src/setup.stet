@@ -48,6 +48,7 @@ export mutation delete(_: Staff, edit db: State, id: Text, seen: Seen<DerbyDetai
   proof nothing_rests_on(db, id)
   _ = db.species.remove_range(:under(id))
   _ = db.entries.remove_range(:under(id))
+  _ = db.teams.remove_range(:under(id))
   _ = db.changes.remove_range(:under(id))
   db.derbies.remove(id)
 }

@@ -5,7 +5,7 @@ import server/private_rows { Private }
 import server/saved_state
 import server/store
 import ./roles { Role }
-import ./rows { Catch, Change, Derby, Remark, Report, Species, UserName }
+import ./rows { Catch, Change, Derby, Remark, Report, Species, Team, UserName }
 import ./rules
 
 pub type State {
@@ -13,9 +13,10 @@ pub type State {
   pub names: store.Table<Text, UserName> = store.Table(),
   pub derbies: store.Table<Text, Derby> = store.Table(),  // by id
 
-  // These are by the derby's id, and then the species', the angler's or the catch's.
+  // These are by the derby's id, and then the species', the angler's, the team's or the catch's.
   pub species: store.Table<(Text, Text), Species> = store.Table(),
   pub entries: store.Table<(Text, Text), Moment> = store.Table(),
+  pub teams: store.Table<(Text, Text), Team> = store.Table(),
   pub catches: store.Table<(Text, Text), Catch, store.InMemory, CatchIndexes> = store.Table(),
   pub notes: store.Table<(Text, Text), Private<Remark>> = store.Table(),
 
@@ -62,6 +63,13 @@ pub fn State.has_disqualified_twin(self, derby_id: Str, angler_id: Str, report: 
     .any(((_, saved)) => saved.report.is_twin_of(report))
 }
 
+// Gives their team in this derby, with its id.
+pub fn State.team_of(self, derby_id: Str, angler_id: Str) -> (Text, Team)? {
+  listed = @teams.all().under(derby_id).to_list()
+  (key, team) = try listed.first_where(((_, it)) => it.details.member_ids.has(angler_id))
+  (key.1, team)
+}
+
 pub const database = saved_state.Database<State>.new()
 
 // Users sign in with an email address that they've shown is theirs. Their session is in a cookie.
@@ -83,7 +91,17 @@ pub State is saved_state.Stored {
   // nothing is saved. Each `proved require` shows that no mutation breaks that rule.
   fn rules(before: State, after: State, edit tx: saved_state.Tx) {
     // A new table won't compile until it's listed here, as a reminder to give it a rule.
-    State { names: _, derbies: _, species: _, entries: _, catches: _, notes: _, changes: _ } = after
+    State {
+      names: _,
+      derbies: _,
+      species: _,
+      entries: _,
+      teams: _,
+      catches: _,
+      notes: _,
+      changes: _,
+    } = after
+
     by = rules.Actor { id: tx.user_id, is_organizer: tx.role >= Role.organizer.rank() }
 
     kept_names = tx.keeps_rule(

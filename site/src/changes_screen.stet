@@ -1,10 +1,11 @@
 // What a derby's organizers have changed, newest first.
 import locale
+import unicode
 import extra/data_table/pagination { Pagination }
 import ../../share/lengths { Ruler }
 import ../../share/scoring { Sizes }
 import ../../src/changes { Line }
-import ../../src/rows { Deed, Hours, RuledFish, SpeciesDetails }
+import ../../src/rows { Deed, Hours, Roster, RuledFish, SpeciesDetails }
 import ./derby_layout { DerbyLayout }
 
 view ChangesScreen(
@@ -17,7 +18,7 @@ view ChangesScreen(
     <div class="empty">
       <h2>"No changes"</h2>
       <p>
-        "While this derby has a catch, every change to its species, hours or results is listed here, and so is every ruling on a fish."
+        "While this derby has a catch, every change to its species, hours, teams or results is listed here, and so is every ruling on a fish."
       </p>
     </div>
   } else {
@@ -56,6 +57,10 @@ fn describe(deed: Deed, ruler: Ruler) -> Text {
     :reinstated(fish) => "Reinstated {fish_text(fish, ruler)}."
     :made_final => "Made the results final."
     :reopened => "Reopened the results."
+    :added_team(it) => "Created the team {it.team.name}, with {members_text(it.member_names)}."
+    :removed_team(it) =>
+      "Deleted the team {it.team.name}, which had {members_text(it.member_names)}."
+    :changed_team(was, now) => team_changes(was, now).join(" ")
   }
 }
 
@@ -91,4 +96,41 @@ fn hours_changes(was: Hours, now: Hours) -> List<Text> {
   }
 
   sentences
+}
+
+fn team_changes(was: Roster, now: Roster) -> List<Text> {
+  var sentences = List<Text>()
+  name = now.team.name
+  if was.team.name != name {
+    sentences.push("Renamed the team {was.team.name} to {name}.")
+  }
+
+  (left, joined) = (only_in(was, now), only_in(now, was))
+  if not left.is_empty() { sentences.push("{members_text(left)} left {name}.") }
+  if not joined.is_empty() { sentences.push("{members_text(joined)} joined {name}.") }
+  if not left.is_empty() or not joined.is_empty() {
+    sentences.push(
+      "It had {members_text(was.member_names)}, and now has {members_text(now.member_names)}."
+    )
+  }
+
+  sentences
+}
+
+// This goes by ids, since an earlier release could give two people one name.
+fn only_in(roster: Roster, other: Roster) -> List<Text> {
+  var found = List<Text>()
+  for at, id in roster.team.member_ids {
+    if not other.team.member_ids.has(id) { found.push(roster.member_names[at]) }
+  }
+
+  found
+}
+
+fn members_text(names: [Text]) -> Text {
+  if names.is_empty() {
+    "no members"
+  } else {
+    locale.list(names.sorted_by(name => unicode.name_key(name)))
+  }
 }

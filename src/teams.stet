@@ -1,0 +1,83 @@
+// Organizers keep each derby's teams.
+import calls { Edit, Seen }
+import server/backend { Staff, Tx }
+import ./access
+import ./account
+import ./changes
+import ./derbies { ListedTeam }
+import ./names
+import ./rows { Roster, Team, TeamDetails }
+import ./state { State }
+
+export mutation create(
+  _: Staff,
+  edit db: State,
+  edit tx: Tx,
+  derby_id: Text,
+  team: TeamDetails,
+) -> Text {
+  id = tx.new_id()
+  check_team(db, derby_id, id, team)
+  db.teams.insert((derby_id, id), Team { details: team })
+  changes.record(edit db, tx, derby_id, :added_team(roster(db, team)))
+  id
+}
+
+export mutation update(
+  _: Staff,
+  edit db: State,
+  edit tx: Tx,
+  derby_id: Text,
+  id: Text,
+  change: Edit<TeamDetails>,
+) -> TeamDetails {
+  was = access.open_team(db, derby_id, id).details
+  team = change.over(was)
+  check_team(db, derby_id, id, team)
+  if team.is_same_as(was) { return was }
+  db.teams.put((derby_id, id), Team { details: team })
+  changes.record(edit db, tx, derby_id, :changed_team(roster(db, was), roster(db, team)))
+  team
+}
+
+export mutation delete(
+  _: Staff,
+  edit db: State,
+  edit tx: Tx,
+  derby_id: Text,
+  seen: Seen<ListedTeam>,
+) {
+  id = seen.value.id
+  team = access.open_team(db, derby_id, id).details
+  seen.check_unchanged(ListedTeam { id, details: team })
+  db.teams.remove((derby_id, id))
+  changes.record(edit db, tx, derby_id, :removed_team(roster(db, team)))
+}
+
+fn check_team(db: State, derby_id: Str, id: Str, team: TeamDetails) {
+  _ = access.open_derby(db, derby_id)
+  if not names.is_visible(team.name) { fail calls.invalid(names.hidden_refusal, field: "name") }
+
+  name_key = names.key(team.name)
+  others = db.teams.all().under(derby_id).to_list().filter(((key, _)) => key.1 != id)
+  if others.any(((_, other)) => names.key(other.details.name) == name_key) {
+    fail calls.invalid("Another team in this derby has that name.", field: "name")
+  }
+
+  if team.member_ids.any(member_id => not db.entries.has((derby_id, member_id))) {
+    fail calls.invalid("Everyone on a team has to enter the derby first.", field: "member_ids")
+  }
+
+  for (_, other) in others {
+    if team.member_ids.first_where(it => other.details.member_ids.has(it)) is some(member_id) {
+      fail calls.invalid(
+        "{account.name_of(db, member_id)} is already on {other.details.name}. Take them off that team first.",
+        field: "member_ids",
+      )
+    }
+  }
+}
+
+fn roster(db: State, team: TeamDetails) -> Roster {
+  Roster { team, member_names: team.member_ids.map(id => account.name_of(db, id)) }
+}
