@@ -121,7 +121,7 @@ main.flow > :is(h2, hgroup):not(:first-child) { margin-top: 2rem }
 .catch-form { width: 100%; max-width: 46rem; margin-inline: auto }
 .catch-form input { width: 100% }
 .catch-form > :not(footer) button + button { margin-inline-start: .5rem }
-.partner-field { display: grid; gap: .375rem; align-content: start }
+.partner-field, .members-field { display: grid; gap: .375rem; align-content: start }
 .length-field { height: 4rem; font-size: 2rem; font-weight: 700 }
 .preview { display: grid; gap: .35rem; max-width: 17rem; font-weight: 600 }
 .preview:empty { display: none }
@@ -210,3 +210,6 @@ main.flow > :is(h2, hgroup):not(:first-child) { margin-top: 2rem }
 /* The list of changes */
 .changes :is(div, .what, small) { white-space: normal; overflow-wrap: anywhere }
 .reopened a { color: inherit; font-weight: 600 }
+
+/* Teams */
+.teams > li > div, .teams > li > div > small { white-space: normal; overflow-wrap: anywhere }

@@ -59,6 +59,7 @@ pub data DerbyPage {
   species: List<ListedSpecies>,
   anglers: List<Angler>,
   teams: List<ListedTeam>,
+  teammates_may_vouch: Bool,
   my_id: Text,
   is_entered: Bool,
   to_vouch: Int,
@@ -75,6 +76,7 @@ export query one(user: User, db: State, now: Now, id: Text) -> DerbyPage {
     species: species_of(db, id),
     anglers: anglers_of(db, id),
     teams: teams_of(db, id),
+    teammates_may_vouch: derby.teammates_may_vouch,
     my_id: user.id,
     is_entered: db.entries.has((id, user.id)),
     to_vouch: vouching.waiting_for(db, id, user.id).size,

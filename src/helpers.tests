@@ -133,6 +133,11 @@ pub fn Entrant.delete_team(self, name: Str) {
   @client.send(Server.teams.delete(@derby_id, Seen.of(@team(name))))
 }
 
+pub fn Entrant.let_teammates_vouch(self, may_vouch: Bool) {
+  was = @client.send(Server.derbies.one(@derby_id)).teammates_may_vouch
+  _ = @client.send(Server.teams.set_vouching(@derby_id, Edit.of(was, may_vouch)))
+}
+
 // A report of a fish that was caught at 08:30.
 pub fn Entrant.report(self, species_name: Str, length: Length, partner: Entrant?) -> Report {
   listed = @client.send(Server.derbies.one(@derby_id)).species

@@ -26,7 +26,12 @@ pub data Hours { starts: Moment, ends: Moment }
 
 pub fn DerbyDetails.hours(self) -> Hours { Hours { starts: @starts, ends: @ends } }
 
-pub data Derby { details: DerbyDetails, is_final: Bool = false, was_reopened: Bool = false }
+pub data Derby {
+  details: DerbyDetails,
+  is_final: Bool = false,
+  was_reopened: Bool = false,
+  teammates_may_vouch: Bool = true,
+}
 
 pub type Phase = upcoming | fishing | weigh_in | final
 
@@ -91,12 +96,14 @@ pub data Catch {
 
 pub fn Catch.has_dispute(self) -> Bool { @answer is :disputed or not @disputes.is_empty() }
 
-pub type MemberIds = List<Text>
-  where it.size <= 4, "A team can have up to four anglers.",
-    it.all(id => it.count(other => other == id) == 1), "Nobody can be on a team twice."
+pub data TeamDetails { name: Title, member_ids: List<Text> = [] }
 
-pub data TeamDetails { name: Title, member_ids: MemberIds = [] }
 pub data Team { details: TeamDetails }
+  where details.member_ids.size <= 4, not details.has_someone_twice()
+
+pub fn TeamDetails.has_someone_twice(self) -> Bool {
+  @member_ids.any(id => @member_ids.count(other => other == id) > 1)
+}
 
 // The order of the members means nothing.
 pub fn TeamDetails.is_same_as(self, other: TeamDetails) -> Bool {
@@ -122,6 +129,7 @@ pub type Deed =
   | added_team(Roster)
   | removed_team(Roster)
   | changed_team(was: Roster, now: Roster)
+  | changed_vouching(teammates_may_vouch: Bool)
 
 // A line in a derby's list of changes. It has its own copy of each name and of the ruler, since any
 // of those may change later.

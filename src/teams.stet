@@ -1,4 +1,4 @@
-// Organizers keep each derby's teams.
+// Organizers keep each derby's teams, and say whose word counts for them.
 import calls { Edit, Seen }
 import server/backend { Staff, Tx }
 import ./access
@@ -6,7 +6,7 @@ import ./account
 import ./changes
 import ./derbies { ListedTeam }
 import ./names
-import ./rows { Roster, Team, TeamDetails }
+import ./rows { Derby, Roster, Team, TeamDetails }
 import ./state { State }
 
 export mutation create(
@@ -54,6 +54,23 @@ export mutation delete(
   changes.record(edit db, tx, derby_id, :removed_team(roster(db, team)))
 }
 
+export mutation set_vouching(
+  _: Staff,
+  edit db: State,
+  edit tx: Tx,
+  derby_id: Text,
+  change: Edit<Bool>,
+) -> Bool {
+  derby = access.open_derby(db, derby_id)
+  teammates_may_vouch = change.over(derby.teammates_may_vouch)
+  if teammates_may_vouch != derby.teammates_may_vouch {
+    db.derbies.put(derby_id, Derby { ..derby, teammates_may_vouch })
+    changes.record(edit db, tx, derby_id, :changed_vouching(teammates_may_vouch))
+  }
+
+  teammates_may_vouch
+}
+
 fn check_team(db: State, derby_id: Str, id: Str, team: TeamDetails) {
   _ = access.open_derby(db, derby_id)
   if not names.is_visible(team.name) { fail calls.invalid(names.hidden_refusal, field: "name") }
@@ -62,6 +79,14 @@ fn check_team(db: State, derby_id: Str, id: Str, team: TeamDetails) {
   others = db.teams.all().under(derby_id).to_list().filter(((key, _)) => key.1 != id)
   if others.any(((_, other)) => names.key(other.details.name) == name_key) {
     fail calls.invalid("Another team in this derby has that name.", field: "name")
+  }
+
+  if team.member_ids.size > 4 {
+    fail calls.invalid("A team can have up to four anglers.", field: "member_ids")
+  }
+
+  if team.has_someone_twice() {
+    fail calls.invalid("Nobody can be on a team twice.", field: "member_ids")
   }
 
   if team.member_ids.any(member_id => not db.entries.has((derby_id, member_id))) {

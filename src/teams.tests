@@ -1,6 +1,6 @@
 import tasks
-import test_tabs
-import server/scenarios { stored_rows }
+import test_tabs { BrowserTab, css }
+import server/scenarios { stored_rows, wait }
 import ./account { signed_in }
 import ./changes { lines_shown }
 import ./entries
@@ -24,15 +24,10 @@ fn is_refused<E: Shown>(reason: Str, call: fn() fails E) -> Bool {
   call() fails e and "{e}".contains(reason)
 }
 
-// For a team that doesn't fit its type, which only a hand-made request can send.
-fn refusal_of(organizer: Entrant, name: Str, member_ids: [Text]) -> Text {
-  listed = member_ids.map(id => "\"{id}\"").join(",")
-  team = "\{\"name\":\"{name}\",\"member_ids\":[{listed}]}"
-  reply = organizer.client.post(
-    "/_calls/teams/create",
-    "\{\"derby_id\":\"{organizer.derby_id}\",\"team\":{team}}",
-  )
-
+// For a name that doesn't fit its type, which only a hand-made request can send.
+fn refusal_of(organizer: Entrant, name: Str) -> Text {
+  body = "\{\"derby_id\":\"{organizer.derby_id}\",\"team\":\{\"name\":\"{name}\"}}"
+  reply = organizer.client.post("/_calls/teams/create", body)
   expect reply.status() == 400
   reply.body
 }
@@ -55,12 +50,21 @@ test "a team that breaks a rule is refused, with the reason, and adds no line" {
       cy.id,
     ]))
     expect is_refused("enter the derby first", () => olga.set_members("Loons", [outsider.id]))
-    expect refusal_of(olga, "Terns", [olga.id, ann.id, bo.id, cy.id, di.id]).contains("up to four")
-    expect refusal_of(olga, "Terns", [olga.id, olga.id]).contains("on a team twice")
-    expect refusal_of(olga, each(" ", "é".repeat(61)), []).contains("up to 60 characters")
+    expect is_refused("up to four", () => olga.set_members("Loons", [
+      olga.id,
+      ann.id,
+      bo.id,
+      cy.id,
+      di.id,
+    ]))
+    expect is_refused("on a team twice", () => olga.create_team("Terns", [olga.id, olga.id]))
+    for name in ["", "é".repeat(61)] {
+      expect refusal_of(olga, name).contains("up to 60 characters")
+    }
 
     expect ann.create_team("Terns", []) fails e and e.kind is :forbidden
     expect ann.set_members("Loons", [ann.id]) fails e and e.kind is :forbidden
+    expect ann.let_teammates_vouch(false) fails e and e.kind is :forbidden
     expect ann.delete_team("Herons") fails e and e.kind is :forbidden
     expect rosters(bo) == ["Herons: cy di", "Loons: ann bo"] and lines_shown(bo).is_empty()
 
@@ -145,5 +149,66 @@ test "of two organizers who put someone on different teams at the same moment, o
 
     expect replies.sorted() == [200, 400]
     expect rosters(ann).count(it => it.ends_with("olga")) == 1 and lines_shown(ann).size == 1
+  })
+}
+
+fn pick_member(tab: BrowserTab, name: Str) {
+  tab.type("Members", name)
+  tab.click(css("[role=option]", text: name))
+}
+
+test "an organizer keeps the teams and the setting on the Manage screen" {
+  play(() => {
+    (olga, ann, bo, _, _) = with_two_teams()
+    _ = ann.land("Bass", 18, olga)
+    tab = olga.open("/manage")
+    expect tab.texts(css(".teams b")) == ["Herons", "Loons"]
+    expect tab.texts(css(".teams small")) == ["cy and di", "ann and bo"]
+
+    tab.click("Add a team")
+    tab.type("Team name", " loons")
+    for name in ["olga", "ann", "bo", "cy", "di"] { pick_member(tab, name) }
+    tab.click("Create team")
+    expect tab.has_text(css("dialog form"), "Another team in this derby has that name.")
+    tab.type("Team name", "Terns")
+    tab.click("Create team")
+    expect tab.has_text(css("dialog form"), "A team can have up to four anglers.")
+    tab.click("Remove: di")
+    tab.click("Create team")
+    expect tab.has_text(
+      css("dialog form"),
+      "ann is already on Loons. Take them off that team first.",
+    )
+    for name in ["ann", "bo", "cy"] {
+      wait(1s)
+      tab.click("Remove: {name}")
+    }
+
+    tab.click("Create team")
+    expect rosters(bo) == ["Herons: cy di", "Loons: ann bo", "Terns: olga"]
+
+    tab.click("Delete the team Herons")
+    tab.click("Delete it")
+    tab.click("Edit Loons")
+    tab.type("Team name", "Divers")
+    pick_member(tab, "cy")
+    tab.click("Save team")
+    expect tab.texts(css(".teams small")) == ["ann, bo, and cy", "olga"]
+
+    expect tab.is_checked("Teammates may vouch for team fish")
+    for _ in 0..2 {
+      tab.click("Save setting")
+      wait(1s)
+      tab.click("Teammates may vouch for team fish")
+      tab.click("Save setting")
+      wait(1s)
+    }
+
+    lines = lines_shown(bo)
+    expect lines.size == 5
+      and lines[..2] == [
+        "Changed “Teammates may vouch for team fish” from off to on.",
+        "Changed “Teammates may vouch for team fish” from on to off.",
+      ]
   })
 }

@@ -61,6 +61,7 @@ fn describe(deed: Deed, ruler: Ruler) -> Text {
     :removed_team(it) =>
       "Deleted the team {it.team.name}, which had {members_text(it.member_names)}."
     :changed_team(was, now) => team_changes(was, now).join(" ")
+    :changed_vouching(is_on) => "Changed “Teammates may vouch for team fish” from {if is_on { "off to on" } else { "on to off" }}."
   }
 }
 

@@ -13,6 +13,7 @@ import ../../src/setup
 import ./derby_layout { DerbyLayout }
 import ./layout { Field, Shell }
 import ./results_panel { ResultsPanel }
+import ./teams_panel { TeamsPanel }
 
 view NewDerbyScreen() at "/new-derby" in Shell {
   var draft = Draft<DerbyDetails>.blank()
@@ -44,6 +45,7 @@ view ManageScreen(derby_id: Text) at "/derbies/{derby_id}/manage" in DerbyLayout
   } else {
     <ResultsPanel derby={@derby}/>
     if @derby.phase is not :final {
+      <TeamsPanel derby={@derby}/>
       <div class="columns">
         <DetailsEditor derby={@derby}/>
         <Entrants derby={@derby}/>
