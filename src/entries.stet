@@ -18,8 +18,9 @@ export mutation withdraw(user: User, edit db: State, derby_id: Text, angler_id: 
   }
 
   db.entries.remove((derby_id, angler_id))
-  if db.team_of(derby_id, angler_id) is some((id, team)) {
+  for (key, team) in db.teams.all().under(derby_id).to_list() {
+    if not team.details.member_ids.has(angler_id) { continue }
     member_ids = team.details.member_ids.filter(it => it != angler_id)
-    db.teams.put((derby_id, id), Team { details: TeamDetails { ..team.details, member_ids } })
+    db.teams.put(key, Team { details: TeamDetails { ..team.details, member_ids } })
   }
 }

@@ -1,7 +1,7 @@
 // The rules that every change to the saved data has to keep. state.stet names and enforces them.
 // Mutations make their own checks first, so that they can say what's wrong.
 import ./names
-import ./rows { Catch, Deed, Derby, Report, RuledFish }
+import ./rows { Catch, Deed, Derby, Report, Roster, RuledFish, Team, TeamDetails }
 import ./state { State }
 
 // Who is making the change.
@@ -33,6 +33,35 @@ pub fn species_are_unique(before: State, after: State) -> Bool {
       .to_list()
       .all(((other_key, other)) => other_key == key or names.key(other.details.name) != name_key)
   })
+}
+
+pub fn teams_are_told_apart(before: State, after: State) -> Bool {
+  after.teams.all_changes(before.teams, (key, was, now) => {
+    name = now?.details.name else return true
+    if was?.details.name == name { return true }
+    name_key = names.key(name)
+    names.is_visible(name)
+      and after.teams.all()
+        .under(key.0)
+        .to_list()
+        .all(((other_key, other)) => other_key == key or names.key(other.details.name) != name_key)
+  })
+}
+
+pub fn teams_come_from_organizers(before: State, after: State, by: Actor) -> Bool {
+  after.teams.all_changes(before.teams, (key, was, now) => {
+    by.is_organizer or only_lost_leavers(after, key.0, was, now)
+  })
+}
+
+// Whether all that's happened to a team is that members have left the derby.
+fn only_lost_leavers(after: State, derby_id: Str, was: Team?, now: Team?) -> Bool {
+  (some(a), some(b)) = (was, now) else return false
+  a.details.name == b.details.name
+    and b.details.member_ids.all(id => a.details.member_ids.has(id))
+    and a.details.member_ids.all(
+      id => b.details.member_ids.has(id) or not after.entries.has((derby_id, id))
+    )
 }
 
 pub fn set_up_by_organizers(before: State, after: State, by: Actor) -> Bool {
@@ -226,6 +255,31 @@ spec fn is_valid_catch(db: State, derby_id: Str, saved: Catch) -> Bool {
 
 pub proof fn a_new_state_is_valid() { claim is_valid(State {}) }
 
+// A team is in a derby that's there, and its members have entered that and are on no other team.
+pub fn teams_fit(before: State, after: State) -> Bool {
+  after.teams.all_changes(before.teams, (key, was, now) => {
+    team = now else return true
+    (was is not none or after.derbies.has(key.0)) and team.details.member_ids.all(id => {
+      (was is some(earlier) and earlier.details.member_ids.has(id))
+        or (after.entries.has((key.0, id))
+          and after.teams.all()
+            .under(key.0)
+            .to_list()
+            .all(((other_key, other)) => other_key == key or not other.details.member_ids.has(id)))
+    })
+  })
+}
+
+// The other half of `teams_fit`, for when it's a derby or an entry that goes.
+pub fn teams_still_fit(before: State, after: State) -> Bool {
+  after.derbies.all_changes(before.derbies, (id, _, now) => {
+    now is not none or after.teams.count_under(id) == 0
+  })
+    and after.entries.all_changes(before.entries, (key, _, now) => {
+      now is not none or after.team_of(key.0, key.1) is none
+    })
+}
+
 // All that can be done to a derby whose results are final is to reopen it.
 pub fn final_results_stand(before: State, after: State) -> Bool {
   after.derbies.all_changes(before.derbies, (_, was, now) => {
@@ -237,6 +291,7 @@ pub fn final_results_stand(before: State, after: State) -> Bool {
   })
     and after.species.all_changes(before.species, (key, _, _) => not is_final(before, key.0))
     and after.entries.all_changes(before.entries, (key, _, _) => not is_final(before, key.0))
+    and after.teams.all_changes(before.teams, (key, _, _) => not is_final(before, key.0))
     and after.catches.all_changes(before.catches, (key, _, _) => not is_final(before, key.0))
 }
 
@@ -280,6 +335,28 @@ pub fn changes_are_listed(before: State, after: State) -> Bool {
         none => :reinstated(fish)
       })
     })
+}
+
+// A team's total also rests on its members and the setting. Someone can only leave the derby while
+// no catch names them, so that changes no total.
+pub fn team_changes_are_listed(before: State, after: State) -> Bool {
+  after.teams.all_changes(before.teams, (key, was, now) => {
+    only_lost_leavers(after, key.0, was, now) or is_listed(before, after, key.0, match (was, now) {
+      (none, some(added)) => :added_team(roster(before, added.details))
+      (some(gone), none) => :removed_team(roster(before, gone.details))
+      (some(a), some(b)) => :changed_team(roster(before, a.details), roster(before, b.details))
+      (none, none) => return true
+    })
+  })
+    and after.derbies.all_changes(before.derbies, (id, was, now) => {
+      (some(a), some(b)) = (was, now) else return true
+      a.teammates_may_vouch == b.teammates_may_vouch
+        or is_listed(before, after, id, :changed_vouching(b.teammates_may_vouch))
+    })
+}
+
+fn roster(db: State, team: TeamDetails) -> Roster {
+  Roster { team, member_names: team.member_ids.map(id => db.names.get(id) else "") }
 }
 
 // Whether this change added a line for the deed, or needs none because nobody has a catch.

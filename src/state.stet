@@ -126,6 +126,18 @@ pub State is saved_state.Stored {
       tx.keeps_rule("a species isn't listed twice", rules.species_are_unique(before, after))
     proved require kept_species_unique
 
+    kept_team_names = tx.keeps_rule(
+      "a team's name is its own, with no hidden characters",
+      rules.teams_are_told_apart(before, after),
+    )
+    proved require kept_team_names
+
+    kept_teams = tx.keeps_rule(
+      "only an organizer changes a team",
+      rules.teams_come_from_organizers(before, after, by),
+    )
+    proved require kept_teams
+
     kept_set_up = tx.keeps_rule(
       "only an organizer sets up a derby",
       rules.set_up_by_organizers(before, after, by),
@@ -206,6 +218,10 @@ pub State is saved_state.Stored {
       tx.keeps_rule("what an organizer changes is listed", rules.changes_are_listed(before, after))
     proved require kept_in_view
 
+    kept_teams_in_view =
+      tx.keeps_rule("what's done to teams is listed", rules.team_changes_are_listed(before, after))
+    proved require kept_teams_in_view
+
     kept_lines = tx.keeps_rule(
       "a line says who and when, and never changes",
       rules.lines_stand(before, after, by, tx.now),
@@ -230,6 +246,18 @@ pub State is saved_state.Stored {
       rules.catches_still_fit(before, after),
     )
     proved require kept_footing
+
+    kept_members = checks.keeps_rule(
+      "a team's members have entered, and are on no other",
+      rules.teams_fit(before, after),
+    )
+    proved require kept_members
+
+    kept_leavers = checks.keeps_rule(
+      "a team goes with its derby, and a member with their entry",
+      rules.teams_still_fit(before, after),
+    )
+    proved require kept_leavers
 
     proved require if rules.is_valid(before) and checks.have_passed() { rules.is_valid(after) }
   }

@@ -2,7 +2,9 @@
 // would notice if a rule were weakened or removed.
 import ./helpers { kind, march, spring_derby }
 
-import ./rows { Answer, Deed, DerbyDetails, Dispute, Disqualification, Report, RuledFish }
+import ./rows {
+  Answer, Deed, DerbyDetails, Dispute, Disqualification, Report, Roster, RuledFish, TeamDetails,
+}
 
 const bass_key: (Text, Text) = ("spring", "1")
 
@@ -388,4 +390,100 @@ test "a reopening shows for good" {
   as_new = Derby { details: spring_derby() }
   expect broken_rule("olga", db => db.derbies.put("spring", as_new), before: before)
     == "a reopening shows for good"
+}
+
+const loons_key: (Text, Text) = ("spring", "loons")
+
+fn team(name: Str, member_ids: [Text]) -> Team {
+  Team { details: TeamDetails { name, member_ids } }
+}
+
+fn roster(of: Team) -> Roster {
+  Roster { team: of.details, member_names: of.details.member_ids.map(_ => "") }
+}
+
+// Ann and Cy are the Loons. Without the catch, no change needs a line.
+fn with_loons(has_catch: Bool = false) -> State {
+  var sample = sample_state()
+  sample.teams.insert(loons_key, team("Loons", ["ann", "cy"]))
+  if not has_catch { sample.catches.remove(bass_key) }
+  sample
+}
+
+fn broken_by_team(user_id: Str, id: Str, saved: Team) -> Text? {
+  broken_rule(user_id, db => db.teams.put(("spring", id), saved), before: with_loons())
+}
+
+test "a team's name is its own, with no hidden characters" {
+  expect broken_by_team("olga", "loons", team(" LOONS", [])) is none
+  expect broken_by_team("olga", "other", team(each(" LOONS", "\u{202e}snooL"), []))
+    == "a team's name is its own, with no hidden characters"
+}
+
+test "only an organizer changes a team, except by leaving the derby" {
+  rule = "only an organizer changes a team"
+  expect broken_by_team("cy", "other", team("Terns", [])) == rule
+  expect broken_by_team("cy", "loons", team("Loons", ["ann"])) == rule
+  expect broken_rule("cy", db => db.teams.remove(loons_key), before: with_loons()) == rule
+  afterwards = [
+    team("Loons", ["ann"]),
+    team("Terns", ["ann"]),
+    team("Loons", []),
+    team("Loons", ["ann", "bo"]),
+  ]
+  for at, left in afterwards {
+    expect broken_rule("cy", db => {
+      db.entries.remove(("spring", "cy"))
+      db.teams.put(loons_key, left)
+    }, before: with_loons(has_catch: true)) == if at == 0 { none } else { some(Text(rule)) }
+  }
+}
+
+test "a team's members have entered, and are on no other" {
+  rule = "a team's members have entered, and are on no other"
+  expect broken_by_team("olga", "other", team("Terns", ["bo", "olga"])) is none
+  expect broken_by_team("olga", "other", team("Terns", ["bo", each("cy", "di")])) == rule
+  expect broken_rule("olga", db => db.teams.put(("fall", "other"), team("Terns", []))) == rule
+}
+
+test "a team goes with its derby, and a member with their entry" {
+  rule = "a team goes with its derby, and a member with their entry"
+  expect broken_rule("cy", db => db.entries.remove(("spring", "cy")), before: with_loons()) == rule
+  expect broken_rule("olga", db => db.derbies.remove("spring"), before: with_loons()) == rule
+}
+
+test "final results freeze the teams and the setting" {
+  rule = "final results don't change"
+  var before = with_loons()
+  before.derbies.put("spring", Derby { details: spring_derby(), is_final: true })
+  strict = Derby { details: spring_derby(), is_final: true, teammates_may_vouch: false }
+  expect broken_rule("olga", db => db.teams.remove(loons_key), before: before) == rule
+  expect broken_rule("olga", db => db.derbies.put("spring", strict), before: before) == rule
+}
+
+// Whether the edit is allowed with this line, and refused with another or with none.
+fn needs_team_line(deed: Deed, make_edit: fn(edit State)) -> Bool {
+  (rule, before) = ("what's done to teams is listed", with_loons(has_catch: true))
+  broken_by_listed(deed, make_edit, before: before) is none
+    and broken_by_listed(:changed_vouching(true), make_edit, before: before) == rule
+    and broken_rule("olga", make_edit, before: before) == rule
+}
+
+test "what's done to teams is listed" {
+  (loons, terns) = (team("Loons", ["ann", "cy"]), team("Terns", ["bo"]))
+  expect needs_team_line(:added_team(roster(terns)), db => db.teams.put(("spring", "other"), terns))
+  expect needs_team_line(:removed_team(roster(loons)), db => db.teams.remove(loons_key))
+  for now in [
+    team("Terns", ["ann", "cy"]),
+    team("Loons", ["ann"]),
+    team("Loons", ["ann", "bo", "cy"]),
+  ] {
+    expect needs_team_line(
+      :changed_team(roster(loons), roster(now)),
+      db => db.teams.put(loons_key, now),
+    )
+  }
+
+  strict = Derby { details: spring_derby(), teammates_may_vouch: false }
+  expect needs_team_line(:changed_vouching(false), db => db.derbies.put("spring", strict))
 }
