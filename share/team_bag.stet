@@ -43,6 +43,9 @@ fn best_beside(held: [TeamFish], pool: [TeamFish]) -> List<TeamFish> {
 
 // The same, or none unless they score more than `floor`. The pool has its best fish first.
 fn best_above(held: [TeamFish], pool: [TeamFish], floor: Int) -> List<TeamFish>? {
+  claim terminates
+  decreases pool.size
+
   if pool.is_empty() or held.size == bag_limit {
     return if floor < 0 { [] } else { none }
   }

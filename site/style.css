@@ -213,3 +213,5 @@ main.flow > :is(h2, hgroup):not(:first-child) { margin-top: 2rem }
 
 /* Teams */
 .teams > li > div, .teams > li > div > small { white-space: normal; overflow-wrap: anywhere }
+.members a { color: inherit }
+.caught-by { max-width: 100%; font-size: .7rem; font-weight: 600; line-height: 1.15; text-align: center; white-space: normal; overflow-wrap: anywhere }

@@ -189,6 +189,17 @@ pub fn busy_morning() -> (TestClient, Entrant, Entrant) {
   (organizer, ann, bo)
 }
 
+// Ann's five fish are 100, 95, 90, 80 and 60, of which the Loons can use three.
+pub fn land_anns_five(olga: Entrant, ann: Entrant) -> List<Text> {
+  fish: [(Str, Length)] = [("Bass", 20), ("Bass", 19), ("Pike", 36), ("Perch", 10), ("Trout", 15)]
+  fish.map(((name, length)) => ann.land(name, length, olga))
+}
+
+// With these, at 92.5 and 90, the Loons do best to leave out both of Ann's bass.
+pub fn land_bos_two(olga: Entrant, bo: Entrant) {
+  _ = (bo.land("Bass", 18.5, olga), bo.land("Bass", 18, olga))
+}
+
 // Has each of the `outsiders` make the calls whose arguments two_worlds can't find, whether or not
 // they're refused. `angler` has logged the catch `id`, and nobody has caught a trout.
 pub fn pry(outsiders: [TestClient], organizer: TestClient, angler: Entrant, id: Str) {

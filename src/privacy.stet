@@ -13,6 +13,7 @@ import ./results
 import ./rows { Remark }
 import ./standings
 import ./state { State }
+import ./team_standings
 import ./vouching
 
 // Every query that takes the State. Add a case for each new one.
@@ -29,6 +30,7 @@ pub type Query =
   | tally
   | standings
   | records
+  | team_standings
   | inbox
   | change_list
 
@@ -64,6 +66,7 @@ pub fn no_query_gives_a_note_away(
     :tally => agree(before, db, it => results.tally(staff, it, derby_id))
     :standings => agree(before, db, it => standings.all(user, it, derby_id))
     :records => agree(before, db, it => standings.records(user, it, derby_id))
+    :team_standings => agree(before, db, it => team_standings.all(user, it, derby_id))
     :inbox => agree(before, db, it => vouching.inbox(user, it, derby_id))
     :change_list => agree(before, db, it => changes.list(user, it, derby_id, page))
   }

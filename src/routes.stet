@@ -20,6 +20,7 @@ import ./species
 import ./spreadsheet
 import ./standings
 import ./state { database }
+import ./team_standings
 import ./teams
 import ./vouching
 
@@ -47,6 +48,7 @@ pub fn add(edit router: backend.Router) {
   setup.add_routes(edit router)
   species.add_routes(edit router)
   standings.add_routes(edit router)
+  team_standings.add_routes(edit router)
   teams.add_routes(edit router)
   vouching.add_routes(edit router)
   router.read("GET /downloads/:id/catches.csv", spreadsheet.send)

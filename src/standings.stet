@@ -69,7 +69,7 @@ fn unranked(db: State, derby_id: Str, angler: Angler) -> Standing {
   }
 }
 
-fn kept(fish: Fish, log: [Logged]) -> KeptFish {
+pub fn kept(fish: Fish, log: [Logged]) -> KeptFish {
   claim result.id == fish.id and result.points == fish.points
   claim any entry in log {
     entry.id == fish.id

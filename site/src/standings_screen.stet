@@ -3,11 +3,13 @@ import avatar { Avatar }
 import fields
 import icons { Icon }
 import locale
+import unicode
 import extra/data_table
 import ../../share/bag { bag_limit }
 import ../../share/scoring { points_text }
 import ../../src/derbies { DerbyPage }
 import ../../src/standings { KeptFish, Record, Standing }
+import ../../src/team_standings { SharedFish, TeamStanding }
 import ./catch_parts { Marks }
 import ./derby_layout { DerbyLayout }
 import ./fish_art { FishArt }
@@ -18,6 +20,7 @@ Row is fields.Fields
 view StandingsScreen(derby_id: Text) at "/derbies/{derby_id}" in DerbyLayout {
   live derby = await Server.derbies.one(derby_id)
   live everyone = await Server.standings.all(derby_id)
+  live teams = await Server.team_standings.all(derby_id)
   live records = await Server.standings.records(derby_id)
 
   match @derby.phase {
@@ -42,6 +45,18 @@ view StandingsScreen(derby_id: Text) at "/derbies/{derby_id}" in DerbyLayout {
     </div>
   } else {
     <StandingsTable derby={@derby} everyone={@everyone}/>
+  }
+  if not @teams.is_empty() {
+    <hgroup class="team-rules">
+      <h2>"Teams"</h2>
+      <p>
+        "A team's best five count, with at most two of a species and three from one angler."
+        if not @derby.teammates_may_vouch {
+          " A fish that a teammate vouches for doesn't count for the team."
+        }
+      </p>
+    </hgroup>
+    <TeamsTable derby={@derby} teams={@teams}/>
   }
   if not @records.is_empty() {
     <h2>"Biggest of each kind"</h2>
@@ -90,9 +105,7 @@ view StandingsTable(derby: DerbyPage, everyone: List<Standing>) {
 
 view AnglerCell(derby: DerbyPage, standing: Standing) {
   <div class="angler-cell" class.mine={standing.angler.id == derby.my_id}>
-    <span class="place place-{standing.place else 0}">
-      if standing.place is some(place) { "{place}" } else { "–" }
-    </span>
+    <Place place={standing.place}/>
     <Avatar name={standing.angler.name} class="wide-only"/>
     <div>
       <a class="name row-link" href="/derbies/{derby.id}/anglers/{standing.angler.id}">
@@ -105,15 +118,73 @@ view AnglerCell(derby: DerbyPage, standing: Standing) {
   </div>
 }
 
+view Place(place: Int?) {
+  <span class="place place-{place else 0}">
+    if place is some(number) { "{number}" } else { "–" }
+  </span>
+}
+
 view BagStrip(derby: DerbyPage, bag: List<KeptFish>) {
   <ol class="bag-strip">
-    for fish in bag {
-      <li class="kept">
-        <FishArt shape={fish.species.shape}/>
-        <b>{derby.details.ruler.format(fish.length)}</b>
-        <small>{fish.species.name}</small>
-        <Marks derby={derby} logged_at={fish.logged_at} was_disputed={fish.was_disputed}/>
-      </li>
+    for fish in bag { <StripFish derby={derby} fish={fish}/> }
+    for slot in bag.size..bag_limit { <li class="open" aria-hidden="true"></li> }
+  </ol>
+}
+
+view StripFish(derby: DerbyPage, fish: KeptFish, caught_by: Text? = none) {
+  <li class="kept">
+    <FishArt shape={fish.species.shape}/>
+    <b>{derby.details.ruler.format(fish.length)}</b>
+    <small>{fish.species.name}</small>
+    if caught_by is some(name) { <span class="caught-by">{name}</span> }
+    <Marks derby={derby} logged_at={fish.logged_at} was_disputed={fish.was_disputed}/>
+  </li>
+}
+
+view TeamsTable(derby: DerbyPage, teams: List<TeamStanding>) {
+  live by_id = Map.of(teams, it => (it.id, it))
+  live rows = teams.map(it => Row { id: it.id, name: it.name, total: it.total })
+  live columns = [
+    data_table.column("name", "Team", sortable: false),
+    data_table.column("bag", "Best five", cell_class: "bag-cell", has_data: false),
+    data_table.column("total", "Total", sortable: false, cell_class: "card-top", searchable: false),
+  ]
+  live table = data_table.table(@rows, row => copy row.id, @columns)
+
+  if teams.size > 10 { <data_table.Search table={@table} label="Find a team"/> }
+  <data_table.Table table={@table} label="Team standings" class="standings team-standings">
+    view cell(row, field) {
+      team = @by_id.get(row.id) else return
+      match field {
+        "name" => <TeamCell derby={derby} team={team}/>
+        "bag" => <TeamStrip derby={derby} bag={team.bag}/>
+        else => <span class="total">{points_text(row.total)}</span>
+      }
+    }
+  </data_table.Table>
+  if @table.page_count > 1 { <data_table.Footer table={@table}/> }
+}
+
+view TeamCell(derby: DerbyPage, team: TeamStanding) {
+  <div class="angler-cell" class.mine={team.members.any(it => it.id == derby.my_id)}>
+    <Place place={team.place}/>
+    <div>
+      <span class="name">{team.name}</span>
+      <small class="muted members">
+        if team.members.is_empty() { "No members" }
+        for at, member in team.members.sorted_by(it => unicode.name_key(it.name)) {
+          if at > 0 { ", " }
+          <a href="/derbies/{derby.id}/anglers/{member.id}">{member.name}</a>
+        }
+      </small>
+    </div>
+  </div>
+}
+
+view TeamStrip(derby: DerbyPage, bag: List<SharedFish>) {
+  <ol class="bag-strip">
+    for shared in bag key shared.fish.id {
+      <StripFish derby={derby} fish={shared.fish} caught_by={shared.angler.name}/>
     }
     for slot in bag.size..bag_limit { <li class="open" aria-hidden="true"></li> }
   </ol>

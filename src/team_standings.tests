@@ -1,0 +1,120 @@
+import test_tabs { BrowserTab, css }
+import server/scenarios { becomes_true, kill, start }
+import ./changes { lines_shown }
+import ./entries
+import ./helpers { Entrant, land_anns_five, land_bos_two, with_olga_fishing, with_two_teams }
+import ./main { play }
+import ./teams { rosters }
+
+with scenarios, test_tabs
+
+fn team_texts(tab: BrowserTab, selector: Str) -> List<Text> {
+  tab.texts(css(".team-standings {selector}"))
+}
+
+// The teams' totals, and then the anglers', each with its name and the leader first.
+pub fn totals(viewer: Entrant) -> (Text, Text) {
+  teams = viewer.client.send(Server.team_standings.all(viewer.derby_id))
+  anglers = viewer.client.send(Server.standings.all(viewer.derby_id)).filter(it => it.total > 0)
+  (
+    teams.map(it => "{it.name} {it.total}").join(", "),
+    anglers.map(it => "{it.angler.name} {it.total}").join(", "),
+  )
+}
+
+test "a team's bag is the best choice, even if that leaves out its best fish" {
+  play(() => {
+    (olga, ann, bo, cy, _) = with_two_teams()
+    _ = land_anns_five(olga, ann)
+    tab = cy.open("")
+    expect team_texts(tab, ".total") == ["285.00", "0.00"]
+    expect team_texts(tab, ".kept b") == ["20 in", "19 in", "36 in"]
+
+    land_bos_two(olga, bo)
+    expect becomes_true(5s, () => team_texts(tab, ".total") == ["412.50", "0.00"])
+    expect team_texts(tab, ".name") == ["Loons", "Herons"]
+    expect team_texts(tab, ".place") == ["1", "–"]
+    expect team_texts(tab, ".members") == ["ann, bo", "cy, di"]
+    expect team_texts(tab, ".kept b") == ["18.5 in", "36 in", "18 in", "10 in", "15 in"]
+    expect team_texts(tab, ".kept small") == ["Bass", "Pike", "Bass", "Perch", "Trout"]
+    expect team_texts(tab, ".caught-by") == ["bo", "ann", "bo", "ann", "ann"]
+    expect team_texts(tab, ".mine .name") == ["Herons"]
+    expect totals(cy).1 == "ann 42500, bo 18250"
+  })
+}
+
+test "the setting and the present members say whose word counts, even after a restart" {
+  play(() => {
+    (olga, ann, bo, cy, di) = with_two_teams()
+    _ = (ann.land("Bass", 20, bo), ann.land("Bass", 19, bo))
+    _ = (ann.land("Bass", 16, cy), bo.land("Pike", 30, cy))
+    own: Text = "ann 19500, bo 7500"
+    expect totals(ann) == ("Loons 27000, Herons 0", own)
+    expect not ann.open("").has_text(css(".team-rules"), "teammate")
+
+    olga.let_teammates_vouch(false)
+    expect totals(ann) == ("Loons 15500, Herons 0", own)
+    tab = ann.open("")
+    expect team_texts(tab, ".kept b") == ["16 in", "30 in"]
+    expect tab.has_text(css(".team-rules"), "A fish that a teammate vouches for doesn't count")
+
+    olga.set_members("Loons", [ann.id])
+    expect totals(ann) == ("Loons 19500, Herons 0", own)
+    olga.set_members("Herons", [cy.id, di.id, bo.id])
+    di.client.send(Server.entries.withdraw(di.derby_id, di.id))
+    for is_restarted in [false, true] {
+      if is_restarted {
+        kill()
+        start([])
+      }
+
+      expect totals(ann) == ("Loons 19500, Herons 0", own)
+      expect rosters(ann) == ["Herons: bo cy", "Loons: ann"]
+      expect lines_shown(ann) == [
+        "bo joined Herons. It had cy and di, and now has bo, cy, and di.",
+        "bo left Loons. It had ann and bo, and now has ann.",
+        "Changed “Teammates may vouch for team fish” from on to off.",
+      ]
+    }
+  })
+}
+
+test "tied teams share a place, and of equal fish the first that was logged is shown" {
+  play(() => {
+    (olga, ann, bo, cy, _) = with_two_teams()
+    _ = (ann.land("Bass", 18, olga), cy.land("Pike", 36, olga))
+    expect team_texts(bo.open(""), ".place") == ["1", "1"]
+    expect team_texts(bo.open(""), ".total") == ["90.00", "90.00"]
+
+    olga.create_team("Auks", [olga.id])
+    _ = (bo.land("Bass", 18, olga), ann.land("Bass", 18, olga), cy.land("Pike", 36, olga))
+    _ = olga.land("Trout", 10, ann)
+    tab = bo.open("")
+    expect team_texts(tab, ".name") == ["Herons", "Loons", "Auks"]
+    expect team_texts(tab, ".place") == ["1", "1", "3"]
+    expect team_texts(tab, ".caught-by") == ["cy", "cy", "ann", "bo", "olga"]
+  })
+}
+
+test "a team's fish has its marks, and stops counting when it's disqualified" {
+  play(() => {
+    (olga, ann, bo, _, _) = with_two_teams()
+    bass = ann.report("Bass", 18, bo)
+    id = ann.log(bass)
+    bo.answer(id, bass, :disputed)
+    shorter = ann.report("Bass", 17, bo)
+    ann.correct(id, bass, shorter)
+    bo.answer(id, shorter, :vouched)
+    expect team_texts(bo.open(""), ".kept .badge") == ["Was disputed"]
+    olga.disqualify(id, "Snagged")
+    expect totals(bo).0 == "Herons 0, Loons 0"
+  })
+}
+
+test "a derby with no teams has no part for them" {
+  play(() => {
+    (_, ann, bo, _) = with_olga_fishing()
+    _ = ann.land("Bass", 18, bo)
+    expect not bo.open("").has_text(css("main"), "Team")
+  })
+}
