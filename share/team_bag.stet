@@ -42,6 +42,7 @@ fn best_beside(held: [TeamFish], pool: [TeamFish]) -> List<TeamFish> {
 }
 
 // The same, or none unless they score more than `floor`. The pool has its best fish first.
+// allow(deep-input): the pool is a shortlist, which has at most five fish for each member.
 fn best_above(held: [TeamFish], pool: [TeamFish], floor: Int) -> List<TeamFish>? {
   claim terminates
   decreases pool.size

@@ -169,7 +169,9 @@ main.flow > :is(h2, hgroup):not(:first-child) { margin-top: 2rem }
 .target .shortest { color: var(--primary-text); font: 700 2rem/1 var(--font-heading); font-variant-numeric: lining-nums }
 .culled { display: inline-block }
 .wanted .fish { opacity: .5 }
-.target .to-pass { margin-top: auto; padding-top: .5rem; border-top: 1px solid var(--border) }
+.for-team > span { display: inline-block }
+.target .for-team + .to-pass { margin-top: 0 }
+.target :is(.for-team, .to-pass) { margin-top: auto; padding-top: .5rem; border-top: 1px solid var(--border) }
 .catches > li > .fish { width: 3.5rem }
 .catches a { color: inherit; font-weight: 600 }
 .catches > li { align-items: center }
@@ -184,7 +186,7 @@ main.flow > :is(h2, hgroup):not(:first-child) { margin-top: 2rem }
   .target { display: grid; gap: .1rem .75rem; grid-template-columns: 1fr auto; padding: .75rem }
   .target .board { display: none }
   .target .shortest { grid-area: 1 / 2 / span 3; align-self: center }
-  .target .to-pass { padding: 0; border: 0; color: var(--muted-foreground) }
+  .target :is(.for-team, .to-pass) { grid-column: 1; padding: 0; border: 0; color: var(--muted-foreground) }
   .banner { padding: 1rem }
   .banner .lure { width: 100% }
   .sections { gap: 0 }

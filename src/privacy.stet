@@ -14,6 +14,7 @@ import ./rows { Remark }
 import ./standings
 import ./state { State }
 import ./team_standings
+import ./team_targets
 import ./vouching
 
 // Every query that takes the State. Add a case for each new one.
@@ -31,6 +32,7 @@ pub type Query =
   | standings
   | records
   | team_standings
+  | team_targets
   | inbox
   | change_list
 
@@ -67,6 +69,7 @@ pub fn no_query_gives_a_note_away(
     :standings => agree(before, db, it => standings.all(user, it, derby_id))
     :records => agree(before, db, it => standings.records(user, it, derby_id))
     :team_standings => agree(before, db, it => team_standings.all(user, it, derby_id))
+    :team_targets => agree(before, db, it => team_targets.of(user, it, derby_id, id))
     :inbox => agree(before, db, it => vouching.inbox(user, it, derby_id))
     :change_list => agree(before, db, it => changes.list(user, it, derby_id, page))
   }

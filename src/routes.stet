@@ -21,6 +21,7 @@ import ./spreadsheet
 import ./standings
 import ./state { database }
 import ./team_standings
+import ./team_targets
 import ./teams
 import ./vouching
 
@@ -49,6 +50,7 @@ pub fn add(edit router: backend.Router) {
   species.add_routes(edit router)
   standings.add_routes(edit router)
   team_standings.add_routes(edit router)
+  team_targets.add_routes(edit router)
   teams.add_routes(edit router)
   vouching.add_routes(edit router)
   router.read("GET /downloads/:id/catches.csv", spreadsheet.send)

@@ -7,6 +7,7 @@ import ../../src/anglers { AnglerPage, Target }
 import ../../src/derbies { DerbyPage }
 import ../../src/entries
 import ../../src/standings { KeptFish }
+import ../../src/team_targets { TeamTargets }
 import ./board { Board }
 import ./catch_parts { CatchRow, Marks }
 import ./derby_layout { DerbyLayout }
@@ -17,6 +18,7 @@ view BagScreen(
 ) at "/derbies/{derby_id}/anglers/{angler_id}" in DerbyLayout {
   live derby = await Server.derbies.one(derby_id)
   live shown = await Server.anglers.one(derby_id, angler_id)
+  live for_team = await Server.team_targets.of(derby_id, angler_id)
   live is_mine = angler_id == @derby.my_id
   live whose: Text = if @is_mine { "Your" } else { "{@shown.standing.angler.name}'s" }
 
@@ -28,11 +30,16 @@ view BagScreen(
   if @derby.phase is not :final and not @shown.targets.is_empty() {
     <hgroup>
       <h2>"What would raise it"</h2>
-      <p>"The shortest fish of each kind that would add to the total, once it's vouched for."</p>
+      <p>
+        "The shortest fish of each kind that would add to the total, once it's vouched for."
+        if @for_team is not none and not @derby.teammates_may_vouch {
+          " To count for the team, it needs a partner who isn't a teammate."
+        }
+      </p>
     </hgroup>
     <ul class="tiles targets">
       for target in @shown.targets {
-        <TargetCard derby={@derby} shown={@shown} target={target}/>
+        <TargetCard derby={@derby} shown={@shown} target={target} for_team={@for_team}/>
       }
     </ul>
   }
@@ -84,7 +91,7 @@ view KeptCard(derby: DerbyPage, fish: KeptFish) {
   </li>
 }
 
-view TargetCard(derby: DerbyPage, shown: AnglerPage, target: Target) {
+view TargetCard(derby: DerbyPage, shown: AnglerPage, target: Target, for_team: TeamTargets?) {
   live ruler = derby.details.ruler
   live culled = shown.standing.bag.first_where(fish => fish.id == target.culled_id)
 
@@ -104,6 +111,17 @@ view TargetCard(derby: DerbyPage, shown: AnglerPage, target: Target) {
       </p>
     } else {
       <p class="muted">"No fish on this ruler could raise the total."</p>
+    }
+    if for_team is some(team)
+        and team.targets.first_where(it => it.species_id == target.species_id) is some(wanted) {
+      <p class="for-team">
+        "For {team.team_name}: "
+        if wanted.shortest is some(length) {
+          <span><b>{@ruler.format(length)}</b>" (+{points_text(wanted.adds)})"</span>
+        } else {
+          "no fish on this ruler could raise the total"
+        }
+      </p>
     }
     if shown.rival is some(rival) and target.to_pass_rival is some(length) {
       <p class="to-pass"><b>{@ruler.format(length)}</b>" passes {rival.angler.name}"</p>
