@@ -217,3 +217,4 @@ main.flow > :is(h2, hgroup):not(:first-child) { margin-top: 2rem }
 .teams > li > div, .teams > li > div > small { white-space: normal; overflow-wrap: anywhere }
 .members a { color: inherit }
 .caught-by { max-width: 100%; font-size: .7rem; font-weight: 600; line-height: 1.15; text-align: center; white-space: normal; overflow-wrap: anywhere }
+.teammate-notice { overflow-wrap: anywhere }

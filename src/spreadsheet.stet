@@ -7,6 +7,7 @@ import server/http
 import server/sheets
 import ../share/lengths { number_text }
 import ../share/scoring { points_text }
+import ./derbies
 import ./logbook { ListedCatch }
 import ./state { database }
 
@@ -14,7 +15,7 @@ pub fn send(_caller: http.SignedIn<Text>, request: Request, id: Str) -> http.Res
   database.read(request, db => {
     unit = error.found(db.derbies.get(id)).details.ruler.unit
     var sheet = csv.Writer.for_people(',', [
-      :words, :words, :general, :general, :words, :words, :general, :general, :words,
+      :words, :words, :general, :general, :words, :words, :general, :general, :words, :words,
     ])
     sheet.write_row([
       "Angler",
@@ -26,13 +27,22 @@ pub fn send(_caller: http.SignedIn<Text>, request: Request, id: Str) -> http.Res
       "Caught (UTC)",
       "Logged (UTC)",
       "Disputed by",
+      "Team",
     ])
-    for listed in logbook.catches_of(db, id) { sheet.write_row(cells(listed)) }
+    var team_names = Map<Text, Text>()
+    for team in derbies.teams_of(db, id) {
+      for member_id in team.details.member_ids { team_names[member_id] = team.details.name }
+    }
+
+    for listed in logbook.catches_of(db, id) {
+      sheet.write_row(cells(listed, team_names.get(listed.angler.id) else ""))
+    }
+
     sheets.download("catches.csv", sheet)
   })
 }
 
-fn cells(listed: ListedCatch) -> List<Text> {
+fn cells(listed: ListedCatch, team_name: Str) -> List<Text> {
   [
     listed.angler.name,
     listed.species.name,
@@ -43,6 +53,7 @@ fn cells(listed: ListedCatch) -> List<Text> {
     in_utc(listed.report.caught_at),
     listed.logged_at.map(in_utc) else "",
     listed.disputes.map(it => copy it.partner.name).join("; "),
+    team_name,
   ]
 }
 

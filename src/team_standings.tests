@@ -118,3 +118,35 @@ test "a derby with no teams has no part for them" {
     expect not bo.open("").has_text(css("main"), "Team")
   })
 }
+
+test "a catch's page and the forms say when a teammate's word doesn't count for the team" {
+  play(() => {
+    (olga, ann, bo, cy, _) = with_two_teams()
+    (by_bo, by_cy) = (ann.land("Bass", 20, bo), ann.land("Bass", 16, cy))
+    notice = css(".teammate-notice")
+    expect cy.open("/catches/{by_bo}").count(notice) == 0
+
+    olga.let_teammates_vouch(false)
+    expect cy.open("/catches/{by_bo}").has_text(notice, "This fish doesn't count for Loons")
+    expect ann.sees(by_bo).status is :in_bag
+    expect bo.open("/catches/{by_cy}").count(notice) == 0
+    expect bo.open("/catches/{olga.land("Pike", 30, bo)}").count(notice) == 0
+    for screen in ["/log", "/catches/{by_cy}/correct"] {
+      tab = ann.open(screen)
+      expect tab.count(notice) == 0
+      for (partner, count) in [("bo", 1), ("di", 0)] {
+        tab.type("Boat partner", partner)
+        tab.click(css("[role=option]", text: partner))
+        expect tab.count(notice) == count
+      }
+    }
+
+    // A form that opens with that partner says so too.
+    expect ann.open("/catches/{by_bo}/correct").count(notice) == 1
+    _ = bo.land("Pike", 30, ann)
+    expect bo.open("/log").count(notice) == 1
+
+    olga.set_members("Loons", [ann.id])
+    expect cy.open("/catches/{by_bo}").count(notice) == 0
+  })
+}

@@ -12,6 +12,7 @@ import ../../src/derbies { DerbyPage }
 import ../../src/logbook
 import ../../src/rows { Report }
 import ./board { Board }
+import ./catch_parts { TeammateNotice }
 import ./derby_layout { DerbyLayout }
 import ./fish_art { FishArt }
 import ./layout { Field }
@@ -122,6 +123,7 @@ view ReportFields(edit draft: Draft<Report>, derby: DerbyPage, best: List<Fish>?
     <PartnerField partner_id={edit @draft.partner_id} derby={derby}/>
     <Field label="Caught at" type="datetime-local" value={edit @draft.caught_at} required/>
   </div>
+  <TeammateNotice derby={derby} angler_id={derby.my_id} partner_id={@draft.partner_id.value()}/>
 }
 
 view Preview(draft: Draft<Report>, derby: DerbyPage, best: List<Fish>?) {

@@ -4,6 +4,7 @@ import locale
 import ../../share/lateness
 import ../../share/lengths { Ruler }
 import ../../share/scoring { points_text }
+import ../../share/squads { Squad }
 import ../../src/bags { Status }
 import ../../src/derbies { DerbyPage }
 import ../../src/logbook { ListedCatch }
@@ -60,6 +61,18 @@ pub view Disputes(listed: ListedCatch, ruler: Ruler) {
         </li>
       }
     </ul>
+  }
+}
+
+// Draws nothing unless this partner keeps the angler's fish from counting for their team.
+pub view TeammateNotice(derby: DerbyPage, angler_id: Str, partner_id: Text?) {
+  team = derby.teams.first_where(it => it.details.member_ids.has(angler_id))?.details else return
+  squad = Squad { member_ids: team.member_ids, teammates_may_vouch: derby.teammates_may_vouch }
+
+  if squad.bars(partner_id) {
+    <p class="alert warning teammate-notice" role="status">
+      "This fish doesn't count for {team.name}, since its boat partner is on that team too. That makes no difference to its angler's own total."
+    </p>
   }
 }
 

@@ -11,7 +11,9 @@ import ../../src/notes
 import ../../src/rows { Phase }
 import ../../src/rulings
 import ./board { Board }
-import ./catch_parts { AnswerButtons, describe, Disputes, Marks, needs_dispute_mark, StatusBadge }
+import ./catch_parts {
+  AnswerButtons, describe, Disputes, Marks, needs_dispute_mark, StatusBadge, TeammateNotice,
+}
 import ./derby_layout { DerbyLayout }
 import ./layout { Field }
 import ./private_note { PrivateNote }
@@ -35,6 +37,11 @@ view CatchScreen(derby_id: Text, id: Text) at "/derbies/{derby_id}/catches/{id}"
         was_disputed={needs_dispute_mark(@listed)}
       />
       <p class="verdict">{verdict(@listed, @derby.phase)}</p>
+      <TeammateNotice
+        derby={@derby}
+        angler_id={@listed.angler.id}
+        partner_id={@listed.report.partner_id}
+      />
       <Disputes listed={@listed} ruler={@ruler}/>
       <dl class="particulars">
         <div><dt>"Angler"</dt><dd>{@listed.angler.name}</dd></div>
