@@ -1,7 +1,7 @@
 import calls { Edit }
 import test_tabs { css }
 import server/scenarios { wait }
-import ./helpers { Entrant, march, short_derby, with_olga_fishing }
+import ./helpers { Entrant, march, short_derby, with_olga_fishing, with_two_teams }
 import ./main { play }
 import ./changes { change_derby, lines_shown }
 import ./notes
@@ -96,5 +96,23 @@ test "the warning counts only the late fish that are in bags" {
     expect olga.open("/manage")
       .has_text(css("main"), "2 fish in bags were logged after fishing ended.")
     expect bo.open("/catches").texts(css("tbody tr:first-child .badge")) == ["Disputed", mark]
+  })
+}
+
+test "the warning counts a late fish in a team's bag too, and each fish once" {
+  play(() => {
+    (olga, ann, bo, cy, _) = with_two_teams()
+    _ = (ann.land("Bass", 20, bo), ann.land("Bass", 19, bo))
+    wait(260m)
+    _ = (ann.land("Bass", 16, cy), bo.land("Pike", 30, cy))
+    expect olga.open("/manage")
+      .has_text(css("main"), "1 fish in a bag was logged after fishing ended.")
+
+    olga.let_teammates_vouch(false)
+    expect olga.open("/manage")
+      .has_text(css("main"), "2 fish in bags were logged after fishing ended.")
+    tab = cy.open("")
+    expect tab.texts(css(".team-standings .kept:first-child b")) == ["16 in"]
+    expect tab.texts(css(".team-standings .kept:first-child .badge")) == [mark]
   })
 }

@@ -6,13 +6,19 @@ import ./access
 import ./bags
 import ./changes
 import ./rows { Derby }
-import ./standings
+import ./standings { Standing }
 import ./state { State }
+import ./team_standings { TeamStanding }
 
-// What an organizer agrees to: each angler's id and total, and how many fish would be left waiting,
-// whether or not they name a partner yet. `late` counts the fish in bags that were logged after
-// fishing ended.
-pub data Tally { totals: List<(Text, Size)>, waiting: Int, late: Int }
+// What an organizer agrees to: each angler's and each team's id and total, and how many fish would
+// be left waiting, whether or not they name a partner yet. `late` counts the fish that were logged
+// after fishing ended, and are in an angler's bag, a team's or both.
+pub data Tally {
+  totals: List<(Text, Size)>,
+  team_totals: List<(Text, Size)>,
+  waiting: Int,
+  late: Int,
+}
 
 export query tally(_: Staff, db: State, derby_id: Text) -> Tally {
   claim if succeeds { is_true(db, derby_id, result) }
@@ -21,13 +27,25 @@ export query tally(_: Staff, db: State, derby_id: Text) -> Tally {
 }
 
 fn tally_of(db: State, derby_id: Str) -> Tally {
-  ends = access.derby(db, derby_id).details.ends
+  derby = access.derby(db, derby_id)
   everyone = standings.standings_of(db, derby_id)
+  teams = team_standings.standings_of(db, derby_id, derby)
+  (log, kept) = (bags.whole_log(db, derby_id), kept_ids(everyone, teams))
   Tally {
     totals: everyone.map(it => (copy it.angler.id, it.total)),
-    waiting: bags.whole_log(db, derby_id).count(it => it.status([]) is :waiting | :needs_partner),
-    late: everyone.sum(it => it.bag.count(fish => is_late(fish.logged_at, ends))),
+
+    // These go by id, so that a new name doesn't change their order.
+    team_totals: teams.map(it => (copy it.id, it.total)).sorted(),
+    waiting: log.count(it => it.status([]) is :waiting | :needs_partner),
+    late: log.count(it => is_late(it.saved.logged_at, derby.details.ends) and kept.has(it.id)),
   }
+}
+
+fn kept_ids(everyone: [Standing], teams: [TeamStanding]) -> Set<Text> {
+  claim every id: Text { result.has(id) == is_in_a_bag(id, everyone, teams) }
+
+  own = everyone.flat_map(it => it.bag.map(fish => copy fish.id))
+  Set.of(own + teams.flat_map(it => it.bag.map(shared => copy shared.fish.id)))
 }
 
 export mutation finalize(_: Staff, edit db: State, edit tx: Tx, derby_id: Text, seen: Seen<Tally>) {
@@ -55,19 +73,32 @@ export mutation reopen(_: Staff, edit db: State, edit tx: Tx, derby_id: Text) {
 
 // ## What the claims mean
 
-// It has the standings' totals, and counts every fish that would lose its chance of an answer, and
-// every late one in a bag.
+// It has both standings' totals, and counts every fish that would lose its chance of an answer, and
+// every late one that's in a bag.
 spec fn is_true(db: State, derby_id: Str, shown: Tally) -> Bool {
+  derby = db.derbies.row(derby_id) else return false
   everyone = standings.standings_of(db, derby_id)
+  teams = team_standings.standings_of(db, derby_id, derby)
   shown.totals.size == everyone.size
     and (every at, (id, total) in shown.totals {
       id == everyone[at].angler.id and total == everyone[at].total
     })
+    and is_permutation(shown.team_totals, teams.map(team => (team.id, team.total)))
     and shown.waiting == bags.whole_log(db, derby_id).count(entry => {
       bags.lacks_only_a_vouch(entry) and entry.saved.answer is :waiting
     })
-    and db.derbies.row(derby_id) is some(derby)
-    and shown.late == everyone.sum(standing => {
-      standing.bag.count(fish => fish.logged_at is some(at) and at > derby.details.ends)
+    and shown.late == bags.whole_log(db, derby_id).count(entry => {
+      entry.saved.logged_at is some(at)
+        and at > derby.details.ends
+        and is_in_a_bag(entry.id, everyone, teams)
     })
+}
+
+spec fn is_in_a_bag(id: Str, everyone: [Standing], teams: [TeamStanding]) -> Bool {
+  (any standing in everyone {
+    any fish in standing.bag { fish.id == id }
+  })
+    or any team in teams {
+      any shared in team.bag { shared.fish.id == id }
+    }
 }

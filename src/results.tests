@@ -1,8 +1,11 @@
 import calls { Edit }
 import test_tabs { css }
 import server/scenarios { TestClient, kill, start, wait }
-import ./account { joined }
-import ./helpers { busy_morning, enter, kind, on_the_water, spring_derby }
+import ./account { joined, signed_in }
+import ./helpers {
+  busy_morning, enter, kind, land_anns_five, land_bos_two, on_the_water, spring_derby,
+  with_two_teams,
+}
 import ./main { play }
 import ./derbies
 import ./catches
@@ -12,6 +15,8 @@ import ./species
 import ./setup
 import ./logbook
 import ./vouching
+import ./rows { TeamDetails }
+import ./team_standings { totals }
 
 with scenarios
 
@@ -111,5 +116,41 @@ test "nothing changes once the results are final, even after a restart" {
 
     shown = bo.client.send(Server.logbook.one(derby_id, id))
     expect not shown.may_answer and bo.client.send(Server.vouching.inbox(derby_id)).is_empty()
+  })
+}
+
+test "a team's new total stops an organizer who hasn't seen it, and final results freeze teams"
+    with test_tabs {
+  play(() => {
+    (olga, ann, bo, _, _) = with_two_teams()
+    admin = enter(signed_in("admin"), olga.derby_id)
+    _ = land_anns_five(olga, ann)
+    land_bos_two(olga, bo)
+    wait(270m)
+    seen = Seen.of(olga.client.send(Server.results.tally(olga.derby_id)))
+    tab = olga.open("/manage")
+    tab.click("Make the results final")
+    admin.set_members("Loons", [ann.id])
+    wait(5s)
+    tab.click("Make them final")
+    expect tab.has_text(css("[role=alert]"), "this has changed since you opened it")
+    expect olga.client.send(Server.results.finalize(olga.derby_id, seen)) fails e
+      and e.message.contains("standings have just changed")
+    expect ann.client.send(Server.derbies.one(ann.derby_id)).phase is :weigh_in
+
+    wait(5s)
+    tab.click("Make the results final")
+    tab.click("Make them final")
+    expect tab.texts(css(".winners")) == ["ann wins, with 425.00 points"]
+    expect tab.texts(css(".team-standings .total")) == ["285.00", "0.00"]
+    expect is_refused(() => olga.create_team("Terns", []))
+    expect is_refused(() => olga.change_team("Herons", TeamDetails { name: "Egrets" }))
+    expect is_refused(() => olga.set_members("Loons", [ann.id, bo.id]))
+    expect is_refused(() => olga.delete_team("Herons"))
+    expect is_refused(() => olga.let_teammates_vouch(false))
+
+    olga.client.send(Server.results.reopen(olga.derby_id))
+    olga.set_members("Loons", [ann.id, bo.id])
+    expect totals(ann).0 == "Loons 41250, Herons 0"
   })
 }
