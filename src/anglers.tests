@@ -116,3 +116,24 @@ test "a fish that's waiting would add only what it scores above the fish that it
     expect tab.is_visible("It counts once bo vouches for it. It wouldn't raise the total.")
   })
 }
+
+test "a fish of over one and a half times trophy length isn't offered as a way to pass"
+    with test_tabs {
+  play(() => {
+    (_, ann, bo) = on_the_water()
+    (_, pike) = (ann.land("Bass", 15, bo), ann.land("Pike", 29.75, bo))
+    screen: Text = "/anglers/{bo.id}"
+    expect bo.open(screen).texts(css(".figures dd")) == ["0.00", "149.38"]
+    expect bo.open(screen).texts(css(".to-pass"))[0] == "30 in passes ann"
+
+    longer = ann.report("Pike", 30, bo)
+    ann.correct(pike, ann.report("Pike", 29.75, bo), longer)
+    bo.answer(pike, longer, :vouched)
+    unlikely = List.filled(4, Text("One fish is unlikely to pass ann"))
+    expect bo.open(screen).texts(css(".to-pass")) == unlikely
+
+    // Nothing on the ruler would do it now.
+    _ = (ann.land("Perch", 999, bo), ann.land("Perch", 999, bo))
+    expect bo.open(screen).texts(css(".to-pass")) == unlikely
+  })
+}

@@ -2,7 +2,8 @@
 import router
 import widgets/dialog
 import ../../share/bag { bag_limit }
-import ../../share/scoring { points_text }
+import ../../share/lengths { Length }
+import ../../share/scoring { points_text, Sizes }
 import ../../src/anglers { AnglerPage, Target }
 import ../../src/derbies { DerbyPage }
 import ../../src/entries
@@ -123,11 +124,20 @@ view TargetCard(derby: DerbyPage, shown: AnglerPage, target: Target, for_team: T
         }
       </p>
     }
-    if shown.rival is some(rival) and target.to_pass_rival is some(length) {
-      <p class="to-pass"><b>{@ruler.format(length)}</b>" passes {rival.angler.name}"</p>
+    if shown.rival is some(rival) {
+      <p class="to-pass">
+        if target.to_pass_rival is some(length) and is_likely(length, target.species.sizes) {
+          <b>{@ruler.format(length)}</b>" passes {rival.angler.name}"
+        } else {
+          "One fish is unlikely to pass {rival.angler.name}"
+        }
+      </p>
     }
   </li>
 }
+
+// Whether it's at most one and a half times the trophy length.
+fn is_likely(length: Length, sizes: Sizes) -> Bool { 2 * length.units <= 3 * sizes.trophy.units }
 
 view WithdrawButton(derby: DerbyPage) {
   <button
