@@ -103,8 +103,10 @@ main.flow > :is(h2, hgroup):not(:first-child) { margin-top: 2rem }
 .prose { white-space: pre-line; overflow-wrap: anywhere }
 
 /* A fish on a measuring board */
-.board { display: grid; grid-template-rows: 1fr auto; width: 100%; aspect-ratio: 11 / 5; border-left: 4px solid #c99a3c; border-radius: 3px }
-.on-board { align-self: end; padding-bottom: 2px; transition: width .3s }
+.board { display: grid; grid-template: 1fr auto / minmax(0, 1fr); width: 100%; border-left: 4px solid #c99a3c; border-radius: 3px }
+/* Every board has room for a fish as long as itself, so that boards side by side are alike. */
+.board::before { content: ""; grid-area: 1 / 1; margin-top: 2px; aspect-ratio: 120 / 56 }
+.on-board { grid-area: 1 / 1; align-self: end; padding-bottom: 2px; transition: width .3s }
 .tape { position: relative; height: 1.5rem; background: repeating-linear-gradient(to right, transparent 0 calc(4% - 1px), #7a5a1880 0 4%) 0 0 / 100% 28% no-repeat, #f6d88a; color: #4a3508; font-size: .7rem; font-weight: 600; line-height: 1.85rem; white-space: nowrap }
 .tape > span { position: absolute; inset-block: 0; padding-inline: .25rem; overflow: hidden }
 .too-short { background: #b4472f30; border-right: 1px solid #b4472f; text-align: right }
@@ -128,6 +130,7 @@ main.flow > :is(h2, hgroup):not(:first-child) { margin-top: 2rem }
 
 /* Standings */
 .standings tr:has(.mine) { --row-background: color-mix(in oklab, var(--primary) 9%, var(--card)) }
+@media (max-width: 40rem) { .standings tbody tr { padding-inline: .6rem } }
 .winners { display: flex; gap: 1rem; align-items: center; padding: 1.25rem 1.75rem; border-radius: calc(var(--radius) * 1.5); background: linear-gradient(110deg, #ffd472, #fff0c9); color: #2b1d00 }
 .winners svg { flex: none; width: 2.5rem; height: 2.5rem }
 .winners h2 { color: inherit; font-size: 1.5rem; overflow-wrap: anywhere }
@@ -170,7 +173,7 @@ main.flow > :is(h2, hgroup):not(:first-child) { margin-top: 2rem }
 .culled { display: inline-block }
 .wanted .fish { opacity: .5 }
 .for-team > span { display: inline-block }
-.target .for-team + .to-pass { margin-top: 0 }
+.target .to-pass + .for-team { margin-top: 0 }
 .target :is(.for-team, .to-pass) { margin-top: auto; padding-top: .5rem; border-top: 1px solid var(--border) }
 .catches > li > .fish { width: 3.5rem }
 .catches a { color: inherit; font-weight: 600 }
@@ -217,4 +220,4 @@ main.flow > :is(h2, hgroup):not(:first-child) { margin-top: 2rem }
 .teams > li > div, .teams > li > div > small { white-space: normal; overflow-wrap: anywhere }
 .members a { color: inherit }
 .caught-by { max-width: 100%; font-size: .7rem; font-weight: 600; line-height: 1.15; text-align: center; white-space: normal; overflow-wrap: anywhere }
-.teammate-notice { overflow-wrap: anywhere }
+.teammate-notice { margin-bottom: 0; overflow-wrap: anywhere }

@@ -1,4 +1,4 @@
-import test_tabs { css }
+import test_tabs { browser_only, css }
 import server/scenarios
 import ./helpers { busy_morning, entrant, on_the_water }
 import ./main { play }
@@ -135,5 +135,20 @@ test "a fish of over one and a half times trophy length isn't offered as a way t
     // Nothing on the ruler would do it now.
     _ = (ann.land("Perch", 999, bo), ann.land("Perch", 999, bo))
     expect bo.open(screen).texts(css(".to-pass")) == unlikely
+  })
+}
+
+test "every board stays in its card, and the captions are level" with test_tabs {
+  browser_only()
+  play(() => {
+    (_, ann, bo) = on_the_water()
+    _ = (bo.land("Bass", 47, ann), bo.land("Bass", 22, ann), bo.land("Perch", 7, ann))
+    tab = bo.open("/anglers/{bo.id}")
+    (cards, tapes) = (tab.bounding_boxes(css(".bag .card")), tab.bounding_boxes(css(".bag .tape")))
+    captions = tab.bounding_boxes(css(".bag b"))
+    for at in 0..3 {
+      expect tapes[at].x + tapes[at].width < cards[at].x + cards[at].width
+      expect (captions[at].y - captions[0].y).abs() < 0.5
+    }
   })
 }

@@ -1,4 +1,4 @@
-import test_tabs { BrowserTab, css }
+import test_tabs { browser_only, BrowserTab, css }
 import server/scenarios { becomes_true, kill, start }
 import ./changes { lines_shown }
 import ./entries
@@ -148,5 +148,22 @@ test "a catch's page and the forms say when a teammate's word doesn't count for 
 
     olga.set_members("Loons", [ann.id])
     expect cy.open("/catches/{by_bo}").count(notice) == 0
+  })
+}
+
+test "on a phone, the viewer's shaded rows have room at their sides" {
+  browser_only()
+  play(() => {
+    (olga, ann, _, _, _) = with_two_teams()
+    _ = land_anns_five(olga, ann)
+    tab = ann.open("")
+    tab.resize(390, 800)
+    rows = tab.bounding_boxes(css("tr:has(.mine)"))
+    strips = tab.bounding_boxes(css("tr:has(.mine) .bag-strip"))
+    for at in 0..2 {
+      (row, strip) = (rows[at], strips[at])
+      expect strip.x >= row.x + 8.0 and strip.x + strip.width <= row.x + row.width - 8.0
+      expect row.x + row.width <= 390.0
+    }
   })
 }

@@ -113,6 +113,15 @@ view TargetCard(derby: DerbyPage, shown: AnglerPage, target: Target, for_team: T
     } else {
       <p class="muted">"No fish on this ruler could raise the total."</p>
     }
+    if shown.rival is some(rival) {
+      <p class="to-pass">
+        if target.to_pass_rival is some(length) and is_likely(length, target.species.sizes) {
+          <b>{@ruler.format(length)}</b>" passes {rival.angler.name}"
+        } else {
+          "One fish is unlikely to pass {rival.angler.name}"
+        }
+      </p>
+    }
     if for_team is some(team)
         and team.targets.first_where(it => it.species_id == target.species_id) is some(wanted) {
       <p class="for-team">
@@ -121,15 +130,6 @@ view TargetCard(derby: DerbyPage, shown: AnglerPage, target: Target, for_team: T
           <span><b>{@ruler.format(length)}</b>" (+{points_text(wanted.adds)})"</span>
         } else {
           "no fish on this ruler could raise the total"
-        }
-      </p>
-    }
-    if shown.rival is some(rival) {
-      <p class="to-pass">
-        if target.to_pass_rival is some(length) and is_likely(length, target.species.sizes) {
-          <b>{@ruler.format(length)}</b>" passes {rival.angler.name}"
-        } else {
-          "One fish is unlikely to pass {rival.angler.name}"
         }
       </p>
     }
