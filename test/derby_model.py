@@ -34,6 +34,12 @@ class Catch:
 
 
 @dataclass
+class Team:
+    name: str
+    members: list[str]
+
+
+@dataclass
 class Derby:
     id: str
     step: int
@@ -41,6 +47,8 @@ class Derby:
     species: dict[str, Species] = field(default_factory=dict)
     catches: list[Catch] = field(default_factory=list)  # in the order that they were logged
     changes: list[str] = field(default_factory=list)  # the kind of each line, newest first
+    teams: dict[str, Team] = field(default_factory=dict)
+    teammates_may_vouch: bool = True
 
     def list_change(self, kind):
         if self.catches:
@@ -113,3 +121,31 @@ class Derby:
     def record(self, species):
         counted = [fish for fish in self.catches if fish.species == species and self.counts(fish)]
         return max(counted, key=lambda fish: fish.length, default=None)
+
+    def may_save_team(self, id, team):
+        others = [other for other_id, other in self.teams.items() if other_id != id]
+        return len(team.members) <= 4 and not any(
+            other.name == team.name or set(other.members) & set(team.members) for other in others
+        )
+
+    def counted_for(self, team):
+        return [
+            fish for fish in self.catches
+            if fish.angler in team.members and self.counts(fish) and (self.teammates_may_vouch or fish.partner not in team.members)
+        ]
+
+    def team_total(self, counted):
+        """Goes through the species, and keeps the best score for each way of sharing the places among anglers."""
+        best = {(): 0}
+        for species in self.species:
+            scores = sorted(((self.points(fish) or 0, fish.angler) for fish in counted if fish.species == species), reverse=True)
+            choices = {}  # the most that none, one or two of this species can score, by who caught them
+            for count in range(3):
+                for chosen in itertools.combinations(scores, count):
+                    anglers = tuple(sorted(angler for _, angler in chosen))
+                    choices[anglers] = max(sum(points for points, _ in chosen), choices.get(anglers, 0))
+            for (earlier, total), (added, points) in itertools.product(list(best.items()), choices.items()):
+                anglers = tuple(sorted(earlier + added))
+                if len(anglers) <= 5 and all(anglers.count(angler) <= 3 for angler in added):
+                    best[anglers] = max(total + points, best.get(anglers, 0))
+        return max(best.values())

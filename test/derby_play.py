@@ -3,7 +3,7 @@ import random
 import time
 from datetime import datetime, timedelta, timezone
 
-from derby_model import RULER_END, RULER_STEPS, Catch, Derby, Species
+from derby_model import RULER_END, RULER_STEPS, Catch, Derby, Species, Team
 
 OK, INVALID, FORBIDDEN = 200, 400, 403
 START = datetime.now(timezone.utc)
@@ -130,6 +130,42 @@ class Play:
         if now != was:
             self.model.list_change("changed_species")
 
+    def save_team(self, team, id=None):
+        status = OK if self.model.may_save_team(id, team) else INVALID
+        now, was = {"name": team.name, "member_ids": team.members}, self.model.teams.get(id)
+        if not was:
+            id = self.call(self.organizer, "teams/create", status, team=now)
+        else:
+            change = {"was": {"name": was.name, "member_ids": was.members}, "now": now}
+            self.call(self.organizer, "teams/update", status, id=id, change=change)
+            if (was.name, set(was.members)) == (team.name, set(team.members)):
+                return
+        if status == OK:
+            self.model.teams[id] = team
+            self.model.list_change("changed_team" if was else "added_team")
+
+    def delete_team(self, id):
+        team = self.model.teams.pop(id)
+        self.call(self.organizer, "teams/delete", seen={"id": id, "details": {"name": team.name, "member_ids": team.members}})
+        self.model.list_change("removed_team")
+
+    def let_teammates_vouch(self, may_vouch):
+        was, self.model.teammates_may_vouch = self.model.teammates_may_vouch, may_vouch
+        self.call(self.organizer, "teams/set_vouching", change={"was": was, "now": may_vouch})
+        if was != may_vouch:
+            self.model.list_change("changed_vouching")
+
+    def change_teams(self):
+        """Does one of the things that an organizer can do to the teams."""
+        team = Team(random.choice(["Auks", "Herons", "Loons"]), random.sample(list(self.clients), random.randint(0, 4)))
+        id, chance = random.choice([None, *self.model.teams]), random.random()
+        if chance < 0.25:
+            self.let_teammates_vouch(random.random() < 0.6)
+        elif chance < 0.4 and id:
+            self.delete_team(id)
+        else:
+            self.save_team(team, id)
+
     def revisit(self, fish):
         """Does one of the things that can happen to a fish after it's logged."""
         random.choice([
@@ -194,6 +230,39 @@ class Play:
             self.compare_targets(page, counted[angler], totals[angler], totals)
             inbox = [by_id[fish.id] for fish in model.catches if fish.partner == angler and model.is_waiting(fish)]
             same(self.call(self.clients[angler], "vouching/inbox"), inbox, "a partner's inbox")
+
+    def compare_teams(self):
+        model, viewer = self.model, random.choice(list(self.clients.values()))
+        counted = {id: model.counted_for(team) for id, team in model.teams.items()}
+        totals = {id: model.team_total(fish) for id, fish in counted.items()}
+        standings = self.call(viewer, "team_standings/all")
+        same([row["id"] for row in standings], sorted(totals, key=lambda id: (-totals[id], model.teams[id].name)), "the teams")
+        same(self.call(self.organizer, "team_standings/all"), standings, "what someone else is shown")
+        for row in standings:
+            team, total, by_id = model.teams[row["id"]], totals[row["id"]], {fish.id: fish for fish in counted[row["id"]]}
+            place = 1 + sum(other > total for other in totals.values()) if by_id else None
+            shown = (row["name"], [it["id"] for it in row["members"]], row["total"], row.get("place"))
+            same(shown, (team.name, team.members, total, place), "a team")
+
+            # Any choice that's allowed and scores the most will do.
+            bag = [by_id.pop(it["fish"]["id"]) for it in row["bag"]]
+            shown = [(it["angler"]["name"], it["fish"]["points"]) for it in row["bag"]]
+            same(shown, [(model.names[fish.angler], model.points(fish)) for fish in bag], "a team's fish")
+            same((sum(map(model.points, bag)), model.team_total(bag)), (total, total), "a team's bag")
+            if team.members:
+                self.compare_team_targets(viewer, random.choice(team.members), counted[row["id"]], total)
+
+    def compare_team_targets(self, viewer, angler, counted, total):
+        model = self.model
+        targets = self.call(viewer, "team_targets/of", angler_id=angler)["targets"]
+        same([target["species_id"] for target in targets], list(model.species), "a team's targets")
+        for target in targets:
+            def gain(length):
+                return model.team_total(counted + [Catch("new", angler, target["species_id"], length, None, "")]) - total
+
+            shortest = int(hundredths(target.get("shortest")) or RULER_END)
+            same((shortest % model.step, gain(shortest - model.step)), (0, 0), "a shorter fish for the team")
+            assert shortest == RULER_END or 0 < target["adds"] == gain(shortest), target
 
     def compare_targets(self, page, counted, total, totals):
         model, rival = self.model, page.get("rival")

@@ -1,14 +1,14 @@
 #!/usr/bin/env python3
-# Has 20 anglers each log as many fish as they may on the built server, and all name one partner. It
-# then calls every query, as an angler, as that partner and as an organizer, and fails if one takes
-# over two seconds. One that reads an angler's log again for each of their fish takes several times
-# that.
+# Has 20 anglers each log as many fish as they may on the built server, in teams of four, and all name
+# one partner. It then calls every query, as an angler, as that partner and as an organizer, and
+# fails if one takes over two seconds. One that reads an angler's log again for each of their fish
+# takes several times that.
 import re
 from concurrent.futures import ThreadPoolExecutor
 from pathlib import Path
 
 import derby_server
-from derby_model import Species
+from derby_model import Species, Team
 from derby_play import FORBIDDEN, INVALID, OK, Play, minutes_from_start, same
 
 ANGLERS, CATCHES_EACH = 20, 1_000
@@ -30,6 +30,9 @@ with derby_server.running():
     partner, angler = play.clients[partner_id], play.clients[angler_ids[0]]
     [species_id] = play.model.species
     bass = {"species_id": species_id, "length": 15, "caught_at": minutes_from_start(-5), "partner_id": partner_id}
+
+    for first in range(0, ANGLERS, 4):
+        play.save_team(Team(f"Boat {first}", angler_ids[first : first + 4]))
 
     def fish_all_season(angler_id):
         return [play.call(play.clients[angler_id], "catches/log", report=bass) for _ in range(CATCHES_EACH)]
