@@ -28,6 +28,8 @@ test "each route keeps users apart" with scenarios {
     :shared("/_calls/changes/list"),
     :shared("/_calls/logbook/*"),
     :shared("/_calls/standings/*"),
+    :shared("/_calls/team_standings/all"),
+    :shared("/_calls/team_targets/of"),
     :shared("/_calls/anglers/one"),
     :shared("/downloads/*"),
     :shared_input("/*", "derby_id"),  // Any angler may take part in any derby.
@@ -92,6 +94,7 @@ fn set_up_users(name: Str) -> Customer {
   snagged = partner.report("Pike", 31, angler)
   snagged_id = partner.log(snagged)
   undo_mistakes(admin, derby_id, name)
+  form_teams(Entrant { ..angler, client: admin }, [angler.id, partner.id])
 
   // This comes last, since the test can't log that fish again to repeat it.
   admin.send(Server.rulings.disqualify(derby_id, snagged_id, Seen.of(snagged), "Snagged"))
@@ -100,7 +103,7 @@ fn set_up_users(name: Str) -> Customer {
     staff: [copy admin, copy clerk],  // They may see every user's data.
     staff_only: [
       "/_calls/people/*", "/_calls/setup/*", "/_calls/species/*", "/_calls/rulings/*",
-      "/_calls/results/*",
+      "/_calls/results/*", "/_calls/teams/*",
     ],
     refused: [
       (signed_out, "/_calls/account/my_name"),
@@ -125,6 +128,15 @@ fn undo_mistakes(organizer: TestClient, derby_id: Str, name: Str) {
   stranger_id = id_of(organizer, "stranger-{name}")
   organizer.send(Server.species.remove(derby_id, Seen.of(listed[listed.size - 1])))
   organizer.send(Server.people.withdraw(stranger_id))
+}
+
+// Leaves a team that has fished, and one that could be deleted.
+fn form_teams(organizer: Entrant, member_ids: [Text]) {
+  organizer.create_team("Terns", member_ids)
+  organizer.delete_team("Terns")
+  for name in ["Loons", "Herons"] { organizer.create_team(name, []) }
+  organizer.set_members("Loons", member_ids)
+  organizer.let_teammates_vouch(false)
 }
 
 fn finish_a_derby(organizer: TestClient, angler: TestClient) {

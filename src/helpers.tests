@@ -21,6 +21,7 @@ import ./rulings
 import ./vouching
 import ./changes
 import ./teams
+import ./team_targets
 
 // A time in March 2027, such as "01T09:00".
 pub fn march(day_and_time: Str) -> Moment {
@@ -207,6 +208,8 @@ pub fn pry(outsiders: [TestClient], organizer: TestClient, angler: Entrant, id: 
   trout = copy organizer.send(Server.derbies.one(derby_id)).species[3]
   resizing = Edit.of(trout.details, trout.details)
   correction = Edit.of(report, Report { ..report, length: 19 })
+  team = TeamDetails { name: "Loons", member_ids: [angler.id] }
+  team_id = organizer.send(Server.teams.create(derby_id, team))
   wait(9h)
   for i, outsider in outsiders {
     _ = outsider.post_call(Server.notes.mine(derby_id, id))
@@ -220,6 +223,9 @@ pub fn pry(outsiders: [TestClient], organizer: TestClient, angler: Entrant, id: 
     _ = outsider.post_call(Server.species.update(derby_id, trout.id, resizing))
     _ = outsider.post_call(Server.species.remove(derby_id, Seen.of(trout)))
     _ = outsider.post_call(Server.changes.list(derby_id, 1))
+    _ = outsider.post_call(Server.team_targets.of(derby_id, angler.id))
+    _ = outsider.post_call(Server.teams.update(derby_id, team_id, Edit.of(team, team)))
+    _ = outsider.post_call(Server.teams.delete(derby_id, Seen.of(ListedTeam { id: team_id, details: team })))
 
     name = outsider.send(Server.account.my_name()) catch _ { "visitor" }
     _ = outsider.post_call(Server.account.rename(Edit.of(name, "outsider {i}")))
