@@ -123,7 +123,7 @@ proof fn species_counts_agree(bag: [Fish]) {
 }
 
 // If `more` has each of the `items` that weighs anything, it weighs at least as much.
-proof fn weighs_no_more<T: Exact>(items: [T], more: [T], weight: fn(T) -> Int) {
+pub proof fn weighs_no_more<T: Exact>(items: [T], more: [T], weight: fn(T) -> Int) {
   require every item in more { weight(item) >= 0 }
   require every item in items {
     if weight(item) > 0 { items.count_of(item) <= more.count_of(item) }

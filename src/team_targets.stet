@@ -32,6 +32,8 @@ fn target(
   listed: ListedSpecies,
   ruler: Ruler,
 ) -> TeamTarget {
+  proved require team_bag.is_best_first(shortlisted)
+
   sizes = listed.details.sizes
   to_beat = team_bag.points_to_beat(shortlisted, angler_id, listed.id)
   shortest = scoring.shortest_above(sizes, ruler, to_beat)
