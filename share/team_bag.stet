@@ -5,6 +5,7 @@
 // angler's and one of its species', and leaving it out may let in two others. So this shortlists
 // five fish for each angler, and searches those.
 import ./bag { bag_limit, Points, species_limit }
+import ./team_bag_proofs
 
 pub const angler_limit = 3
 
@@ -21,18 +22,27 @@ pub fn total(bag: [TeamFish]) -> Int {
 pub fn best_bag(counted: [TeamFish]) -> List<TeamFish> {
   claim is_within_limits(result)
   claim is_drawn_from(result, counted)
+  claim if counted.all_distinct(fish => fish.id) { result.all_distinct(fish => fish.id) }
   claim points_in(result) == most_beside([], shortlist(counted))
 
-  best_beside([], shortlist(counted))
+  bag = best_beside([], shortlist(counted))
+  prove if counted.all_distinct(fish => fish.id) { bag.all_distinct(fish => fish.id) } by {
+    team_bag_proofs.no_fish_comes_twice(bag, counted)
+  }
+
+  bag
 }
 
 // A fish of this species, from this angler, raises the total by as much as it scores above this.
 // That's what the bag would lose by keeping a place for it.
 pub fn points_to_beat(shortlisted: [TeamFish], angler_id: Str, species_id: Str) -> Int {
   proved require is_best_first(shortlisted)
+  claim result >= 0
 
   place = TeamFish { id: "", angler_id, species_id, points: 0 }
-  total(best_beside([], shortlisted)) - total(best_beside([place], shortlisted))
+  beside = best_beside([place], shortlisted)
+  proof team_bag_proofs.the_search_tries_everything([], shortlisted, beside)
+  total(best_beside([], shortlisted)) - total(beside)
 }
 
 // Gives each angler's best five, with at most two of a species, and the best fish first. Whatever

@@ -26,7 +26,6 @@ pub proof fn a_catch_adds_its_surplus(counted: [TeamFish], new: TeamFish) {
   require counted.size < Size.max_items()
 
   spec to_beat = points_to_beat(shortlist(counted), new.angler_id, new.species_id)
-  claim to_beat >= 0
   claim points_in(best_bag(counted + [new]))
     == points_in(best_bag(counted)) + max(0, new.points - to_beat)
 
@@ -47,6 +46,23 @@ pub proof fn a_catch_adds_its_surplus(counted: [TeamFish], new: TeamFish) {
 }
 
 // ## Lemmas
+
+pub proof fn no_fish_comes_twice(bag: [TeamFish], counted: [TeamFish]) {
+  require is_drawn_from(bag, counted), counted.all_distinct(fish => fish.id)
+  claim bag.all_distinct(fish => fish.id)
+  decreases bag.size
+
+  if bag.size > 0 {
+    (rest, last) = (bag[..bag.size - 1], bag[bag.size - 1])
+    prove bag.count_of(last) > 0
+    if counted.find_where(fish => fish == last) is some(at) {
+      distinct_without(counted, at, fish => fish.id)
+      no_fish_comes_twice(rest, counted.without(at))
+      prove every fish in rest { counted.without(at).has(fish) }
+      distinct_push(rest, last, fish => fish.id)
+    }
+  }
+}
 
 // Part of the rival, `done`, has been swapped for shortlisted fish already.
 proof fn the_shortlist_is_enough(
@@ -77,7 +93,7 @@ proof fn the_shortlist_is_enough(
   }
 }
 
-proof fn the_search_tries_everything(held: [TeamFish], pool: [TeamFish], rival: [TeamFish]) {
+pub proof fn the_search_tries_everything(held: [TeamFish], pool: [TeamFish], rival: [TeamFish]) {
   require is_within_limits(held + rival), is_drawn_from(rival, pool)
   claim points_in(rival) <= most_beside(held, pool)
   decreases pool.size

@@ -104,6 +104,18 @@ pub fn species_of(db: State, derby_id: Str) -> List<ListedSpecies> {
 
 // Gives them in the order of their names.
 pub fn teams_of(db: State, derby_id: Str) -> List<ListedTeam> {
+  claim every listed in result {
+    db.teams.row((derby_id, listed.id))?.details == listed.details
+  }
+
+  claim every id: Text {
+    if db.teams.row((derby_id, id)) is not none {
+      any listed in result { listed.id == id }
+    }
+  }
+
+  claim result.all_distinct(listed => listed.id)
+
   db.teams.all()
     .under(derby_id)
     .to_list()

@@ -225,7 +225,10 @@ pub fn pry(outsiders: [TestClient], organizer: TestClient, angler: Entrant, id: 
     _ = outsider.post_call(Server.changes.list(derby_id, 1))
     _ = outsider.post_call(Server.team_targets.of(derby_id, angler.id))
     _ = outsider.post_call(Server.teams.update(derby_id, team_id, Edit.of(team, team)))
-    _ = outsider.post_call(Server.teams.delete(derby_id, Seen.of(ListedTeam { id: team_id, details: team })))
+    _ = outsider.post_call(Server.teams.delete(derby_id, Seen.of(ListedTeam {
+      id: team_id,
+      details: team,
+    })))
 
     name = outsider.send(Server.account.my_name()) catch _ { "visitor" }
     _ = outsider.post_call(Server.account.rename(Edit.of(name, "outsider {i}")))

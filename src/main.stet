@@ -15,6 +15,7 @@ import server/private_rows
 import server/saved_state
 import server/store
 import ./access
+import ./independence
 import ./notes
 import ./people
 import ./privacy

@@ -110,7 +110,7 @@ fn change_anothers_note(edit db: State, user: User, secret: Secret) -> Bool {
 }
 
 // A refusal can give a secret away too, so those are compared as well.
-fn agree<T, E>(before: State, after: State, call: fn(State) -> T fails E) -> ProofOnly<Bool> {
+pub fn agree<T, E>(before: State, after: State, call: fn(State) -> T fails E) -> ProofOnly<Bool> {
   (first, second) = (outcome(() => call(before)), outcome(() => call(after)))
   proof_only(identical(first, second))
 }

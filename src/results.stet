@@ -27,6 +27,8 @@ export query tally(_: Staff, db: State, derby_id: Text) -> Tally {
 }
 
 fn tally_of(db: State, derby_id: Str) -> Tally {
+  claim if succeeds { is_true(db, derby_id, result) }
+
   derby = access.derby(db, derby_id)
   everyone = standings.standings_of(db, derby_id)
   teams = team_standings.standings_of(db, derby_id, derby)

@@ -261,11 +261,7 @@ pub fn teams_fit(before: State, after: State) -> Bool {
     team = now else return true
     (was is not none or after.derbies.has(key.0)) and team.details.member_ids.all(id => {
       (was is some(earlier) and earlier.details.member_ids.has(id))
-        or (after.entries.has((key.0, id))
-          and after.teams.all()
-            .under(key.0)
-            .to_list()
-            .all(((other_key, other)) => other_key == key or not other.details.member_ids.has(id)))
+        or (after.entries.has((key.0, id)) and after.team_of(key.0, id, except_id: key.1) is none)
     })
   })
 }

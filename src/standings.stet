@@ -186,7 +186,7 @@ pub spec fn is_true(db: State, derby_id: Str, standing: Standing) -> Bool {
     }
 }
 
-spec fn is_marked_truly(db: State, derby_id: Str, fish: KeptFish) -> Bool {
+pub spec fn is_marked_truly(db: State, derby_id: Str, fish: KeptFish) -> Bool {
   db.catches.row((derby_id, fish.id)) is some(saved)
     and fish.was_disputed == (saved.disputes.size > 0)
     and fish.logged_at == saved.logged_at
@@ -194,7 +194,7 @@ spec fn is_marked_truly(db: State, derby_id: Str, fish: KeptFish) -> Bool {
 
 // Nobody is credited with a fish unless it's theirs, someone else has vouched for it at that
 // length, and it's neither undersized nor disqualified.
-spec fn is_earned(db: State, derby_id: Str, angler_id: Str, fish: KeptFish) -> Bool {
+pub spec fn is_earned(db: State, derby_id: Str, angler_id: Str, fish: KeptFish) -> Bool {
   db.catches.row((derby_id, fish.id)) is some(saved)
     and saved.angler_id == angler_id
     and saved.answer is :vouched

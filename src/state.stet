@@ -63,10 +63,27 @@ pub fn State.has_disqualified_twin(self, derby_id: Str, angler_id: Str, report: 
     .any(((_, saved)) => saved.report.is_twin_of(report))
 }
 
-// Gives their team in this derby, with its id.
-pub fn State.team_of(self, derby_id: Str, angler_id: Str) -> (Text, Team)? {
+// Gives their team in this derby, with its id. The one whose id is `except_id` is passed over.
+pub fn State.team_of(
+  self,
+  derby_id: Str,
+  angler_id: Str,
+  except_id: Text? = none,
+) -> (Text, Team)? {
+  claim match result {
+    some((id, team)) => id != except_id
+      and @teams.row((derby_id, id)) == team
+      and team.details.member_ids.has(angler_id)
+    none => every id: Text {
+      if id != except_id and @teams.row((derby_id, id)) is some(team) {
+        not team.details.member_ids.has(angler_id)
+      }
+    }
+  }
+
   listed = @teams.all().under(derby_id).to_list()
-  (key, team) = try listed.first_where(((_, it)) => it.details.member_ids.has(angler_id))
+  (key, team) =
+    try listed.first_where(((at, it)) => at.1 != except_id and it.details.member_ids.has(angler_id))
   (key.1, team)
 }
 

@@ -16,6 +16,8 @@ export mutation create(
   derby_id: Text,
   team: TeamDetails,
 ) -> Text {
+  claim if succeeds { db.teams.row((derby_id, result))?.details == team }
+
   id = tx.new_id()
   check_team(db, derby_id, id, team)
   db.teams.insert((derby_id, id), Team { details: team })
@@ -31,6 +33,9 @@ export mutation update(
   id: Text,
   change: Edit<TeamDetails>,
 ) -> TeamDetails {
+  claim if succeeds { db.teams.row((derby_id, id))?.details == result }
+  claim db.teams.differs_only_at(old db.teams, (derby_id, id))
+
   was = access.open_team(db, derby_id, id).details
   team = change.over(was)
   check_team(db, derby_id, id, team)
@@ -73,12 +78,37 @@ export mutation set_vouching(
 
 fn check_team(db: State, derby_id: Str, id: Str, team: TeamDetails) {
   _ = access.open_derby(db, derby_id)
-  if not names.is_visible(team.name) { fail calls.invalid(names.hidden_refusal, field: "name") }
+  check_name(db, derby_id, id, team.name)
+  check_members(db, derby_id, id, team)
+}
 
-  name_key = names.key(team.name)
-  others = db.teams.all().under(derby_id).to_list().filter(((key, _)) => key.1 != id)
-  if others.any(((_, other)) => names.key(other.details.name) == name_key) {
+fn check_name(db: State, derby_id: Str, id: Str, name: Str) {
+  claim if succeeds {
+    every other_id: Text {
+      if other_id != id and db.teams.row((derby_id, other_id)) is some(other) {
+        names.key(other.details.name) != names.key(name)
+      }
+    }
+  }
+
+  if not names.is_visible(name) { fail calls.invalid(names.hidden_refusal, field: "name") }
+
+  name_key = names.key(name)
+  is_taken = db.teams.all()
+    .under(derby_id)
+    .to_list()
+    .any(((key, other)) => key.1 != id and names.key(other.details.name) == name_key)
+  if is_taken {
     fail calls.invalid("Another team in this derby has that name.", field: "name")
+  }
+}
+
+fn check_members(db: State, derby_id: Str, id: Text, team: TeamDetails) {
+  claim if succeeds {
+    every member_id in team.member_ids {
+      db.entries.row((derby_id, member_id)) is not none
+        and db.team_of(derby_id, member_id, except_id: id) is none
+    }
   }
 
   if team.member_ids.size > 4 {
@@ -89,12 +119,12 @@ fn check_team(db: State, derby_id: Str, id: Str, team: TeamDetails) {
     fail calls.invalid("Nobody can be on a team twice.", field: "member_ids")
   }
 
-  if team.member_ids.any(member_id => not db.entries.has((derby_id, member_id))) {
-    fail calls.invalid("Everyone on a team has to enter the derby first.", field: "member_ids")
-  }
+  for member_id in team.member_ids {
+    if not db.entries.has((derby_id, member_id)) {
+      fail calls.invalid("Everyone on a team has to enter the derby first.", field: "member_ids")
+    }
 
-  for (_, other) in others {
-    if team.member_ids.first_where(it => other.details.member_ids.has(it)) is some(member_id) {
+    if db.team_of(derby_id, member_id, except_id: id) is some((_, other)) {
       fail calls.invalid(
         "{account.name_of(db, member_id)} is already on {other.details.name}. Take them off that team first.",
         field: "member_ids",
