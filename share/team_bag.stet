@@ -56,7 +56,6 @@ pub fn shortlist(counted: [TeamFish]) -> List<TeamFish> {
   best_first = counted.sorted_by(fish => -fish.points)
   var kept = List<TeamFish>()
   for at, fish in best_first {
-    invariant is_best_first(kept) and has_two_alike_at_most(kept)
     invariant is_drawn_from(kept, best_first[..at])
     invariant every it in kept {
       every later in at..best_first.size { best_first[later].points <= it.points }

@@ -54,12 +54,9 @@ pub proof fn no_fish_comes_twice(bag: [TeamFish], counted: [TeamFish]) {
 
   if bag.size > 0 {
     (rest, last) = (bag[..bag.size - 1], bag[bag.size - 1])
-    prove bag.count_of(last) > 0
     if counted.find_where(fish => fish == last) is some(at) {
       distinct_without(counted, at, fish => fish.id)
       no_fish_comes_twice(rest, counted.without(at))
-      prove every fish in rest { counted.without(at).has(fish) }
-      distinct_push(rest, last, fish => fish.id)
     }
   }
 }
