@@ -1,14 +1,14 @@
 # Five Fish Derby
 
-A catch-and-release derby for a club or a lake. An organizer lists the local species, with a minimum and a trophy length for each. Anglers log their catches, and a boat partner vouches for each one. The app keeps everyone's best five, with at most two of a species, and shows the standings as they change. It tells each angler the shortest fish of each kind that would raise their total, and the shortest that would pass the next angler. Everyone sees what the organizers have changed, which fish were disputed, and which were logged after fishing ended. NOTES.md has the rules.
+A catch-and-release derby for a club or a lake. An organizer lists the local species, with a minimum and a trophy length for each. Anglers log their catches, and a boat partner vouches for each one. The app keeps everyone's best five, with at most two of a species, and shows the standings as they change. It tells each angler the shortest fish of each kind that would raise their total, and the shortest that would pass the next angler. Anglers can also fish as teams of up to four, with one bag between them, and each member is told which fish would help theirs. Everyone sees what the organizers have changed, which fish were disputed, and which were logged after fishing ended. NOTES.md has the rules.
 
 ## Starting it
 
     ADMIN_EMAIL=you@example.com ADMIN_PASSWORD=… stet run --watch
 
-Open http://127.0.0.1:8081, sign in, create a derby and add its species. Anglers then create their own accounts, with a code that's mailed to them, which `stet run` prints. On the People screen, an admin can make someone an organizer, and can demote or disable any other admin. The server also starts with no settings, but then nobody can create a derby.
+Open http://127.0.0.1:8081, sign in, create a derby and add its species. Anglers then create their own accounts, with a code that's mailed to them, which `stet run` prints. Organizers keep a derby's teams on its Manage screen. On the People screen, an admin can make someone an organizer, and can demote or disable any other admin. The server also starts with no settings, but then nobody can create a derby.
 
-`stet test` runs the tests, which need Node 22.15 or later. `--scripts` adds those that use the built server, which need Python 3.10 or later and Chromium. `stet prove` checks the proofs.
+`stet test` runs the tests, which need Node 22.15 or later. `--scripts` adds those that use the built server, which need Python 3.10 or later and Chromium. `stet test --browser` runs the pages in Chromium, and adds two tests of their layout, which the gate doesn't run. `stet prove` checks the proofs.
 
 ## What's proved
 
@@ -17,11 +17,18 @@ For any list of an angler's catches:
 - A fish counts exactly when it's vouched for, at least the minimum length, and not disqualified. It scores its share of trophy length, to the nearest hundredth of a point.
 - Another catch never lowers the total. The disputes that a fish keeps, and when it was logged, make no difference to it.
 
+For any list of a team's catches:
+- The bag has at most five fish, two of a species and three from one angler. No other choice within those limits scores more, and another catch never lowers the total.
+- A fish counts for the team exactly when it counts for its angler, and either teammates may vouch or its partner isn't a member.
+
 For what the queries send, whatever is saved:
 - The standings have each angler who has entered just once, with the best bag of their own saved catches, its total, and their count of waiting fish. They're in order, and a place is one more than the number of anglers ahead.
 - Nobody is credited with a fish unless it's theirs, someone else has vouched for it, and it's neither undersized nor disqualified.
 - Each species has a target, which is exact. A fish that long or longer raises the total, and a shorter one doesn't. One of just that length adds the points that are shown, and can take the place of the fish that's named.
 - The next angler is the nearest one with a higher total, and the length that passes them is exact too.
+- The teams' standings have each team just once, with its members, the best bag of their saved catches, and its total. No fish is in that twice, and each has the right angler and marks. Teams are ordered and placed as anglers are.
+- A member has a team target for each species, which is exact. With a vouch that counts for the team, their fish of that length or longer raises its total, and a shorter one doesn't. One of just that length adds the points that are shown.
+- Saving or deleting a team, or changing the setting, makes no difference to the anglers' standings, to an angler's own bag, place or targets, or to the list of catches.
 - The list of catches, and an angler's own, has each one just once, with the right points and badge, and the names of its angler and its partner. What a fish "would add" is just what vouching for it adds.
 - Each listed catch comes with all its disputes, and a fish in a bag says whether it has any. Both say when they were logged.
 - Each line of a derby's changes is as it was saved.
@@ -36,9 +43,10 @@ For every change that the server can make to its data:
 - Every catch is always of a listed species, on the derby's ruler, within its hours, and between people who have entered, whatever is done to the derby later. So a saved catch can't reach the panic that relies on that. A new release also tests this on the saved rows before it starts.
 - A derby's ruler doesn't change while it has species, so a vouched length never changes its unit.
 - Only organizers change a derby or its species, or rule on a fish, and nobody rules on their own.
+- Only organizers change a team or the setting, except that someone who leaves the derby leaves their team. Nobody is put on a team unless they've entered and are on no other. No team outlasts its derby, and no member their entry. A team isn't given a name that has hidden characters, or that another in its derby has.
 - No catch is logged with, or corrected into, the species, length and minute of one of its angler's disqualified fish in that derby. **Changing a detail gets round this:** a minute later or a mark shorter, it's another fish, and is left to the organizers.
-- Results aren't final until fishing ends. After that, the derby, its species, its entries and its catches don't change unless it's reopened.
-- While a derby has a catch, a line that says just what was done is added whenever a species is added, removed, renamed or given new lengths, the hours change, a fish is disqualified or reinstated, or the results are made final or reopened. It has that organizer's name and the server's time. No line changes, or goes before its derby does. A derby that's been reopened is marked so for good.
+- Results aren't final until fishing ends. After that, the derby, its species, its entries, its teams, their setting and its catches don't change unless it's reopened.
+- While a derby has a catch, a line that says just what was done is added whenever a species is added, removed, renamed or given new lengths, the hours change, a fish is disqualified or reinstated, a team is created, renamed, deleted or given other members, the teams' setting changes, or the results are made final or reopened. Leaving the derby needs none. A line has that organizer's name and the server's time. No line changes, or goes before its derby does. A derby that's been reopened is marked so for good.
 - Nobody is entered by someone else, or changes someone else's private note.
 - Nobody is given a name that someone else has or that has hidden characters, and only an organizer sets someone else's. No species is listed twice. Names that an earlier release saved aren't covered (see NOTES.md).
 
@@ -46,7 +54,7 @@ For today's mutations, and not for one that's added later:
 - A valid answer is never refused, and nor is a valid catch from an angler who has room for it, unless it repeats a disqualified fish. Both are saved as they were sent.
 - Disputing a fish saves that partner's one dispute of it, and vouching ends theirs of that species and length.
 - A correction or a ruling that goes through is saved as it was sent too, and touches no other catch.
-- A ruling is only saved for the report or the reason that the organizer's page says they saw. Results are only made final if the totals, the count of waiting fish and the count of late fish in bags that it says they saw are the true ones.
+- A ruling is only saved for the report or the reason that the organizer's page says they saw. Results are only made final if the anglers' and the teams' totals, the count of waiting fish and the count of late fish in any bag that it says they saw are the true ones.
 
 Only the two exports that read and save a private note can look inside one. Writing, changing or removing a note makes no difference to what those two tell anyone else, even an admin, and nor does it to the other queries that src/privacy.stet lists.
 
@@ -54,30 +62,32 @@ Only the two exports that read and save a private note can look inside one. Writ
 - They cover calls that return, and trust Stet's store, sign-in and JSON. The screens and the spreadsheet come after them.
 - They take the rulers' steps and the roles' ranks as given. Telling whether two names are the same, or whether a character is hidden, is only tested (src/names.stet). So is telling whether two reports are twins, whether a dispute is about a report, and whether the hours differ, since the rules share those tests with the code (src/rows.stet).
 - A query that's added later has no claims until it's given some, and has to be added to src/privacy.stet.
+- That a team has at most four members, with none twice, is checked on every save, by the row's type.
 - The claims on answers, in src/main.stet, follow a table's `put` and `insert`. package.stet keeps every module of this app from using `update`, and test/unseen_vouch.py tries that in the five account modules.
 
 ## What's only tested
 
 The rules in src/rules.stet are also checked on every change, but none relies on that alone. These are only tested:
-- The screens, including their marks, the notice of a reopening, and that a partner's page sends the report that it shows, and the spreadsheet.
+- The screens, including their marks, the notices of a reopening and of a teammate's word, when one fish is called unlikely to pass, and that a partner's page sends the report that it shows, and the spreadsheet.
 - That the pages of a derby's changes have every line, in order, and that other saves add none.
-- Which of two equal fish is kept or holds a record, and the order of tied anglers.
+- Which of two equal fish is kept or holds a record, which of a team's equal choices is shown, and the order of tied anglers and teams.
+- That a valid change to a team or the setting goes through, and is saved as it was sent.
 - That the other allowed calls go through, the wording of refusals, and how long a call takes.
 - Accounts, roles and invitations, that visitors are turned away, and that only organizers see email addresses.
 - That the other mutations and the list of people give no sign that a note exists.
 
-The tests include stale screens, races, lost replies, crashes and generated requests. Two scripts compare the built server with a separate model, test/derby_model.py, through corrections, disputes, deletions, disqualifications and changes to a species' lengths. test/big_derby.py has 100 anglers and 3,000 catches, and test/every_ruler.py compares small derbies on each ruler after every step. test/long_logs.py times every query when 20 anglers have 1,000 catches each. test/earlier_data.py opens data that an earlier release saved.
+The tests include stale screens, races, lost replies, crashes and generated requests. Three scripts compare the built server with a separate model, test/derby_model.py, through corrections, disputes, deletions, disqualifications and changes to a species' lengths. test/big_derby.py has 100 anglers, 24 teams and 3,000 catches. test/every_ruler.py compares small derbies on each ruler after every step, and test/changing_teams.py does that for teams, as they and their setting change. test/long_logs.py times every query when 20 anglers have 1,000 catches each. test/earlier_data.py and test/before_teams.py open data that earlier releases saved.
 
 No check can tell whether two people agreed to lie about a fish. That's left to the organizers, who can see who vouched for what. An organizer can still change who wins, but everyone sees how.
 
 ## Where things are
 
-- share/ has the scoring, which the server and the page both use. Start with share/bag.stet.
+- share/ has the scoring, which the server and the page both use. Start with share/bag.stet, and then share/team_bag.stet.
 - src/ is the server. rows.stet and state.stet have the saved data, rules.stet has what every change must keep, and access.stet says who may do what.
 - site/src/ has the screens.
 - After changing a saved type, run `stet accept` and commit saved/.
 
-The page uses Stet's look, data table and its pagination, combobox, drafts, dialogs, toasts, avatars and icons. It leaves out widgets/tabs, since a derby's sections are links with addresses of their own, and widgets/relative_time, since a catch's exact time decides whether it counts. It also leaves out uploads: a photo can carry the place where it was taken, and the package that removes that isn't in this copy of Stet.
+The page uses Stet's look, data table and its pagination, combobox and its MultiSelect, drafts, dialogs, toasts, avatars and icons. It leaves out widgets/tabs, since a derby's sections are links with addresses of their own, and widgets/relative_time, since a catch's exact time decides whether it counts. It also leaves out uploads: a photo can carry the place where it was taken, and the package that removes that isn't in this copy of Stet.
 
 ## Putting it online
 Stet's pages are experimental.
@@ -85,6 +95,6 @@ Stet's pages are experimental.
 For a hosting service, run `stet release --verify --target x86_64-linux-gnu` and then `stet deploy docker`, which adds a Dockerfile and out/backup. Ship everything in out/, and give it these settings. `stet doc DEPLOY BACKUPS` has the rest.
 - HOST=0.0.0.0 serves other machines, and PORT is 8080 by default. HOSTS lists the names that people call it by, separated by commas, such as notes.example.com or a router's nas.lan or nas.fritz.box. The server refuses any other, apart from an address or a local name such as localhost.
 - STET_BEHIND_PROXY=https says that a proxy in front of it handles TLS. With no proxy, as on a local network, set it to `none`. Passwords and cookies then travel unencrypted.
-- DATA is the folder that it saves in, which has to be on a disk that lasts. After the first start, set DATA_THERE=1, so that it won't start empty if that disk is missing. Back it up with `out/backup --from FOLDER --to NEW_FOLDER`, and never with cp. A release from before the list of changes won't start on data that this one has added to, so going back takes a backup.
+- DATA is the folder that it saves in, which has to be on a disk that lasts. After the first start, set DATA_THERE=1, so that it won't start empty if that disk is missing. Back it up with `out/backup --from FOLDER --to NEW_FOLDER`, and never with cp. A release from before teams won't start on data that this one has added to, so going back takes a backup.
 - ADMIN_EMAIL and ADMIN_PASSWORD add an admin. Use an address that's yours, since its mail can reset the password. If no admin can sign in, a new address adds another, called "Admin 2" if "Admin" is taken.
 - SMTP is the mail relay's HOST:PORT, and SMTP_LOGIN is user:password@HOST if it needs a login. MAIL_FROM is the sender's address, and SITE_URL is where a mail's links lead.
