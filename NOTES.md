@@ -1,7 +1,7 @@
 # Notes
 
 ## Open questions
-There are none.
+- Should "Vouch for all" take in a fish that's logged or corrected after the partner presses it? The ticket says every fish that's waiting, but a partner vouches only for a measurement that they were shown. That rule is kept, so a new fish is left waiting, and a corrected one has the whole press refused.
 
 ## Rules that must always hold
 
@@ -20,6 +20,8 @@ There are none.
 - Changing a fish's length cancels the vouching. So does changing its species, its time or its partner.
 - Nobody logs, changes or deletes a catch in someone else's name.
 - Nothing that an angler does hides a dispute of their fish. A catch keeps each partner's latest dispute, with the species and length that they were shown, until that partner vouches for that same species and length. While it has one, it can't be deleted.
+- "Vouch for all" vouches for every fish that it asked about, or for none, even if the signal drops or the server stops. It never takes in a fish that has a dispute, from anyone.
+- After it, bags, totals and targets, for anglers and for teams, are the same as if the partner had vouched for those fish one at a time.
 
 ### Scoring
 - A fish scores its share of its species' trophy length, where a trophy is 100 points.
@@ -68,6 +70,8 @@ There are none.
 - An undersized fish can be logged, for the record, but there's nothing to vouch for.
 - A catch can be logged with no partner, and waits until one is named.
 - A partner can dispute a measurement, and can change their answer either way. A disputed fish doesn't count. Correcting it asks the partner again, and it counts once it's vouched for, whatever disputes it keeps.
+- The Vouch screen has "Vouch for all 5" at its top when two or more fish with no dispute wait for that partner in that derby, whoever caught them. It asks once, and afterwards says how many were vouched for. It adds no line to the list of changes, even for an organizer.
+- "Vouch for all" is refused, with nothing saved, if any of its fish has been changed, deleted, answered for or disqualified since the partner pressed it, or is now undersized. If someone else changed the list while it was on the screen, the first press is refused too, so that the partner looks again.
 - A disputed fish may be logged again, as a new catch. The first stays on show with its dispute. The new one has no mark, and counts once a partner vouches for it.
 - A partner may first be named after fishing ends, and that doesn't mark the fish.
 - A catch's page and the Vouch screen show its disputes, each with the partner's present name and the species' name as it was then. Lists of catches and bags mark it "Was disputed", unless its badge says "Disputed". The spreadsheet's "Disputed by" has semicolons between names.
@@ -82,6 +86,7 @@ There are none.
 - An angler can withdraw, or be removed by an organizer, unless a catch has them as its angler or its partner.
 - Results can be made final only after fishing ends. A fish that's still waiting then never counts, so the organizer is told how many there are, including those with no partner yet. If any fish in an angler's or a team's bag was logged after fishing ended, they're told how many were, with each fish counted once. It's refused if an angler's or a team's total has changed since they looked, or if a team has come or gone.
 - An angler or a team with an empty bag has no place. Tied teams share a place, and come in the order of their names.
+- If a derby has teams, its standings begin with a link, "Team standings", which goes straight to them.
 - A team may have no members. To move someone, an organizer takes them off one team and then puts them on the other.
 - Of a team's equal choices, everyone is shown the one with the best fish, then the best second fish, and so on. Of two fish with equal points, the one that was logged first is the better.
 - A team's target assumes a vouch that counts for the team.
