@@ -4,6 +4,7 @@ import server/request_search
 import server/scenarios { anonymous, TestClient }
 import server/two_worlds
 import ./account { joined, signed_in }
+import ./batches { ShownFish }
 import ./helpers { enter, Entrant, kind, march, spring_derby, stocked_derby, pry }
 import ./main { play }
 import ./people { id_of, invited }
@@ -160,6 +161,7 @@ fn fish_together(organizer: TestClient, angler: Entrant, partner: Entrant, name:
 
   pike = partner.report("Pike", 30, angler)
   angler.answer(partner.log(pike), pike, :disputed)
+  _ = angler.vouch_for([ShownFish { id: partner.log(pike), report: pike }])
   _ = partner.log(pike)
   cleared = partner.log(pike)
   organizer.send(Server.rulings.disqualify(derby_id, cleared, Seen.of(pike), "Unclear"))

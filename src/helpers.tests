@@ -6,6 +6,7 @@ import server/scenarios { TestClient, wait }
 import ../share/lengths { Length }
 import ../share/scoring { Sizes }
 import ./account { joined, signed_in }
+import ./batches { ShownFish }
 import ./derbies { ListedTeam }
 import ./logbook { ListedCatch }
 import ./people { invited }
@@ -159,6 +160,10 @@ pub fn Entrant.answer(self, id: Str, seen: Report, answer: Answer) {
   @client.send(Server.vouching.answer(@derby_id, id, Seen.of(seen), answer))
 }
 
+pub fn Entrant.vouch_for(self, take fish: List<ShownFish>) -> Size {
+  @client.send(Server.batches.vouch(@derby_id, Seen.of(fish)))
+}
+
 pub fn Entrant.disqualify(self, id: Str, reason: Reason) {
   @client.send(Server.rulings.disqualify(@derby_id, id, Seen.of(@sees(id).report), reason))
 }
@@ -218,6 +223,8 @@ pub fn pry(outsiders: [TestClient], organizer: TestClient, angler: Entrant, id: 
     _ = outsider.post_call(Server.anglers.one(derby_id, angler.id))
     _ = outsider.post_call(Server.catches.correct(derby_id, id, correction))
     _ = outsider.post_call(Server.catches.log(derby_id, Report { ..report, partner_id: angler.id }))
+    _ = outsider.post_call(Server.vouching.answer(derby_id, id, Seen.of(report), :waiting))
+    _ = outsider.post_call(Server.batches.vouch(derby_id, Seen.of([ShownFish { id, report }])))
     _ = outsider.post_call(Server.rulings.disqualify(derby_id, id, Seen.of(report), "Snagged"))
     _ = outsider.post_call(Server.rulings.reinstate(derby_id, id, Seen.of("Snagged")))
     _ = outsider.post_call(Server.species.update(derby_id, trout.id, resizing))

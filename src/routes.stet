@@ -5,6 +5,7 @@ import server/verbs { Verbs }
 import ./account
 import ./account_mail
 import ./anglers
+import ./batches
 import ./catches
 import ./changes
 import ./derbies
@@ -36,6 +37,7 @@ pub fn config() -> http.Config {
 pub fn add(edit router: backend.Router) {
   account.add_routes(edit router)
   anglers.add_routes(edit router)
+  batches.add_routes(edit router)
   catches.add_routes(edit router)
   changes.add_routes(edit router)
   derbies.add_routes(edit router)
