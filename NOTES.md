@@ -1,7 +1,7 @@
 # Notes
 
 ## Open questions
-- Should "Vouch for all" take in a fish that's logged or corrected after the partner presses it? The ticket says every fish that's waiting, but a partner vouches only for a measurement that they were shown. That rule is kept, so a new fish is left waiting, and a corrected one has the whole press refused.
+- Should "Vouch for all" take in a fish that's logged or corrected after the partner presses it? The ticket says every fish that's waiting, but a partner vouches only for a measurement that they were shown. That rule is kept, so such a fish never gets the vouch, and the partner is usually asked to look again first.
 
 ## Rules that must always hold
 
@@ -71,7 +71,7 @@
 - A catch can be logged with no partner, and waits until one is named.
 - A partner can dispute a measurement, and can change their answer either way. A disputed fish doesn't count. Correcting it asks the partner again, and it counts once it's vouched for, whatever disputes it keeps.
 - The Vouch screen has "Vouch for all 5" at its top when two or more fish with no dispute wait for that partner in that derby, whoever caught them. It asks once, and afterwards says how many were vouched for. It adds no line to the list of changes, even for an organizer.
-- "Vouch for all" is refused, with nothing saved, if any of its fish has been changed, deleted, answered for or disqualified since the partner pressed it, or is now undersized. If someone else changed the list while it was on the screen, the first press is refused too, so that the partner looks again.
+- "Vouch for all" is refused, with nothing saved, if any of its fish has been changed, deleted, answered for or disqualified since the partner pressed it, or is now undersized. If someone else has added to the list or changed it while it was on the screen, the next press is refused too, so that the partner looks again. A new fish that hadn't reached the screen is just left waiting.
 - A disputed fish may be logged again, as a new catch. The first stays on show with its dispute. The new one has no mark, and counts once a partner vouches for it.
 - A partner may first be named after fishing ends, and that doesn't mark the fish.
 - A catch's page and the Vouch screen show its disputes, each with the partner's present name and the species' name as it was then. Lists of catches and bags mark it "Was disputed", unless its badge says "Disputed". The spreadsheet's "Disputed by" has semicolons between names.

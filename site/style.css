@@ -200,6 +200,7 @@ main.flow > :is(h2, hgroup):not(:first-child) { margin-top: 2rem }
 
 /* Vouching */
 .to-vouch { min-width: 1.25rem; padding-inline: .3rem; border-radius: 1rem; background: #ffc545; color: #2b1d00; font-size: .78rem; line-height: 1.25rem; text-align: center }
+.vouch-for-all { width: 100%; max-width: 24rem; min-height: 2.75rem }
 .requests { display: grid; gap: 1rem; padding: 0; list-style: none; grid-template-columns: repeat(auto-fill, minmax(min(18rem, 100%), 1fr)) }
 .requests > li { display: grid; gap: .5rem; align-content: start; margin: 0 }
 .requests h3 a { color: inherit; font-size: 1.2rem; text-decoration: none }

@@ -1,9 +1,11 @@
 import calls { Edit }
 import tasks
-import server/scenarios { stored_rows, wait }
+import test_tabs { BrowserTab, css, role }
+import server/scenarios { becomes_true, kill, start, stored_rows, wait }
 import ../share/lengths { Length }
 import ./anglers
 import ./catches
+import ./changes { lines_shown }
 import ./derbies
 import ./helpers { enter, Entrant, entrant, kind, stocked_derby, with_olga_fishing, with_two_teams }
 import ./logbook
@@ -13,7 +15,7 @@ import ./species
 import ./team_standings { totals }
 import ./team_targets
 
-with scenarios
+with scenarios, test_tabs
 
 // Returns Olga, Ann, Bo and Cy, in a derby with perch too, and no teams.
 fn at_the_dock() -> (Entrant, Entrant, Entrant, Entrant) {
@@ -171,5 +173,186 @@ test "a batch is saved whole or not at all, even if the server crashes or its di
     after = statuses(ann)
     expect after == all_waiting or after == all_vouched
     expect same_call.send(vouching) == 5 and statuses(ann) == all_vouched
+  })
+}
+
+// ## The Vouch screen
+
+fn button_text(tab: BrowserTab) -> List<Text> { tab.texts(css(".vouch-for-all")) }
+
+fn fish_shown(tab: BrowserTab) -> List<Text> { tab.texts(css(".requests h3")) }
+
+fn press_and_confirm(tab: BrowserTab, count: Int) {
+  wait(1s)
+  tab.click("Vouch for all {count}")
+  tab.click("Vouch for them")
+}
+
+test "the button asks once, and then vouches for all five, each of which can still be disputed" {
+  play(() => {
+    (_, ann, bo, cy) = at_the_dock()
+    five = log_the_five(ann, cy, bo)
+    tab = bo.open("/vouch")
+    expect tab.count(css(".requests button")) == 10
+    tab.click("Vouch for all 5")
+    expect tab.has_text(role(:dialog), "Vouch for all 5 fish?")
+    expect tab.has_text(role(:dialog), "Your name is shown beside each.")
+    tab.click("Cancel")
+    expect statuses(ann) == all_waiting and fish_shown(tab).size == 5
+
+    press_and_confirm(tab, 5)
+    expect tab.is_visible("You vouched for 5 fish.")
+    expect tab.is_visible("Nothing is waiting for you")
+    if each(false, true) {
+      kill()
+      start([])
+    }
+
+    expect ann.open("").texts(css(".total")) == ["260.00", "80.00", "0.00", "0.00"]
+    expect statuses(ann) == all_vouched and lines_shown(ann).is_empty()
+
+    bo.open("/catches/{five[0].id}").click("Dispute ann's 19-inch Bass")
+    expect totals(ann).1 == "ann 25000, cy 8000"
+    expect statuses(ann) == "disputed in_bag in_bag in_bag in_bag"
+  })
+}
+
+test "fish that wait for someone else, for nobody or in another derby are left as they were" {
+  play(() => {
+    (olga, ann, bo, cy) = at_the_dock()
+    _ = log_the_five(ann, cy, bo)
+    _ = (log_for(ann, "Pike", 36, cy), log_for(ann, "Perch", 9, none))
+    other_id = stocked_derby(olga.client)
+    (other_ann, other_bo) = (enter(ann.client, other_id), enter(bo.client, other_id))
+    _ = log_for(other_ann, "Bass", 20, other_bo)
+    press_and_confirm(bo.open("/vouch"), 5)
+    expect totals(ann).1 == "ann 26000, cy 8000"
+    expect statuses(ann) == "{all_vouched} waiting needs_partner"
+    expect statuses(other_ann) == "waiting"
+  })
+}
+
+test "a fish that anyone has disputed stays on the screen, for an answer of its own" {
+  play(() => {
+    (_, ann, bo, cy) = at_the_dock()
+    (name, disputer) = each(("bo", copy bo), ("cy", copy cy))
+    ShownFish { id, report } = log_for(ann, "Bass", 21, disputer)
+    disputer.answer(id, report, :disputed)
+    ann.correct(id, report, ann.report("Bass", 20, bo))
+    _ = log_the_five(ann, cy, bo)
+    tab = bo.open("/vouch")
+    expect fish_shown(tab).size == 6
+    press_and_confirm(tab, 5)
+    expect tab.is_visible("You vouched for 5 fish.") and totals(ann).1 == "ann 26000, cy 8000"
+    expect fish_shown(tab) == ["20-inch Bass"] and button_text(tab).is_empty()
+    expect tab.texts(css(".disputes li")) == ["{name} disputed it as: 21-inch Bass"]
+    wait(1s)
+    tab.click("Vouch for ann's 20-inch Bass")
+    expect totals(ann).1 == "ann 27000, cy 8000"
+  })
+}
+
+test "the button shows only when it would vouch for two fish or more" {
+  play(() => {
+    (_, ann, bo, cy) = at_the_dock()
+    expect button_text(bo.open("/vouch")).is_empty()
+    _ = log_for(cy, "Perch", 10, bo)
+    expect button_text(bo.open("/vouch")).is_empty()
+
+    ShownFish { id, report } = log_for(ann, "Bass", 21, bo)
+    bo.answer(id, report, :disputed)
+    ann.correct(id, report, ann.report("Bass", 20, bo))
+    expect button_text(bo.open("/vouch")).is_empty()
+    _ = log_for(ann, "Pike", 30, bo)
+    expect button_text(bo.open("/vouch")) == ["Vouch for all 2"]
+  })
+}
+
+test "one confirmation vouches for 200 fish" {
+  set_time_limit(2m)
+  play(() => {
+    (_, ann, bo, _) = at_the_dock()
+    bass = ann.report("Bass", 12, bo)
+    for _ in 0..200 { _ = ann.log(bass) }
+    tab = bo.open("/vouch")
+    press_and_confirm(tab, 200)
+    expect tab.is_visible("You vouched for 200 fish.")
+    expect tab.is_visible("Nothing is waiting for you") and totals(ann).1 == "ann 12000"
+  })
+}
+
+test "the partner can dispute one fish, and then vouch for the rest" {
+  play(() => {
+    (_, ann, bo, cy) = at_the_dock()
+    _ = log_the_five(ann, cy, bo)
+    tab = bo.open("/vouch")
+    tab.click("Dispute ann's 19-inch Bass")
+    press_and_confirm(tab, 4)
+    expect statuses(ann) == "disputed in_bag in_bag in_bag in_bag"
+  })
+}
+
+test "if a fish changes or arrives on the screen, the partner has to look again" {
+  play(() => {
+    (_, ann, bo, cy) = at_the_dock()
+    ShownFish { id, report } = log_the_five(ann, cy, bo)[4]
+    tab = bo.open("/vouch")
+    (is_new_fish, is_asked_first) = (each(false, true), each(false, true))
+    if is_asked_first { tab.click("Vouch for all 5") }
+    longer = Report { ..report, length: 12 }
+    if is_new_fish { _ = cy.log(longer) } else { cy.correct(id, report, longer) }
+    expect becomes_true(5s, () => fish_shown(tab).has("12-inch Perch"))
+    count = if is_new_fish { 6 } else { 5 }
+    wait(1s)
+    if not is_asked_first { tab.click("Vouch for all {count}") }
+    tab.click("Vouch for them")
+    expect tab.screen().contains("That wasn't saved") and totals(ann).1 == ""
+
+    press_and_confirm(tab, count)
+    expect totals(ann).1 == if is_new_fish { "ann 26000, cy 17600" } else { "ann 26000, cy 9600" }
+  })
+}
+
+test "a fish that comes with a slow answer, while the question is open, isn't vouched for" {
+  play(() => {
+    (_, ann, bo, cy) = at_the_dock()
+    _ = log_the_five(ann, cy, bo)
+    tab = bo.open("/vouch")
+    tab.set_network(:late_reply(5s), only: "vouching/answer")
+    tab.click("Dispute cy's 10-inch Perch")
+    tab.click("Vouch for all 5")
+    _ = log_for(ann, "Pike", 50, bo)
+    wait(10s)
+    tab.click("Vouch for them")
+    expect tab.screen().contains("so none was vouched for")
+    expect statuses(ann) == "waiting waiting waiting waiting disputed waiting"
+  })
+}
+
+test "if the request or its reply is lost, all five are vouched for, and the page says so" {
+  play(() => {
+    (_, ann, bo, cy) = at_the_dock()
+    _ = log_the_five(ann, cy, bo)
+    tab = bo.open("/vouch")
+    tab.set_network(each(:lost_request(1), :lost_reply(1), :late_reply(5s)), only: "batches")
+    press_and_confirm(tab, 5)
+    expect becomes_true(30s, () => tab.is_visible("You vouched for 5 fish."))
+    expect statuses(ann) == all_vouched
+  })
+}
+
+test "with no signal, nothing is vouched for, and the partner can press again later" {
+  play(() => {
+    (_, ann, bo, cy) = at_the_dock()
+    _ = log_the_five(ann, cy, bo)
+    tab = bo.open("/vouch")
+    tab.set_network(:offline)
+    press_and_confirm(tab, 5)
+    wait(1m)
+    expect tab.screen().contains("The server can't be reached")
+    expect statuses(ann) == all_waiting and fish_shown(tab).size == 5
+    tab.set_network(:ok)
+    press_and_confirm(tab, 5)
+    expect statuses(ann) == all_vouched
   })
 }

@@ -1,6 +1,10 @@
 // The fish that are waiting for the viewer's word as boat partner.
+import calls
 import icons { Icon }
 import locale
+import widgets/dialog
+import widgets/toasts
+import ../../src/batches { ShownFish }
 import ../../src/derbies { DerbyPage }
 import ../../src/logbook { ListedCatch }
 import ../../src/vouching
@@ -23,9 +27,35 @@ view VouchScreen(derby_id: Text) at "/derbies/{derby_id}/vouch" in DerbyLayout {
       <h2>"Waiting for your word"</h2>
       <p>"Vouch for a fish only if you saw it measured. Your name is shown beside it."</p>
     </hgroup>
+    <VouchForAll derby_id={derby_id} waiting={@waiting}/>
     <ul class="requests">
       for listed in @waiting { <Request derby={@derby} listed={listed}/> }
     </ul>
+  }
+}
+
+// A fish that has a dispute is left for an answer of its own.
+view VouchForAll(derby_id: Str, waiting: List<ListedCatch>) {
+  live batch = waiting
+    .filter(listed => listed.disputes.is_empty())
+    .map(listed => ShownFish { id: listed.id, report: listed.report })
+  live decision = calls.deciding_on(@batch)
+
+  fn ask_and_vouch() {
+    if await dialog.confirm(
+      "Vouch for all {@batch.size} fish?",
+      detail: "Your name is shown beside each.",
+      accept: "Vouch for them",
+    ) {
+      count = await Server.batches.vouch(derby_id, @decision.seen)
+      toasts.show("You vouched for {count} fish.", kind: :success)
+    }
+  }
+
+  if @batch.size >= 2 {
+    <button class="primary vouch-for-all" on.click={await ask_and_vouch()}>
+      "Vouch for all {@batch.size}"
+    </button>
   }
 }
 
