@@ -218,6 +218,8 @@ main.flow > :is(h2, hgroup):not(:first-child) { margin-top: 2rem }
 .reopened a { color: inherit; font-weight: 600 }
 
 /* Teams */
+/* A link to the heading would otherwise leave it under the bar at the top. */
+.team-rules { scroll-margin-top: calc(var(--look-bars) + 1rem) }
 .teams > li > div, .teams > li > div > small { white-space: normal; overflow-wrap: anywhere }
 .members a { color: inherit }
 .caught-by { max-width: 100%; font-size: .7rem; font-weight: 600; line-height: 1.15; text-align: center; white-space: normal; overflow-wrap: anywhere }

@@ -1,8 +1,10 @@
-import test_tabs { browser_only, BrowserTab, css }
-import server/scenarios { becomes_true, kill, start }
+import test_tabs { browser_only, BrowserTab, css, role }
+import server/scenarios { becomes_true, kill, start, wait }
 import ./changes { lines_shown }
 import ./entries
-import ./helpers { Entrant, land_anns_five, land_bos_two, with_olga_fishing, with_two_teams }
+import ./helpers {
+  Entrant, entrant, land_anns_five, land_bos_two, with_olga_fishing, with_two_teams,
+}
 import ./main { play }
 import ./teams { rosters }
 
@@ -116,6 +118,50 @@ test "a derby with no teams has no part for them" {
     (_, ann, bo, _) = with_olga_fishing()
     _ = ann.land("Bass", 18, bo)
     expect not bo.open("").has_text(css("main"), "Team")
+    expect bo.open("").count(role(:link, "Team standings")) == 0
+  })
+}
+
+test "a link above the anglers leads to the teams" {
+  play(() => {
+    (_, ann, _, _, _) = with_two_teams()
+    tab = ann.open("")
+    expect tab.texts(css("a[href='#teams'], .standings .name"))[..2] == ["Team standings", "ann"]
+    tab.click(role(:link, "Team standings"))
+    expect tab.address() == "/derbies/{ann.derby_id}#teams"
+    expect tab.texts(css("#teams h2")) == ["Teams"]
+  })
+}
+
+// Whether all of it is between the bars at the top and the bottom of a phone.
+fn is_in_view(tab: BrowserTab, target: Str) -> Bool {
+  (top, bottom) =
+    (tab.bounding_box(css(".shell > header")), tab.bounding_box(css(".shell > header nav")))
+  box = tab.bounding_box(target)
+  box.y >= max(0.0, top.y + top.height) and box.y + box.height <= bottom.y
+}
+
+test "on a phone, with 40 anglers, the link is in view and brings the teams into view" {
+  browser_only()
+  set_time_limit(2m)
+  play(() => {
+    (olga, ann, _, _, _) = with_two_teams()
+    for number in 0..35 { _ = entrant(olga.derby_id, "angler{number}") }
+    _ = land_anns_five(olga, ann)
+    tab = ann.open("")
+    tab.resize(390, 800)
+    (link, heading) = (role(:link, "Team standings"), role(:heading, "Teams"))
+    expect is_in_view(tab, link)
+
+    // The second time, the address doesn't change.
+    for _ in 0..2 {
+      expect not is_in_view(tab, heading)
+      tab.click(link)
+      wait(1s)
+      expect is_in_view(tab, heading)
+      tab.scroll_by(heading, 0.0, -10_000.0)
+      wait(1s)
+    }
   })
 }
 

@@ -23,6 +23,12 @@ view StandingsScreen(derby_id: Text) at "/derbies/{derby_id}" in DerbyLayout {
   live teams = await Server.team_standings.all(derby_id)
   live records = await Server.standings.records(derby_id)
 
+  // This comes before the notices, which could push it off a phone's screen.
+  if not @teams.is_empty() {
+    <div class="row">
+      <a class="button" href="#teams"><Icon name={icons.arrow_down}/>"Team standings"</a>
+    </div>
+  }
   match @derby.phase {
     :weigh_in => <p class="alert warning">
       "Fishing has ended. Late catches and vouches can still change these standings."
@@ -47,7 +53,7 @@ view StandingsScreen(derby_id: Text) at "/derbies/{derby_id}" in DerbyLayout {
     <StandingsTable derby={@derby} everyone={@everyone}/>
   }
   if not @teams.is_empty() {
-    <hgroup class="team-rules">
+    <hgroup id="teams" class="team-rules">
       <h2>"Teams"</h2>
       <p>
         "A team's best five count, with at most two of a species and three from one angler."
