@@ -54,7 +54,7 @@
 - A refused call, or a save that changes none of those, adds no line. Nor does leaving the derby. Lines never change, and go only when their derby is deleted.
 
 ## Other rules
-- Anyone may join. A few hundred accounts could make a derby's list of catches too big to show, and an organizer can't delete their fish.
+- Anyone may join. A few hundred accounts could make a derby's list of catches too big to show, or a partner's too big to vouch for at once, and an organizer can't delete their fish.
 - A boat partner is another angler in the same derby, whom the angler names for each fish. Everyone sees who vouched for what. Until a fish is vouched for, its angler sees what it would add.
 - A fish over trophy length scores over 100, with no cap.
 - Equal totals share a place, as in 1, 2, 2, 4.

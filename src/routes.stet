@@ -37,7 +37,6 @@ pub fn config() -> http.Config {
 pub fn add(edit router: backend.Router) {
   account.add_routes(edit router)
   anglers.add_routes(edit router)
-  batches.add_routes(edit router)
   catches.add_routes(edit router)
   changes.add_routes(edit router)
   derbies.add_routes(edit router)
@@ -55,6 +54,9 @@ pub fn add(edit router: backend.Router) {
   team_targets.add_routes(edit router)
   teams.add_routes(edit router)
   vouching.add_routes(edit router)
+
+  // At 200 bytes a fish, this allows for about as many as an inbox can show.
+  router.with(http.Options { max_body: 40_000_000 }, group => batches.add_routes(edit group))
   router.read("GET /downloads/:id/catches.csv", spreadsheet.send)
   backend.add_sign_out(edit router, database)
   router.background(() => account_mail.send_codes(database))

@@ -2,7 +2,7 @@
 # Has 20 anglers each log as many fish as they may on the built server, in teams of four, and all name
 # one partner. It then calls every query, as an angler, as that partner and as an organizer, and
 # fails if one takes over two seconds. One that reads an angler's log again for each of their fish
-# takes several times that.
+# takes several times that. Last, the partner vouches for all 19,000 that wait, in one call.
 import re
 from concurrent.futures import ThreadPoolExecutor
 from pathlib import Path
@@ -63,3 +63,8 @@ with derby_server.running():
 
     inbox = play.call(partner, "vouching/inbox")
     same([row["id"] for row in inbox], sorted(id for log in logs[1:] for id in log), "the inbox")
+
+    vouched = play.call(partner, "batches/vouch", seen=[{"id": row["id"], "report": row["report"]} for row in inbox])
+    print(f"batches/vouch: {partner.seconds * 1000:.0f} ms")
+    assert partner.seconds < 2, f"batches/vouch took {partner.seconds:.1f} s"
+    same((vouched, play.call(partner, "vouching/inbox")), (len(inbox), []), "what's left of the inbox")
