@@ -1,7 +1,7 @@
 #!/usr/bin/env python3
 # Plays a large derby on the built server, and compares what it shows with derby_model.py: after a
-# day's fishing, after corrections, disputes and rulings, and after the species' lengths change. It
-# also fails if a call takes over two seconds.
+# day's fishing, after corrections, disputes and rulings, after the species' lengths change, and
+# after everyone vouches for all that's left. It also fails if a call takes over two seconds.
 import random
 
 import derby_server
@@ -32,6 +32,11 @@ with derby_server.running():
 
     for species_id in play.model.species:
         play.resize(species_id)
+    play.compare()
+    play.compare_teams()
+
+    for partner in play.clients:
+        play.vouch_for_all(partner)
     play.compare()
     play.compare_teams()
 

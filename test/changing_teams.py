@@ -27,6 +27,11 @@ with derby_server.running():
             play.answer(play.log(angler), "vouched")
         elif chance < 0.65:
             play.change_teams()
+        elif chance < 0.7:
+            partner, *others = random.sample(list(play.clients), 3)
+            for angler in others:
+                play.log(angler, partner=partner)
+            play.vouch_for_all(partner)
         elif chance < 0.97:
             play.revisit(random.choice(play.model.catches))
         else:

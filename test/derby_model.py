@@ -102,6 +102,10 @@ class Derby:
     def is_waiting(self, fish):
         return self.status(fish, []) == "waiting"
 
+    def batch_for(self, partner):
+        """Gives the fish that "Vouch for all" takes in."""
+        return [fish for fish in self.catches if fish.partner == partner and self.is_waiting(fish) and not fish.disputes]
+
     def shortest_above(self, counted, species, total):
         """Gives the shortest fish that would take the angler past `total`, by halving the ruler."""
         def fish(mark):

@@ -94,6 +94,20 @@ class Play:
             if answer == "vouched" and fish.disputes.get(by) == (fish.species, fish.length):
                 del fish.disputes[by]
 
+    def vouch_for_all(self, partner):
+        """If a fish with a dispute is waiting too, it first tries with that one."""
+        def send(chosen, status):
+            seen = [{"id": fish.id, "report": report(fish)} for fish in chosen]
+            return self.call(self.clients[partner], "batches/vouch", status, seen=seen)
+
+        batch = self.model.batch_for(partner)
+        waiting = [fish for fish in self.model.catches if fish.partner == partner and self.model.is_waiting(fish)]
+        if waiting != batch:
+            send(waiting, INVALID)
+        same(send(batch, OK), len(batch), "how many were vouched for")
+        for fish in batch:
+            fish.answer = "vouched"
+
     def correct(self, fish):
         part, value = random.choice(list(self.any_report(fish.angler).items()))
         corrected = Catch(**vars(fish) | {part: value})

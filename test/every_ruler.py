@@ -27,6 +27,8 @@ def take_a_step(play):
         fish = play.log(random.choice(list(play.clients)))
         if random.random() < 0.7:
             play.answer(fish, "vouched")
+    elif chance < 0.5:
+        play.vouch_for_all(random.choice(list(play.clients)))
     elif chance < 0.97:
         play.revisit(random.choice(play.model.catches))
     else:
