@@ -67,7 +67,12 @@ pub fn witnessed_by(db: State, derby_id: Str, partner_id: Str) -> List<Logged> {
     }
   }
 
-  scored(db, db.catches.all_with_key(it => it.partner, (derby_id, partner_id)).to_list())
+  claim result.all_distinct(entry => entry.id)
+
+  rows = db.catches.all_with_key(it => it.partner, (derby_id, partner_id)).to_list()
+  prove every (key, _) in rows { key.0 == derby_id }
+  prove rows.all_distinct(((key, _)) => key)
+  scored(db, rows)
 }
 
 // Gives everyone's catches of one species, in the order that they were logged.

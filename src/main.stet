@@ -15,6 +15,7 @@ import server/private_rows
 import server/saved_state
 import server/store
 import ./access
+import ./batches { ShownFish }
 import ./independence
 import ./notes
 import ./people
@@ -35,6 +36,9 @@ claim before Catches.put(catches, key, saved) {
   saved.answer is :waiting
     or catches.row(key)?.answer == saved.answer
     or any calls.Seen<Report>.check_unchanged(seen, _, _) returned _ { seen.value == saved.report }
+    or any calls.Seen<List<ShownFish>>.check_unchanged(batch, _, _) returned _ {
+      any shown in batch.value { shown.id == key.1 and shown.report == saved.report }
+    }
 }
 
 claim before Catches.insert(_, _, saved) { saved.answer is :waiting }

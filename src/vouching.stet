@@ -33,6 +33,8 @@ pub fn waiting_for(db: State, derby_id: Str, partner_id: Str) -> List<Logged> {
     result.has(entry) == (bags.is_waiting(entry) and db.derbies.row(derby_id)?.is_final != true)
   }
 
+  claim result.all_distinct(entry => entry.id)
+
   if db.derbies.get(derby_id)?.is_final == true { return [] }
   bags.witnessed_by(db, derby_id, partner_id).filter(entry => entry.status([]) is :waiting)
 }
