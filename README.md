@@ -1,6 +1,6 @@
 # Five Fish Derby
 
-A catch-and-release derby for a club or a lake. An organizer lists the local species, with a minimum and a trophy length for each. Anglers log their catches, and a boat partner vouches for each one. The app keeps everyone's best five, with at most two of a species, and shows the standings as they change. It tells each angler the shortest fish of each kind that would raise their total, and the shortest that would pass the next angler. Anglers can also fish as teams of up to four, with one bag between them, and each member is told which fish would help theirs. Everyone sees what the organizers have changed, which fish were disputed, and which were logged after fishing ended. NOTES.md has the rules.
+A catch-and-release derby for a club or a lake. An organizer lists the local species, with a minimum and a trophy length for each. Anglers log their catches, and a boat partner vouches for them, one at a time or all at once. The app keeps everyone's best five, with at most two of a species, and shows the standings as they change. It tells each angler the shortest fish of each kind that would raise their total, and the shortest that would pass the next angler. Anglers can also fish as teams of up to four, with one bag between them, and each member is told which fish would help theirs. Everyone sees what the organizers have changed, which fish were disputed, and which were logged after fishing ended. NOTES.md has the rules.
 
 ## Starting it
 
@@ -8,7 +8,7 @@ A catch-and-release derby for a club or a lake. An organizer lists the local spe
 
 Open http://127.0.0.1:8081, sign in, create a derby and add its species. Anglers then create their own accounts, with a code that's mailed to them, which `stet run` prints. Organizers keep a derby's teams on its Manage screen. On the People screen, an admin can make someone an organizer, and can demote or disable any other admin. The server also starts with no settings, but then nobody can create a derby.
 
-`stet test` runs the tests, which need Node 22.15 or later. `--scripts` adds those that use the built server, which need Python 3.10 or later and Chromium. `stet test --browser` runs the pages in Chromium, and adds two tests of their layout, which the gate doesn't run. `stet prove` checks the proofs.
+`stet test` runs the tests, which need Node 22.15 or later. `--scripts` adds those that use the built server, which need Python 3.10 or later and Chromium. `stet test --browser` runs the pages in Chromium, and adds three tests of their layout, which the gate doesn't run. `stet prove` checks the proofs.
 
 ## What's proved
 
@@ -53,6 +53,8 @@ For every change that the server can make to its data:
 For today's mutations, and not for one that's added later:
 - A valid answer is never refused, and nor is a valid catch from an angler who has room for it, unless it repeats a disqualified fish. Both are saved as they were sent.
 - Disputing a fish saves that partner's one dispute of it, and vouching ends theirs of that species and length.
+- When "Vouch for all" goes through, it vouches for every fish that the page sent, changes nothing else, and returns their number. Each was waiting for that partner, with that report and no dispute. If it's refused, no catch changes. Until the results are final, it isn't refused for the list of all such fish.
+- It leaves just the rows that vouching for those fish one at a time would. Bags, totals and targets are worked out from those rows, though that they then come out the same is only tested.
 - A correction or a ruling that goes through is saved as it was sent too, and touches no other catch.
 - A ruling is only saved for the report or the reason that the organizer's page says they saw. Results are only made final if the anglers' and the teams' totals, the count of waiting fish and the count of late fish in any bag that it says they saw are the true ones.
 
@@ -68,7 +70,8 @@ Only the two exports that read and save a private note can look inside one. Writ
 ## What's only tested
 
 The rules in src/rules.stet are also checked on every change, but none relies on that alone. These are only tested:
-- The screens, including their marks, the notices of a reopening and of a teammate's word, when one fish is called unlikely to pass, and that a partner's page sends the report that it shows, and the spreadsheet.
+- The screens, including their marks, the notices of a reopening and of a teammate's word, when one fish is called unlikely to pass, which fish "Vouch for all" counts and when it shows, the link to the teams, and that a partner's page sends the reports that it shows, and the spreadsheet.
+- That "Vouch for all" is saved whole or not at all through a crash or a lost signal. That rests on its being one change to Stet's store.
 - That the pages of a derby's changes have every line, in order, and that other saves add none.
 - Which of two equal fish is kept or holds a record, which of a team's equal choices is shown, and the order of tied anglers and teams.
 - That a valid change to a team or the setting goes through, and is saved as it was sent.
@@ -76,7 +79,7 @@ The rules in src/rules.stet are also checked on every change, but none relies on
 - Accounts, roles and invitations, that visitors are turned away, and that only organizers see email addresses.
 - That the other mutations and the list of people give no sign that a note exists.
 
-The tests include stale screens, races, lost replies, crashes and generated requests. Three scripts compare the built server with a separate model, test/derby_model.py, through corrections, disputes, deletions, disqualifications and changes to a species' lengths. test/big_derby.py has 100 anglers, 24 teams and 3,000 catches. test/every_ruler.py compares small derbies on each ruler after every step, and test/changing_teams.py does that for teams, as they and their setting change. test/long_logs.py times every query when 20 anglers have 1,000 catches each. test/earlier_data.py and test/before_teams.py open data that earlier releases saved.
+The tests include stale screens, races, lost replies, crashes and generated requests. Three scripts compare the built server with a separate model, test/derby_model.py, through corrections, disputes, vouching for all, deletions, disqualifications and changes to a species' lengths. test/big_derby.py has 100 anglers, 24 teams and 3,000 catches. test/every_ruler.py compares small derbies on each ruler after every step, and test/changing_teams.py does that for teams, as they and their setting change. test/long_logs.py times every query when 20 anglers have 1,000 catches each, and vouches for 19,000 at once. test/earlier_data.py and test/before_teams.py open data that earlier releases saved.
 
 No check can tell whether two people agreed to lie about a fish. That's left to the organizers, who can see who vouched for what. An organizer can still change who wins, but everyone sees how.
 
@@ -94,7 +97,7 @@ Stet's pages are experimental.
 
 For a hosting service, run `stet release --verify --target x86_64-linux-gnu` and then `stet deploy docker`, which adds a Dockerfile and out/backup. Ship everything in out/, and give it these settings. `stet doc DEPLOY BACKUPS` has the rest.
 - HOST=0.0.0.0 serves other machines, and PORT is 8080 by default. HOSTS lists the names that people call it by, separated by commas, such as notes.example.com or a router's nas.lan or nas.fritz.box. The server refuses any other, apart from an address or a local name such as localhost.
-- STET_BEHIND_PROXY=https says that a proxy in front of it handles TLS. With no proxy, as on a local network, set it to `none`. Passwords and cookies then travel unencrypted.
+- STET_BEHIND_PROXY=https says that a proxy in front of it handles TLS. With no proxy, as on a local network, set it to `none`. Passwords and cookies then travel unencrypted. "Vouch for all" sends about 200 bytes a fish, so a proxy that limits a request to 1 MB limits that to 5,000 fish.
 - DATA is the folder that it saves in, which has to be on a disk that lasts. After the first start, set DATA_THERE=1, so that it won't start empty if that disk is missing. Back it up with `out/backup --from FOLDER --to NEW_FOLDER`, and never with cp. A release from before teams won't start on data that this one has added to, so going back takes a backup.
 - ADMIN_EMAIL and ADMIN_PASSWORD add an admin. Use an address that's yours, since its mail can reset the password. If no admin can sign in, a new address adds another, called "Admin 2" if "Admin" is taken.
 - SMTP is the mail relay's HOST:PORT, and SMTP_LOGIN is user:password@HOST if it needs a login. MAIL_FROM is the sender's address, and SITE_URL is where a mail's links lead.
