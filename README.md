@@ -21,12 +21,12 @@ For any list of a team's catches:
 - The bag has at most five fish, two of a species and three from one angler. No other choice within those limits scores more, and another catch never lowers the total.
 - A fish counts for the team exactly when it counts for its angler, and either teammates may vouch or its partner isn't a member.
 
-For what the queries send, whatever is saved:
+For what the server sends to the screens, whatever has been saved:
 - The standings have each angler who has entered just once, with the best bag of their own saved catches, its total, and their count of waiting fish. They're in order, and a place is one more than the number of anglers ahead.
 - Nobody is credited with a fish unless it's theirs, someone else has vouched for it, and it's neither undersized nor disqualified.
-- Each species has a target, which is exact. A fish that long or longer raises the total, and a shorter one doesn't. One of just that length adds the points that are shown, and can take the place of the fish that's named.
+- An angler has a target length for each species, which is exact. A fish that long or longer raises the total, and a shorter one doesn't. One of just that length, once it's vouched for, adds the points that are shown, and can take the place of the fish that's named.
 - The next angler is the nearest one with a higher total, and the length that passes them is exact too.
-- The teams' standings have each team just once, with its members, the best bag of their saved catches, and its total. No fish is in that twice, and each has the right angler and marks. Teams are ordered and placed as anglers are.
+- The teams' standings have each team just once, with its members, the best bag of their saved catches, and its total. No catch is in that bag twice, and each has the right angler and marks. Teams are ordered and placed as anglers are.
 - A member has a team target for each species, which is exact. With a vouch that counts for the team, their fish of that length or longer raises its total, and a shorter one doesn't. One of just that length adds the points that are shown.
 - Saving or deleting a team, or changing the setting, makes no difference to the anglers' standings, to an angler's own bag, place or targets, or to the list of catches.
 - The list of catches, and an angler's own, has each one just once, with the right points and badge, and the names of its angler and its partner. What a fish "would add" is just what vouching for it adds.
@@ -36,33 +36,38 @@ For what the queries send, whatever is saved:
 
 For every change that the server can make to its data:
 - Only the named partner vouches for a fish, and never its angler. Changing its length, species, time or partner cancels the vouching.
-- A partner's answer is saved only if the report that their page says they saw is the saved one.
+- A partner's answer is saved only if their page sent the fish's present species, length, time and partner. That doesn't show that they noticed a change. The page's warning of one is only tested, and **"Vouch for all" can miss it** (bug 1 in REVIEWS.md).
 - A dispute comes only from the named partner, and goes only when they make a newer one, or vouch for that same species and length. Until then the catch isn't deleted.
 - A catch gets the server's time when it's logged, or when its species, length or time changes. Nothing else moves that.
 - Only its angler logs, changes or deletes a catch, and nobody adds one to a derby in which they have 1,000.
-- Every catch is always of a listed species, on the derby's ruler, within its hours, and between people who have entered, whatever is done to the derby later. So a saved catch can't reach the panic that relies on that. A new release also tests this on the saved rows before it starts.
+- Every catch is always of a listed species, on the derby's ruler, within its hours, and between people who have entered, whatever is done to the derby later. A new release also checks this on the saved data before it starts.
 - A derby's ruler doesn't change while it has species, so a vouched length never changes its unit.
 - Only organizers change a derby or its species, or rule on a fish, and nobody rules on their own.
-- Only organizers change a team or the setting, except that someone who leaves the derby leaves their team. Nobody is put on a team unless they've entered and are on no other. No team outlasts its derby, and no member their entry. A team isn't given a name that has hidden characters, or that another in its derby has.
-- No catch is logged with, or corrected into, the species, length and minute of one of its angler's disqualified fish in that derby. **Changing a detail gets round this:** a minute later or a mark shorter, it's another fish, and is left to the organizers.
+- Only organizers change a team or the setting, except that someone who withdraws or is removed from the derby leaves their team. Nobody is put on a team unless they've entered and are on no other. A derby's teams are deleted with it. A team isn't given a name that has hidden characters, or that another in its derby has.
+- No catch is logged with, or corrected into, the species, length and minute of one of its angler's disqualified fish in that derby.
 - Results aren't final until fishing ends. After that, the derby, its species, its entries, its teams, their setting and its catches don't change unless it's reopened.
-- While a derby has a catch, a line that says just what was done is added whenever a species is added, removed, renamed or given new lengths, the hours change, a fish is disqualified or reinstated, a team is created, renamed, deleted or given other members, the teams' setting changes, or the results are made final or reopened. Leaving the derby needs none. A line has that organizer's name and the server's time. No line changes, or goes before its derby does. A derby that's been reopened is marked so for good.
+- While a derby has a catch, its list of changes gets a line that says just what was done whenever a species is added, removed, renamed or given new lengths, the hours change, a fish is disqualified or reinstated, a team is created, renamed, deleted or given other members, the teams' setting changes, or the results are made final or reopened. **Removing an angler adds no line, even if that takes them off a team, and nor does disabling an account.**
+- A line has that organizer's name and the server's time. It never changes, and is only deleted with its derby. A derby that's been reopened is marked so for good.
 - Nobody is entered by someone else, or changes someone else's private note.
 - Nobody is given a name that someone else has or that has hidden characters, and only an organizer sets someone else's. No species is listed twice. Names that an earlier release saved aren't covered (see NOTES.md).
 
-For today's mutations, and not for one that's added later:
-- A valid answer is never refused, and nor is a valid catch from an angler who has room for it, unless it repeats a disqualified fish. Both are saved as they were sent.
-- Disputing a fish saves that partner's one dispute of it, and vouching ends theirs of that species and length.
-- When "Vouch for all" goes through, it vouches for every fish that the page sent, changes nothing else, and returns their number. Each was waiting for that partner, with that report and no dispute. If it's refused, no catch changes. Until the results are final, it isn't refused for the list of all such fish.
-- It leaves just the rows that vouching for those fish one at a time would. Bags, totals and targets are worked out from those rows, though that they then come out the same is only tested.
+For the ways of saving that the app has today, and not for one that's added later:
+- A partner's answer or a new catch is refused only if it breaks a rule in NOTES.md. Both are saved as they were sent.
+- Disputing a fish replaces that partner's earlier dispute of it, if they had one. Vouching ends their dispute if it was about that same species and length.
+- When "Vouch for all" goes through, it vouches for every fish that the page sent, changes nothing else, and returns their number. Each was waiting for that partner, was just as the page sent it, and had no dispute. If it's refused, no catch changes. It isn't refused if the page sent all such fish, in the inbox's order, and the results aren't final.
+- "Vouch for all" saves just what vouching for those fish one at a time would. Bags, totals and targets are worked out from what's saved, though that they then come out the same is only tested.
 - A correction or a ruling that goes through is saved as it was sent too, and touches no other catch.
-- A ruling is only saved for the report or the reason that the organizer's page says they saw. Results are only made final if the anglers' and the teams' totals, the count of waiting fish and the count of late fish in any bag that it says they saw are the true ones.
+- A fish is disqualified only if the organizer's page sent its present details, and reinstated only if the page sent the present reason.
+- Results are made final only if the organizer's page sent the true figures: every angler's and team's total, how many fish are waiting, and how many in bags were logged late.
 
-Only the two exports that read and save a private note can look inside one. Writing, changing or removing a note makes no difference to what those two tell anyone else, even an admin, and nor does it to the other queries that src/privacy.stet lists.
+Only the two calls that read and save a private note can look inside one. Writing, changing or removing a note makes no difference to what anyone else, even an admin, is told by those two or by the queries that src/privacy.stet lists. Notes aren't encrypted, so whoever has the server's data folder can read them.
 
 ### Where the proofs stop
-- They cover calls that return, and trust Stet's store, sign-in and JSON. The screens and the spreadsheet come after them.
-- They take the rulers' steps and the roles' ranks as given. Telling whether two names are the same, or whether a character is hidden, is only tested (src/names.stet). So is telling whether two reports are twins, whether a dispute is about a report, and whether the hours differ, since the rules share those tests with the code (src/rows.stet).
+- They don't show that a call finishes, and they trust Stet's store, sign-in and JSON. The screens and the spreadsheet aren't proved.
+- **They take each logged catch for a different fish, and each account for a different person.** A fish that's logged twice can count twice. A disputed fish that's logged again has no dispute, so "Vouch for all" takes it in. A disqualified fish can be logged again a minute later or a mark shorter. All that is left to partners and organizers.
+- **Telling whether two names are the same, or whether a character is hidden, is only tested** (src/names.stet), and the rules above on the names of people, teams and species rest on it. It misses some invisible characters, and a species' name isn't refused for hidden ones. So two names can look the same, and a species that's listed twice that way has four places in a bag (bugs 3 and 4 in REVIEWS.md).
+- Three comparisons are only tested, since the rules share them with the code (src/rows.stet): whether two catches have the same species, length and minute, whether a dispute is about a catch's present partner, species and length, and whether a derby's hours have changed.
+- The proofs take the rulers' steps and the roles' ranks as given.
 - A query that's added later has no claims until it's given some, and has to be added to src/privacy.stet.
 - That a team has at most four members, with none twice, is checked on every save, by the row's type.
 - The claims on answers, in src/main.stet, follow a table's `put` and `insert`. package.stet keeps every module of this app from using `update`, and test/unseen_vouch.py tries that in the five account modules.
@@ -73,7 +78,8 @@ The rules in src/rules.stet are also checked on every change, but none relies on
 - The screens, including their marks, the notices of a reopening and of a teammate's word, when one fish is called unlikely to pass, which fish "Vouch for all" counts and when it shows, the link to the teams, and that a partner's page sends the reports that it shows, and the spreadsheet.
 - That "Vouch for all" is saved whole or not at all through a crash or a lost signal. That rests on its being one change to Stet's store.
 - That the pages of a derby's changes have every line, in order, and that other saves add none.
-- Which of two equal fish is kept or holds a record, which of a team's equal choices is shown, and the order of tied anglers and teams.
+- Which of two equal fish is kept or holds a record. A corrected catch can wrongly win that tie (bug 2 in REVIEWS.md).
+- Which of a team's equal choices is shown, and the order of tied anglers and teams.
 - That a valid change to a team or the setting goes through, and is saved as it was sent.
 - That the other allowed calls go through, the wording of refusals, and how long a call takes.
 - Accounts, roles and invitations, that visitors are turned away, and that only organizers see email addresses.
@@ -81,7 +87,7 @@ The rules in src/rules.stet are also checked on every change, but none relies on
 
 The tests include stale screens, races, lost replies, crashes and generated requests. Three scripts compare the built server with a separate model, test/derby_model.py, through corrections, disputes, vouching for all, deletions, disqualifications and changes to a species' lengths. test/big_derby.py has 100 anglers, 24 teams and 3,000 catches. test/every_ruler.py compares small derbies on each ruler after every step, and test/changing_teams.py does that for teams, as they and their setting change. test/long_logs.py times every query when 20 anglers have 1,000 catches each, and vouches for 19,000 at once. test/earlier_data.py and test/before_teams.py open data that earlier releases saved.
 
-No check can tell whether two people agreed to lie about a fish. That's left to the organizers, who can see who vouched for what. An organizer can still change who wins, but everyone sees how.
+No check can tell whether two people agreed to lie about a fish. That's left to the organizers, who can see who vouched for what. An organizer can still change who wins. Everyone sees how, unless it's by removing an angler or disabling an account.
 
 ## Where things are
 
