@@ -1,10 +1,10 @@
 import calls { Edit }
-import test_tabs { css }
+import test_tabs { BrowserTab, css }
 import server/scenarios { TestClient, kill, start, wait }
 import ./account { joined, signed_in }
 import ./helpers {
-  busy_morning, enter, kind, land_anns_five, land_bos_two, on_the_water, spring_derby,
-  with_two_teams,
+  busy_morning, enter, Entrant, kind, land_anns_five, land_bos_two, on_the_water, spring_derby,
+  with_olga_fishing, with_two_teams,
 }
 import ./main { play }
 import ./derbies
@@ -152,5 +152,108 @@ test "a team's new total stops an organizer who hasn't seen it, and final result
     olga.client.send(Server.results.reopen(olga.derby_id))
     olga.set_members("Loons", [ann.id, bo.id])
     expect totals(ann).0 == "Loons 41250, Herons 0"
+  })
+}
+
+// ## The question
+
+// Fishing has ended, and Cy's bass of 100 leads Ann's of 90. Returns Olga, Bo and the id of Cy's.
+fn with_cy_ahead() -> (Entrant, Entrant, Text) {
+  (olga, ann, bo, cy) = with_olga_fishing()
+  _ = ann.land("Bass", 18, bo)
+  id = cy.land("Bass", 20, bo)
+  wait(5h)
+  (olga, bo, id)
+}
+
+// Presses the button, and returns what the question says.
+fn ask(tab: BrowserTab) -> Text {
+  wait(1s)
+  tab.click("Make the results final")
+  tab.texts(css("dialog[open] p")).join(" ")
+}
+
+const none_waiting = "No fish is waiting for a vouch."
+
+test "the question names the winner, who may have changed since the organizer read the standings"
+    with test_tabs {
+  play(() => {
+    (olga, bo, id) = with_cy_ahead()
+    tab = olga.open("")
+    expect tab.texts(css(".angler-cell .name"))[0] == "cy"
+    is_saving = each(false, true)
+    if is_saving {
+      tab.click("Manage")
+      tab.type("Water", "Loon Pond")
+      tab.set_network(:late_request(4s), only: "setup/update")
+      tab.click("Save details")
+    } else {
+      tab.click("Species")
+    }
+
+    bo.answer(id, bo.sees(id).report, :disputed)
+    wait(5s)
+    if not is_saving { tab.click("Manage") }
+    expect ask(tab) == "ann would win, with 90.00 points. {none_waiting}"
+    tab.click("Make them final")
+    expect tab.texts(css(".winners")) == ["ann wins, with 90.00 points"]
+  })
+}
+
+test "a total that changes while the question is open stops the organizer, even during their save"
+    with test_tabs {
+  play(() => {
+    (olga, bo, id) = with_cy_ahead()
+    tab = olga.open("/manage")
+    if each(false, true) {
+      tab.type("Water", "Loon Pond")
+      tab.set_network(:late_request(4s), only: "setup/update")
+      tab.click("Save details")
+    }
+
+    expect ask(tab) == "cy would win, with 100.00 points. {none_waiting}"
+    bo.answer(id, bo.sees(id).report, :disputed)
+    wait(5s)
+    tab.click("Make them final")
+    expect tab.has_text(css("[role=alert]"), "changed")
+    expect bo.client.send(Server.derbies.one(bo.derby_id)).phase is :weigh_in
+
+    expect ask(tab) == "ann would win, with 90.00 points. {none_waiting}"
+    tab.click("Make them final")
+    expect tab.texts(css(".winners")) == ["ann wins, with 90.00 points"]
+  })
+}
+
+test "the question names all who tie, and the winning team" with test_tabs {
+  play(() => {
+    (olga, ann, bo, cy, di) = with_two_teams()
+    olga.set_members("Loons", [ann.id])
+    _ = (ann.land("Bass", 16, bo), cy.land("Pike", 32, bo), di.land("Perch", 7, bo))
+    wait(5h)
+    tied = "ann and cy would share the win, with 80.00 points."
+    expect ask(olga.open("/manage"))
+      == "{tied} Of the teams, Herons would win, with 136.00 points. {none_waiting}"
+
+    olga.set_members("Herons", [cy.id])
+    expect ask(olga.open("/manage"))
+      == "{tied} Of the teams, Herons and Loons would share the win, with 80.00 points. {none_waiting}"
+
+    olga.set_members("Herons", [])
+    olga.set_members("Loons", [bo.id])
+    expect ask(olga.open("/manage")) == "{tied} No team has scored. {none_waiting}"
+  })
+}
+
+test "if no fish counts, the question says so, and the results can still be made final"
+    with test_tabs {
+  play(() => {
+    (olga, ann, bo, _) = with_olga_fishing()
+    if each(false, true) { olga.create_team("Loons", [ann.id]) }
+    _ = ann.log(ann.report("Bass", 20, bo))
+    wait(5h)
+    tab = olga.open("/manage")
+    expect ask(tab) == "Nobody has scored. 1 fish is still waiting for a vouch, and wouldn't count."
+    tab.click("Make them final")
+    expect bo.client.send(Server.derbies.one(bo.derby_id)).phase is :final
   })
 }
