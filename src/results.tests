@@ -1,6 +1,7 @@
 import calls { Edit }
 import test_tabs { BrowserTab, css }
 import server/scenarios { TestClient, kill, start, wait }
+import ../share/scoring { points_text }
 import ./account { joined, signed_in }
 import ./helpers {
   busy_morning, enter, Entrant, kind, land_anns_five, land_bos_two, on_the_water, spring_derby,
@@ -255,5 +256,75 @@ test "if no fish counts, the question says so, and the results can still be made
     expect ask(tab) == "Nobody has scored. 1 fish is still waiting for a vouch, and wouldn't count."
     tab.click("Make them final")
     expect bo.client.send(Server.derbies.one(bo.derby_id)).phase is :final
+  })
+}
+
+type Swing = bass(angler: Rival, is_long: Bool) | dispute_latest | switch_teams
+type Rival = ann | cy | di
+type Swings = List<Swing> where it.size <= 3
+
+// Who has first place, and with what: the anglers, and then the teams.
+fn leaders(viewer: Entrant) -> List<Text> {
+  anglers = viewer.client.send(Server.standings.all(viewer.derby_id)).filter(it => it.place == 1)
+  teams = viewer.client.send(Server.team_standings.all(viewer.derby_id)).filter(it => it.place == 1)
+  anglers.map(it => copy it.angler.name)
+    + anglers[..min(1, anglers.size)].map(it => points_text(it.total))
+    + teams.map(it => copy it.name)
+    + teams[..min(1, teams.size)].map(it => points_text(it.total))
+}
+
+fn names_and_totals_in(question: Str) -> List<Text> {
+  names: [Str] = ["olga", "ann", "bo", "cy", "di", "Herons", "Loons"]
+  words = question.replace(",", "").words().list().map(word => Text(word))
+  words.filter(word => names.has(word) or word.ends_with(".00"))
+}
+
+test "whenever the lead changes, results become final only with the winners that the question named" (
+  before_manage: Swings,
+  on_manage: Swings,
+  once_asked: Swings,
+  is_saving: Bool,
+) with test_tabs {
+  set_time_limit(2m)
+  play(() => {
+    (olga, ann, bo, cy, di) = with_two_teams()
+    wait(5h)
+    var latest = ann.land("Bass", 16, bo), is_on_a_team = true
+    tab = olga.open("")
+    var question = "", totals_when_asked = totals(bo)
+    for stage, swings in [before_manage, on_manage, once_asked] {
+      if stage == 1 { tab.click("Manage") }
+      if stage == 1 and is_saving {
+        tab.type("Water", "Loon Pond")
+        tab.set_network(:late_request(4s), only: "setup/update")
+        tab.click("Save details")
+      }
+
+      if stage == 2 { (question, totals_when_asked) = (ask(tab), totals(bo)) }
+      for swing in swings {
+        match swing {
+          :bass(angler, is_long) =>
+            latest = [ann, cy, di][Int(angler)].land("Bass", if is_long { 20 } else { 16 }, bo)
+          :dispute_latest => bo.answer(latest, bo.sees(latest).report, :disputed)
+          :switch_teams => {
+            is_on_a_team = not is_on_a_team
+            olga.set_members("Herons", if is_on_a_team { [cy.id, di.id] } else { [di.id] })
+          }
+        }
+      }
+
+      wait(5s)
+    }
+
+    tab.click("Make them final")
+    if bo.client.send(Server.derbies.one(bo.derby_id)).phase is not :final {
+      question = ask(tab)
+      tab.click("Make them final")
+    } else {
+      expect totals(bo) == totals_when_asked
+    }
+
+    expect bo.client.send(Server.derbies.one(bo.derby_id)).phase is :final
+    expect names_and_totals_in(question) == leaders(bo)
   })
 }
