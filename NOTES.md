@@ -49,6 +49,7 @@
 - No catch is logged with, or corrected into, the species, length and minute of one of that angler's disqualified fish in that derby.
 - Nothing that an angler does makes a fish look logged earlier than it was. A catch has the time at which the server received its present species, length and time, and nothing else moves that.
 - An angler logs at most 1,000 catches in a derby. Deleting one makes room for another.
+- Results become final only with the winners whom the organizer was shown.
 - Once the results are final, nothing that they rest on changes, which includes the teams and their setting, unless an organizer reopens the derby. The standings then say so for good, and link to the list of changes.
 - No use of an organizer's powers changes an angler's or a team's total unseen. While a derby has any catch, each of these adds a line to its list of changes, with who and when: adding or removing a species, changing a species' name or lengths or the derby's hours, disqualifying or reinstating a fish, creating, renaming or deleting a team, changing its members or the teams' setting, and making the results final or reopening them.
 - A refused call, or a save that changes none of those, adds no line. Nor does leaving the derby. Lines never change, and go only when their derby is deleted.
@@ -84,7 +85,8 @@
 - A derby's times can't be moved so that a logged catch falls outside them.
 - A disqualification has a reason that everyone sees. The angler can't change or delete that fish. A twin of it that was already saved is left to the organizer, so it can still be given another partner, and be vouched for.
 - An angler can withdraw, or be removed by an organizer, unless a catch has them as its angler or its partner.
-- Results can be made final only after fishing ends. A fish that's still waiting then never counts, so the organizer is told how many there are, including those with no partner yet. If any fish in an angler's or a team's bag was logged after fishing ended, they're told how many were, with each fish counted once. It's refused if an angler's or a team's total has changed since they looked, or if a team has come or gone.
+- Results can be made final only after fishing ends. A fish that's still waiting then never counts, so the organizer is told how many there are, including those with no partner yet. If any fish in an angler's or a team's bag was logged after fishing ended, they're told how many were, with each fish counted once.
+- The question before final results names who would win, with the total, and the winning team if there are teams. It names all who tie, or says that nobody, or no team, has scored. Confirming is refused if, since the question appeared, an angler's or a team's total, a winner's name or one of those counts has changed, or an angler or a team has come or gone. Someone else's change from earlier, while Manage was open, is usually refused once too.
 - An angler or a team with an empty bag has no place. Tied teams share a place, and come in the order of their names.
 - If a derby has teams, its standings begin with a link, "Team standings", which goes straight to them.
 - A team may have no members. To move someone, an organizer takes them off one team and then puts them on the other.

@@ -10,10 +10,15 @@ import ./standings { Standing }
 import ./state { State }
 import ./team_standings { TeamStanding }
 
-// What an organizer agrees to: each angler's and each team's id and total, and how many fish would
-// be left waiting, whether or not they name a partner yet. `late` counts the fish that were logged
-// after fishing ended, and are in an angler's bag, a team's or both.
+// An angler or a team that has first place.
+pub data Winner { name: Text, total: Size }
+
+// What an organizer agrees to: who wins, each angler's and each team's id and total, and how many
+// fish would be left waiting, whether or not they name a partner yet. `late` counts the fish that
+// were logged after fishing ended, and are in an angler's bag, a team's or both.
 pub data Tally {
+  winners: List<Winner>,
+  winning_teams: List<Winner>,
   totals: List<(Text, Size)>,
   team_totals: List<(Text, Size)>,
   waiting: Int,
@@ -34,6 +39,12 @@ fn tally_of(db: State, derby_id: Str) -> Tally {
   teams = team_standings.standings_of(db, derby_id, derby)
   (log, kept) = (bags.whole_log(db, derby_id), kept_ids(everyone, teams))
   Tally {
+    winners: everyone
+      .filter(it => it.place == 1)
+      .map(it => Winner { name: it.angler.name, total: it.total }),
+    winning_teams: teams
+      .filter(it => it.place == 1)
+      .map(it => Winner { name: it.name, total: it.total }),
     totals: everyone.map(it => (copy it.angler.id, it.total)),
 
     // These go by id, so that a new name doesn't change their order.
@@ -75,13 +86,19 @@ export mutation reopen(_: Staff, edit db: State, edit tx: Tx, derby_id: Text) {
 
 // ## What the claims mean
 
-// It has both standings' totals, and counts every fish that would lose its chance of an answer, and
-// every late one that's in a bag.
+// It has both standings' winners and totals, and counts every fish that would lose its chance of an
+// answer, and every late one that's in a bag.
 spec fn is_true(db: State, derby_id: Str, shown: Tally) -> Bool {
   derby = db.derbies.row(derby_id) else return false
   everyone = standings.standings_of(db, derby_id)
   teams = team_standings.standings_of(db, derby_id, derby)
-  shown.totals.size == everyone.size
+  shown.winners == everyone
+      .filter(standing => standing.place == 1)
+      .map(standing => Winner { name: standing.angler.name, total: standing.total })
+    and shown.winning_teams == teams
+      .filter(team => team.place == 1)
+      .map(team => Winner { name: team.name, total: team.total })
+    and shown.totals.size == everyone.size
     and (every at, (id, total) in shown.totals {
       id == everyone[at].angler.id and total == everyone[at].total
     })

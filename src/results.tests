@@ -259,6 +259,26 @@ test "if no fish counts, the question says so, and the results can still be made
   })
 }
 
+test "a winner's new name stops an organizer who hasn't seen it, and a loser's doesn't" {
+  play(() => {
+    (olga, ann, bo, cy, _) = with_two_teams()
+    _ = (ann.land("Bass", 18, bo), cy.land("Bass", 20, bo))
+    wait(5h)
+    seen = Seen.of(olga.client.send(Server.results.tally(olga.derby_id)))
+    (is_winner, is_team) = (each(false, true), each(false, true))
+    if is_team {
+      team = olga.team(if is_winner { "Herons" } else { "Loons" }).details
+      olga.change_team(team.name, TeamDetails { ..team, name: "Terns" })
+    } else {
+      (angler, name) = if is_winner { (cy, "cy") } else { (ann, "ann") }
+      _ = angler.client.send(Server.account.rename(Edit.of(Text(name), "zed")))
+    }
+
+    reply = olga.client.post_call(Server.results.finalize(olga.derby_id, seen))
+    expect reply.status() == if is_winner { 400 } else { 200 }
+  })
+}
+
 type Swing = bass(angler: Rival, is_long: Bool) | dispute_latest | switch_teams
 type Rival = ann | cy | di
 type Swings = List<Swing> where it.size <= 3

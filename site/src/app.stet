@@ -1,6 +1,8 @@
 // The page. Each screen is a view with an address, in one of the files that's imported here.
 import calls { CallError }
 import site
+import widgets/dialog
+import ../../src/results
 import ./layout { Layout, Porch }
 import ./account_screen
 import ./bag_screen
@@ -11,6 +13,7 @@ import ./changes_screen
 import ./derbies_screen
 import ./people_screen
 import ./reset_screens
+import ./results_panel
 import ./setup_screens
 import ./species_screen
 import ./standings_screen
@@ -18,6 +21,14 @@ import ./vouch_screen
 import ./sign_in { SignInForm }
 
 const config = site.Config {}
+
+// No screen makes the results final unless the organizer has said yes to a question about the very
+// tally that it sends.
+claim before Server.results.finalize(seen: seen) {
+  any results_panel.question(asked) returned text {
+    asked == seen.value and dialog.confirm(detail: text) returned true
+  }
+}
 
 // This takes a screen's place if there's no such address, or if a query that the screen awaits is
 // refused.
