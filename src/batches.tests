@@ -313,6 +313,84 @@ test "if a fish changes or arrives on the screen, the partner has to look again"
   })
 }
 
+// The first try has to be refused, with nothing saved, and the second to go through.
+fn needs_two_tries(tab: BrowserTab, viewer: Entrant, count: Int) {
+  before = statuses(viewer)
+  press_and_confirm(tab, count)
+  expect statuses(viewer) == before and tab.has_text(role(:alert), "That wasn't saved")
+  press_and_confirm(tab, count)
+  expect tab.is_visible("You vouched for {count} fish.")
+}
+
+type Correction = no_change | during_the_vouch | long_before
+
+test "the partner's answer for one fish doesn't hide a change to another" {
+  play(() => {
+    (_, ann, bo, cy) = at_the_dock()
+    ShownFish { id, report } = log_the_five(ann, cy, bo)[3]
+    (tab, correction) = (bo.open("/vouch"), each(Correction.all))
+    if correction is :long_before {
+      ann.correct(id, report, Report { ..report, length: 50 })
+      wait(11m)
+    }
+
+    tab.set_network(:late_reply(4s), only: "vouching/answer")
+    tab.click("Vouch for cy's 10-inch Perch")
+    if correction is :during_the_vouch { ann.correct(id, report, Report { ..report, length: 50 }) }
+    wait(5s)
+    if correction is :no_change { press_and_confirm(tab, 4) } else { needs_two_tries(tab, ann, 4) }
+    expect totals(ann).1
+      == if correction is :no_change { "ann 26000, cy 8000" } else { "ann 31000, cy 8000" }
+  })
+}
+
+test "nor does a dispute that's slow to arrive" {
+  play(() => {
+    (_, ann, bo, cy) = at_the_dock()
+    ShownFish { id, report } = log_the_five(ann, cy, bo)[4]
+    tab = bo.open("/vouch")
+    tab.set_network(:late_request(1s), only: "vouching/answer")
+    tab.click("Dispute ann's 19-inch Bass")
+    cy.correct(id, report, Report { ..report, length: 14 })
+    wait(2s)
+    needs_two_tries(tab, ann, 4)
+    expect totals(ann).1 == "ann 25000, cy 11200"
+  })
+}
+
+test "fish that arrive after the screen has emptied have to be looked at too" {
+  play(() => {
+    (_, ann, bo, _) = at_the_dock()
+    small = [log_for(ann, "Bass", 13, bo), log_for(ann, "Bass", 14, bo)]
+    tab = bo.open("/vouch")
+    for fish in small {
+      ann.client.send(Server.catches.delete(ann.derby_id, fish.id, Seen.of(fish.report)))
+    }
+
+    expect becomes_true(5s, () => tab.is_visible("Nothing is waiting for you"))
+    _ = (log_for(ann, "Bass", 30, bo), log_for(ann, "Bass", 31, bo))
+    wait(5s)
+    needs_two_tries(tab, ann, 2)
+    expect totals(ann).1 == "ann 30500"
+  })
+}
+
+test "an answer that's still on its way keeps its fish out of the question, and stops nothing" {
+  play(() => {
+    (_, ann, bo, cy) = at_the_dock()
+    _ = log_the_five(ann, cy, bo)
+    tab = bo.open("/vouch")
+    tab.set_network(each(:late_request(4s), :late_reply(4s)), only: "vouching/answer")
+    tab.click("Dispute cy's 10-inch Perch")
+    tab.click("Vouch for all 5")
+    expect tab.has_text(role(:dialog), "Vouch for all 4 fish?")
+    wait(each(0s, 5s))
+    tab.click("Vouch for them")
+    expect becomes_true(10s, () => tab.is_visible("You vouched for 4 fish."))
+    expect statuses(ann) == "in_bag in_bag spare in_bag disputed"
+  })
+}
+
 test "a fish that comes with a slow answer, while the question is open, isn't vouched for" {
   play(() => {
     (_, ann, bo, cy) = at_the_dock()
