@@ -2,7 +2,7 @@ import calls { Edit }
 import tasks
 import test_tabs { BrowserTab, css, role }
 import server/scenarios { becomes_true, kill, start, stored_rows, wait }
-import ../share/lengths { Length }
+import ../share/lengths { Length, number_text }
 import ./anglers
 import ./catches
 import ./changes { lines_shown }
@@ -433,4 +433,103 @@ test "with no signal, nothing is vouched for, and the partner can press again la
     press_and_confirm(tab, 5)
     expect statuses(ann) == all_vouched
   })
+}
+
+// Ann does the first four, and Bo the next two. `which` picks among the fish that wait.
+type Event =
+  | log
+  | correct(which: u8, is_undone: Bool)
+  | delete(which: u8)
+  | pass_on_and_back(which: u8)
+  | answer(which: u8, is_dispute: Bool, signal: Signal)
+  | vouch_for_all
+  | idle
+
+type Signal = good | slow_request | slow_reply | lost_reply
+type Events = List<Event> where it.size <= 8
+
+// `is_news` says that it has arrived or changed since Bo opened the screen or was last refused.
+data Watched { id: Text, report: Report, is_news: Bool = false, was_looked_over: Bool = true }
+
+test "a batch is refused once if someone else has changed the list, and never otherwise" (
+  events: Events,
+) {
+  set_time_limit(3m)
+  play(() => {
+    (_, ann, bo, cy) = at_the_dock()
+    var report = ann.report("Bass", 12, bo), listed = List<Watched>(), is_one_missing = false
+    for _ in 0..4 {
+      report.length += 1
+      listed.push(Watched { id: ann.log(report), report })
+    }
+
+    tab = bo.open("/vouch")
+    for event in events + [:vouch_for_all, :vouch_for_all] {
+      report.length += 1  // so that each fish's buttons have their own labels
+      match event {
+        :log => listed.push(Watched {
+          id: ann.log(report),
+          report,
+          is_news: true,
+          was_looked_over: false,
+        })
+        :correct(which, is_undone) if not listed.is_empty() => {
+          edit fish = listed[Int(which) % listed.size]
+          ann.correct(fish.id, fish.report, report)
+          if is_undone { ann.correct(fish.id, report, fish.report) } else { fish.report = report }
+          fish.is_news = true
+        }
+        :delete(which) if not listed.is_empty() => {
+          fish = listed.remove(Int(which) % listed.size)
+          ann.client.send(Server.catches.delete(ann.derby_id, fish.id, Seen.of(fish.report)))
+          if fish.was_looked_over { is_one_missing = true }
+        }
+        :pass_on_and_back(which) if not listed.is_empty() => {
+          edit fish = listed[Int(which) % listed.size]
+          with_cy = Report { ..fish.report, partner_id: cy.id }
+          ann.correct(fish.id, fish.report, with_cy)
+          wait(10s)
+          ann.correct(fish.id, with_cy, fish.report)
+          fish.is_news = true
+          if fish.was_looked_over { is_one_missing = true }
+        }
+        :answer(which, is_dispute, signal) if not listed.is_empty() => {
+          wait(10s)
+          answer_on(tab, listed.remove(Int(which) % listed.size).report, is_dispute, signal)
+        }
+        :vouch_for_all if listed.size >= 2 => {
+          wait(10s)
+          press_and_confirm(tab, listed.size)
+          is_refused = is_one_missing or listed.any(fish => fish.is_news)
+          expect listed.all(fish => (bo.sees(fish.id).status is :waiting) == is_refused)
+          expect tab.screen().contains("That wasn't saved") == is_refused
+          listed =
+            listed.filter(_ => is_refused).map(it => Watched { id: it.id, report: it.report })
+          is_one_missing = false
+        }
+        :idle => wait(11m)
+        else => {}
+      }
+    }
+  })
+}
+
+// Doesn't wait for a slow answer, so that whatever comes next happens while it's on its way.
+fn answer_on(tab: BrowserTab, report: Report, is_dispute: Bool, signal: Signal) {
+  match signal {
+    :good => {}
+    :slow_request => tab.set_network(:late_request(4s), only: "vouching/answer")
+    :slow_reply => tab.set_network(:late_reply(4s), only: "vouching/answer")
+    :lost_reply => tab.set_network(:lost_reply(1), only: "vouching/answer")
+  }
+
+  verb = if is_dispute { "Dispute" } else { "Vouch for" }
+  label = "{verb} ann's {number_text(report.length)}-inch Bass"
+  tab.click(label)
+
+  // A fish's own button is refused once if that fish has changed.
+  if tab.screen().contains("That wasn't saved") {
+    wait(1s)
+    tab.click(label)
+  }
 }
