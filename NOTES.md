@@ -1,7 +1,7 @@
 # Notes
 
 ## Open questions
-- Should "Vouch for all" take in a fish that's logged or corrected after the partner presses it? The ticket says every fish that's waiting, but a partner vouches only for a measurement that they were shown. That rule is kept, so such a fish never gets the vouch, and the partner is usually asked to look again first.
+None.
 
 ## Rules that must always hold
 
@@ -21,6 +21,8 @@
 - Nobody logs, changes or deletes a catch in someone else's name.
 - Nothing that an angler does hides a dispute of their fish. A catch keeps each partner's latest dispute, with the species and length that they were shown, until that partner vouches for that same species and length. While it has one, it can't be deleted.
 - "Vouch for all" vouches for every fish that it asked about, or for none, even if the signal drops or the server stops. It never takes in a fish that has a dispute, from anyone.
+- It never takes in a fish that's logged or corrected after the press. The server goes by a fish's species, length, time and partner, so to it, a correction that's been undone again isn't one.
+- It never takes in a fish that arrived or changed on the partner's open screen without warning them first.
 - After it, bags, totals and targets, for anglers and for teams, are the same as if the partner had vouched for those fish one at a time.
 
 ### Scoring
@@ -72,7 +74,9 @@
 - A catch can be logged with no partner, and waits until one is named.
 - A partner can dispute a measurement, and can change their answer either way. A disputed fish doesn't count. Correcting it asks the partner again, and it counts once it's vouched for, whatever disputes it keeps.
 - The Vouch screen has "Vouch for all 5" at its top when two or more fish with no dispute wait for that partner in that derby, whoever caught them. It asks once, and afterwards says how many were vouched for. It adds no line to the list of changes, even for an organizer.
-- "Vouch for all" is refused, with nothing saved, if any of its fish has been changed, deleted, answered for or disqualified since the partner pressed it, or is now undersized. If someone else has added to the list or changed it while it was on the screen, the next press is refused too, so that the partner looks again. A new fish that hadn't reached the screen is just left waiting.
+- "Vouch for all" is refused, with nothing saved, if any of its fish has been changed, deleted, answered for or disqualified since the partner pressed it, or is now undersized. A new fish that hadn't reached the screen is just left waiting.
+- It's also refused once if any of its fish has arrived or changed since the partner opened the screen, or since it last told them to look again, however long ago, and whatever they've answered since. So it is if someone else has taken a fish that they had looked over off the list. Coming back by the browser's Back doesn't count as opening the screen again.
+- The partner's own answers on that screen never cause a refusal. If one is still on its way, the question leaves that fish out.
 - A disputed fish may be logged again, as a new catch. The first stays on show with its dispute. The new one has no mark, and counts once a partner vouches for it.
 - A partner may first be named after fishing ends, and that doesn't mark the fish.
 - A catch's page and the Vouch screen show its disputes, each with the partner's present name and the species' name as it was then. Lists of catches and bags mark it "Was disputed", unless its badge says "Disputed". The spreadsheet's "Disputed by" has semicolons between names.

@@ -387,7 +387,74 @@ test "an answer that's still on its way keeps its fish out of the question, and 
     wait(each(0s, 5s))
     tab.click("Vouch for them")
     expect becomes_true(10s, () => tab.is_visible("You vouched for 4 fish."))
+    wait(5s)
     expect statuses(ann) == "in_bag in_bag spare in_bag disputed"
+  })
+}
+
+test "an answer that fails leaves its fish in the batch, and one that's uncertain stops nothing" {
+  play(() => {
+    (_, ann, bo, cy) = at_the_dock()
+    _ = log_the_five(ann, cy, bo)
+    (tab, is_saved) = (bo.open("/vouch"), each(false, true))
+    tab.set_network(if is_saved { :lost_reply(1_000) } else { :offline })
+    tab.click("Dispute cy's 10-inch Perch")
+    wait(1m)
+    tab.set_network(:ok)
+    wait(1m)
+    press_and_confirm(tab, if is_saved { 4 } else { 5 })
+    expect totals(ann).1 == if is_saved { "ann 26000" } else { "ann 26000, cy 8000" }
+  })
+}
+
+test "opening the screen again needs no warning, unless Back first shows the list as it was" {
+  play(() => {
+    (_, ann, bo, cy) = at_the_dock()
+    ShownFish { id, report } = log_the_five(ann, cy, bo)[3]
+    tab = bo.open("/vouch")
+    tab.click("Species")
+    ann.correct(id, report, Report { ..report, length: 50 })
+    wait(5s)
+    if each(false, true) {
+      tab.set_network(:late_reply(1s), only: "vouching/inbox")
+      tab.back()
+      expect fish_shown(tab).has("30-inch Pike")
+      expect becomes_true(5s, () => fish_shown(tab).has("50-inch Pike"))
+      needs_two_tries(tab, ann, 5)
+    } else {
+      tab.click(css(".sections a[href$=vouch]"))
+      press_and_confirm(tab, 5)
+    }
+
+    expect totals(ann).1 == "ann 31000, cy 8000"
+  })
+}
+
+test "the partner can answer for a fish on its own page, go back, and vouch for the rest" {
+  play(() => {
+    (_, ann, bo, cy) = at_the_dock()
+    _ = log_the_five(ann, cy, bo)
+    tab = bo.open("/vouch")
+    tab.click("10-inch Perch")
+    tab.click("Dispute cy's 10-inch Perch")
+    tab.back()
+    press_and_confirm(tab, 4)
+    expect statuses(ann) == "in_bag in_bag spare in_bag disputed"
+  })
+}
+
+test "a change that only the server has seen is refused once too" {
+  play(() => {
+    (_, ann, bo, cy) = at_the_dock()
+    ShownFish { id, report } = log_the_five(ann, cy, bo)[3]
+    tab = bo.open("/vouch")
+    tab.set_network(:late_request(1s), only: "batches")
+    press_and_confirm(tab, 5)
+    ann.correct(id, report, Report { ..report, length: 50 })
+    expect becomes_true(5s, () => tab.screen().contains("so none was vouched for"))
+    expect statuses(ann) == all_waiting
+    press_and_confirm(tab, 5)
+    expect totals(ann).1 == "ann 31000, cy 8000"
   })
 }
 
@@ -511,6 +578,8 @@ test "a batch is refused once if someone else has changed the list, and never ot
         else => {}
       }
     }
+
+    wait(5s)  // for a slow answer to arrive
   })
 }
 

@@ -99,13 +99,18 @@ pub view CatchRow(derby: DerbyPage, listed: ListedCatch) {
   </li>
 }
 
-// The partner's buttons, which leave out the answer that they've already given.
-pub view AnswerButtons(derby_id: Str, listed: ListedCatch, ruler: Ruler) {
+// The partner's buttons, which leave out the answer that they've already given. They call
+// `on.send` as an answer sets off, and `on.failure` if it then fails.
+pub view AnswerButtons(derby_id: Str, listed: ListedCatch, ruler: Ruler, on.send, on.failure) {
   live decision = calls.deciding_on(listed.report)
   live fish = "{listed.angler.name}'s {describe(listed, ruler)}"
 
   fn send(answer: Answer) {
-    await Server.vouching.answer(derby_id, listed.id, @decision.seen, answer)
+    on.send()
+    await Server.vouching.answer(derby_id, listed.id, @decision.seen, answer) catch failure {
+      on.failure()
+      fail failure
+    }
   }
 
   if listed.status is not :in_bag | :spare {
