@@ -130,6 +130,15 @@ fn record_of(db: State, derby_id: Str, species_id: Str) -> Record? {
     }
   }
 
+  // No fish that's as long has an earlier "Logged" time, or has none while the record has one.
+  claim if result is some(record) and db.catches.row((derby_id, record.id))?.logged_at is some(at) {
+    every entry in log {
+      if bags.counts(entry) and entry.saved.report.length == record.length {
+        entry.saved.logged_at is some(other) and other >= at
+      }
+    }
+  }
+
   claim if result is some(record) {
     any entry in log {
       bags.counts(entry)

@@ -45,7 +45,7 @@ class Derby:
     step: int
     names: dict[str, str]  # of the anglers who have entered, by id
     species: dict[str, Species] = field(default_factory=dict)
-    catches: list[Catch] = field(default_factory=list)  # in the order that they were logged
+    catches: list[Catch] = field(default_factory=list)  # the oldest first, however they've been corrected
     changes: list[str] = field(default_factory=list)  # the kind of each line, newest first
     teams: dict[str, Team] = field(default_factory=dict)
     teammates_may_vouch: bool = True
@@ -63,8 +63,12 @@ class Derby:
     def counts(self, fish):
         return fish.answer == "vouched" and not fish.is_disqualified and self.points(fish) is not None
 
+    def as_logged(self):
+        """Gives the catches in the order of their "Logged" times, which settles ties."""
+        return sorted(self.catches, key=lambda fish: fish.logged_between[1])
+
     def counted(self, angler):
-        return [fish for fish in self.catches if fish.angler == angler and self.counts(fish)]
+        return [fish for fish in self.as_logged() if fish.angler == angler and self.counts(fish)]
 
     def total(self, counted):
         """Tries each way of taking up to two of every species."""
@@ -123,7 +127,7 @@ class Derby:
         return fish(long_enough)
 
     def record(self, species):
-        counted = [fish for fish in self.catches if fish.species == species and self.counts(fish)]
+        counted = [fish for fish in self.as_logged() if fish.species == species and self.counts(fish)]
         return max(counted, key=lambda fish: fish.length, default=None)
 
     def may_save_team(self, id, team):

@@ -115,6 +115,7 @@ class Play:
         status = FORBIDDEN if fish.is_disqualified else OK
         if not corrected.is_twin_of(fish) and status == OK and self.model.repeats_disqualified(corrected):
             status = INVALID
+        time.sleep(0.001)  # so that the server can't give it the same time as the fish before
         self.call(self.clients[fish.angler], "catches/correct", status, id=fish.id, change=change)
         if status == OK and corrected != fish:
             vars(fish).update({part: value, "answer": "waiting"})
