@@ -32,6 +32,7 @@ None.
 - An angler's bag is always the highest scoring one within those limits.
 - Another catch never lowers an angler's total.
 - No mark or line changes a total.
+- Of two equal fish, the one with the earlier "Logged" time wins the tie, for a record, in a bag and in a team's bag. That's the exact time, and not just the minute that's shown. A catch that has none comes first, and of two with the same time, the one that was first saved.
 - The length shown for a species is the shortest that would raise the angler's total. A fish that long does, and a shorter one doesn't.
 
 ### Teams
@@ -69,7 +70,6 @@ None.
 - Each derby has a ruler: quarter inches, tenths of an inch, half centimeters or millimeters. Every length is one of its marks, and under 1,000.
 - A fish of exactly the minimum length counts. A trophy length is at least the minimum.
 - A species that has catches can't be removed.
-- Of two fish with equal points, the one that was logged first gets the place in the bag.
 - An undersized fish can be logged, for the record, but there's nothing to vouch for.
 - A catch can be logged with no partner, and waits until one is named.
 - A partner can dispute a measurement, and can change their answer either way. A disputed fish doesn't count. Correcting it asks the partner again, and it counts once it's vouched for, whatever disputes it keeps.
@@ -85,7 +85,7 @@ None.
 - A catch's page and the spreadsheet say when it was logged. If that's after the derby's end, as the hours now stand, it's marked "Logged after fishing ended" on its page, in lists and in bags. It still counts. A catch from an earlier release has no such time or mark until its species, length or time changes.
 - A catch or a correction that's been filled in but not saved stays on that device, for that account, until it's saved or canceled. It keeps the time that the form showed. It isn't sent by itself when the signal comes back.
 - The length that would pass the next angler is for the nearest one with a higher total. If it's more than one and a half times the trophy length, or off the ruler, the card says that one fish is unlikely to pass them. A target ignores fish that are still waiting.
-- The biggest fish of each kind is the longest that counts, even if it isn't in a bag. The one that was logged first keeps a tie.
+- The biggest fish of each kind is the longest that counts, even if it isn't in a bag.
 - A derby's times can't be moved so that a logged catch falls outside them.
 - A disqualification has a reason that everyone sees. The angler can't change or delete that fish. A twin of it that was already saved is left to the organizer, so it can still be given another partner, and be vouched for.
 - An angler can withdraw, or be removed by an organizer, unless a catch has them as its angler or its partner.

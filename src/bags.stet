@@ -35,7 +35,7 @@ fn scored(db: State, rows: [((Text, Text), Catch)]) -> List<Logged> {
   rows.map(((key, saved)) => logged(db, key.0, key.1, saved))
 }
 
-// Gives an angler's catches in the order that they were logged.
+// Gives an angler's catches in the order of their ids.
 pub fn log_of(db: State, derby_id: Str, angler_id: Str) -> List<Logged> {
   claim every entry in result {
     is_saved(db, derby_id, entry) and entry.saved.angler_id == angler_id
@@ -47,7 +47,7 @@ pub fn log_of(db: State, derby_id: Str, angler_id: Str) -> List<Logged> {
     }
   }
 
-  // Ids go up as catches are logged, and this also says that none comes twice.
+  // Ids go up as catches are first saved, and this also says that none comes twice.
   claim every later in 0..result.size {
     every earlier in 0..later { result[earlier].id < result[later].id }
   }
@@ -55,7 +55,7 @@ pub fn log_of(db: State, derby_id: Str, angler_id: Str) -> List<Logged> {
   scored(db, db.catches.all_with_key(it => it.angler, (derby_id, angler_id)).to_list())
 }
 
-// Gives the catches that name someone as the partner, in the order that they were logged.
+// Gives the catches that name someone as the partner, in the order of their ids.
 pub fn witnessed_by(db: State, derby_id: Str, partner_id: Str) -> List<Logged> {
   claim every entry in result {
     is_saved(db, derby_id, entry) and entry.saved.report.partner_id == partner_id
@@ -75,7 +75,7 @@ pub fn witnessed_by(db: State, derby_id: Str, partner_id: Str) -> List<Logged> {
   scored(db, rows)
 }
 
-// Gives everyone's catches of one species, in the order that they were logged.
+// Gives everyone's catches of one species, in the order of their ids.
 pub fn log_of_species(db: State, derby_id: Str, species_id: Str) -> List<Logged> {
   claim every entry in result {
     is_saved(db, derby_id, entry) and entry.saved.report.species_id == species_id
@@ -90,7 +90,7 @@ pub fn log_of_species(db: State, derby_id: Str, species_id: Str) -> List<Logged>
   scored(db, db.catches.all_with_key(it => it.species, (derby_id, species_id)).to_list())
 }
 
-// Gives all of a derby's catches, in the order that they were logged.
+// Gives all of a derby's catches, in the order of their ids.
 pub fn whole_log(db: State, derby_id: Str) -> List<Logged> {
   claim every entry in result { is_saved(db, derby_id, entry) }
   claim every id: Text {
@@ -102,6 +102,13 @@ pub fn whole_log(db: State, derby_id: Str) -> List<Logged> {
   claim result.all_distinct(entry => entry.id)
 
   scored(db, db.catches.all().under(derby_id).to_list())
+}
+
+// Sorts the fish that was logged first to the front, where it wins a tie. One that has no time
+// comes before any that has. An id won't do for this, since a correction moves the time and keeps
+// the id.
+pub fn Logged.tie_order(self) -> (Bool, Moment) {
+  (@saved.logged_at is not none, @saved.logged_at else Moment.epoch())
 }
 
 // It's none for an undersized fish.
@@ -141,8 +148,13 @@ fn counted(log: [Logged]) -> List<Fish> {
   }
 
   claim result.size == log.count(entry => counts(entry))
+  claim every fish: Fish {
+    result.count_of(fish) == log.count(entry => entry.as_fish() == fish)
+  }
 
-  log.filter_map(entry => entry.as_fish())
+  in_order = log.sorted_by(entry => entry.tie_order())
+  proof each_entry_gives_its_fish(in_order)
+  in_order.filter_map(entry => entry.as_fish())
 }
 
 // Where a catch stands. A `spare` counts, but the bag has better.
@@ -200,6 +212,15 @@ pub spec fn counts(entry: Logged) -> Bool {
   entry.saved.answer is :vouched
     and entry.saved.disqualification is none
     and entry.saved.report.length >= entry.species.sizes.minimum
+}
+
+proof fn each_entry_gives_its_fish(log: [Logged]) {
+  claim every fish: Fish {
+    log.filter_map(entry => entry.as_fish()).count_of(fish)
+      == log.count(entry => entry.as_fish() == fish)
+  }
+
+  if log.size > 0 { each_entry_gives_its_fish(log[..log.size - 1]) }
 }
 
 pub proof fn the_bag_is_the_best(log: [Logged], rival: [Fish]) {
@@ -275,5 +296,13 @@ pub proof fn a_new_catch_adds_its_gain(log: [Logged], new: Logged) {
       0
     }
 
-  if new.as_fish() is some(fish) { bag_proofs.a_catch_adds_its_surplus(counted(log), fish) }
+  (was, now) = (counted(log), counted(log + [new]))
+  if new.as_fish() is some(fish) {
+    bag_proofs.a_catch_adds_its_surplus(was, fish)
+    bag_proofs.more_catches_never_lower_the_total(was + [fish], now)
+    bag_proofs.more_catches_never_lower_the_total(now, was + [fish])
+  } else {
+    bag_proofs.more_catches_never_lower_the_total(was, now)
+    bag_proofs.more_catches_never_lower_the_total(now, was)
+  }
 }

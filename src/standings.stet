@@ -151,7 +151,7 @@ fn record_of(db: State, derby_id: Str, species_id: Str) -> Record? {
 
   counted =
     bags.log_of_species(db, derby_id, species_id).filter(entry => entry.as_fish() is not none)
-  longest = try counted.min_by(entry => -entry.saved.report.length.units)
+  longest = try counted.min_by(entry => (-entry.saved.report.length.units, entry.tie_order()))
   Record {
     id: longest.id,
     species: longest.species,

@@ -14,7 +14,7 @@ pub fn squad_of(derby: Derby, team: TeamDetails) -> Squad {
   Squad { member_ids: team.member_ids, teammates_may_vouch: derby.teammates_may_vouch }
 }
 
-// Gives the members' catches in the order that they were logged.
+// Gives the members' catches in the order that settles their ties.
 pub fn log_of(db: State, derby_id: Str, squad: Squad) -> List<Logged> {
   claim every entry in result {
     bags.is_saved(db, derby_id, entry) and squad.member_ids.has(entry.saved.angler_id)
@@ -28,7 +28,9 @@ pub fn log_of(db: State, derby_id: Str, squad: Squad) -> List<Logged> {
 
   claim if squad.member_ids.all_distinct(id => id) { result.all_distinct(entry => entry.id) }
 
-  squad.member_ids.flat_map(id => bags.log_of(db, derby_id, id)).sorted_by(entry => entry.id[..])
+  log = squad.member_ids.flat_map(id => bags.log_of(db, derby_id, id))
+  prove if squad.member_ids.all_distinct(id => id) { log.all_distinct(entry => entry.id) }
+  log.sorted_by(entry => (entry.tie_order(), entry.id[..]))
 }
 
 // Gives none if it doesn't count for the team.

@@ -8,7 +8,7 @@ import ./logbook { ListedCatch }
 import ./rows { Answer, Catch, Report }
 import ./state { State }
 
-// The catches that are waiting for this user's word, in the order that they were logged.
+// The catches that are waiting for this user's word, in the order of their ids.
 export query inbox(user: User, db: State, derby_id: Text) -> List<ListedCatch> {
   claim succeeds and every shown in result {
     logbook.is_true(db, derby_id, shown)

@@ -14,8 +14,8 @@ import ./board { Board }
 import ./catch_parts { AnswerButtons, describe, Disputes, Marks, needs_dispute_mark }
 import ./derby_layout { DerbyLayout }
 
-// Back shows the list as it was, and starts the screen over if it then turns out to have changed. So
-// these have to outlast the screen.
+// Back shows the list as it was, and starts the screen over if it then turns out to have changed.
+// So these have to outlast the screen.
 var watch = Watch(Map())
 var watched_derby_id = ""
 
