@@ -1,7 +1,7 @@
 import test_tabs { BrowserTab, css }
-import server/scenarios
+import server/scenarios { stored_rows }
 import ./account { joined, signed_in }
-import ./helpers { kind, start_derby, stocked_derby }
+import ./helpers { kind, start_derby, stocked_derby, with_olga_fishing }
 import ./main { play }
 
 with scenarios
@@ -57,6 +57,37 @@ test "a stray space doesn't list a species twice, which would let four of it int
     admin.send(Server.species.add(derby_id, kind("Rock Bass", 6, 11)))
     expect admin.send(Server.species.add(derby_id, kind("Rock  Bass", 6, 11))) fails e
       and e.message == "That species is already on the list."
+  })
+}
+
+test "a hidden character can't list a species twice either, by adding or by renaming"
+    with test_tabs {
+  play(() => {
+    (olga, ann, bo, _) = with_olga_fishing()
+    _ = (ann.land("Bass", 20, bo), ann.land("Bass", 20, bo))
+    pike = copy olga.client.send(Server.derbies.one(olga.derby_id)).species[1]
+    name = each("\u{202e}essaB", "Bass\u{2800}", "Bass\u{fffc}")
+    tab = olga.open("/species")
+    tab.click("Add a species")
+    add_by_form(tab, name, "12", "20")
+    expect tab.texts(css(".field-error")) == [names.hidden_refusal]
+
+    renaming = Edit.of(pike.details, kind(name, 24, 40))
+    expect olga.client.send(Server.species.update(olga.derby_id, pike.id, renaming)) fails e
+      and e.message == names.hidden_refusal
+    expect ann.open("/species").texts(css(".species-card h3")) == ["Bass", "Pike"]
+    expect stored_rows("changes").is_empty() and ann.open("").texts(css(".total"))[0] == "200.00"
+  })
+}
+
+test "a species' name may have accents, brackets or another script" with test_tabs {
+  play(() => {
+    admin = signed_in("admin")
+    derby_id = stocked_derby(admin)
+    added: List<Text> = ["Doré jaune", "Bass (smallmouth)", "鯉"]
+    for name in added { admin.send(Server.species.add(derby_id, kind(name, 12, 20))) }
+    expect admin.open_tab("/derbies/{derby_id}/species").texts(css(".species-card h3"))[4..]
+      == added
   })
 }
 
