@@ -42,6 +42,28 @@ test "no mix of disguises makes a new name" (which: u8, disguises: List<Disguise
   expect key(posing) == key(name)
 }
 
+// Unicode doesn't call these invisible, but they have no shape of their own: a stand-in for a
+// picture, blanks in Braille, music, hieroglyphs and Khitan, and an unassigned and a private code.
+const blanks: [Char] = [
+  '\u{fffc}', '\u{2800}', '\u{1d159}', '\u{13441}', '\u{13442}', '\u{16fe4}', '\u{fb37}',
+  '\u{e000}',
+]
+
+const controls: [Char] = ['\u{0}', '\u{85}', '\u{202e}', '\u{2028}', '\u{2067}', '\u{fff9}']
+
+test "a character that can't be seen is refused wherever it is in a name" {
+  unseen = hidden.map(it => "{it}")
+    + blanks.map(it => "{it}")
+    + controls.map(it => "{it}")
+    + spaces[1..].map(it => Text(it))
+  for name in ["", "Bass", " Doré jaune ", "鯉"] {
+    for at in 0..=name.size {
+      start = name.first_bytes(at)
+      for it in unseen { expect not is_visible("{start}{it}{name[start.size..]}") }
+    }
+  }
+}
+
 test "real names are allowed, and are told apart" {
   expect real_names.all(name => is_visible(name) and is_visible(" {name} "))
   expect Set.of(real_names.map(key)).size == real_names.size

@@ -35,6 +35,14 @@ pub fn species_are_unique(before: State, after: State) -> Bool {
   })
 }
 
+// One that an earlier release saved may keep its name.
+pub fn species_names_are_visible(before: State, after: State) -> Bool {
+  after.species.all_changes(before.species, (_, was, now) => {
+    name = now?.details.name else return true
+    was?.details.name == name or names.is_visible(name)
+  })
+}
+
 pub fn teams_are_told_apart(before: State, after: State) -> Bool {
   after.teams.all_changes(before.teams, (key, was, now) => {
     name = now?.details.name else return true

@@ -143,6 +143,12 @@ pub State is saved_state.Stored {
       tx.keeps_rule("a species isn't listed twice", rules.species_are_unique(before, after))
     proved require kept_species_unique
 
+    kept_species_visible = tx.keeps_rule(
+      "a species' name has no hidden characters",
+      rules.species_names_are_visible(before, after),
+    )
+    proved require kept_species_visible
+
     kept_team_names = tx.keeps_rule(
       "a team's name is its own, with no hidden characters",
       rules.teams_are_told_apart(before, after),

@@ -95,14 +95,27 @@ test "a name has no hidden characters" {
 }
 
 test "a species isn't listed twice" {
-  bass = Species { details: kind(" BASS\u{200b}", 10, 18) }
+  bass = Species { details: kind(" BASS", 10, 18) }
   expect broken_by_listed(
     :changed_species(kind("Bass", 12, 20), bass.details),
     db => db.species.put(("spring", "bass"), bass),
   ) is none
   expect broken_rule("olga", db => db.species.put(("fall", "other"), bass)) is none
-  expect broken_rule("olga", db => db.species.put(("spring", "other"), bass))
+  twin = Species { details: kind(each(" BASS", " BASS\u{200b}"), 10, 18) }
+  expect broken_rule("olga", db => db.species.put(("spring", "other"), twin))
     == "a species isn't listed twice"
+}
+
+test "a species isn't given a name with hidden characters, but keeps one that it has" {
+  hidden = Species { details: kind("\u{202e}ekiP", 24, 40) }
+  expect broken_rule("olga", db => db.species.put(("spring", each("bass", "other")), hidden))
+    == "a species' name has no hidden characters"
+
+  var before = sample_state()
+  before.species.put(("spring", "bass"), hidden)
+  redrawn = Species { details: kind(hidden.details.name, 24, 40, shape: :pike) }
+  expect broken_rule("olga", db => db.species.put(("spring", "bass"), redrawn), before: before)
+    is none
 }
 
 test "only an organizer sets up a derby" {
