@@ -47,7 +47,7 @@ None.
 ### The derby
 - Only organizers change a derby or its species.
 - A derby's ruler can't change while species are listed.
-- No species is listed twice, by the same test as for people's names.
+- No species is listed twice, or given a name with hidden characters, by the same tests as for people's names.
 - Every catch is of a listed species, by an angler who has entered, and was caught while the derby was on.
 - No catch is logged with, or corrected into, the species, length and minute of one of that angler's disqualified fish in that derby.
 - Nothing that an angler does makes a fish look logged earlier than it was. A catch has the time at which the server received its present species, length and time, and nothing else moves that.
@@ -102,7 +102,8 @@ None.
 - The standings say that results were reopened even if the derby had no catch then, and so no line. What was done under an earlier release isn't known, so it isn't shown.
 - A derby can be deleted only while it has no catches.
 - A private note can be changed at any time, and that doesn't touch the vouching.
-- Anyone can change their own name. A space in it has to be an ordinary one, and an emoji that's built with a hidden character, as ❤️ is, is refused. A name that's already saved stays.
+- Anyone can change their own name.
+- In the name of a person, a team or a species, a space has to be an ordinary one, even at either end, and an emoji that's built with a hidden character, as ❤️ is, is refused. README.md says which characters are hidden. A name that's already saved stays, and its team or species can still be edited.
 - An invitation holds its name and its address until it's withdrawn, which ends its link. It can't be withdrawn once it's accepted.
 - An admin who is added by ADMIN_EMAIL is called "Admin", or if that's taken, "Admin 2", "Admin 3" and so on.
 - Times are shown and entered in each device's own time zone. The spreadsheet of catches, which any angler can download, has them in UTC.

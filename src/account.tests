@@ -114,6 +114,8 @@ test "nobody can take a name that only looks like another's, or that can't be se
       "\u{202e}eeL nnA",  // This is drawn from right to left.
       "\u{1d5a0}nn Lee",  // This A is from mathematics.
       "\u{3164}",
+      "Ann Lee\u{fffc}",
+      "\u{3000}Bo",
     ]
 
     for disguise in disguises {

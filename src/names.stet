@@ -19,4 +19,14 @@ pub const hidden_refusal: Literal =
 
 // A key isn't enough for a name that anyone may choose, since a hidden character can also reverse
 // the letters after it, or stand for a whole name.
-pub fn is_visible(name: Str) -> Bool { logins.is_visible_name(unicode.trim(name)) }
+pub fn is_visible(name: Str) -> Bool {
+  logins.is_visible_name(unicode.trim_where(name, letter => letter == ' '))
+    and name.chars.all(has_a_shape)
+}
+
+// The library takes these for visible: the stand-in for a picture in pasted text, the blanks of
+// music, hieroglyphs and Khitan, and the codes that Unicode leaves up to the font.
+fn has_a_shape(letter: Char) -> Bool {
+  letter is not '\u{fffc}' | '\u{1d159}' | '\u{13441}' | '\u{13442}' | '\u{16fe4}'
+    and unicode.category(letter) is not :unassigned | :private_use
+}

@@ -64,6 +64,11 @@ fn check_details(db: State, derby_id: Str, id: Str, details: SpeciesDetails) {
   ruler = access.open_derby(db, derby_id).details.ruler
   check_on_ruler(ruler, details.sizes.minimum, "sizes.minimum")
   check_on_ruler(ruler, details.sizes.trophy, "sizes.trophy")
+  if db.species.get((derby_id, id))?.details.name != details.name
+      and not names.is_visible(details.name) {
+    fail calls.invalid(names.hidden_refusal, field: "name")
+  }
+
   name_key = names.key(details.name)
   is_taken = db.species.all()
     .under(derby_id)

@@ -1,8 +1,9 @@
 import test_tabs { BrowserTab, css }
 import server/scenarios { stored_rows }
 import ./account { joined, signed_in }
-import ./helpers { kind, start_derby, stocked_derby, with_olga_fishing }
+import ./helpers { kind, spring_derby, start_derby, stocked_derby, with_olga_fishing }
 import ./main { play }
+import ./rows { Derby }
 
 with scenarios
 
@@ -89,6 +90,14 @@ test "a species' name may have accents, brackets or another script" with test_ta
     expect admin.open_tab("/derbies/{derby_id}/species").texts(css(".species-card h3"))[4..]
       == added
   })
+}
+
+test "a species that an earlier release saved with a hidden name can still be edited" {
+  var db = State {}
+  db.derbies.insert("d", Derby { details: spring_derby() })
+  db.species.insert(("d", "s"), Species { details: kind("Pike\u{fffc}", 24, 40) })
+  expect check_details(db, "d", "s", kind("Pike\u{fffc}", 26, 40)) succeeds
+  expect check_details(db, "d", "s", kind("Muskie\u{fffc}", 24, 40)) fails _
 }
 
 test "an angler reads the list, but can't change it" with test_tabs {

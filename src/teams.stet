@@ -91,7 +91,9 @@ fn check_name(db: State, derby_id: Str, id: Str, name: Str) {
     }
   }
 
-  if not names.is_visible(name) { fail calls.invalid(names.hidden_refusal, field: "name") }
+  if db.teams.get((derby_id, id))?.details.name != name and not names.is_visible(name) {
+    fail calls.invalid(names.hidden_refusal, field: "name")
+  }
 
   name_key = names.key(name)
   is_taken = db.teams.all()

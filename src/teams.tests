@@ -32,6 +32,13 @@ fn refusal_of(organizer: Entrant, name: Str) -> Text {
   reply.body
 }
 
+test "a team that an earlier release saved with a hidden name can keep it" {
+  var db = State {}
+  db.teams.insert(("d", "t"), Team { details: TeamDetails { name: "Loons\u{fffc}" } })
+  expect check_name(db, "d", "t", "Loons\u{fffc}") succeeds
+  expect check_name(db, "d", "t", "Terns\u{fffc}") fails _
+}
+
 test "a team that breaks a rule is refused, with the reason, and adds no line" {
   play(() => {
     (olga, ann, bo, cy, di) = with_two_teams()
