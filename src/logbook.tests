@@ -1,6 +1,6 @@
 import test_tabs { BrowserTab, css }
 import server/scenarios { becomes_true, wait }
-import ./helpers { busy_morning, entrant, march, on_the_water }
+import ./helpers { busy_morning, entrant, march, on_the_water, with_olga_fishing }
 import ./main { play }
 import ../share/lengths
 
@@ -190,5 +190,42 @@ test "every catch is listed, newest first, and can be searched and sorted" with 
     tab.click("Points")
     expect tab.texts(css("tbody td:nth-child(3)")) == ["48.00", "60.00", "80.00"]
     expect tab.texts(css("tbody .badge")) == ["Spare", "In the bag", "Needs a partner"]
+  })
+}
+
+// ## Searching
+
+fn lengths_found(tab: BrowserTab, search: Str) -> Text {
+  tab.type("Search", search)
+  wait(1s)
+  tab.texts(css("tbody td:nth-child(2)")).join(", ")
+}
+
+test "a search for a length lists just that length, and a time or a mark finds its row"
+    with test_tabs {
+  play(() => {
+    (_, ann, bo, cy) = with_olga_fishing()
+    (claimed, corrected) = (ann.report("Bass", 23, bo), ann.report("Bass", 21, bo))
+    _ = ann.land("Bass", 22, bo)
+    id = ann.log(claimed)
+    bo.answer(id, claimed, :disputed)
+    ann.correct(id, claimed, corrected)
+    bo.answer(id, corrected, :vouched)
+    _ = (ann.land("Bass", 20, bo), ann.land("Bass", 18.25, bo), ann.land("Bass", 18, bo))
+    _ = cy.log(Report { ..cy.report("Pike", 30, bo), caught_at: march("01T09:39") })
+
+    tab = bo.open("/catches")
+    searches: [(Str, Str)] = [
+      ("20 in", "20 in"),
+      ("20", "20 in"),
+      ("18 in", "18 in"),
+      ("18.25", "18.25 in"),
+      ("19 in", ""),
+      ("9:39", "30 in"),
+      ("Was disputed", "21 in"),
+      ("Ann", "18 in, 18.25 in, 20 in, 21 in, 22 in"),
+    ]
+
+    for (search, found) in searches { expect lengths_found(tab, search) == found }
   })
 }
