@@ -1,7 +1,14 @@
+import calls { Edit }
 import test_tabs { BrowserTab, css }
 import server/scenarios { becomes_true, wait }
-import ./helpers { busy_morning, entrant, march, on_the_water, with_olga_fishing }
+import ./account { signed_in }
+import ./helpers {
+  busy_morning, enter, entrant, kind, march, on_the_water, spring_derby, with_olga_fishing,
+}
 import ./main { play }
+import ./rows { DerbyDetails }
+import ./setup
+import ./species
 import ../share/lengths
 
 with scenarios
@@ -227,5 +234,62 @@ test "a search for a length lists just that length, and a time or a mark finds i
     ]
 
     for (search, found) in searches { expect lengths_found(tab, search) == found }
+  })
+}
+
+// These have each other's digits in them, and those of the date.
+const confusable: [lengths.Length] = [1, 2, 2.5, 8, 12, 20, 20.5, 27, 120, 202]
+
+type Choice = Int where 0 <= it < 10
+type Fate = waiting | vouched | disputed | corrected | late
+type Haul = List<(Choice, Fate)> where 1 <= it.size <= 4
+
+test "whatever a row shows finds it, and its length finds no other length" (
+  haul: Haul,
+  is_metric: Bool,
+) with test_tabs {
+  set_time_limit(2m)
+  play(() => {
+    admin = signed_in("admin")
+    ruler: lengths.Ruler = if is_metric { :half_centimeter } else { :quarter_inch }
+    derby_id = admin.send(Server.setup.create(DerbyDetails { ..spring_derby(), ruler }))
+    admin.send(Server.species.add(derby_id, kind("Bass", 1, 20)))
+    (ann, bo) = (entrant(derby_id, "ann"), enter(admin, derby_id))
+    _ = ann.client.send(Server.account.rename(Edit.of("ann", "ann 20 in 2")))
+    for at, (choice, fate) in haul {
+      if fate is :late { wait(10h) }
+      report = Report {
+        ..ann.report("Bass", confusable[choice], bo),
+        caught_at: march("01T08:1{at}"),
+      }
+
+      id = ann.log(report)
+      if fate is :vouched { bo.answer(id, report, :vouched) }
+      if fate is :disputed | :corrected { bo.answer(id, report, :disputed) }
+      if fate is :corrected {
+        ann.correct(id, report, Report { ..report, partner_id: none })
+      }
+    }
+
+    tab = bo.open("/catches")
+    (shown, times) = (tab.texts(css("tbody td:nth-child(2)")), css("tbody td:nth-child(6)"))
+    var searches = List<(Text, Text)>()  // with the time of a row that each has to find
+    for at, time in tab.texts(times) {
+      row = "tbody tr:nth-child({at + 1})"
+      parts =
+        tab.texts(css("{row} td:is(:nth-child(1), :nth-child(2), :nth-child(6)), {row} .badge"))
+      for search in parts + [parts.join(" ")] { searches.push((search, copy time)) }
+    }
+
+    for (search, time) in searches {
+      _ = lengths_found(tab, search)
+      expect tab.texts(times).has(time)
+    }
+
+    for length in Set.of(shown) {
+      for search in [length, Text(length.cut(' ').0)] {
+        expect lengths_found(tab, search) == shown.filter(it => it == length).join(", ")
+      }
+    }
   })
 }
