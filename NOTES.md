@@ -86,6 +86,7 @@ None.
 - A catch or a correction that's been filled in but not saved stays on that device, for that account, until it's saved or canceled. It keeps the time that the form showed. It isn't sent by itself when the signal comes back.
 - The length that would pass the next angler is for the nearest one with a higher total. If it's more than one and a half times the trophy length, or off the ruler, the card says that one fish is unlikely to pass them. A target ignores fish that are still waiting.
 - The biggest fish of each kind is the longest that counts, even if it isn't in a bag.
+- On the Catches screen, a search that's just a length lists the fish of that length and no others. It may have the derby's unit, as in "20 in", "20 inches" or "47.5cm", and a comma for the point. Any other search lists the rows that have each of its words in their species, length, names, time, badge or marks.
 - A derby's times can't be moved so that a logged catch falls outside them.
 - A disqualification has a reason that everyone sees. The angler can't change or delete that fish. A twin of it that was already saved is left to the organizer, so it can still be given another partner, and be vouched for.
 - An angler can withdraw, or be removed by an organizer, unless a catch has them as its angler or its partner.

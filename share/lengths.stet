@@ -26,6 +26,16 @@ pub fn Ruler.describe(self, length: Length, species_name: Str) -> Text {
   "{number_text(length)}{unit} {species_name}"
 }
 
+type Hundredths = Decimal(2)
+
+// Reads a length as someone might type it, with or without this ruler's unit.
+pub fn Ruler.read(self, typed: Str) -> Length? {
+  units: [Str] = if @unit == "in" { ["inches", "inch", "in", "\""] } else { [@unit] }
+  text = typed.trim().lower_ascii().replace(",", ".")
+  number = units.filter_map(unit => text.strip_suffix(unit)).first() else text
+  from_hundredths(try Hundredths.read(number.trim())?.units)
+}
+
 pub fn Ruler.step_text(self) -> Text { @format(Length.units(@step)) }
 
 // Leaves out the zeros at the end.
@@ -38,3 +48,8 @@ pub fn number_text(length: Length) -> Text {
 expect [Length.units(2000), 18.5, 7.25, 0.05].map(number_text) == ["20", "18.5", "7.25", "0.05"]
 expect Ruler.all.map(ruler => ruler.step_text()) == ["0.25 in", "0.1 in", "0.5 cm", "0.1 cm"]
 expect Ruler.millimeter.describe(47.3, "Pike") == "47.3 cm Pike"
+
+expect Ruler.quarter_inch.read(each("18.5", " 18.50 IN ", "18,5in", "18.5 inches", "18.5\""))
+  == 18.5
+
+expect Ruler.millimeter.read(each("47.3 in", "cm", "", "0", "2027", "9:39", "47.3 cm Pike")) is none

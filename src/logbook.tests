@@ -240,28 +240,21 @@ test "a search for a length lists just that length, and a time or a mark finds i
 // These have each other's digits in them, and those of the date.
 const confusable: [lengths.Length] = [1, 2, 2.5, 8, 12, 20, 20.5, 27, 120, 202]
 
-type Choice = Int where 0 <= it < 10
-type Fate = waiting | vouched | disputed | corrected | late
-type Haul = List<(Choice, Fate)> where 1 <= it.size <= 4
+type Fate = waiting | vouched | disputed | corrected
 
-test "whatever a row shows finds it, and its length finds no other length" (
-  haul: Haul,
-  is_metric: Bool,
-) with test_tabs {
+test "whatever a row shows finds it, and its length finds no other length" with test_tabs {
   set_time_limit(2m)
   play(() => {
     admin = signed_in("admin")
-    ruler: lengths.Ruler = if is_metric { :half_centimeter } else { :quarter_inch }
+    ruler: lengths.Ruler = each(:quarter_inch, :half_centimeter)
     derby_id = admin.send(Server.setup.create(DerbyDetails { ..spring_derby(), ruler }))
     admin.send(Server.species.add(derby_id, kind("Bass", 1, 20)))
     (ann, bo) = (entrant(derby_id, "ann"), enter(admin, derby_id))
     _ = ann.client.send(Server.account.rename(Edit.of("ann", "ann 20 in 2")))
-    for at, (choice, fate) in haul {
-      if fate is :late { wait(10h) }
-      report = Report {
-        ..ann.report("Bass", confusable[choice], bo),
-        caught_at: march("01T08:1{at}"),
-      }
+    for at, length in confusable + [20, 2] {
+      fate = Fate.all[at % 4]
+      if at == 6 { wait(10h) }  // The rest are late.
+      report = Report { ..ann.report("Bass", length, bo), caught_at: march("01T08:{10 + at}") }
 
       id = ann.log(report)
       if fate is :vouched { bo.answer(id, report, :vouched) }

@@ -34,15 +34,19 @@ pub view StatusBadge(status: Status) {
 }
 
 // What everyone should know about a fish, whether or not it counts.
-pub view Marks(derby: DerbyPage, logged_at: Moment?, was_disputed: Bool) {
-  live is_late = lateness.is_late(logged_at, derby.details.ends)
+pub fn marks_of(derby: DerbyPage, logged_at: Moment?, was_disputed: Bool) -> List<Text> {
+  var marks = List<Text>()
+  if was_disputed { marks.push("Was disputed") }
+  if lateness.is_late(logged_at, derby.details.ends) { marks.push("Logged after fishing ended") }
+  marks
+}
 
-  if was_disputed or @is_late {
+pub view Marks(derby: DerbyPage, logged_at: Moment?, was_disputed: Bool) {
+  live marks = marks_of(derby, logged_at, was_disputed)
+
+  if not @marks.is_empty() {
     <span class="marks">
-      if was_disputed { <span class="badge warning">"Was disputed"</span> }
-      if @is_late {
-        <span class="badge warning">"Logged after fishing ended"</span>
-      }
+      for mark in @marks { <span class="badge warning">{mark}</span> }
     </span>
   }
 }

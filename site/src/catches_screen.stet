@@ -2,14 +2,14 @@
 import fields
 import icons { Icon }
 import locale
-import extra/data_table { DataTable, FilterOption }
+import extra/data_table { DataTable, FilterOption, Query }
 import ../../share/lengths { Length }
 import ../../share/scoring { points_text }
 import ../../src/bags { Status }
 import ../../src/derbies { DerbyPage }
 import ../../src/logbook { ListedCatch }
 import ../../src/rows { Shape }
-import ./catch_parts { Marks, needs_dispute_mark, status_label, StatusBadge }
+import ./catch_parts { Marks, marks_of, needs_dispute_mark, status_label, StatusBadge }
 import ./derby_layout { DerbyLayout }
 import ./fish_art { FishArt }
 
@@ -25,11 +25,17 @@ data Row {
   logged_at: Moment?,
   status: Status,
   was_disputed: Bool,
+
+  // The table searches a row's fields, and not what its cells draw.
+  length_text: Text,
+  time_text: Text,
+  marks_text: Text,
 }
 
 Row is fields.Fields
 
-fn Row.new(listed: ListedCatch) -> Row {
+fn Row.new(listed: ListedCatch, derby: DerbyPage) -> Row {
+  was_disputed = needs_dispute_mark(listed)
   Row {
     id: listed.id,
     species: listed.species.name,
@@ -41,7 +47,10 @@ fn Row.new(listed: ListedCatch) -> Row {
     caught_at: listed.report.caught_at,
     logged_at: listed.logged_at,
     status: listed.status,
-    was_disputed: needs_dispute_mark(listed),
+    was_disputed,
+    length_text: derby.details.ruler.format(listed.report.length),
+    time_text: locale.date_time(listed.report.caught_at),
+    marks_text: marks_of(derby, listed.logged_at, was_disputed).join(" "),
   }
 }
 
@@ -51,14 +60,29 @@ view CatchesScreen(derby_id: Text) at "/derbies/{derby_id}/catches" in DerbyLayo
   live statuses = Status.all.map(it => FilterOption { value: it.name, label: status_label(it) })
   live columns = [
     data_table.column("species", "Species", filter: true),
-    data_table.column("length", "Length"),
+    data_table.column("length", "Length", also_shows: ["length_text"]),
     data_table.column("points", "Points", searchable: false),
     data_table.column("angler", "Angler"),
     data_table.column("partner", "Partner", cell_class: "wide-only"),
-    data_table.column("caught_at", "Caught"),
-    data_table.column("status", "Status", options: @statuses, cell_class: "card-top"),
+    data_table.column("caught_at", "Caught", also_shows: ["time_text"]),
+    data_table.column("status", "Status", options: @statuses, cell_class: "card-top", also_shows: [
+      "marks_text",
+    ]),
   ]
-  live table = data_table.table(@catches.map(it => Row(it)), row => copy row.id, @columns)
+  var query = Query {}
+  live all_rows = @catches.map(it => Row(it, @derby))
+
+  // The table would also find "20" in 120 and in 2027, so a length is looked for here. Its rows are
+  // given the search as it was typed, so that the table keeps them.
+  live rows = match @derby.details.ruler.read(@query.search) {
+    some(length) => @all_rows
+      .filter(row => row.length == length)
+      .map(row => Row { ..row, length_text: @query.search })
+    none => @all_rows
+  }
+
+  live table =
+    data_table.table(@rows, row => copy row.id, @columns, @query, on.query: @query = value)
 
   <DataTable table={@table} label="Catches" empty="No fish have been logged yet." class="logbook">
     view cell(row, field) { <Cell derby={@derby} row={row} field={field}/> }
@@ -79,7 +103,7 @@ view Cell(derby: DerbyPage, row: Row, field: Str) {
     "points" => if row.points is some(points) { {points_text(points)} } else { "–" }
     "angler" => "{row.angler}"
     "partner" => "{row.partner}"
-    "caught_at" => "{locale.date_time(row.caught_at)}"
+    "caught_at" => "{row.time_text}"
     else => <div class="badges">
       <StatusBadge status={row.status}/>
       <Marks derby={derby} logged_at={row.logged_at} was_disputed={row.was_disputed}/>
