@@ -37,6 +37,7 @@ main.flow > :is(h2, hgroup):not(:first-child) { margin-top: 2rem }
 .school > .fish:nth-child(odd) { translate: 0 -35% }
 .school > .fish:nth-child(even) { translate: 0 35% }
 :is(.derby-card, .species-card, .target, .requests > li, .winners, .catch) :is(h2, h3, p, dl) { margin-block: 0 }
+dialog p { overflow-wrap: anywhere }
 .form-card { max-width: 42rem }
 .pair { display: grid; gap: 1rem; grid-template-columns: repeat(auto-fit, minmax(min(12rem, 100%), 1fr)) }
 .facts { display: flex; flex-wrap: wrap; gap: .25rem 1.25rem }

@@ -225,6 +225,22 @@ test "a total that changes while the question is open stops the organizer, even 
   })
 }
 
+test "so does one that changed on Manage before the question, or that has changed back"
+    with test_tabs {
+  play(() => {
+    (olga, bo, id) = with_cy_ahead()
+    (tab, is_undone) = (olga.open("/manage"), each(false, true))
+    if is_undone { _ = ask(tab) }
+    bo.answer(id, bo.sees(id).report, :disputed)
+    wait(5s)
+    if is_undone { bo.answer(id, bo.sees(id).report, :vouched) } else { _ = ask(tab) }
+    wait(5s)
+    tab.click("Make them final")
+    expect tab.has_text(css("[role=alert]"), "changed")
+    expect bo.client.send(Server.derbies.one(bo.derby_id)).phase is :weigh_in
+  })
+}
+
 test "the question names all who tie, and the winning team" with test_tabs {
   play(() => {
     (olga, ann, bo, cy, di) = with_two_teams()
