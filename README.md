@@ -32,11 +32,11 @@ For what the server sends to the screens, whatever has been saved:
 - The list of catches, and an angler's own, has each one just once, with the right points and badge, and the names of its angler and its partner. What a fish "would add" is just what vouching for it adds.
 - Each listed catch comes with all its disputes, and a fish in a bag says whether it has any. Both say when they were logged.
 - Each line of a derby's changes is as it was saved.
-- A partner's inbox has just the fish that wait for them, until the results are final. The biggest fish of a kind is the longest that counts.
+- A partner's inbox has just the fish that wait for them, until the results are final. The biggest fish of a kind is the longest that counts, and none that's as long was logged earlier.
 
 For every change that the server can make to its data:
 - Only the named partner vouches for a fish, and never its angler. Changing its length, species, time or partner cancels the vouching.
-- A partner's answer is saved only if their page sent the fish's present species, length, time and partner. That doesn't show that they noticed a change. The page's warning of one is only tested, and **"Vouch for all" can miss it** (bug 1 in REVIEWS.md).
+- A partner's answer is saved only if their page sent the fish's present species, length, time and partner. That doesn't show that they noticed a change. The page's warning of one is only tested.
 - A dispute comes only from the named partner, and goes only when they make a newer one, or vouch for that same species and length. Until then the catch isn't deleted.
 - A catch gets the server's time when it's logged, or when its species, length or time changes. Nothing else moves that.
 - Only its angler logs, changes or deletes a catch, and nobody adds one to a derby in which they have 1,000.
@@ -49,7 +49,7 @@ For every change that the server can make to its data:
 - While a derby has a catch, its list of changes gets a line that says just what was done whenever a species is added, removed, renamed or given new lengths, the hours change, a fish is disqualified or reinstated, a team is created, renamed, deleted or given other members, the teams' setting changes, or the results are made final or reopened. **Removing an angler adds no line, even if that takes them off a team, and nor does disabling an account.**
 - A line has that organizer's name and the server's time. It never changes, and is only deleted with its derby. A derby that's been reopened is marked so for good.
 - Nobody is entered by someone else, or changes someone else's private note.
-- Nobody is given a name that someone else has or that has hidden characters, and only an organizer sets someone else's. No species is listed twice. Names that an earlier release saved aren't covered (see NOTES.md).
+- Nobody is given a name that someone else has or that has hidden characters, and only an organizer sets someone else's. No species is listed twice, or given a name with hidden characters. Names that an earlier release saved aren't covered (see NOTES.md).
 
 For the ways of saving that the app has today, and not for one that's added later:
 - A partner's answer or a new catch is refused only if it breaks a rule in NOTES.md. Both are saved as they were sent.
@@ -58,14 +58,15 @@ For the ways of saving that the app has today, and not for one that's added late
 - "Vouch for all" saves just what vouching for those fish one at a time would. Bags, totals and targets are worked out from what's saved, though that they then come out the same is only tested.
 - A correction or a ruling that goes through is saved as it was sent too, and touches no other catch.
 - A fish is disqualified only if the organizer's page sent its present details, and reinstated only if the page sent the present reason.
-- Results are made final only if the organizer's page sent the true figures: every angler's and team's total, how many fish are waiting, and how many in bags were logged late.
+- Results are made final only if the organizer's page sent the true figures: the names and totals of the anglers and teams in first place, every angler's and team's total, how many fish are waiting, and how many in bags were logged late. The page sends them only after a yes to a question that it wrote from those same figures. That its words name the winners is only tested.
 
 Only the two calls that read and save a private note can look inside one. Writing, changing or removing a note makes no difference to what anyone else, even an admin, is told by those two or by the queries that src/privacy.stet lists. Notes aren't encrypted, so whoever has the server's data folder can read them.
 
 ### Where the proofs stop
-- They don't show that a call finishes, and they trust Stet's store, sign-in and JSON. The screens and the spreadsheet aren't proved.
+- They don't show that a call finishes, and they trust Stet's store, sign-in and JSON. The screens and the spreadsheet aren't proved, apart from asking that one question.
+- **The app can't know what someone has read.** The question before final results names only those in first place, so an organizer who cares about the other places has to read the standings. Likewise, "Vouch for all" takes the fish that were there when the screen opened, or when it last warned, as looked over.
 - **They take each logged catch for a different fish, and each account for a different person.** A fish that's logged twice can count twice. A disputed fish that's logged again has no dispute, so "Vouch for all" takes it in. A disqualified fish can be logged again a minute later or a mark shorter. All that is left to partners and organizers.
-- **Telling whether two names are the same, or whether a character is hidden, is only tested** (src/names.stet), and the rules above on the names of people, teams and species rest on it. It misses some invisible characters, and a species' name isn't refused for hidden ones. So two names can look the same, and a species that's listed twice that way has four places in a bag (bugs 3 and 4 in REVIEWS.md).
+- **Telling whether two names are the same, or whether a character is hidden, is only tested** (src/names.stet), and the rules above on the names of people, teams and species rest on it. A character is hidden if Unicode gives it no shape. That's a control or an invisible character, any space but the ordinary one, an unassigned or a private code, or one of six blanks: U+2800, U+FFFC, U+13441, U+13442, U+16FE4 and U+1D159. A joiner may stand inside a Persian or an Indic word. **The rule doesn't know what a font draws,** so two names can still look the same: by a look-alike letter such as a Cyrillic а, by a character that a font draws faintly or not at all, or beside a name with hidden characters that's already saved. A species that's listed twice that way has four places in a bag, which is left to the organizers.
 - Three comparisons are only tested, since the rules share them with the code (src/rows.stet): whether two catches have the same species, length and minute, whether a dispute is about a catch's present partner, species and length, and whether a derby's hours have changed.
 - The proofs take the rulers' steps and the roles' ranks as given.
 - A query that's added later has no claims until it's given some, and has to be added to src/privacy.stet.
@@ -75,10 +76,10 @@ Only the two calls that read and save a private note can look inside one. Writin
 ## What's only tested
 
 The rules in src/rules.stet are also checked on every change, but none relies on that alone. These are only tested:
-- The screens, including their marks, the notices of a reopening and of a teammate's word, when one fish is called unlikely to pass, which fish "Vouch for all" counts and when it shows, the link to the teams, and that a partner's page sends the reports that it shows, and the spreadsheet.
+- The screens, including their marks, the notices of a reopening and of a teammate's word, when one fish is called unlikely to pass, which fish "Vouch for all" counts, when it shows and when it warns of a change, the search of the catches, the link to the teams, and that a partner's page sends the reports that it shows, and the spreadsheet.
 - That "Vouch for all" is saved whole or not at all through a crash or a lost signal. That rests on its being one change to Stet's store.
 - That the pages of a derby's changes have every line, in order, and that other saves add none.
-- Which of two equal fish is kept or holds a record. A corrected catch can wrongly win that tie (bug 2 in REVIEWS.md).
+- Which of two equal fish is kept in an angler's or a team's bag, and which holds a record if both were logged at the same time.
 - Which of a team's equal choices is shown, and the order of tied anglers and teams.
 - That a valid change to a team or the setting goes through, and is saved as it was sent.
 - That the other allowed calls go through, the wording of refusals, and how long a call takes.
@@ -96,7 +97,7 @@ No check can tell whether two people agreed to lie about a fish. That's left to 
 - site/src/ has the screens.
 - After changing a saved type, run `stet accept` and commit saved/.
 
-The page uses Stet's look, data table and its pagination, combobox and its MultiSelect, drafts, dialogs, toasts, avatars and icons. It leaves out widgets/tabs, since a derby's sections are links with addresses of their own, and widgets/relative_time, since a catch's exact time decides whether it counts. It also leaves out uploads: a photo can carry the place where it was taken, and the package that removes that isn't in this copy of Stet.
+The page uses Stet's look, data table and its pagination, combobox and its MultiSelect, drafts, dialogs, toasts, avatars and icons. It leaves out widgets/tabs, since a derby's sections are links with addresses of their own, and widgets/relative_time, since a catch's exact time decides whether it counts. It also leaves out uploads: a photo can carry the place where it was taken, and the package that removes that isn't in this copy of Stet. "Vouch for all" has site/src/batch_watch.stet in place of calls.deciding_on, which overlooks some changes.
 
 ## Putting it online
 Stet's pages are experimental.

@@ -1,5 +1,7 @@
 # Reviews
 
+Of the bugs below, only 7 is still open. The questions for the owner keep the answers that they describe.
+
 ## 2027-01-09, at d48c8a6
 
 The derby below has a quarter-inch ruler, and minimum and trophy lengths of 12 and 20 for Bass, 24 and 40 for Pike, and 7 and 12.5 for Perch. Each bug was seen on the built server, and 1, 3 and 4 in Chromium too.
