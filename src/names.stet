@@ -20,8 +20,11 @@ pub const hidden_refusal: Literal =
 // A key isn't enough for a name that anyone may choose, since a hidden character can also reverse
 // the letters after it, or stand for a whole name.
 pub fn is_visible(name: Str) -> Bool {
+  for letter in name.chars {
+    if not has_a_shape(letter) { return false }
+  }
+
   logins.is_visible_name(unicode.trim_where(name, letter => letter == ' '))
-    and name.chars.all(has_a_shape)
 }
 
 // The library takes these for visible: the stand-in for a picture in pasted text, the blanks of
