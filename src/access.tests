@@ -14,7 +14,6 @@ import ./rulings
 import ./notes
 import ./setup
 import ./results
-import ./catches
 import ./derbies
 import ./species
 
@@ -157,7 +156,7 @@ fn fish_together(organizer: TestClient, angler: Entrant, partner: Entrant, name:
 
   (slip, perch) = (angler.report("Perch", 19, partner), angler.report("Perch", 9, partner))
   angler.correct(angler.log(slip), slip, perch)
-  angler.client.send(Server.catches.delete(derby_id, angler.log(perch), Seen.of(perch)))
+  angler.delete(angler.log(perch), perch)
 
   pike = partner.report("Pike", 30, angler)
   angler.answer(partner.log(pike), pike, :disputed)

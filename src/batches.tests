@@ -5,24 +5,16 @@ import server/scenarios { becomes_true, kill, start, stored_rows, wait }
 import ../share/lengths { Length, number_text }
 import ./anglers
 import ./catches
-import ./changes { lines_shown }
-import ./derbies
-import ./helpers { enter, Entrant, entrant, kind, stocked_derby, with_olga_fishing, with_two_teams }
+import ./helpers {
+  at_the_dock, change_species, enter, Entrant, is_refused, kind, lines_shown, make_final,
+  stocked_derby, totals, with_two_teams,
+}
 import ./logbook
 import ./main { play }
-import ./results { make_final }
-import ./species
-import ./team_standings { totals }
+import ./team_standings
 import ./team_targets
 
 with scenarios, test_tabs
-
-// Returns Olga, Ann, Bo and Cy, in a derby with perch too, and no teams.
-fn at_the_dock() -> (Entrant, Entrant, Entrant, Entrant) {
-  (olga, ann, bo, cy) = with_olga_fishing()
-  olga.client.send(Server.species.add(olga.derby_id, kind("Perch", 7, 12.5)))
-  (olga, ann, bo, cy)
-}
 
 fn log_for(angler: Entrant, species_name: Str, length: Length, partner: Entrant?) -> ShownFish {
   report = angler.report(species_name, length, partner)
@@ -102,14 +94,10 @@ test "if the last fish isn't as the partner saw it, none is vouched for" {
     match each(Mishap.all) {
       :corrected => cy.correct(id, report, Report { ..report, length: 12 })
       :given_to_another => cy.correct(id, report, Report { ..report, partner_id: ann.id })
-      :deleted => cy.client.send(Server.catches.delete(cy.derby_id, id, Seen.of(report)))
+      :deleted => cy.delete(id, report)
       :disputed => bo.answer(id, report, :disputed)
       :disqualified => olga.disqualify(id, "Snagged")
-      :undersized => {
-        perch = copy olga.client.send(Server.derbies.one(olga.derby_id)).species[2]
-        stricter = Edit.of(perch.details, kind("Perch", 11, 12.5))
-        _ = olga.client.send(Server.species.update(olga.derby_id, perch.id, stricter))
-      }
+      :undersized => change_species(olga, 2, kind("Perch", 11, 12.5))
     }
 
     before = statuses(ann)
@@ -363,9 +351,7 @@ test "fish that arrive after the screen has emptied have to be looked at too" {
     (_, ann, bo, _) = at_the_dock()
     small = [log_for(ann, "Bass", 13, bo), log_for(ann, "Bass", 14, bo)]
     tab = bo.open("/vouch")
-    for fish in small {
-      ann.client.send(Server.catches.delete(ann.derby_id, fish.id, Seen.of(fish.report)))
-    }
+    for fish in small { ann.delete(fish.id, fish.report) }
 
     expect becomes_true(5s, () => tab.is_visible("Nothing is waiting for you"))
     _ = (log_for(ann, "Bass", 30, bo), log_for(ann, "Bass", 31, bo))
@@ -548,7 +534,7 @@ test "a batch is refused once if someone else has changed the list, and never ot
         }
         :delete(which) if not listed.is_empty() => {
           fish = listed.remove(Int(which) % listed.size)
-          ann.client.send(Server.catches.delete(ann.derby_id, fish.id, Seen.of(fish.report)))
+          ann.delete(fish.id, fish.report)
           if fish.was_looked_over { is_one_missing = true }
         }
         :pass_on_and_back(which) if not listed.is_empty() => {

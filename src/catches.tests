@@ -69,15 +69,13 @@ test "only its angler can correct or delete a catch, and a correction is checked
     id = ann.log(bass)
     for other in [bo, enter(admin, ann.derby_id)] {
       expect other.correct(id, bass, longer) fails e and e.message == "That isn't your fish."
-      expect other.client.send(Server.catches.delete(ann.derby_id, id, Seen.of(bass))) fails e
-        and e.kind is :forbidden
+      expect other.delete(id, bass) fails e and e.kind is :forbidden
     }
 
     expect ann.correct(id, bass, ann.report("Bass", 15, ann)) fails e and e.kind is :invalid
     ann.correct(id, bass, longer)
-    expect ann.client.send(Server.catches.delete(ann.derby_id, id, Seen.of(bass))) fails e
-      and e.code == "changed_elsewhere"
-    ann.client.send(Server.catches.delete(ann.derby_id, id, Seen.of(longer)))
+    expect ann.delete(id, bass) fails e and e.code == "changed_elsewhere"
+    ann.delete(id, longer)
   })
 }
 

@@ -2,37 +2,19 @@ import calls { Edit, Seen }
 import tasks
 import test_tabs { css }
 import server/scenarios { kill, start, stored_rows, wait }
-import ./helpers { enter, Entrant, kind, march, short_derby, with_olga_fishing }
+import ./helpers {
+  change_derby, change_species, enter, kind, lines_shown, make_final, march, remove_species,
+  short_derby, with_olga_fishing,
+}
 import ./main { play }
 import ./account { signed_in }
-import ./catches
 import ./derbies
-import ./results { make_final }
 import ./rows { DerbyDetails, SpeciesDetails }
 import ./setup
 import ./species
+import ./results
 
 with scenarios, test_tabs
-
-pub fn lines_shown(viewer: Entrant) -> List<Text> {
-  viewer.open("/changes").texts(css(".changes .what"))
-}
-
-fn change_species(organizer: Entrant, at: Int, details: SpeciesDetails) {
-  listed = copy organizer.client.send(Server.derbies.one(organizer.derby_id)).species[at]
-  change = Edit.of(listed.details, details)
-  _ = organizer.client.send(Server.species.update(organizer.derby_id, listed.id, change))
-}
-
-fn remove_species(organizer: Entrant, at: Int) {
-  listed = copy organizer.client.send(Server.derbies.one(organizer.derby_id)).species[at]
-  organizer.client.send(Server.species.remove(organizer.derby_id, Seen.of(listed)))
-}
-
-pub fn change_derby(organizer: Entrant, details: DerbyDetails) {
-  was = copy organizer.client.send(Server.derbies.one(organizer.derby_id)).details
-  _ = organizer.client.send(Server.setup.update(organizer.derby_id, Edit.of(was, details)))
-}
 
 test "everyone sees how an organizer made herself the winner, even after a restart" {
   play(() => {
@@ -110,7 +92,7 @@ test "each kind of line stays as it was written, until its derby is deleted" {
     ]
     expect lines_shown(bo) == lines
 
-    ann.client.send(Server.catches.delete(ann.derby_id, id, Seen.of(bass)))
+    ann.delete(id, bass)
     _ = ann.client.send(Server.account.rename(Edit.of("ann", "Annie")))
     _ = olga.client.send(Server.account.rename(Edit.of("olga", "Zed")))
     for at in [1, 0] { remove_species(olga, at) }

@@ -1,21 +1,14 @@
 import calls { Seen }
 import test_tabs { css }
 import server/scenarios { kill, start, wait }
-import ./helpers { Entrant, with_olga_fishing }
+import ./helpers { Entrant, remove_species, with_olga_fishing }
 import ./main { play }
-import ./catches
-import ./derbies
 import ./entries
-import ./species
 
 with scenarios, test_tabs
 
 fn disputes_shown(viewer: Entrant, id: Str) -> List<Text> {
   viewer.open("/catches/{id}").texts(css(".disputes li"))
-}
-
-fn delete(angler: Entrant, id: Str) {
-  angler.client.send(Server.catches.delete(angler.derby_id, id, Seen.of(angler.sees(id).report)))
 }
 
 test "a dispute stays on show after another partner vouches, and after a restart" {
@@ -50,7 +43,7 @@ test "a dispute stays on show after another partner vouches, and after a restart
 
     own_page = ann.open("/catches/{id}")
     expect own_page.is_visible("Edit") and not own_page.is_visible("Delete")
-    expect delete(ann, id) fails e and e.kind is :forbidden
+    expect ann.delete(id, shorter) fails e and e.kind is :forbidden
   })
 }
 
@@ -60,13 +53,13 @@ test "a disputed fish can't be deleted, until that partner vouches for it" {
     bass = ann.report("Bass", 19, bo)
     id = ann.log(bass)
     bo.answer(id, bass, :disputed)
-    expect delete(ann, id) fails e
+    expect ann.delete(id, bass) fails e
       and e.message == "That fish has a dispute, so it can't be deleted."
     bo.answer(id, bass, :waiting)
-    expect delete(ann, id) fails e and e.kind is :forbidden
+    expect ann.delete(id, bass) fails e and e.kind is :forbidden
     bo.answer(id, bass, :vouched)
     expect disputes_shown(ann, id).is_empty()
-    delete(ann, id)
+    ann.delete(id, bass)
   })
 }
 
@@ -103,8 +96,7 @@ test "each partner's latest dispute is kept, even once its species and its partn
     }
 
     ann.correct(id, ann.sees(id).report, ann.report("Bass", 5, none))
-    pike = copy olga.client.send(Server.derbies.one(olga.derby_id)).species[1]
-    olga.client.send(Server.species.remove(olga.derby_id, Seen.of(pike)))
+    remove_species(olga, 1)
     bo.client.send(Server.entries.withdraw(bo.derby_id, bo.id))
     expect disputes_shown(olga, id)
       == ["cy disputed it as: 38-inch Pike", "bo disputed it as: 37-inch Pike"]

@@ -1,6 +1,6 @@
 // What the scenes share. A scene starts on Monday 2027-03-01, just after 09:00 UTC.
 import calls { Edit, Seen }
-import test_tabs { BrowserTab }
+import test_tabs { BrowserTab, css }
 import time
 import server/scenarios { TestClient, wait }
 import ../share/lengths { Length }
@@ -22,7 +22,11 @@ import ./rulings
 import ./vouching
 import ./changes
 import ./teams
+import ./standings
+import ./team_standings
 import ./team_targets
+
+// ## Derbies and anglers to start from
 
 // A time in March 2027, such as "01T09:00".
 pub fn march(day_and_time: Str) -> Moment {
@@ -99,6 +103,13 @@ pub fn with_olga_fishing() -> (Entrant, Entrant, Entrant, Entrant) {
   )
 }
 
+// Returns Olga, Ann, Bo and Cy, in that derby with perch too, and no teams.
+pub fn at_the_dock() -> (Entrant, Entrant, Entrant, Entrant) {
+  (olga, ann, bo, cy) = with_olga_fishing()
+  olga.client.send(Server.species.add(olga.derby_id, kind("Perch", 7, 12.5)))
+  (olga, ann, bo, cy)
+}
+
 // Returns Olga, Ann, Bo, Cy and Di, in that derby with perch and trout too. Olga has put Ann and Bo
 // on the Loons, and Cy and Di on the Herons.
 pub fn with_two_teams() -> (Entrant, Entrant, Entrant, Entrant, Entrant) {
@@ -111,6 +122,30 @@ pub fn with_two_teams() -> (Entrant, Entrant, Entrant, Entrant, Entrant) {
   olga.create_team("Loons", [ann.id, bo.id])
   olga.create_team("Herons", [cy.id, di.id])
   (olga, ann, bo, cy, di)
+}
+
+// ## What organizers do
+
+pub fn change_derby(organizer: Entrant, details: DerbyDetails) {
+  was = copy organizer.client.send(Server.derbies.one(organizer.derby_id)).details
+  _ = organizer.client.send(Server.setup.update(organizer.derby_id, Edit.of(was, details)))
+}
+
+pub fn change_species(organizer: Entrant, at: Int, details: SpeciesDetails) {
+  listed = copy organizer.client.send(Server.derbies.one(organizer.derby_id)).species[at]
+  change = Edit.of(listed.details, details)
+  _ = organizer.client.send(Server.species.update(organizer.derby_id, listed.id, change))
+}
+
+pub fn remove_species(organizer: Entrant, at: Int) {
+  listed = copy organizer.client.send(Server.derbies.one(organizer.derby_id)).species[at]
+  organizer.client.send(Server.species.remove(organizer.derby_id, Seen.of(listed)))
+}
+
+pub fn make_final(organizer: TestClient, derby_id: Str) {
+  organizer.send(
+    Server.results.finalize(derby_id, Seen.of(organizer.send(Server.results.tally(derby_id))))
+  )
 }
 
 pub fn Entrant.create_team(self, name: Str, member_ids: [Text]) {
@@ -140,6 +175,16 @@ pub fn Entrant.let_teammates_vouch(self, may_vouch: Bool) {
   _ = @client.send(Server.teams.set_vouching(@derby_id, Edit.of(was, may_vouch)))
 }
 
+pub fn Entrant.disqualify(self, id: Str, reason: Reason) {
+  @client.send(Server.rulings.disqualify(@derby_id, id, Seen.of(@sees(id).report), reason))
+}
+
+pub fn Entrant.reinstate(self, id: Str, reason: Text) {
+  @client.send(Server.rulings.reinstate(@derby_id, id, Seen.of(reason)))
+}
+
+// ## What anglers do
+
 // A report of a fish that was caught at 08:30.
 pub fn Entrant.report(self, species_name: Str, length: Length, partner: Entrant?) -> Report {
   listed = @client.send(Server.derbies.one(@derby_id)).species
@@ -156,20 +201,16 @@ pub fn Entrant.correct(self, id: Str, was: Report, now: Report) {
   _ = @client.send(Server.catches.correct(@derby_id, id, Edit.of(was, now)))
 }
 
+pub fn Entrant.delete(self, id: Str, seen: Report) {
+  @client.send(Server.catches.delete(@derby_id, id, Seen.of(seen)))
+}
+
 pub fn Entrant.answer(self, id: Str, seen: Report, answer: Answer) {
   @client.send(Server.vouching.answer(@derby_id, id, Seen.of(seen), answer))
 }
 
 pub fn Entrant.vouch_for(self, take fish: List<ShownFish>) -> Size {
   @client.send(Server.batches.vouch(@derby_id, Seen.of(fish)))
-}
-
-pub fn Entrant.disqualify(self, id: Str, reason: Reason) {
-  @client.send(Server.rulings.disqualify(@derby_id, id, Seen.of(@sees(id).report), reason))
-}
-
-pub fn Entrant.reinstate(self, id: Str, reason: Text) {
-  @client.send(Server.rulings.reinstate(@derby_id, id, Seen.of(reason)))
 }
 
 // Logs a fish, has the partner vouch for it, and returns its id.
@@ -246,6 +287,12 @@ pub fn pry(outsiders: [TestClient], organizer: TestClient, angler: Entrant, id: 
   }
 }
 
+// ## Reading back
+
+pub fn is_refused<E: Shown>(reason: Str, call: fn() fails E) -> Bool {
+  call() fails e and "{e}".contains(reason)
+}
+
 pub fn Entrant.sees(self, id: Str) -> ListedCatch {
   copy @client.send(Server.logbook.one(@derby_id, id)).listed
 }
@@ -261,4 +308,29 @@ pub fn Entrant.spreadsheet_column(self, heading: Str) -> List<Text> {
   lines = sheet.lines().map(line => line.split(',').list().map(cell => Text(cell)))
   at = lines[0].find(heading) else panic("there's no such column")
   lines[1..].map(cells => copy cells[at])
+}
+
+// The teams' totals, and then the anglers', each with its name and the leader first.
+pub fn totals(viewer: Entrant) -> (Text, Text) {
+  teams = viewer.client.send(Server.team_standings.all(viewer.derby_id))
+  anglers = viewer.client.send(Server.standings.all(viewer.derby_id)).filter(it => it.total > 0)
+  (
+    teams.map(it => "{it.name} {it.total}").join(", "),
+    anglers.map(it => "{it.angler.name} {it.total}").join(", "),
+  )
+}
+
+// Each team's name, and then its members'.
+pub fn rosters(viewer: Entrant) -> List<Text> {
+  derby = viewer.client.send(Server.derbies.one(viewer.derby_id))
+  derby.teams.map(team => {
+    members = derby.anglers.filter(it => team.details.member_ids.has(it.id))
+    expect members.size == team.details.member_ids.size
+    "{team.details.name}: {members.map(it => copy it.name).join(" ")}"
+  })
+}
+
+// The list of changes, with the newest first.
+pub fn lines_shown(viewer: Entrant) -> List<Text> {
+  viewer.open("/changes").texts(css(".changes .what"))
 }

@@ -1,9 +1,10 @@
 import calls { Edit }
 import test_tabs { css }
 import server/scenarios { wait }
-import ./helpers { Entrant, march, short_derby, with_olga_fishing, with_two_teams }
+import ./helpers {
+  change_derby, Entrant, lines_shown, march, short_derby, with_olga_fishing, with_two_teams,
+}
 import ./main { play }
-import ./changes { change_derby, lines_shown }
 import ./notes
 import ./rows { DerbyDetails, Report }
 

@@ -4,12 +4,11 @@ import server/scenarios { TestClient, kill, start, wait }
 import ../share/scoring { points_text }
 import ./account { joined, signed_in }
 import ./helpers {
-  busy_morning, enter, Entrant, kind, land_anns_five, land_bos_two, on_the_water, spring_derby,
-  with_olga_fishing, with_two_teams,
+  busy_morning, enter, Entrant, is_refused, kind, land_anns_five, land_bos_two, make_final,
+  on_the_water, spring_derby, totals, with_olga_fishing, with_two_teams,
 }
 import ./main { play }
 import ./derbies
-import ./catches
 import ./entries
 import ./rulings
 import ./species
@@ -17,15 +16,10 @@ import ./setup
 import ./logbook
 import ./vouching
 import ./rows { TeamDetails }
-import ./team_standings { totals }
+import ./standings
+import ./team_standings
 
 with scenarios
-
-pub fn make_final(organizer: TestClient, derby_id: Str) {
-  organizer.send(
-    Server.results.finalize(derby_id, Seen.of(organizer.send(Server.results.tally(derby_id))))
-  )
-}
 
 test "an organizer makes the results final after fishing ends, and can reopen them" with test_tabs {
   play(() => {
@@ -86,9 +80,7 @@ test "an organizer is warned of a fish that has no partner yet" with test_tabs {
   })
 }
 
-fn is_refused<E: Shown>(call: fn() fails E) -> Bool {
-  call() fails e and "{e}".contains("results are final")
-}
+const are_final = "results are final"
 
 test "nothing changes once the results are final, even after a restart" {
   play(() => {
@@ -100,18 +92,22 @@ test "nothing changes once the results are final, even after a restart" {
     kill()
     start([])
 
-    expect is_refused(() => { _ = ann.log(bass) })
-    expect is_refused(() => ann.correct(id, bass, ann.report("Bass", 17, bo)))
-    expect is_refused(() => ann.client.send(Server.catches.delete(derby_id, id, Seen.of(bass))))
-    expect is_refused(() => bo.answer(id, bass, :vouched))
-    expect is_refused(() => { _ = enter(joined("cy"), derby_id) })
-    expect is_refused(() => admin.send(Server.entries.withdraw(derby_id, bo.id)))
+    expect is_refused(are_final, () => { _ = ann.log(bass) })
+    expect is_refused(are_final, () => ann.correct(id, bass, ann.report("Bass", 17, bo)))
+    expect is_refused(are_final, () => ann.delete(id, bass))
+    expect is_refused(are_final, () => bo.answer(id, bass, :vouched))
+    expect is_refused(are_final, () => { _ = enter(joined("cy"), derby_id) })
+    expect is_refused(are_final, () => admin.send(Server.entries.withdraw(derby_id, bo.id)))
     expect is_refused(
-      () => admin.send(Server.rulings.disqualify(derby_id, id, Seen.of(bass), "Late"))
+      are_final,
+      () => admin.send(Server.rulings.disqualify(derby_id, id, Seen.of(bass), "Late")),
     )
-    expect is_refused(() => admin.send(Server.species.add(derby_id, kind("Carp", 10, 30))))
-    expect is_refused(() => admin.send(Server.species.remove(derby_id, Seen.of(trout))))
-    expect is_refused(() => {
+    expect is_refused(
+      are_final,
+      () => admin.send(Server.species.add(derby_id, kind("Carp", 10, 30))),
+    )
+    expect is_refused(are_final, () => admin.send(Server.species.remove(derby_id, Seen.of(trout))))
+    expect is_refused(are_final, () => {
       _ = admin.send(Server.setup.update(derby_id, Edit.of(details, details)))
     })
 
@@ -144,11 +140,11 @@ test "a team's new total stops an organizer who hasn't seen it, and final result
     tab.click("Make them final")
     expect tab.texts(css(".winners")) == ["ann wins, with 425.00 points"]
     expect tab.texts(css(".team-standings .total")) == ["285.00", "0.00"]
-    expect is_refused(() => olga.create_team("Terns", []))
-    expect is_refused(() => olga.change_team("Herons", TeamDetails { name: "Egrets" }))
-    expect is_refused(() => olga.set_members("Loons", [ann.id, bo.id]))
-    expect is_refused(() => olga.delete_team("Herons"))
-    expect is_refused(() => olga.let_teammates_vouch(false))
+    expect is_refused(are_final, () => olga.create_team("Terns", []))
+    expect is_refused(are_final, () => olga.change_team("Herons", TeamDetails { name: "Egrets" }))
+    expect is_refused(are_final, () => olga.set_members("Loons", [ann.id, bo.id]))
+    expect is_refused(are_final, () => olga.delete_team("Herons"))
+    expect is_refused(are_final, () => olga.let_teammates_vouch(false))
 
     olga.client.send(Server.results.reopen(olga.derby_id))
     olga.set_members("Loons", [ann.id, bo.id])

@@ -3,7 +3,6 @@ import server/scenarios
 import ./helpers { enter, march, on_the_water, with_olga_fishing }
 import ./main { play }
 import ./standings
-import ./catches
 import ./vouching
 import ./logbook
 
@@ -36,8 +35,7 @@ test "nobody can get round a disqualification" {
     admin.send(Server.rulings.disqualify(derby_id, id, Seen.of(bass), "Snagged"))
     refusal = "That fish has been disqualified."
     expect ann.correct(id, bass, ann.report("Bass", 19, bo)) fails e and e.message == refusal
-    expect ann.client.send(Server.catches.delete(derby_id, id, Seen.of(bass))) fails e
-      and e.message == refusal
+    expect ann.delete(id, bass) fails e and e.message == refusal
     expect bo.answer(id, bass, :vouched) fails e and e.message == refusal
     expect bo.client.send(Server.vouching.inbox(derby_id)).is_empty()
     expect bo.client.send(Server.rulings.reinstate(derby_id, id, Seen.of("Snagged"))) fails e

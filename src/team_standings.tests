@@ -1,27 +1,16 @@
 import test_tabs { browser_only, BrowserTab, css, role }
 import server/scenarios { becomes_true, kill, start, wait }
-import ./changes { lines_shown }
 import ./entries
 import ./helpers {
-  Entrant, entrant, land_anns_five, land_bos_two, with_olga_fishing, with_two_teams,
+  entrant, land_anns_five, land_bos_two, lines_shown, rosters, totals, with_olga_fishing,
+  with_two_teams,
 }
 import ./main { play }
-import ./teams { rosters }
 
 with scenarios, test_tabs
 
 fn team_texts(tab: BrowserTab, selector: Str) -> List<Text> {
   tab.texts(css(".team-standings {selector}"))
-}
-
-// The teams' totals, and then the anglers', each with its name and the leader first.
-pub fn totals(viewer: Entrant) -> (Text, Text) {
-  teams = viewer.client.send(Server.team_standings.all(viewer.derby_id))
-  anglers = viewer.client.send(Server.standings.all(viewer.derby_id)).filter(it => it.total > 0)
-  (
-    teams.map(it => "{it.name} {it.total}").join(", "),
-    anglers.map(it => "{it.angler.name} {it.total}").join(", "),
-  )
 }
 
 test "a team's bag is the best choice, even if that leaves out its best fish" {

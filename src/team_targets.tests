@@ -1,8 +1,8 @@
 import test_tabs { css }
 import server/scenarios
-import ./helpers { Entrant, land_anns_five, land_bos_two, with_two_teams }
+import ./helpers { Entrant, land_anns_five, land_bos_two, totals, with_two_teams }
 import ./main { play }
-import ./team_standings { totals }
+import ./team_standings
 
 with scenarios, test_tabs
 

@@ -2,27 +2,15 @@ import tasks
 import test_tabs { BrowserTab, css }
 import server/scenarios { stored_rows, wait }
 import ./account { signed_in }
-import ./changes { lines_shown }
 import ./entries
-import ./helpers { enter, Entrant, entrant, short_derby, stocked_derby, with_two_teams }
+import ./helpers {
+  enter, entrant, Entrant, is_refused, lines_shown, rosters, short_derby, stocked_derby,
+  with_two_teams,
+}
 import ./main { play }
 import ./setup
 
 with scenarios, test_tabs
-
-// Each team's name, and then its members'.
-pub fn rosters(viewer: Entrant) -> List<Text> {
-  derby = viewer.client.send(Server.derbies.one(viewer.derby_id))
-  derby.teams.map(team => {
-    members = derby.anglers.filter(it => team.details.member_ids.has(it.id))
-    expect members.size == team.details.member_ids.size
-    "{team.details.name}: {members.map(it => copy it.name).join(" ")}"
-  })
-}
-
-fn is_refused<E: Shown>(reason: Str, call: fn() fails E) -> Bool {
-  call() fails e and "{e}".contains(reason)
-}
 
 // For a name that doesn't fit its type, which only a hand-made request can send.
 fn refusal_of(organizer: Entrant, name: Str) -> Text {

@@ -2,22 +2,20 @@
 import test_tabs { css }
 import server/backend
 import server/scenarios { kill, start, wait }
-import ./helpers { kind, march, spring_derby, with_olga_fishing }
+import ./helpers { at_the_dock, kind, march, spring_derby, totals, with_olga_fishing }
 import ./main { play }
 import ./results
 import ./rows { Catch, Derby, Report, Species, Team, TeamDetails }
-import ./species
 import ./standings
 import ./state { State }
-import ./team_standings { totals }
+import ./team_standings
 
 with scenarios
 
 test "a fish that's corrected into a tie doesn't take the record, but a new partner costs nothing"
     with test_tabs {
   play(() => {
-    (olga, ann, bo, cy) = with_olga_fishing()
-    olga.client.send(Server.species.add(olga.derby_id, kind("Perch", 7, 12.5)))
+    (_, ann, bo, cy) = at_the_dock()
     is_same_fish = each(false, true)
     first = if is_same_fish { ann.report("Bass", 22, none) } else { ann.report("Perch", 7, bo) }
     (id, bass) = (ann.log(first), ann.report("Bass", 22, bo))
