@@ -213,6 +213,18 @@ pub fn Entrant.vouch_for(self, take fish: List<ShownFish>) -> Size {
   @client.send(Server.batches.vouch(@derby_id, Seen.of(fish)))
 }
 
+pub fn log_for(angler: Entrant, species_name: Str, length: Length, partner: Entrant?) -> ShownFish {
+  report = angler.report(species_name, length, partner)
+  ShownFish { id: angler.log(report), report }
+}
+
+// Ann's are 95, 90, 85 and 75, of which the 85 is a third bass. Cy's is 80.
+pub fn log_the_five(ann: Entrant, cy: Entrant, partner: Entrant) -> List<ShownFish> {
+  anns: [(Str, Length)] = [("Bass", 19), ("Bass", 18), ("Bass", 17), ("Pike", 30)]
+  anns.map(((name, length)) => log_for(ann, name, length, partner))
+    + [log_for(cy, "Perch", 10, partner)]
+}
+
 // Logs a fish, has the partner vouch for it, and returns its id.
 pub fn Entrant.land(self, species_name: Str, length: Length, partner: Entrant) -> Text {
   report = @report(species_name, length, partner)
@@ -334,3 +346,13 @@ pub fn rosters(viewer: Entrant) -> List<Text> {
 pub fn lines_shown(viewer: Entrant) -> List<Text> {
   viewer.open("/changes").texts(css(".changes .what"))
 }
+
+// Each catch's status. If all were caught at one time, they're in the order that they were saved.
+pub fn statuses(viewer: Entrant) -> Text {
+  listed = viewer.client.send(Server.logbook.all(viewer.derby_id))
+  listed.reversed().map(it => it.status.name).join(" ")
+}
+
+// The `statuses` of the fish from `log_the_five`.
+pub const all_waiting = "waiting waiting waiting waiting waiting"
+pub const all_vouched = "in_bag in_bag spare in_bag in_bag"

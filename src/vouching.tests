@@ -136,3 +136,20 @@ test "a partner is shown just the fish that wait for them, and answers each" wit
     expect bo.sees(bass).status is :in_bag and bo.sees(pike).status is :disputed
   })
 }
+
+test "a partner whose screen has changed under them has to look again" with test_tabs {
+  play(() => {
+    (_, ann, bo) = on_the_water()
+    bass = ann.report("Bass", 15, bo)
+    id = ann.log(bass)
+    tab = bo.client.open_tab("/derbies/{ann.derby_id}/catches/{id}")
+    tab.hide()
+    ann.correct(id, bass, ann.report("Bass", 19, bo))
+    tab.show()
+    wait(2s)
+    tab.click("Vouch for ann's 19-inch Bass")
+    expect tab.has_text(css("body"), "changed since") and ann.sees(id).status is :waiting
+    tab.click("Dispute ann's 19-inch Bass")
+    expect tab.is_visible("bo disputes the measurement. Correcting it asks them again.")
+  })
+}
