@@ -25,7 +25,7 @@ test "in a full bag, a new fish has to beat the smallest, or else the smaller of
     == (85, 55, 55)
 }
 
-test "of equal fish, the earlier ones are kept" {
+test "of equal fish, an angler's bag keeps the earlier ones" {
   expect ids(best_bag(school([("b", 70), ("b", 70), ("b", 70)]))) == "0 1"
 }
 

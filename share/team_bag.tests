@@ -29,7 +29,7 @@ test "a bag of four can beat every bag of five" {
   expect ids(best_bag(counted)) == "0 1 2 5"
 }
 
-test "of equal fish, the earlier ones are kept" {
+test "of equal fish, a team's bag keeps the earlier ones" {
   counted = school([("bo", "b", 70), ("ann", "b", 70), ("bo", "b", 70), ("ann", "b", 70)])
   expect ids(best_bag(counted)) == "0 1"
 }

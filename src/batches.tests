@@ -24,7 +24,7 @@ fn figures(boat: [Entrant]) -> Text {
   pages.map(reply => copy reply.body).join("\n")
 }
 
-test "anglers and teams come out as they do when the fish are vouched for one at a time" {
+test "a batch leaves anglers and teams as vouching for its fish one at a time does" {
   play(() => {
     (olga, ann, bo, cy, di) = with_two_teams()
     teammates_may_vouch = each(true, false)
@@ -51,7 +51,7 @@ test "an organizer's batch adds no line to the list of changes" {
   })
 }
 
-test "a fish that was logged after the partner looked is left waiting" {
+test "a batch leaves out a fish that was logged after the partner looked" {
   play(() => {
     (_, ann, bo, cy) = at_the_dock()
     five = log_the_five(ann, cy, bo)
@@ -63,7 +63,7 @@ test "a fish that was logged after the partner looked is left waiting" {
 
 type Mishap = corrected | given_to_another | deleted | disputed | disqualified | undersized
 
-test "if the last fish isn't as the partner saw it, none is vouched for" {
+test "if a batch's last fish isn't as the partner saw it, none is vouched for" {
   play(() => {
     (olga, ann, bo, cy) = at_the_dock()
     five = log_the_five(ann, cy, bo)

@@ -45,7 +45,7 @@ test "everyone sees how an organizer made herself the winner, even after a resta
   })
 }
 
-test "no line is added before the first catch, by a refused call, or by any other save" {
+test "no change is listed before the first catch, for a refused call, or for a harmless save" {
   play(() => {
     (olga, ann, bo, _) = with_olga_fishing()
     change_species(olga, 0, kind("Bass", 13, 20))
@@ -71,7 +71,7 @@ test "no line is added before the first catch, by a refused call, or by any othe
   })
 }
 
-test "each kind of line stays as it was written, until its derby is deleted" {
+test "each kind of line in the list of changes stays as written, until its derby is deleted" {
   play(() => {
     (olga, ann, bo, _) = with_olga_fishing()
     bass = ann.report("Bass", 19, bo)
@@ -108,7 +108,7 @@ test "each kind of line stays as it was written, until its derby is deleted" {
   })
 }
 
-test "organizers who act at the same moment each get a line" {
+test "organizers who act at the same moment each get a line in the list of changes" {
   play(() => {
     (olga, ann, bo, _) = with_olga_fishing()
     (admin, id) = (enter(signed_in("admin"), olga.derby_id), ann.land("Bass", 19, bo))
@@ -125,7 +125,7 @@ test "organizers who act at the same moment each get a line" {
   })
 }
 
-test "a long list comes in pages, which have every line once" {
+test "a long list of changes comes in pages, which have every line once" {
   play(() => {
     (olga, ann, bo, _) = with_olga_fishing()
     _ = ann.log(ann.report("Bass", 19, bo))

@@ -86,7 +86,7 @@ test "only a new species, length or time moves when a catch was logged" {
   })
 }
 
-test "the warning counts only the late fish that are in bags" {
+test "the warning before final results counts only the late fish that are in bags" {
   play(() => {
     (olga, ann, bo, _) = with_olga_fishing()
     _ = ann.land("Bass", 18, bo)
@@ -100,7 +100,7 @@ test "the warning counts only the late fish that are in bags" {
   })
 }
 
-test "the warning counts a late fish in a team's bag too, and each fish once" {
+test "the warning before final results counts late fish in teams' bags, and each fish once" {
   play(() => {
     (olga, ann, bo, cy, _) = with_two_teams()
     _ = (ann.land("Bass", 20, bo), ann.land("Bass", 19, bo))

@@ -54,7 +54,7 @@ test "anglers who are tied share the win" with test_tabs {
   })
 }
 
-test "a late vouch stops an organizer who hasn't seen it" {
+test "a late vouch that the organizer hasn't seen stops the final results" {
   play(() => {
     (admin, ann, bo) = on_the_water()
     wait(9h)
@@ -116,7 +116,7 @@ test "nothing changes once the results are final, even after a restart" {
   })
 }
 
-test "a team's new total stops an organizer who hasn't seen it, and final results freeze teams"
+test "a team's unseen new total stops the final results, and final results freeze teams"
     with test_tabs {
   play(() => {
     (olga, ann, bo, _, _) = with_two_teams()
@@ -172,7 +172,7 @@ fn ask(tab: BrowserTab) -> Text {
 
 const none_waiting = "No fish is waiting for a vouch."
 
-test "the question names the winner, who may have changed since the organizer read the standings"
+test "the question before final results names the winner, even one who has just taken the lead"
     with test_tabs {
   play(() => {
     (olga, bo, id) = with_cy_ahead()
@@ -197,7 +197,7 @@ test "the question names the winner, who may have changed since the organizer re
   })
 }
 
-test "a total that changes while the question is open stops the organizer, even during their save"
+test "a total that changes while the organizer is asked stops the final results, even during a save"
     with test_tabs {
   play(() => {
     (olga, bo, id) = with_cy_ahead()
@@ -221,7 +221,7 @@ test "a total that changes while the question is open stops the organizer, even 
   })
 }
 
-test "so does one that changed on Manage before the question, or that has changed back"
+test "a total that changed on Manage before the question, or changed back, stops the final results"
     with test_tabs {
   play(() => {
     (olga, bo, id) = with_cy_ahead()
@@ -237,7 +237,7 @@ test "so does one that changed on Manage before the question, or that has change
   })
 }
 
-test "the question names all who tie, and the winning team" with test_tabs {
+test "the question before final results names all who tie, and the winning team" with test_tabs {
   play(() => {
     (olga, ann, bo, cy, di) = with_two_teams()
     olga.set_members("Loons", [ann.id])
@@ -257,7 +257,7 @@ test "the question names all who tie, and the winning team" with test_tabs {
   })
 }
 
-test "if no fish counts, the question says so, and the results can still be made final"
+test "if no fish counts, the organizer is told so, and can still make the results final"
     with test_tabs {
   play(() => {
     (olga, ann, bo, _) = with_olga_fishing()
@@ -271,7 +271,7 @@ test "if no fish counts, the question says so, and the results can still be made
   })
 }
 
-test "a winner's new name stops an organizer who hasn't seen it, and a loser's doesn't" {
+test "a winner's unseen new name stops the final results, and a loser's doesn't" {
   play(() => {
     (olga, ann, bo, cy, _) = with_two_teams()
     _ = (ann.land("Bass", 18, bo), cy.land("Bass", 20, bo))

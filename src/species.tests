@@ -61,8 +61,7 @@ test "a stray space doesn't list a species twice, which would let four of it int
   })
 }
 
-test "a hidden character can't list a species twice either, by adding or by renaming"
-    with test_tabs {
+test "a hidden character can't list a species twice, by adding or by renaming" with test_tabs {
   play(() => {
     (olga, ann, bo, _) = with_olga_fishing()
     _ = (ann.land("Bass", 20, bo), ann.land("Bass", 20, bo))

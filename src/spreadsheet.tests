@@ -19,7 +19,7 @@ test "the catches download as a spreadsheet, for those who are signed in" with s
   })
 }
 
-test "the last column has the angler's present team" with scenarios {
+test "the spreadsheet's last column has the angler's present team" with scenarios {
   play(() => {
     (olga, ann, bo, cy, _) = with_two_teams()
     _ = (ann.land("Bass", 18, olga), cy.land("Pike", 36, olga), olga.land("Perch", 8, bo))

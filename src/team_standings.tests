@@ -34,7 +34,7 @@ test "a team's bag is the best choice, even if that leaves out its best fish" {
   })
 }
 
-test "the setting and the present members say whose word counts, even after a restart" {
+test "the setting and a team's present members say whose word counts for it, even after a restart" {
   play(() => {
     (olga, ann, bo, cy, di) = with_two_teams()
     _ = (ann.land("Bass", 20, bo), ann.land("Bass", 19, bo))

@@ -24,7 +24,7 @@ fn press_and_confirm(tab: BrowserTab, count: Int) {
 
 // ## What it vouches for
 
-test "the button asks once, and then vouches for all five, each of which can still be disputed" {
+test "“Vouch for all” asks once and vouches for five fish, which can still be disputed" {
   play(() => {
     (_, ann, bo, cy) = at_the_dock()
     five = log_the_five(ann, cy, bo)
@@ -53,7 +53,7 @@ test "the button asks once, and then vouches for all five, each of which can sti
   })
 }
 
-test "fish that wait for someone else, for nobody or in another derby are left as they were" {
+test "“Vouch for all” leaves fish that wait for someone else, for nobody or in another derby" {
   play(() => {
     (olga, ann, bo, cy) = at_the_dock()
     _ = log_the_five(ann, cy, bo)
@@ -68,7 +68,7 @@ test "fish that wait for someone else, for nobody or in another derby are left a
   })
 }
 
-test "a fish that anyone has disputed stays on the screen, for an answer of its own" {
+test "“Vouch for all” leaves a fish that anyone has disputed, for an answer of its own" {
   play(() => {
     (_, ann, bo, cy) = at_the_dock()
     (name, disputer) = each(("bo", copy bo), ("cy", copy cy))
@@ -88,7 +88,7 @@ test "a fish that anyone has disputed stays on the screen, for an answer of its 
   })
 }
 
-test "the button shows only when it would vouch for two fish or more" {
+test "“Vouch for all” shows only when it would vouch for two fish or more" {
   play(() => {
     (_, ann, bo, cy) = at_the_dock()
     expect button_text(bo.open("/vouch")).is_empty()
@@ -182,7 +182,7 @@ test "the partner's answer for one fish doesn't hide a change to another" {
   })
 }
 
-test "nor does a dispute that's slow to arrive" {
+test "a dispute that's slow to arrive doesn't hide a change to another fish" {
   play(() => {
     (_, ann, bo, cy) = at_the_dock()
     ShownFish { id, report } = log_the_five(ann, cy, bo)[4]
@@ -196,7 +196,7 @@ test "nor does a dispute that's slow to arrive" {
   })
 }
 
-test "fish that arrive after the screen has emptied have to be looked at too" {
+test "“Vouch for all” is refused once for fish that arrive after the screen has emptied" {
   play(() => {
     (_, ann, bo, _) = at_the_dock()
     small = [log_for(ann, "Bass", 13, bo), log_for(ann, "Bass", 14, bo)]
@@ -211,7 +211,7 @@ test "fish that arrive after the screen has emptied have to be looked at too" {
   })
 }
 
-test "an answer that's still on its way keeps its fish out of the question, and stops nothing" {
+test "“Vouch for all” leaves out a fish whose answer is on its way, and isn't refused for it" {
   play(() => {
     (_, ann, bo, cy) = at_the_dock()
     _ = log_the_five(ann, cy, bo)
@@ -228,7 +228,7 @@ test "an answer that's still on its way keeps its fish out of the question, and 
   })
 }
 
-test "an answer that fails leaves its fish in the batch, and one that's uncertain stops nothing" {
+test "a failed answer leaves its fish in the batch, and an uncertain one causes no refusal" {
   play(() => {
     (_, ann, bo, cy) = at_the_dock()
     _ = log_the_five(ann, cy, bo)
@@ -243,7 +243,7 @@ test "an answer that fails leaves its fish in the batch, and one that's uncertai
   })
 }
 
-test "opening the screen again needs no warning, unless Back first shows the list as it was" {
+test "reopening the Vouch screen needs no warning, unless Back first shows the list as it was" {
   play(() => {
     (_, ann, bo, cy) = at_the_dock()
     ShownFish { id, report } = log_the_five(ann, cy, bo)[3]
@@ -279,7 +279,7 @@ test "the partner can answer for a fish on its own page, go back, and vouch for 
   })
 }
 
-test "a change that only the server has seen is refused once too" {
+test "“Vouch for all” is refused once for a change that only the server has seen" {
   play(() => {
     (_, ann, bo, cy) = at_the_dock()
     ShownFish { id, report } = log_the_five(ann, cy, bo)[3]
@@ -294,7 +294,7 @@ test "a change that only the server has seen is refused once too" {
   })
 }
 
-test "a fish that comes with a slow answer, while the question is open, isn't vouched for" {
+test "a fish that arrives with a slow answer, after “Vouch for all” is pressed, isn't vouched for" {
   play(() => {
     (_, ann, bo, cy) = at_the_dock()
     _ = log_the_five(ann, cy, bo)
@@ -312,7 +312,7 @@ test "a fish that comes with a slow answer, while the question is open, isn't vo
 
 // ## On a bad signal
 
-test "if the request or its reply is lost, all five are vouched for, and the page says so" {
+test "if a batch or its reply is lost, its fish are still vouched for, and the page says so" {
   play(() => {
     (_, ann, bo, cy) = at_the_dock()
     _ = log_the_five(ann, cy, bo)
