@@ -3,7 +3,8 @@ import test_tabs { BrowserTab, css }
 import server/scenarios { becomes_true, wait }
 import ./account { signed_in }
 import ./helpers {
-  busy_morning, enter, entrant, kind, march, on_the_water, spring_derby, with_olga_fishing,
+  at_the_dock, busy_morning, enter, entrant, kind, log_for, march, on_the_water, spring_derby,
+  with_olga_fishing,
 }
 import ./main { play }
 import ./rows { DerbyDetails }
@@ -46,6 +47,25 @@ test "every catch is listed, newest first, and can be searched and sorted" with 
   })
 }
 
+test "a correction doesn't move a catch among those that were caught at the same time"
+    with test_tabs {
+  play(() => {
+    (_, ann, bo, _) = at_the_dock()
+    bass = ann.report("Bass", 17, bo)
+    id = ann.log(bass)
+    wait(10m)
+    _ = ann.log(ann.report("Pike", 30, bo))
+    wait(10m)
+    ann.correct(id, bass, ann.report("Bass", 18, bo))
+
+    expect ann.open("/catches").texts(css("tbody .row-link")) == ["Pike", "Bass"]
+    expect ann.open("/anglers/{ann.id}").texts(css(".catches a"))
+      == ["30-inch Pike", "18-inch Bass"]
+    expect ann.spreadsheet_column("Species") == ["Pike", "Bass"]
+    expect bo.open("/vouch").texts(css(".requests h3")) == ["18-inch Bass", "30-inch Pike"]
+  })
+}
+
 // ## Searching
 
 fn lengths_found(tab: BrowserTab, search: Str) -> Text {
@@ -80,6 +100,32 @@ test "a search for a length lists just that length, and a time or a mark finds i
     ]
 
     for (search, found) in searches { expect lengths_found(tab, search) == found }
+  })
+}
+
+test "a search for a length may have its unit or a comma, and follows new catches" with test_tabs {
+  play(() => {
+    (_, ann, bo, cy) = at_the_dock()
+    _ = (
+      log_for(ann, "Bass", 20, bo),
+      log_for(ann, "Bass", 18.25, bo),
+      log_for(ann, "Bass", 18, bo),
+    )
+    _ = (log_for(cy, "Pike", 30, bo), log_for(cy, "Pike", 20, bo))
+    tab = bo.open("/catches")
+    expect lengths_found(tab, "20 INCHES") == "20 in, 20 in"
+    expect tab.texts(css("tbody .row-link")) == ["Pike", "Bass"]
+    expect lengths_found(tab, "18,25") == "18.25 in"
+    expect lengths_found(tab, "bass 18") == "18 in, 18.25 in"
+    expect lengths_found(tab, "20 cm") == ""
+    expect lengths_found(tab, "") == "20 in, 30 in, 18 in, 18.25 in, 20 in"
+
+    _ = lengths_found(tab, "20")
+    _ = (log_for(cy, "Bass", 20, bo), log_for(cy, "Bass", 21, bo))
+    wait(5s)
+    expect tab.texts(css("tbody td:is(:nth-child(1), :nth-child(2), :nth-child(4))")).join(", ")
+      == "Bass, 20 in, cy, Pike, 20 in, cy, Bass, 20 in, ann"
+    expect tab.value("Search") == "20"
   })
 }
 

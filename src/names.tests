@@ -1,4 +1,11 @@
 // The rules and the mutations share these functions, so no proof would notice a slip in one.
+import calls { Edit }
+import server/scenarios
+import ./account
+import ./helpers { at_the_dock, Entrant, kind, rosters }
+import ./main { play }
+import ./rows { TeamDetails }
+import ./species
 
 const real_names: [Str] = [
   "Ann Lee",
@@ -71,3 +78,39 @@ test "real names are allowed, and are told apart" {
 
 expect key("\u{ff21}nn \u{1d5ab}ee") == key("Ann Lee")
 expect not is_visible(each("\u{202e}nnA", "\u{3164}", "Ann\u{2800}", "Ann\u{0}", "An\u{200a}n"))
+
+test "a person's, a species' and a team's names are each refused in their own words"
+    with scenarios {
+  play(() => {
+    (olga, _, _, cy) = at_the_dock()
+    olga.create_team("Loons", [])
+    expect rename_cy(cy, " ANN") fails e
+      and e.message == "Someone has that name already. Add an initial or a nickname."
+    expect add_species(olga, " BASS") fails e
+      and e.message == "That species is already on the list."
+    expect olga.create_team(" LOONS", []) fails e
+      and e.message == "Another team in this derby has that name."
+
+    // These are taken too, but it's the hidden character that's mentioned.
+    message =
+      "That name has a hidden character or an unusual space. Type it again with plain letters."
+    expect rename_cy(cy, "ann\u{200b}") fails e and e.message == message
+    expect add_species(olga, "Bass\u{200b}") fails e and e.message == message
+    expect olga.create_team("Loons\u{200b}", []) fails e and e.message == message
+
+    // A name is only taken among its own kind, and not by its holder.
+    rename_cy(cy, "Bass")
+    add_species(olga, "Loons")
+    olga.create_team("Bass", [])
+    olga.change_team("Loons", TeamDetails { name: "LOONS" })
+    expect rosters(cy) == ["Bass: ", "LOONS: "]
+  })
+}
+
+fn rename_cy(cy: Entrant, name: Str) {
+  _ = cy.client.send(Server.account.rename(Edit.of("cy", name)))
+}
+
+fn add_species(organizer: Entrant, name: Str) {
+  organizer.client.send(Server.species.add(organizer.derby_id, kind(name, 12, 20)))
+}

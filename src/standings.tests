@@ -1,6 +1,6 @@
 import test_tabs { css }
-import server/scenarios { becomes_true }
-import ./helpers { busy_morning, enter, entrant, on_the_water, stocked_derby }
+import server/scenarios { becomes_true, wait }
+import ./helpers { at_the_dock, busy_morning, enter, entrant, on_the_water, stocked_derby }
 import ./main { play }
 
 with scenarios
@@ -53,5 +53,25 @@ test "a fish counts only in its own derby" with test_tabs {
     _ = enter(ann.client, other_id)
     expect admin.send(Server.standings.all(other_id)).map(it => it.total) == [0]
     expect admin.send(Server.standings.records(other_id)).is_empty()
+  })
+}
+
+test "the standings of over ten anglers can be searched by name, and keep their places"
+    with test_tabs {
+  play(() => {
+    (_, ann, bo, cy) = at_the_dock()
+    _ = (ann.land("Bass", 20, bo), cy.land("Pike", 32, bo))
+    for name in ["di", "ed", "flo", "gus", "hal", "ivy"] { _ = entrant(ann.derby_id, name) }
+    expect not bo.open("").is_visible("Find an angler")
+
+    _ = entrant(ann.derby_id, "jo")
+    tab = bo.open("")
+    tab.type("Find an angler", "cy")
+    wait(1s)
+    expect tab.texts(css(".standings :is(.place, .name, .total)")) == ["2", "cy", "80.00"]
+    expect tab.texts(css(".kept b")) == ["32 in"] and tab.count(css(".bag-strip .open")) == 4
+    tab.type("Find an angler", "100")
+    wait(1s)
+    expect tab.count(css(".standings .name")) == 0
   })
 }

@@ -2,8 +2,8 @@ import test_tabs { browser_only, BrowserTab, css, role }
 import server/scenarios { becomes_true, kill, start, wait }
 import ./entries
 import ./helpers {
-  entrant, land_anns_five, land_bos_two, lines_shown, rosters, totals, with_olga_fishing,
-  with_two_teams,
+  at_the_dock, entrant, land_anns_five, land_bos_two, lines_shown, rosters, totals,
+  with_olga_fishing, with_two_teams,
 }
 import ./main { play }
 
@@ -99,6 +99,28 @@ test "a team's fish has its marks, and stops counting when it's disqualified" {
     expect team_texts(bo.open(""), ".kept .badge") == ["Was disputed"]
     olga.disqualify(id, "Snagged")
     expect totals(bo).0 == "Herons 0, Loons 0"
+  })
+}
+
+test "over ten teams can be searched by name, which leaves the anglers' standings alone" {
+  play(() => {
+    (olga, ann, bo, cy) = at_the_dock()
+    _ = (ann.land("Bass", 20, bo), cy.land("Pike", 32, bo))
+    olga.create_team("Loons", [ann.id])
+    olga.create_team("Herons", [cy.id])
+    for number in 1..=8 { olga.create_team("T{number}", []) }
+    expect not bo.open("").is_visible("Find a team")
+
+    olga.create_team("T9", [])
+    tab = bo.open("")
+    tab.type("Find a team", "her")
+    wait(1s)
+    expect team_texts(tab, ":is(.place, .name, .total)") == ["2", "Herons", "80.00"]
+    expect team_texts(tab, ".kept :is(small, .caught-by)") == ["Pike", "cy"]
+    expect tab.texts(css(".standings:not(.team-standings) .name")) == ["ann", "cy", "bo", "olga"]
+    tab.type("Find a team", "cy")
+    wait(1s)
+    expect team_texts(tab, ".name").is_empty()
   })
 }
 

@@ -54,6 +54,24 @@ test "a fish that's corrected into a tie is the spare, for its angler and their 
   })
 }
 
+test "a fish that's corrected into a tie doesn't take a teammate's place in their bag" {
+  play(() => {
+    (olga, ann, bo, cy) = at_the_dock()
+    olga.create_team("Loons", [ann.id, cy.id])
+    (short, longer) = (ann.report("Bass", 17, bo), ann.report("Bass", 18, bo))
+    id = ann.log(short)
+    wait(10m)
+    _ = (cy.land("Bass", 20, bo), cy.land("Bass", 18, bo))
+    wait(10m)
+    ann.correct(id, short, longer)
+    bo.answer(id, longer, :vouched)
+
+    expect totals(bo) == ("Loons 19000", "cy 19000, ann 9000")
+    loons = copy bo.client.send(Server.team_standings.all(bo.derby_id))[0]
+    expect loons.bag.map(it => copy it.angler.name) == ["cy", "cy"]
+  })
+}
+
 type Member = ann | bo
 type Kind = bass | pike | perch
 type Minute = Int where 0 <= it <= 2

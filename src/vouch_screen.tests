@@ -104,6 +104,20 @@ test "“Vouch for all” shows only when it would vouch for two fish or more" {
   })
 }
 
+test "“Vouch for all” is disabled while answers that are on their way leave it just one fish" {
+  play(() => {
+    (_, ann, bo, cy) = at_the_dock()
+    _ = (log_for(ann, "Pike", 30, bo), log_for(cy, "Perch", 10, bo))
+    tab = bo.open("/vouch")
+    expect not tab.is_disabled("Vouch for all 2")
+    tab.set_network(:late_request(4s), only: "vouching/answer")
+    tab.click("Dispute cy's 10-inch Perch")
+    expect tab.is_disabled("Vouch for all 2")
+    wait(10s)
+    expect button_text(tab).is_empty() and statuses(ann) == "waiting disputed"
+  })
+}
+
 test "one confirmation vouches for 200 fish" {
   set_time_limit(2m)
   play(() => {
@@ -307,6 +321,44 @@ test "a fish that arrives with a slow answer, after “Vouch for all” is press
     tab.click("Vouch for them")
     expect tab.screen().contains("so none was vouched for")
     expect statuses(ann) == "waiting waiting waiting waiting disputed waiting"
+  })
+}
+
+test "canceling “Vouch for all” uses up no warning, and each later change gets its own" {
+  play(() => {
+    (_, ann, bo, cy) = at_the_dock()
+    ShownFish { id, report } = log_the_five(ann, cy, bo)[3]
+    tab = bo.open("/vouch")
+    _ = log_for(cy, "Pike", 50, bo)
+    wait(5s)
+    tab.click("Vouch for all 6")
+    tab.click("Cancel")
+    press_and_confirm(tab, 6)
+    expect tab.has_text(role(:alert), "That wasn't saved") and totals(ann).1 == ""
+
+    ann.correct(id, report, Report { ..report, length: 36 })
+    wait(5s)
+    needs_two_tries(tab, ann, 6)
+    expect totals(ann).1 == "ann 27500, cy 20500"
+  })
+}
+
+test "a change on one derby's Vouch screen causes no refusal on another's" {
+  play(() => {
+    (olga, ann, bo, cy) = at_the_dock()
+    ShownFish { id, report } = log_the_five(ann, cy, bo)[3]
+    other_id = stocked_derby(olga.client)
+    (other_ann, other_bo) = (enter(ann.client, other_id), enter(bo.client, other_id))
+    _ = (log_for(other_ann, "Bass", 13, other_bo), log_for(other_ann, "Bass", 14, other_bo))
+    tab = bo.open("/vouch")
+    ann.correct(id, report, Report { ..report, length: 50 })
+    expect becomes_true(5s, () => fish_shown(tab).has("50-inch Pike"))
+
+    tab.click(css("header nav a[href='/']"))
+    tab.click(css("a[href='/derbies/{other_id}']"))
+    tab.click(css(".sections a[href$=vouch]"))
+    press_and_confirm(tab, 2)
+    expect totals(other_ann).1 == "ann 13500" and totals(ann).1 == ""
   })
 }
 
