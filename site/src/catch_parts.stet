@@ -1,5 +1,5 @@
 // What's shown of a catch on several screens.
-import calls
+import calls { Seen }
 import locale
 import ../../share/lateness
 import ../../share/lengths { Ruler }
@@ -8,8 +8,7 @@ import ../../share/squads { Squad }
 import ../../src/bags { Status }
 import ../../src/derbies { DerbyPage }
 import ../../src/logbook { ListedCatch }
-import ../../src/rows { Answer }
-import ../../src/vouching
+import ../../src/rows { Answer, Report }
 import ./fish_art { FishArt }
 
 pub table status_label(status: Status) -> Str {
@@ -103,19 +102,15 @@ pub view CatchRow(derby: DerbyPage, listed: ListedCatch) {
   </li>
 }
 
-// The partner's buttons, which leave out the answer that they've already given. They call
-// `on.send` as an answer sets off, and `on.failure` if it then fails.
-pub view AnswerButtons(derby_id: Str, listed: ListedCatch, ruler: Ruler, on.send, on.failure) {
+// A partner's answer, with the report that they gave it for.
+pub data Reply { seen: Seen<Report>, answer: Answer }
+
+// The partner's buttons, which leave out the answer that they've already given.
+pub view AnswerButtons(listed: ListedCatch, ruler: Ruler, on.reply: Reply) {
   live decision = calls.deciding_on(listed.report)
   live fish = "{listed.angler.name}'s {describe(listed, ruler)}"
 
-  fn send(answer: Answer) {
-    on.send()
-    await Server.vouching.answer(derby_id, listed.id, @decision.seen, answer) catch failure {
-      on.failure()
-      fail failure
-    }
-  }
+  fn send(answer: Answer) { await on.reply(Reply { seen: @decision.seen, answer }) }
 
   if listed.status is not :in_bag | :spare {
     <button class="primary" aria-label="Vouch for {@fish}" on.click={await send(:vouched)}>

@@ -10,6 +10,7 @@ import ../../src/logbook { ListedCatch }
 import ../../src/notes
 import ../../src/rows { Phase }
 import ../../src/rulings
+import ../../src/vouching
 import ./board { Board }
 import ./catch_parts {
   AnswerButtons, describe, Disputes, Marks, needs_dispute_mark, StatusBadge, TeammateNotice,
@@ -56,7 +57,11 @@ view CatchScreen(derby_id: Text, id: Text) at "/derbies/{derby_id}/catches/{id}"
       </dl>
       <div class="row">
         if @shown.may_answer {
-          <AnswerButtons derby_id={derby_id} listed={@listed} ruler={@ruler}/>
+          <AnswerButtons
+            listed={@listed}
+            ruler={@ruler}
+            on.reply={await Server.vouching.answer(derby_id, id, value.seen, value.answer)}
+          />
         }
         if @shown.may_change {
           <a class="button" href="/derbies/{derby_id}/catches/{id}/correct">
