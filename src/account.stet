@@ -32,18 +32,12 @@ pub fn name_an_admin(edit db: State, user_id: Str) {
 }
 
 // Anglers pick their partner by name, and the standings show nothing else, so no two may look
-// alike.
+// alike. Even their saved name is refused if it's hidden, since no other edit depends on saving it.
 fn refusal(db: State, user_id: Str, name: Str) -> Literal? {
-  if not names.is_visible(name) { return names.hidden_refusal }
-
-  name_key = names.key(name)
-  is_taken =
-    db.names.all().to_list().any(((id, other)) => id != user_id and names.key(other) == name_key)
-  if is_taken {
-    "Someone has that name already. Add an initial or a nickname."
-  } else {
-    none
-  }
+  others = db.names.all()
+    .to_list()
+    .filter_map(((id, other)) => if id != user_id { copy other } else { none })
+  names.refusal(name, others, "Someone has that name already. Add an initial or a nickname.")
 }
 
 export query my_name(user: User, db: State) -> UserName {

@@ -14,6 +14,15 @@ pub fn key(name: Str) -> Text {
   unicode.name_key(unicode.words(unicode.nfkc(drawn)).join(" "))
 }
 
+// Says why a person, a species or a team can't have this name, if it can't. `others` are the names
+// of the rest of its kind. An earlier release may have saved a name with hidden characters, so the
+// one that's passed as `may_keep` is let off that test. It still has to differ from the others.
+pub fn refusal(name: Str, others: [Text], if_taken: Literal, may_keep: Text? = none) -> Literal? {
+  if may_keep != name and not is_visible(name) { return hidden_refusal }
+  name_key = key(name)
+  if others.any(other => key(other) == name_key) { if_taken } else { none }
+}
+
 pub const hidden_refusal: Literal =
   "That name has a hidden character or an unusual space. Type it again with plain letters."
 

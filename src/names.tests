@@ -1,4 +1,4 @@
-// The rules and the mutations share these functions, so no proof would notice a slip in one.
+// The rules and the mutations share `key` and `is_visible`, so no proof would notice a slip in one.
 import calls { Edit }
 import server/scenarios
 import ./account
@@ -78,6 +78,13 @@ test "real names are allowed, and are told apart" {
 
 expect key("\u{ff21}nn \u{1d5ab}ee") == key("Ann Lee")
 expect not is_visible(each("\u{202e}nnA", "\u{3164}", "Ann\u{2800}", "Ann\u{0}", "An\u{200a}n"))
+
+test "a saved name may keep its hidden characters, but not if it's taken" {
+  saved: Text = "Pike\u{200b}"
+  expect refusal(saved, ["Bass"], "Taken.") == hidden_refusal
+  expect refusal(saved, ["Bass"], "Taken.", may_keep: saved) is none
+  expect refusal(saved, ["Bass", "PIKE"], "Taken.", may_keep: saved) == "Taken."
+}
 
 test "a person's, a species' and a team's names are each refused in their own words"
     with scenarios {

@@ -64,19 +64,16 @@ fn check_details(db: State, derby_id: Str, id: Str, details: SpeciesDetails) {
   ruler = access.open_derby(db, derby_id).details.ruler
   check_on_ruler(ruler, details.sizes.minimum, "sizes.minimum")
   check_on_ruler(ruler, details.sizes.trophy, "sizes.trophy")
-  if db.species.get((derby_id, id))?.details.name != details.name
-      and not names.is_visible(details.name) {
-    fail calls.invalid(names.hidden_refusal, field: "name")
-  }
-
-  name_key = names.key(details.name)
-  is_taken = db.species.all()
+  others = db.species.all()
     .under(derby_id)
     .to_list()
-    .any(((key, other)) => key.1 != id and names.key(other.details.name) == name_key)
-  if is_taken {
-    fail calls.invalid("That species is already on the list.", field: "name")
-  }
+    .filter_map(((key, other)) => if key.1 != id { copy other.details.name } else { none })
+
+  // Its saved name may stay, so that its lengths can be edited without renaming it.
+  saved = db.species.get((derby_id, id))?.details.name
+  refusal =
+    names.refusal(details.name, others, "That species is already on the list.", may_keep: saved)
+  if refusal is some(reason) { fail calls.invalid(reason, field: "name") }
 }
 
 pub fn check_on_ruler(ruler: Ruler, length: Length, field: Str) {

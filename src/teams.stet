@@ -91,18 +91,16 @@ fn check_name(db: State, derby_id: Str, id: Str, name: Str) {
     }
   }
 
-  if db.teams.get((derby_id, id))?.details.name != name and not names.is_visible(name) {
-    fail calls.invalid(names.hidden_refusal, field: "name")
-  }
-
-  name_key = names.key(name)
-  is_taken = db.teams.all()
+  others = db.teams.all()
     .under(derby_id)
     .to_list()
-    .any(((key, other)) => key.1 != id and names.key(other.details.name) == name_key)
-  if is_taken {
-    fail calls.invalid("Another team in this derby has that name.", field: "name")
-  }
+    .filter_map(((key, other)) => if key.1 != id { copy other.details.name } else { none })
+
+  // Its saved name may stay, so that its members can be changed without renaming it.
+  saved = db.teams.get((derby_id, id))?.details.name
+  refusal =
+    names.refusal(name, others, "Another team in this derby has that name.", may_keep: saved)
+  if refusal is some(reason) { fail calls.invalid(reason, field: "name") }
 }
 
 fn check_members(db: State, derby_id: Str, id: Text, team: TeamDetails) {
