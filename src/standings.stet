@@ -6,6 +6,7 @@ import ../share/scoring { score }
 import ./access
 import ./bags { Logged }
 import ./derbies { Angler }
+import ./ranking { Contender, ranked }
 import ./rows { SpeciesDetails }
 import ./state { State }
 
@@ -26,6 +27,12 @@ pub data Standing {
   total: Size,
   waiting: Int,
   place: Int? = none,
+}
+
+Standing is Contender {
+  fn points(self) -> Size { @total }
+  fn has_fish(self) -> Bool { not @bag.is_empty() }
+  fn in_place(self, place: Int?) -> Standing { Standing { ..self, place } }
 }
 
 // Gives the leader first. Anglers who are tied come in the order of their names.
@@ -90,18 +97,6 @@ pub fn kept(fish: Fish, log: [Logged]) -> KeptFish {
   }
 }
 
-fn ranked(standings: [Standing]) -> List<Standing> {
-  claim is_permutation(result.map(unplaced), standings.map(unplaced))
-  claim is_ranked(result)
-
-  placed = standings.map(standing => {
-    ahead = standings.count(other => other.total > standing.total)
-    Standing { ..standing, place: if standing.bag.is_empty() { none } else { ahead + 1 } }
-  })
-
-  placed.sorted_by(standing => -standing.total)
-}
-
 // The longest fish of a species that counts, whether or not it's in a bag.
 pub data Record { key id: Text, species: SpeciesDetails, length: Length, angler: Angler }
 
@@ -161,8 +156,6 @@ fn record_of(db: State, derby_id: Str, species_id: Str) -> Record? {
 }
 
 // ## What the claims mean
-
-spec fn unplaced(standing: Standing) -> Standing { Standing { ..standing, place: none } }
 
 pub spec fn is_ranked(standings: [Standing]) -> Bool {
   (every later in 0..standings.size {

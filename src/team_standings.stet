@@ -5,6 +5,7 @@ import ../share/team_bag { points_in, TeamFish }
 import ./access
 import ./bags { Logged }
 import ./derbies { Angler, ListedTeam }
+import ./ranking { Contender, ranked }
 import ./rows { Derby }
 import ./standings { KeptFish }
 import ./state { State }
@@ -20,6 +21,12 @@ pub data TeamStanding {
   bag: List<SharedFish>,
   total: Size,
   place: Int? = none,
+}
+
+TeamStanding is Contender {
+  fn points(self) -> Size { @total }
+  fn has_fish(self) -> Bool { not @bag.is_empty() }
+  fn in_place(self, place: Int?) -> TeamStanding { TeamStanding { ..self, place } }
 }
 
 // Gives the leader first. Teams that are tied come in the order of their names.
@@ -54,24 +61,14 @@ fn unranked(db: State, derby_id: Str, derby: Derby, team: ListedTeam) -> TeamSta
   squad = team_bags.squad_of(derby, team.details)
   log = team_bags.log_of(db, derby_id, squad)
   best = team_bags.bag_from(log, squad)
-  prove every at in 0..team.details.member_ids.size {
-    team.details.member_ids.count(other => other == team.details.member_ids[at]) <= 1
-  }
 
+  // Nobody is on a saved team twice, which is why `is_true` finds no catch in its bag twice.
   prove squad.member_ids.all_distinct(id => id)
-  bag = best.map(fish => shared(db, fish, log))
-  prove every kept in bag { team.details.member_ids.has(kept.angler.id) }
-  prove every kept in bag { standings.is_marked_truly(db, derby_id, kept.fish) }
-  prove every kept in bag { standings.is_earned(db, derby_id, kept.angler.id, kept.fish) }
-  prove every kept in bag {
-    is_earned(db, derby_id, derby, team.details.member_ids, kept)
-  }
-
   TeamStanding {
     id: team.id,
     name: team.details.name,
     members: team.details.member_ids.map(id => derbies.angler(db, id)),
-    bag,
+    bag: best.map(fish => shared(db, fish, log)),
     total: team_bag.total(best),
   }
 }
@@ -86,21 +83,7 @@ fn shared(db: State, fish: TeamFish, log: [Logged]) -> SharedFish {
   }
 }
 
-fn ranked(teams: [TeamStanding]) -> List<TeamStanding> {
-  claim is_permutation(result.map(unplaced), teams.map(unplaced))
-  claim is_ranked(result)
-
-  placed = teams.map(team => {
-    ahead = teams.count(other => other.total > team.total)
-    TeamStanding { ..team, place: if team.bag.is_empty() { none } else { ahead + 1 } }
-  })
-
-  placed.sorted_by(team => -team.total)
-}
-
 // ## What the claims mean
-
-spec fn unplaced(team: TeamStanding) -> TeamStanding { TeamStanding { ..team, place: none } }
 
 spec fn is_ranked(teams: [TeamStanding]) -> Bool {
   (every later in 0..teams.size {
