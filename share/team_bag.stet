@@ -116,7 +116,7 @@ fn has_room(held: [TeamFish], fish: TeamFish) -> Bool {
 }
 
 // ## What the claims mean
-// The limits are written out again, as the ticket gives them.
+// The limits are written out again, so that a slip in the constants breaks a claim.
 
 pub spec fn points_in(bag: [TeamFish]) -> Int { bag.sum(fish => fish.points) }
 

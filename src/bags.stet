@@ -104,11 +104,14 @@ pub fn whole_log(db: State, derby_id: Str) -> List<Logged> {
   scored(db, db.catches.all().under(derby_id).to_list())
 }
 
-// Sorts the fish that was logged first to the front, where it wins a tie. One that has no time
-// comes before any that has. An id won't do for this, since a correction moves the time and keeps
-// the id.
-pub fn Logged.tie_order(self) -> (Bool, Moment) {
-  (@saved.logged_at is not none, @saved.logged_at else Moment.epoch())
+// Settles every tie between fish, for a record or in a bag: the one that comes first here wins.
+// That's the one with the earlier "Logged" time, and one that has none comes before any that has.
+// The id only decides between equal times, since a correction moves the time and keeps the id.
+pub fn in_tie_order(take log: List<Logged>) -> List<Logged> {
+  log.sort_by(
+    it => (it.saved.logged_at is not none, it.saved.logged_at else Moment.epoch(), it.id[..])
+  )
+  log
 }
 
 // It's none for an undersized fish.
@@ -152,7 +155,7 @@ fn counted(log: [Logged]) -> List<Fish> {
     result.count_of(fish) == log.count(entry => entry.as_fish() == fish)
   }
 
-  in_order = log.sorted_by(entry => entry.tie_order())
+  in_order = in_tie_order(log)
   proof each_entry_gives_its_fish(in_order)
   in_order.filter_map(entry => entry.as_fish())
 }

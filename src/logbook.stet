@@ -79,12 +79,14 @@ pub fn all_listed(db: State, derby_id: Str, log: [Logged]) -> List<ListedCatch> 
   shown
 }
 
-// Of two that were caught in the same minute, the one that was logged later comes first.
-pub fn newest_first(as_logged: [ListedCatch]) -> List<ListedCatch> {
-  claim is_permutation(result, as_logged)
+// Takes the catches in the order that they were first saved, which is that of their ids. Of two
+// that were caught at the same time, the one that was saved later comes first. That isn't the
+// "Logged" time, so correcting a length doesn't move a catch in the list.
+pub fn newest_first(as_saved: [ListedCatch]) -> List<ListedCatch> {
+  claim is_permutation(result, as_saved)
   claim every i in 1..result.size { result[i - 1].report.caught_at >= result[i].report.caught_at }
 
-  as_logged.sorted_by(it => it.report.caught_at).reversed()
+  as_saved.sorted_by(it => it.report.caught_at).reversed()
 }
 
 export query all(_user: User, db: State, derby_id: Text) -> List<ListedCatch> {

@@ -144,9 +144,12 @@ fn record_of(db: State, derby_id: Str, species_id: Str) -> Record? {
     }
   }
 
-  counted =
-    bags.log_of_species(db, derby_id, species_id).filter(entry => entry.as_fish() is not none)
-  longest = try counted.min_by(entry => (-entry.saved.report.length.units, entry.tie_order()))
+  var counted = bags.log_of_species(db, derby_id, species_id)
+  counted.retain(entry => entry.as_fish() is not none)
+  length = try counted.max_by(entry => entry.saved.report.length)?.saved.report.length
+  tied = bags.in_tie_order(counted.filter(entry => entry.saved.report.length == length))
+  longest = try tied.first()
+  prove counted.has(longest)  // which the claims need, to know that it's saved and counts
   Record {
     id: longest.id,
     species: longest.species,

@@ -30,7 +30,7 @@ pub fn log_of(db: State, derby_id: Str, squad: Squad) -> List<Logged> {
 
   log = squad.member_ids.flat_map(id => bags.log_of(db, derby_id, id))
   prove if squad.member_ids.all_distinct(id => id) { log.all_distinct(entry => entry.id) }
-  log.sorted_by(entry => (entry.tie_order(), entry.id[..]))
+  bags.in_tie_order(log)
 }
 
 // Gives none if it doesn't count for the team.
