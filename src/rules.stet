@@ -7,6 +7,8 @@ import ./state { State }
 // Who is making the change.
 pub data Actor { id: Text, is_organizer: Bool }
 
+// ## People
+
 pub fn own_names(before: State, after: State, by: Actor) -> Bool {
   after.names.all_changes(before.names, (id, _, _) => id == by.id or by.is_organizer)
 }
@@ -22,6 +24,21 @@ pub fn names_are_unique(before: State, after: State) -> Bool {
 
 pub fn names_are_visible(before: State, after: State) -> Bool {
   after.names.all_changes(before.names, (_, _, now) => names.is_visible(now else return true))
+}
+
+// ## Derbies, their species and their entries
+
+pub fn set_up_by_organizers(before: State, after: State, by: Actor) -> Bool {
+  after.derbies.all_changes(before.derbies, (_, _, _) => by.is_organizer)
+    and after.species.all_changes(before.species, (_, _, _) => by.is_organizer)
+}
+
+// Lengths are saved as plain numbers, so a new ruler could turn a vouched 18 inches into 18 cm.
+pub fn rulers_stay(before: State, after: State) -> Bool {
+  after.derbies.all_changes(before.derbies, (id, was, now) => match (was, now) {
+    (some(a), some(b)) => a.details.ruler == b.details.ruler or before.species.count_under(id) == 0
+    else => true
+  })
 }
 
 // A species that was listed twice would have four places in a bag.
@@ -43,53 +60,13 @@ pub fn species_names_are_visible(before: State, after: State) -> Bool {
   })
 }
 
-pub fn teams_are_told_apart(before: State, after: State) -> Bool {
-  after.teams.all_changes(before.teams, (key, was, now) => {
-    name = now?.details.name else return true
-    if was?.details.name == name { return true }
-    name_key = names.key(name)
-    names.is_visible(name)
-      and after.teams.all()
-        .under(key.0)
-        .to_list()
-        .all(((other_key, other)) => other_key == key or names.key(other.details.name) != name_key)
-  })
-}
-
-pub fn teams_come_from_organizers(before: State, after: State, by: Actor) -> Bool {
-  after.teams.all_changes(before.teams, (key, was, now) => {
-    by.is_organizer or only_lost_leavers(after, key.0, was, now)
-  })
-}
-
-// Whether all that's happened to a team is that members have left the derby.
-fn only_lost_leavers(after: State, derby_id: Str, was: Team?, now: Team?) -> Bool {
-  (some(a), some(b)) = (was, now) else return false
-  a.details.name == b.details.name
-    and b.details.member_ids.all(id => a.details.member_ids.has(id))
-    and a.details.member_ids.all(
-      id => b.details.member_ids.has(id) or not after.entries.has((derby_id, id))
-    )
-}
-
-pub fn set_up_by_organizers(before: State, after: State, by: Actor) -> Bool {
-  after.derbies.all_changes(before.derbies, (_, _, _) => by.is_organizer)
-    and after.species.all_changes(before.species, (_, _, _) => by.is_organizer)
-}
-
-// Lengths are saved as plain numbers, so a new ruler could turn a vouched 18 inches into 18 cm.
-pub fn rulers_stay(before: State, after: State) -> Bool {
-  after.derbies.all_changes(before.derbies, (id, was, now) => match (was, now) {
-    (some(a), some(b)) => a.details.ruler == b.details.ruler or before.species.count_under(id) == 0
-    else => true
-  })
-}
-
 pub fn own_entries(before: State, after: State, by: Actor) -> Bool {
   after.entries.all_changes(before.entries, (key, _, entry) => {
     key.1 == by.id or (entry is none and by.is_organizer)
   })
 }
+
+// ## Logging and correcting catches
 
 pub fn own_catches(before: State, after: State, by: Actor) -> Bool {
   after.catches.all_changes(before.catches, (_, was, now) => match (was, now) {
@@ -123,10 +100,7 @@ pub fn logging_times_are_true(before: State, after: State, time: Moment) -> Bool
   })
 }
 
-pub fn own_notes(before: State, after: State, by: Actor) -> Bool {
-  after.notes.all_old_rows(before.notes, note => note.owner == by.id)
-    and after.notes.all_new_values(before.notes, note => note.owner, owner => owner == by.id)
-}
+// ## Vouches and disputes
 
 // An answer is only ever given by the partner, to a report that was already saved. So a report
 // that's new or has changed can't have one.
@@ -181,6 +155,8 @@ fn has_only_the_answer(saved: Catch) -> Bool {
   saved.answer is :disputed and saved.disputes.is_empty()
 }
 
+// ## Disqualifications
+
 // A fish that stays disqualified can't be changed or deleted, which would hide the ruling.
 pub fn rulings_come_from_organizers(before: State, after: State, by: Actor) -> Bool {
   after.catches.all_changes(before.catches, (_, was, now) => {
@@ -201,6 +177,8 @@ pub fn disqualified_fish_stay_out(before: State, after: State) -> Bool {
       or not before.has_disqualified_twin(key.0, saved.angler_id, saved.report)
   })
 }
+
+// ## Every catch fits its derby
 
 pub fn catches_fit(before: State, after: State) -> Bool {
   after.catches.all_changes(before.catches, (key, was, now) => {
@@ -263,6 +241,44 @@ spec fn is_valid_catch(db: State, derby_id: Str, saved: Catch) -> Bool {
 
 pub proof fn a_new_state_is_valid() { claim is_valid(State {}) }
 
+// ## Private notes
+
+pub fn own_notes(before: State, after: State, by: Actor) -> Bool {
+  after.notes.all_old_rows(before.notes, note => note.owner == by.id)
+    and after.notes.all_new_values(before.notes, note => note.owner, owner => owner == by.id)
+}
+
+// ## Teams
+
+pub fn teams_come_from_organizers(before: State, after: State, by: Actor) -> Bool {
+  after.teams.all_changes(before.teams, (key, was, now) => {
+    by.is_organizer or only_lost_leavers(after, key.0, was, now)
+  })
+}
+
+// Whether all that's happened to a team is that members have left the derby.
+fn only_lost_leavers(after: State, derby_id: Str, was: Team?, now: Team?) -> Bool {
+  (some(a), some(b)) = (was, now) else return false
+  a.details.name == b.details.name
+    and b.details.member_ids.all(id => a.details.member_ids.has(id))
+    and a.details.member_ids.all(
+      id => b.details.member_ids.has(id) or not after.entries.has((derby_id, id))
+    )
+}
+
+pub fn teams_are_told_apart(before: State, after: State) -> Bool {
+  after.teams.all_changes(before.teams, (key, was, now) => {
+    name = now?.details.name else return true
+    if was?.details.name == name { return true }
+    name_key = names.key(name)
+    names.is_visible(name)
+      and after.teams.all()
+        .under(key.0)
+        .to_list()
+        .all(((other_key, other)) => other_key == key or names.key(other.details.name) != name_key)
+  })
+}
+
 // A team is in a derby that's there, and its members have entered that and are on no other team.
 pub fn teams_fit(before: State, after: State) -> Bool {
   after.teams.all_changes(before.teams, (key, was, now) => {
@@ -284,6 +300,36 @@ pub fn teams_still_fit(before: State, after: State) -> Bool {
     })
 }
 
+// Besides what `changes_are_listed` covers, a team's total rests on its members and the setting.
+// Someone can only leave the derby while no catch names them, so that changes no total.
+pub fn team_changes_are_listed(before: State, after: State) -> Bool {
+  after.teams.all_changes(before.teams, (key, was, now) => {
+    only_lost_leavers(after, key.0, was, now) or is_listed(before, after, key.0, match (was, now) {
+      (none, some(added)) => :added_team(roster(before, added.details))
+      (some(gone), none) => :removed_team(roster(before, gone.details))
+      (some(a), some(b)) => :changed_team(roster(before, a.details), roster(before, b.details))
+      (none, none) => return true
+    })
+  })
+    and after.derbies.all_changes(before.derbies, (id, was, now) => {
+      (some(a), some(b)) = (was, now) else return true
+      a.teammates_may_vouch == b.teammates_may_vouch
+        or is_listed(before, after, id, :changed_vouching(b.teammates_may_vouch))
+    })
+}
+
+fn roster(db: State, team: TeamDetails) -> Roster {
+  Roster { team, member_names: team.member_ids.map(id => db.names.get(id) else "") }
+}
+
+// ## Final results
+
+pub fn final_only_after_fishing(before: State, after: State, time: Moment) -> Bool {
+  after.derbies.all_changes(before.derbies, (_, _, now) => {
+    if now is some(derby) and derby.is_final { time > derby.details.ends } else { true }
+  })
+}
+
 // All that can be done to a derby whose results are final is to reopen it.
 pub fn final_results_stand(before: State, after: State) -> Bool {
   after.derbies.all_changes(before.derbies, (_, was, now) => {
@@ -301,11 +347,14 @@ pub fn final_results_stand(before: State, after: State) -> Bool {
 
 fn is_final(db: State, derby_id: Str) -> Bool { db.derbies.get(derby_id)?.is_final == true }
 
-pub fn final_only_after_fishing(before: State, after: State, time: Moment) -> Bool {
-  after.derbies.all_changes(before.derbies, (_, _, now) => {
-    if now is some(derby) and derby.is_final { time > derby.details.ends } else { true }
+pub fn reopening_shows(before: State, after: State) -> Bool {
+  after.derbies.all_changes(before.derbies, (_, was, now) => {
+    (some(a), some(b)) = (was, now) else return true
+    b.was_reopened == (a.was_reopened or (a.is_final and not b.is_final))
   })
 }
+
+// ## The list of changes
 
 // A total rests on the species, the rulings, and the reports and answers that only anglers and
 // partners give. So this covers each way that an organizer could change one.
@@ -341,28 +390,6 @@ pub fn changes_are_listed(before: State, after: State) -> Bool {
     })
 }
 
-// A team's total also rests on its members and the setting. Someone can only leave the derby while
-// no catch names them, so that changes no total.
-pub fn team_changes_are_listed(before: State, after: State) -> Bool {
-  after.teams.all_changes(before.teams, (key, was, now) => {
-    only_lost_leavers(after, key.0, was, now) or is_listed(before, after, key.0, match (was, now) {
-      (none, some(added)) => :added_team(roster(before, added.details))
-      (some(gone), none) => :removed_team(roster(before, gone.details))
-      (some(a), some(b)) => :changed_team(roster(before, a.details), roster(before, b.details))
-      (none, none) => return true
-    })
-  })
-    and after.derbies.all_changes(before.derbies, (id, was, now) => {
-      (some(a), some(b)) = (was, now) else return true
-      a.teammates_may_vouch == b.teammates_may_vouch
-        or is_listed(before, after, id, :changed_vouching(b.teammates_may_vouch))
-    })
-}
-
-fn roster(db: State, team: TeamDetails) -> Roster {
-  Roster { team, member_names: team.member_ids.map(id => db.names.get(id) else "") }
-}
-
 // Whether this change added a line for the deed, or needs none because nobody has a catch.
 fn is_listed(before: State, after: State, derby_id: Str, deed: Deed) -> Bool {
   key = (derby_id, before.changes.count_under(derby_id))
@@ -380,12 +407,5 @@ pub fn lines_stand(before: State, after: State, by: Actor, time: Moment) -> Bool
       and line.organizer_name == (before.names.get(by.id) else "")
       and line.at == time
       and after.derbies.get(key.0)?.details.ruler == line.ruler
-  })
-}
-
-pub fn reopening_shows(before: State, after: State) -> Bool {
-  after.derbies.all_changes(before.derbies, (_, was, now) => {
-    (some(a), some(b)) = (was, now) else return true
-    b.was_reopened == (a.was_reopened or (a.is_final and not b.is_final))
   })
 }
