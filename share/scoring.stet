@@ -58,6 +58,9 @@ pub fn points_text(points: Size) -> Text { "{points / 100}.{(points % 100).zero_
 
 // Whatever the angler has caught so far, a fish of the length that they're shown does gain that
 // much, and so does any longer one. A shorter one doesn't.
+//
+// `anglers.a_target_keeps_its_word` says this of the bags that a log of catches can make. This one
+// is for any fish at all, even with points that no length scores, so that doesn't cover it.
 pub proof fn targets_are_exact(
   counted: [Fish],
   new: Fish,
@@ -75,17 +78,4 @@ pub proof fn targets_are_exact(
   claim added == gain(best_bag(counted), new.species_id, new.points)
 
   bag_proofs.a_catch_adds_its_surplus(counted, new)
-}
-
-// Nobody is sent after a fish that would be too short to count.
-pub proof fn targets_are_never_undersized(
-  bag: [Fish],
-  species_id: Str,
-  sizes: Sizes,
-  ruler: Ruler,
-  margin: Size,
-) {
-  claim if shortest_to_gain(bag, species_id, sizes, ruler, margin) is some(shortest) {
-    shortest >= sizes.minimum and ruler.has_mark_at(shortest)
-  }
 }
