@@ -14,9 +14,6 @@ import ./catch_parts { Marks }
 import ./derby_layout { DerbyLayout }
 import ./fish_art { FishArt }
 
-data Row { id: Text, name: Text, total: Size }
-Row is fields.Fields
-
 view StandingsScreen(derby_id: Text) at "/derbies/{derby_id}" in DerbyLayout {
   live derby = await Server.derbies.one(derby_id)
   live everyone = await Server.standings.all(derby_id)
@@ -50,7 +47,7 @@ view StandingsScreen(derby_id: Text) at "/derbies/{derby_id}" in DerbyLayout {
       <p>"The standings fill in as anglers enter and their fish are vouched for."</p>
     </div>
   } else {
-    <StandingsTable derby={@derby} everyone={@everyone}/>
+    <AnglerStandings derby={@derby} everyone={@everyone}/>
   }
   if not @teams.is_empty() {
     <hgroup id="teams" class="team-rules">
@@ -62,7 +59,7 @@ view StandingsScreen(derby_id: Text) at "/derbies/{derby_id}" in DerbyLayout {
         }
       </p>
     </hgroup>
-    <TeamsTable derby={@derby} teams={@teams}/>
+    <TeamStandings derby={@derby} teams={@teams}/>
   }
   if not @records.is_empty() {
     <h2>"Biggest of each kind"</h2>
@@ -85,28 +82,22 @@ view Winners(winners: List<Standing>) {
   }
 }
 
-view StandingsTable(derby: DerbyPage, everyone: List<Standing>) {
-  live by_id = Map.of(everyone, it => (it.angler.id, it))
-  live rows = everyone.map(it => Row { id: it.angler.id, name: it.angler.name, total: it.total })
-  live columns = [
-    data_table.column("name", "Angler", sortable: false),
-    data_table.column("bag", "Best five", cell_class: "bag-cell", has_data: false),
-    data_table.column("total", "Total", sortable: false, cell_class: "card-top", searchable: false),
-  ]
-  live table = data_table.table(@rows, row => copy row.id, @columns)
-
-  if everyone.size > 10 { <data_table.Search table={@table} label="Find an angler"/> }
-  <data_table.Table table={@table} label="Standings" class="standings">
-    view cell(row, field) {
-      standing = @by_id.get(row.id) else return
-      match field {
-        "name" => <AnglerCell derby={derby} standing={standing}/>
-        "bag" => <BagStrip derby={derby} bag={standing.bag}/>
-        else => <span class="total">{points_text(row.total)}</span>
-      }
+view AnglerStandings(derby: DerbyPage, everyone: List<Standing>) {
+  <Ranking
+    contenders={everyone}
+    row_of={it => Row { id: it.angler.id, name: it.angler.name, total: it.total }}
+    heading="Angler"
+    search_label="Find an angler"
+    label="Standings"
+    class="standings"
+  >
+    view who(standing) { <AnglerCell derby={derby} standing={standing}/> }
+    view bag(standing) {
+      <BagStrip filled={standing.bag.size}>
+        for fish in standing.bag { <StripFish derby={derby} fish={fish}/> }
+      </BagStrip>
     }
-  </data_table.Table>
-  if @table.page_count > 1 { <data_table.Footer table={@table}/> }
+  </Ranking>
 }
 
 view AnglerCell(derby: DerbyPage, standing: Standing) {
@@ -124,51 +115,24 @@ view AnglerCell(derby: DerbyPage, standing: Standing) {
   </div>
 }
 
-view Place(place: Int?) {
-  <span class="place place-{place else 0}">
-    if place is some(number) { "{number}" } else { "–" }
-  </span>
-}
-
-view BagStrip(derby: DerbyPage, bag: List<KeptFish>) {
-  <ol class="bag-strip">
-    for fish in bag { <StripFish derby={derby} fish={fish}/> }
-    for slot in bag.size..bag_limit { <li class="open" aria-hidden="true"></li> }
-  </ol>
-}
-
-view StripFish(derby: DerbyPage, fish: KeptFish, caught_by: Text? = none) {
-  <li class="kept">
-    <FishArt shape={fish.species.shape}/>
-    <b>{derby.details.ruler.format(fish.length)}</b>
-    <small>{fish.species.name}</small>
-    if caught_by is some(name) { <span class="caught-by">{name}</span> }
-    <Marks derby={derby} logged_at={fish.logged_at} was_disputed={fish.was_disputed}/>
-  </li>
-}
-
-view TeamsTable(derby: DerbyPage, teams: List<TeamStanding>) {
-  live by_id = Map.of(teams, it => (it.id, it))
-  live rows = teams.map(it => Row { id: it.id, name: it.name, total: it.total })
-  live columns = [
-    data_table.column("name", "Team", sortable: false),
-    data_table.column("bag", "Best five", cell_class: "bag-cell", has_data: false),
-    data_table.column("total", "Total", sortable: false, cell_class: "card-top", searchable: false),
-  ]
-  live table = data_table.table(@rows, row => copy row.id, @columns)
-
-  if teams.size > 10 { <data_table.Search table={@table} label="Find a team"/> }
-  <data_table.Table table={@table} label="Team standings" class="standings team-standings">
-    view cell(row, field) {
-      team = @by_id.get(row.id) else return
-      match field {
-        "name" => <TeamCell derby={derby} team={team}/>
-        "bag" => <TeamStrip derby={derby} bag={team.bag}/>
-        else => <span class="total">{points_text(row.total)}</span>
-      }
+view TeamStandings(derby: DerbyPage, teams: List<TeamStanding>) {
+  <Ranking
+    contenders={teams}
+    row_of={it => Row { id: it.id, name: it.name, total: it.total }}
+    heading="Team"
+    search_label="Find a team"
+    label="Team standings"
+    class="standings team-standings"
+  >
+    view who(team) { <TeamCell derby={derby} team={team}/> }
+    view bag(team) {
+      <BagStrip filled={team.bag.size}>
+        for shared in team.bag key shared.fish.id {
+          <StripFish derby={derby} fish={shared.fish} caught_by={shared.angler.name}/>
+        }
+      </BagStrip>
     }
-  </data_table.Table>
-  if @table.page_count > 1 { <data_table.Footer table={@table}/> }
+  </Ranking>
 }
 
 view TeamCell(derby: DerbyPage, team: TeamStanding) {
@@ -187,15 +151,6 @@ view TeamCell(derby: DerbyPage, team: TeamStanding) {
   </div>
 }
 
-view TeamStrip(derby: DerbyPage, bag: List<SharedFish>) {
-  <ol class="bag-strip">
-    for shared in bag key shared.fish.id {
-      <StripFish derby={derby} fish={shared.fish} caught_by={shared.angler.name}/>
-    }
-    for slot in bag.size..bag_limit { <li class="open" aria-hidden="true"></li> }
-  </ol>
-}
-
 view RecordCard(derby: DerbyPage, record: Record) {
   <li>
     <a class="card record" href="/derbies/{derby.id}/catches/{record.id}">
@@ -203,5 +158,68 @@ view RecordCard(derby: DerbyPage, record: Record) {
       <b>{derby.details.ruler.describe(record.length, record.species.name)}</b>
       <small class="muted">{record.angler.name}</small>
     </a>
+  </li>
+}
+
+// ## What the anglers' and the teams' standings share
+
+data Row { id: Text, name: Text, total: Size }
+Row is fields.Fields
+
+// `who` draws a contender's place and name, under the `heading`.
+view Ranking<T: Copy + Owned>(
+  contenders: List<T>,
+  row_of: fn(T) -> Row,
+  heading: Str,
+  search_label: Str,
+  label: Str,
+  who: view(T),
+  bag: view(T),
+  ...div,
+) {
+  live rows = contenders.map(it => row_of(it))
+  live by_id = Map.of(contenders, it => (copy row_of(it).id, it))
+  live columns = [
+    data_table.column("name", heading, sortable: false),
+    data_table.column("bag", "Best five", cell_class: "bag-cell", has_data: false),
+    data_table.column("total", "Total", sortable: false, cell_class: "card-top", searchable: false),
+  ]
+  live table = data_table.table(@rows, row => copy row.id, @columns)
+
+  if contenders.size > 10 { <data_table.Search table={@table} label={search_label}/> }
+  <data_table.Table table={@table} label={label} ...>
+    view cell(row, field) {
+      contender = @by_id.get(row.id) else return
+      match field {
+        "name" => who(contender)
+        "bag" => bag(contender)
+        else => <span class="total">{points_text(row.total)}</span>
+      }
+    }
+  </data_table.Table>
+  if @table.page_count > 1 { <data_table.Footer table={@table}/> }
+}
+
+view Place(place: Int?) {
+  <span class="place place-{place else 0}">
+    if place is some(number) { "{number}" } else { "–" }
+  </span>
+}
+
+// Its children are the bag's fish, which have `filled` that many spots.
+view BagStrip(filled: Size, children: view()) {
+  <ol class="bag-strip">
+    children()
+    for slot in filled..bag_limit { <li class="open" aria-hidden="true"></li> }
+  </ol>
+}
+
+view StripFish(derby: DerbyPage, fish: KeptFish, caught_by: Text? = none) {
+  <li class="kept">
+    <FishArt shape={fish.species.shape}/>
+    <b>{derby.details.ruler.format(fish.length)}</b>
+    <small>{fish.species.name}</small>
+    if caught_by is some(name) { <span class="caught-by">{name}</span> }
+    <Marks derby={derby} logged_at={fish.logged_at} was_disputed={fish.was_disputed}/>
   </li>
 }
