@@ -26,16 +26,13 @@ data Row {
   status: Status,
   was_disputed: Bool,
 
-  // The table searches a row's fields, and not what its cells draw.
-  length_text: Text,
-  time_text: Text,
-  marks_text: Text,
+  // The words that find this row, besides those in its columns' own fields. It's never drawn.
+  found_by: Text,
 }
 
 Row is fields.Fields
 
-fn Row.new(listed: ListedCatch, derby: DerbyPage) -> Row {
-  was_disputed = needs_dispute_mark(listed)
+fn Row.new(listed: ListedCatch, found_by: Str) -> Row {
   Row {
     id: listed.id,
     species: listed.species.name,
@@ -47,11 +44,16 @@ fn Row.new(listed: ListedCatch, derby: DerbyPage) -> Row {
     caught_at: listed.report.caught_at,
     logged_at: listed.logged_at,
     status: listed.status,
-    was_disputed,
-    length_text: derby.details.ruler.format(listed.report.length),
-    time_text: locale.date_time(listed.report.caught_at),
-    marks_text: marks_of(derby, listed.logged_at, was_disputed).join(" "),
+    was_disputed: needs_dispute_mark(listed),
+    found_by,
   }
+}
+
+// The length, the time and the marks, as a row's cells write them. The table can't search a cell.
+fn words_shown(listed: ListedCatch, derby: DerbyPage) -> Text {
+  length = derby.details.ruler.format(listed.report.length)
+  marks = marks_of(derby, listed.logged_at, needs_dispute_mark(listed))
+  "{length} {locale.date_time(listed.report.caught_at)} {marks.join(" ")}"
 }
 
 view CatchesScreen(derby_id: Text) at "/derbies/{derby_id}/catches" in DerbyLayout {
@@ -60,24 +62,22 @@ view CatchesScreen(derby_id: Text) at "/derbies/{derby_id}/catches" in DerbyLayo
   live statuses = Status.all.map(it => FilterOption { value: it.name, label: status_label(it) })
   live columns = [
     data_table.column("species", "Species", filter: true),
-    data_table.column("length", "Length", also_shows: ["length_text"]),
+    data_table.column("length", "Length", also_shows: ["found_by"]),
     data_table.column("points", "Points", searchable: false),
     data_table.column("angler", "Angler"),
     data_table.column("partner", "Partner", cell_class: "wide-only"),
-    data_table.column("caught_at", "Caught", also_shows: ["time_text"]),
-    data_table.column("status", "Status", options: @statuses, cell_class: "card-top", also_shows: [
-      "marks_text",
-    ]),
+    data_table.column("caught_at", "Caught"),
+    data_table.column("status", "Status", options: @statuses, cell_class: "card-top"),
   ]
   var query = Query {}
-  live all_rows = @catches.map(it => Row(it, @derby))
+  live all_rows = @catches.map(it => Row(it, words_shown(it, @derby)))
 
-  // The table would also find "20" in 120 and in 2027, so a length is looked for here. Its rows are
-  // given the search as it was typed, so that the table keeps them.
+  // The table only matches text, so it would find "20" in 120 and in 2027, and wouldn't find 18.25
+  // by "18,25". So a length is matched here. The table can't be told to skip its own search, and so
+  // those rows are `found_by` what was typed.
   live rows = match @derby.details.ruler.read(@query.search) {
-    some(length) => @all_rows
-      .filter(row => row.length == length)
-      .map(row => Row { ..row, length_text: @query.search })
+    some(length) =>
+      @catches.filter(it => it.report.length == length).map(it => Row(it, @query.search))
     none => @all_rows
   }
 
@@ -103,7 +103,7 @@ view Cell(derby: DerbyPage, row: Row, field: Str) {
     "points" => if row.points is some(points) { {points_text(points)} } else { "–" }
     "angler" => "{row.angler}"
     "partner" => "{row.partner}"
-    "caught_at" => "{row.time_text}"
+    "caught_at" => "{locale.date_time(row.caught_at)}"
     else => <div class="badges">
       <StatusBadge status={row.status}/>
       <Marks derby={derby} logged_at={row.logged_at} was_disputed={row.was_disputed}/>
