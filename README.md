@@ -26,7 +26,7 @@ The server keeps all that in the folder data/. Stop it with Ctrl-C, and delete t
 
 **If you want teams,** set them up on the Manage screen. A team of up to four anglers shares one bag, with at most three fish from any one of them. Turn off "Teammates may vouch for team fish" if a team's fish should need an outsider's word.
 
-**While it's on,** each angler logs their own fish, and names another angler in the derby as its boat partner. On the Vouch screen, that partner vouches for the fish or disputes it. When two or more undisputed fish are waiting, "Vouch for all" asks once and vouches for them together. An organizer can disqualify a fish on its page, with a reason that everyone sees. The Changes screen shows everyone what the organizers have changed.
+**While it's on,** each angler logs their own fish, and names another angler in the derby as its boat partner. On the Vouch screen, that partner vouches for the fish or disputes it. When two or more undisputed fish are waiting, "Vouch for all" at the top asks once, vouches for them together, and says how many it took. An organizer can disqualify a fish on its page, with a reason that everyone sees. The Changes screen shows everyone what the organizers have changed.
 
 **After fishing ends,** anglers can still enter, log and vouch, since there's often no signal on the water. A fish that's logged then still counts, but it's marked "Logged after fishing ended". When everyone is in, read the standings, and press "Make the results final" on the Manage screen. A fish that's still waiting for a vouch then doesn't count. Anyone who is signed in can download the catches as a spreadsheet from the Catches screen.
 
