@@ -13,6 +13,15 @@ pub fn ranked<T: Contender>(contenders: [T]) -> List<T> {
   // Nobody is lost, repeated or changed, apart from their place.
   claim is_permutation(result.map(it => it.in_place(none)), contenders.map(it => it.in_place(none)))
 
+  claim every later in 0..result.size {
+    every earlier in 0..later { result[earlier].points() >= result[later].points() }
+  }
+
+  claim every it in result {
+    ahead = result.count(other => other.points() > it.points())
+    it == it.in_place(if it.has_fish() { some(1 + ahead) } else { none })
+  }
+
   placed = contenders.map(it => {
     ahead = contenders.count(other => other.points() > it.points())
     it.in_place(if it.has_fish() { ahead + 1 } else { none })
