@@ -47,7 +47,13 @@ view StandingsScreen(derby_id: Text) at "/derbies/{derby_id}" in DerbyLayout {
       <p>"The standings fill in as anglers enter and their fish are vouched for."</p>
     </div>
   } else {
-    <AnglerStandings derby={@derby} everyone={@everyone}/>
+    <Ranking
+      derby={@derby}
+      contenders={@everyone.map(it => Contender.angler(it))}
+      heading="Angler"
+      search_label="Find an angler"
+      label="Standings"
+    />
   }
   if not @teams.is_empty() {
     <hgroup id="teams" class="team-rules">
@@ -59,7 +65,14 @@ view StandingsScreen(derby_id: Text) at "/derbies/{derby_id}" in DerbyLayout {
         }
       </p>
     </hgroup>
-    <TeamStandings derby={@derby} teams={@teams}/>
+    <Ranking
+      derby={@derby}
+      contenders={@teams.map(it => Contender.team(it))}
+      heading="Team"
+      search_label="Find a team"
+      label="Team standings"
+      class="team-standings"
+    />
   }
   if not @records.is_empty() {
     <h2>"Biggest of each kind"</h2>
@@ -82,22 +95,62 @@ view Winners(winners: List<Standing>) {
   }
 }
 
-view AnglerStandings(derby: DerbyPage, everyone: List<Standing>) {
-  <Ranking
-    contenders={everyone}
-    row_of={it => Row { id: it.angler.id, name: it.angler.name, total: it.total }}
-    heading="Angler"
-    search_label="Find an angler"
-    label="Standings"
-    class="standings"
-  >
-    view who(standing) { <AnglerCell derby={derby} standing={standing}/> }
-    view bag(standing) {
-      <BagStrip filled={standing.bag.size}>
-        for fish in standing.bag { <StripFish derby={derby} fish={fish}/> }
-      </BagStrip>
+view RecordCard(derby: DerbyPage, record: Record) {
+  <li>
+    <a class="card record" href="/derbies/{derby.id}/catches/{record.id}">
+      <FishArt shape={record.species.shape}/>
+      <b>{derby.details.ruler.describe(record.length, record.species.name)}</b>
+      <small class="muted">{record.angler.name}</small>
+    </a>
+  </li>
+}
+
+// ## The table, for anglers or for teams
+
+data Row { id: Text, name: Text, total: Size }
+Row is fields.Fields
+
+type Contender = angler(Standing) | team(TeamStanding)
+
+fn Contender.row(self) -> Row {
+  match self {
+    :angler(it) => Row { id: it.angler.id, name: it.angler.name, total: it.total }
+    :team(it) => Row { id: it.id, name: it.name, total: it.total }
+  }
+}
+
+view Ranking(
+  derby: DerbyPage,
+  contenders: List<Contender>,
+  heading: Str,
+  search_label: Str,
+  label: Str,
+  ...div,
+) {
+  live rows = contenders.map(it => it.row())
+  live by_id = Map.of(contenders, it => (copy it.row().id, it))
+  live columns = [
+    data_table.column("name", heading, sortable: false),
+    data_table.column("bag", "Best five", cell_class: "bag-cell", has_data: false),
+    data_table.column("total", "Total", sortable: false, cell_class: "card-top", searchable: false),
+  ]
+  live table = data_table.table(@rows, row => copy row.id, @columns)
+
+  if contenders.size > 10 { <data_table.Search table={@table} label={search_label}/> }
+  <data_table.Table table={@table} label={label} class="standings" ...>
+    view cell(row, field) {
+      contender = @by_id.get(row.id) else return
+      match field {
+        "name" => match contender {
+          :angler(standing) => <AnglerCell derby={derby} standing={standing}/>
+          :team(team) => <TeamCell derby={derby} team={team}/>
+        }
+        "bag" => <BagStrip derby={derby} contender={contender}/>
+        else => <span class="total">{points_text(row.total)}</span>
+      }
     }
-  </Ranking>
+  </data_table.Table>
+  if @table.page_count > 1 { <data_table.Footer table={@table}/> }
 }
 
 view AnglerCell(derby: DerbyPage, standing: Standing) {
@@ -113,26 +166,6 @@ view AnglerCell(derby: DerbyPage, standing: Standing) {
       }
     </div>
   </div>
-}
-
-view TeamStandings(derby: DerbyPage, teams: List<TeamStanding>) {
-  <Ranking
-    contenders={teams}
-    row_of={it => Row { id: it.id, name: it.name, total: it.total }}
-    heading="Team"
-    search_label="Find a team"
-    label="Team standings"
-    class="standings team-standings"
-  >
-    view who(team) { <TeamCell derby={derby} team={team}/> }
-    view bag(team) {
-      <BagStrip filled={team.bag.size}>
-        for shared in team.bag key shared.fish.id {
-          <StripFish derby={derby} fish={shared.fish} caught_by={shared.angler.name}/>
-        }
-      </BagStrip>
-    }
-  </Ranking>
 }
 
 view TeamCell(derby: DerbyPage, team: TeamStanding) {
@@ -151,70 +184,28 @@ view TeamCell(derby: DerbyPage, team: TeamStanding) {
   </div>
 }
 
-view RecordCard(derby: DerbyPage, record: Record) {
-  <li>
-    <a class="card record" href="/derbies/{derby.id}/catches/{record.id}">
-      <FishArt shape={record.species.shape}/>
-      <b>{derby.details.ruler.describe(record.length, record.species.name)}</b>
-      <small class="muted">{record.angler.name}</small>
-    </a>
-  </li>
-}
-
-// ## What the anglers' and the teams' standings share
-
-data Row { id: Text, name: Text, total: Size }
-Row is fields.Fields
-
-// `who` draws a contender's place and name, under the `heading`.
-view Ranking<T: Copy + Owned>(
-  contenders: List<T>,
-  row_of: fn(T) -> Row,
-  heading: Str,
-  search_label: Str,
-  label: Str,
-  who: view(T),
-  bag: view(T),
-  ...div,
-) {
-  live rows = contenders.map(it => row_of(it))
-  live by_id = Map.of(contenders, it => (copy row_of(it).id, it))
-  live columns = [
-    data_table.column("name", heading, sortable: false),
-    data_table.column("bag", "Best five", cell_class: "bag-cell", has_data: false),
-    data_table.column("total", "Total", sortable: false, cell_class: "card-top", searchable: false),
-  ]
-  live table = data_table.table(@rows, row => copy row.id, @columns)
-
-  if contenders.size > 10 { <data_table.Search table={@table} label={search_label}/> }
-  <data_table.Table table={@table} label={label} ...>
-    view cell(row, field) {
-      contender = @by_id.get(row.id) else return
-      match field {
-        "name" => who(contender)
-        "bag" => bag(contender)
-        else => <span class="total">{points_text(row.total)}</span>
-      }
-    }
-  </data_table.Table>
-  if @table.page_count > 1 { <data_table.Footer table={@table}/> }
-}
-
 view Place(place: Int?) {
   <span class="place place-{place else 0}">
     if place is some(number) { "{number}" } else { "–" }
   </span>
 }
 
-// Its children are the bag's fish, which have `filled` that many spots.
-view BagStrip(filled: Size, children: view()) {
+view BagStrip(derby: DerbyPage, contender: Contender) {
+  // A team's fish also say who caught them.
+  live bag: List<(KeptFish, Text?)> = match contender {
+    :angler(it) => it.bag.map(fish => (copy fish, none))
+    :team(it) => it.bag.map(shared => (copy shared.fish, some(copy shared.angler.name)))
+  }
+
   <ol class="bag-strip">
-    children()
-    for slot in filled..bag_limit { <li class="open" aria-hidden="true"></li> }
+    for (fish, caught_by) in @bag key fish.id {
+      <StripFish derby={derby} fish={fish} caught_by={caught_by}/>
+    }
+    for slot in @bag.size..bag_limit { <li class="open" aria-hidden="true"></li> }
   </ol>
 }
 
-view StripFish(derby: DerbyPage, fish: KeptFish, caught_by: Text? = none) {
+view StripFish(derby: DerbyPage, fish: KeptFish, caught_by: Text?) {
   <li class="kept">
     <FishArt shape={fish.species.shape}/>
     <b>{derby.details.ruler.format(fish.length)}</b>
